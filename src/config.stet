@@ -1,0 +1,85 @@
+// The operator's list of accounts.
+import json { Json }
+import settings
+import system
+import web
+
+// A name is also a file's name, so it can't differ from another only by case.
+pub type Name = Text
+  where is_name(it), "must be 1 to 64 of a-z, 0-9, - and _, and can't begin with -"
+
+fn is_name(text: Str) -> Bool {
+  1 <= text.size <= 64
+    and not text.starts_with("-")
+    and text.bytes.all(byte => byte is 'a'..='z' | '0'..='9' | '-' | '_')
+}
+
+// What an account shows the issuer to get a new access token.
+pub type Kind =
+  | single_use           // a renewal token that each renewal consumes
+  | reusable             // a renewal token that can safely be sent again
+  | child(parent: Size)  // the access token of the account at this earlier position
+
+pub data Account {
+  name: Text,
+  kind: Kind,
+  issuer: Url,
+  // The form fields that go with each of its renewals.
+  fields: List<(Text, Text)> = [],
+}
+
+pub data File { accounts: List<Entry> }
+pub File is Json
+
+pub data Entry {
+  name: Name,
+  issuer: system.Setting,
+  parent: Name? = none,
+  single_use: Bool? = none,
+  client_id: Text? = none,
+  client_secret: Text? = none,
+  scope: Text? = none,
+  audience: Text? = none,
+}
+
+pub Entry is Json
+
+// Checks the entries against each other. A parent has to come first, which also rules out a cycle.
+pub fn File.checked_accounts(self) -> List<Account> {
+  var accounts = List<Account>()
+  for entry in @accounts {
+    if accounts.any(earlier => earlier.name == entry.name) { fail entry.invalid("is listed twice") }
+    issuer = settings.parse_url(entry.issuer) else fail entry.invalid(bad_issuer)
+    _ = web.site(issuer) catch _ { fail entry.invalid(bad_issuer) }
+    kind = entry.kind(accounts)
+    accounts.push(Account { name: entry.name, kind, issuer, fields: entry.fields() })
+  }
+
+  accounts
+}
+
+const bad_issuer = "needs an http or https URL as its issuer"
+
+fn Entry.kind(self, earlier: [Account]) -> Kind {
+  parent_name = @parent else return if @single_use == false { :reusable } else { :single_use }
+  if @single_use is not none {
+    fail @invalid("is a child, so single_use doesn't apply to it")
+  }
+
+  parent = earlier.find_where(account => account.name == parent_name)
+    else fail @invalid("has to be listed after its parent")
+  :child(parent)
+}
+
+fn Entry.fields(self) -> List<(Text, Text)> {
+  var fields = List<(Text, Text)>()
+  if @client_id is some(id) { fields.push(("client_id", id)) }
+  if @client_secret is some(secret) { fields.push(("client_secret", secret)) }
+  if @scope is some(scope) { fields.push(("scope", scope)) }
+  if @audience is some(audience) { fields.push(("audience", audience)) }
+  fields
+}
+
+fn Entry.invalid(self, problem: Str) -> settings.Invalid {
+  settings.invalid("config.json", "the account {@name} {system.unquoted_line(problem)}")
+}
