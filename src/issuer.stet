@@ -1,0 +1,122 @@
+// One call to an issuer's OAuth 2 token endpoint, and what its result means.
+import json
+import web
+import ./config
+import ./tokens { Access }
+
+pub const time_limit = 30s
+
+// An issuer may promise more, even a date that can't be written. Renewing sooner is always safe.
+const longest_life = 24h * 366
+
+// A `replacement` is a new renewal token. A `problem` never quotes the issuer, which could repeat a
+// secret.
+pub type Outcome =
+  | issued(access: Access, replacement: Text?)
+  // The issuer did the renewal, but its reply has no access token that can be used.
+  | unusable(replacement: Text?)
+  // The issuer doesn't accept the token that it was shown.
+  | rejected
+  // The token that was sent is certain not to have been consumed.
+  | not_done(problem: Text, retry_after: Duration)
+  // The token that was sent may have been consumed.
+  | unknown(problem: Text)
+
+pub fn Outcome.replacement(self) -> Text? {
+  match self {
+    :issued(_, token) | :unusable(token) => token
+    :rejected | :not_done(_, _) | :unknown(_) => none
+  }
+}
+
+// `secret` is the account's renewal token, or for a child its parent's access token.
+pub fn renew(account: config.Account, secret: Str) -> Outcome {
+  claim web.Http.send.calls.size <= 1
+
+  site = web.site(account.issuer) catch _ { panic("the URL was checked with the config") }
+  request = web.Request {
+    method: "POST",
+    headers: [("accept", "application/json")],
+    body: :form(web.form(form_fields(account, secret))),
+    effect: :once,
+  }
+
+  // The issuer may be closing a reused connection, which would leave the token in doubt.
+  client = web.Client { site, timeout: time_limit, network: web.Network { reuse: :never } }
+  sent_at = Clock.now()
+  result = client.send("/", request)
+  interpret(result, account.kind, sent_at)
+}
+
+fn form_fields(account: config.Account, secret: Str) -> List<(Str, Str)> {
+  var fields: List<(Str, Str)> = match account.kind {
+    :single_use | :reusable => [("grant_type", "refresh_token"), ("refresh_token", secret)]
+    :child(_) => [
+      ("grant_type", "urn:ietf:params:oauth:grant-type:token-exchange"),
+      ("subject_token", secret),
+      ("subject_token_type", "urn:ietf:params:oauth:token-type:access_token"),
+    ]
+  }
+
+  for (name, value) in account.fields { fields.push((name, value)) }
+  fields
+}
+
+fn interpret(sent: web.SendResult, kind: config.Kind, sent_at: Moment) -> Outcome {
+  claim if result is :not_done(_, _) { sent.shows_not_done() }
+
+  :response(response) = sent else {
+    problem = sent.describe()
+    return if sent.shows_not_done() { :not_done(problem, 0s) } else { :unknown(problem) }
+  }
+
+  if response.ok() { return read_tokens(response.body, sent_at) }
+
+  code = error_code(response.body)
+  problem = "the issuer answered {response.status} {code else ""}".trim_end()
+  if not sent.shows_not_done() { return :unknown(problem) }
+
+  // RFC 8693 has an exchange reject its token with invalid_request.
+  if code == "invalid_grant" or (kind is :child(_) and code == "invalid_request") {
+    return :rejected
+  }
+
+  :not_done(problem, response.retry_after(sent_at) else 0s)
+}
+
+const standard_errors: [Str] = [
+  "invalid_client", "invalid_grant", "invalid_request", "invalid_scope", "invalid_target",
+  "server_error", "temporarily_unavailable", "unauthorized_client", "unsupported_grant_type",
+]
+
+fn error_code(body: [u8]) -> Text? {
+  reply = json.parse(body) catch _ { return none }
+  code = try reply.at("error").as_text()
+  if standard_errors.has(code) { code } else { none }
+}
+
+// Each field is read by itself, so that a bad one can't lose the replacement. The token's life is
+// counted from when the request was sent, since the reply may have been slow.
+fn read_tokens(body: [u8], sent_at: Moment) -> Outcome {
+  reply = json.parse(body) catch _ { return :unusable(none) }
+  var replacement: Text? = reply.at("refresh_token").as_text()
+  if replacement == "" { replacement = none }
+
+  token = reply.at("access_token").as_text() else return :unusable(replacement)
+  life = lifetime(reply.at("expires_in")) else return :unusable(replacement)
+  if not is_token(token) { return :unusable(replacement) }
+  access = Access { access_token: token, obtained_at: sent_at, expires_at: sent_at + life }
+  :issued(access, replacement)
+}
+
+// A token is opaque, but it has to fit on one line, as it does in a header.
+pub fn is_token(text: Str) -> Bool {
+  not text.is_empty() and text.bytes.all(byte => byte >= ' ' and byte != 0x7f)
+}
+
+// Some issuers put the number in quotes.
+fn lifetime(expires_in: json.Node) -> Duration? {
+  seconds = try (expires_in.as_float() else expires_in.as_text()?.to_float())
+  if seconds >= longest_life.float_seconds() { return longest_life }
+  if seconds >= 1.0 { Duration.from_float_seconds(seconds) } else { none }
+}

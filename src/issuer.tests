@@ -1,0 +1,69 @@
+import ./helpers { access, at }
+
+fn outcome(status: u16, body: Str, kind: config.Kind = :single_use) -> Outcome {
+  interpret(:response(web.Response { status, body: body.bytes }), kind, at(100))
+}
+
+fn with_life(life: Str) -> Outcome {
+  outcome(200, "\{\"access_token\": \"a\", \"refresh_token\": \"r\", \"expires_in\": {life}\}")
+}
+
+fn sent_form(kind: config.Kind) -> Text {
+  var http = web.FakeHttp { replies: [web.reply(400)] }
+  account = config.Account {
+    name: "mail",
+    kind,
+    issuer: "https://issuer.example/oauth/token",
+    fields: [("scope", "a b")],
+  }
+
+  with Http = edit http { _ = renew(account, "x&y") }
+  expect http.sent.size == 1 and http.sent[0].url == "https://issuer.example/oauth/token"
+  http.sent[0].body.utf8_lossy()
+}
+
+test "a renewal is a refresh, or for a child an exchange" {
+  expect sent_form(:single_use) == "grant_type=refresh_token&refresh_token=x%26y&scope=a%20b"
+  expect sent_form(:child(0)).contains("token-exchange&subject_token=x%26y&")
+}
+
+test "a token's life is counted from the request" {
+  expect with_life(each("60", "60.0", `"60"`)) == :issued(access("a", 100, 160), "r")
+  expect with_life("1e300") == :issued(access("a", 100, 100 + 366 * 86_400), "r")
+}
+
+test "the replacement is kept, whatever is wrong with the rest of the reply" {
+  expect with_life(each("0", "-5", "null", `"soon"`, `"NaN"`, "[]")) == :unusable("r")
+  token = each(`""`, `"a\nb"`, "7", "null")
+  expect outcome(200, "\{\"access_token\": {token}, \"refresh_token\": \"r\", \"expires_in\": 9\}")
+    == :unusable("r")
+}
+
+expect outcome(200, "<html>") == :unusable(none)
+
+expect outcome(200, `{"access_token": "a", "expires_in": 5, "refresh_token": ""}`)
+  == :issued(access("a", 100, 105), none)
+
+test "only a sure refusal counts as not done" {
+  expect outcome(each(400, 401, 404, 429), "") is :not_done(_, _)
+  expect interpret(:not_sent(:refused(:not_listening)), :single_use, at(0)) is :not_done(_, _)
+}
+
+test "a call that may have been carried out has an unknown outcome" {
+  expect outcome(each(500, 502, 503, 504), "") is :unknown(_)
+  expect interpret(:timed_out, :single_use, at(0)) is :unknown(_)
+}
+
+test "a busy issuer says when to try again" {
+  headers = web.Headers.of([("retry-after", "90")])
+  busy = web.Response { status: each(429, 503), headers }
+  expect interpret(:response(busy), :single_use, at(0)) is :not_done(_, wait) and wait == 90s
+}
+
+expect outcome(400, `{"error": "invalid_grant"}`) == :rejected
+expect outcome(400, `{"error": "invalid_request"}`, :child(0)) == :rejected
+
+expect outcome(400, `{"error": "invalid_request"}`)
+  == :not_done("the issuer answered 400 invalid_request", 0s)
+
+expect outcome(400, `{"error": "the-secret"}`) == :not_done("the issuer answered 400", 0s)
