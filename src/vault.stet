@@ -1,0 +1,88 @@
+// The renewal tokens, and the file that keeps them.
+//
+// A single-use token is taken out of the vault before it's sent, and the vault is saved without it.
+// So whatever happens next, no later run can send it again.
+import codec
+import error
+import io
+import json { Json }
+import sha256
+import ./issuer { Outcome }
+
+// Why a person has to sign in.
+pub table Lack    | text: Str {
+  never_signed_in | "nobody has signed in yet"
+  rejected        | "the issuer rejected its renewal token"
+  unconfirmed     | "its single-use token was sent, and no replacement came back"
+}
+
+pub type Credential = held(Text) | missing(Lack)
+
+// The credentials are kept by name, and outlast an account's removal from the config.
+pub type Vault {
+  pub readonly credentials: Map<Text, Credential> = Map(),
+  // The hash of each single-use token that a person has signed in with.
+  sign_ins: Set<Text> = Set(),
+}
+
+pub Vault is Json { is_saved = true }
+
+pub fn Vault.empty() -> Vault { Vault {} }
+
+pub fn Vault.credential(self, name: Str) -> Credential {
+  @credentials.get(name) else :missing(:never_signed_in)
+}
+
+// Returns false for a single-use token that was given before, unless it's still waiting to be used.
+// A script that signs in at each boot would otherwise replace a good token with a spent one.
+pub fn Vault.sign_in(edit self, name: Str, is_single_use: Bool, token: Str) -> Bool {
+  claim if result { @credential(name) == :held(token) } else { @credentials == old @credentials }
+
+  if @credential(name) == :held(token) { return true }
+  if is_single_use and not @sign_ins.add(codec.hex(sha256.sha256(token))) { return false }
+  @credentials[name] = :held(token)
+  true
+}
+
+// Returns the token to send in a renewal.
+pub fn Vault.check_out(edit self, name: Str, is_single_use: Bool) -> Text? {
+  claim if result is some(token) { (old self).credential(name) == :held(token) }
+  claim if is_single_use { @credential(name) is :missing(_) }
+
+  :held(token) = @credential(name) else return none
+  if is_single_use { @credentials[name] = :missing(:unconfirmed) }
+  token
+}
+
+// Records how the renewal that `sent` was checked out for has ended.
+pub fn Vault.settle(edit self, name: Str, sent: Str, outcome: Outcome) {
+  // A replacement is always kept.
+  claim if outcome.replacement() is some(token) { @credential(name) == :held(token) }
+
+  // Otherwise a token that was taken out only comes back if it's certain not to have been consumed.
+  claim if (old self).credential(name) is :missing(_) and outcome.replacement() is none {
+    (@credential(name) is :held(_)) == (outcome is :not_done(_, _))
+  }
+
+  match outcome {
+    :issued(_, some(token)) | :unusable(some(token)) => @credentials[name] = :held(token)
+    :not_done(_, _) => @credentials[name] = :held(sent)
+    :rejected => @credentials[name] = :missing(:rejected)
+    // A reusable token is still here, and a single-use one stays out.
+    :issued(_, none) | :unusable(none) | :unknown(_) => {}
+  }
+}
+
+// A damaged file is an error, since carrying on would overwrite the tokens that are left in it.
+pub fn load(file: Path) -> Vault {
+  saved = io.read(file) catch io.Error { reason: :missing, .. } { return Vault.empty() }
+  json.decode_saved<Vault>(saved) catch _ {
+    fail error.other("{file.display()} is damaged, or was written by a newer version")
+  }
+}
+
+pub fn save(file: Path, vault: Vault) {
+  claim if succeeds { io.save_private returned _ }
+
+  io.save_private(file, json.encode(vault))
+}

@@ -1,0 +1,58 @@
+import system { FakeDisk }
+import ./helpers { access }
+
+with Fs, Disk, FileInfo, FileControl = FakeDisk.new()
+
+fn signed_in(is_single_use: Bool) -> Vault {
+  var vault = Vault.empty()
+  expect vault.sign_in("mail", is_single_use, "r1")
+  vault
+}
+
+fn after_renewal(is_single_use: Bool, outcome: Outcome) -> Credential {
+  var vault = signed_in(is_single_use)
+  expect vault.check_out("mail", is_single_use) == "r1"
+  vault.settle("mail", "r1", outcome)
+  vault.credential("mail")
+}
+
+test "a single-use token can only be checked out once" {
+  var vault = signed_in(true)
+  expect vault.check_out("mail", true) == "r1"
+  expect vault.check_out("mail", true) is none
+}
+
+test "both kinds of token are replaced, rejected or left unused in the same way" {
+  is_single_use = each(true, false)
+  expect after_renewal(is_single_use, :issued(access("a", 0, 9), "r2")) == :held("r2")
+  expect after_renewal(is_single_use, :unusable("r2")) == :held("r2")
+  expect after_renewal(is_single_use, :not_done("busy", 0s)) == :held("r1")
+  expect after_renewal(is_single_use, :rejected) == :missing(:rejected)
+}
+
+test "only a reusable token outlasts a renewal that may have consumed it" {
+  outcome: Outcome = each(:issued(access("a", 0, 9), none), :unusable(none), :unknown("lost"))
+  expect after_renewal(true, outcome) == :missing(:unconfirmed)
+  expect after_renewal(false, outcome) == :held("r1")
+}
+
+test "nobody can sign in with a single-use token twice" {
+  var vault = signed_in(true)
+  expect vault.sign_in("mail", true, "r1")  // It hasn't been sent yet, so this changes nothing.
+  expect not vault.sign_in("other", true, "r1")
+
+  _ = vault.check_out("mail", true)
+  vault.settle("mail", "r1", :unusable("r2"))
+  expect not vault.sign_in("mail", true, "r1") and vault.credential("mail") == :held("r2")
+}
+
+test "a vault reads back as it was saved" (vault: Vault) {
+  save("vault.json", vault)
+  expect load("vault.json") == vault
+}
+
+test "a missing file is an empty vault, but a damaged one is an error" {
+  expect load("vault.json") == Vault.empty()
+  io.save("vault.json", `{"credentials": `)
+  expect load("vault.json") fails _
+}
