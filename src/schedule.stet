@@ -1,0 +1,75 @@
+// When one account may start its next renewal.
+import backoff
+
+const first_retry = 1s
+const slowest_retry = 1m
+
+// This keeps a program that refuses every token from flooding the issuer.
+const rest_after_success = 500ms
+
+// Earlier than any clock's time, for a renewal that's already due.
+pub const at_once = Moment.epoch()
+
+data Pause { from: Moment, until: Moment }
+
+pub type Schedule {
+  pub readonly is_in_flight: Bool = false,
+  pub readonly successes: Int = 0,
+  // The number of renewals that have failed since the last success.
+  pub readonly failures: Int = 0,
+  // Whether a renewal is needed ahead of the plan.
+  is_wanted: Bool = false,
+  pause: Pause? = none,
+}
+
+pub fn Schedule.new() -> Schedule { Schedule {} }
+
+// When the next renewal may start, or none if there's no call for one. `planned` is the time that
+// the token's own life calls for.
+pub fn Schedule.next_start(self, planned: Moment?, now: Moment) -> Moment? {
+  claim if @is_in_flight { result is none }
+
+  if @is_in_flight { return none }
+  due = if @is_wanted { at_once } else { try planned }
+
+  // If the clock has been set back to before the pause, the pause is over.
+  if @pause is some(pause) and pause.from <= now { max(due, pause.until) } else { due }
+}
+
+// Asks for a new token. A renewal that's in flight will do.
+pub fn Schedule.demand(edit self) {
+  if not @is_in_flight { @is_wanted = true }
+}
+
+// Asks for a new token because what it's made from has changed. A renewal that's in flight won't
+// do.
+pub fn Schedule.outdate(edit self) { @is_wanted = true }
+
+// Asks for a new token without waiting out the failures of an earlier sign-in.
+pub fn Schedule.restart(edit self) {
+  @is_wanted = true
+  @failures = 0
+  @pause = none
+}
+
+pub fn Schedule.start(edit self) {
+  proved require not @is_in_flight
+
+  @is_in_flight = true
+  @is_wanted = false
+}
+
+pub fn Schedule.record_success(edit self, now: Moment) {
+  @is_in_flight = false
+  @successes += 1
+  @failures = 0
+  @pause = Pause { from: now, until: now + rest_after_success }
+}
+
+pub fn Schedule.record_failure(edit self, now: Moment, retry_after: Duration) {
+  @is_in_flight = false
+  @is_wanted = true
+  @failures += 1
+  delay = max(retry_after, backoff.delay_after(@failures, first_retry, slowest_retry))
+  @pause = Pause { from: now, until: now + delay }
+}
