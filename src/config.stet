@@ -28,6 +28,10 @@ pub data Account {
   fields: List<(Text, Text)> = [],
 }
 
+pub fn Account.parent(self) -> Size? {
+  if @kind is :child(parent) { parent } else { none }
+}
+
 pub data File { accounts: List<Entry> }
 pub File is Json
 

@@ -29,6 +29,19 @@ pub fn Outcome.replacement(self) -> Text? {
   }
 }
 
+pub fn Outcome.problem(self) -> Text? {
+  match self {
+    :issued(_, _) => none
+    :unusable(_) => "the issuer's reply has no usable access_token and expires_in"
+    :rejected => "the issuer rejected the token that it was shown"
+    :not_done(problem, _) | :unknown(problem) => problem
+  }
+}
+
+pub fn Outcome.retry_after(self) -> Duration {
+  if self is :not_done(_, wait) { wait } else { 0s }
+}
+
 // `secret` is the account's renewal token, or for a child its parent's access token.
 pub fn renew(account: config.Account, secret: Str) -> Outcome {
   claim web.Http.send.calls.size <= 1

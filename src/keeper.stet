@@ -1,0 +1,206 @@
+// The keeper's state, and its decisions about which accounts to renew. It does no I/O.
+import ./config { Account }
+import ./issuer { Outcome }
+import ./schedule { Schedule, at_once }
+import ./tokens { Access, Tokens }
+import ./vault { Vault }
+
+// An issuer that hangs only holds up its own accounts.
+const max_in_flight_per_issuer = 16
+
+// A renewal that has been started. It has to be passed to `finish`.
+pub data Job {
+  account: Size,
+  // The renewal token, or the parent's access token.
+  secret: Text,
+  // When the parent's access token expires.
+  expiry_limit: Moment? = none,
+}
+
+// An account is known by its position in `accounts`.
+pub type Keeper {
+  pub readonly accounts: List<Account>,
+  pub readonly vault: Vault,
+  pub readonly tokens: Tokens,
+  pub readonly schedules: List<Schedule>,
+  // Why each account's last renewal failed, if it did.
+  pub readonly problems: Map<Int, Text> = Map(),
+  // The children that have had their parent renewed, and haven't had a token since.
+  blamed_parent: Set<Int> = Set(),
+}
+  // Only `finish` ends a renewal.
+  claim every method except [finish, accept] { keeps_flights(old self, self) }
+
+spec fn Keeper.is_in_flight(self, account: Int) -> Bool {
+  0 <= account < @schedules.size and @schedules[account].is_in_flight
+}
+
+spec fn keeps_flights(was: Keeper, now: Keeper) -> Bool {
+  every account in 0..was.schedules.size {
+    if was.is_in_flight(account) { now.is_in_flight(account) }
+  }
+}
+
+spec fn Keeper.is_guarded(self, account: Int) -> Bool {
+  0 <= account < @accounts.size
+    and if @accounts[account].kind is :single_use {
+      @vault.credentials.get(@accounts[account].name) is some(:missing(_))
+    }
+}
+
+// `found` has the access tokens that an earlier run published.
+pub fn Keeper.new(
+  take accounts: List<Account>,
+  take vault: Vault,
+  take found: List<Access?>,
+) -> Keeper {
+  parents = accounts.map(account => account.parent())
+  var schedules = List.filled(accounts.size, Schedule.new())
+
+  // The earlier run may have ended between a parent's renewal and its children's.
+  for account, parent in parents {
+    if parent is not none { schedules[account].outdate() }
+  }
+
+  Keeper { accounts, vault, tokens: Tokens.new(parents, found), schedules }
+}
+
+// When the account's next renewal may start. It's none if one is in flight, if the account has
+// nothing to renew with, or if it's waiting for its parent's renewal.
+pub fn Keeper.next_start(self, account: Size, now: Moment) -> Moment? {
+  claim if result is not none { not @schedules[account].is_in_flight }
+
+  can_renew = match @accounts[account].kind {
+    :child(parent) => @tokens.valid_token(parent, now) is not none
+    :single_use | :reusable => @vault.credential(@accounts[account].name) is :held(_)
+  }
+
+  if can_renew {
+    @schedules[account].next_start(@planned_time(account, now), now)
+  } else {
+    none
+  }
+}
+
+fn Keeper.planned_time(self, account: Size, now: Moment) -> Moment? {
+  access = @tokens.held[account] else return at_once
+  if not access.is_valid(now) { return at_once }
+  if @tokens.ends_with_parent(account) { none } else { access.renewal_time() }
+}
+
+// The first time after `now` at which a renewal falls due.
+pub fn Keeper.next_wake(self, now: Moment) -> Moment? {
+  starts = List.filled_by(@accounts.size, account => @next_start(account, now))
+  starts.filter_map(start => start).filter(start => start > now).min()
+}
+
+// The accounts that are due, beginning with those that have waited longest.
+fn Keeper.due_accounts(self, now: Moment) -> List<Size> {
+  var load = Map<Text, Int>(), due = List<(Moment, Size)>()
+  for account, schedule in @schedules {
+    if schedule.is_in_flight { load.increment(@accounts[account].issuer) }
+    if @next_start(account, now) is some(start) and start <= now { due.push((start, account)) }
+  }
+
+  var chosen = List<Size>()
+  for (_, account) in due.sorted() {
+    edit count = load.get_or_insert(@accounts[account].issuer, 0)
+    count += 1
+    if count <= max_in_flight_per_issuer { chosen.push(account) }
+  }
+
+  chosen
+}
+
+pub fn Keeper.start_due(edit self, now: Moment) -> List<Job> {
+  // An account never has two renewals in flight.
+  claim every job in result {
+    @is_in_flight(job.account) and not (old self).is_in_flight(job.account)
+  }
+
+  claim every i in 0..result.size {
+    every j in 0..i { result[i].account != result[j].account }
+  }
+
+  // A single-use token isn't in the vault while it's in flight.
+  claim every job in result { @is_guarded(job.account) }
+
+  var jobs = List<Job>()
+  for account in @due_accounts(now) {
+    invariant every job in jobs {
+      @is_in_flight(job.account) and not (old self).is_in_flight(job.account)
+    }
+
+    invariant every i in 0..jobs.size {
+      every j in 0..i { jobs[i].account != jobs[j].account }
+    }
+
+    invariant every job in jobs { @is_guarded(job.account) }
+    invariant keeps_flights(old self, self)
+
+    if @start(account) is some(job) { jobs.push(job) }
+  }
+
+  jobs
+}
+
+fn Keeper.start(edit self, account: Size) -> Job? {
+  if @schedules[account].is_in_flight { return none }
+  Account { name, kind, .. } = @accounts[account]
+  job = if kind is :child(parent) {
+    source = try @tokens.held[parent]
+    Job { account, secret: source.access_token, expiry_limit: source.expires_at }
+  } else {
+    Job { account, secret: try @vault.check_out(name, kind is :single_use) }
+  }
+
+  @schedules[account].start()
+  job
+}
+
+pub fn Keeper.finish(edit self, job: Job, outcome: Outcome, now: Moment) {
+  claim every other in 0..@schedules.size {
+    @is_in_flight(other) == (other != job.account and (old self).is_in_flight(other))
+  }
+
+  // A replacement is in the vault by the time that its access token can be seen.
+  claim if @accounts[job.account].kind is not :child(_) and outcome.replacement() is some(token) {
+    @vault.credential(@accounts[job.account].name) == :held(token)
+  }
+
+  if @accounts[job.account].kind is :child(parent) {
+    if outcome is :rejected { @blame_parent(job, parent) }
+  } else {
+    @vault.settle(@accounts[job.account].name, job.secret, outcome)
+  }
+
+  if outcome is :issued(access, _) {
+    @accept(job, access, now)
+  } else {
+    @schedules[job.account].record_failure(now, outcome.retry_after())
+  }
+
+  if outcome.problem() is some(problem) {
+    @problems[job.account] = problem
+  } else {
+    _ = @problems.swap_remove(job.account)
+  }
+}
+
+fn Keeper.accept(edit self, job: Job, access: Access, now: Moment) {
+  // A child ends with the token that it was made from, even if the parent has a newer one by now.
+  expires_at = min(access.expires_at, job.expiry_limit else access.expires_at)
+  @tokens.put(job.account, Access { ..access, expires_at })
+  @schedules[job.account].record_success(now)
+  @blamed_parent.swap_remove(job.account)
+  for child, parent in @tokens.parents {
+    if parent == job.account { @schedules[child].outdate() }
+  }
+}
+
+// The parent's token may have been revoked. But if a new one doesn't help, the fault is the
+// child's, and the parent isn't renewed for it again.
+fn Keeper.blame_parent(edit self, job: Job, parent: Size) {
+  is_current = @tokens.held[parent]?.access_token == job.secret
+  if is_current and @blamed_parent.add(job.account) { @schedules[parent].demand() }
+}

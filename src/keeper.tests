@@ -1,0 +1,78 @@
+import ./helpers { access, account, at }
+
+// The parent's token lasts until 1000. Its child has none yet.
+fn family() -> Keeper {
+  var saved = Vault.empty()
+  _ = saved.sign_in("parent", true, "r1")
+  accounts = [account("parent", :single_use), account("child", :child(0))]
+  Keeper.new(accounts, saved, [access("p1", 0, 1000), none])
+}
+
+fn Keeper.only_job(edit self, time: Int) -> Job {
+  jobs = @start_due(at(time))
+  expect jobs.size == 1
+  jobs[0]
+}
+
+fn Keeper.issue(edit self, job: Job, token: Str, from: Int, until: Int) {
+  @finish(job, :issued(access(token, from, until), "after {token}"), at(from))
+}
+
+test "a child that ends with its parent is renewed right after the parent" {
+  var keeper = family()
+  keeper.issue(keeper.only_job(0), "c1", 0, 5000)
+  expect keeper.tokens.held[1] == access("c1", 0, 1000)
+  expect keeper.next_wake(at(1)) == at(750) and keeper.start_due(at(749)).is_empty()
+
+  parent = keeper.only_job(750)
+  expect parent.secret == "r1" and keeper.start_due(at(751)).is_empty()
+  keeper.issue(parent, "p2", 750, 1750)
+  expect keeper.only_job(752) == Job { account: 1, secret: "p2", expiry_limit: at(1750) }
+}
+
+test "a child with a shorter life is renewed by itself" {
+  var keeper = family()
+  keeper.issue(keeper.only_job(0), "c1", 0, 100)
+  expect keeper.next_wake(at(1)) == at(75) and keeper.only_job(75).secret == "p1"
+}
+
+test "a child that was in flight during its parent's renewal ends with both tokens, and is redone" {
+  var keeper = family()
+  child = keeper.only_job(749)
+  parent_expiry = each(800, 1750)
+  keeper.issue(keeper.only_job(750), "p2", 750, parent_expiry)
+  keeper.issue(child, "c1", 751, 5000)
+  expect keeper.tokens.held[1]?.expires_at == at(min(parent_expiry, 1000))
+  expect keeper.only_job(752).secret == "p2"
+}
+
+test "an expired parent's token isn't used" {
+  var keeper = family()
+  expect keeper.only_job(1000).account == 0
+}
+
+test "a rejected child has its parent renewed, but only once" {
+  var keeper = family()
+  keeper.finish(keeper.only_job(0), :rejected, at(0))
+  keeper.issue(keeper.only_job(0), "p2", 0, 1000)
+  keeper.finish(keeper.only_job(1), :rejected, at(1))
+  expect keeper.only_job(3).account == 1
+}
+
+test "a token is renewed if the clock is set back to before it was obtained" {
+  var keeper = family()
+  keeper.issue(keeper.only_job(500), "c1", 500, 5000)
+  expect keeper.only_job(400).account == 1
+}
+
+test "an issuer's accounts take turns, and don't hold up another issuer's" {
+  var accounts = List.filled_by(20, i => account("a{i}", :reusable)), saved = Vault.empty()
+  accounts.push(Account { name: "other", kind: :reusable, issuer: "https://other.example" })
+  for each_account in accounts { _ = saved.sign_in(each_account.name, false, "r") }
+  var keeper = Keeper.new(accounts, saved, List.filled(21, none))
+
+  jobs = keeper.start_due(at(0))
+  expect jobs.size == 17 and jobs[16].account == 20 and keeper.start_due(at(1)).is_empty()
+  keeper.finish(jobs[0], :unknown("lost"), at(1))
+  expect keeper.only_job(9).account == 16
+}
