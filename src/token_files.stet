@@ -1,0 +1,120 @@
+// The files that programs read their tokens from.
+//
+// Files change one at a time, so each is only written once that can't leave a child's file with a
+// later expiry than its parent's. That then holds at every moment, and after a crash.
+import io
+import json
+import ./config { Account }
+import ./tokens { Access, Tokens }
+
+// The expiries that a file may show. They differ after a failed write, which may have taken effect.
+data Span { earliest: Moment, latest: Moment }
+
+// A missing file counts as having expired long ago.
+fn expiry_of(token: Access?) -> Moment { token?.expires_at else Moment.epoch() }
+
+type Expiries { parents: List<Size?>, spans: List<Span> } where parents.size == spans.size
+
+spec fn Expiries.is_in_order(self) -> Bool {
+  every child, link in @parents {
+    if link is some(parent) {
+      parent < child and @spans[child].latest <= @spans[parent].earliest
+    }
+  }
+}
+
+// Returns whether the account's file may be given this expiry now.
+fn Expiries.begin_write(edit self, account: Size, expiry: Moment) -> Bool {
+  claim if (old self).is_in_order() { @is_in_order() }
+  claim if result { @spans[account].earliest <= expiry <= @spans[account].latest }
+
+  if @parents[account] is some(parent) and expiry > @spans[parent].earliest { return false }
+  for child, parent in @parents {
+    if parent == account and @spans[child].latest > expiry { return false }
+  }
+
+  span = @spans[account]
+  @spans[account] = Span { earliest: min(span.earliest, expiry), latest: max(span.latest, expiry) }
+  true
+}
+
+fn Expiries.end_write(edit self, account: Size, expiry: Moment) {
+  proved require account < @spans.size
+  proved require @spans[account].earliest <= expiry <= @spans[account].latest
+  claim if (old self).is_in_order() { @is_in_order() }
+
+  @spans[account] = Span { earliest: expiry, latest: expiry }
+}
+
+pub type TokenFiles {
+  folder: Path,
+  names: List<Text>,
+  expiries: Expiries,
+  // What each file held when it was last read or written.
+  pub readonly contents: List<Access?>,
+  // Why an account's file is out of date.
+  pub readonly problems: Map<Int, Text> = Map(),
+}
+
+// Reads what an earlier run published.
+pub fn TokenFiles.open(take folder: Path, accounts: [Account]) -> TokenFiles {
+  // That run may have been killed before its last write was safe from a power cut.
+  io.sync(folder)
+
+  contents = accounts.map(account => read_token("{folder}/{account.name}.json"))
+  spans = contents.map(token => Span { earliest: expiry_of(token), latest: expiry_of(token) })
+  expiries = Expiries { parents: accounts.map(account => account.parent()), spans }
+  TokenFiles { folder, names: accounts.map(account => account.name), expiries, contents }
+}
+
+// A damaged file only costs a renewal.
+fn read_token(file: Path) -> Access? {
+  saved = io.read(file) catch io.Error { reason: :missing, .. } { return none }
+  json.try_decode<Access>(try saved.utf8())
+}
+
+// Brings the files up to date, as far as it can. What's left is listed in `problems`.
+pub fn TokenFiles.publish(edit self, tokens: Tokens) {
+  claim if (old self).expiries.is_in_order() { @expiries.is_in_order() }
+
+  // Expiries move earlier from the children up, and later from the parents down.
+  for account, token in reverse tokens.held {
+    invariant if (old self).expiries.is_in_order() { @expiries.is_in_order() }
+
+    if expiry_of(token) < @expiries.spans[account].latest { @update(account, token) }
+  }
+
+  for account, token in tokens.held {
+    invariant if (old self).expiries.is_in_order() { @expiries.is_in_order() }
+
+    @update(account, token)
+  }
+}
+
+fn TokenFiles.update(edit self, account: Size, token: Access?) {
+  claim if (old self).expiries.is_in_order() { @expiries.is_in_order() }
+  claim before write_token(_, written) {
+    last Expiries.begin_write(_, _, expiry) returned true and expiry == expiry_of(written)
+  }
+
+  if token == @contents[account] and not @problems.has(account) { return }
+  if not @expiries.begin_write(account, expiry_of(token)) {
+    @problems[account] = "its file can't be written until its parent's or its child's is"
+    return
+  }
+
+  write_token("{@folder}/{@names[account]}.json", token) catch e {
+    @problems[account] = "its file can't be written: {e}"
+    return
+  }
+
+  @expiries.end_write(account, expiry_of(token))
+  @contents[account] = token
+  _ = @problems.swap_remove(account)
+}
+
+// A save replaces the file by a rename, so a reader sees the old one or the new one. It also keeps
+// any group and mode that the operator gave the file.
+fn write_token(file: Path, token: Access?) {
+  if token is some(access) { io.save(file, "{json.encode(access)}\n") } else { io.remove(file) }
+}

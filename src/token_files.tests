@@ -1,0 +1,66 @@
+import system { FakeDisk }
+import ./helpers { access, account }
+
+with Fs, Disk, FileInfo, FileControl = FakeDisk.new()
+
+fn open_family() -> TokenFiles {
+  io.make_folders("tokens")
+  TokenFiles.open("tokens", [
+    account("a", :reusable),
+    account("b", :child(0)),
+    account("c", :child(1)),
+  ])
+}
+
+fn ending_at(expiries: [Int]) -> Tokens {
+  Tokens.new([none, 0, 1], expiries.map(expiry => some(access("t", 0, expiry))))
+}
+
+fn is_disk_in_order() -> Bool {
+  expiries = ["a", "b", "c"].map(name => {
+    saved = Fs.files.get("tokens/{name}.json") else return Moment.epoch()
+    (json.try_decode<Access>(saved.utf8_lossy()) else panic("a file isn't whole")).expires_at
+  })
+
+  expiries[0] >= expiries[1] >= expiries[2]
+}
+
+test "a file has the token and its times, and the next run finds it" {
+  var files = open_family()
+  files.publish(ending_at([60, 60, 30]))
+  expect io.read_text("tokens/c.json")
+    == `{"access_token":"t","obtained_at":"1970-01-01T00:00:00.000Z",`
+      + `"expires_at":"1970-01-01T00:00:30.000Z"}`
+      + "\n"
+  expect open_family().contents == ending_at([60, 60, 30]).held
+}
+
+test "one call publishes any change" (changes: List<[u8; 3]>) {
+  var files = open_family()
+  for change in changes.first_items(5) {
+    wanted = ending_at(change.map(expiry => Int(expiry)))
+    always(is_disk_in_order, () => files.publish(wanted))
+    expect files.problems.is_empty() and open_family().contents == wanted.held
+  }
+}
+
+test "a child's file is removed if its parent's is lost" {
+  var earlier = open_family()
+  earlier.publish(ending_at([60, 60, 30]))
+  io.save("tokens/b.json", "damaged")
+
+  var files = open_family()
+  files.publish(Tokens.new([none, 0, 1], files.contents))
+  expect files.problems.is_empty() and not io.exists("tokens/c.json")
+}
+
+test "whichever writes fail, the files stay whole and in order, and then catch up" {
+  var files = open_family()
+  files.publish(ending_at([50, 50, 50]))
+  always(is_disk_in_order, () => simulate(() => {
+    for expiry in [90, 20, 50] { files.publish(ending_at([expiry, expiry, expiry])) }
+  }))
+
+  files.publish(ending_at([50, 50, 50]))
+  expect files.problems.is_empty() and open_family().contents == ending_at([50, 50, 50]).held
+}
