@@ -3,7 +3,7 @@ import ./config { Account }
 import ./issuer { Outcome }
 import ./schedule { Schedule, at_once }
 import ./tokens { Access, Tokens }
-import ./vault { Vault }
+import ./vault { Lack, Vault }
 
 // An issuer that hangs only holds up its own accounts.
 const max_in_flight_per_issuer = 16
@@ -203,4 +203,10 @@ fn Keeper.accept(edit self, job: Job, access: Access, now: Moment) {
 fn Keeper.blame_parent(edit self, job: Job, parent: Size) {
   is_current = @tokens.held[parent]?.access_token == job.secret
   if is_current and @blamed_parent.add(job.account) { @schedules[parent].demand() }
+}
+
+// Why a person has to sign in to this account, if they do. Nobody signs in to a child.
+pub fn Keeper.lack(self, account: Size) -> Lack? {
+  if @accounts[account].kind is :child(_) or @schedules[account].is_in_flight { return none }
+  if @vault.credential(@accounts[account].name) is :missing(lack) { lack } else { none }
 }

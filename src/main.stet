@@ -2,9 +2,14 @@
 //
 // Keeps the access tokens of the accounts in DIR/config.json fresh.
 import cli
+import client
 import io
 import settings
+import sockets
+import system
+import web { Http }
 import ./config
+import ./daemon
 
 // Keeps short-lived access tokens fresh for local programs.
 data Options {
@@ -16,6 +21,7 @@ Options is cli.Cli { folder as "DIR", command as "COMMAND" }
 
 type Command =
   | check  // check config.json
+  | run    // keep the tokens fresh, until SIGTERM or Ctrl-C
 
 fn load_accounts() -> List<config.Account> {
   settings.load(() => {
@@ -24,12 +30,33 @@ fn load_accounts() -> List<config.Account> {
   })
 }
 
+fn check() -> u8 {
+  accounts = load_accounts() catch e { return io.report(2, "keeper: {e}") }
+  Console.print("config.json lists {accounts.size.with_noun("account", "accounts")}")
+  0
+}
+
+fn run(folder: Path) -> u8 {
+  accounts = load_accounts() catch e { return io.report(2, "keeper: {e}") }
+  system.private_file_modes()
+  (exit_code, _) = sockets.until_signal([:int, :term, :hup], daemon.grace, () => {
+    with Http = client.new_pool(quiet: true) {
+      daemon.run("{folder}/state", "{folder}/tokens", accounts) catch e {
+        return io.report(1, "keeper: {e}")
+      }
+    }
+
+    u8(0)
+  })
+
+  exit_code
+}
+
 fn main() -> u8 {
   options = cli.read<Options>("keeper") catch e { return cli.report(e) }
-  accounts = load_accounts() catch e { return io.report(2, "keeper: {e}") }
+  folder = options.folder.path()
   match options.command {
-    :check => Console.print("config.json lists {accounts.size.with_noun("account", "accounts")}")
+    :check => check()
+    :run => run(folder)
   }
-
-  0
 }

@@ -3,14 +3,14 @@ import server/scenarios { CommandResult, run_command, write_file }
 
 with scenarios
 
-fn check(accounts: Str) -> CommandResult {
+fn check_config(accounts: Str) -> CommandResult {
   write_file("k/config.json", "\{\"accounts\": [{accounts}]\}")
   run_command("k check")
 }
 
 test "a good config is accepted" {
   scenarios.run(main, autostart: false, () => {
-    result = check(`
+    result = check_config(`
       {"name": "a", "issuer": "https://x.example/token", "single_use": false},
       {"name": "b", "issuer": "https://x.example/token", "parent": "a", "scope": "read"}
       `)
@@ -19,7 +19,7 @@ test "a good config is accepted" {
 }
 
 fn is_refused(accounts: Str, message: Str) -> Bool {
-  result = check(accounts)
+  result = check_config(accounts)
   result.exit_code == 2 and result.stderr.contains(message)
 }
 

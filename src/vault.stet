@@ -81,8 +81,20 @@ pub fn load(file: Path) -> Vault {
   }
 }
 
-pub fn save(file: Path, vault: Vault) {
-  claim if succeeds { io.save_private returned _ }
+// `saved` is what the file is known to hold. A failed save may or may not have changed it.
+pub type VaultFile { path: Path, saved: Vault? = none }
 
-  io.save_private(file, json.encode(vault))
+pub fn VaultFile.at(take path: Path) -> VaultFile { VaultFile { path } }
+
+pub fn VaultFile.save(edit self, vault: Vault) {
+  claim if succeeds {
+    @saved == vault and (old @saved == vault or io.save_private returned _)
+  }
+
+  claim if fails { @saved is none }
+
+  if @saved == vault { return }
+  @saved = none
+  io.save_private(@path, json.encode(vault))
+  @saved = vault
 }

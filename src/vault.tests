@@ -47,7 +47,8 @@ test "nobody can sign in with a single-use token twice" {
 }
 
 test "a vault reads back as it was saved" (vault: Vault) {
-  save("vault.json", vault)
+  var file = VaultFile.at("vault.json")
+  file.save(vault)
   expect load("vault.json") == vault
 }
 

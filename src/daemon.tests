@@ -1,0 +1,99 @@
+import server/scenarios {
+  Peers, becomes_true, checkpoint, move_clock, read_file, run_command, set_disk_fault, set_peer,
+  start_command, wait, write_file,
+}
+import ./world {
+  Issuer, are_files_in_order, is_fresh, names, published, start_keeper, token_of, with_accounts,
+}
+
+with scenarios, Peers = Issuer {}
+
+test "every token is renewed before it runs out, and no more often than that takes" {
+  with_accounts(() => {
+    Peers.lives = Map.of_pairs([("mail", 120), ("label", 40), ("docs", 200)])
+    Peers.delay_ms = 1000
+    _ = start_keeper()
+    for _ in 0..200 {
+      wait(2s)
+      expect names.all(name => is_fresh(name)) and are_files_in_order()
+    }
+
+    // Twice, `label` falls due while its parent is being renewed, and so is renewed again after it.
+    expect Peers.counts == Map.of_pairs([("mail", 5), ("inbox", 5), ("label", 16), ("docs", 3)])
+  })
+}
+
+test "a restart keeps the parents' tokens, and a suspended machine catches up" {
+  with_accounts(() => {
+    start_keeper().signal(:kill)
+    _ = start_keeper()
+    wait(20s)
+    expect token_of("mail") == "mail-access-1" and token_of("inbox") == "inbox-access-2"
+
+    move_clock(48h)
+    expect becomes_true(15s, () => names.all(name => is_fresh(name)))
+  })
+}
+
+test "an issuer that's down or busy doesn't cost a single-use token" {
+  with_accounts(() => {
+    set_peer("issuer", each(:down, :status(429), :status(401)))
+    _ = start_command("k run")
+    wait(10s)
+    set_peer("issuer", :ok)
+    expect becomes_true(20s, () => names.all(name => is_fresh(name)))
+  })
+}
+
+test "after a lost reply, only a reusable token is sent again" {
+  with_accounts(() => {
+    set_peer("issuer", :late(1s))
+    process = start_command("k run")
+    wait(5s)
+    set_peer("issuer", :ok)
+    wait(1m)
+    expect is_fresh("docs") and published("mail") is none and Peers.counts["mail"] == 1
+    expect process.stderr().contains("account mail: needs a sign-in: its single-use token was sent")
+  })
+}
+
+test "SIGTERM waits for the renewal in flight" {
+  with_accounts(() => {
+    Peers.delay_ms = 20_000
+    process = start_command("k run")
+    wait(1s)
+    process.signal(:term)
+    expect process.wait_for_exit(25s) == 0 and token_of("mail") == "mail-access-1"
+    expect Peers.counts.get("inbox") is none
+  })
+}
+
+test "while the replacement can't be saved, its access token isn't published" {
+  with_accounts(() => {
+    Peers.delay_ms = 2000
+    process = start_command("k run")
+    wait(1s)
+    set_disk_fault(:full)
+    wait(10s)
+    expect published("mail") is none and process.stderr().count("the vault can't be saved") == 1
+
+    set_disk_fault(:ok)
+    expect becomes_true(2s, () => token_of("mail") == "mail-access-1")
+    expect (read_file("k/state/vault.json") else "").contains("mail-renewal-1")
+  })
+}
+
+test "a second keeper refuses to start" {
+  with_accounts(() => {
+    _ = start_keeper()
+    second = run_command("k run")
+    expect second.exit_code == 1 and second.stderr.contains("another keeper is running")
+  })
+}
+
+test "a damaged vault is left alone" {
+  with_accounts(() => {
+    write_file("k/state/vault.json", "damaged")
+    expect run_command("k run").exit_code == 1 and read_file("k/state/vault.json") == "damaged"
+  })
+}

@@ -1,0 +1,57 @@
+// What the running keeper's tasks share. No task runs during another's call, so each is one step.
+import tasks
+import ./issuer { Outcome }
+import ./keeper { Job, Keeper }
+import ./tokens { Tokens }
+import ./vault { Lack, Vault }
+
+// This is woken at each change.
+pub const changed = tasks.Notify.new()
+
+pub shared port Shared = State { begin_round, finish, stop, has_news, next_wake, lack }
+
+pub type State {
+  keeper: Keeper,
+  // Whether anything has happened since the last round began.
+  is_dirty: Bool = false,
+  is_stopping: Bool = false,
+}
+
+// One moment's state. Its vault has to be saved before its jobs are sent or its tokens published.
+pub data Round {
+  vault: Vault,
+  jobs: List<Job>,
+  tokens: Tokens,
+  // The keeper is stopping, and no renewal is left in flight.
+  is_last: Bool,
+}
+
+pub fn State.new(take keeper: Keeper) -> State { State { keeper } }
+
+fn State.begin_round(edit self, now: Moment) -> Round {
+  claim result.vault == @keeper.vault and result.tokens.held == @keeper.tokens.held
+
+  @is_dirty = false
+  jobs = if @is_stopping { List<Job>() } else { @keeper.start_due(now) }
+  is_last = @is_stopping and not @keeper.schedules.any(schedule => schedule.is_in_flight)
+  Round { vault: @keeper.vault, jobs, tokens: @keeper.tokens, is_last }
+}
+
+fn State.finish(edit self, job: Job, outcome: Outcome, now: Moment) {
+  @keeper.finish(job, outcome, now)
+  @note_change()
+}
+
+fn State.stop(edit self) {
+  @is_stopping = true
+  @note_change()
+}
+
+fn State.note_change(edit self) {
+  @is_dirty = true
+  changed.wake_all()
+}
+
+fn State.has_news(self) -> Bool { @is_dirty }
+fn State.next_wake(self, now: Moment) -> Moment? { @keeper.next_wake(now) }
+fn State.lack(self, account: Size) -> Lack? { @keeper.lack(account) }

@@ -1,0 +1,109 @@
+// A simulated machine for the real main, and an issuer that checks the rules at each call.
+import json
+import web
+import server/scenarios {
+  FakeResponse, HostProcess, PeerRequest, Peers, becomes_true, checkpoint, peer_address, read_file,
+  start_command,
+}
+import ./main
+import ./tokens { Access }
+
+// An account's client_id is its name. `mail` has a single-use token, and `docs` a reusable one.
+pub shared type Issuer {
+  // How many seconds each account's tokens last, if that isn't an hour.
+  pub lives: Map<Text, Int> = Map(),
+  pub delay_ms: Int = 0,
+  pub revoked: Set<Text> = Set(),
+  pub consumed: Set<Text> = Set(),
+  pub expiries: Map<Text, Moment> = Map(),
+  // How many tokens each account has had, and until when its last call is unanswered.
+  pub counts: Map<Text, Int> = Map(),
+  pub busy_until: Map<Text, Moment> = Map(),
+}
+
+pub Issuer is Peers {
+  fn respond(edit self, request: PeerRequest) -> FakeResponse {
+    expect request.route == ["POST", "token"]
+    name = field(request, "client_id") else panic("each account has a client_id")
+    if @delay_ms > 0 {
+      expect request.at >= (@busy_until.get(name) else request.at)  // Renewals never overlap.
+      @busy_until[name] = request.at + 1ms * @delay_ms
+    }
+
+    shown = field(request, "refresh_token") else field(request, "subject_token") else ""
+    expect not @consumed.has(shown)  // A single-use token is never sent twice.
+    has_expired = @expiries.get(shown) is some(expiry) and expiry <= request.at
+    if has_expired or @revoked.has(shown) {
+      return FakeResponse { status: 400, body: `{"error": "invalid_grant"}` }
+    }
+
+    @counts.increment(name)
+    token = "{name}-access-{@counts[name]}"
+    life = @lives.get(name) else 3600
+    @expiries[token] = request.at + 1s * life
+    var reply = json.object().put("access_token", token).put("expires_in", life)
+    if name == "mail" {
+      @consumed.add(shown)
+      reply = reply.put("refresh_token", "mail-renewal-{@counts[name]}")
+    }
+
+    FakeResponse { body: reply.finish(), delay_ms: @delay_ms }
+  }
+}
+
+fn field(request: PeerRequest, name: Str) -> Text? {
+  web.form_decode(
+    try request.body.split('&').filter_map(pair => pair.strip_prefix("{name}=")).first()
+  )
+}
+
+// `inbox` is a child of `mail`, and `label` is a child of `inbox`.
+fn config_text() -> Text {
+  issuer = "{peer_address("issuer")}/token"
+  entries = [("mail", ""), ("inbox", "mail"), ("label", "inbox"), ("docs", "")].map(
+    ((name, parent)) => {
+      var entry = json.object().put("name", name).put("client_id", name).put("issuer", issuer)
+      if parent != "" { entry = entry.put("parent", parent) }
+      if name == "docs" {
+        entry = entry.put("single_use", false).put("client_secret", "docs-secret")
+      }
+
+      entry.finish()
+    }
+  )
+
+  json.object().raw_list("accounts", entries).finish()
+}
+
+// `mail` and `docs` have been signed in to, but the keeper isn't running yet.
+pub fn with_accounts(scene: fn()) {
+  saved = `{"credentials": {"mail": {"held": "mail-renewal-0"}, "docs": {"held": "docs-renewal"}}}`
+  text = config_text()
+  files: [(Str, [u8])] = [("k/config.json", text), ("k/state/vault.json", saved)]
+  scenarios.run(main.main, autostart: false, files: files, scene)
+}
+
+pub const names: [Str] = ["mail", "inbox", "label", "docs"]
+
+pub fn published(name: Str) -> Access? {
+  json.try_decode<Access>(try read_file("k/tokens/{name}.json")) else panic("a file isn't whole")
+}
+
+pub fn token_of(name: Str) -> Text? { published(name)?.access_token }
+pub fn clock() -> Moment { Moment.from_ms(checkpoint().at) }
+
+pub fn is_fresh(name: Str) -> Bool {
+  published(name) is some(access) and access.expires_at > clock()
+}
+
+pub fn are_files_in_order() -> Bool {
+  expiries = names.map(name => published(name)?.expires_at else Moment.epoch())
+  expiries[0] >= expiries[1] >= expiries[2]
+}
+
+// Starts the keeper, and waits until every account has a token.
+pub fn start_keeper() -> HostProcess {
+  process = start_command("k run")
+  expect becomes_true(10s, () => names.all(name => is_fresh(name)))
+  process
+}
