@@ -4,4 +4,5 @@ stet 55 sha384:26ddffcae810c9e652173bd82c143449b901fbec22662ef3d37be99e9c436ea6b
 limits src/main.stet
   may read $1/config.json
   may edit $1/state, $1/tokens
-  may connect to config
+  may connect to config, $1/state/socket
+  may listen on $1/state/socket

@@ -1,10 +1,12 @@
 // The running keeper. Each renewal has a task of its own, and one loop does all of the writing.
 import error
 import io
+import net
 import queue
 import system
 import tasks
 import ./config { Account }
+import ./control
 import ./issuer { Outcome }
 import ./keeper { Job, Keeper }
 import ./state { Shared, State, changed }
@@ -30,6 +32,7 @@ pub fn run(state_folder: Path, token_folder: Path, accounts: [Account]) {
   files = TokenFiles.open(token_folder, accounts)
   start = Keeper.new(accounts, vault.load(vault_path), files.contents)
   var writer = Writer { vault_file: VaultFile.at(vault_path), files }
+  listener = net.listen_at("{state_folder}/socket")
 
   with Shared = State.new(start) {
     for index, account in accounts { log_if_sign_in_needed(index, account) }
@@ -37,7 +40,8 @@ pub fn run(state_folder: Path, token_folder: Path, accounts: [Account]) {
       // Canceling a renewal could lose its replacement, so these are left to end by themselves.
       () => tasks.uncanceled(forever, () => keep_fresh(accounts, edit writer)),
       () => {
-        _ = tasks.sleep(forever)
+        control.serve(listener)
+        Net.close(listener)
         Log.line("stopping once the renewals in flight have been saved")
         Shared.stop()
       },
@@ -51,6 +55,7 @@ fn keep_fresh(accounts: [Account], edit writer: Writer) {
     send => loop {
       now = Clock.now()
       is_done = writer.do_round(now, send)
+      Shared.set_problems(writer.vault_problem, writer.files.problems)
       writer.log_new_problems(accounts)
       if is_done { return }
 
@@ -117,6 +122,7 @@ fn Writer.do_round(edit self, now: Moment, send: fn(take Job) -> Bool) -> Bool {
   @vault_problem = none
   send_all(round.jobs, send)
   @files.publish(round.tokens)
+  Shared.publish(round.tokens)
   round.is_last
 }
 

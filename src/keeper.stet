@@ -210,3 +210,10 @@ pub fn Keeper.lack(self, account: Size) -> Lack? {
   if @accounts[account].kind is :child(_) or @schedules[account].is_in_flight { return none }
   if @vault.credential(@accounts[account].name) is :missing(lack) { lack } else { none }
 }
+
+// The account that a person signs in to for this one: itself, or its furthest ancestor.
+pub fn Keeper.root_of(self, account: Size) -> Size {
+  var root = account
+  while @tokens.parents[root] is some(parent) { root = parent }
+  root
+}

@@ -10,6 +10,7 @@ import system
 import web { Http }
 import ./config
 import ./daemon
+import ./protocol { Request }
 
 // Keeps short-lived access tokens fresh for local programs.
 data Options {
@@ -20,8 +21,9 @@ data Options {
 Options is cli.Cli { folder as "DIR", command as "COMMAND" }
 
 type Command =
-  | check  // check config.json
-  | run    // keep the tokens fresh, until SIGTERM or Ctrl-C
+  | check   // check config.json
+  | run     // keep the tokens fresh, until SIGTERM or Ctrl-C
+  | status  // list the accounts, and exit with 3 if one needs a sign-in
 
 fn load_accounts() -> List<config.Account> {
   settings.load(() => {
@@ -52,11 +54,19 @@ fn run(folder: Path) -> u8 {
   exit_code
 }
 
+fn ask(folder: Path, request: Request) -> u8 {
+  reply = protocol.ask("{folder}/state/socket", request)
+  io.write_stdout(reply.output) catch e { return io.report(1, "keeper: the output was lost: {e}") }
+  if reply.complaint is some(complaint) { Log.line("keeper: {system.unquoted_line(complaint)}") }
+  reply.verdict.exit_code
+}
+
 fn main() -> u8 {
   options = cli.read<Options>("keeper") catch e { return cli.report(e) }
   folder = options.folder.path()
   match options.command {
     :check => check()
     :run => run(folder)
+    :status => ask(folder, :status)
   }
 }

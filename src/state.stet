@@ -2,16 +2,29 @@
 import tasks
 import ./issuer { Outcome }
 import ./keeper { Job, Keeper }
+import ./published { Published }
+import ./status { Report }
 import ./tokens { Tokens }
 import ./vault { Lack, Vault }
 
 // This is woken at each change.
 pub const changed = tasks.Notify.new()
 
-pub shared port Shared = State { begin_round, finish, stop, has_news, next_wake, lack }
+pub shared port Shared = State {
+  begin_round,
+  publish,
+  set_problems,
+  finish,
+  stop,
+  has_news,
+  next_wake,
+  lack,
+  report,
+}
 
 pub type State {
   keeper: Keeper,
+  shown: Published,
   // Whether anything has happened since the last round began.
   is_dirty: Bool = false,
   is_stopping: Bool = false,
@@ -26,7 +39,9 @@ pub data Round {
   is_last: Bool,
 }
 
-pub fn State.new(take keeper: Keeper) -> State { State { keeper } }
+pub fn State.new(take keeper: Keeper) -> State {
+  State { shown: Published { tokens: keeper.tokens }, keeper }
+}
 
 fn State.begin_round(edit self, now: Moment) -> Round {
   claim result.vault == @keeper.vault and result.tokens.held == @keeper.tokens.held
@@ -35,6 +50,13 @@ fn State.begin_round(edit self, now: Moment) -> Round {
   jobs = if @is_stopping { List<Job>() } else { @keeper.start_due(now) }
   is_last = @is_stopping and not @keeper.schedules.any(schedule => schedule.is_in_flight)
   Round { vault: @keeper.vault, jobs, tokens: @keeper.tokens, is_last }
+}
+
+fn State.publish(edit self, take tokens: Tokens) { @shown.tokens = tokens }
+
+fn State.set_problems(edit self, take vault_problem: Text?, take file_problems: Map<Int, Text>) {
+  @shown.vault_problem = vault_problem
+  @shown.file_problems = file_problems
 }
 
 fn State.finish(edit self, job: Job, outcome: Outcome, now: Moment) {
@@ -55,3 +77,4 @@ fn State.note_change(edit self) {
 fn State.has_news(self) -> Bool { @is_dirty }
 fn State.next_wake(self, now: Moment) -> Moment? { @keeper.next_wake(now) }
 fn State.lack(self, account: Size) -> Lack? { @keeper.lack(account) }
+fn State.report(self, now: Moment) -> Report { status.report(@keeper, @shown, now) }

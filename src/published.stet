@@ -1,0 +1,9 @@
+// What the keeper may tell others.
+import ./tokens { Tokens }
+
+// These lag behind the keeper's own tokens until their replacements have been saved.
+pub data Published {
+  tokens: Tokens,
+  vault_problem: Text? = none,
+  file_problems: Map<Int, Text> = Map(),
+}
