@@ -1,27 +1,30 @@
 // Answers the commands' requests. The socket is in a folder that only the keeper's user can enter.
 import net
 import tasks
-import ./protocol { Reply, Request, patience }
-import ./state { Shared }
+import ./config { Account }
+import ./demands { Answer, Demand }
+import ./protocol { AccountRequest, Reply, Request, patience }
+import ./state { Shared, changed }
 
 // Serves each caller in a task of its own, until it's canceled.
-pub fn serve(listener: net.Conn) {
+pub fn serve(listener: net.Conn, accounts: [Account]) {
   tasks.workers(
     () => listener.next_client(),
-    caller => serve_caller(caller) catch e {
+    caller => serve_caller(caller, accounts) catch e {
       if not tasks.is_canceled() { Log.line("a caller wasn't answered: {e}") }
     },
   )
 }
 
-fn serve_caller(caller: net.Conn) {
+fn serve_caller(caller: net.Conn, accounts: [Account]) {
   request = tasks.limit_waits(patience, () => protocol.receive<Request>(caller))
-  reply = answer(request)
+  reply = answer(request, accounts)
   tasks.limit_waits(patience, () => protocol.send(caller, reply))
 }
 
-fn answer(request: Request) -> Reply {
+fn answer(request: Request, accounts: [Account]) -> Reply {
   match request {
+    :about(asked) => tasks.limit_waits(asked.wait, () => answer_about(asked, accounts))
     :status => {
       report = Shared.report(Clock.now())
       Reply {
@@ -30,4 +33,32 @@ fn answer(request: Request) -> Reply {
       }
     }
   }
+}
+
+fn answer_about(asked: AccountRequest, accounts: [Account]) -> Reply {
+  account = accounts.find_where(known => known.name == asked.name)
+    else return Reply { verdict: :bad_request, complaint: "there's no account named {asked.name}" }
+  demand = match asked.action {
+    :get => Shared.demand(account, none, Clock.now())
+    :replace(refused) => Shared.demand(account, refused, Clock.now())
+  }
+
+  wait_for_token(demand, accounts)
+}
+
+fn wait_for_token(demand: Demand, accounts: [Account]) -> Reply {
+  match changed.wait_for_item(() => Shared.answer(demand, Clock.now())) {
+    :ok(:token(token)) => Reply { verdict: :done, output: "{token}\n" }
+    :ok(:needs_sign_in(root)) => sign_in_needed(root, accounts)
+    :done | :not_yet => {
+      reason = Shared.explain(demand.account, Clock.now())
+      name = accounts[demand.account].name
+      Reply { verdict: :failed, complaint: "{name} has no new token yet: {reason}" }
+    }
+  }
+}
+
+fn sign_in_needed(account: Size, accounts: [Account]) -> Reply {
+  reason = Shared.explain(account, Clock.now())
+  Reply { verdict: :needs_sign_in, complaint: "{accounts[account].name} needs a sign-in: {reason}" }
 }

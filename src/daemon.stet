@@ -40,7 +40,7 @@ pub fn run(state_folder: Path, token_folder: Path, accounts: [Account]) {
       // Canceling a renewal could lose its replacement, so these are left to end by themselves.
       () => tasks.uncanceled(forever, () => keep_fresh(accounts, edit writer)),
       () => {
-        control.serve(listener)
+        control.serve(listener, accounts)
         Net.close(listener)
         Log.line("stopping once the renewals in flight have been saved")
         Shared.stop()
@@ -122,7 +122,7 @@ fn Writer.do_round(edit self, now: Moment, send: fn(take Job) -> Bool) -> Bool {
   @vault_problem = none
   send_all(round.jobs, send)
   @files.publish(round.tokens)
-  Shared.publish(round.tokens)
+  Shared.publish(round.tokens, round.successes)
   round.is_last
 }
 

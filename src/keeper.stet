@@ -205,6 +205,16 @@ fn Keeper.blame_parent(edit self, job: Job, parent: Size) {
   if is_current and @blamed_parent.add(job.account) { @schedules[parent].demand() }
 }
 
+// A program reports that this access token didn't work. Returns whether it's still the account's
+// latest. If it isn't, the program only needs the newer one, so latecomers cause no more renewals.
+pub fn Keeper.refuse(edit self, account: Size, token: Str) -> Bool {
+  is_latest = @tokens.held[account]?.access_token == token
+  if is_latest { @schedules[account].demand() }
+  is_latest
+}
+
+pub fn Keeper.successes(self) -> List<Int> { @schedules.map(schedule => schedule.successes) }
+
 // Why a person has to sign in to this account, if they do. Nobody signs in to a child.
 pub fn Keeper.lack(self, account: Size) -> Lack? {
   if @accounts[account].kind is :child(_) or @schedules[account].is_in_flight { return none }

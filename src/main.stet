@@ -3,6 +3,7 @@
 // Keeps the access tokens of the accounts in DIR/config.json fresh.
 import cli
 import client
+import error
 import io
 import settings
 import sockets
@@ -10,7 +11,8 @@ import system
 import web { Http }
 import ./config
 import ./daemon
-import ./protocol { Request }
+import ./issuer
+import ./protocol { Action, AccountRequest, Request }
 
 // Keeps short-lived access tokens fresh for local programs.
 data Options {
@@ -21,9 +23,19 @@ data Options {
 Options is cli.Cli { folder as "DIR", command as "COMMAND" }
 
 type Command =
-  | check   // check config.json
-  | run     // keep the tokens fresh, until SIGTERM or Ctrl-C
-  | status  // list the accounts, and exit with 3 if one needs a sign-in
+  | check                            // check config.json
+  | run                              // keep the tokens fresh, until SIGTERM or Ctrl-C
+  | status                           // list the accounts, and exit with 3 if one needs a sign-in
+  | get(account: Text, Waiting)      // print a valid access token
+  | replace(account: Text, Waiting)  // read an access token that didn't work, and print a newer one
+
+data Waiting {
+  wait: Wait = 60s,  // how long to wait for a renewal
+}
+
+Waiting is cli.Cli { wait as "--wait DURATION" }
+
+type Wait = Duration where it >= 1s, "must be at least 1s"
 
 fn load_accounts() -> List<config.Account> {
   settings.load(() => {
@@ -61,6 +73,17 @@ fn ask(folder: Path, request: Request) -> u8 {
   reply.verdict.exit_code
 }
 
+fn ask_about(folder: Path, name: Str, action: Action, waiting: Waiting) -> u8 {
+  ask(folder, :about(AccountRequest { name, action, wait: waiting.wait }))
+}
+
+// A token isn't an argument, since other users can see those.
+fn read_token() -> Text {
+  line = io.read_stdin_line(system.no_limit) else []
+  if line.utf8() is some(token) and issuer.is_token(token) { return token }
+  fail error.other("expected a token on the first line of standard input")
+}
+
 fn main() -> u8 {
   options = cli.read<Options>("keeper") catch e { return cli.report(e) }
   folder = options.folder.path()
@@ -68,5 +91,10 @@ fn main() -> u8 {
     :check => check()
     :run => run(folder)
     :status => ask(folder, :status)
+    :get(account, waiting) => ask_about(folder, account, :get, waiting)
+    :replace(account, waiting) => {
+      refused = read_token() catch e { return io.report(2, "keeper: {e}") }
+      ask_about(folder, account, :replace(refused), waiting)
+    }
   }
 }

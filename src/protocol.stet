@@ -5,9 +5,14 @@ import net
 import streams
 import system
 import tasks
+import time
 
-pub type Request = status
+pub type Request = status | about(AccountRequest)
 pub Request is Json
+
+// `wait` is how long the keeper may take to do it.
+pub data AccountRequest { name: Text, action: Action, wait: time.Seconds }
+pub type Action = get | replace(refused: Text)
 
 pub table Verdict | exit_code: u8 {
   done            | 0
@@ -39,7 +44,8 @@ pub fn ask(socket: Path, request: Request) -> Reply {
     return Reply { verdict: :failed, complaint: "can't reach the keeper. Is it running? {e}" }
   }
 
-  tasks.limit_waits(patience, () => {
+  time_limit = if request is :about(asked) { asked.wait + patience } else { patience }
+  tasks.limit_waits(time_limit, () => {
     send(connection, request)
     receive<Reply>(connection)
   }) catch e {

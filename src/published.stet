@@ -4,6 +4,8 @@ import ./tokens { Tokens }
 // These lag behind the keeper's own tokens until their replacements have been saved.
 pub data Published {
   tokens: Tokens,
+  // How many times each account had been renewed by then.
+  successes: List<Int>,
   vault_problem: Text? = none,
   file_problems: Map<Int, Text> = Map(),
 }

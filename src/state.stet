@@ -1,5 +1,6 @@
 // What the running keeper's tasks share. No task runs during another's call, so each is one step.
 import tasks
+import ./demands { Answer, Demand }
 import ./issuer { Outcome }
 import ./keeper { Job, Keeper }
 import ./published { Published }
@@ -20,6 +21,9 @@ pub shared port Shared = State {
   next_wake,
   lack,
   report,
+  explain,
+  demand,
+  answer,
 }
 
 pub type State {
@@ -35,12 +39,13 @@ pub data Round {
   vault: Vault,
   jobs: List<Job>,
   tokens: Tokens,
+  successes: List<Int>,
   // The keeper is stopping, and no renewal is left in flight.
   is_last: Bool,
 }
 
 pub fn State.new(take keeper: Keeper) -> State {
-  State { shown: Published { tokens: keeper.tokens }, keeper }
+  State { shown: Published { tokens: keeper.tokens, successes: keeper.successes() }, keeper }
 }
 
 fn State.begin_round(edit self, now: Moment) -> Round {
@@ -49,10 +54,20 @@ fn State.begin_round(edit self, now: Moment) -> Round {
   @is_dirty = false
   jobs = if @is_stopping { List<Job>() } else { @keeper.start_due(now) }
   is_last = @is_stopping and not @keeper.schedules.any(schedule => schedule.is_in_flight)
-  Round { vault: @keeper.vault, jobs, tokens: @keeper.tokens, is_last }
+  Round {
+    vault: @keeper.vault,
+    jobs,
+    tokens: @keeper.tokens,
+    successes: @keeper.successes(),
+    is_last,
+  }
 }
 
-fn State.publish(edit self, take tokens: Tokens) { @shown.tokens = tokens }
+fn State.publish(edit self, take tokens: Tokens, take successes: List<Int>) {
+  @shown.tokens = tokens
+  @shown.successes = successes
+  changed.wake_all()
+}
 
 fn State.set_problems(edit self, take vault_problem: Text?, take file_problems: Map<Int, Text>) {
   @shown.vault_problem = vault_problem
@@ -62,6 +77,18 @@ fn State.set_problems(edit self, take vault_problem: Text?, take file_problems: 
 fn State.finish(edit self, job: Job, outcome: Outcome, now: Moment) {
   @keeper.finish(job, outcome, now)
   @note_change()
+}
+
+// `refused` is a token that the program has found not to work.
+fn State.demand(edit self, account: Size, refused: Text?, now: Moment) -> Demand {
+  // The machine may have just woken, with the loop still asleep.
+  if @shown.tokens.valid_token(account, now) is none { @note_change() }
+
+  token = refused else return Demand { account }
+  successes = @keeper.schedules[account].successes
+  if not @keeper.refuse(account, token) { return Demand { account, successes } }
+  @note_change()
+  Demand { account, successes: successes + 1 }
 }
 
 fn State.stop(edit self) {
@@ -78,3 +105,11 @@ fn State.has_news(self) -> Bool { @is_dirty }
 fn State.next_wake(self, now: Moment) -> Moment? { @keeper.next_wake(now) }
 fn State.lack(self, account: Size) -> Lack? { @keeper.lack(account) }
 fn State.report(self, now: Moment) -> Report { status.report(@keeper, @shown, now) }
+
+fn State.explain(self, account: Size, now: Moment) -> Text {
+  status.describe(@keeper, @shown, account, now).1
+}
+
+fn State.answer(self, demand: Demand, now: Moment) -> Answer? {
+  demand.answer(@keeper, @shown, now)
+}

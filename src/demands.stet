@@ -1,0 +1,36 @@
+// A program's demand for a token, and when it has its answer. A demand starts no renewal of its
+// own, so any number of them can wait for the same one.
+import ./keeper { Keeper }
+import ./published { Published }
+
+// It's met by a valid token, once the account has been renewed this many times.
+pub data Demand { account: Size, successes: Int = 0 }
+
+// `needs_sign_in` holds the account that a person has to sign in to.
+pub type Answer = token(Text) | needs_sign_in(Size)
+
+// Returns none while it's worth waiting.
+pub fn Demand.answer(self, keeper: Keeper, shown: Published, now: Moment) -> Answer? {
+  // Nobody is given a token that's unpublished or has expired.
+  claim if result is some(:token(token)) {
+    shown.tokens.held[@account] is some(access)
+      and access.access_token == token
+      and now < access.expires_at
+  }
+
+  successes = shown.successes[@account]
+  if successes >= @successes and shown.tokens.valid_token(@account, now) is some(token) {
+    return :token(token)
+  }
+
+  root = keeper.root_of(@account)
+  schedule = keeper.schedules[@account]
+  if keeper.lack(root) is none or schedule.is_in_flight or schedule.successes > successes {
+    return none
+  }
+
+  // A child can still be renewed for as long as its ancestor's last token works.
+  has_chance =
+    root != @account and schedule.failures == 0 and keeper.tokens.valid_token(root, now) is not none
+  if has_chance { none } else { :needs_sign_in(root) }
+}

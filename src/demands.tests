@@ -1,0 +1,106 @@
+import tasks
+import server/scenarios {
+  CommandResult, Peers, move_clock, run_command, set_disk_fault, set_peer, start_command, wait,
+}
+import ./world { Issuer, start_keeper, token_of, with_accounts }
+
+with scenarios, Peers = Issuer {}
+
+fn replace_token(name: Str, refused: Str) -> CommandResult {
+  run_command("k replace {name}", input: "{refused}\n")
+}
+
+test "a valid token is given at once, even if the issuer is down" {
+  with_accounts(() => {
+    _ = start_keeper()
+    set_peer("issuer", :down)
+    move_clock(50m)
+    wait(11s)
+    expect run_command("k get label") == CommandResult { stdout: "label-access-1\n" }
+  })
+}
+
+test "after a suspend, programs wait for one renewal of each generation" {
+  with_accounts(() => {
+    _ = start_keeper()
+    Peers.delay_ms = 200
+    move_clock(5h)
+    results = tasks.map_index(5, _ => run_command("k get label --wait 2s"))
+    expect results.all(result => result == CommandResult { stdout: "label-access-2\n" })
+    expect Peers.counts["mail"] == 2 and Peers.counts["inbox"] == 2
+  })
+}
+
+test "programs that refuse the same token share one renewal, in any order" {
+  with_accounts(() => {
+    _ = start_keeper()
+    Peers.delay_ms = 200
+    results =
+      simulate(only: [], () => tasks.map_index(3, _ => replace_token("mail", "mail-access-1")))
+    expect results.all(result => result == CommandResult { stdout: "mail-access-2\n" })
+    expect token_of("mail") == "mail-access-2"
+
+    wait(2s)
+    expect replace_token("mail", "mail-access-1").stdout == "mail-access-2\n"
+    expect Peers.counts["mail"] == 2
+  })
+}
+
+test "a child whose parent's token was revoked gets a new parent" {
+  with_accounts(() => {
+    _ = start_keeper()
+    Peers.revoked.extend(["mail-access-1", "inbox-access-1"])
+    expect replace_token("label", "label-access-1").stdout == "label-access-2\n"
+    expect Peers.counts["mail"] == 2
+  })
+}
+
+test "a program is told when only a person can help" {
+  with_accounts(() => {
+    _ = start_keeper()
+    Peers.revoked.add("mail-renewal-1")
+    needed = CommandResult {
+      exit_code: 3,
+      stderr: "keeper: mail needs a sign-in: the issuer rejected its renewal token\n",
+    }
+
+    expect replace_token("mail", "mail-access-1") == needed
+    expect replace_token("inbox", "inbox-access-1").stdout == "inbox-access-2\n"
+    move_clock(2h)
+    expect run_command("k get label") == needed
+  })
+}
+
+test "a program that waits in vain is told why" {
+  with_accounts(() => {
+    set_peer("issuer", :status(429))
+    _ = start_command("k run")
+    wait(1s)
+    expect run_command("k get mail --wait 5s") == CommandResult {
+      exit_code: 1,
+      stderr: "keeper: mail has no new token yet: the issuer answered 429\n",
+    }
+  })
+}
+
+test "a program isn't given a token whose replacement hasn't been saved" {
+  with_accounts(() => {
+    Peers.delay_ms = 2000
+    _ = start_command("k run")
+    wait(1s)
+    set_disk_fault(:full)
+    result = run_command("k get mail --wait 5s")
+    expect result.exit_code == 1 and result.stderr.contains("the vault can't be saved")
+    set_disk_fault(:ok)
+    expect run_command("k get mail").stdout == "mail-access-1\n"
+  })
+}
+
+test "a wrong request is refused" {
+  with_accounts(() => {
+    _ = start_keeper()
+    expect run_command("k get nobody").exit_code == 2
+    expect run_command("k get mail --wait 0s").exit_code == 2
+    expect replace_token("mail", "").exit_code == 2
+  })
+}
