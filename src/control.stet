@@ -38,12 +38,38 @@ fn answer(request: Request, accounts: [Account]) -> Reply {
 fn answer_about(asked: AccountRequest, accounts: [Account]) -> Reply {
   account = accounts.find_where(known => known.name == asked.name)
     else return Reply { verdict: :bad_request, complaint: "there's no account named {asked.name}" }
-  demand = match asked.action {
-    :get => Shared.demand(account, none, Clock.now())
-    :replace(refused) => Shared.demand(account, refused, Clock.now())
+  match asked.action {
+    :get => wait_for_token(Shared.demand(account, none, Clock.now()), accounts)
+    :replace(refused) => wait_for_token(Shared.demand(account, refused, Clock.now()), accounts)
+    :sign_in(token) => sign_in(account, token, accounts)
+  }
+}
+
+// A sign-in only succeeds once it has led to an access token, so the person knows that it works.
+fn sign_in(account: Size, token: Text, accounts: [Account]) -> Reply {
+  name = accounts[account].name
+  demand = match changed.wait_for_item(() => Shared.sign_in(account, token)) {
+    :ok((:accepted, first_token)) => first_token
+    :ok((:is_child, _)) => return Reply {
+      verdict: :bad_request,
+      complaint: "{name} is a child, so nobody signs in to it",
+    }
+    :ok((:repeated, _)) => return Reply {
+      verdict: :bad_request,
+      complaint: "that single-use token was given before",
+    }
+    :ok((:busy, _)) | :done | :not_yet => return Reply {
+      verdict: :failed,
+      complaint: "{name} is being renewed, so try again later",
+    }
   }
 
-  wait_for_token(demand, accounts)
+  reply = wait_for_token(demand, accounts)
+  if reply.verdict is not :done { return reply }
+
+  // The issuer may have sent an access token, but no replacement.
+  if Shared.lack(account) is not none { return sign_in_needed(account, accounts) }
+  Reply { verdict: :done, output: "signed in to {name}\n" }
 }
 
 fn wait_for_token(demand: Demand, accounts: [Account]) -> Reply {

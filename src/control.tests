@@ -1,7 +1,8 @@
 import server/scenarios {
-  Peers, move_clock, run_command, set_disk_fault, set_peer, start_command, wait,
+  Behavior, CommandResult, Peers, becomes_true, checkpoint, remove_file, set_peer_behavior,
+  move_clock, run_command, set_disk_fault, set_peer, start_command, wait,
 }
-import ./world { Issuer, published, start_keeper, with_accounts }
+import ./world { Issuer, published, start_keeper, token_of, with_accounts }
 
 with scenarios, Peers = Issuer {}
 
@@ -74,5 +75,78 @@ test "a command says so if the keeper isn't running" {
   with_accounts(() => {
     result = run_command("k status")
     expect result.exit_code == 1 and result.stderr.contains("Is it running?")
+  })
+}
+
+fn sign_in_with(name: Str, token: Str) -> CommandResult {
+  run_command("k sign-in {name}", input: "{token}\n")
+}
+
+test "a new keeper asks for a sign-in, and then serves the whole family" {
+  with_accounts(() => {
+    remove_file("k/state/vault.json")
+    _ = start_command("k run")
+    wait(1s)
+    expect states(3) == "mail=needs-sign-in inbox=waiting label=waiting docs=needs-sign-in"
+    expect sign_in_with("mail", "first") == CommandResult { stdout: "signed in to mail\n" }
+    expect run_command("k get label").stdout == "label-access-1\n"
+    expect states(3) == "mail=ok inbox=ok label=ok docs=needs-sign-in"
+  })
+}
+
+test "a sign-in that can't work says so" {
+  with_accounts(() => {
+    _ = start_keeper()
+    expect sign_in_with("inbox", "token").exit_code == 2
+    expect sign_in_with("mail", "first").exit_code == 0
+    expect sign_in_with("mail", "first").exit_code == 2
+
+    Peers.revoked.add("mistyped")
+    expect sign_in_with("mail", "mistyped").exit_code == 3
+
+    set_peer_behavior("issuer", Behavior { body: `{"access_token": "a", "expires_in": 60}` })
+    result = sign_in_with("mail", "second")
+    expect result.exit_code == 3 and result.stderr.contains("no replacement came back")
+  })
+}
+
+test "a sign-in waits for the renewal in flight, and isn't overwritten by it" {
+  with_accounts(() => {
+    Peers.delay_ms = 5000
+    _ = start_command("k run")
+    wait(1s)
+    expect run_command("k sign-in mail --wait 1s", input: "early").exit_code == 1
+    expect sign_in_with("mail", "new").exit_code == 0
+    expect Peers.consumed == Set.of(["mail-renewal-0", "new"])
+      and token_of("mail") == "mail-access-2"
+  })
+}
+
+test "a sign-in ends its children's wait between retries" {
+  with_accounts(() => {
+    _ = start_keeper()
+    Peers.revoked.extend(["mail-access-1", "mail-renewal-1"])
+    expect run_command("k replace inbox", input: "inbox-access-1").exit_code == 3
+    wait(70s)
+    expect sign_in_with("mail", "new").exit_code == 0
+    expect becomes_true(2s, () => token_of("inbox") == "inbox-access-2")
+  })
+}
+
+test "secrets go to the issuer, and not to the log or the status" {
+  with_accounts(() => {
+    since = checkpoint()
+    process = start_keeper()
+    expect sign_in_with("docs", "typed-secret").exit_code == 0
+    status = each(200, 400, 500)
+    echo = `{"error": "typed-secret", "error_description": "docs-secret mail-renewal-1"}`
+    set_peer_behavior("issuer", Behavior { response: :status(status), body: echo })
+    move_clock(50m)
+    wait(15s)
+
+    shown = process.stderr() + process.stdout() + run_command("k status").stdout
+    for secret in ["typed-secret", "docs-secret", "mail-renewal-1", "mail-access-1"] {
+      expect since.places_reached(secret) == [:peer("issuer")] and not shown.contains(secret)
+    }
   })
 }

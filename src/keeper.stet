@@ -213,6 +213,30 @@ pub fn Keeper.refuse(edit self, account: Size, token: Str) -> Bool {
   is_latest
 }
 
+// `busy` means that a renewal is in flight, whose result would overwrite the new token.
+pub type SignIn = accepted | busy | is_child | repeated
+
+pub fn Keeper.sign_in(edit self, account: Size, token: Str) -> SignIn {
+  claim if (old self).is_in_flight(account) { @vault.credentials == (old @vault).credentials }
+  claim if result is :accepted { @vault.credential(@accounts[account].name) == :held(token) }
+
+  Account { name, kind, .. } = @accounts[account]
+  if kind is :child(_) { return :is_child }
+  if @schedules[account].is_in_flight { return :busy }
+  if not @vault.sign_in(name, kind is :single_use, token) { return :repeated }
+
+  // Its descendants may have been failing for want of this sign-in.
+  for other in account..@schedules.size {
+    invariant keeps_flights(old self, self)
+
+    if other == account or (@schedules[other].failures > 0 and @root_of(other) == account) {
+      @schedules[other].restart()
+    }
+  }
+
+  :accepted
+}
+
 pub fn Keeper.successes(self) -> List<Int> { @schedules.map(schedule => schedule.successes) }
 
 // Why a person has to sign in to this account, if they do. Nobody signs in to a child.

@@ -26,6 +26,7 @@ type Command =
   | check                            // check config.json
   | run                              // keep the tokens fresh, until SIGTERM or Ctrl-C
   | status                           // list the accounts, and exit with 3 if one needs a sign-in
+  | sign_in(account: Text, Waiting)  // read a renewal token, and start using it
   | get(account: Text, Waiting)      // print a valid access token
   | replace(account: Text, Waiting)  // read an access token that didn't work, and print a newer one
 
@@ -91,6 +92,10 @@ fn main() -> u8 {
     :check => check()
     :run => run(folder)
     :status => ask(folder, :status)
+    :sign_in(account, waiting) => {
+      token = read_token() catch e { return io.report(2, "keeper: {e}") }
+      ask_about(folder, account, :sign_in(token), waiting)
+    }
     :get(account, waiting) => ask_about(folder, account, :get, waiting)
     :replace(account, waiting) => {
       refused = read_token() catch e { return io.report(2, "keeper: {e}") }

@@ -12,7 +12,7 @@ pub Request is Json
 
 // `wait` is how long the keeper may take to do it.
 pub data AccountRequest { name: Text, action: Action, wait: time.Seconds }
-pub type Action = get | replace(refused: Text)
+pub type Action = get | replace(refused: Text) | sign_in(token: Text)
 
 pub table Verdict | exit_code: u8 {
   done            | 0

@@ -2,7 +2,7 @@
 import tasks
 import ./demands { Answer, Demand }
 import ./issuer { Outcome }
-import ./keeper { Job, Keeper }
+import ./keeper { Job, Keeper, SignIn }
 import ./published { Published }
 import ./status { Report }
 import ./tokens { Tokens }
@@ -24,6 +24,7 @@ pub shared port Shared = State {
   explain,
   demand,
   answer,
+  sign_in,
 }
 
 pub type State {
@@ -89,6 +90,14 @@ fn State.demand(edit self, account: Size, refused: Text?, now: Moment) -> Demand
   if not @keeper.refuse(account, token) { return Demand { account, successes } }
   @note_change()
   Demand { account, successes: successes + 1 }
+}
+
+// Also returns a demand for the first token to come from the sign-in. Returns none while it's busy.
+fn State.sign_in(edit self, account: Size, token: Text) -> (SignIn, Demand)? {
+  outcome = @keeper.sign_in(account, token)
+  if outcome is :busy { return none }
+  @note_change()
+  (outcome, Demand { account, successes: @keeper.schedules[account].successes + 1 })
 }
 
 fn State.stop(edit self) {
