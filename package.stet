@@ -6,3 +6,5 @@ limits src/main.stet
   may edit $1/state, $1/tokens
   may connect to config, $1/state/socket
   may listen on $1/state/socket
+  only src/issuer may use web.Client.send
+  only src/daemon, src/token_files, src/vault may use files except files.read

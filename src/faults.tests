@@ -1,0 +1,83 @@
+// Crashes, power cuts, a failing disk and lost calls. The fake issuer checks at every call that no
+// single-use token comes twice, and reading a token's file checks that it's whole.
+import server/scenarios {
+  HostProcess, Peers, becomes_true, move_clock, power_loss, read_file, run_command, start_command,
+  wait,
+}
+import ./world {
+  Issuer, are_files_in_order, is_fresh, names, start_keeper, token_of, with_accounts,
+}
+
+with scenarios, Peers = Issuer {}
+
+// A clock that jumps back causes a further renewal, so the token may have been used since.
+fn was_kept(token: Str) -> Bool {
+  (read_file("k/state/vault.json") else "").contains(token) or Peers.consumed.has(token)
+}
+
+// A new keeper renews every token, with a person's help only if it asks for that.
+fn recover() {
+  move_clock(2h)
+  _ = start_command("k run")
+  wait(1s)
+  if run_command("k status").exit_code == 3 {
+    expect run_command("k sign-in mail", input: "rescue").exit_code == 0
+  }
+
+  expect becomes_true(5s, () => names.all(name => is_fresh(name)))
+  expect are_files_in_order()
+}
+
+// `earlier` is the token that `mail` had before the faults. Its replacement has rightly left the
+// vault, for the renewal that they interrupted.
+fn cut_power_and_check(earlier: Str?) {
+  expect are_files_in_order()
+  power_loss()
+  expect are_files_in_order()
+  if token_of("mail") is some(token) and token != earlier {
+    expect was_kept(token.replace("access", "renewal"))
+  }
+}
+
+test "whatever fails, a published token's replacement has been saved" {
+  set_time_limit(120s)
+  with_accounts(() => {
+    simulate(() => {
+      _ = start_command("k run")
+      wait(2s)
+    })
+
+    cut_power_and_check(none)
+    recover()
+  })
+}
+
+test "whatever fails, a parent's shorter or longer token leaves the files in order" {
+  set_time_limit(120s)
+  with_accounts(() => {
+    _ = start_keeper()
+    Peers.lives["mail"] = each(600, 5000)
+    result = simulate(() => {
+      replaced = run_command("k replace mail --wait 5s", input: "mail-access-1")
+      wait(2s)
+      replaced
+    })
+
+    cut_power_and_check("mail-access-1")
+    if result.exit_code == 0 { expect was_kept("mail-renewal-2") }
+    recover()
+  })
+}
+
+test "whatever fails, a sign-in that succeeded lasts, and repeating one is safe" {
+  set_time_limit(120s)
+  with_accounts(() => {
+    _ = start_keeper()
+    result = simulate(() => run_command("k sign-in mail --wait 5s", input: "typed"))
+    cut_power_and_check("mail-access-1")
+    if result.exit_code == 0 { expect was_kept("mail-renewal-2") }
+
+    recover()
+    _ = run_command("k sign-in mail", input: "typed")
+  })
+}
