@@ -1,0 +1,167 @@
+#!/usr/bin/env python3
+"""Runs the built program, $PROGRAM, against a real HTTP issuer, in an empty folder."""
+import collections
+import contextlib
+import http.server
+import json
+import os
+import subprocess
+import threading
+import time
+import urllib.parse
+from concurrent.futures import ThreadPoolExecutor
+
+
+class Issuer(http.server.ThreadingHTTPServer):
+    """Every renewal token is single-use, and an account's client_id is its name."""
+
+    request_queue_size = 128
+
+    def __init__(self, life):
+        super().__init__(("127.0.0.1", 0), Handler)
+        self.life = life
+        self.lock = threading.Lock()
+        self.counts = collections.Counter()
+        self.in_flight = set()
+        self.consumed = set()
+        self.broken_rules = []
+
+    def renew(self, form):
+        name, renewal = form["client_id"], form.get("refresh_token")
+        with self.lock:
+            if name in self.in_flight or renewal in self.consumed:
+                self.broken_rules.append(form)
+            if renewal:
+                self.consumed.add(renewal)
+            self.in_flight.add(name)
+            self.counts[name] += 1
+            count = self.counts[name]
+        time.sleep(0.02)
+        with self.lock:
+            self.in_flight.discard(name)
+        return {
+            "access_token": f"{name}.{count}." + "x" * 2000,
+            "refresh_token": f"{name}.renewal.{count}." + "y" * 500,
+            "expires_in": self.life,
+        }
+
+
+class Handler(http.server.BaseHTTPRequestHandler):
+    def do_POST(self):
+        form = self.rfile.read(int(self.headers["content-length"])).decode()
+        reply = json.dumps(self.server.renew(dict(urllib.parse.parse_qsl(form)))).encode()
+        self.send_response(200)
+        self.send_header("content-length", len(reply))
+        self.end_headers()
+        self.wfile.write(reply)
+
+    def log_message(self, *_):
+        pass
+
+
+class Keeper:
+    def __init__(self, folder):
+        self.folder = folder
+
+    def command(self, *words, line=""):
+        arguments = [os.environ["PROGRAM"], self.folder, *words]
+        return subprocess.run(arguments, input=line, capture_output=True, text=True, timeout=90)
+
+    def output(self, *words, line=""):
+        result = self.command(*words, line=line)
+        assert result.returncode == 0, result
+        return result.stdout
+
+    def read(self, name):
+        with open(f"{self.folder}/tokens/{name}.json") as file:
+            return json.load(file)
+
+    def start(self):
+        with open(f"{self.folder}/log", "a") as log:
+            self.process = subprocess.Popen([os.environ["PROGRAM"], self.folder, "run"], stderr=log)
+        wait_until(lambda: self.command("status").returncode in (0, 3))
+
+
+def wait_until(condition):
+    deadline = time.monotonic() + 90
+    while not condition():
+        assert time.monotonic() < deadline, "it never happened"
+        time.sleep(0.05)
+
+
+@contextlib.contextmanager
+def running(folder, parents, life):
+    """Starts an issuer and a keeper. `parents` maps each account's name to its parent, or None."""
+    issuer = Issuer(life)
+    threading.Thread(target=issuer.serve_forever, daemon=True).start()
+    url = f"http://127.0.0.1:{issuer.server_port}/token"
+    accounts = [
+        {"name": name, "client_id": name, "issuer": url, "parent": parent}
+        for name, parent in parents.items()
+    ]
+    os.makedirs(folder)
+    with open(f"{folder}/config.json", "w") as file:
+        json.dump({"accounts": accounts}, file)
+
+    keeper = Keeper(folder)
+    try:
+        keeper.start()
+        yield issuer, keeper
+        keeper.process.terminate()
+        assert keeper.process.wait(60) == 0
+        assert not issuer.broken_rules, issuer.broken_rules
+    finally:
+        keeper.process.kill()
+        issuer.shutdown()
+
+
+def readers_see_whole_files_in_order():
+    with running("short", {"mail": None, "inbox": "mail"}, life=2) as (issuer, keeper):
+        keeper.output("sign-in", "mail", line="first\n")
+        keeper.output("get", "inbox")
+
+        def four_renewals_were_seen():
+            for _ in range(200):
+                child, parent = keeper.read("inbox"), keeper.read("mail")
+                assert child["expires_at"] <= parent["expires_at"]
+            return issuer.counts["inbox"] >= 4
+
+        wait_until(four_renewals_were_seen)
+
+
+def demands_merge_and_outlast_a_kill():
+    # This path is too long for a plain socket address.
+    with running(os.path.abspath("long" * 30), {"mail": None}, life=3600) as (issuer, keeper):
+        keeper.output("sign-in", "mail", line="first\n")
+        first = keeper.output("get", "mail")
+        with ThreadPoolExecutor(50) as pool:
+            tokens = set(pool.map(lambda _: keeper.output("replace", "mail", line=first), range(50)))
+        assert len(tokens) == 1 and issuer.counts["mail"] == 2
+
+        assert keeper.command("run").returncode == 1
+        keeper.process.kill()
+        keeper.process.wait()
+        keeper.start()
+        assert keeper.output("replace", "mail", line=tokens.pop()).startswith("mail.3.")
+
+        for name in ["state", "state/vault.json", "tokens/mail.json"]:
+            assert os.stat(f"{keeper.folder}/{name}").st_mode & 0o077 == 0, name
+
+        # The operator can share a token's file with a group.
+        os.chmod(f"{keeper.folder}/tokens/mail.json", 0o640)
+        keeper.output("replace", "mail", line=keeper.output("get", "mail"))
+        assert os.stat(f"{keeper.folder}/tokens/mail.json").st_mode & 0o777 == 0o640
+
+
+def a_thousand_accounts_are_served():
+    parents = {f"a{i}": f"a{i % 100}" if i >= 100 else None for i in range(1000)}
+    with running("large", parents, life=3600) as (issuer, keeper):
+        with ThreadPoolExecutor(20) as pool:
+            list(pool.map(lambda i: keeper.output("sign-in", f"a{i}", line=f"r{i}"), range(100)))
+        wait_until(lambda: keeper.output("status").count(" ok ") == 1000)
+        assert issuer.counts == collections.Counter(parents.keys())
+
+
+readers_see_whole_files_in_order()
+demands_merge_and_outlast_a_kill()
+a_thousand_accounts_are_served()
