@@ -111,6 +111,10 @@ fn Writer.do_round(edit self, now: Moment, send: fn(take Job) -> Bool) -> Bool {
       and saved == round.vault
   }
 
+  claim before Shared.publish(tokens, _) {
+    last TokenFiles.publish(_, written) returned _ and tokens.held == written.held
+  }
+
   round = Shared.begin_round(now)
   @vault_file.save(round.vault) catch e {
     problem = "the vault can't be saved: {e}"

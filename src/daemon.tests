@@ -1,6 +1,6 @@
 import server/scenarios {
-  Peers, becomes_true, checkpoint, move_clock, read_file, run_command, set_disk_fault, set_peer,
-  start_command, wait, write_file,
+  Peers, main_host, remove_file, becomes_true, checkpoint, move_clock, read_file, run_command,
+  set_disk_fault, set_peer, start_command, wait, write_file,
 }
 import ./world {
   Issuer, are_files_in_order, is_fresh, names, published, start_keeper, token_of, with_accounts,
@@ -80,6 +80,36 @@ test "while the replacement can't be saved, its access token isn't published" {
     set_disk_fault(:ok)
     expect becomes_true(2s, () => token_of("mail") == "mail-access-1")
     expect (read_file("k/state/vault.json") else "").contains("mail-renewal-1")
+  })
+}
+
+test "SIGTERM waits for a replacement that can't be saved yet" {
+  with_accounts(() => {
+    Peers.delay_ms = 2000
+    process = start_command("k run")
+    wait(1s)
+    set_disk_fault(:full)
+    process.signal(:term)
+    expect process.wait_for_exit(20s) is none
+
+    set_disk_fault(:ok)
+    expect process.wait_for_exit(2s) == 0
+    expect (read_file("k/state/vault.json") else "").contains("mail-renewal-1")
+  })
+}
+
+test "a token's file that can't be written only holds up its own family" {
+  with_accounts(() => {
+    _ = start_keeper()
+    remove_file("k/tokens/inbox.json")
+    write_file("k/tokens/inbox.json/obstacle", "")
+    move_clock(2h)
+    wait(15s)
+    expect is_fresh("mail") and is_fresh("docs") and not is_fresh("label")
+    expect run_command("k status").stdout.count("its file can't be written") == 2
+
+    main_host().run_function(() => io.remove_tree("k/tokens/inbox.json") catch e { panic("{e}") })
+    expect becomes_true(2s, () => names.all(name => is_fresh(name)))
   })
 }
 
