@@ -17,3 +17,37 @@
 6. While the issuer works, a token is renewed before it runs out. If that takes a person, the keeper
    says so.
 7. No token or client secret appears in the log or in a status report.
+
+## Other rules
+- A token is renewed three quarters of the way through its life, which is counted from when the
+  request was sent, and taken to be at most 366 days.
+- A child is renewed after each renewal of its parent. It ends no later than the parent's token that
+  it was made from, and is cut short if the parent's next token ends sooner.
+- If the issuer rejects a child's exchange, the parent is renewed, but only once until the child has
+  a token again.
+- A failed renewal is retried after 1 s, doubling up to a minute, or after the issuer's Retry-After,
+  up to a day. A demand doesn't shorten that wait, but a sign-in does. An account also rests for
+  half a second after a success.
+- A call has 30 s to answer, and then no longer counts as in flight. Nor does a killed keeper's. At
+  most 16 calls to one issuer URL are in flight, and the rest take turns.
+- A single-use token is only kept for another try if the request was never sent, or got a 4xx other
+  than `invalid_grant`, or a 503 or 507 with Retry-After. `invalid_grant` means a sign-in, for a
+  reusable token too.
+- A reply needs an `access_token` without control characters, and an `expires_in` of at least 1.
+  Without them the renewal has failed, but its `refresh_token` is still saved. That's trusted to be
+  unused, even if it's the one that was sent.
+- A sign-in replaces the account's renewal token, even if the new one turns out not to work. It
+  waits for a renewal in flight. If its own wait runs out after that, the keeper goes on trying it.
+- A single-use token that was given in an earlier sign-in is refused, unless the account still holds
+  it unused.
+- A token that one program has refused is still given by `get` until a newer one has come.
+- An expired token stays in its file, so a reader has to look at `expires_at`.
+- While the vault can't be saved, nothing is sent or published. A damaged vault stops the keeper from
+  starting, whereas a damaged token file only costs a renewal.
+- SIGTERM, SIGHUP and Ctrl-C wait up to 45 s for the renewals in flight to be saved. Killing the
+  keeper sooner can cost a sign-in.
+- The config is read at the start. A start renews every child, but an account with no parent keeps
+  its token until that's due, even if its settings have changed. A removed account's renewal token
+  and file are left as they are.
+- Expiries follow the machine's clock. If that's set back to before a token was obtained, the token
+  is renewed. A smaller step back isn't noticed.
