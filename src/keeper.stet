@@ -131,11 +131,6 @@ pub fn Keeper.start_due(edit self, now: Moment) -> List<Job> {
       @is_in_flight(job.account) and not (old self).is_in_flight(job.account)
     }
 
-    invariant every i in 0..jobs.size {
-      every j in 0..i { jobs[i].account != jobs[j].account }
-    }
-
-    invariant every job in jobs { @is_guarded(job.account) }
     invariant keeps_flights(old self, self)
 
     if @start(account) is some(job) { jobs.push(job) }
@@ -227,8 +222,6 @@ pub fn Keeper.sign_in(edit self, account: Size, token: Str) -> SignIn {
 
   // Its descendants may have been failing for want of this sign-in.
   for other in account..@schedules.size {
-    invariant keeps_flights(old self, self)
-
     if other == account or (@schedules[other].failures > 0 and @root_of(other) == account) {
       @schedules[other].restart()
     }

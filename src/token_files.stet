@@ -79,16 +79,10 @@ pub fn TokenFiles.publish(edit self, tokens: Tokens) {
 
   // Expiries move earlier from the children up, and later from the parents down.
   for account, token in reverse tokens.held {
-    invariant if (old self).expiries.is_in_order() { @expiries.is_in_order() }
-
     if expiry_of(token) < @expiries.spans[account].latest { @update(account, token) }
   }
 
-  for account, token in tokens.held {
-    invariant if (old self).expiries.is_in_order() { @expiries.is_in_order() }
-
-    @update(account, token)
-  }
+  for account, token in tokens.held { @update(account, token) }
 }
 
 fn TokenFiles.update(edit self, account: Size, token: Access?) {

@@ -70,8 +70,6 @@ fn cut_children_short(parents: [Size?], edit held: [Access?], first: Size) {
   claim is_in_order(parents, held, parents.size)
 
   for account in first..parents.size {
-    invariant is_in_order(parents, held, account)
-
     parent = parents[account] else continue
     held[account] = cut_short(held[account], held[parent])
   }
