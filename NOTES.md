@@ -31,8 +31,8 @@
 - A call has 30 s to answer, and then no longer counts as in flight. Nor does a killed keeper's. At
   most 16 calls to one issuer URL are in flight, and the rest take turns.
 - A single-use token is only kept for another try if the request was never sent, or got a 4xx other
-  than `invalid_grant`, or a 503 or 507 with Retry-After. `invalid_grant` means a sign-in, for a
-  reusable token too.
+  than 408 and 499, or a 503 or 507 with Retry-After. But `invalid_grant` means a sign-in, for a
+  reusable token too. A redirect isn't followed, and leaves the token in doubt.
 - A reply needs an `access_token` without control characters, and an `expires_in` of at least 1.
   Without them the renewal has failed, but its `refresh_token` is still saved. That's trusted to be
   unused, even if it's the one that was sent.

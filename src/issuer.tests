@@ -50,7 +50,7 @@ test "only a sure refusal counts as not done" {
 }
 
 test "a call that may have been carried out has an unknown outcome" {
-  expect outcome(each(500, 502, 503, 504), "") is :unknown(_)
+  expect outcome(each(307, 408, 499, 500, 502, 503, 504), "") is :unknown(_)
   expect interpret(:timed_out, :single_use, at(0)) is :unknown(_)
 }
 

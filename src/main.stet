@@ -12,6 +12,7 @@ import web { Http }
 import ./config
 import ./daemon
 import ./issuer
+import ./state
 import ./token_files
 import ./vault
 import ./protocol { Action, AccountRequest, Request }
@@ -19,6 +20,7 @@ import ./protocol { Action, AccountRequest, Request }
 // A token's file and the vault are each written in one place, and only by the round that orders
 // them.
 claim never uses token_files.write_token except [daemon.Writer.do_round]
+claim never uses state.Shared.publish except [daemon.Writer.do_round]
 claim never uses vault.VaultFile.save except [daemon.Writer.do_round]
 
 // Keeps short-lived access tokens fresh for local programs.

@@ -92,6 +92,7 @@ pub fn VaultFile.save(edit self, vault: Vault) {
   }
 
   claim if fails { @saved is none }
+  claim before io.save_private(_, written) { written == json.encode(vault).bytes }
 
   if @saved == vault { return }
   @saved = none
