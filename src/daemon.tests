@@ -1,6 +1,6 @@
 import server/scenarios {
-  Peers, main_host, remove_file, becomes_true, checkpoint, move_clock, read_file, run_command,
-  set_disk_fault, set_peer, start_command, wait, write_file,
+  Behavior, Peers, main_host, remove_file, becomes_true, checkpoint, move_clock, read_file,
+  run_command, set_disk_fault, set_peer, set_peer_behavior, start_command, wait, write_file,
 }
 import ./world {
   Issuer, are_files_in_order, is_fresh, names, published, start_keeper, token_of, with_accounts,
@@ -42,6 +42,18 @@ test "an issuer that's down or busy doesn't cost a single-use token" {
     wait(10s)
     set_peer("issuer", :ok)
     expect becomes_true(20s, () => names.all(name => is_fresh(name)))
+  })
+}
+
+test "a busy issuer isn't asked again until its Retry-After has passed" {
+  with_accounts(() => {
+    busy = Behavior { response: :status(each(429, 503)), headers: [("retry-after", "90")] }
+    set_peer_behavior("issuer", busy)
+    _ = start_command("k run")
+    wait(1s)
+    set_peer("issuer", :ok)
+    expect run_command("k get mail --wait 85s").exit_code == 1 and Peers.counts.is_empty()
+    expect becomes_true(6s, () => names.all(name => is_fresh(name)))
   })
 }
 

@@ -46,12 +46,16 @@ test "programs that refuse the same token share one renewal, in any order" {
   })
 }
 
-test "a child whose parent's token was revoked gets a new parent" {
+test "a child whose parent's token was revoked gets a new parent, each time" {
   with_accounts(() => {
     _ = start_keeper()
     Peers.revoked.extend(["mail-access-1", "inbox-access-1"])
     expect replace_token("label", "label-access-1").stdout == "label-access-2\n"
     expect Peers.counts["mail"] == 2
+
+    Peers.revoked.extend(["mail-access-2", "inbox-access-2"])
+    expect replace_token("label", "label-access-2").stdout == "label-access-3\n"
+    expect Peers.counts["mail"] == 3
   })
 }
 

@@ -76,3 +76,35 @@ test "an issuer's accounts take turns, and don't hold up another issuer's" {
   keeper.finish(jobs[0], :unknown("lost"), at(1))
   expect keeper.only_job(9).account == 16
 }
+
+test "a busy issuer's own delay is kept, even if a program refuses the token meanwhile" {
+  var keeper = family()
+  keeper.finish(keeper.only_job(1000), :not_done("busy", 5m), at(1000))
+  expect keeper.refuse(0, "p1")
+  expect keeper.next_wake(at(1000)) == at(1300) and keeper.start_due(at(1299)).is_empty()
+  expect keeper.only_job(1300).secret == "r1"
+}
+
+test "a child that has had a token since can have its parent renewed again" {
+  var keeper = family()
+  keeper.finish(keeper.only_job(0), :rejected, at(0))
+  keeper.issue(keeper.only_job(0), "p2", 0, 1000)
+  keeper.issue(keeper.only_job(1), "c1", 1, 100)
+
+  keeper.finish(keeper.only_job(80), :rejected, at(80))
+  expect keeper.only_job(80).account == 0
+}
+
+test "the rejection of a parent's old token says nothing about its new one" {
+  var keeper = family()
+  child = keeper.only_job(749)
+  keeper.issue(keeper.only_job(750), "p2", 750, 1750)
+  keeper.finish(child, :rejected, at(751))
+
+  retry = keeper.only_job(752)
+  expect retry.account == 1 and retry.secret == "p2"
+
+  // Nor has it used up the one renewal that the child may ask for.
+  keeper.finish(retry, :rejected, at(752))
+  expect keeper.only_job(752).account == 0
+}
