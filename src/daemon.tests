@@ -1,6 +1,7 @@
 import server/scenarios {
-  Behavior, Peers, main_host, remove_file, becomes_true, checkpoint, move_clock, read_file,
-  run_command, set_disk_fault, set_peer, set_peer_behavior, start_command, wait, write_file,
+  Behavior, Peers, main_host, power_loss, remove_file, becomes_true, checkpoint, move_clock,
+  read_file, run_command, set_disk_fault, set_peer, set_peer_behavior, start_command, wait,
+  write_file,
 }
 import ./world {
   Issuer, are_files_in_order, is_fresh, names, published, start_keeper, token_of, with_accounts,
@@ -69,14 +70,50 @@ test "after a lost reply, only a reusable token is sent again" {
   })
 }
 
-test "SIGTERM waits for the renewal in flight" {
+test "SIGTERM, SIGHUP and Ctrl-C wait for the renewal in flight" {
   with_accounts(() => {
-    Peers.delay_ms = 20_000
+    Peers.delay_ms = each(20_000, 29_500)
     process = start_command("k run")
     wait(1s)
-    process.signal(:term)
-    expect process.wait_for_exit(25s) == 0 and token_of("mail") == "mail-access-1"
+    process.signal(each(:term, :hup, :int))
+    expect process.wait_for_exit(1ms * Peers.delay_ms) == 0 and token_of("mail") == "mail-access-1"
     expect Peers.counts.get("inbox") is none
+
+    power_loss()
+    expect (read_file("k/state/vault.json") else "").contains("mail-renewal-1")
+  })
+}
+
+test "a call is given up after 30 s" {
+  with_accounts(() => {
+    set_peer("issuer", :stall)
+    process = start_command("k run")
+    wait(29s)
+    expect not process.stderr().contains("not renewed")
+    wait(2s)
+    expect process.stderr().contains("account mail: needs a sign-in")
+  })
+}
+
+test "a stop outlasts a call that's never answered" {
+  with_accounts(() => {
+    set_peer("issuer", :stall)
+    process = start_command("k run")
+    wait(100ms)
+    process.signal(:term)
+    expect process.wait_for_exit(31s) == 0
+  })
+}
+
+test "a stop that can't save gives up after 45 s" {
+  with_accounts(() => {
+    Peers.delay_ms = 2000
+    process = start_command("k run")
+    wait(1s)
+    set_disk_fault(:full)
+    process.signal(:term)
+    expect process.wait_for_exit(44s) is none
+    expect process.wait_for_exit(2s) == 143 and published("mail") is none
   })
 }
 
