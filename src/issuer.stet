@@ -46,6 +46,20 @@ pub fn Outcome.retry_after(self) -> Duration {
 pub fn renew(account: config.Account, secret: Str) -> Outcome {
   claim web.Http.send.calls.size <= 1
 
+  // The request has a new connection and 30 s, and follows no redirect.
+  claim before web.Client.send(client, _, request) {
+    client.network is some(network)
+      and network.reuse == :never
+      and client.timeout == 30s
+      and request.timeout is none
+      and request.max_redirects == 0
+  }
+
+  // Only the HTTP client can say that the token wasn't consumed.
+  claim if result is :not_done(_, _) {
+    last web.Client.send returned sent and sent.shows_not_done()
+  }
+
   site = web.site(account.issuer) catch _ { panic("the URL was checked with the config") }
   request = web.Request {
     method: "POST",

@@ -47,7 +47,15 @@ class Issuer(http.server.ThreadingHTTPServer):
 
 
 class Handler(http.server.BaseHTTPRequestHandler):
+    """Keeps each connection open, so that the keeper could reuse it."""
+
+    protocol_version = "HTTP/1.1"
+    was_used = False
+
     def do_POST(self):
+        if self.was_used:
+            self.server.broken_rules.append("a connection was reused")
+        self.was_used = True
         form = self.rfile.read(int(self.headers["content-length"])).decode()
         reply = json.dumps(self.server.renew(dict(urllib.parse.parse_qsl(form)))).encode()
         self.send_response(200)
