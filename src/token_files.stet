@@ -59,8 +59,9 @@ pub type TokenFiles {
 // Reads what an earlier run published.
 pub fn TokenFiles.open(take folder: Path, accounts: [Account]) -> TokenFiles {
   // That run may have been killed before its last write was safe from a power cut.
-  io.sync(folder)
+  claim before read_token(_) { io.sync(folder) returned _ }
 
+  io.sync(folder)
   contents = accounts.map(account => read_token("{folder}/{account.name}.json"))
   spans = contents.map(token => Span { earliest: expiry_of(token), latest: expiry_of(token) })
   expiries = Expiries { parents: accounts.map(account => account.parent()), spans }

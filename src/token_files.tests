@@ -54,6 +54,17 @@ test "a child's file is removed if its parent's is lost" {
   expect files.problems.is_empty() and not io.exists("tokens/c.json")
 }
 
+test "a power cut can't undo what a run has found, even if the last run was killed in mid-save" {
+  var earlier = open_family()
+  earlier.publish(ending_at([60, 60, 30]))
+  io.save("tokens/.unfinished", json.encode(access("t", 0, 90)))
+  io.rename("tokens/.unfinished", "tokens/a.json", durable: false)
+
+  found = open_family().contents
+  Disk.restart(0)
+  expect found == ending_at([90, 60, 30]).held and open_family().contents == found
+}
+
 test "whichever writes fail, the files stay whole and in order, and then catch up" {
   var files = open_family()
   files.publish(ending_at([50, 50, 50]))
