@@ -110,6 +110,14 @@ test "a sign-in that can't work says so" {
   })
 }
 
+test "a script that repeats a sign-in can't have a spent token sent again" {
+  with_accounts(() => {
+    _ = start_keeper()
+    expect sign_in_with("mail", "mail-renewal-1").exit_code == 0  // The keeper already holds it.
+    expect sign_in_with("mail", "mail-renewal-1").exit_code == 2
+  })
+}
+
 test "a sign-in waits for the renewal in flight, and isn't overwritten by it" {
   with_accounts(() => {
     Peers.delay_ms = 5000

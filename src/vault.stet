@@ -21,9 +21,14 @@ pub type Credential = held(Text) | missing(Lack)
 // The credentials are kept by name, and outlast an account's removal from the config.
 pub type Vault {
   pub readonly credentials: Map<Text, Credential> = Map(),
-  // The hash of each single-use token that a person has signed in with.
+  // The hash of each token that a person has signed in with. That includes the reusable ones, since
+  // the config may later say that they were single-use after all.
   sign_ins: Set<Text> = Set(),
 }
+  // No sign-in is forgotten.
+  claim every method {
+    every hash in old @sign_ins { @sign_ins.has(hash) }
+  }
 
 pub Vault is Json { is_saved = true }
 
@@ -38,11 +43,20 @@ pub fn Vault.credential(self, name: Str) -> Credential {
 pub fn Vault.sign_in(edit self, name: Str, is_single_use: Bool, token: Str) -> Bool {
   claim if result { @credential(name) == :held(token) } else { @credentials == old @credentials }
 
-  if @credential(name) == :held(token) { return true }
-  if is_single_use and not @sign_ins.add(codec.hex(sha256.sha256(token))) { return false }
+  // Every sign-in is remembered, and only a repeat can be refused.
+  claim @sign_ins.has(hash_of(token))
+  claim result
+    == (not is_single_use
+      or not (old @sign_ins).has(hash_of(token))
+      or (old self).credential(name) == :held(token))
+
+  is_new = @sign_ins.add(hash_of(token))
+  if is_single_use and not is_new and @credential(name) != :held(token) { return false }
   @credentials[name] = :held(token)
   true
 }
+
+fn hash_of(token: Str) -> Text { codec.hex(sha256.sha256(token)) }
 
 // Returns the token to send in a renewal.
 pub fn Vault.check_out(edit self, name: Str, is_single_use: Bool) -> Text? {

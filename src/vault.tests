@@ -46,6 +46,23 @@ test "nobody can sign in with a single-use token twice" {
   expect not vault.sign_in("mail", true, "r1") and vault.credential("mail") == :held("r2")
 }
 
+test "a sign-in is remembered, even if its token was already held or was taken to be reusable" {
+  var vault = signed_in(false)
+  token = each("r1", "r2")
+  vault.settle("mail", "r1", :unusable(token))
+  if token == "r2" { expect vault.sign_in("mail", true, token) }
+
+  _ = vault.check_out("mail", true)
+  vault.settle("mail", token, :unusable("r3"))
+  expect not vault.sign_in("mail", true, token) and vault.credential("mail") == :held("r3")
+}
+
+test "a reusable token can be given again" {
+  var vault = signed_in(false)
+  expect vault.sign_in("mail", false, "r2") and vault.sign_in("mail", false, "r1")
+  expect vault.credential("mail") == :held("r1")
+}
+
 test "a vault reads back as it was saved" (vault: Vault) {
   var file = VaultFile.at("vault.json")
   file.save(vault)
