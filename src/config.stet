@@ -24,12 +24,26 @@ pub data Account {
   name: Text,
   kind: Kind,
   issuer: Url,
+  // The same address, as the HTTP client has accepted it.
+  site: web.Site,
   // The form fields that go with each of its renewals.
   fields: List<(Text, Text)> = [],
 }
 
 pub fn Account.parent(self) -> Size? {
   if @kind is :child(parent) { parent } else { none }
+}
+
+pub type Config { pub readonly accounts: List<Account> }
+  claim is_consistent(@accounts)
+
+// Parents come first, and no two accounts have the same name, so none shares a renewal token or a
+// file with another.
+pub spec fn is_consistent(accounts: [Account]) -> Bool {
+  every index, account in accounts {
+    (if account.kind is :child(parent) { parent < index })
+      and every earlier in 0..index { accounts[earlier].name != account.name }
+  }
 }
 
 pub data File { accounts: List<Entry> }
@@ -49,17 +63,19 @@ pub data Entry {
 pub Entry is Json
 
 // Checks the entries against each other. A parent has to come first, which also rules out a cycle.
-pub fn File.checked_accounts(self) -> List<Account> {
+pub fn File.checked(self) -> Config {
   var accounts = List<Account>()
   for entry in @accounts {
+    invariant is_consistent(accounts)
+
     if accounts.any(earlier => earlier.name == entry.name) { fail entry.invalid("is listed twice") }
     issuer = settings.parse_url(entry.issuer) else fail entry.invalid(bad_issuer)
-    _ = web.site(issuer) catch _ { fail entry.invalid(bad_issuer) }
+    site = web.site(issuer) catch _ { fail entry.invalid(bad_issuer) }
     kind = entry.kind(accounts)
-    accounts.push(Account { name: entry.name, kind, issuer, fields: entry.fields() })
+    accounts.push(Account { name: entry.name, kind, issuer, site, fields: entry.fields() })
   }
 
-  accounts
+  Config { accounts }
 }
 
 const bad_issuer = "needs an http or https URL as its issuer"

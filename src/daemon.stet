@@ -22,6 +22,8 @@ const disk_retry = 1s
 
 // Keeps the tokens fresh until the task is canceled.
 pub fn run(state_folder: Path, token_folder: Path, accounts: [Account]) {
+  proved require config.is_consistent(accounts)
+
   io.make_private_folders(state_folder)
   io.make_folders(token_folder)
   _lock = io.lock("{state_folder}/lock", 0s) catch io.Error { reason: :busy, .. } {

@@ -1,3 +1,4 @@
+import web
 import ./config { Account, Kind }
 import ./tokens { Access }
 
@@ -7,6 +8,6 @@ pub fn access(token: Str, from: Int, until: Int) -> Access {
   Access { access_token: token, obtained_at: at(from), expires_at: at(until) }
 }
 
-pub fn account(name: Str, kind: Kind) -> Account {
-  Account { name, kind, issuer: "https://issuer.example/token" }
+pub fn account(name: Str, kind: Kind, issuer: Url = "https://issuer.example/token") -> Account {
+  Account { name, kind, issuer, site: web.site(issuer) catch e { panic("{e}") } }
 }

@@ -60,7 +60,6 @@ pub fn renew(account: config.Account, secret: Str) -> Outcome {
     last web.Client.send returned sent and sent.shows_not_done()
   }
 
-  site = web.site(account.issuer) catch _ { panic("the URL was checked with the config") }
   request = web.Request {
     method: "POST",
     headers: [("accept", "application/json")],
@@ -69,7 +68,12 @@ pub fn renew(account: config.Account, secret: Str) -> Outcome {
   }
 
   // The issuer may be closing a reused connection, which would leave the token in doubt.
-  client = web.Client { site, timeout: time_limit, network: web.Network { reuse: :never } }
+  client = web.Client {
+    site: account.site,
+    timeout: time_limit,
+    network: web.Network { reuse: :never },
+  }
+
   sent_at = Clock.now()
   result = client.send("/", request)
   interpret(result, account.kind, sent_at)

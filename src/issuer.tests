@@ -11,9 +11,7 @@ fn with_life(life: Str) -> Outcome {
 fn sent_form(kind: config.Kind) -> Text {
   var http = web.FakeHttp { replies: [web.reply(400)] }
   account = config.Account {
-    name: "mail",
-    kind,
-    issuer: "https://issuer.example/oauth/token",
+    ..helpers.account("mail", kind, "https://issuer.example/oauth/token"),
     fields: [("scope", "a b")],
   }
 

@@ -28,6 +28,7 @@ pub type Keeper {
   // The children that have had their parent renewed, and haven't had a token since.
   blamed_parent: Set<Int> = Set(),
 }
+  claim config.is_consistent(@accounts)
   // Only `finish` ends a renewal.
   claim every method except [finish, accept] { keeps_flights(old self, self) }
 
@@ -54,6 +55,8 @@ pub fn Keeper.new(
   take vault: Vault,
   take found: List<Access?>,
 ) -> Keeper {
+  proved require config.is_consistent(accounts)
+
   parents = accounts.map(account => account.parent())
   var schedules = List.filled(accounts.size, Schedule.new())
 

@@ -67,7 +67,7 @@ test "a token is renewed if the clock is set back to before it was obtained" {
 
 test "an issuer's accounts take turns, and don't hold up another issuer's" {
   var accounts = List.filled_by(20, i => account("a{i}", :reusable)), saved = Vault.empty()
-  accounts.push(Account { name: "other", kind: :reusable, issuer: "https://other.example" })
+  accounts.push(account("other", :reusable, "https://other.example"))
   for each_account in accounts { _ = saved.sign_in(each_account.name, false, "r") }
   var keeper = Keeper.new(accounts, saved, List.filled(21, none))
 

@@ -47,25 +47,25 @@ Waiting is cli.Cli { wait as "--wait DURATION" }
 
 type Wait = Duration where it >= 1s, "must be at least 1s"
 
-fn load_accounts() -> List<config.Account> {
+fn load_config() -> config.Config {
   settings.load(() => {
     folder = cli.given<Options>().folder.path()
-    settings.read_json<config.File>("{folder}/config.json").checked_accounts()
+    settings.read_json<config.File>("{folder}/config.json").checked()
   })
 }
 
 fn check() -> u8 {
-  accounts = load_accounts() catch e { return io.report(2, "keeper: {e}") }
-  Console.print("config.json lists {accounts.size.with_noun("account", "accounts")}")
+  checked = load_config() catch e { return io.report(2, "keeper: {e}") }
+  Console.print("config.json lists {checked.accounts.size.with_noun("account", "accounts")}")
   0
 }
 
 fn run(folder: Path) -> u8 {
-  accounts = load_accounts() catch e { return io.report(2, "keeper: {e}") }
+  checked = load_config() catch e { return io.report(2, "keeper: {e}") }
   system.private_file_modes()
   (exit_code, _) = sockets.until_signal([:int, :term, :hup], daemon.grace, () => {
     with Http = client.new_pool(quiet: true) {
-      daemon.run("{folder}/state", "{folder}/tokens", accounts) catch e {
+      daemon.run("{folder}/state", "{folder}/tokens", checked.accounts) catch e {
         return io.report(1, "keeper: {e}")
       }
     }

@@ -29,6 +29,7 @@ test "a mistake in the config is named" {
     expect is_refused("{good}, {good}", "listed twice")
     expect is_refused(`{"name": "../a", "issuer": "http://x"}`, "must be 1 to 64")
     expect is_refused(`{"name": "a", "issuer": "ftp://x"}`, "http or https URL")
+    expect is_refused(`{"name": "a", "issuer": "http://x/a/../b"}`, "http or https URL")
     expect is_refused(`{"name": "a", "issuer": "http://x", "parent": "a"}`, "after its parent")
     expect is_refused(`{"name": "a", "issuer": "http://x", "singleuse": false}`, "singleuse")
 
