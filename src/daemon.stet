@@ -2,16 +2,16 @@
 import error
 import io
 import net
-import queue
 import system
 import tasks
 import ./config { Account }
 import ./control
 import ./issuer { Outcome }
 import ./keeper { Job, Keeper }
+import ./outbox { Outbox, WaitingJobs }
 import ./state { Shared, State, changed }
 import ./token_files { TokenFiles }
-import ./vault { VaultFile }
+import ./vault { Vault, VaultFile }
 
 // How long it may take to stop: enough for the renewals in flight to end and be saved.
 pub const grace = issuer.time_limit + 15s
@@ -23,6 +23,13 @@ const disk_retry = 1s
 // Keeps the tokens fresh until the task is canceled.
 pub fn run(state_folder: Path, token_folder: Path, accounts: [Account]) {
   proved require config.is_consistent(accounts)
+
+  // There's one keeper, and it starts from the vault that it read while it held the folder's lock.
+  claim Keeper.new.calls.size <= 1
+  claim before vault.load(_) { io.lock returned _ }
+  claim before Keeper.new(_, given, _) {
+    any vault.load(_) returned saved { given == saved }
+  }
 
   io.make_private_folders(state_folder)
   io.make_folders(token_folder)
@@ -52,28 +59,48 @@ pub fn run(state_folder: Path, token_folder: Path, accounts: [Account]) {
 }
 
 fn keep_fresh(accounts: [Account], edit writer: Writer) {
-  queue.Queue<Job>.new(accounts.size + 1).feed_workers(
-    max_tasks: tasks.unlimited,
-    send => loop {
-      now = Clock.now()
-      is_done = writer.do_round(now, send)
-      Shared.set_problems(writer.vault_problem, writer.files.problems)
-      writer.log_new_problems(accounts)
-      if is_done { return }
-
-      longest = if writer.is_behind() { disk_retry } else { longest_sleep }
-      wake = min(Shared.next_wake(now) else now + longest, now + longest)
-      _ = changed.wait_until(min(wake - Clock.now(), longest), () => Shared.has_news())
-    },
-    job => renew(accounts[job.account], job),
-  )
+  with Outbox = WaitingJobs.new() {
+    // The rounds only end once no renewal is in flight, so the workers are idle by then.
+    _ = tasks.race(
+      () => do_rounds(accounts, edit writer),
+      () => tasks.workers(max_tasks: tasks.unlimited, outbox.wait_for_job, job => renew(job)),
+    )
+  }
 }
 
-fn renew(account: Account, job: Job) {
-  outcome = tasks.isolated(() => issuer.renew(account, job.secret)) catch tasks.StopReport(_) {
+fn do_rounds(accounts: [Account], edit writer: Writer) {
+  loop {
+    now = Clock.now()
+    is_done = writer.do_round(now)
+    Shared.set_problems(writer.vault_problem, writer.files.problems)
+    writer.log_new_problems(accounts)
+    if is_done { return }
+
+    longest = if writer.is_behind() { disk_retry } else { longest_sleep }
+    wake = min(Shared.next_wake(now) else now + longest, now + longest)
+    _ = changed.wait_until(min(wake - Clock.now(), longest), () => Shared.has_news())
+  }
+}
+
+// This uses up the job, so no job reaches the issuer twice.
+fn renew(take job: Job) {
+  // The issuer is asked once, with the job's own token, and only while the job is in flight.
+  claim issuer.renew.calls.size <= 1
+  claim before issuer.renew(account, secret) {
+    identical(account, job.settings) and secret == job.secret and Shared.finish never called
+  }
+
+  // The job ends with the issuer's answer, or else with its token in doubt.
+  claim Shared.finish called
+  claim before Shared.finish(_, outcome, _) {
+    outcome is :unknown(_) or any issuer.renew(_, _) returned answer { answer == outcome }
+  }
+
+  outcome = tasks.isolated(() => issuer.renew(job.settings, job.secret)) catch tasks.StopReport(_) {
     Outcome.unknown("the keeper failed in the middle of the renewal")
   }
 
+  (index, account) = (job.account, job.settings)
   Shared.finish(job, outcome, Clock.now())
   if outcome.problem() is some(problem) {
     Log.line("account {account.name}: not renewed: {system.unquoted_line(problem)}")
@@ -81,7 +108,7 @@ fn renew(account: Account, job: Job) {
     Log.line("account {account.name}: renewed")
   }
 
-  log_if_sign_in_needed(job.account, account)
+  log_if_sign_in_needed(index, account)
 }
 
 fn log_if_sign_in_needed(index: Size, account: Account) {
@@ -97,20 +124,20 @@ type Writer {
 }
 
 // Saves what has changed, and only then acts on it. Returns true when the keeper can exit.
-fn Writer.do_round(edit self, now: Moment, send: fn(take Job) -> Bool) -> Bool {
+fn Writer.do_round(edit self, now: Moment) -> Bool {
   // Nothing is sent or published until the vault of the same moment has been saved.
-  claim before send_all(jobs, _) {
-    last Shared.begin_round returned round
-      and jobs == round.jobs
-      and last VaultFile.save(_, saved) returned _
-      and saved == round.vault
+  claim never uses issuer.renew
+  claim Shared.begin_round.calls.size <= 1
+  claim before Outbox.add(jobs) {
+    any Shared.begin_round(_) returned round {
+      identical(jobs, round.jobs) and was_saved(round.vault)
+    }
   }
 
   claim before TokenFiles.publish(_, tokens) {
-    last Shared.begin_round returned round
-      and tokens.held == round.tokens.held
-      and last VaultFile.save(_, saved) returned _
-      and saved == round.vault
+    any Shared.begin_round(_) returned round {
+      tokens.held == round.tokens.held and was_saved(round.vault)
+    }
   }
 
   claim before Shared.publish(tokens, _) {
@@ -120,22 +147,20 @@ fn Writer.do_round(edit self, now: Moment, send: fn(take Job) -> Bool) -> Bool {
   round = Shared.begin_round(now)
   @vault_file.save(round.vault) catch e {
     problem = "the vault can't be saved: {e}"
-    for job in round.jobs { Shared.finish(job, :not_done(problem, 0s), now) }
+    for job in take round.jobs { Shared.finish(job, :not_done(problem, 0s), now) }
     @vault_problem = problem
     return false
   }
 
   @vault_problem = none
-  send_all(round.jobs, send)
+  Outbox.add(take round.jobs)
   @files.publish(round.tokens)
   Shared.publish(round.tokens, round.successes)
   round.is_last
 }
 
-fn send_all(jobs: [Job], send: fn(take Job) -> Bool) {
-  for job in jobs {
-    if not send(job) { panic("the queue is never closed or canceled") }
-  }
+spec fn was_saved(wanted: Vault) -> Bool {
+  last VaultFile.save(_, saved) returned _ and saved == wanted
 }
 
 fn Writer.is_behind(self) -> Bool { @vault_problem is not none or not @files.problems.is_empty() }

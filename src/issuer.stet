@@ -46,9 +46,11 @@ pub fn Outcome.retry_after(self) -> Duration {
 pub fn renew(account: config.Account, secret: Str) -> Outcome {
   claim web.Http.send.calls.size <= 1
 
-  // The request has a new connection and 30 s, and follows no redirect.
+  // The request goes to the account's issuer, on a new connection and with no redirect. It has 30
+  // s.
   claim before web.Client.send(client, _, request) {
-    client.network is some(network)
+    identical(client.site, account.site)
+      and client.network is some(network)
       and network.reuse == :never
       and client.timeout == 30s
       and request.timeout is none

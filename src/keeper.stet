@@ -8,17 +8,19 @@ import ./vault { Lack, Vault }
 // An issuer that hangs only holds up its own accounts.
 const max_in_flight_per_issuer = 16
 
-// A renewal that has been started. It has to be passed to `finish`.
-pub data Job {
-  account: Size,
+// A renewal in flight. Only this module can make or change one, nobody can copy it, and `finish`
+// uses it up. So an account's renewal is in one place at a time, and ends at most once.
+pub unique type Job {
+  pub readonly account: Size,
+  pub readonly settings: Account,
   // The renewal token, or the parent's access token.
-  secret: Text,
+  pub readonly secret: Text,
   // When the parent's access token expires.
   expiry_limit: Moment? = none,
 }
 
-// An account is known by its position in `accounts`.
-pub type Keeper {
+// An account is known by its position in `accounts`. A copy could start the same renewals again.
+pub unique type Keeper {
   pub readonly accounts: List<Account>,
   pub readonly vault: Vault,
   pub readonly tokens: Tokens,
@@ -144,19 +146,20 @@ pub fn Keeper.start_due(edit self, now: Moment) -> List<Job> {
 
 fn Keeper.start(edit self, account: Size) -> Job? {
   if @schedules[account].is_in_flight { return none }
-  Account { name, kind, .. } = @accounts[account]
-  job = if kind is :child(parent) {
+  settings = @accounts[account]
+  job = if settings.kind is :child(parent) {
     source = try @tokens.held[parent]
-    Job { account, secret: source.access_token, expiry_limit: source.expires_at }
+    Job { account, settings, secret: source.access_token, expiry_limit: source.expires_at }
   } else {
-    Job { account, secret: try @vault.check_out(name, kind is :single_use) }
+    secret = try @vault.check_out(settings.name, settings.kind is :single_use)
+    Job { account, settings, secret }
   }
 
   @schedules[account].start()
   job
 }
 
-pub fn Keeper.finish(edit self, job: Job, outcome: Outcome, now: Moment) {
+pub fn Keeper.finish(edit self, take job: Job, outcome: Outcome, now: Moment) {
   claim every other in 0..@schedules.size {
     @is_in_flight(other) == (other != job.account and (old self).is_in_flight(other))
   }

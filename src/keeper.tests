@@ -9,12 +9,12 @@ fn family() -> Keeper {
 }
 
 fn Keeper.only_job(edit self, time: Int) -> Job {
-  jobs = @start_due(at(time))
+  var jobs = @start_due(at(time))
   expect jobs.size == 1
-  jobs[0]
+  jobs.remove(0)
 }
 
-fn Keeper.issue(edit self, job: Job, token: Str, from: Int, until: Int) {
+fn Keeper.issue(edit self, take job: Job, token: Str, from: Int, until: Int) {
   @finish(job, :issued(access(token, from, until), "after {token}"), at(from))
 }
 
@@ -27,7 +27,8 @@ test "a child that ends with its parent is renewed right after the parent" {
   parent = keeper.only_job(750)
   expect parent.secret == "r1" and keeper.start_due(at(751)).is_empty()
   keeper.issue(parent, "p2", 750, 1750)
-  expect keeper.only_job(752) == Job { account: 1, secret: "p2", expiry_limit: at(1750) }
+  child = keeper.only_job(752)
+  expect child.account == 1 and child.secret == "p2" and child.expiry_limit == at(1750)
 }
 
 test "a child with a shorter life is renewed by itself" {
@@ -71,9 +72,9 @@ test "an issuer's accounts take turns, and don't hold up another issuer's" {
   for each_account in accounts { _ = saved.sign_in(each_account.name, false, "r") }
   var keeper = Keeper.new(accounts, saved, List.filled(21, none))
 
-  jobs = keeper.start_due(at(0))
+  var jobs = keeper.start_due(at(0))
   expect jobs.size == 17 and jobs[16].account == 20 and keeper.start_due(at(1)).is_empty()
-  keeper.finish(jobs[0], :unknown("lost"), at(1))
+  keeper.finish(jobs.remove(0), :unknown("lost"), at(1))
   expect keeper.only_job(9).account == 16
 }
 

@@ -12,6 +12,8 @@ import web { Http }
 import ./config
 import ./daemon
 import ./issuer
+import ./keeper
+import ./outbox
 import ./state
 import ./token_files
 import ./vault
@@ -22,6 +24,16 @@ import ./protocol { Action, AccountRequest, Request }
 claim never uses token_files.write_token except [daemon.Writer.do_round]
 claim never uses state.Shared.publish except [daemon.Writer.do_round]
 claim never uses vault.VaultFile.save except [daemon.Writer.do_round]
+
+// There's one way to the issuer. A round starts a job and saves the vault, and then one task sends
+// that job and ends it.
+claim never uses keeper.Keeper.start_due except [state.Shared.begin_round]
+claim never uses state.Shared.begin_round except [daemon.Writer.do_round]
+claim never uses outbox.Outbox.add except [daemon.Writer.do_round]
+claim never uses issuer.renew except [daemon.renew]
+claim never uses web.Http except [issuer.renew]
+claim never uses state.Shared.finish except [daemon.renew, daemon.Writer.do_round]
+claim never uses keeper.Keeper.finish except [state.Shared.finish]
 
 // Keeps short-lived access tokens fresh for local programs.
 data Options {

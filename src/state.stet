@@ -75,7 +75,7 @@ fn State.set_problems(edit self, take vault_problem: Text?, take file_problems: 
   @shown.file_problems = file_problems
 }
 
-fn State.finish(edit self, job: Job, outcome: Outcome, now: Moment) {
+fn State.finish(edit self, take job: Job, outcome: Outcome, now: Moment) {
   @keeper.finish(job, outcome, now)
   @note_change()
 }
