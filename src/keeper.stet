@@ -1,4 +1,6 @@
 // The keeper's state, and its decisions about which accounts to renew. It does no I/O.
+must only panic explicitly
+
 import ./config { Account }
 import ./issuer { Outcome }
 import ./schedule { Schedule, at_once }
@@ -31,6 +33,9 @@ pub unique type Keeper {
   blamed_parent: Set<Int> = Set(),
 }
   claim config.is_consistent(@accounts)
+  claim @schedules.size == @accounts.size and @tokens.parents.size == @accounts.size
+  // The tokens are kept in order by the config's own parents.
+  claim every index, account in @accounts { @tokens.parents[index] == account.parent() }
   // Only `finish` ends a renewal.
   claim every method except [finish, accept] { keeps_flights(old self, self) }
 
@@ -57,7 +62,9 @@ pub fn Keeper.new(
   take vault: Vault,
   take found: List<Access?>,
 ) -> Keeper {
+  require found.size == accounts.size
   proved require config.is_consistent(accounts)
+  claim result.accounts.size == old accounts.size
 
   parents = accounts.map(account => account.parent())
   var schedules = List.filled(accounts.size, Schedule.new())
@@ -73,6 +80,7 @@ pub fn Keeper.new(
 // When the account's next renewal may start. It's none if one is in flight, if the account has
 // nothing to renew with, or if it's waiting for its parent's renewal.
 pub fn Keeper.next_start(self, account: Size, now: Moment) -> Moment? {
+  require account < @accounts.size
   claim if result is not none { not @schedules[account].is_in_flight }
 
   can_renew = match @accounts[account].kind {
@@ -88,6 +96,8 @@ pub fn Keeper.next_start(self, account: Size, now: Moment) -> Moment? {
 }
 
 fn Keeper.planned_time(self, account: Size, now: Moment) -> Moment? {
+  require account < @accounts.size
+
   access = @tokens.held[account] else return at_once
   if not access.is_valid(now) { return at_once }
   if @tokens.ends_with_parent(account) { none } else { access.renewal_time() }
@@ -101,6 +111,8 @@ pub fn Keeper.next_wake(self, now: Moment) -> Moment? {
 
 // The accounts that are due, beginning with those that have waited longest.
 fn Keeper.due_accounts(self, now: Moment) -> List<Size> {
+  claim every account in result { account < @accounts.size }
+
   var load = Map<Text, Int>(), due = List<(Moment, Size)>()
   for account, schedule in @schedules {
     if schedule.is_in_flight { load.increment(@accounts[account].issuer) }
@@ -145,6 +157,8 @@ pub fn Keeper.start_due(edit self, now: Moment) -> List<Job> {
 }
 
 fn Keeper.start(edit self, account: Size) -> Job? {
+  require account < @accounts.size
+
   if @schedules[account].is_in_flight { return none }
   settings = @accounts[account]
   job = if settings.kind is :child(parent) {
@@ -160,6 +174,7 @@ fn Keeper.start(edit self, account: Size) -> Job? {
 }
 
 pub fn Keeper.finish(edit self, take job: Job, outcome: Outcome, now: Moment) {
+  require job.account < @accounts.size
   claim every other in 0..@schedules.size {
     @is_in_flight(other) == (other != job.account and (old self).is_in_flight(other))
   }
@@ -189,6 +204,8 @@ pub fn Keeper.finish(edit self, take job: Job, outcome: Outcome, now: Moment) {
 }
 
 fn Keeper.accept(edit self, job: Job, access: Access, now: Moment) {
+  require job.account < @accounts.size
+
   // A child ends with the token that it was made from, even if the parent has a newer one by now.
   expires_at = min(access.expires_at, job.expiry_limit else access.expires_at)
   @tokens.put(job.account, Access { ..access, expires_at })
@@ -202,6 +219,8 @@ fn Keeper.accept(edit self, job: Job, access: Access, now: Moment) {
 // The parent's token may have been revoked. But if a new one doesn't help, the fault is the
 // child's, and the parent isn't renewed for it again.
 fn Keeper.blame_parent(edit self, job: Job, parent: Size) {
+  require parent < @accounts.size
+
   is_current = @tokens.held[parent]?.access_token == job.secret
   if is_current and @blamed_parent.add(job.account) { @schedules[parent].demand() }
 }
@@ -209,6 +228,8 @@ fn Keeper.blame_parent(edit self, job: Job, parent: Size) {
 // A program reports that this access token didn't work. Returns whether it's still the account's
 // latest. If it isn't, the program only needs the newer one, so latecomers cause no more renewals.
 pub fn Keeper.refuse(edit self, account: Size, token: Str) -> Bool {
+  require account < @accounts.size
+
   is_latest = @tokens.held[account]?.access_token == token
   if is_latest { @schedules[account].demand() }
   is_latest
@@ -218,6 +239,7 @@ pub fn Keeper.refuse(edit self, account: Size, token: Str) -> Bool {
 pub type SignIn = accepted | busy | is_child | repeated
 
 pub fn Keeper.sign_in(edit self, account: Size, token: Str) -> SignIn {
+  require account < @accounts.size
   claim if (old self).is_in_flight(account) { @vault.credentials == (old @vault).credentials }
   claim if result is :accepted { @vault.credential(@accounts[account].name) == :held(token) }
 
@@ -240,12 +262,18 @@ pub fn Keeper.successes(self) -> List<Int> { @schedules.map(schedule => schedule
 
 // Why a person has to sign in to this account, if they do. Nobody signs in to a child.
 pub fn Keeper.lack(self, account: Size) -> Lack? {
+  require account < @accounts.size
+
   if @accounts[account].kind is :child(_) or @schedules[account].is_in_flight { return none }
   if @vault.credential(@accounts[account].name) is :missing(lack) { lack } else { none }
 }
 
 // The account that a person signs in to for this one: itself, or its furthest ancestor.
 pub fn Keeper.root_of(self, account: Size) -> Size {
+  require account < @accounts.size
+  claim result <= account
+  claim terminates
+
   var root = account
   while @tokens.parents[root] is some(parent) { root = parent }
   root

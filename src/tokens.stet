@@ -1,4 +1,6 @@
 // The accounts' access tokens. Only this module changes them, so no child can outlast its parent.
+must only panic explicitly
+
 import json { Json }
 
 // An access token, as its file shows it.
@@ -35,7 +37,7 @@ pub type Tokens { pub readonly parents: List<Size?>, pub readonly held: List<Acc
 // Starts with the tokens that were found, each cut short to its parent's expiry.
 pub fn Tokens.new(take parents: List<Size?>, take found: List<Access?>) -> Tokens {
   require found.size == parents.size
-  require every account, link in parents {
+  proved require every account, link in parents {
     if link is some(parent) { parent < account }
   }
 
@@ -83,10 +85,14 @@ fn cut_short(child: Access?, parent: Access?) -> Access? {
 
 // Whether the account's token lasts as long as its parent's, so that a renewal would gain nothing.
 pub fn Tokens.ends_with_parent(self, account: Size) -> Bool {
+  require account < @held.size
+
   parent = @parents[account] else return false
   @held[account]?.expires_at == @held[parent]?.expires_at
 }
 
 pub fn Tokens.valid_token(self, account: Size, now: Moment) -> Str? {
+  require account < @held.size
+
   if @held[account] is some(access) and access.is_valid(now) { access.access_token } else { none }
 }
