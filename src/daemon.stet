@@ -9,7 +9,7 @@ import ./control
 import ./issuer { Outcome }
 import ./keeper { Job, Keeper }
 import ./outbox { Outbox, WaitingJobs }
-import ./state { Shared, State, changed }
+import ./state { Shared, State, UnknownAccount, changed }
 import ./token_files { TokenFiles }
 import ./vault { Vault, VaultFile }
 
@@ -63,7 +63,11 @@ fn keep_fresh(accounts: [Account], edit writer: Writer) {
     // The rounds only end once no renewal is in flight, so the workers are idle by then.
     _ = tasks.race(
       () => do_rounds(accounts, edit writer),
-      () => tasks.workers(max_tasks: tasks.unlimited, outbox.wait_for_job, job => renew(job)),
+      () => tasks.workers(
+        max_tasks: tasks.unlimited,
+        outbox.wait_for_job,
+        job => renew(job) catch UnknownAccount(e) { Log.line("{e}") },
+      ),
     )
   }
 }
@@ -71,7 +75,12 @@ fn keep_fresh(accounts: [Account], edit writer: Writer) {
 fn do_rounds(accounts: [Account], edit writer: Writer) {
   loop {
     now = Clock.now()
-    is_done = writer.do_round(now)
+    is_done = writer.do_round(now) catch UnknownAccount(e) {
+      // Later rounds can still save the replacements that are on their way.
+      Log.line("{e}")
+      false
+    }
+
     Shared.set_problems(writer.vault_problem, writer.files.problems)
     writer.log_new_problems(accounts)
     if is_done { return }

@@ -11,6 +11,8 @@ pub type Answer = token(Text) | needs_sign_in(Size)
 
 // Returns none while it's worth waiting.
 pub fn Demand.answer(self, keeper: Keeper, shown: Published, now: Moment) -> Answer? {
+  require @account < keeper.accounts.size and shown.covers(keeper.accounts.size)
+
   // Nobody is given a token that's unpublished or has expired.
   claim if result is some(:token(token)) {
     shown.tokens.held[@account] is some(access)

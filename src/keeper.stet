@@ -1,6 +1,4 @@
 // The keeper's state, and its decisions about which accounts to renew. It does no I/O.
-must only panic explicitly
-
 import ./config { Account }
 import ./issuer { Outcome }
 import ./schedule { Schedule, at_once }
@@ -122,8 +120,9 @@ fn Keeper.due_accounts(self, now: Moment) -> List<Size> {
   var chosen = List<Size>()
   for (_, account) in due.sorted() {
     edit count = load.get_or_insert(@accounts[account].issuer, 0)
+    if count >= max_in_flight_per_issuer { continue }
     count += 1
-    if count <= max_in_flight_per_issuer { chosen.push(account) }
+    chosen.push(account)
   }
 
   chosen

@@ -9,3 +9,7 @@ pub data Published {
   vault_problem: Text? = none,
   file_problems: Map<Int, Text> = Map(),
 }
+
+pub fn Published.covers(self, account_count: Size) -> Bool {
+  @tokens.held.size == account_count and @successes.size == account_count
+}

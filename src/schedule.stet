@@ -22,6 +22,9 @@ pub type Schedule {
   pause: Pause? = none,
 }
 
+// For counting renewals. At two a second, the limit is over 100 billion years away.
+pub fn one_more(count: Int) -> Int { count.saturating_add(1) }
+
 pub fn Schedule.new() -> Schedule { Schedule {} }
 
 // When the next renewal may start, or none if there's no call for one. `planned` is the time that
@@ -61,7 +64,7 @@ pub fn Schedule.start(edit self) {
 
 pub fn Schedule.record_success(edit self, now: Moment) {
   @is_in_flight = false
-  @successes += 1
+  @successes = one_more(@successes)
   @failures = 0
   @pause = Pause { from: now, until: now + rest_after_success }
 }
@@ -69,7 +72,7 @@ pub fn Schedule.record_success(edit self, now: Moment) {
 pub fn Schedule.record_failure(edit self, now: Moment, retry_after: Duration) {
   @is_in_flight = false
   @is_wanted = true
-  @failures += 1
+  @failures = one_more(@failures)
   delay = max(retry_after, backoff.delay_after(@failures, first_retry, slowest_retry))
   @pause = Pause { from: now, until: now + delay }
 }

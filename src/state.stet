@@ -1,9 +1,14 @@
 // What the running keeper's tasks share. No task runs during another's call, so each is one step.
+//
+// A panic in a step would end the keeper, and cost a sign-in for each single-use token in flight.
+must not panic
+
 import tasks
 import ./demands { Answer, Demand }
 import ./issuer { Outcome }
 import ./keeper { Job, Keeper, SignIn }
 import ./published { Published }
+import ./schedule { one_more }
 import ./status { Report }
 import ./tokens { Tokens }
 import ./vault { Lack, Vault }
@@ -33,6 +38,23 @@ pub type State {
   // Whether anything has happened since the last round began.
   is_dirty: Bool = false,
   is_stopping: Bool = false,
+}
+  claim @shown.covers(@keeper.accounts.size)
+
+// No proof can tell which accounts another task has in mind, so each call's are checked before it
+// changes anything. Only a bug could cause this, and it then fails just that call.
+pub data UnknownAccount {}
+
+pub UnknownAccount is Shown {
+  fn text(self) -> LogLine {
+    "the keeper has a bug, and was asked about an unknown account"
+  }
+}
+
+fn State.check(self, account: Size) {
+  claim succeeds == (account < @keeper.accounts.size)
+
+  if account >= @keeper.accounts.size { fail UnknownAccount {} }
 }
 
 // One moment's state. Its vault has to be saved before its jobs are sent or its tokens published.
@@ -64,7 +86,9 @@ fn State.begin_round(edit self, now: Moment) -> Round {
   }
 }
 
-fn State.publish(edit self, take tokens: Tokens, take successes: List<Int>) {
+fn State.publish(edit self, take tokens: Tokens, take successes: List<Int>) fails UnknownAccount {
+  count = @keeper.accounts.size
+  if tokens.held.size != count or successes.size != count { fail UnknownAccount {} }
   @shown.tokens = tokens
   @shown.successes = successes
   changed.wake_all()
@@ -75,13 +99,17 @@ fn State.set_problems(edit self, take vault_problem: Text?, take file_problems: 
   @shown.file_problems = file_problems
 }
 
-fn State.finish(edit self, take job: Job, outcome: Outcome, now: Moment) {
+fn State.finish(edit self, take job: Job, outcome: Outcome, now: Moment) fails UnknownAccount {
+  @check(job.account)
   @keeper.finish(job, outcome, now)
   @note_change()
 }
 
 // `refused` is a token that the program has found not to work.
-fn State.demand(edit self, account: Size, refused: Text?, now: Moment) -> Demand {
+fn State.demand(edit self, account: Size, refused: Text?, now: Moment) -> Demand
+    fails UnknownAccount {
+  @check(account)
+
   // The machine may have just woken, with the loop still asleep.
   if @shown.tokens.valid_token(account, now) is none { @note_change() }
 
@@ -89,15 +117,16 @@ fn State.demand(edit self, account: Size, refused: Text?, now: Moment) -> Demand
   successes = @keeper.schedules[account].successes
   if not @keeper.refuse(account, token) { return Demand { account, successes } }
   @note_change()
-  Demand { account, successes: successes + 1 }
+  Demand { account, successes: one_more(successes) }
 }
 
 // Also returns a demand for the first token to come from the sign-in. Returns none while it's busy.
-fn State.sign_in(edit self, account: Size, token: Text) -> (SignIn, Demand)? {
+fn State.sign_in(edit self, account: Size, token: Text) -> (SignIn, Demand)? fails UnknownAccount {
+  @check(account)
   outcome = @keeper.sign_in(account, token)
   if outcome is :busy { return none }
   @note_change()
-  (outcome, Demand { account, successes: @keeper.schedules[account].successes + 1 })
+  (outcome, Demand { account, successes: one_more(@keeper.schedules[account].successes) })
 }
 
 fn State.stop(edit self) {
@@ -112,13 +141,19 @@ fn State.note_change(edit self) {
 
 fn State.has_news(self) -> Bool { @is_dirty }
 fn State.next_wake(self, now: Moment) -> Moment? { @keeper.next_wake(now) }
-fn State.lack(self, account: Size) -> Lack? { @keeper.lack(account) }
 fn State.report(self, now: Moment) -> Report { status.report(@keeper, @shown, now) }
 
-fn State.explain(self, account: Size, now: Moment) -> Text {
+fn State.lack(self, account: Size) -> Lack? fails UnknownAccount {
+  @check(account)
+  @keeper.lack(account)
+}
+
+fn State.explain(self, account: Size, now: Moment) -> Text fails UnknownAccount {
+  @check(account)
   status.describe(@keeper, @shown, account, now).1
 }
 
-fn State.answer(self, demand: Demand, now: Moment) -> Answer? {
+fn State.answer(self, demand: Demand, now: Moment) -> Answer? fails UnknownAccount {
+  @check(demand.account)
   demand.answer(@keeper, @shown, now)
 }

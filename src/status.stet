@@ -6,6 +6,8 @@ import ./published { Published }
 pub data Report { text: Text, needs_sign_in: Bool }
 
 pub fn report(keeper: Keeper, shown: Published, now: Moment) -> Report {
+  require shown.covers(keeper.accounts.size)
+
   var rows = List<List<Text>>(), needs_sign_in = false
   for index, account in keeper.accounts {
     (state, reason) = describe(keeper, shown, index, now)
@@ -26,6 +28,8 @@ pub table Standing | word: Str {
 }
 
 pub fn describe(keeper: Keeper, shown: Published, account: Size, now: Moment) -> (Standing, Text) {
+  require account < keeper.accounts.size
+
   // Every account that lacks a renewal token is reported, whatever else is wrong with it.
   claim (result.0 is :needs_sign_in) == (keeper.lack(account) is not none)
 

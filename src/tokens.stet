@@ -1,6 +1,4 @@
 // The accounts' access tokens. Only this module changes them, so no child can outlast its parent.
-must only panic explicitly
-
 import json { Json }
 
 // An access token, as its file shows it.

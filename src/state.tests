@@ -1,0 +1,26 @@
+import ./helpers { access, account, at }
+
+// Each account is due, and has the renewal token "r".
+fn with_accounts(names: [Str]) -> State {
+  var saved = Vault.empty()
+  for name in names { _ = saved.sign_in(name, false, "r") }
+  accounts = names.map(name => account(name, :reusable))
+  State.new(Keeper.new(accounts, saved, List.filled(names.size, none)))
+}
+
+test "a call about an unknown account fails, and the keeper carries on" {
+  var state = with_accounts(["a"]), larger = with_accounts(["a", "b"])
+  var foreign = larger.begin_round(at(0))
+  outcome = Outcome.issued(access("t", 0, 9), "r2")
+
+  expect state.finish(foreign.jobs.remove(1), outcome, at(0)) fails UnknownAccount {}
+  expect state.publish(foreign.tokens, [0]) fails UnknownAccount {}
+  expect state.publish(copy state.keeper.tokens, [0, 0]) fails UnknownAccount {}
+  expect state.demand(1, "t", at(0)) fails UnknownAccount {}
+  expect state.sign_in(1, "r2") fails UnknownAccount {}
+  expect state.answer(Demand { account: 1 }, at(0)) fails UnknownAccount {}
+  expect state.explain(1, at(0)) fails UnknownAccount {}
+  expect state.lack(1) fails UnknownAccount {}
+
+  expect not state.has_news() and state.begin_round(at(0)).jobs.map(job => job.secret) == ["r"]
+}
