@@ -4,7 +4,7 @@ import tasks
 import ./config { Account }
 import ./demands { Answer, Demand }
 import ./protocol { AccountRequest, Reply, Request, patience }
-import ./state { Shared, changed }
+import ./state { Shared, UnknownAccount, changed }
 
 // Serves each caller in a task of its own, until it's canceled.
 pub fn serve(listener: net.Conn, accounts: [Account]) {
@@ -47,7 +47,7 @@ fn answer_about(asked: AccountRequest, accounts: [Account]) -> Reply {
 
 // A sign-in only succeeds once it has led to an access token, so the person knows that it works.
 fn sign_in(account: Size, token: Text, accounts: [Account]) -> Reply {
-  name = accounts[account].name
+  name = name_of(account, accounts)
   demand = match changed.wait_for_item(() => Shared.sign_in(account, token)) {
     :ok((:accepted, first_token)) => first_token
     :ok((:is_child, _)) => return Reply {
@@ -78,7 +78,7 @@ fn wait_for_token(demand: Demand, accounts: [Account]) -> Reply {
     :ok(:needs_sign_in(root)) => sign_in_needed(root, accounts)
     :done | :not_yet => {
       reason = Shared.explain(demand.account, Clock.now())
-      name = accounts[demand.account].name
+      name = name_of(demand.account, accounts)
       Reply { verdict: :failed, complaint: "{name} has no new token yet: {reason}" }
     }
   }
@@ -86,5 +86,12 @@ fn wait_for_token(demand: Demand, accounts: [Account]) -> Reply {
 
 fn sign_in_needed(account: Size, accounts: [Account]) -> Reply {
   reason = Shared.explain(account, Clock.now())
-  Reply { verdict: :needs_sign_in, complaint: "{accounts[account].name} needs a sign-in: {reason}" }
+  Reply {
+    verdict: :needs_sign_in,
+    complaint: "{name_of(account, accounts)} needs a sign-in: {reason}",
+  }
+}
+
+fn name_of(account: Size, accounts: [Account]) -> Text {
+  accounts.get(account)?.name else fail UnknownAccount {}
 }

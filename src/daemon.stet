@@ -47,7 +47,7 @@ pub fn run(state_folder: Path, token_folder: Path, accounts: [Account]) {
     for index, account in accounts { log_if_sign_in_needed(index, account) }
     _ = tasks.all(
       // Canceling a renewal could lose its replacement, so these are left to end by themselves.
-      () => tasks.uncanceled(forever, () => keep_fresh(accounts, edit writer)),
+      () => tasks.uncanceled(forever, () => keep_fresh(edit writer)),
       () => {
         control.serve(listener, accounts)
         Net.close(listener)
@@ -58,11 +58,11 @@ pub fn run(state_folder: Path, token_folder: Path, accounts: [Account]) {
   }
 }
 
-fn keep_fresh(accounts: [Account], edit writer: Writer) {
+fn keep_fresh(edit writer: Writer) {
   with Outbox = WaitingJobs.new() {
     // The rounds only end once no renewal is in flight, so the workers are idle by then.
     _ = tasks.race(
-      () => do_rounds(accounts, edit writer),
+      () => do_rounds(edit writer),
       () => tasks.workers(
         max_tasks: tasks.unlimited,
         outbox.wait_for_job,
@@ -72,7 +72,7 @@ fn keep_fresh(accounts: [Account], edit writer: Writer) {
   }
 }
 
-fn do_rounds(accounts: [Account], edit writer: Writer) {
+fn do_rounds(edit writer: Writer) {
   loop {
     now = Clock.now()
     is_done = writer.do_round(now) catch UnknownAccount(e) {
@@ -82,7 +82,7 @@ fn do_rounds(accounts: [Account], edit writer: Writer) {
     }
 
     Shared.set_problems(writer.vault_problem, writer.files.problems)
-    writer.log_new_problems(accounts)
+    writer.log_new_problems()
     if is_done { return }
 
     longest = if writer.is_behind() { disk_retry } else { longest_sleep }
@@ -163,6 +163,7 @@ fn Writer.do_round(edit self, now: Moment) -> Bool {
 
   @vault_problem = none
   Outbox.add(take round.jobs)
+  if round.tokens.held.size != @files.names.size { fail UnknownAccount {} }
   @files.publish(round.tokens)
   Shared.publish(round.tokens, round.successes)
   round.is_last
@@ -175,9 +176,9 @@ spec fn was_saved(wanted: Vault) -> Bool {
 fn Writer.is_behind(self) -> Bool { @vault_problem is not none or not @files.problems.is_empty() }
 
 // A failed write is tried every second, but only logged once.
-fn Writer.log_new_problems(edit self, accounts: [Account]) {
+fn Writer.log_new_problems(edit self) {
   var lines =
-    @files.problems.map((account, problem) => "account {accounts[account].name}: {problem}")
+    @files.problems.map((account, problem) => "account {@files.names[account]}: {problem}")
   if @vault_problem is some(problem) { lines.push(problem) }
   for line in lines {
     if not @logged.has(line) { Log.line(system.unquoted_line(line)) }

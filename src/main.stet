@@ -1,6 +1,8 @@
 // keeper DIR COMMAND
 //
 // Keeps the access tokens of the accounts in DIR/config.json fresh.
+must not panic
+
 import cli
 import client
 import error

@@ -14,17 +14,19 @@ data Span { earliest: Moment, latest: Moment }
 fn expiry_of(token: Access?) -> Moment { token?.expires_at else Moment.epoch() }
 
 type Expiries { parents: List<Size?>, spans: List<Span> } where parents.size == spans.size
+  claim every child, link in @parents {
+    if link is some(parent) { parent < child }
+  }
 
 spec fn Expiries.is_in_order(self) -> Bool {
   every child, link in @parents {
-    if link is some(parent) {
-      parent < child and @spans[child].latest <= @spans[parent].earliest
-    }
+    if link is some(parent) { @spans[child].latest <= @spans[parent].earliest }
   }
 }
 
 // Returns whether the account's file may be given this expiry now.
 fn Expiries.begin_write(edit self, account: Size, expiry: Moment) -> Bool {
+  require account < @spans.size
   claim if (old self).is_in_order() { @is_in_order() }
   claim if result { @spans[account].earliest <= expiry <= @spans[account].latest }
 
@@ -48,16 +50,21 @@ fn Expiries.end_write(edit self, account: Size, expiry: Moment) {
 
 pub type TokenFiles {
   folder: Path,
-  names: List<Text>,
+  pub readonly names: List<Text>,
   expiries: Expiries,
   // What each file held when it was last read or written.
   pub readonly contents: List<Access?>,
   // Why an account's file is out of date.
   pub readonly problems: Map<Int, Text> = Map(),
 }
+  claim @contents.size == @names.size and @expiries.spans.size == @names.size
+  claim every account, _ in @problems { 0 <= account < @names.size }
 
 // Reads what an earlier run published.
 pub fn TokenFiles.open(take folder: Path, accounts: [Account]) -> TokenFiles {
+  proved require config.is_consistent(accounts)
+  claim if succeeds { result.contents.size == accounts.size }
+
   // That run may have been killed before its last write was safe from a power cut.
   claim before read_token(_) { io.sync(folder) returned _ }
 
@@ -76,6 +83,7 @@ fn read_token(file: Path) -> Access? {
 
 // Brings the files up to date, as far as it can. What's left is listed in `problems`.
 pub fn TokenFiles.publish(edit self, tokens: Tokens) {
+  require tokens.held.size == @names.size
   claim if (old self).expiries.is_in_order() { @expiries.is_in_order() }
 
   // Expiries move earlier from the children up, and later from the parents down.
@@ -87,6 +95,7 @@ pub fn TokenFiles.publish(edit self, tokens: Tokens) {
 }
 
 fn TokenFiles.update(edit self, account: Size, token: Access?) {
+  require account < @names.size
   claim if (old self).expiries.is_in_order() { @expiries.is_in_order() }
   claim before write_token(_, written) {
     last Expiries.begin_write(_, _, expiry) returned true and expiry == expiry_of(written)
