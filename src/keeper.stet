@@ -34,6 +34,12 @@ pub unique type Keeper {
   claim @schedules.size == @accounts.size and @tokens.parents.size == @accounts.size
   // The tokens are kept in order by the config's own parents.
   claim every index, account in @accounts { @tokens.parents[index] == account.parent() }
+  // A single-use token isn't in the vault while it's in flight.
+  claim every account in 0..@accounts.size {
+    if @is_in_flight(account) { @is_guarded(account) }
+  }
+  // A token only enters the vault at the end of a renewal, or from a person.
+  claim every method except [finish, sign_in] { gains_nothing(old @vault, @vault) }
   // Only `finish` ends a renewal.
   claim every method except [finish, accept] { keeps_flights(old self, self) }
 
@@ -51,6 +57,31 @@ spec fn Keeper.is_guarded(self, account: Int) -> Bool {
   0 <= account < @accounts.size
     and if @accounts[account].kind is :single_use {
       @vault.credentials.get(@accounts[account].name) is some(:missing(_))
+    }
+}
+
+spec fn gains_nothing(was: Vault, now: Vault) -> Bool {
+  every name: Text {
+    if now.credentials.get(name) is some(:held(token)) { was.credentials.get(name) == :held(token) }
+  }
+}
+
+spec fn changes_only(name: Str, was: Vault, now: Vault) -> Bool {
+  every other: Text {
+    other == name or now.credentials.get(other) == was.credentials.get(other)
+  }
+}
+
+// The job has its own account's settings, and the token that the keeper holds for it.
+pub spec fn Keeper.is_source_of(self, job: Job) -> Bool {
+  job.account < @accounts.size
+    and identical(job.settings, @accounts[job.account])
+    and if job.settings.kind is :child(parent) {
+      @tokens.held.get(parent) is some(some(source))
+        and job.secret == source.access_token
+        and job.expiry_limit == source.expires_at
+    } else {
+      @vault.credentials.get(job.settings.name) == :held(job.secret)
     }
 }
 
@@ -138,7 +169,8 @@ pub fn Keeper.start_due(edit self, now: Moment) -> List<Job> {
     every j in 0..i { result[i].account != result[j].account }
   }
 
-  // A single-use token isn't in the vault while it's in flight.
+  // A job's token is the one that was held for it, and a single-use one has now left the vault.
+  claim every job in result { (old self).is_source_of(job) }
   claim every job in result { @is_guarded(job.account) }
 
   var jobs = List<Job>()
@@ -148,6 +180,8 @@ pub fn Keeper.start_due(edit self, now: Moment) -> List<Job> {
     }
 
     invariant keeps_flights(old self, self)
+    invariant gains_nothing(old @vault, @vault)
+    invariant every job in jobs { (old self).is_source_of(job) }
 
     if @start(account) is some(job) { jobs.push(job) }
   }
@@ -157,6 +191,8 @@ pub fn Keeper.start_due(edit self, now: Moment) -> List<Job> {
 
 fn Keeper.start(edit self, account: Size) -> Job? {
   require account < @accounts.size
+  claim if result is some(job) { job.account == account and (old self).is_source_of(job) }
+  claim changes_only(@accounts[account].name, old @vault, @vault)
 
   if @schedules[account].is_in_flight { return none }
   settings = @accounts[account]
@@ -183,16 +219,30 @@ pub fn Keeper.finish(edit self, take job: Job, outcome: Outcome, now: Moment) {
     @vault.credential(@accounts[job.account].name) == :held(token)
   }
 
-  if @accounts[job.account].kind is :child(parent) {
-    if outcome is :rejected { @blame_parent(job, parent) }
-  } else {
-    @vault.settle(@accounts[job.account].name, job.secret, outcome)
+  // Otherwise a single-use account only gets back the job's own token, and only if that's unused.
+  claim if (old self).is_in_flight(job.account)
+      and @accounts[job.account].kind is :single_use
+      and outcome.replacement() is none {
+    credential = @vault.credential(@accounts[job.account].name)
+    if outcome is :not_done(_, _) {
+      credential == :held(job.secret)
+    } else {
+      credential is :missing(_)
+    }
   }
+
+  claim changes_only(@accounts[job.account].name, old @vault, @vault)
 
   if outcome is :issued(access, _) {
     @accept(job, access, now)
   } else {
     @schedules[job.account].record_failure(now, outcome.retry_after())
+  }
+
+  if @accounts[job.account].kind is :child(parent) {
+    if outcome is :rejected { @blame_parent(job, parent) }
+  } else {
+    @vault.settle(@accounts[job.account].name, job.secret, outcome)
   }
 
   if outcome.problem() is some(problem) {
@@ -241,6 +291,7 @@ pub fn Keeper.sign_in(edit self, account: Size, token: Str) -> SignIn {
   require account < @accounts.size
   claim if (old self).is_in_flight(account) { @vault.credentials == (old @vault).credentials }
   claim if result is :accepted { @vault.credential(@accounts[account].name) == :held(token) }
+  claim changes_only(@accounts[account].name, old @vault, @vault)
 
   Account { name, kind, .. } = @accounts[account]
   if kind is :child(_) { return :is_child }

@@ -74,6 +74,14 @@ pub fn State.new(take keeper: Keeper) -> State {
 fn State.begin_round(edit self, now: Moment) -> Round {
   claim result.vault == @keeper.vault and result.tokens.held == @keeper.tokens.held
 
+  // Each job has the token that was held for it, and the vault to be saved has no single-use one.
+  claim every job in result.jobs {
+    (old @keeper).is_source_of(job)
+      and if job.settings.kind is :single_use {
+        result.vault.credentials.get(job.settings.name) is some(:missing(_))
+      }
+  }
+
   @is_dirty = false
   jobs = if @is_stopping { List<Job>() } else { @keeper.start_due(now) }
   is_last = @is_stopping and not @keeper.schedules.any(schedule => schedule.is_in_flight)
@@ -100,6 +108,9 @@ fn State.set_problems(edit self, take vault_problem: Text?, take file_problems: 
 }
 
 fn State.finish(edit self, take job: Job, outcome: Outcome, now: Moment) fails UnknownAccount {
+  claim if succeeds { Keeper.finish called }
+  claim before Keeper.finish(_, _, given, _) { given == outcome }
+
   @check(job.account)
   @keeper.finish(job, outcome, now)
   @note_change()
