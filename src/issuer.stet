@@ -53,6 +53,7 @@ pub fn renew(account: config.Account, secret: Str) -> Outcome {
       and client.network is some(network)
       and network.reuse == :never
       and client.timeout == 30s
+      and request.effect is :once
       and request.timeout is none
       and request.max_redirects == 0
   }

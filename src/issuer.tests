@@ -17,27 +17,39 @@ fn sent_form(kind: config.Kind) -> Text {
 
   with Http = edit http { _ = renew(account, "x&y") }
   expect http.sent.size == 1 and http.sent[0].url == "https://issuer.example/oauth/token"
+  expect http.sent[0].method == "POST" and http.sent[0].header("accept") == "application/json"
   http.sent[0].body.utf8_lossy()
 }
 
 test "a renewal is a refresh, or for a child an exchange" {
   expect sent_form(:single_use) == "grant_type=refresh_token&refresh_token=x%26y&scope=a%20b"
-  expect sent_form(:child(0)).contains("token-exchange&subject_token=x%26y&")
+  expect sent_form(:child(0))
+    == "grant_type=urn%3Aietf%3Aparams%3Aoauth%3Agrant-type%3Atoken-exchange&subject_token=x%26y"
+      + "&subject_token_type=urn%3Aietf%3Aparams%3Aoauth%3Atoken-type%3Aaccess_token&scope=a%20b"
+}
+
+test "a child's reply is read as an exchange's" {
+  refusal = web.Response { status: 400, body: `{"error": "invalid_request"}`.bytes }
+  with Http = web.FakeHttp { replies: [:response(refusal)] } {
+    expect renew(helpers.account("inbox", :child(0)), "t") == :rejected
+  }
 }
 
 test "a token's life is counted from the request" {
   expect with_life(each("60", "60.0", `"60"`)) == :issued(access("a", 100, 160), "r")
+  expect with_life("1") == :issued(access("a", 100, 101), "r")
   expect with_life("1e300") == :issued(access("a", 100, 100 + 366 * 86_400), "r")
 }
 
 test "the replacement is kept, whatever is wrong with the rest of the reply" {
-  expect with_life(each("0", "-5", "null", `"soon"`, `"NaN"`, "[]")) == :unusable("r")
-  token = each(`""`, `"a\nb"`, "7", "null")
+  expect with_life(each("0", "0.5", "-5", "null", `"soon"`, `"NaN"`, "[]")) == :unusable("r")
+  token = each(`""`, `"a\nb"`, `"a\u007fb"`, "7", "null")
   expect outcome(200, "\{\"access_token\": {token}, \"refresh_token\": \"r\", \"expires_in\": 9\}")
     == :unusable("r")
 }
 
 expect outcome(200, "<html>") == :unusable(none)
+expect outcome(201, `{"refresh_token": "r"}`) == :unusable("r")
 
 expect outcome(200, `{"access_token": "a", "expires_in": 5, "refresh_token": ""}`)
   == :issued(access("a", 100, 105), none)
@@ -49,13 +61,19 @@ test "only a sure refusal counts as not done" {
 
 test "a call that may have been carried out has an unknown outcome" {
   expect outcome(each(307, 408, 499, 500, 502, 503, 504), "") is :unknown(_)
-  expect interpret(:timed_out, :single_use, at(0)) is :unknown(_)
+  expect interpret(each(:timed_out, :canceled(none)), :single_use, at(0)) is :unknown(_)
 }
 
 test "a busy issuer says when to try again" {
   headers = web.Headers.of([("retry-after", "90")])
-  busy = web.Response { status: each(429, 503), headers }
+  busy = web.Response { status: each(429, 503, 507), headers }
   expect interpret(:response(busy), :single_use, at(0)) is :not_done(_, wait) and wait == 90s
+}
+
+test "a Retry-After may be a date, and is kept for at most a day" {
+  (header, expected) = each(("Thu, 01 Jan 1970 00:05:00 GMT", 200s), ("999999999", 24h))
+  busy = web.Response { status: 429, headers: web.Headers.of([("retry-after", header)]) }
+  expect interpret(:response(busy), :single_use, at(100)).retry_after() == expected
 }
 
 expect outcome(400, `{"error": "invalid_grant"}`) == :rejected

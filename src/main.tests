@@ -37,3 +37,11 @@ test "a mistake in the config is named" {
     expect is_refused("{good}, {child}", "is a child")
   })
 }
+
+test "a mistake in the config doesn't get its client secret logged" {
+  scenarios.run(main, autostart: false, () => {
+    secret = each(`"987654" "scope"`, `"987654`, `"987654\q"`, `["987654"]`, "987654", "x987654")
+    result = check_config(`{"name": "a", "issuer": "http://x", "client_secret": ` + secret + "\}")
+    expect result.exit_code == 2 and not result.stderr.contains("987654")
+  })
+}
