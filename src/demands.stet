@@ -20,6 +20,20 @@ pub fn Demand.answer(self, keeper: Keeper, shown: Published, now: Moment) -> Ans
       and now < access.expires_at
   }
 
+  // A valid token is given as soon as the renewals that were asked for have been published.
+  claim (result is some(:token(_)))
+    == (shown.successes[@account] >= @successes
+      and shown.tokens.held[@account] is some(access)
+      and access.obtained_at <= now < access.expires_at)
+
+  // Nobody is sent for a person while a token is on its way, or the ancestor can be renewed.
+  claim if result is some(:needs_sign_in(ancestor)) {
+    not keeper.schedules[@account].is_in_flight
+      and keeper.schedules[@account].successes <= shown.successes[@account]
+      and not keeper.schedules[ancestor].is_in_flight
+      and keeper.vault.credential(keeper.accounts[ancestor].name) is :missing(_)
+  }
+
   successes = shown.successes[@account]
   if successes >= @successes and shown.tokens.valid_token(@account, now) is some(token) {
     return :token(token)

@@ -1,8 +1,9 @@
 import tasks
 import server/scenarios {
-  CommandResult, Peers, move_clock, run_command, set_disk_fault, set_peer, start_command, wait,
+  Behavior, CommandResult, Peers, move_clock, run_command, set_disk_fault, set_peer,
+  set_peer_behavior, start_command, wait,
 }
-import ./world { Issuer, start_keeper, token_of, with_accounts }
+import ./world { Issuer, published, start_keeper, token_of, with_accounts }
 
 with scenarios, Peers = Issuer {}
 
@@ -97,6 +98,47 @@ test "a program isn't given a token whose replacement hasn't been saved" {
     expect result.exit_code == 1 and result.stderr.contains("the vault can't be saved")
     set_disk_fault(:ok)
     expect run_command("k get mail").stdout == "mail-access-1\n"
+  })
+}
+
+test "a refused token isn't given back while the newer one waits to be saved" {
+  with_accounts(() => {
+    _ = start_keeper()
+    Peers.delay_ms = 2000
+    first = start_command("k replace mail", piped_input: "mail-access-1".bytes)
+    wait(1s)
+    set_disk_fault(:full)
+    wait(3s)
+    expect run_command("k replace mail --wait 5s", input: "mail-access-1").exit_code == 1
+
+    // The status goes on agreeing with the file.
+    expect published("mail") is some(file)
+      and run_command("k status").stdout.lines()[0].contains("{file.expires_at}")
+
+    set_disk_fault(:ok)
+    expect first.wait_for_exit(2s) == 0 and first.stdout() == "mail-access-2\n"
+  })
+}
+
+test "an access token that came without a replacement is still given, once it's saved" {
+  with_accounts(() => {
+    last_token = Behavior { body: `{"access_token": "last", "expires_in": 60}`, delay: 2s }
+    set_peer_behavior("issuer", last_token)
+    _ = start_command("k run")
+    wait(1s)
+    expect run_command("k get mail") == CommandResult { stdout: "last\n" }
+    expect run_command("k status").exit_code == 3
+  })
+}
+
+test "a program waits for a minute by default" {
+  with_accounts(() => {
+    set_peer("issuer", :down)
+    _ = start_command("k run")
+    wait(1s)
+    asking = start_command("k get mail")
+    expect asking.wait_for_exit(59s) is none
+    expect asking.wait_for_exit(2s) == 1
   })
 }
 

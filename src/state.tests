@@ -1,7 +1,7 @@
 import ./helpers { access, account, at }
 
 // Each account is due, and has the renewal token "r".
-fn with_accounts(names: [Str]) -> State {
+fn with_accounts(names: [Text]) -> State {
   var saved = Vault.empty()
   for name in names { _ = saved.sign_in(name, false, "r") }
   accounts = names.map(name => account(name, :reusable))
@@ -23,4 +23,11 @@ test "a call about an unknown account fails, and the keeper carries on" {
   expect state.lack(1) fails UnknownAccount {}
 
   expect not state.has_news() and state.begin_round(at(0)).jobs.map(job => job.secret) == ["r"]
+}
+
+test "an account that has to wait for its turn is reported as renewing" {
+  var state = with_accounts(List.filled_by(17, i => "a{i}"))
+  expect state.begin_round(at(0)).jobs.size == 16
+  expect state.report(at(0)).text.lines()[16].words().list()[..3] == ["a16", "renewing", "-"]
+  expect state.explain(16, at(0)) == "it's waiting for its turn"
 }
