@@ -1,3 +1,4 @@
+import net
 import server/scenarios {
   Behavior, CommandResult, Peers, becomes_true, checkpoint, remove_file, set_peer_behavior,
   move_clock, run_command, set_disk_fault, set_peer, start_command, wait,
@@ -156,5 +157,52 @@ test "secrets go to the issuer, and not to the log or the status" {
     for secret in ["typed-secret", "docs-secret", "mail-renewal-1", "mail-access-1"] {
       expect since.places_reached(secret) == [:peer("issuer")] and not shown.contains(secret)
     }
+  })
+}
+
+test "a caller that waits doesn't hold up the others" {
+  with_accounts(() => {
+    _ = start_keeper()
+    set_peer("issuer", :stall)
+    waiting = start_command("k replace mail", piped_input: "mail-access-1".bytes)
+    wait(1s)
+    expect run_command("k get docs --wait 1s").stdout == "docs-access-1\n"
+    expect waiting.exit_code() is none
+  })
+}
+
+test "a caller that sends nonsense or nothing is dropped, and the keeper carries on" {
+  with_accounts(() => {
+    process = start_keeper()
+    caller = net.connect_at("k/state/socket") catch e { panic("{e}") }
+    caller.add(each("", "typed-secret\n", `{"about": "typed-secret"}` + "\n")) catch e {
+      panic("{e}")
+    }
+
+    wait(11s)
+    expect process.stderr().contains("a caller wasn't answered")
+    expect not process.stderr().contains("typed-secret")
+    expect states(0) == "mail=ok inbox=ok label=ok docs=ok"
+  })
+}
+
+test "a command gives up on a keeper that's frozen" {
+  with_accounts(() => {
+    process = start_keeper()
+    process.signal(:stop)
+    asking = start_command(each("k status", "k get mail --wait 1s"))
+    expect asking.wait_for_exit(12s) == 1 and asking.stderr().contains("the keeper didn't answer")
+    process.signal(:cont)
+  })
+}
+
+test "a keeper that's stopping turns callers away at once" {
+  with_accounts(() => {
+    Peers.delay_ms = 20_000
+    process = start_command("k run")
+    wait(1s)
+    process.signal(:term)
+    wait(1s)
+    expect run_command("k status").stderr.contains("Is it running?")
   })
 }
