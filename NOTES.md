@@ -44,7 +44,7 @@
 - A token that one program has refused is still given by `get` until a newer one has come.
 - An expired token stays in its file, so a reader has to look at `expires_at`.
 - While the vault can't be saved, nothing is sent or published. A damaged vault stops the keeper from
-  starting, whereas a damaged token file only costs a renewal.
+  starting, and so does a token file that can't be read, whereas a damaged one only costs a renewal.
 - SIGTERM, SIGHUP and Ctrl-C wait up to 45 s for the renewals in flight to be saved. Killing the
   keeper sooner can cost a sign-in.
 - The config is read at the start. A start renews every child, but an account with no parent keeps

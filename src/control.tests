@@ -86,9 +86,10 @@ fn sign_in_with(name: Str, token: Str) -> CommandResult {
 test "a new keeper asks for a sign-in, and then serves the whole family" {
   with_accounts(() => {
     remove_file("k/state/vault.json")
-    _ = start_command("k run")
+    process = start_command("k run")
     wait(1s)
     expect states(3) == "mail=needs-sign-in inbox=waiting label=waiting docs=needs-sign-in"
+    expect process.stderr().count("needs a sign-in: nobody has signed in yet") == 2
     expect sign_in_with("mail", "first") == CommandResult { stdout: "signed in to mail\n" }
     expect run_command("k get label").stdout == "label-access-1\n"
     expect states(3) == "mail=ok inbox=ok label=ok docs=needs-sign-in"

@@ -109,3 +109,26 @@ test "the rejection of a parent's old token says nothing about its new one" {
   keeper.finish(retry, :rejected, at(752))
   expect keeper.only_job(752).account == 0
 }
+
+test "a sign-in doesn't hurry a healthy child, or another family's retries" {
+  var saved = Vault.empty()
+  _ = saved.sign_in("other", false, "r")
+  accounts = [
+    account("parent", :single_use),
+    account("child", :child(0)),
+    account("other", :reusable),
+  ]
+  var keeper = Keeper.new(accounts, saved, [access("p1", 0, 1000), none, access("o1", 0, 100)])
+  keeper.issue(keeper.only_job(0), "c1", 0, 1000)
+  keeper.finish(keeper.only_job(80), :not_done("busy", 5m), at(80))
+
+  expect keeper.sign_in(0, "typed") is :accepted
+  expect keeper.only_job(81).secret == "typed"
+}
+
+test "only a single-use account refuses a token that it was given before" {
+  accounts = [account("once", :single_use), account("again", :reusable)]
+  var keeper = Keeper.new(accounts, Vault.empty(), [none, none])
+  expect ["a", "b", "a"].map(token => keeper.sign_in(0, token)) == [:accepted, :accepted, :repeated]
+  expect ["c", "d", "c"].all(token => keeper.sign_in(1, token) is :accepted)
+}

@@ -46,3 +46,17 @@ test "the issuer's own delay is kept, unless the clock is set back or someone si
   schedule.restart()
   expect schedule.next_start(none, at(100)) == at_once
 }
+
+test "a success makes the next retry quick again" {
+  var schedule = Schedule.new()
+  for _ in 0..5 {
+    schedule.start()
+    schedule.record_failure(at(0), 0s)
+  }
+
+  schedule.start()
+  schedule.record_success(at(100))
+  schedule.start()
+  schedule.record_failure(at(200), 0s)
+  expect schedule.next_start(none, at(200)) == at(201)
+}

@@ -51,7 +51,13 @@ test "a child's file is removed if its parent's is lost" {
 
   var files = open_family()
   files.publish(Tokens.new([none, 0, 1], files.contents))
+  Disk.restart(0)
   expect files.problems.is_empty() and not io.exists("tokens/c.json")
+}
+
+test "a file that can't be read isn't taken to be missing, since its expiry is unknown" {
+  io.make_folders("tokens/b.json")
+  expect open_family() fails io.Error { reason: :is_folder, .. }
 }
 
 test "a power cut can't undo what a run has found, even if the last run was killed in mid-save" {

@@ -63,6 +63,12 @@ test "a reusable token can be given again" {
   expect vault.credential("mail") == :held("r1")
 }
 
+test "a spent token isn't left in what's saved" {
+  var vault = signed_in(true)
+  _ = vault.check_out("mail", true)
+  expect not json.encode(vault).contains("r1")
+}
+
 test "a vault reads back as it was saved" (vault: Vault) {
   var file = VaultFile.at("vault.json")
   file.save(vault)
