@@ -132,3 +132,56 @@ test "only a single-use account refuses a token that it was given before" {
   expect ["a", "b", "a"].map(token => keeper.sign_in(0, token)) == [:accepted, :accepted, :repeated]
   expect ["c", "d", "c"].all(token => keeper.sign_in(1, token) is :accepted)
 }
+
+// A parent, its two children and a grandchild.
+type Member = Int where 0 <= it < 4
+type Life = Int where 40 <= it <= 400
+type Latency = Int where 0 <= it <= 2
+data Answer { life: Life, latency: Latency }
+type Answers = List<Answer> where 1 <= it.size <= 8
+data Call { job: Job, access: Access, ends_at: Moment }
+
+// The keeper is only run when it asked to be woken, a reply arrives or a program refuses a token.
+test "while the issuer works, no token runs out" (answers: Answers, refusals: List<(u8, Member)>) {
+  var saved = Vault.empty()
+  _ = saved.sign_in("a", true, "r1")
+  accounts = [
+    account("a", :single_use),
+    account("b", :child(0)),
+    account("c", :child(1)),
+    account("d", :child(0)),
+  ]
+  var keeper = Keeper.new(accounts, saved, List.filled(4, access("first", 0, 40)))
+  var now = at(0), calls = List<Call>(), count = 0
+  while now < at(1000) {
+    for member in 0..4 {
+      token = keeper.tokens.valid_token(member, now)
+      expect token is not none
+      if refusals.any(((second, refuser)) => at(second) == now and refuser == member) {
+        _ = keeper.refuse(member, copy token else "")
+      }
+    }
+
+    while calls.find_where(call => call.ends_at <= now) is some(index) {
+      Call { job, access: issued, .. } = take calls.remove(index)
+      keeper.finish(job, :issued(issued, "after {issued.access_token}"), now)
+    }
+
+    for job in take keeper.start_due(now) {
+      answer = answers[count % answers.size]
+      count += 1
+      issued = Access {
+        access_token: "t{count}",
+        obtained_at: now,
+        expires_at: now + 1s * answer.life,
+      }
+
+      calls.push(Call { job, access: issued, ends_at: now + 1s * answer.latency })
+    }
+
+    var events = calls.map(call => call.ends_at)
+    events.append(refusals.map(((second, _)) => at(second)).filter(time => time > now))
+    if keeper.next_wake(now) is some(wake) { events.push(wake) }
+    now = events.min() else panic("the keeper would never wake")
+  }
+}
