@@ -73,6 +73,9 @@ fn keep_fresh(edit writer: Writer) {
 }
 
 fn do_rounds(edit writer: Writer) {
+  // The outbox is the only way from a round to the issuer.
+  claim never uses issuer.renew
+
   loop {
     now = Clock.now()
     is_done = writer.do_round(now) catch UnknownAccount(e) {
@@ -135,7 +138,6 @@ type Writer {
 // Saves what has changed, and only then acts on it. Returns true when the keeper can exit.
 fn Writer.do_round(edit self, now: Moment) -> Bool {
   // Nothing is sent or published until the vault of the same moment has been saved.
-  claim never uses issuer.renew
   claim Shared.begin_round.calls.size <= 1
   claim before Outbox.add(jobs) {
     any Shared.begin_round(_) returned round {
