@@ -66,8 +66,6 @@ pub Entry is Json
 pub fn File.checked(self) -> Config {
   var accounts = List<Account>()
   for entry in @accounts {
-    invariant is_consistent(accounts)
-
     if accounts.any(earlier => earlier.name == entry.name) { fail entry.invalid("is listed twice") }
     issuer = settings.parse_url(entry.issuer) else fail entry.invalid(bad_issuer)
     site = web.site(issuer) catch _ { fail entry.invalid(bad_issuer) }

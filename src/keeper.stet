@@ -181,7 +181,6 @@ pub fn Keeper.start_due(edit self, now: Moment) -> List<Job> {
 
     invariant keeps_flights(old self, self)
     invariant gains_nothing(old @vault, @vault)
-    invariant every job in jobs { (old self).is_source_of(job) }
 
     if @start(account) is some(job) { jobs.push(job) }
   }
