@@ -38,13 +38,14 @@
   unused, even if it's the one that was sent.
 - A sign-in replaces the account's renewal token, even if the new one turns out not to work. It
   waits for a renewal in flight. If its own wait runs out after that, the keeper goes on trying it.
-- A single-use token that was given in any earlier sign-in is refused, unless the account still holds
-  it unused. The issuer's replacements aren't remembered once they're spent, so a person who signs in
-  with one, out of an old copy of the vault, gets it sent again.
+- A single-use token that was given in any earlier sign-in is refused, unless the account still
+  holds it unused. The issuer's replacements aren't remembered once they're spent, so a person who
+  signs in with one, out of an old copy of the vault, gets it sent again.
 - A token that one program has refused is still given by `get` until a newer one has come.
 - An expired token stays in its file, so a reader has to look at `expires_at`.
-- While the vault can't be saved, nothing is sent or published. A damaged vault stops the keeper from
-  starting, and so does a token file that can't be read, whereas a damaged one only costs a renewal.
+- While the vault can't be saved, nothing is sent or published. A damaged vault stops the keeper
+  from starting, and so does a token file that can't be read, whereas a damaged one only costs a
+  renewal.
 - SIGTERM, SIGHUP and Ctrl-C wait up to 45 s for the renewals in flight to be saved. Killing the
   keeper sooner can cost a sign-in.
 - The config is read at the start. A start renews every child, but an account with no parent keeps
