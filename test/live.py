@@ -84,9 +84,10 @@ class Keeper:
         with open(f"{self.folder}/tokens/{name}.json") as file:
             return json.load(file)
 
-    def start(self):
+    def start(self, **options):
         with open(f"{self.folder}/log", "a") as log:
-            self.process = subprocess.Popen([os.environ["PROGRAM"], self.folder, "run"], stderr=log)
+            options.setdefault("stderr", log)
+            self.process = subprocess.Popen([os.environ["PROGRAM"], self.folder, "run"], **options)
         wait_until(lambda: self.command("status").returncode in (0, 3))
 
 
@@ -98,7 +99,7 @@ def wait_until(condition):
 
 
 @contextlib.contextmanager
-def running(folder, parents, life):
+def running(folder, parents, life, **options):
     """Starts an issuer and a keeper. `parents` maps each account's name to its parent, or None."""
     issuer = Issuer(life)
     threading.Thread(target=issuer.serve_forever, daemon=True).start()
@@ -113,7 +114,7 @@ def running(folder, parents, life):
 
     keeper = Keeper(folder)
     try:
-        keeper.start()
+        keeper.start(**options)
         yield issuer, keeper
         keeper.process.terminate()
         assert keeper.process.wait(60) == 0
@@ -161,6 +162,19 @@ def demands_merge_and_outlast_a_kill():
         assert os.stat(f"{keeper.folder}/tokens/mail.json").st_mode & 0o777 == 0o640
 
 
+def a_log_that_nobody_reads_holds_nothing_up():
+    _unread, log = os.pipe()
+    with running("unread", {"mail": None}, life=3600, stderr=log) as (_, keeper):
+        os.set_blocking(log, False)
+        with contextlib.suppress(BlockingIOError):
+            while True:
+                os.write(log, b"x")
+        os.set_blocking(log, True)
+
+        keeper.output("sign-in", "mail", "--wait", "20s", line="first\n")
+        assert keeper.read("mail")["access_token"].startswith("mail.1.")
+
+
 def a_thousand_accounts_are_served():
     parents = {f"a{i}": f"a{i % 100}" if i >= 100 else None for i in range(1000)}
     with running("large", parents, life=3600) as (issuer, keeper):
@@ -172,4 +186,5 @@ def a_thousand_accounts_are_served():
 
 readers_see_whole_files_in_order()
 demands_merge_and_outlast_a_kill()
+a_log_that_nobody_reads_holds_nothing_up()
 a_thousand_accounts_are_served()
