@@ -2,6 +2,7 @@
 import error
 import io
 import net
+import serving
 import system
 import tasks
 import ./config { Account }
@@ -41,6 +42,9 @@ pub fn run(state_folder: Path, token_folder: Path, accounts: [Account]) {
   files = TokenFiles.open(token_folder, accounts)
   start = Keeper.new(accounts, vault.load(vault_path), files.contents)
   var writer = Writer { vault_file: VaultFile.at(vault_path), files }
+
+  // From here on, a log that nobody reads loses lines, and can't hold up a renewal or a save.
+  _serving = serving.begin()
   listener = net.listen_at("{state_folder}/socket")
 
   with Shared = State.new(start) {
