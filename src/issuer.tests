@@ -48,6 +48,28 @@ test "the replacement is kept, whatever is wrong with the rest of the reply" {
     == :unusable("r")
 }
 
+// A whole reply, with one more field at its start.
+fn with_field(field: [u8], status: u16) -> Outcome {
+  rest = if status == 200 {
+    `"access_token": "a", "refresh_token": "r", "expires_in": 60}`
+  } else {
+    `"error": "invalid_grant"}`
+  }
+
+  body = concat([`{`, field, ", ", rest])
+  interpret(:response(web.Response { status, body }), :single_use, at(100))
+}
+
+fn is_ignored(field: [u8]) -> Bool {
+  with_field(field, 200) == :issued(access("a", 100, 160), "r")
+    and with_field(field, 400) == :rejected
+}
+
+const latin1_e_acute: [u8] = [0xe9]
+
+expect is_ignored(`"scope": "read", "scope": "read"`)
+expect is_ignored(concat([`"name": "Ren`, latin1_e_acute, `"`]))
+
 expect outcome(200, "<html>") == :unusable(none)
 expect outcome(201, `{"refresh_token": "r"}`) == :unusable("r")
 

@@ -5,6 +5,7 @@ import contextlib
 import http.server
 import json
 import os
+import ssl
 import subprocess
 import threading
 import time
@@ -20,11 +21,26 @@ class Issuer(http.server.ThreadingHTTPServer):
     def __init__(self, life):
         super().__init__(("127.0.0.1", 0), Handler)
         self.life = life
+        self.sends_length = True
         self.lock = threading.Lock()
         self.counts = collections.Counter()
         self.in_flight = set()
         self.consumed = set()
         self.broken_rules = []
+
+    def use_tls(self):
+        """Returns the environment in which a keeper trusts this issuer's new certificate."""
+        new = "openssl req -x509 -newkey ec -pkeyopt ec_paramgen_curve:P-256 -nodes"
+        for rest in [
+            "-subj /CN=root -keyout root.key -out root.pem",
+            "-subj /CN=issuer -keyout issuer.key -out issuer.pem -CA root.pem -CAkey root.key"
+            " -addext subjectAltName=IP:127.0.0.1 -addext basicConstraints=CA:FALSE",
+        ]:
+            subprocess.run(f"{new} {rest}".split(), check=True, capture_output=True)
+        context = ssl.SSLContext(ssl.PROTOCOL_TLS_SERVER)
+        context.load_cert_chain("issuer.pem", "issuer.key")
+        self.socket = context.wrap_socket(self.socket, server_side=True)
+        return {**os.environ, "SSL_CERT_FILE": os.path.abspath("root.pem")}
 
     def renew(self, form):
         name, renewal = form["client_id"], form.get("refresh_token")
@@ -59,7 +75,10 @@ class Handler(http.server.BaseHTTPRequestHandler):
         form = self.rfile.read(int(self.headers["content-length"])).decode()
         reply = json.dumps(self.server.renew(dict(urllib.parse.parse_qsl(form)))).encode()
         self.send_response(200)
-        self.send_header("content-length", len(reply))
+        if self.server.sends_length:
+            self.send_header("content-length", len(reply))
+        else:
+            self.send_header("connection", "close")
         self.end_headers()
         self.wfile.write(reply)
 
@@ -99,11 +118,13 @@ def wait_until(condition):
 
 
 @contextlib.contextmanager
-def running(folder, parents, life, **options):
+def running(folder, parents, life, scheme="http", **options):
     """Starts an issuer and a keeper. `parents` maps each account's name to its parent, or None."""
     issuer = Issuer(life)
+    if scheme == "https":
+        options["env"] = issuer.use_tls()
     threading.Thread(target=issuer.serve_forever, daemon=True).start()
-    url = f"http://127.0.0.1:{issuer.server_port}/token"
+    url = f"{scheme}://127.0.0.1:{issuer.server_port}/token"
     accounts = [
         {"name": name, "client_id": name, "issuer": url, "parent": parent}
         for name, parent in parents.items()
@@ -175,6 +196,16 @@ def a_log_that_nobody_reads_holds_nothing_up():
         assert keeper.read("mail")["access_token"].startswith("mail.1.")
 
 
+def an_https_reply_may_end_with_its_connection():
+    with running("https", {"mail": None}, life=3600, scheme="https") as (issuer, keeper):
+        keeper.output("sign-in", "mail", line="first\n")
+
+        # Like many servers, Python's closes the connection without TLS's close_notify.
+        issuer.sends_length = False
+        first = keeper.output("get", "mail")
+        assert keeper.output("replace", "mail", line=first).startswith("mail.2.")
+
+
 def a_thousand_accounts_are_served():
     parents = {f"a{i}": f"a{i % 100}" if i >= 100 else None for i in range(1000)}
     with running("large", parents, life=3600) as (issuer, keeper):
@@ -187,4 +218,5 @@ def a_thousand_accounts_are_served():
 readers_see_whole_files_in_order()
 demands_merge_and_outlast_a_kill()
 a_log_that_nobody_reads_holds_nothing_up()
+an_https_reply_may_end_with_its_connection()
 a_thousand_accounts_are_served()
