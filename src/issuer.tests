@@ -70,6 +70,30 @@ const latin1_e_acute: [u8] = [0xe9]
 expect is_ignored(`"scope": "read", "scope": "read"`)
 expect is_ignored(concat([`"name": "Ren`, latin1_e_acute, `"`]))
 
+test "no other field changes what a reply means" (name: List<u8>, text: List<u8>, depth: u8) {
+  value = each(quoted(text), copy "NaN".bytes, copy "-Infinity".bytes, copy "1e999".bytes)
+  field = concat([quoted(concat(["x", name])), ":", "[".repeat(depth), value, "]".repeat(depth)])
+  expect is_ignored(field) and is_ignored(concat([field, ",", field]))
+}
+
+// A JSON string from an issuer that pays no heed to its encoding.
+fn quoted(text: [u8]) -> List<u8> {
+  concat([`"`, text.filter(byte => byte >= ' ' and byte != '"' and byte != '\\'), `"`])
+}
+
+test "a token that can't be read exactly isn't used" {
+  token = each(quoted(latin1_e_acute), copy `"\ud800"`.bytes)
+  bad_access = concat([`{"refresh_token": "r", "expires_in": 9, "access_token": `, token, `}`])
+  expect read_tokens(bad_access, at(0)) == :unusable("r")
+  bad_renewal = concat([`{"access_token": "a", "expires_in": 9, "refresh_token": `, token, `}`])
+  expect read_tokens(bad_renewal, at(0)) == :issued(access("a", 0, 9), none)
+}
+
+test "a reply that's cut off gives no part of a token or of a life" {
+  whole = `{"refresh_token": "r123", "access_token": "a123", "expires_in": 3600}`
+  expect outcome(200, whole.first_bytes(each(0..whole.size))) == :unusable(none)
+}
+
 expect outcome(200, "<html>") == :unusable(none)
 expect outcome(201, `{"refresh_token": "r"}`) == :unusable("r")
 
