@@ -46,8 +46,7 @@ pub fn Outcome.retry_after(self) -> Duration {
 pub fn renew(account: config.Account, secret: Str) -> Outcome {
   claim web.Http.send.calls.size <= 1
 
-  // The request goes to the account's issuer, on a new connection and with no redirect. It has 30
-  // s.
+  // The request goes to the account's issuer, on a new connection, with 30 s and no redirect.
   claim before web.Client.send(client, _, request) {
     identical(client.site, account.site)
       and client.network is some(network)
@@ -68,6 +67,7 @@ pub fn renew(account: config.Account, secret: Str) -> Outcome {
     headers: [("accept", "application/json")],
     body: :form(web.form(form_fields(account, secret))),
     effect: :once,
+    allow_close_delimited: true,  // JSON shows by itself whether it was cut off.
   }
 
   // The issuer may be closing a reused connection, which would leave the token in doubt.
@@ -123,8 +123,20 @@ const standard_errors: [Str] = [
   "server_error", "temporarily_unavailable", "unauthorized_client", "unsupported_grant_type",
 ]
 
+// The token has been spent by now, so a flaw in a field that isn't used mustn't lose the reply.
+fn parse_reply(body: [u8]) -> json.Doc? {
+  options = json.Options { allow_duplicates: true, keep_deeper_raw: true }
+  json.parse_with(json.make_strict(body.utf8_lossy(), :null), options) catch _ { none }
+}
+
+// `parse_reply` puts U+FFFD in place of what isn't Unicode, and a token with that would be wrong.
+fn exact_token(field: json.Node) -> Text? {
+  token = try field.as_text()
+  if token.is_empty() or token.contains("\u{fffd}") { none } else { token }
+}
+
 fn error_code(body: [u8]) -> Text? {
-  reply = json.parse(body) catch _ { return none }
+  reply = try parse_reply(body)
   code = try reply.at("error").as_text()
   if standard_errors.has(code) { code } else { none }
 }
@@ -132,11 +144,9 @@ fn error_code(body: [u8]) -> Text? {
 // Each field is read by itself, so that a bad one can't lose the replacement. The token's life is
 // counted from when the request was sent, since the reply may have been slow.
 fn read_tokens(body: [u8], sent_at: Moment) -> Outcome {
-  reply = json.parse(body) catch _ { return :unusable(none) }
-  var replacement: Text? = reply.at("refresh_token").as_text()
-  if replacement == "" { replacement = none }
-
-  token = reply.at("access_token").as_text() else return :unusable(replacement)
+  reply = parse_reply(body) else return :unusable(none)
+  replacement = exact_token(reply.at("refresh_token"))
+  token = exact_token(reply.at("access_token")) else return :unusable(replacement)
   life = lifetime(reply.at("expires_in")) else return :unusable(replacement)
   if not is_token(token) { return :unusable(replacement) }
   access = Access { access_token: token, obtained_at: sent_at, expires_at: sent_at + life }
