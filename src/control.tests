@@ -120,6 +120,27 @@ test "a script that repeats a sign-in can't have a spent token sent again" {
   })
 }
 
+test "a token from an old copy of the vault isn't sent again" {
+  with_accounts(() => {
+    process = start_keeper()
+    expect run_command("k replace mail", input: "mail-access-1").exit_code == 0
+    process.signal(:kill)
+    _ = start_keeper()
+    wait(1s)
+    expect sign_in_with("mail", "mail-renewal-1").exit_code == 2
+    expect run_command("k replace mail", input: "mail-access-2").stdout == "mail-access-3\n"
+  })
+}
+
+test "a sign-in doesn't send the token that was spent while it waited" {
+  with_accounts(() => {
+    Peers.delay_ms = 5000
+    _ = start_command("k run")
+    wait(1s)
+    expect sign_in_with("mail", "mail-renewal-0").exit_code == 2
+  })
+}
+
 test "a sign-in waits for the renewal in flight, and isn't overwritten by it" {
   with_accounts(() => {
     Peers.delay_ms = 5000

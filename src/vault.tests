@@ -57,6 +57,13 @@ test "a sign-in is remembered, even if its token was already held or was taken t
   expect not vault.sign_in("mail", true, token) and vault.credential("mail") == :held("r3")
 }
 
+test "a single-use account can't be given the token that another account holds" {
+  var vault = signed_in(true)
+  _ = vault.check_out("mail", true)
+  vault.settle("mail", "r1", :unusable("r2"))
+  expect not vault.sign_in("other", true, "r2") and vault.credential("mail") == :held("r2")
+}
+
 test "a reusable token can be given again" {
   var vault = signed_in(false)
   expect vault.sign_in("mail", false, "r2") and vault.sign_in("mail", false, "r1")
