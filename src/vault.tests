@@ -87,3 +87,51 @@ test "a missing file is an empty vault, but a damaged one is an error" {
   io.save("vault.json", `{"credentials": `)
   expect load("vault.json") fails _
 }
+
+// A person may sign in with any token that has existed, and each is known by its number.
+type Holder = mail | post
+type Ending = replaced | lost | not_sent
+type Step = new_sign_in | old_sign_in(u8) | start | end(Ending) | restart
+type Steps = List<(Holder, Step)> where it.size <= 60
+
+test "whatever people sign in with, no single-use token is sent twice" (steps: Steps) {
+  var vault = Vault.empty(), count = 0, sent = Set<Text>(), in_flight = Map<Text, Text>()
+  for holder in Holder.all {
+    vault.settle(holder.name, "first", :unusable("{count}"))
+    count += 1
+  }
+
+  for (holder, step) in steps {
+    name = holder.name
+    match step {
+      :new_sign_in if not in_flight.has(name) => {
+        expect vault.sign_in(name, true, "{count}")
+        count += 1
+      }
+      :old_sign_in(pick) if not in_flight.has(name) => {
+        _ = vault.sign_in(name, true, "{Int(pick) % count}")
+      }
+      :new_sign_in | :old_sign_in(_) => {}
+      :start => {
+        token = vault.check_out(name, true) else continue
+        expect sent.add(token)
+        in_flight[name] = token
+      }
+      :end(ending) => {
+        token = in_flight.swap_remove(name) else continue
+        match ending {
+          :replaced => {
+            vault.settle(name, token, :unusable("{count}"))
+            count += 1
+          }
+          :lost => vault.settle(name, token, :unknown("lost"))
+          :not_sent => {
+            vault.settle(name, token, :not_done("down", 0s))
+            sent.swap_remove(token)
+          }
+        }
+      }
+      :restart => vault = json.decode_saved<Vault>(json.encode(vault))
+    }
+  }
+}
