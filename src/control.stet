@@ -56,7 +56,7 @@ fn sign_in(account: Size, token: Text, accounts: [Account]) -> Reply {
     }
     :ok((:repeated, _)) => return Reply {
       verdict: :bad_request,
-      complaint: "that single-use token was given before",
+      complaint: "that single-use token was given before, or is spent or in use",
     }
     :ok((:busy, _)) | :done | :not_yet => return Reply {
       verdict: :failed,

@@ -9,6 +9,10 @@ import json { Json }
 import sha256
 import ./issuer { Outcome }
 
+// That's a day's worth, if access tokens last an hour. The whole vault is saved twice for each
+// renewal, so it can't remember them all.
+const remembered_per_account = 32
+
 // Why a person has to sign in.
 pub table Lack    | text: Str {
   never_signed_in | "nobody has signed in yet"
@@ -24,6 +28,8 @@ pub type Vault {
   // The hash of each token that a person has signed in with. That includes the reusable ones, since
   // the config may later say that they were single-use after all.
   sign_ins: Set<Text> = Set(),
+  // The hashes of the last tokens that each account has checked out, oldest first.
+  checked_out: Map<Text, List<Text>> = Map(),
 }
   // No sign-in is forgotten.
   claim every method {
@@ -38,22 +44,34 @@ pub fn Vault.credential(self, name: Str) -> Credential {
   @credentials.get(name) else :missing(:never_signed_in)
 }
 
-// Returns false for a single-use token that was given before, unless it's still waiting to be used.
-// A script that signs in at each boot would otherwise replace a good token with a spent one.
+// Returns false for a single-use token that the vault knows, unless this account is still waiting
+// to use it. A script that signs in at each boot would otherwise replace a good token with a spent
+// one.
 pub fn Vault.sign_in(edit self, name: Str, is_single_use: Bool, token: Str) -> Bool {
   claim if result { @credential(name) == :held(token) } else { @credentials == old @credentials }
 
-  // Every sign-in is remembered, and only a repeat can be refused.
+  // Every sign-in is remembered, and only a token that's known can be refused.
   claim @sign_ins.has(hash_of(token))
   claim result
     == (not is_single_use
-      or not (old @sign_ins).has(hash_of(token))
+      or not (old self).knows(token)
       or (old self).credential(name) == :held(token))
 
-  is_new = @sign_ins.add(hash_of(token))
-  if is_single_use and not is_new and @credential(name) != :held(token) { return false }
+  is_refused = is_single_use and @knows(token) and @credential(name) != :held(token)
+  @sign_ins.add(hash_of(token))
+  if is_refused { return false }
   @credentials[name] = :held(token)
   true
+}
+
+// Whether the token may have been sent already, or is going to be.
+fn Vault.knows(self, token: Str) -> Bool {
+  claim if @sign_ins.has(hash_of(token)) { result }
+
+  hash = hash_of(token)
+  @sign_ins.has(hash)
+    or @checked_out.any((_, hashes) => hashes.has(hash))
+    or @credentials.any((_, credential) => credential == :held(token))
 }
 
 fn hash_of(token: Str) -> Text { codec.hex(sha256.sha256(token)) }
@@ -62,10 +80,21 @@ fn hash_of(token: Str) -> Text { codec.hex(sha256.sha256(token)) }
 pub fn Vault.check_out(edit self, name: Str, is_single_use: Bool) -> Text? {
   claim if result is some(token) { (old self).credential(name) == :held(token) }
   claim if is_single_use { @credential(name) is :missing(_) }
+  claim if result is some(token) {
+    @checked_out.get(name) is some(hashes) and hashes.has(hash_of(token))
+  }
 
   :held(token) = @credential(name) else return none
   if is_single_use { @credentials[name] = :missing(:unconfirmed) }
+  edit hashes = @checked_out.get_or_insert(name, [])
+  remember(edit hashes, hash_of(token))
   token
+}
+
+fn remember(edit hashes: List<Text>, hash: Text) {
+  if hashes.has(hash) { return }
+  if hashes.size >= remembered_per_account { _ = hashes.remove(0) }
+  hashes.push(hash)
 }
 
 // Records how the renewal that `sent` was checked out for has ended.

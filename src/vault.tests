@@ -64,6 +64,24 @@ test "a single-use account can't be given the token that another account holds" 
   expect not vault.sign_in("other", true, "r2") and vault.credential("mail") == :held("r2")
 }
 
+test "an account's last 32 tokens are remembered, however often each was tried" {
+  var vault = signed_in(true)
+  for number in 1..=100 {
+    for outcome in [Outcome.not_done("down", 0s), :unusable("r{number + 1}")] {
+      expect vault.check_out("mail", true) == "r{number}"
+      vault.settle("mail", "r{number}", outcome)
+    }
+  }
+
+  expect vault.checked_out["mail"].size == 32
+  expect not vault.sign_in("mail", true, "r{each(1, 69, 100)}")
+}
+
+test "a vault from before those were remembered can still be read" {
+  io.save("vault.json", `{"credentials":{"mail":{"held":"r1"}},"sign_ins":["00"]}`)
+  expect load("vault.json").credential("mail") == :held("r1")
+}
+
 test "a reusable token can be given again" {
   var vault = signed_in(false)
   expect vault.sign_in("mail", false, "r2") and vault.sign_in("mail", false, "r1")
