@@ -1,4 +1,5 @@
 import net
+import sockets { Credentials, Sockets }
 import server/scenarios {
   Behavior, CommandResult, Peers, becomes_true, checkpoint, remove_file, set_peer_behavior,
   move_clock, run_command, set_disk_fault, set_peer, start_command, wait,
@@ -226,5 +227,15 @@ test "a keeper that's stopping turns callers away at once" {
     process.signal(:term)
     wait(1s)
     expect run_command("k status").stderr.contains("Is it running?")
+  })
+}
+
+test "another user gets no token, even if they can reach the socket" {
+  with_accounts(() => {
+    _ = start_keeper()
+    stranger = Credentials { process: 7, user: 1234, group: 0 }
+    Sockets.peer_credentials.answer_next(each(:known(stranger), :unknown))
+    result = run_command(each("k get mail", "k status", "k sign-in mail"), input: "planted")
+    expect result.exit_code == 1 and result.stdout == "" and Peers.counts["mail"] == 1
   })
 }
