@@ -1,6 +1,8 @@
 // Answers the commands' requests. The socket is in a folder that only the keeper's user can enter.
 import net
+import sockets { Sockets }
 import tasks
+import unix { Process }
 import ./config { Account }
 import ./demands { Answer, Demand }
 import ./protocol { AccountRequest, Reply, Request, patience }
@@ -17,6 +19,13 @@ pub fn serve(listener: net.Conn, accounts: [Account]) {
 }
 
 fn serve_caller(caller: net.Conn, accounts: [Account]) {
+  // Only the keeper's user is answered, or root, who could read the vault anyway.
+  claim before answer(_, _) {
+    any Sockets.peer_credentials(_) returned :known(peer) {
+      peer.user == 0 or any Process.user() returned own { peer.user == own }
+    }
+  }
+
   request = tasks.limit_waits(patience, () => protocol.receive<Request>(caller))
   reply = answer(request, accounts)
   tasks.limit_waits(patience, () => protocol.send(caller, reply))
