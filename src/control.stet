@@ -1,4 +1,5 @@
-// Answers the commands' requests. The socket is in a folder that only the keeper's user can enter.
+// Answers the commands' requests.
+import error
 import net
 import sockets { Sockets }
 import tasks
@@ -25,6 +26,10 @@ fn serve_caller(caller: net.Conn, accounts: [Account]) {
       peer.user == 0 or any Process.user() returned own { peer.user == own }
     }
   }
+
+  // A state folder that the operator made may be open, and the socket's mode follows the umask.
+  :known(peer) = Sockets.peer_credentials(caller) else fail error.other("its user is unknown")
+  if peer.user != 0 and peer.user != Process.user() { fail error.other("it's another user") }
 
   request = tasks.limit_waits(patience, () => protocol.receive<Request>(caller))
   reply = answer(request, accounts)
