@@ -150,3 +150,15 @@ test "a wrong request is refused" {
     expect replace_token("mail", "").exit_code == 2
   })
 }
+
+test "a refused token isn't given back as its own replacement" {
+  with_accounts(() => {
+    _ = start_keeper()
+    cached = Behavior { body: `{"access_token": "docs-access-1", "expires_in": 3000}` }
+    set_peer_behavior("issuer", cached)
+    expect replace_token("docs", "docs-access-1") == CommandResult {
+      exit_code: 1,
+      stderr: "keeper: docs has no new token: the issuer gave the same one again\n",
+    }
+  })
+}
