@@ -3,8 +3,9 @@
 import ./keeper { Keeper }
 import ./published { Published }
 
-// It's met by a valid token, once the account has been renewed this many times.
-pub data Demand { account: Size, successes: Int = 0 }
+// It's met by a valid token, once the account has been renewed this many times. `refused` is a
+// token that the program has found not to work.
+pub data Demand { account: Size, successes: Int = 0, refused: Text? = none }
 
 // `needs_sign_in` holds the account that a person has to sign in to.
 pub type Answer = token(Text) | needs_sign_in(Size)
@@ -19,6 +20,9 @@ pub fn Demand.answer(self, keeper: Keeper, shown: Published, now: Moment) -> Ans
       and access.access_token == token
       and now < access.expires_at
   }
+
+  // Nobody is given the token that they refused.
+  claim if result is some(:token(token)) { @refused != token }
 
   // A valid token is given as soon as the renewals that were asked for have been published.
   claim (result is some(:token(_)))

@@ -119,6 +119,8 @@ fn State.finish(edit self, take job: Job, outcome: Outcome, now: Moment) fails U
 // `refused` is a token that the program has found not to work.
 fn State.demand(edit self, account: Size, refused: Text?, now: Moment) -> Demand
     fails UnknownAccount {
+  claim if succeeds { result.account == account and result.refused == refused }
+
   @check(account)
 
   // The machine may have just woken, with the loop still asleep.
