@@ -89,6 +89,13 @@ fn sign_in(account: Size, token: Text, accounts: [Account]) -> Reply {
 fn wait_for_token(demand: Demand, accounts: [Account]) -> Reply {
   match changed.wait_for_item(() => Shared.answer(demand, Clock.now())) {
     :ok(:token(token)) => Reply { verdict: :done, output: "{token}\n" }
+    :ok(:unchanged) => {
+      name = name_of(demand.account, accounts)
+      Reply {
+        verdict: :failed,
+        complaint: "{name} has no new token: the issuer gave the same one again",
+      }
+    }
     :ok(:needs_sign_in(root)) => sign_in_needed(root, accounts)
     :done | :not_yet => {
       reason = Shared.explain(demand.account, Clock.now())

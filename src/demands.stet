@@ -7,8 +7,9 @@ import ./published { Published }
 // token that the program has found not to work.
 pub data Demand { account: Size, successes: Int = 0, refused: Text? = none }
 
-// `needs_sign_in` holds the account that a person has to sign in to.
-pub type Answer = token(Text) | needs_sign_in(Size)
+// `needs_sign_in` holds the account that a person has to sign in to. `unchanged` means that the
+// renewal brought the refused token again.
+pub type Answer = token(Text) | unchanged | needs_sign_in(Size)
 
 // Returns none while it's worth waiting.
 pub fn Demand.answer(self, keeper: Keeper, shown: Published, now: Moment) -> Answer? {
@@ -21,11 +22,12 @@ pub fn Demand.answer(self, keeper: Keeper, shown: Published, now: Moment) -> Ans
       and now < access.expires_at
   }
 
-  // Nobody is given the token that they refused.
+  // Nobody is given the token that they refused, and no other is withheld.
   claim if result is some(:token(token)) { @refused != token }
+  claim if result is some(:unchanged) { shown.tokens.held[@account]?.access_token == @refused }
 
-  // A valid token is given as soon as the renewals that were asked for have been published.
-  claim (result is some(:token(_)))
+  // A valid token ends the wait as soon as the renewals that were asked for have been published.
+  claim (result is some(:token(_)) | some(:unchanged))
     == (shown.successes[@account] >= @successes
       and shown.tokens.held[@account] is some(access)
       and access.obtained_at <= now < access.expires_at)
@@ -40,7 +42,7 @@ pub fn Demand.answer(self, keeper: Keeper, shown: Published, now: Moment) -> Ans
 
   successes = shown.successes[@account]
   if successes >= @successes and shown.tokens.valid_token(@account, now) is some(token) {
-    return :token(token)
+    return if @refused == token { :unchanged } else { :token(token) }
   }
 
   root = keeper.root_of(@account)

@@ -128,9 +128,9 @@ fn State.demand(edit self, account: Size, refused: Text?, now: Moment) -> Demand
 
   token = refused else return Demand { account }
   successes = @keeper.schedules[account].successes
-  if not @keeper.refuse(account, token) { return Demand { account, successes } }
+  if not @keeper.refuse(account, token) { return Demand { account, successes, refused } }
   @note_change()
-  Demand { account, successes: one_more(successes) }
+  Demand { account, successes: one_more(successes), refused }
 }
 
 // Also returns a demand for the first token to come from the sign-in. Returns none while it's busy.
