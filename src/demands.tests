@@ -162,3 +162,13 @@ test "a refused token isn't given back as its own replacement" {
     }
   })
 }
+
+test "a grandchild needs a person too, once its parent can't be renewed" {
+  with_accounts(() => {
+    Peers.lives["inbox"] = 10
+    _ = start_keeper()
+    Peers.revoked.extend(["mail-access-1", "mail-renewal-1"])
+    wait(20s)
+    expect run_command("k get {each("inbox", "label")}").exit_code == 3
+  })
+}
