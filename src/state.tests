@@ -31,3 +31,40 @@ test "an account that has to wait for its turn is reported as renewing" {
   expect state.report(at(0)).text.lines()[16].words().list()[..3] == ["a16", "renewing", "-"]
   expect state.explain(16, at(0)) == "it's waiting for its turn"
 }
+
+// One generation of a family: when its token ends, and whether the issuer will renew it.
+data Generation { expiry: u8, is_renewed: Bool }
+type Lineage = List<Generation> where 1 <= it.size <= 6
+
+test "without a sign-in, a program gets a token if it can, and is told if it can't" (
+  lineage: Lineage,
+) {
+  accounts = List.filled_by(
+    lineage.size,
+    i => account("a{i}", if i == 0 { :single_use } else { :child(i - 1) }),
+  )
+  found = lineage.map(generation => some(access("old", 0, generation.expiry)))
+  var state = State.new(Keeper.new(accounts, Vault.empty(), found))
+  now = at(100)
+  can_serve_all = lineage[0].expiry > 100 and lineage.all(generation => generation.is_renewed)
+  loop {
+    round = state.begin_round(now)
+    state.publish(round.tokens, round.successes)
+    is_idle = round.jobs.is_empty()
+    for member in 0..lineage.size {
+      answer = state.answer(Demand { account: member }, now)
+      if can_serve_all { expect answer is not some(:needs_sign_in(_)) }
+      if is_idle { expect answer is some(:token(_)) | some(:needs_sign_in(0)) }
+    }
+
+    if is_idle { return }
+    for job in take round.jobs {
+      is_renewed = lineage[job.account].is_renewed
+      state.finish(
+        job,
+        if is_renewed { :issued(access("new", 100, 999), none) } else { :rejected },
+        now,
+      )
+    }
+  }
+}
