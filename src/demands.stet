@@ -51,8 +51,22 @@ pub fn Demand.answer(self, keeper: Keeper, shown: Published, now: Moment) -> Ans
     return none
   }
 
-  // A child can still be renewed for as long as its ancestor's last token works.
-  has_chance =
-    root != @account and schedule.failures == 0 and keeper.tokens.valid_token(root, now) is not none
-  if has_chance { none } else { :needs_sign_in(root) }
+  if has_chance(keeper, @account, now) { none } else { :needs_sign_in(root) }
+}
+
+// Without a sign-in, a child can still be renewed from an ancestor's last token, unless a renewal
+// on the way down from there is failing.
+fn has_chance(keeper: Keeper, account: Size, now: Moment) -> Bool {
+  require account < keeper.accounts.size
+
+  var child = account
+  while keeper.tokens.parents[child] is some(parent) {
+    schedule = keeper.schedules[child]
+    if schedule.is_in_flight { return true }
+    if schedule.failures > 0 { return false }
+    if keeper.tokens.valid_token(parent, now) is not none { return true }
+    child = parent
+  }
+
+  false
 }
