@@ -5,6 +5,8 @@ import contextlib
 import http.server
 import json
 import os
+import resource
+import socket
 import ssl
 import subprocess
 import threading
@@ -206,6 +208,23 @@ def an_https_reply_may_end_with_its_connection():
         assert keeper.output("replace", "mail", line=first).startswith("mail.2.")
 
 
+def callers_that_gave_up_leave_room_for_others():
+    def limit_files():
+        resource.setrlimit(resource.RLIMIT_NOFILE, (128, 128))  # That leaves room for 64 callers.
+
+    accounts = {"mail": None, "docs": None}
+    with running("crowded", accounts, life=3600, preexec_fn=limit_files) as (issuer, keeper):
+        keeper.output("sign-in", "docs", line="first\n")
+        issuer.life = 0
+        assert keeper.command("sign-in", "mail", "--wait", "1s", line="second\n").returncode == 1
+        for _ in range(80):
+            with socket.socket(socket.AF_UNIX) as caller:
+                caller.connect("crowded/state/socket")
+                caller.sendall(b'{"about": {"name": "mail", "action": "get", "wait": 3600}}\n')
+
+        assert keeper.output("get", "docs", "--wait", "5s").startswith("docs.1.")
+
+
 def a_thousand_accounts_are_served():
     parents = {f"a{i}": f"a{i % 100}" if i >= 100 else None for i in range(1000)}
     with running("large", parents, life=3600) as (issuer, keeper):
@@ -219,4 +238,5 @@ readers_see_whole_files_in_order()
 demands_merge_and_outlast_a_kill()
 a_log_that_nobody_reads_holds_nothing_up()
 an_https_reply_may_end_with_its_connection()
+callers_that_gave_up_leave_room_for_others()
 a_thousand_accounts_are_served()
