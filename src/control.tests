@@ -239,3 +239,18 @@ test "another user gets no token, even if they can reach the socket" {
     expect result.exit_code == 1 and result.stdout == "" and Peers.counts["mail"] == 1
   })
 }
+
+test "no request outlives its caller" {
+  with_accounts(() => {
+    Peers.delay_ms = 20_000
+    process = start_command("k run")
+    wait(1s)
+    command = each("get", "replace", "sign-in")
+    caller = start_command("k {command} mail --wait 1h", piped_input: "typed".bytes)
+    wait(1s)
+    caller.signal(each(:int, :kill))
+    expect becomes_true(1s, () => process.stderr().contains("a caller wasn't answered"))
+    wait(1m)
+    expect not Peers.consumed.has("typed") and token_of("mail") == "mail-access-1"
+  })
+}
