@@ -32,7 +32,17 @@ fn serve_caller(caller: net.Conn, accounts: [Account]) {
   if peer.user != 0 and peer.user != Process.user() { fail error.other("it's another user") }
 
   request = tasks.limit_waits(patience, () => protocol.receive<Request>(caller))
-  reply = answer(request, accounts)
+
+  // There's only room for so many callers, so one that hangs up has to stop waiting.
+  (answered, _) = tasks.race(
+    () => some(answer(request, accounts)) catch UnknownAccount(e) {
+      Log.line("{e}")
+      none
+    },
+    () => caller.next() catch _ { none },
+  )
+
+  reply = answered else return
   tasks.limit_waits(patience, () => protocol.send(caller, reply))
 }
 
