@@ -57,8 +57,8 @@ pub fn renew(account: config.Account, secret: Str) -> Outcome {
       and request.max_redirects == 0
   }
 
-  // Only the HTTP client can say that the token wasn't consumed.
-  claim if result is :not_done(_, _) {
+  // Only the HTTP client can say that the token wasn't consumed, or was turned down.
+  claim if result is :not_done(_, _) | :rejected {
     last web.Client.send returned sent and sent.shows_not_done()
   }
 
@@ -97,7 +97,10 @@ fn form_fields(account: config.Account, secret: Str) -> List<(Str, Str)> {
 }
 
 fn interpret(sent: web.SendResult, kind: config.Kind, sent_at: Moment) -> Outcome {
-  claim if result is :not_done(_, _) { sent.shows_not_done() }
+  claim if result is :not_done(_, _) | :rejected { sent.shows_not_done() }
+
+  // Tokens are looked for in every successful reply, and in no other.
+  claim (result is :issued(_, _) | :unusable(_)) == (sent is :response(reply) and reply.ok())
 
   :response(response) = sent else {
     problem = sent.describe()

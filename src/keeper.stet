@@ -320,7 +320,8 @@ pub fn Keeper.lack(self, account: Size) -> Lack? {
 // The account that a person signs in to for this one: itself, or its furthest ancestor.
 pub fn Keeper.root_of(self, account: Size) -> Size {
   require account < @accounts.size
-  claim result <= account
+  claim result <= account and @accounts[result].kind is not :child(_)
+  claim if @accounts[account].kind is not :child(_) { result == account }
   claim terminates
 
   var root = account
