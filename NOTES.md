@@ -7,6 +7,23 @@
 - **What if nobody knows whether a single-use token was consumed,** as after a lost reply, a 500 or
   a crash in the middle of a renewal? The keeper never sends it again, and asks for a sign-in. A
   second try might work, but many issuers take it for theft and revoke the tokens still in use.
+- **How long should spent tokens be remembered?** The vault remembers every sign-in, and each
+  account's last 32 tokens. A person who signs in with an older replacement, out of a backup, gets
+  it sent again, which is an exception to rule 2. Remembering them all would take about 0.8 MB a
+  year for each account with hourly tokens, in a file of its own.
+- **Should a change of `issuer` need a new sign-in?** The keeper sends the account's renewal token
+  to the new URL. That suits an issuer that has moved, but gives the token away if it's a different
+  one.
+- **Should a failed sign-in bring back the old renewal token?** It doesn't, so a typo costs a
+  working one. Keeping it would leave the account signed in as someone whom the person meant to
+  replace.
+- **Should any step back of the clock renew every token?** Only a step to before a token was
+  obtained does. After a smaller one, the token seems to last that much longer, so a step of over a
+  quarter of its life has `get` give an expired token for a while, which is an exception to rule 6.
+- **What if a reply has no `expires_in`,** as OAuth allows? The renewal fails and is retried. Such
+  an issuer would need a lifetime in the config.
+- **Should a deleted token file be put back at once?** It's written at the next renewal, and a
+  deleted tokens folder is only made again by a restart.
 
 ## Rules that must always hold
 1. An account never has two renewals in flight, however many programs ask at once.
@@ -36,11 +53,20 @@
 - A reply needs an `access_token` without control characters, and an `expires_in` of at least 1.
   Without them the renewal has failed, but its `refresh_token` is still saved. That's trusted to be
   unused, even if it's the one that was sent.
+- A reply's other fields may be repeated, NaN or not UTF-8, and of a repeated field the last counts.
+  A token that isn't valid Unicode, or has U+FFFD in it, counts as missing. A reply that's
+  compressed, or that broke off, isn't read.
 - A sign-in replaces the account's renewal token, even if the new one turns out not to work. It
-  waits for a renewal in flight. If its own wait runs out after that, the keeper goes on trying it.
-- A single-use token that was given in any earlier sign-in is refused, unless the account still
-  holds it unused. The issuer's replacements aren't remembered once they're spent, so a person who
-  signs in with one, out of an old copy of the vault, gets it sent again.
+  waits for a renewal in flight, and is dropped if the command ends first. If the command ends after
+  that, the keeper goes on trying it.
+- A single-use account refuses a sign-in with a token that the vault remembers, or that another
+  account holds, even a removed one. It accepts the one that it holds itself, and a reusable account
+  accepts any.
+- `replace` exits with 1 if the issuer gives the refused token again.
+- `get` and `replace` give a token even if its file can't be written. `status` then says `failing`.
+- The keeper serves half as many callers at once as its hard limit on open files, and the rest
+  queue.
+- If nobody reads the log, lines are dropped after 1 MB.
 - A token that one program has refused is still given by `get` until a newer one has come.
 - An expired token stays in its file, so a reader has to look at `expires_at`.
 - While the vault can't be saved, nothing is sent or published. A damaged vault stops the keeper
