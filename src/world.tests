@@ -3,7 +3,7 @@ import json
 import web
 import server/scenarios {
   FakeResponse, HostProcess, PeerRequest, Peers, becomes_true, checkpoint, peer_address, read_file,
-  start_command,
+  start_command, wait, write_file,
 }
 import ./main
 import ./tokens { Access }
@@ -13,6 +13,9 @@ pub shared type Issuer {
   // How many seconds each account's tokens last, if that isn't an hour.
   pub lives: Map<Text, Int> = Map(),
   pub delay_ms: Int = 0,
+  pub path: Text = "token",
+  // The renewal tokens that each server has been sent for `mail`, in order.
+  pub received: Map<Text, List<Text>> = Map(),
   pub revoked: Set<Text> = Set(),
   pub consumed: Set<Text> = Set(),
   pub expiries: Map<Text, Moment> = Map(),
@@ -23,7 +26,7 @@ pub shared type Issuer {
 
 pub Issuer is Peers {
   fn respond(edit self, request: PeerRequest) -> FakeResponse {
-    expect request.route == ["POST", "token"]
+    expect request.route == ["POST", @path]
     name = field(request, "client_id") else panic("each account has a client_id")
     if @delay_ms > 0 {
       expect request.at >= (@busy_until.get(name) else request.at)  // Renewals never overlap.
@@ -31,6 +34,7 @@ pub Issuer is Peers {
     }
 
     shown = field(request, "refresh_token") else field(request, "subject_token") else ""
+    if name == "mail" { @received.get_or_insert(request.peer, []).push(shown) }
     expect not @consumed.has(shown)  // A single-use token is never sent twice.
     has_expired = @expiries.get(shown) is some(expiry) and expiry <= request.at
     if has_expired or @revoked.has(shown) {
@@ -57,28 +61,26 @@ fn field(request: PeerRequest, name: Str) -> Text? {
   )
 }
 
-// `inbox` is a child of `mail`, and `label` is a child of `inbox`.
-fn config_text() -> Text {
-  issuer = "{peer_address("issuer")}/token"
-  entries = [("mail", ""), ("inbox", "mail"), ("label", "inbox"), ("docs", "")].map(
-    ((name, parent)) => {
-      var entry = json.object().put("name", name).put("client_id", name).put("issuer", issuer)
-      if parent != "" { entry = entry.put("parent", parent) }
-      if name == "docs" {
-        entry = entry.put("single_use", false).put("client_secret", "docs-secret")
-      }
-
-      entry.finish()
-    }
-  )
-
-  json.object().raw_list("accounts", entries).finish()
+pub fn entry(name: Str, server: Str = "issuer", path: Str = "token") -> json.Writer {
+  issuer = "{peer_address(server)}/{path}"
+  json.object().put("name", name).put("client_id", name).put("issuer", issuer)
 }
 
-// `mail` and `docs` have been signed in to, but the keeper isn't running yet.
+pub fn child_entry(name: Str, parent: Str) -> Text { entry(name).put("parent", parent).finish() }
+
+fn config_text(entries: [Text]) -> Text { json.object().raw_list("accounts", entries).finish() }
+
+// `mail` and `docs` have been signed in to, but the keeper isn't running yet. `inbox` is a child of
+// `mail`, and `label` is a child of `inbox`.
 pub fn with_accounts(scene: fn()) {
   saved = `{"credentials": {"mail": {"held": "mail-renewal-0"}, "docs": {"held": "docs-renewal"}}}`
-  text = config_text()
+  text = config_text([
+    entry("mail").finish(),
+    child_entry("inbox", "mail"),
+    child_entry("label", "inbox"),
+    entry("docs").put("single_use", false).put("client_secret", "docs-secret").finish(),
+  ])
+
   files: [(Str, [u8])] = [("k/config.json", text), ("k/state/vault.json", saved)]
   scenarios.run(main.main, autostart: false, files: files, scene)
 }
@@ -106,4 +108,17 @@ pub fn start_keeper() -> HostProcess {
   process = start_command("k run")
   expect becomes_true(10s, () => names.all(name => is_fresh(name)))
   process
+}
+
+// Starts the keeper with these accounts in place of the usual ones.
+pub fn start_with(entries: [Text]) -> HostProcess {
+  write_file("k/config.json", config_text(entries))
+  process = start_command("k run")
+  wait(1s)
+  process
+}
+
+pub fn stop(process: HostProcess) {
+  process.signal(:term)
+  expect process.wait_for_exit(45s) == 0
 }
