@@ -1,6 +1,6 @@
 // An operator's slips, none of which may lose a token or give one away.
 import server/scenarios { CommandResult, Peers, remove_file, run_command }
-import ./world { Issuer, entry, start_with, stop, with_accounts }
+import ./world { Issuer, entry, start_with, stop, token_of, with_accounts }
 
 with scenarios, Peers = Issuer {}
 
@@ -27,5 +27,35 @@ test "a changed issuer isn't sent the renewal token, and restoring it resumes th
     _ = start_with([entry("mail", path: "moved").finish()])
     expect refuse("mail-access-1") == CommandResult { stdout: "mail-access-2\n" }
     expect Peers.received["issuer"] == ["mail-renewal-0", "mail-renewal-1"]
+  })
+}
+
+type Server = issuer | other
+type Act = restart(Server) | good_sign_in | renewal
+type Acts = List<Act> where it.size <= 8
+
+test "whatever the operator does, a token goes to its own issuer, and to no other" (acts: Acts) {
+  set_time_limit(120s)
+  with_accounts(() => {
+    var process = start_with([entry("mail").finish()])
+    var configured = Server.issuer, home = Server.issuer
+    for number, act in acts + [Act.renewal] {
+      match act {
+        :restart(server) => {
+          process.signal(:kill)
+          process = start_with([entry("mail", server.name).finish()])
+          configured = server
+        }
+        :good_sign_in => {
+          Peers.homes["typed-{number}"] = configured.name
+          expect sign_in("typed-{number}").exit_code == 0
+          home = configured
+        }
+        :renewal => {
+          expect token_of("mail") is some(token)
+            and refuse(token).exit_code == if configured == home { 0 } else { 3 }
+        }
+      }
+    }
   })
 }

@@ -16,6 +16,8 @@ pub shared type Issuer {
   pub path: Text = "token",
   // The renewal tokens that each server has been sent for `mail`, in order.
   pub received: Map<Text, List<Text>> = Map(),
+  // The server that each renewal token belongs to, where that's known.
+  pub homes: Map<Text, Text> = Map(),
   pub revoked: Set<Text> = Set(),
   pub consumed: Set<Text> = Set(),
   pub expiries: Map<Text, Moment> = Map(),
@@ -36,6 +38,7 @@ pub Issuer is Peers {
     shown = field(request, "refresh_token") else field(request, "subject_token") else ""
     if name == "mail" { @received.get_or_insert(request.peer, []).push(shown) }
     expect not @consumed.has(shown)  // A single-use token is never sent twice.
+    if @homes.get(shown) is some(home) { expect request.peer == home }
     has_expired = @expiries.get(shown) is some(expiry) and expiry <= request.at
     if has_expired or @revoked.has(shown) {
       return FakeResponse { status: 400, body: `{"error": "invalid_grant"}` }
@@ -48,7 +51,9 @@ pub Issuer is Peers {
     var reply = json.object().put("access_token", token).put("expires_in", life)
     if name == "mail" {
       @consumed.add(shown)
-      reply = reply.put("refresh_token", "mail-renewal-{@counts[name]}")
+      replacement = "mail-renewal-{@counts[name]}"
+      @homes[replacement] = request.peer
+      reply = reply.put("refresh_token", replacement)
     }
 
     FakeResponse { body: reply.finish(), delay_ms: @delay_ms }
