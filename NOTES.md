@@ -11,9 +11,6 @@
   account's last 32 tokens. A person who signs in with an older replacement, out of a backup, gets
   it sent again, which is an exception to rule 2. Remembering them all would take about 0.8 MB a
   year for each account with hourly tokens, in a file of its own.
-- **Should a change of `issuer` need a new sign-in?** The keeper sends the account's renewal token
-  to the new URL. That suits an issuer that has moved, but gives the token away if it's a different
-  one.
 - **Should a failed sign-in bring back the old renewal token?** It doesn't, so a typo costs a
   working one. Keeping it would leave the account signed in as someone whom the person meant to
   replace.
@@ -34,6 +31,7 @@
 6. While the issuer works, a token is renewed before it runs out. If that takes a person, the keeper
    says so.
 7. No token or client secret appears in the log or in a status report.
+8. A renewal token is only ever sent to the scheme, host and port that it was signed in for.
 
 ## Other rules
 - A token is renewed three quarters of the way through its life, which is counted from when the
@@ -59,6 +57,9 @@
 - A sign-in replaces the account's renewal token, even if the new one turns out not to work. It
   waits for a renewal in flight, and is dropped if the command ends first. If the command ends after
   that, the keeper goes on trying it.
+- A host's case, and whether a default port is written, don't change an issuer. Any other spelling
+  does. A token in an older vault belongs to the issuer that its account is next started with. A
+  child has no renewal token, so it takes its parent's access token to whichever issuer it's given.
 - A single-use account refuses a sign-in with a token that the vault remembers, or that another
   account holds, even a removed one. It accepts the one that it holds itself, and a reusable account
   accepts any.

@@ -26,6 +26,8 @@ pub data Account {
   issuer: Url,
   // The same address, as the HTTP client has accepted it.
   site: web.Site,
+  // Its scheme, host and port, which are what a renewal token belongs to.
+  origin: Text,
   // The form fields that go with each of its renewals.
   fields: List<(Text, Text)> = [],
 }
@@ -69,14 +71,22 @@ pub fn File.checked(self) -> Config {
     if accounts.any(earlier => earlier.name == entry.name) { fail entry.invalid("is listed twice") }
     issuer = settings.parse_url(entry.issuer) else fail entry.invalid(bad_issuer)
     site = web.site(issuer) catch _ { fail entry.invalid(bad_issuer) }
+    origin = origin_of(site) else fail entry.invalid(bad_issuer)
     kind = entry.kind(accounts)
-    accounts.push(Account { name: entry.name, kind, issuer, site, fields: entry.fields() })
+    accounts.push(Account { name: entry.name, kind, issuer, site, origin, fields: entry.fields() })
   }
 
   Config { accounts }
 }
 
 const bad_issuer = "needs an http or https URL as its issuer"
+
+// Where the HTTP client connects. The vault saves this text, so its form mustn't change.
+pub fn origin_of(site: web.Site) -> Text? {
+  destination = try site.destination()
+  scheme = if destination.tls { "https" } else { "http" }
+  "{scheme}://{destination.host.lower_ascii()}:{destination.port}"
+}
 
 fn Entry.kind(self, earlier: [Account]) -> Kind {
   parent_name = @parent else return if @single_use == false { :reusable } else { :single_use }

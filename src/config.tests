@@ -20,3 +20,14 @@ test "a child gets the parent that it names" {
   accounts = [entry("a"), entry("b"), entry("c"), Entry { ..entry("d"), parent: "b" }]
   expect File { accounts }.checked().accounts[3].kind == :child(1)
 }
+
+fn origin(issuer: system.Setting) -> Text { checked_account(Entry { name: "a", issuer }).origin }
+
+test origin {
+  "https://x.example/token"           => "https://x.example:443"
+  "https://X.Example:443/v2?tenant=1" => "https://x.example:443"
+  "https://x.example:8443"            => "https://x.example:8443"
+  "http://x.example:443"              => "http://x.example:443"
+  "http://y.example/x.example"        => "http://y.example:80"
+  "http://[::1]:81/token"             => "http://::1:81"
+}

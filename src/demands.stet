@@ -37,7 +37,7 @@ pub fn Demand.answer(self, keeper: Keeper, shown: Published, now: Moment) -> Ans
     not keeper.schedules[@account].is_in_flight
       and keeper.schedules[@account].successes <= shown.successes[@account]
       and not keeper.schedules[ancestor].is_in_flight
-      and keeper.vault.credential(keeper.accounts[ancestor].name) is :missing(_)
+      and keeper.vault.credential_for(keeper.accounts[ancestor]) is :missing(_)
   }
 
   successes = shown.successes[@account]

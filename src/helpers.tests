@@ -9,5 +9,6 @@ pub fn access(token: Str, from: Int, until: Int) -> Access {
 }
 
 pub fn account(name: Str, kind: Kind, issuer: Url = "https://issuer.example/token") -> Account {
-  Account { name, kind, issuer, site: web.site(issuer) catch e { panic("{e}") } }
+  site = web.site(issuer) catch e { panic("{e}") }
+  Account { name, kind, issuer, site, origin: config.origin_of(site) else panic("it has a host") }
 }

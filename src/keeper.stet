@@ -61,18 +61,21 @@ spec fn Keeper.is_guarded(self, account: Int) -> Bool {
 }
 
 spec fn gains_nothing(was: Vault, now: Vault) -> Bool {
-  every name: Text {
+  now.origins == was.origins and every name: Text {
     if now.credentials.get(name) is some(:held(token)) { was.credentials.get(name) == :held(token) }
   }
 }
 
 spec fn changes_only(name: Str, was: Vault, now: Vault) -> Bool {
   every other: Text {
-    other == name or now.credentials.get(other) == was.credentials.get(other)
+    other == name
+      or (now.credentials.get(other) == was.credentials.get(other)
+        and now.origins.get(other) == was.origins.get(other))
   }
 }
 
-// The job has its own account's settings, and the token that the keeper holds for it.
+// The job has its own account's settings, and the token that the keeper holds for it. A renewal
+// token was signed in for the origin that the job goes to.
 pub spec fn Keeper.is_source_of(self, job: Job) -> Bool {
   job.account < @accounts.size
     and identical(job.settings, @accounts[job.account])
@@ -82,6 +85,7 @@ pub spec fn Keeper.is_source_of(self, job: Job) -> Bool {
         and job.expiry_limit == source.expires_at
     } else {
       @vault.credentials.get(job.settings.name) == :held(job.secret)
+        and @vault.origins.get(job.settings.name) == job.settings.origin
     }
 }
 
@@ -95,6 +99,7 @@ pub fn Keeper.new(
   proved require config.is_consistent(accounts)
   claim result.accounts.size == old accounts.size
 
+  vault.resume(accounts)
   parents = accounts.map(account => account.parent())
   var schedules = List.filled(accounts.size, Schedule.new())
 
@@ -114,7 +119,7 @@ pub fn Keeper.next_start(self, account: Size, now: Moment) -> Moment? {
 
   can_renew = match @accounts[account].kind {
     :child(parent) => @tokens.valid_token(parent, now) is not none
-    :single_use | :reusable => @vault.credential(@accounts[account].name) is :held(_)
+    :single_use | :reusable => @vault.credential_for(@accounts[account]) is :held(_)
   }
 
   if can_renew {
@@ -199,7 +204,7 @@ fn Keeper.start(edit self, account: Size) -> Job? {
     source = try @tokens.held[parent]
     Job { account, settings, secret: source.access_token, expiry_limit: source.expires_at }
   } else {
-    secret = try @vault.check_out(settings.name, settings.kind is :single_use)
+    secret = try @vault.check_out(settings)
     Job { account, settings, secret }
   }
 
@@ -292,10 +297,9 @@ pub fn Keeper.sign_in(edit self, account: Size, token: Str) -> SignIn {
   claim if result is :accepted { @vault.credential(@accounts[account].name) == :held(token) }
   claim changes_only(@accounts[account].name, old @vault, @vault)
 
-  Account { name, kind, .. } = @accounts[account]
-  if kind is :child(_) { return :is_child }
+  if @accounts[account].kind is :child(_) { return :is_child }
   if @schedules[account].is_in_flight { return :busy }
-  if not @vault.sign_in(name, kind is :single_use, token) { return :repeated }
+  if not @vault.sign_in(@accounts[account], token) { return :repeated }
 
   // Its descendants may have been failing for want of this sign-in.
   for other in account..@schedules.size {
@@ -314,7 +318,7 @@ pub fn Keeper.lack(self, account: Size) -> Lack? {
   require account < @accounts.size
 
   if @accounts[account].kind is :child(_) or @schedules[account].is_in_flight { return none }
-  if @vault.credential(@accounts[account].name) is :missing(lack) { lack } else { none }
+  if @vault.credential_for(@accounts[account]) is :missing(lack) { lack } else { none }
 }
 
 // The account that a person signs in to for this one: itself, or its furthest ancestor.

@@ -3,7 +3,7 @@ import ./helpers { access, account, at }
 // The parent's token lasts until 1000. Its child has none yet.
 fn family() -> Keeper {
   var saved = Vault.empty()
-  _ = saved.sign_in("parent", true, "r1")
+  _ = saved.sign_in(account("parent", :single_use), "r1")
   accounts = [account("parent", :single_use), account("child", :child(0))]
   Keeper.new(accounts, saved, [access("p1", 0, 1000), none])
 }
@@ -69,7 +69,7 @@ test "a token is renewed if the clock is set back to before it was obtained" {
 test "an issuer's accounts take turns, and don't hold up another issuer's" {
   var accounts = List.filled_by(20, i => account("a{i}", :reusable)), saved = Vault.empty()
   accounts.push(account("other", :reusable, "https://other.example"))
-  for each_account in accounts { _ = saved.sign_in(each_account.name, false, "r") }
+  for each_account in accounts { _ = saved.sign_in(each_account, "r") }
   var keeper = Keeper.new(accounts, saved, List.filled(21, none))
 
   var jobs = keeper.start_due(at(0))
@@ -112,7 +112,7 @@ test "the rejection of a parent's old token says nothing about its new one" {
 
 test "a sign-in doesn't hurry a healthy child, or another family's retries" {
   var saved = Vault.empty()
-  _ = saved.sign_in("other", false, "r")
+  _ = saved.sign_in(account("other", :reusable), "r")
   accounts = [
     account("parent", :single_use),
     account("child", :child(0)),
@@ -144,7 +144,7 @@ data Call { job: Job, access: Access, ends_at: Moment }
 // The keeper is only run when it asked to be woken, a reply arrives or a program refuses a token.
 test "while the issuer works, no token runs out" (answers: Answers, refusals: List<(u8, Member)>) {
   var saved = Vault.empty()
-  _ = saved.sign_in("a", true, "r1")
+  _ = saved.sign_in(account("a", :single_use), "r1")
   accounts = [
     account("a", :single_use),
     account("b", :child(0)),

@@ -3,7 +3,7 @@ import ./helpers { access, account, at }
 // Each account is due, and has the renewal token "r".
 fn with_accounts(names: [Text]) -> State {
   var saved = Vault.empty()
-  for name in names { _ = saved.sign_in(name, false, "r") }
+  for name in names { _ = saved.sign_in(account(name, :reusable), "r") }
   accounts = names.map(name => account(name, :reusable))
   State.new(Keeper.new(accounts, saved, List.filled(names.size, none)))
 }

@@ -7,6 +7,7 @@ import error
 import io
 import json { Json }
 import sha256
+import ./config { Account }
 import ./issuer { Outcome }
 
 // That's a day's worth, if access tokens last an hour. The whole vault is saved twice for each
@@ -18,6 +19,7 @@ pub table Lack    | text: Str {
   never_signed_in | "nobody has signed in yet"
   rejected        | "the issuer rejected its renewal token"
   unconfirmed     | "its single-use token was sent, and no replacement came back"
+  issuer_changed  | "its issuer has changed"
 }
 
 pub type Credential = held(Text) | missing(Lack)
@@ -25,6 +27,8 @@ pub type Credential = held(Text) | missing(Lack)
 // The credentials are kept by name, and outlast an account's removal from the config.
 pub type Vault {
   pub readonly credentials: Map<Text, Credential> = Map(),
+  // The origin that each account had at its sign-in. A replacement belongs to the same one.
+  pub readonly origins: Map<Text, Text> = Map(),
   // The hash of each token that a person has signed in with. That includes the reusable ones, since
   // the config may later say that they were single-use after all.
   sign_ins: Set<Text> = Set(),
@@ -44,23 +48,46 @@ pub fn Vault.credential(self, name: Str) -> Credential {
   @credentials.get(name) else :missing(:never_signed_in)
 }
 
+// What the account can renew with. A token that belongs to another issuer is kept, but not offered.
+pub fn Vault.credential_for(self, account: Account) -> Credential {
+  credential = @credential(account.name)
+  if credential is :held(_) and @origins.get(account.name) != account.origin {
+    return :missing(:issuer_changed)
+  }
+
+  credential
+}
+
+// Takes over from an earlier run. An older vault has no origins, so its tokens get today's.
+pub fn Vault.resume(edit self, accounts: [Account]) {
+  for account in accounts {
+    if not @origins.has(account.name) { @origins[account.name] = account.origin }
+  }
+}
+
 // Returns false for a single-use token that the vault knows, unless this account is still waiting
 // to use it. A script that signs in at each boot would otherwise replace a good token with a spent
 // one.
-pub fn Vault.sign_in(edit self, name: Str, is_single_use: Bool, token: Str) -> Bool {
-  claim if result { @credential(name) == :held(token) } else { @credentials == old @credentials }
+pub fn Vault.sign_in(edit self, account: Account, token: Str) -> Bool {
+  claim if result {
+    @credential(account.name) == :held(token) and @origins.get(account.name) == account.origin
+  } else {
+    @credentials == old @credentials and @origins == old @origins
+  }
 
   // Every sign-in is remembered, and only a token that's known can be refused.
   claim @sign_ins.has(hash_of(token))
   claim result
-    == (not is_single_use
+    == (account.kind is not :single_use
       or not (old self).knows(token)
-      or (old self).credential(name) == :held(token))
+      or (old self).credential(account.name) == :held(token))
 
-  is_refused = is_single_use and @knows(token) and @credential(name) != :held(token)
+  Account { name, kind, origin, .. } = account
+  is_refused = kind is :single_use and @knows(token) and @credential(name) != :held(token)
   @sign_ins.add(hash_of(token))
   if is_refused { return false }
   @credentials[name] = :held(token)
+  @origins[name] = origin
   true
 }
 
@@ -77,15 +104,23 @@ fn Vault.knows(self, token: Str) -> Bool {
 fn hash_of(token: Str) -> Text { codec.hex(sha256.sha256(token)) }
 
 // Returns the token to send in a renewal.
-pub fn Vault.check_out(edit self, name: Str, is_single_use: Bool) -> Text? {
-  claim if result is some(token) { (old self).credential(name) == :held(token) }
-  claim if is_single_use { @credential(name) is :missing(_) }
+pub fn Vault.check_out(edit self, account: Account) -> Text? {
   claim if result is some(token) {
-    @checked_out.get(name) is some(hashes) and hashes.has(hash_of(token))
+    (old self).credential(account.name) == :held(token)
+      and (old @origins).get(account.name) == account.origin
   }
 
-  :held(token) = @credential(name) else return none
-  if is_single_use { @credentials[name] = :missing(:unconfirmed) }
+  claim if account.kind is :single_use and @origins.get(account.name) == account.origin {
+    @credential(account.name) is :missing(_)
+  }
+
+  claim if result is some(token) {
+    @checked_out.get(account.name) is some(hashes) and hashes.has(hash_of(token))
+  }
+
+  :held(token) = @credential_for(account) else return none
+  Account { name, kind, .. } = account
+  if kind is :single_use { @credentials[name] = :missing(:unconfirmed) }
   edit hashes = @checked_out.get_or_insert(name, [])
   remember(edit hashes, hash_of(token))
   token

@@ -1,25 +1,29 @@
 import system { FakeDisk }
-import ./helpers { access }
+import ./helpers { access, account }
 
 with Fs, Disk, FileInfo, FileControl = FakeDisk.new()
 
+fn named(name: Str, is_single_use: Bool) -> Account {
+  account(name, if is_single_use { :single_use } else { :reusable })
+}
+
 fn signed_in(is_single_use: Bool) -> Vault {
   var vault = Vault.empty()
-  expect vault.sign_in("mail", is_single_use, "r1")
+  expect vault.sign_in(named("mail", is_single_use), "r1")
   vault
 }
 
 fn after_renewal(is_single_use: Bool, outcome: Outcome) -> Credential {
   var vault = signed_in(is_single_use)
-  expect vault.check_out("mail", is_single_use) == "r1"
+  expect vault.check_out(named("mail", is_single_use)) == "r1"
   vault.settle("mail", "r1", outcome)
   vault.credential("mail")
 }
 
 test "a single-use token can only be checked out once" {
   var vault = signed_in(true)
-  expect vault.check_out("mail", true) == "r1"
-  expect vault.check_out("mail", true) is none
+  expect vault.check_out(named("mail", true)) == "r1"
+  expect vault.check_out(named("mail", true)) is none
 }
 
 test "both kinds of token are replaced, rejected or left unused in the same way" {
@@ -38,43 +42,45 @@ test "only a reusable token outlasts a renewal that may have consumed it" {
 
 test "nobody can sign in with a single-use token twice" {
   var vault = signed_in(true)
-  expect vault.sign_in("mail", true, "r1")  // It hasn't been sent yet, so this changes nothing.
-  expect not vault.sign_in("other", true, "r1")
 
-  _ = vault.check_out("mail", true)
+  // It hasn't been sent yet, so this changes nothing.
+  expect vault.sign_in(named("mail", true), "r1")
+  expect not vault.sign_in(named("other", true), "r1")
+
+  _ = vault.check_out(named("mail", true))
   vault.settle("mail", "r1", :unusable("r2"))
-  expect not vault.sign_in("mail", true, "r1") and vault.credential("mail") == :held("r2")
+  expect not vault.sign_in(named("mail", true), "r1") and vault.credential("mail") == :held("r2")
 }
 
 test "a sign-in is remembered, even if its token was already held or was taken to be reusable" {
   var vault = signed_in(false)
   token = each("r1", "r2")
   vault.settle("mail", "r1", :unusable(token))
-  if token == "r2" { expect vault.sign_in("mail", true, token) }
+  if token == "r2" { expect vault.sign_in(named("mail", true), token) }
 
-  _ = vault.check_out("mail", true)
+  _ = vault.check_out(named("mail", true))
   vault.settle("mail", token, :unusable("r3"))
-  expect not vault.sign_in("mail", true, token) and vault.credential("mail") == :held("r3")
+  expect not vault.sign_in(named("mail", true), token) and vault.credential("mail") == :held("r3")
 }
 
 test "a single-use account can't be given the token that another account holds" {
   var vault = signed_in(true)
-  _ = vault.check_out("mail", true)
+  _ = vault.check_out(named("mail", true))
   vault.settle("mail", "r1", :unusable("r2"))
-  expect not vault.sign_in("other", true, "r2") and vault.credential("mail") == :held("r2")
+  expect not vault.sign_in(named("other", true), "r2") and vault.credential("mail") == :held("r2")
 }
 
 test "an account's last 32 tokens are remembered, however often each was tried" {
   var vault = signed_in(true)
   for number in 1..=100 {
     for outcome in [Outcome.not_done("down", 0s), :unusable("r{number + 1}")] {
-      expect vault.check_out("mail", true) == "r{number}"
+      expect vault.check_out(named("mail", true)) == "r{number}"
       vault.settle("mail", "r{number}", outcome)
     }
   }
 
   expect vault.checked_out["mail"].size == 32
-  expect not vault.sign_in("mail", true, "r{each(1, 69, 100)}")
+  expect not vault.sign_in(named("mail", true), "r{each(1, 69, 100)}")
 }
 
 test "a vault from before those were remembered can still be read" {
@@ -82,15 +88,25 @@ test "a vault from before those were remembered can still be read" {
   expect load("vault.json").credential("mail") == :held("r1")
 }
 
+test "a token in an older vault belongs to the issuer that its account is next started with" {
+  var vault = json.decode_saved<Vault>(`{"credentials":{"mail":{"held":"r1"}}}`)
+  moved = account("mail", :single_use, "https://other.example/token")
+  vault.resume([])
+  vault.resume([named("mail", true)])
+  vault.resume([moved])
+  expect vault.credential_for(moved) == :missing(:issuer_changed) and vault.check_out(moved) is none
+  expect vault.check_out(named("mail", true)) == "r1"
+}
+
 test "a reusable token can be given again" {
   var vault = signed_in(false)
-  expect vault.sign_in("mail", false, "r2") and vault.sign_in("mail", false, "r1")
+  expect vault.sign_in(named("mail", false), "r2") and vault.sign_in(named("mail", false), "r1")
   expect vault.credential("mail") == :held("r1")
 }
 
 test "a spent token isn't left in what's saved" {
   var vault = signed_in(true)
-  _ = vault.check_out("mail", true)
+  _ = vault.check_out(named("mail", true))
   expect not json.encode(vault).contains("r1")
 }
 
@@ -123,15 +139,15 @@ test "whatever people sign in with, no single-use token is sent twice" (steps: S
     name = holder.name
     match step {
       :new_sign_in if not in_flight.has(name) => {
-        expect vault.sign_in(name, true, "{count}")
+        expect vault.sign_in(named(name, true), "{count}")
         count += 1
       }
       :old_sign_in(pick) if not in_flight.has(name) => {
-        _ = vault.sign_in(name, true, "{Int(pick) % count}")
+        _ = vault.sign_in(named(name, true), "{Int(pick) % count}")
       }
       :new_sign_in | :old_sign_in(_) => {}
       :start => {
-        token = vault.check_out(name, true) else continue
+        token = vault.check_out(named(name, true)) else continue
         expect sent.add(token)
         in_flight[name] = token
       }
