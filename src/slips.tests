@@ -1,6 +1,8 @@
 // An operator's slips, none of which may lose a token or give one away.
-import server/scenarios { CommandResult, Peers, remove_file, run_command }
-import ./world { Issuer, entry, start_with, stop, token_of, with_accounts }
+import server/scenarios {
+  CommandResult, Peers, becomes_true, remove_file, run_command, start_command, wait,
+}
+import ./world { Issuer, entry, start_keeper, start_with, stop, token_of, with_accounts }
 
 with scenarios, Peers = Issuer {}
 
@@ -27,6 +29,35 @@ test "a changed issuer isn't sent the renewal token, and restoring it resumes th
     _ = start_with([entry("mail", path: "moved").finish()])
     expect refuse("mail-access-1") == CommandResult { stdout: "mail-access-2\n" }
     expect Peers.received["issuer"] == ["mail-renewal-0", "mail-renewal-1"]
+  })
+}
+
+fn is_undone(result: CommandResult) -> Bool {
+  result.exit_code == 1 and result.stderr.contains("the earlier sign-in is kept")
+}
+
+fn is_ok() -> Bool { run_command("k status").stdout.words().get(1) == "ok" }
+
+test "a mistyped sign-in leaves the earlier one working" {
+  with_accounts(() => {
+    _ = start_keeper()
+    Peers.revoked.add("typo")
+    expect is_undone(sign_in("typo")) and becomes_true(5s, is_ok)
+    expect Peers.received["issuer"] == ["mail-renewal-0", "typo", "mail-renewal-1"]
+  })
+}
+
+test "a crash in the middle of a sign-in leaves the earlier one working" {
+  with_accounts(() => {
+    process = start_keeper()
+    Peers.delay_ms = 2000
+    _ = start_command("k sign-in mail", piped_input: "typo".bytes)
+    wait(1s)
+    process.signal(:kill)
+    _ = start_keeper()
+    wait(2s)
+    expect refuse("mail-access-1").exit_code == 0
+    expect Peers.received["issuer"] == ["mail-renewal-0", "typo", "mail-renewal-1"]
   })
 }
 
