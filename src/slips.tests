@@ -1,6 +1,6 @@
 // An operator's slips, none of which may lose a token or give one away.
 import server/scenarios {
-  CommandResult, Peers, becomes_true, remove_file, run_command, start_command, wait,
+  CommandResult, Peers, becomes_true, remove_file, run_command, set_peer, start_command, wait,
 }
 import ./world { Issuer, entry, start_keeper, start_with, stop, token_of, with_accounts }
 
@@ -62,10 +62,15 @@ test "a crash in the middle of a sign-in leaves the earlier one working" {
 }
 
 type Server = issuer | other
-type Act = restart(Server) | good_sign_in | renewal
+
+// How a sign-in fails. `postponed` finds the issuer down, and is replaced by one that's rejected.
+type Slip = rejected | postponed | lost | killed
+type Act = restart(Server) | good_sign_in | bad_sign_in(Slip) | renewal
 type Acts = List<Act> where it.size <= 8
 
-test "whatever the operator does, a token goes to its own issuer, and to no other" (acts: Acts) {
+test "whatever the operator does, the last good sign-in works, at its own issuer alone" (
+  acts: Acts,
+) {
   set_time_limit(120s)
   with_accounts(() => {
     var process = start_with([entry("mail").finish()])
@@ -81,6 +86,31 @@ test "whatever the operator does, a token goes to its own issuer, and to no othe
           Peers.homes["typed-{number}"] = configured.name
           expect sign_in("typed-{number}").exit_code == 0
           home = configured
+        }
+        :bad_sign_in(slip) => {
+          typo = "typo-{number}"
+          Peers.homes[typo] = configured.name
+          Peers.revoked.add(typo)
+          match slip {
+            :rejected => {}
+            :postponed => {
+              set_peer(configured.name, :down)
+              expect sign_in("early-{number}").exit_code == 1
+              set_peer(configured.name, :ok)
+            }
+            :lost => set_peer(configured.name, :drop)
+            :killed => set_peer(configured.name, :stall)
+          }
+
+          result = sign_in(typo)
+          set_peer(configured.name, :ok)
+          Peers.consumed.add(typo)
+          if slip is :killed {
+            process.signal(:kill)
+            process = start_with([entry("mail", configured.name).finish()])
+          } else {
+            expect if configured == home { is_undone(result) } else { result.exit_code == 3 }
+          }
         }
         :renewal => {
           expect token_of("mail") is some(token)
