@@ -11,9 +11,6 @@
   account's last 32 tokens. A person who signs in with an older replacement, out of a backup, gets
   it sent again, which is an exception to rule 2. Remembering them all would take about 0.8 MB a
   year for each account with hourly tokens, in a file of its own.
-- **Should a failed sign-in bring back the old renewal token?** It doesn't, so a typo costs a
-  working one. Keeping it would leave the account signed in as someone whom the person meant to
-  replace.
 - **Should any step back of the clock renew every token?** Only a step to before a token was
   obtained does. After a smaller one, the token seems to last that much longer, so a step of over a
   quarter of its life has `get` give an expired token for a while, which is an exception to rule 6.
@@ -32,6 +29,7 @@
    says so.
 7. No token or client secret appears in the log or in a status report.
 8. A renewal token is only ever sent to the scheme, host and port that it was signed in for.
+9. A sign-in that the issuer rejects never costs a working renewal token.
 
 ## Other rules
 - A token is renewed three quarters of the way through its life, which is counted from when the
@@ -54,15 +52,21 @@
 - A reply's other fields may be repeated, NaN or not UTF-8, and of a repeated field the last counts.
   A token that isn't valid Unicode, or has U+FFFD in it, counts as missing. A reply that's
   compressed, or that broke off, isn't read.
-- A sign-in replaces the account's renewal token, even if the new one turns out not to work. It
-  waits for a renewal in flight, and is dropped if the command ends first. If the command ends after
-  that, the keeper goes on trying it.
+- A sign-in waits for a renewal in flight, and is dropped if the command ends first. If the command
+  ends after that, the keeper goes on trying it.
+- The earlier token is discarded once a 2xx brings a usable access token or a replacement for the
+  new one. A 2xx with neither leaves the new token in doubt. Doubt doesn't lose a reusable token, so
+  that's tried again.
+- The earlier token is whichever the account held before, even one that hasn't been tried yet. It
+  stays unsent while the new one is held, even if the config goes back to the earlier one's issuer.
+- After going back, the account is renewed in 1 s if the new token was rejected. If it was lost, the
+  earlier one isn't risked until a renewal is due or demanded.
 - A host's case, and whether a default port is written, don't change an issuer. Any other spelling
   does. A token in an older vault belongs to the issuer that its account is next started with. A
   child has no renewal token, so it takes its parent's access token to whichever issuer it's given.
 - A single-use account refuses a sign-in with a token that the vault remembers, or that another
-  account holds, even a removed one. It accepts the one that it holds itself, and a reusable account
-  accepts any.
+  account holds, even a removed one. It accepts one that it holds itself, including the earlier one,
+  and a reusable account accepts any.
 - `replace` exits with 1 if the issuer gives the refused token again.
 - `get` and `replace` give a token even if its file can't be written. `status` then says `failing`.
 - The keeper serves half as many callers at once as its hard limit on open files, and the rest

@@ -72,8 +72,8 @@ fn answer_about(asked: AccountRequest, accounts: [Account]) -> Reply {
 // A sign-in only succeeds once it has led to an access token, so the person knows that it works.
 fn sign_in(account: Size, token: Text, accounts: [Account]) -> Reply {
   name = name_of(account, accounts)
-  demand = match changed.wait_for_item(() => Shared.sign_in(account, token)) {
-    :ok((:accepted, first_token)) => first_token
+  trial = match changed.wait_for_item(() => Shared.sign_in(account, token)) {
+    :ok((:accepted, started)) => started
     :ok((:is_child, _)) => return Reply {
       verdict: :bad_request,
       complaint: "{name} is a child, so nobody signs in to it",
@@ -88,12 +88,21 @@ fn sign_in(account: Size, token: Text, accounts: [Account]) -> Reply {
     }
   }
 
-  reply = wait_for_token(demand, accounts)
-  if reply.verdict is not :done { return reply }
-
-  // The issuer may have sent an access token, but no replacement.
-  if Shared.lack(account) is not none { return sign_in_needed(account, accounts) }
-  Reply { verdict: :done, output: "signed in to {name}\n" }
+  match changed.wait_for_item(() => Shared.answer_trial(trial, Clock.now())) {
+    // The issuer may have sent an access token, but no replacement.
+    :ok(:answered(:token(_))) if Shared.lack(account) is none => {
+      Reply { verdict: :done, output: "signed in to {name}\n" }
+    }
+    :ok(:answered(_)) => sign_in_needed(account, accounts)
+    :ok(:undone(was_rejected)) => {
+      fate = if was_rejected { "was rejected" } else { "was sent, and no replacement came back" }
+      Reply {
+        verdict: :failed,
+        complaint: "{name}'s new token {fate}, so the earlier sign-in is kept",
+      }
+    }
+    :done | :not_yet => no_token_yet(account, accounts)
+  }
 }
 
 fn wait_for_token(demand: Demand, accounts: [Account]) -> Reply {
@@ -107,12 +116,14 @@ fn wait_for_token(demand: Demand, accounts: [Account]) -> Reply {
       }
     }
     :ok(:needs_sign_in(root)) => sign_in_needed(root, accounts)
-    :done | :not_yet => {
-      reason = Shared.explain(demand.account, Clock.now())
-      name = name_of(demand.account, accounts)
-      Reply { verdict: :failed, complaint: "{name} has no new token yet: {reason}" }
-    }
+    :done | :not_yet => no_token_yet(demand.account, accounts)
   }
+}
+
+fn no_token_yet(account: Size, accounts: [Account]) -> Reply {
+  reason = Shared.explain(account, Clock.now())
+  name = name_of(account, accounts)
+  Reply { verdict: :failed, complaint: "{name} has no new token yet: {reason}" }
 }
 
 fn sign_in_needed(account: Size, accounts: [Account]) -> Reply {

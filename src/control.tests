@@ -105,7 +105,7 @@ test "a sign-in that can't work says so" {
     expect sign_in_with("mail", "first").exit_code == 2
 
     Peers.revoked.add("mistyped")
-    expect sign_in_with("mail", "mistyped").exit_code == 3
+    expect sign_in_with("mail", "mistyped").exit_code == 1
 
     set_peer_behavior("issuer", Behavior { body: `{"access_token": "a", "expires_in": 60}` })
     result = sign_in_with("mail", "second")

@@ -54,6 +54,29 @@ pub fn Demand.answer(self, keeper: Keeper, shown: Published, now: Moment) -> Ans
   if has_chance(keeper, @account, now) { none } else { :needs_sign_in(root) }
 }
 
+// A sign-in's demand for its first token. `undone_count` is how many sign-ins had been undone
+// before it.
+pub data Trial { demand: Demand, undone_count: Size }
+
+// `undone` means that the account has gone back to the earlier sign-in, and can renew with it.
+pub type TrialAnswer = answered(Answer) | undone(was_rejected: Bool)
+
+// Returns none while it's worth waiting. A token that the earlier sign-in has brought since doesn't
+// count.
+pub fn Trial.answer(self, keeper: Keeper, shown: Published, now: Moment) -> TrialAnswer? {
+  require @demand.account < keeper.accounts.size and shown.covers(keeper.accounts.size)
+
+  Demand { account, successes, .. } = @demand
+  for index in @undone_count..keeper.undone.size {
+    undone = keeper.undone[index]
+    if undone.account != account or undone.successes >= successes { continue }
+    if keeper.lack(account) is not none { return :answered(:needs_sign_in(account)) }
+    return :undone(undone.was_rejected)
+  }
+
+  :answered(try @demand.answer(keeper, shown, now))
+}
+
 // Without a sign-in, a child can still be renewed from an ancestor's last token, unless a renewal
 // on the way down from there is failing.
 fn has_chance(keeper: Keeper, account: Size, now: Moment) -> Bool {

@@ -81,3 +81,22 @@ test "whatever fails, a sign-in that succeeded lasts, and repeating one is safe"
     _ = run_command("k sign-in mail", input: "typed")
   })
 }
+
+test "whatever fails, a mistyped sign-in doesn't cost the earlier token" {
+  set_time_limit(120s)
+  with_accounts(() => {
+    _ = start_keeper()
+    wait(1s)
+    Peers.revoked.add("typo")
+
+    // This ends before the earlier token is renewed, since a fault then could rightly cost it.
+    simulate(() => {
+      _ = start_command("k sign-in mail", piped_input: "typo".bytes)
+      wait(500ms)
+    })
+
+    cut_power_and_check("mail-access-1")
+    expect was_kept("mail-renewal-1")
+    recover()
+  })
+}

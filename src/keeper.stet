@@ -19,6 +19,10 @@ pub unique type Job {
   expiry_limit: Moment? = none,
 }
 
+// A sign-in that failed, and gave way to the earlier one. `successes` is how many times the account
+// had been renewed by then.
+pub data Undone { account: Size, successes: Int, was_rejected: Bool }
+
 // An account is known by its position in `accounts`. A copy could start the same renewals again.
 pub unique type Keeper {
   pub readonly accounts: List<Account>,
@@ -27,6 +31,8 @@ pub unique type Keeper {
   pub readonly schedules: List<Schedule>,
   // Why each account's last renewal failed, if it did.
   pub readonly problems: Map<Int, Text> = Map(),
+  // Oldest first, so that each command that's waiting can find out about its own sign-in.
+  pub readonly undone: List<Undone> = [],
   // The children that have had their parent renewed, and haven't had a token since.
   blamed_parent: Set<Int> = Set(),
 }
@@ -243,16 +249,33 @@ pub fn Keeper.finish(edit self, take job: Job, outcome: Outcome, now: Moment) {
     @schedules[job.account].record_failure(now, outcome.retry_after())
   }
 
-  if @accounts[job.account].kind is :child(parent) {
-    if outcome is :rejected { @blame_parent(job, parent) }
-  } else {
-    @vault.settle(@accounts[job.account].name, job.secret, outcome)
-  }
-
   if outcome.problem() is some(problem) {
     @problems[job.account] = problem
   } else {
     _ = @problems.swap_remove(job.account)
+  }
+
+  if @accounts[job.account].kind is :child(parent) {
+    if outcome is :rejected { @blame_parent(job, parent) }
+  } else {
+    is_undone = @vault.settle(@accounts[job.account].name, job.secret, outcome)
+    if is_undone { @record_undone(job.account, outcome, now) }
+  }
+}
+
+fn Keeper.record_undone(edit self, account: Size, outcome: Outcome, now: Moment) {
+  require account < @accounts.size
+
+  was_rejected = outcome is :rejected
+  @undone.push(Undone { account, successes: @schedules[account].successes, was_rejected })
+
+  // The earlier token doesn't wait out the new one's failures.
+  @schedules[account].start_over(now)
+
+  // An issuer that has just lost one token could lose the other, so that waits until it's needed.
+  if not was_rejected {
+    @schedules[account].skip_retry()
+    _ = @problems.swap_remove(account)
   }
 }
 

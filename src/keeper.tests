@@ -129,8 +129,10 @@ test "a sign-in doesn't hurry a healthy child, or another family's retries" {
 test "only a single-use account refuses a token that it was given before" {
   accounts = [account("once", :single_use), account("again", :reusable)]
   var keeper = Keeper.new(accounts, Vault.empty(), [none, none])
-  expect ["a", "b", "a"].map(token => keeper.sign_in(0, token)) == [:accepted, :accepted, :repeated]
-  expect ["c", "d", "c"].all(token => keeper.sign_in(1, token) is :accepted)
+  expect ["a", "b", "e", "b"].map(token => keeper.sign_in(0, token))
+    == [:accepted, :accepted, :accepted, :repeated]
+  expect keeper.sign_in(0, "a") is :accepted  // It's still held, to go back to.
+  expect ["c", "d", "f", "d", "c"].all(token => keeper.sign_in(1, token) is :accepted)
 }
 
 // A parent, its two children and a grandchild.

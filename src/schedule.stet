@@ -19,6 +19,8 @@ pub type Schedule {
   pub readonly failures: Int = 0,
   // Whether a renewal is needed ahead of the plan.
   is_wanted: Bool = false,
+  // Whether a program or a child has found that the latest token doesn't work.
+  is_demanded: Bool = false,
   pause: Pause? = none,
 }
 
@@ -41,6 +43,7 @@ pub fn Schedule.next_start(self, planned: Moment?, now: Moment) -> Moment? {
 
 // Asks for a new token. A renewal that's in flight will do.
 pub fn Schedule.demand(edit self) {
+  @is_demanded = true
   if not @is_in_flight { @is_wanted = true }
 }
 
@@ -55,6 +58,15 @@ pub fn Schedule.restart(edit self) {
   @pause = none
 }
 
+// Has the next retry come as soon as a first one does.
+pub fn Schedule.start_over(edit self, now: Moment) {
+  @failures = 0
+  @pause = Pause { from: now, until: now + first_retry }
+}
+
+// Goes back to the plan after a failure, unless someone is waiting for a new token.
+pub fn Schedule.skip_retry(edit self) { @is_wanted = @is_demanded }
+
 pub fn Schedule.start(edit self) {
   proved require not @is_in_flight
 
@@ -64,6 +76,7 @@ pub fn Schedule.start(edit self) {
 
 pub fn Schedule.record_success(edit self, now: Moment) {
   @is_in_flight = false
+  @is_demanded = false
   @successes = one_more(@successes)
   @failures = 0
   @pause = Pause { from: now, until: now + rest_after_success }

@@ -1,4 +1,6 @@
 // An operator's slips, none of which may lose a token or give one away.
+import sim
+import tasks
 import server/scenarios {
   CommandResult, Peers, becomes_true, remove_file, run_command, set_peer, start_command, wait,
 }
@@ -58,6 +60,57 @@ test "a crash in the middle of a sign-in leaves the earlier one working" {
     wait(2s)
     expect refuse("mail-access-1").exit_code == 0
     expect Peers.received["issuer"] == ["mail-renewal-0", "typo", "mail-renewal-1"]
+  })
+}
+
+test "a sign-in that has worked isn't undone" {
+  with_accounts(() => {
+    _ = start_keeper()
+    expect sign_in("new").exit_code == 0
+    Peers.revoked.add("mail-renewal-2")
+    expect refuse("mail-access-2").exit_code == 3
+    wait(5s)
+    expect Peers.received["issuer"] == ["mail-renewal-0", "new", "mail-renewal-2"]
+
+    Peers.revoked.add("typo")
+    expect sign_in("typo").exit_code == 3  // There's nothing to go back to now.
+  })
+}
+
+test "an issuer that has lost the new token isn't sent the earlier one until that's needed" {
+  with_accounts(() => {
+    _ = start_keeper()
+    set_peer("issuer", :status(502))
+    expect is_undone(sign_in("new"))
+    wait(30s)
+    set_peer("issuer", :ok)
+    expect is_ok() and refuse("mail-access-1").stdout == "mail-access-2\n"
+  })
+}
+
+test "a program that was waiting on a lost sign-in gets its token from the earlier one" {
+  with_accounts(() => {
+    _ = start_keeper()
+    set_peer("issuer", :stall)
+    _ = start_command("k sign-in mail", piped_input: "new".bytes)
+    wait(2s)
+    set_peer("issuer", :ok)
+    expect run_command("k replace mail", input: "mail-access-1").stdout == "mail-access-2\n"
+  })
+}
+
+test "people who mistype at the same time are all told, and a program is still served" {
+  sim.set_max_delay(100ms)  // A longer pause of the keeper could use up a command's whole wait.
+  with_accounts(() => {
+    _ = start_keeper()
+    wait(1s)
+    Peers.revoked.extend(["typo-0", "typo-1"])
+    results = simulate(only: [], () => tasks.map_index(3, number => {
+      if number < 2 { sign_in("typo-{number}") } else { refuse("mail-access-1") }
+    }))
+
+    expect is_undone(results[0]) and is_undone(results[1])
+    expect results[2].stdout == "mail-access-2\n"
   })
 }
 

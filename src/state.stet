@@ -4,7 +4,7 @@
 must not panic
 
 import tasks
-import ./demands { Answer, Demand }
+import ./demands { Answer, Demand, Trial, TrialAnswer }
 import ./issuer { Outcome }
 import ./keeper { Job, Keeper, SignIn }
 import ./published { Published }
@@ -30,6 +30,7 @@ pub shared port Shared = State {
   demand,
   answer,
   sign_in,
+  answer_trial,
 }
 
 pub type State {
@@ -134,12 +135,13 @@ fn State.demand(edit self, account: Size, refused: Text?, now: Moment) -> Demand
 }
 
 // Also returns a demand for the first token to come from the sign-in. Returns none while it's busy.
-fn State.sign_in(edit self, account: Size, token: Text) -> (SignIn, Demand)? fails UnknownAccount {
+fn State.sign_in(edit self, account: Size, token: Text) -> (SignIn, Trial)? fails UnknownAccount {
   @check(account)
   outcome = @keeper.sign_in(account, token)
   if outcome is :busy { return none }
   @note_change()
-  (outcome, Demand { account, successes: one_more(@keeper.schedules[account].successes) })
+  demand = Demand { account, successes: one_more(@keeper.schedules[account].successes) }
+  (outcome, Trial { demand, undone_count: @keeper.undone.size })
 }
 
 fn State.stop(edit self) {
@@ -169,4 +171,9 @@ fn State.explain(self, account: Size, now: Moment) -> Text fails UnknownAccount 
 fn State.answer(self, demand: Demand, now: Moment) -> Answer? fails UnknownAccount {
   @check(demand.account)
   demand.answer(@keeper, @shown, now)
+}
+
+fn State.answer_trial(self, trial: Trial, now: Moment) -> TrialAnswer? fails UnknownAccount {
+  @check(trial.demand.account)
+  trial.answer(@keeper, @shown, now)
 }

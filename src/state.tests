@@ -68,3 +68,17 @@ test "without a sign-in, a program gets a token if it can, and is told if it can
     }
   }
 }
+
+test "a sign-in learns how its own token fared, however late it asks" {
+  var state = with_accounts(["a"]), trials = List<Trial>()
+  for number, outcome in [Outcome.rejected, :issued(access("t", 0, 99), none), :rejected] {
+    (_, trial) = state.sign_in(0, "typed-{number}") else panic("no renewal is in flight")
+    trials.push(trial)
+    for job in take state.begin_round(at(0)).jobs { state.finish(job, outcome, at(0)) }
+  }
+
+  round = state.begin_round(at(0))
+  state.publish(round.tokens, round.successes)
+  expect trials.map(trial => state.answer_trial(trial, at(0)))
+    == [:undone(true), :answered(:token("t")), :undone(true)]
+}

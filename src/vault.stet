@@ -24,11 +24,16 @@ pub table Lack    | text: Str {
 
 pub type Credential = held(Text) | missing(Lack)
 
+// What an account had before a sign-in.
+pub data Earlier { credential: Credential, origin: Text }
+
 // The credentials are kept by name, and outlast an account's removal from the config.
 pub type Vault {
   pub readonly credentials: Map<Text, Credential> = Map(),
   // The origin that each account had at its sign-in. A replacement belongs to the same one.
   pub readonly origins: Map<Text, Text> = Map(),
+  // What each account goes back to if its new token is rejected or lost before it has worked.
+  pub readonly earlier: Map<Text, Earlier> = Map(),
   // The hash of each token that a person has signed in with. That includes the reusable ones, since
   // the config may later say that they were single-use after all.
   sign_ins: Set<Text> = Set(),
@@ -48,6 +53,11 @@ pub fn Vault.credential(self, name: Str) -> Credential {
   @credentials.get(name) else :missing(:never_signed_in)
 }
 
+// Whether this is the account's token, or the one that it may go back to.
+pub fn Vault.holds(self, name: Str, token: Str) -> Bool {
+  @credential(name) == :held(token) or @earlier.get(name)?.credential == :held(token)
+}
+
 // What the account can renew with. A token that belongs to another issuer is kept, but not offered.
 pub fn Vault.credential_for(self, account: Account) -> Credential {
   credential = @credential(account.name)
@@ -58,10 +68,12 @@ pub fn Vault.credential_for(self, account: Account) -> Credential {
   credential
 }
 
-// Takes over from an earlier run. An older vault has no origins, so its tokens get today's.
+// Takes over from an earlier run. An older vault has no origins, so its tokens get today's. A
+// sign-in whose single-use token was in flight is lost.
 pub fn Vault.resume(edit self, accounts: [Account]) {
   for account in accounts {
     if not @origins.has(account.name) { @origins[account.name] = account.origin }
+    _ = @go_back(account.name)
   }
 }
 
@@ -72,7 +84,7 @@ pub fn Vault.sign_in(edit self, account: Account, token: Str) -> Bool {
   claim if result {
     @credential(account.name) == :held(token) and @origins.get(account.name) == account.origin
   } else {
-    @credentials == old @credentials and @origins == old @origins
+    @credentials == old @credentials and @origins == old @origins and @earlier == old @earlier
   }
 
   // Every sign-in is remembered, and only a token that's known can be refused.
@@ -80,12 +92,19 @@ pub fn Vault.sign_in(edit self, account: Account, token: Str) -> Bool {
   claim result
     == (account.kind is not :single_use
       or not (old self).knows(token)
-      or (old self).credential(account.name) == :held(token))
+      or (old self).holds(account.name, token))
 
   Account { name, kind, origin, .. } = account
-  is_refused = kind is :single_use and @knows(token) and @credential(name) != :held(token)
+  is_refused = kind is :single_use and @knows(token) and not @holds(name, token)
   @sign_ins.add(hash_of(token))
   if is_refused { return false }
+
+  earlier = @earlier.swap_remove(name)
+    else Earlier { credential: @credential(name), origin: @origins.get(name) else origin }
+  if earlier.credential is :held(kept) and (kept != token or earlier.origin != origin) {
+    @earlier[name] = earlier
+  }
+
   @credentials[name] = :held(token)
   @origins[name] = origin
   true
@@ -99,6 +118,7 @@ fn Vault.knows(self, token: Str) -> Bool {
   @sign_ins.has(hash)
     or @checked_out.any((_, hashes) => hashes.has(hash))
     or @credentials.any((_, credential) => credential == :held(token))
+    or @earlier.any((_, earlier) => earlier.credential == :held(token))
 }
 
 fn hash_of(token: Str) -> Text { codec.hex(sha256.sha256(token)) }
@@ -120,7 +140,15 @@ pub fn Vault.check_out(edit self, account: Account) -> Text? {
 
   :held(token) = @credential_for(account) else return none
   Account { name, kind, .. } = account
-  if kind is :single_use { @credentials[name] = :missing(:unconfirmed) }
+  if kind is :single_use {
+    @credentials[name] = :missing(:unconfirmed)
+
+    // A person may have signed in to a new issuer with the token from the old one.
+    if edit @earlier.get(name) is some(earlier) and earlier.credential == :held(token) {
+      earlier.credential = :missing(:unconfirmed)
+    }
+  }
+
   edit hashes = @checked_out.get_or_insert(name, [])
   remember(edit hashes, hash_of(token))
   token
@@ -132,13 +160,16 @@ fn remember(edit hashes: List<Text>, hash: Text) {
   hashes.push(hash)
 }
 
-// Records how the renewal that `sent` was checked out for has ended.
-pub fn Vault.settle(edit self, name: Str, sent: Str, outcome: Outcome) {
+// Records how the renewal that `sent` was checked out for has ended. Returns true if that undid a
+// sign-in.
+pub fn Vault.settle(edit self, name: Str, sent: Str, outcome: Outcome) -> Bool {
   // A replacement is always kept.
   claim if outcome.replacement() is some(token) { @credential(name) == :held(token) }
 
   // Otherwise a token that was taken out only comes back if it's certain not to have been consumed.
-  claim if (old self).credential(name) is :missing(_) and outcome.replacement() is none {
+  claim if (old self).credential(name) is :missing(_)
+      and outcome.replacement() is none
+      and not result {
     (@credential(name) is :held(_)) == (outcome is :not_done(_, _))
   }
 
@@ -149,6 +180,28 @@ pub fn Vault.settle(edit self, name: Str, sent: Str, outcome: Outcome) {
     // A reusable token is still here, and a single-use one stays out.
     :issued(_, none) | :unusable(none) | :unknown(_) => {}
   }
+
+  match outcome {
+    :issued(_, _) | :unusable(some(_)) => _ = @earlier.swap_remove(name)
+    // If `check_out` took the earlier token too, it's the one that was sent, and is still unused.
+    :not_done(_, _) | :rejected => {
+      if edit @earlier.get(name) is some(earlier) and earlier.credential is :missing(_) {
+        earlier.credential = :held(sent)
+      }
+    }
+    :unusable(none) | :unknown(_) => {}
+  }
+
+  @go_back(name)
+}
+
+// Undoes a sign-in whose token is gone. Returns false if there's none to undo.
+fn Vault.go_back(edit self, name: Str) -> Bool {
+  if @credential(name) is :held(_) { return false }
+  earlier = @earlier.swap_remove(name) else return false
+  @credentials[name] = earlier.credential
+  @origins[name] = earlier.origin
+  true
 }
 
 // A damaged file is an error, since carrying on would overwrite the tokens that are left in it.

@@ -16,7 +16,7 @@ fn signed_in(is_single_use: Bool) -> Vault {
 fn after_renewal(is_single_use: Bool, outcome: Outcome) -> Credential {
   var vault = signed_in(is_single_use)
   expect vault.check_out(named("mail", is_single_use)) == "r1"
-  vault.settle("mail", "r1", outcome)
+  _ = vault.settle("mail", "r1", outcome)
   vault.credential("mail")
 }
 
@@ -48,25 +48,25 @@ test "nobody can sign in with a single-use token twice" {
   expect not vault.sign_in(named("other", true), "r1")
 
   _ = vault.check_out(named("mail", true))
-  vault.settle("mail", "r1", :unusable("r2"))
+  _ = vault.settle("mail", "r1", :unusable("r2"))
   expect not vault.sign_in(named("mail", true), "r1") and vault.credential("mail") == :held("r2")
 }
 
 test "a sign-in is remembered, even if its token was already held or was taken to be reusable" {
   var vault = signed_in(false)
   token = each("r1", "r2")
-  vault.settle("mail", "r1", :unusable(token))
+  _ = vault.settle("mail", "r1", :unusable(token))
   if token == "r2" { expect vault.sign_in(named("mail", true), token) }
 
   _ = vault.check_out(named("mail", true))
-  vault.settle("mail", token, :unusable("r3"))
+  _ = vault.settle("mail", token, :unusable("r3"))
   expect not vault.sign_in(named("mail", true), token) and vault.credential("mail") == :held("r3")
 }
 
 test "a single-use account can't be given the token that another account holds" {
   var vault = signed_in(true)
   _ = vault.check_out(named("mail", true))
-  vault.settle("mail", "r1", :unusable("r2"))
+  _ = vault.settle("mail", "r1", :unusable("r2"))
   expect not vault.sign_in(named("other", true), "r2") and vault.credential("mail") == :held("r2")
 }
 
@@ -75,7 +75,7 @@ test "an account's last 32 tokens are remembered, however often each was tried" 
   for number in 1..=100 {
     for outcome in [Outcome.not_done("down", 0s), :unusable("r{number + 1}")] {
       expect vault.check_out(named("mail", true)) == "r{number}"
-      vault.settle("mail", "r{number}", outcome)
+      _ = vault.settle("mail", "r{number}", outcome)
     }
   }
 
@@ -96,6 +96,56 @@ test "a token in an older vault belongs to the issuer that its account is next s
   vault.resume([moved])
   expect vault.credential_for(moved) == :missing(:issuer_changed) and vault.check_out(moved) is none
   expect vault.check_out(named("mail", true)) == "r1"
+}
+
+// The account had "r1", and a person signs in with "new", whose renewals end in these ways.
+fn after_sign_in(is_single_use: Bool, outcomes: [Outcome]) -> Credential {
+  var vault = signed_in(is_single_use)
+  expect vault.sign_in(named("mail", is_single_use), "new")
+  for outcome in outcomes {
+    sent = vault.check_out(named("mail", is_single_use)) else panic("there's no token to send")
+    expect sent != "r1"
+    _ = vault.settle("mail", sent, outcome)
+  }
+
+  vault.credential("mail")
+}
+
+test "the earlier token is kept until the issuer gives a token for the new one" {
+  is_single_use = each(true, false)
+  expect after_sign_in(is_single_use, [:not_done("down", 0s), :rejected]) == :held("r1")
+  success: Outcome = each(:issued(access("a", 0, 9), "r2"), :unusable("r2"))
+  expect after_sign_in(is_single_use, [success, :rejected]) == :missing(:rejected)
+}
+
+expect after_sign_in(true, [:issued(access("a", 0, 9), none)]) == :missing(:unconfirmed)
+
+test "doubt only undoes a sign-in whose token is single-use" {
+  doubt: Outcome = each(:unknown("lost"), :unusable(none))
+  expect after_sign_in(true, [doubt]) == :held("r1")
+  expect after_sign_in(false, [doubt]) == :held("new")
+  expect after_sign_in(false, [doubt, :rejected]) == :held("r1")
+}
+
+test "only its own account can sign in with the earlier token, which is then held just once" {
+  var vault = signed_in(true)
+  _ = vault.settle("mail", "r1", :unusable("r2"))
+  expect vault.sign_in(named("mail", true), "typo")
+    and not vault.sign_in(named("other", true), "r2")
+  expect vault.sign_in(named("mail", true), "r2") and vault.earlier.is_empty()
+}
+
+test "a token that's tried at a new issuer goes back to the old one, unless it may be spent" {
+  var vault = signed_in(true)
+  moved = account("mail", :single_use, "https://other.example/token")
+  expect vault.sign_in(moved, "r1") and vault.check_out(moved) == "r1"
+  expect not json.encode(vault).contains("r1")
+
+  outcome: Outcome? = each(:rejected, :unknown("lost"), none)
+  if outcome is some(ending) { expect vault.settle("mail", "r1", ending) }
+  vault.resume([named("mail", true)])
+  expect vault.credential_for(named("mail", true))
+    == if outcome is some(:rejected) { :held("r1") } else { :missing(:unconfirmed) }
 }
 
 test "a reusable token can be given again" {
@@ -124,30 +174,37 @@ test "a missing file is an empty vault, but a damaged one is an error" {
 
 // A person may sign in with any token that has existed, and each is known by its number.
 type Holder = mail | post
-type Ending = replaced | lost | not_sent
-type Step = new_sign_in | old_sign_in(u8) | start | end(Ending) | restart
+type Ending = replaced | lost | not_sent | rejected
+type Step = new_sign_in | old_sign_in(u8) | start | end(Ending) | restart | crash(is_moved: Bool)
 type Steps = List<(Holder, Step)> where it.size <= 60
+
+fn holders_at(issuer: Url) -> List<Account> {
+  Holder.all.map(holder => account(holder.name, :single_use, issuer))
+}
 
 test "whatever people sign in with, no single-use token is sent twice" (steps: Steps) {
   var vault = Vault.empty(), count = 0, sent = Set<Text>(), in_flight = Map<Text, Text>()
   for holder in Holder.all {
-    vault.settle(holder.name, "first", :unusable("{count}"))
+    _ = vault.settle(holder.name, "first", :unusable("{count}"))
     count += 1
   }
 
+  var accounts = holders_at("https://issuer.example")
+  vault.resume(accounts)
   for (holder, step) in steps {
     name = holder.name
+    settings = accounts[Int(holder)]
     match step {
       :new_sign_in if not in_flight.has(name) => {
-        expect vault.sign_in(named(name, true), "{count}")
+        expect vault.sign_in(settings, "{count}")
         count += 1
       }
       :old_sign_in(pick) if not in_flight.has(name) => {
-        _ = vault.sign_in(named(name, true), "{Int(pick) % count}")
+        _ = vault.sign_in(settings, "{Int(pick) % count}")
       }
       :new_sign_in | :old_sign_in(_) => {}
       :start => {
-        token = vault.check_out(named(name, true)) else continue
+        token = vault.check_out(settings) else continue
         expect sent.add(token)
         in_flight[name] = token
       }
@@ -155,17 +212,24 @@ test "whatever people sign in with, no single-use token is sent twice" (steps: S
         token = in_flight.swap_remove(name) else continue
         match ending {
           :replaced => {
-            vault.settle(name, token, :unusable("{count}"))
+            _ = vault.settle(name, token, :unusable("{count}"))
             count += 1
           }
-          :lost => vault.settle(name, token, :unknown("lost"))
-          :not_sent => {
-            vault.settle(name, token, :not_done("down", 0s))
+          :lost => _ = vault.settle(name, token, :unknown("lost"))
+          :not_sent | :rejected => {
+            outcome: Outcome = if ending is :rejected { :rejected } else { :not_done("down", 0s) }
+            _ = vault.settle(name, token, outcome)
             sent.swap_remove(token)
           }
         }
       }
       :restart => vault = json.decode_saved<Vault>(json.encode(vault))
+      :crash(is_moved) => {
+        in_flight = Map()
+        accounts =
+          holders_at(if is_moved { "https://other.example" } else { "https://issuer.example" })
+        vault.resume(accounts)
+      }
     }
   }
 }
