@@ -11,9 +11,6 @@
   account's last 32 tokens. A person who signs in with an older replacement, out of a backup, gets
   it sent again, which is an exception to rule 2. Remembering them all would take about 0.8 MB a
   year for each account with hourly tokens, in a file of its own.
-- **Should any step back of the clock renew every token?** Only a step to before a token was
-  obtained does. After a smaller one, the token seems to last that much longer, so a step of over a
-  quarter of its life has `get` give an expired token for a while, which is an exception to rule 6.
 - **What if a reply has no `expires_in`,** as OAuth allows? The renewal fails and is retried. Such
   an issuer would need a lifetime in the config.
 - **Should a deleted token file be put back at once?** It's written at the next renewal, and a
@@ -82,5 +79,6 @@
 - The config is read at the start. A start renews every child, but an account with no parent keeps
   its token until that's due, even if its settings have changed. A removed account's renewal token
   and file are left as they are.
-- Expiries follow the machine's clock. If that's set back to before a token was obtained, the token
-  is renewed. A smaller step back isn't noticed.
+- If the machine's clock is set back by over 1 s in all, tokens and retries keep their real times,
+  and the times in the files and the status move back with it. A step forward counts as time that
+  has passed, even if it's undone later. A start renews a token that seems to be from the future.

@@ -1,6 +1,12 @@
 // The machine's clock is set back while the keeper runs.
-import server/scenarios { Peers, checkpoint, move_clock, run_command, set_peer, wait }
-import ./world { Issuer, entry, start_keeper, start_with, token_of, with_accounts }
+import server/scenarios {
+  Behavior, Peers, becomes_true, checkpoint, move_clock, run_command, set_peer, set_peer_behavior,
+  wait,
+}
+import ./world {
+  Issuer, are_files_in_order, clock, entry, published, start_keeper, start_with, token_of,
+  with_accounts,
+}
 
 with scenarios, Peers = Issuer {}
 
@@ -22,6 +28,53 @@ test "a step back doesn't have a token given past its real end" {
     move_clock(-30m)
     wait(21m)
     expect run_command("k get mail --wait 1s").exit_code == 1
+  })
+}
+
+test "the files and the status follow a step back, so a restart doesn't forget it" {
+  with_accounts(() => {
+    process = start_keeper()
+    wait(40m)
+    move_clock(-30m)
+    wait(15s)
+    file = published("mail") else panic("it was published at the start")
+    expect 19m < file.expires_at - clock() < 20m and are_files_in_order()
+    row = run_command("k status").stdout.lines()[0].words().map(word => "{word}")
+    expect row == ["mail", "ok", "{file.expires_at}", "renews", "at", "{file.renewal_time()}"]
+
+    process.signal(:kill)
+    _ = start_keeper()
+    wait(5m)
+    expect token_of("mail") == "mail-access-2"
+  })
+}
+
+test "a step back doesn't prolong a token that was in flight" {
+  with_accounts(() => {
+    Peers.lives["mail"] = 60
+    Peers.delay_ms = 20_000
+    _ = start_with([entry("mail").finish()])
+    move_clock(-10s)
+    wait(25s)
+    set_peer("issuer", :down)
+    expect run_command("k get mail --wait 1s").exit_code == 0
+    wait(35s)
+    expect run_command("k {each("get", "replace")} mail --wait 1s", input: "older").exit_code == 1
+  })
+}
+
+test "a step back doesn't prolong the wait for a retry" {
+  with_accounts(() => {
+    set_peer_behavior("issuer", Behavior {
+      response: :status(429),
+      headers: [("retry-after", "90")],
+    })
+
+    _ = start_with([entry("mail").finish()])
+    set_peer("issuer", :ok)
+    wait(60s)
+    move_clock(-50s)
+    expect becomes_true(31s, () => token_of("mail") == "mail-access-1")
   })
 }
 
@@ -47,6 +100,7 @@ test "however the clock is set back, a token's life is counted in real time" (
       age = real_time() - started
       if is_issuer_down {
         exit_code = run_command("k get mail --wait 1s").exit_code
+        if 2s <= age <= 198s { expect exit_code == 0 }
         if age >= 201s { expect exit_code == 1 }
       } else {
         expect Peers.counts["mail"] > (age - 15s) / 150s

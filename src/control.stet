@@ -7,7 +7,7 @@ import unix { Process }
 import ./config { Account }
 import ./demands { Answer, Demand }
 import ./protocol { AccountRequest, Reply, Request, patience }
-import ./state { Shared, UnknownAccount, changed }
+import ./state { Shared, UnknownAccount, changed, steady_now }
 
 // Serves each caller in a task of its own, until it's canceled.
 pub fn serve(listener: net.Conn, accounts: [Account]) {
@@ -50,7 +50,7 @@ fn answer(request: Request, accounts: [Account]) -> Reply {
   match request {
     :about(asked) => tasks.limit_waits(asked.wait, () => answer_about(asked, accounts))
     :status => {
-      report = Shared.report(Clock.now())
+      report = Shared.report(steady_now())
       Reply {
         verdict: if report.needs_sign_in { :needs_sign_in } else { :done },
         output: report.text,
@@ -63,8 +63,8 @@ fn answer_about(asked: AccountRequest, accounts: [Account]) -> Reply {
   account = accounts.find_where(known => known.name == asked.name)
     else return Reply { verdict: :bad_request, complaint: "there's no account named {asked.name}" }
   match asked.action {
-    :get => wait_for_token(Shared.demand(account, none, Clock.now()), accounts)
-    :replace(refused) => wait_for_token(Shared.demand(account, refused, Clock.now()), accounts)
+    :get => wait_for_token(Shared.demand(account, none, steady_now()), accounts)
+    :replace(refused) => wait_for_token(Shared.demand(account, refused, steady_now()), accounts)
     :sign_in(token) => sign_in(account, token, accounts)
   }
 }
@@ -88,7 +88,7 @@ fn sign_in(account: Size, token: Text, accounts: [Account]) -> Reply {
     }
   }
 
-  match changed.wait_for_item(() => Shared.answer_trial(trial, Clock.now())) {
+  match changed.wait_for_item(() => Shared.answer_trial(trial, steady_now())) {
     // The issuer may have sent an access token, but no replacement.
     :ok(:answered(:token(_))) if Shared.lack(account) is none => {
       Reply { verdict: :done, output: "signed in to {name}\n" }
@@ -106,7 +106,7 @@ fn sign_in(account: Size, token: Text, accounts: [Account]) -> Reply {
 }
 
 fn wait_for_token(demand: Demand, accounts: [Account]) -> Reply {
-  match changed.wait_for_item(() => Shared.answer(demand, Clock.now())) {
+  match changed.wait_for_item(() => Shared.answer(demand, steady_now())) {
     :ok(:token(token)) => Reply { verdict: :done, output: "{token}\n" }
     :ok(:unchanged) => {
       name = name_of(demand.account, accounts)
@@ -121,13 +121,13 @@ fn wait_for_token(demand: Demand, accounts: [Account]) -> Reply {
 }
 
 fn no_token_yet(account: Size, accounts: [Account]) -> Reply {
-  reason = Shared.explain(account, Clock.now())
+  reason = Shared.explain(account, steady_now())
   name = name_of(account, accounts)
   Reply { verdict: :failed, complaint: "{name} has no new token yet: {reason}" }
 }
 
 fn sign_in_needed(account: Size, accounts: [Account]) -> Reply {
-  reason = Shared.explain(account, Clock.now())
+  reason = Shared.explain(account, steady_now())
   Reply {
     verdict: :needs_sign_in,
     complaint: "{name_of(account, accounts)} needs a sign-in: {reason}",

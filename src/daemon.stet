@@ -10,7 +10,8 @@ import ./control
 import ./issuer { Outcome }
 import ./keeper { Job, Keeper }
 import ./outbox { Outbox, WaitingJobs }
-import ./state { Shared, State, UnknownAccount, changed }
+import ./state { Shared, State, UnknownAccount, changed, steady_now }
+import ./steady_clock { Reading }
 import ./token_files { TokenFiles }
 import ./vault { Vault, VaultFile }
 
@@ -47,7 +48,7 @@ pub fn run(state_folder: Path, token_folder: Path, accounts: [Account]) {
   _serving = serving.begin()
   listener = net.listen_at("{state_folder}/socket")
 
-  with Shared = State.new(start) {
+  with Shared = State.new(start, Reading.now()) {
     for index, account in accounts { log_if_sign_in_needed(index, account) }
     _ = tasks.all(
       // Canceling a renewal could lose its replacement, so these are left to end by themselves.
@@ -81,7 +82,7 @@ fn do_rounds(edit writer: Writer) {
   claim never uses issuer.renew
 
   loop {
-    now = Clock.now()
+    now = steady_now()
     is_done = writer.do_round(now) catch UnknownAccount(e) {
       // Later rounds can still save the replacements that are on their way.
       Log.line("{e}")
@@ -94,7 +95,7 @@ fn do_rounds(edit writer: Writer) {
 
     longest = if writer.is_behind() { disk_retry } else { longest_sleep }
     wake = min(Shared.next_wake(now) else now + longest, now + longest)
-    _ = changed.wait_until(min(wake - Clock.now(), longest), () => Shared.has_news())
+    _ = changed.wait_until(min(wake - steady_now(), longest), () => Shared.has_news())
   }
 }
 
@@ -102,22 +103,25 @@ fn do_rounds(edit writer: Writer) {
 fn renew(take job: Job) {
   // The issuer is asked once, with the job's own token, and only while the job is in flight.
   claim issuer.renew.calls.size <= 1
-  claim before issuer.renew(account, secret) {
+  claim before issuer.renew(account, secret, _) {
     identical(account, job.settings) and secret == job.secret and Shared.finish never called
   }
 
   // The job ends with the issuer's answer, or else with its token in doubt.
   claim Shared.finish called
   claim before Shared.finish(_, outcome, _) {
-    outcome is :unknown(_) or any issuer.renew(_, _) returned answer { answer == outcome }
+    outcome is :unknown(_) or any issuer.renew(_, _, _) returned answer { answer == outcome }
   }
 
-  outcome = tasks.isolated(() => issuer.renew(job.settings, job.secret)) catch tasks.StopReport(_) {
+  now = steady_now()
+  outcome = tasks.isolated(
+    () => issuer.renew(job.settings, job.secret, now)
+  ) catch tasks.StopReport(_) {
     Outcome.unknown("the keeper failed in the middle of the renewal")
   }
 
   (index, account) = (job.account, job.settings)
-  Shared.finish(job, outcome, Clock.now())
+  Shared.finish(job, outcome, steady_now())
   if outcome.problem() is some(problem) {
     Log.line("account {account.name}: not renewed: {system.unquoted_line(problem)}")
   } else {
@@ -149,14 +153,14 @@ fn Writer.do_round(edit self, now: Moment) -> Bool {
     }
   }
 
-  claim before TokenFiles.publish(_, tokens) {
+  claim before TokenFiles.publish(_, tokens, _) {
     any Shared.begin_round(_) returned round {
       tokens.held == round.tokens.held and was_saved(round.vault)
     }
   }
 
   claim before Shared.publish(tokens, _) {
-    last TokenFiles.publish(_, written) returned _ and tokens.held == written.held
+    last TokenFiles.publish(_, written, _) returned _ and tokens.held == written.held
   }
 
   round = Shared.begin_round(now)
@@ -170,7 +174,7 @@ fn Writer.do_round(edit self, now: Moment) -> Bool {
   @vault_problem = none
   Outbox.add(take round.jobs)
   if round.tokens.held.size != @files.names.size { fail UnknownAccount {} }
-  @files.publish(round.tokens)
+  @files.publish(round.tokens, round.lead)
   Shared.publish(round.tokens, round.successes)
   round.is_last
 }

@@ -42,8 +42,9 @@ pub fn Outcome.retry_after(self) -> Duration {
   if self is :not_done(_, wait) { wait } else { 0s }
 }
 
-// `secret` is the account's renewal token, or for a child its parent's access token.
-pub fn renew(account: config.Account, secret: Str) -> Outcome {
+// `secret` is the account's renewal token, or for a child its parent's access token. The new
+// token's life is counted from `now`.
+pub fn renew(account: config.Account, secret: Str, now: Moment) -> Outcome {
   claim web.Http.send.calls.size <= 1
 
   // The request goes to the account's issuer, on a new connection, with 30 s and no redirect.
@@ -77,9 +78,9 @@ pub fn renew(account: config.Account, secret: Str) -> Outcome {
     network: web.Network { reuse: :never },
   }
 
-  sent_at = Clock.now()
+  date = Clock.now()
   result = client.send("/", request)
-  interpret(result, account.kind, sent_at)
+  interpret(result, account.kind, now, date)
 }
 
 fn form_fields(account: config.Account, secret: Str) -> List<(Str, Str)> {
@@ -96,7 +97,8 @@ fn form_fields(account: config.Account, secret: Str) -> List<(Str, Str)> {
   fields
 }
 
-fn interpret(sent: web.SendResult, kind: config.Kind, sent_at: Moment) -> Outcome {
+// `date` is `sent_at` by the machine's clock, for a Retry-After that's a date.
+fn interpret(sent: web.SendResult, kind: config.Kind, sent_at: Moment, date: Moment) -> Outcome {
   claim if result is :not_done(_, _) | :rejected { sent.shows_not_done() }
 
   // Tokens are looked for in every successful reply, and in no other.
@@ -118,7 +120,7 @@ fn interpret(sent: web.SendResult, kind: config.Kind, sent_at: Moment) -> Outcom
     return :rejected
   }
 
-  :not_done(problem, response.retry_after(sent_at) else 0s)
+  :not_done(problem, response.retry_after(date) else 0s)
 }
 
 const standard_errors: [Str] = [

@@ -1,7 +1,7 @@
 import ./helpers { access, at }
 
 fn outcome(status: u16, body: Str, kind: config.Kind = :single_use) -> Outcome {
-  interpret(:response(web.Response { status, body: body.bytes }), kind, at(100))
+  interpret(:response(web.Response { status, body: body.bytes }), kind, at(100), at(100))
 }
 
 fn with_life(life: Str) -> Outcome {
@@ -15,7 +15,7 @@ fn sent_form(kind: config.Kind) -> Text {
     fields: [("scope", "a b")],
   }
 
-  with Http = edit http { _ = renew(account, "x&y") }
+  with Http = edit http { _ = renew(account, "x&y", at(0)) }
   expect http.sent.size == 1 and http.sent[0].url == "https://issuer.example/oauth/token"
   expect http.sent[0].method == "POST" and http.sent[0].header("accept") == "application/json"
   http.sent[0].body.utf8_lossy()
@@ -31,7 +31,7 @@ test "a renewal is a refresh, or for a child an exchange" {
 test "a child's reply is read as an exchange's" {
   refusal = web.Response { status: 400, body: `{"error": "invalid_request"}`.bytes }
   with Http = web.FakeHttp { replies: [:response(refusal)] } {
-    expect renew(helpers.account("inbox", :child(0)), "t") == :rejected
+    expect renew(helpers.account("inbox", :child(0)), "t", at(0)) == :rejected
   }
 }
 
@@ -57,7 +57,7 @@ fn with_field(field: [u8], status: u16) -> Outcome {
   }
 
   body = concat([`{`, field, ", ", rest])
-  interpret(:response(web.Response { status, body }), :single_use, at(100))
+  interpret(:response(web.Response { status, body }), :single_use, at(100), at(100))
 }
 
 fn is_ignored(field: [u8]) -> Bool {
@@ -102,24 +102,25 @@ expect outcome(200, `{"access_token": "a", "expires_in": 5, "refresh_token": ""}
 
 test "only a sure refusal counts as not done" {
   expect outcome(each(400, 401, 404, 429), "") is :not_done(_, _)
-  expect interpret(:not_sent(:refused(:not_listening)), :single_use, at(0)) is :not_done(_, _)
+  expect interpret(:not_sent(:refused(:not_listening)), :single_use, at(0), at(0))
+    is :not_done(_, _)
 }
 
 test "a call that may have been carried out has an unknown outcome" {
   expect outcome(each(307, 408, 499, 500, 502, 503, 504), "") is :unknown(_)
-  expect interpret(each(:timed_out, :canceled(none)), :single_use, at(0)) is :unknown(_)
+  expect interpret(each(:timed_out, :canceled(none)), :single_use, at(0), at(0)) is :unknown(_)
 }
 
 test "a busy issuer says when to try again" {
   headers = web.Headers.of([("retry-after", "90")])
   busy = web.Response { status: each(429, 503, 507), headers }
-  expect interpret(:response(busy), :single_use, at(0)) is :not_done(_, wait) and wait == 90s
+  expect interpret(:response(busy), :single_use, at(0), at(0)) is :not_done(_, wait) and wait == 90s
 }
 
 test "a Retry-After may be a date, and is kept for at most a day" {
   (header, expected) = each(("Thu, 01 Jan 1970 00:05:00 GMT", 200s), ("999999999", 24h))
   busy = web.Response { status: 429, headers: web.Headers.of([("retry-after", header)]) }
-  expect interpret(:response(busy), :single_use, at(100)).retry_after() == expected
+  expect interpret(:response(busy), :single_use, at(250), at(100)).retry_after() == expected
 }
 
 expect outcome(400, `{"error": "invalid_grant"}`) == :rejected

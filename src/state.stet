@@ -10,6 +10,7 @@ import ./keeper { Job, Keeper, SignIn }
 import ./published { Published }
 import ./schedule { one_more }
 import ./status { Report }
+import ./steady_clock { Reading, SteadyClock }
 import ./tokens { Tokens }
 import ./vault { Lack, Vault }
 
@@ -17,6 +18,7 @@ import ./vault { Lack, Vault }
 pub const changed = tasks.Notify.new()
 
 pub shared port Shared = State {
+  time_at,
   begin_round,
   publish,
   set_problems,
@@ -36,6 +38,7 @@ pub shared port Shared = State {
 pub type State {
   keeper: Keeper,
   shown: Published,
+  clock: SteadyClock,
   // Whether anything has happened since the last round began.
   is_dirty: Bool = false,
   is_stopping: Bool = false,
@@ -64,12 +67,25 @@ pub data Round {
   jobs: List<Job>,
   tokens: Tokens,
   successes: List<Int>,
+  // How far the tokens' times are ahead of the machine's clock.
+  lead: Duration,
   // The keeper is stopping, and no renewal is left in flight.
   is_last: Bool,
 }
 
-pub fn State.new(take keeper: Keeper) -> State {
-  State { shown: Published { tokens: keeper.tokens, successes: keeper.successes() }, keeper }
+pub fn State.new(take keeper: Keeper, started: Reading) -> State {
+  shown = Published { tokens: keeper.tokens, successes: keeper.successes() }
+  State { keeper, shown, clock: SteadyClock.new(started) }
+}
+
+// The tasks use this in place of `Clock.now`, which can be set back.
+pub fn steady_now() -> Moment { Shared.time_at(Reading.now()) }
+
+fn State.time_at(edit self, reading: Reading) -> Moment {
+  lead = @clock.lead
+  now = @clock.time_at(reading)
+  if @clock.lead != lead { @note_change() }  // The times in the files have to move too.
+  now
 }
 
 fn State.begin_round(edit self, now: Moment) -> Round {
@@ -91,6 +107,7 @@ fn State.begin_round(edit self, now: Moment) -> Round {
     jobs,
     tokens: @keeper.tokens,
     successes: @keeper.successes(),
+    lead: @clock.lead,
     is_last,
   }
 }
@@ -156,7 +173,7 @@ fn State.note_change(edit self) {
 
 fn State.has_news(self) -> Bool { @is_dirty }
 fn State.next_wake(self, now: Moment) -> Moment? { @keeper.next_wake(now) }
-fn State.report(self, now: Moment) -> Report { status.report(@keeper, @shown, now) }
+fn State.report(self, now: Moment) -> Report { status.report(@keeper, @shown, now, @clock.lead) }
 
 fn State.lack(self, account: Size) -> Lack? fails UnknownAccount {
   @check(account)
@@ -165,7 +182,7 @@ fn State.lack(self, account: Size) -> Lack? fails UnknownAccount {
 
 fn State.explain(self, account: Size, now: Moment) -> Text fails UnknownAccount {
   @check(account)
-  status.describe(@keeper, @shown, account, now).1
+  status.describe(@keeper, @shown, account, now, @clock.lead).1
 }
 
 fn State.answer(self, demand: Demand, now: Moment) -> Answer? fails UnknownAccount {

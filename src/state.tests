@@ -1,11 +1,13 @@
 import ./helpers { access, account, at }
 
+const boot = Reading { date: Moment.epoch(), uptime: 0s }
+
 // Each account is due, and has the renewal token "r".
 fn with_accounts(names: [Text]) -> State {
   var saved = Vault.empty()
   for name in names { _ = saved.sign_in(account(name, :reusable), "r") }
   accounts = names.map(name => account(name, :reusable))
-  State.new(Keeper.new(accounts, saved, List.filled(names.size, none)))
+  State.new(Keeper.new(accounts, saved, List.filled(names.size, none)), boot)
 }
 
 test "a call about an unknown account fails, and the keeper carries on" {
@@ -44,7 +46,7 @@ test "without a sign-in, a program gets a token if it can, and is told if it can
     i => account("a{i}", if i == 0 { :single_use } else { :child(i - 1) }),
   )
   found = lineage.map(generation => some(access("old", 0, generation.expiry)))
-  var state = State.new(Keeper.new(accounts, Vault.empty(), found))
+  var state = State.new(Keeper.new(accounts, Vault.empty(), found), boot)
   now = at(100)
   can_serve_all = lineage[0].expiry > 100 and lineage.all(generation => generation.is_renewed)
   loop {

@@ -5,13 +5,14 @@ import ./published { Published }
 
 pub data Report { text: Text, needs_sign_in: Bool }
 
-pub fn report(keeper: Keeper, shown: Published, now: Moment) -> Report {
+// `lead` is how far the keeper's times are ahead of the machine's clock.
+pub fn report(keeper: Keeper, shown: Published, now: Moment, lead: Duration) -> Report {
   require shown.covers(keeper.accounts.size)
 
   var rows = List<List<Text>>(), needs_sign_in = false
   for index, account in keeper.accounts {
-    (state, reason) = describe(keeper, shown, index, now)
-    expiry = shown.tokens.held[index].map(access => "{access.expires_at}") else "-"
+    (state, reason) = describe(keeper, shown, index, now, lead)
+    expiry = shown.tokens.held[index].map(access => "{access.expires_at - lead}") else "-"
     rows.push([account.name, state.word, expiry, reason])
     if state is :needs_sign_in { needs_sign_in = true }
   }
@@ -27,7 +28,13 @@ pub table Standing | word: Str {
   needs_sign_in    | "needs-sign-in"
 }
 
-pub fn describe(keeper: Keeper, shown: Published, account: Size, now: Moment) -> (Standing, Text) {
+pub fn describe(
+  keeper: Keeper,
+  shown: Published,
+  account: Size,
+  now: Moment,
+  lead: Duration,
+) -> (Standing, Text) {
   require account < keeper.accounts.size
 
   // Every account that lacks a renewal token is reported, whatever else is wrong with it.
@@ -52,7 +59,7 @@ pub fn describe(keeper: Keeper, shown: Published, account: Size, now: Moment) ->
   if keeper.schedules[account].is_in_flight { return (:renewing, "the issuer hasn't answered yet") }
   match keeper.next_start(account, now) {
     some(start) if start <= now => (:renewing, "it's waiting for its turn")
-    some(start) => (:ok, "renews at {start}")
+    some(start) => (:ok, "renews at {start - lead}")
     none if keeper.tokens.valid_token(account, now) is none => (:waiting, "its parent has no token")
     none => (:ok, "renews with its parent")
   }

@@ -81,17 +81,20 @@ fn read_token(file: Path) -> Access? {
   json.try_decode<Access>(try saved.utf8())
 }
 
-// Brings the files up to date, as far as it can. What's left is listed in `problems`.
-pub fn TokenFiles.publish(edit self, tokens: Tokens) {
+// Brings the files up to date, as far as it can. What's left is listed in `problems`. The files go
+// by the machine's clock, and the tokens' times are `lead` ahead of that.
+pub fn TokenFiles.publish(edit self, tokens: Tokens, lead: Duration) {
   require tokens.held.size == @names.size
   claim if (old self).expiries.is_in_order() { @expiries.is_in_order() }
 
+  wanted = tokens.held.map(token => token.map(access => access.earlier_by(lead)))
+
   // Expiries move earlier from the children up, and later from the parents down.
-  for account, token in reverse tokens.held {
+  for account, token in reverse wanted {
     if expiry_of(token) < @expiries.spans[account].latest { @update(account, token) }
   }
 
-  for account, token in tokens.held { @update(account, token) }
+  for account, token in wanted { @update(account, token) }
 }
 
 fn TokenFiles.update(edit self, account: Size, token: Access?) {

@@ -27,7 +27,7 @@ fn is_disk_in_order() -> Bool {
 
 test "a file has the token and its times, and the next run finds it" {
   var files = open_family()
-  files.publish(ending_at([60, 60, 30]))
+  files.publish(ending_at([60, 60, 30]), 0s)
   expect io.read_text("tokens/c.json")
     == `{"access_token":"t","obtained_at":"1970-01-01T00:00:00.000Z",`
       + `"expires_at":"1970-01-01T00:00:30.000Z"}`
@@ -39,18 +39,18 @@ test "one call publishes any change" (changes: List<[u8; 3]>) {
   var files = open_family()
   for change in changes.first_items(5) {
     wanted = ending_at(change.map(expiry => Int(expiry)))
-    always(is_disk_in_order, () => files.publish(wanted))
+    always(is_disk_in_order, () => files.publish(wanted, 0s))
     expect files.problems.is_empty() and open_family().contents == wanted.held
   }
 }
 
 test "a child's file is removed if its parent's is lost" {
   var earlier = open_family()
-  earlier.publish(ending_at([60, 60, 30]))
+  earlier.publish(ending_at([60, 60, 30]), 0s)
   io.save("tokens/b.json", "damaged")
 
   var files = open_family()
-  files.publish(Tokens.new([none, 0, 1], files.contents))
+  files.publish(Tokens.new([none, 0, 1], files.contents), 0s)
   Disk.restart(0)
   expect files.problems.is_empty() and not io.exists("tokens/c.json")
 }
@@ -62,7 +62,7 @@ test "a file that can't be read isn't taken to be missing, since its expiry is u
 
 test "a power cut can't undo what a run has found, even if the last run was killed in mid-save" {
   var earlier = open_family()
-  earlier.publish(ending_at([60, 60, 30]))
+  earlier.publish(ending_at([60, 60, 30]), 0s)
   io.save("tokens/.unfinished", json.encode(access("t", 0, 90)))
   io.rename("tokens/.unfinished", "tokens/a.json", durable: false)
 
@@ -73,11 +73,11 @@ test "a power cut can't undo what a run has found, even if the last run was kill
 
 test "whichever writes fail, the files stay whole and in order, and then catch up" {
   var files = open_family()
-  files.publish(ending_at([50, 50, 50]))
+  files.publish(ending_at([50, 50, 50]), 0s)
   always(is_disk_in_order, () => simulate(() => {
-    for expiry in [90, 20, 50] { files.publish(ending_at([expiry, expiry, expiry])) }
+    for expiry in [90, 20, 50] { files.publish(ending_at([expiry, expiry, expiry]), 0s) }
   }))
 
-  files.publish(ending_at([50, 50, 50]))
+  files.publish(ending_at([50, 50, 50]), 0s)
   expect files.problems.is_empty() and open_family().contents == ending_at([50, 50, 50]).held
 }

@@ -16,6 +16,10 @@ pub fn Access.renewal_time(self) -> Moment {
   @obtained_at + (@expires_at - @obtained_at) / 4 * 3
 }
 
+pub fn Access.earlier_by(self, step: Duration) -> Access {
+  Access { ..self, obtained_at: @obtained_at - step, expires_at: @expires_at - step }
+}
+
 pub spec fn ends_in_time(child: Access?, parent: Access?) -> Bool {
   own = child else return true
   parent is some(limit) and own.expires_at <= limit.expires_at
