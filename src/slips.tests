@@ -1,10 +1,12 @@
 // An operator's slips, none of which may lose a token or give one away.
+import io
 import sim
 import tasks
 import server/scenarios {
-  CommandResult, Peers, becomes_true, remove_file, run_command, set_peer, start_command, wait,
+  CommandResult, Peers, becomes_true, main_host, read_file, remove_file, run_command, set_peer,
+  start_command, wait,
 }
-import ./world { Issuer, entry, start_keeper, start_with, stop, token_of, with_accounts }
+import ./world { Issuer, entry, names, start_keeper, start_with, stop, token_of, with_accounts }
 
 with scenarios, Peers = Issuer {}
 
@@ -111,6 +113,19 @@ test "people who mistype at the same time are all told, and a program is still s
 
     expect is_undone(results[0]) and is_undone(results[1])
     expect results[2].stdout == "mail-access-2\n"
+  })
+}
+
+test "a deleted token file or folder is put back, without a renewal" {
+  with_accounts(() => {
+    _ = start_keeper()
+    wait(1s)
+    counts = copy Peers.counts
+    before = names.map(name => read_file("k/tokens/{name}.json"))
+    path: Path = each("k/tokens/inbox.json", "k/tokens")
+    main_host().run_function(() => io.remove_tree(path) catch e { panic("{e}") })
+    wait(15s)
+    expect names.map(name => read_file("k/tokens/{name}.json")) == before and Peers.counts == counts
   })
 }
 
