@@ -81,3 +81,22 @@ test "whichever writes fail, the files stay whole and in order, and then catch u
   files.publish(ending_at([50, 50, 50]), 0s)
   expect files.problems.is_empty() and open_family().contents == ending_at([50, 50, 50]).held
 }
+
+type Loss = a | b | c | folder
+
+// What's deleted, and then the tokens' new expiries, if they change.
+data Upset { losses: List<Loss>, expiries: [u8; 3]? }
+
+test "whatever was deleted, one call leaves the files as they should be" (upsets: List<Upset>) {
+  var files = open_family(), wanted = ending_at([50, 50, 50])
+  files.publish(wanted, 0s)
+  for upset in upsets.first_items(5) {
+    for loss in upset.losses {
+      if loss is :folder { io.remove_tree("tokens") } else { io.remove("tokens/{loss.name}.json") }
+    }
+
+    if upset.expiries is some(expiries) { wanted = ending_at(expiries.map(expiry => Int(expiry))) }
+    files.publish(wanted, 0s)
+    expect files.problems.is_empty() and open_family().contents == wanted.held
+  }
+}
