@@ -13,8 +13,6 @@
   year for each account with hourly tokens, in a file of its own.
 - **What if a reply has no `expires_in`,** as OAuth allows? The renewal fails and is retried. Such
   an issuer would need a lifetime in the config.
-- **Should a deleted token file be put back at once?** It's written at the next renewal, and a
-  deleted tokens folder is only made again by a restart.
 
 ## Rules that must always hold
 1. An account never has two renewals in flight, however many programs ask at once.
@@ -71,9 +69,9 @@
 - If nobody reads the log, lines are dropped after 1 MB.
 - A token that one program has refused is still given by `get` until a newer one has come.
 - An expired token stays in its file, so a reader has to look at `expires_at`.
-- While the vault can't be saved, nothing is sent or published. A damaged vault stops the keeper
-  from starting, and so does a token file that can't be read, whereas a damaged one only costs a
-  renewal.
+- While the vault can't be saved, nothing is sent, published or put back. A damaged vault stops the
+  keeper from starting, and so does a token file that can't be read, whereas a damaged one only
+  costs a renewal.
 - SIGTERM, SIGHUP and Ctrl-C wait up to 45 s for the renewals in flight to be saved. Killing the
   keeper sooner can cost a sign-in.
 - The config is read at the start. A start renews every child, but an account with no parent keeps

@@ -18,7 +18,7 @@ import ./vault { Vault, VaultFile }
 // How long it may take to stop: enough for the renewals in flight to end and be saved.
 pub const grace = issuer.time_limit + 15s
 
-// A sleep doesn't notice that the machine was suspended or that its clock was set.
+// A sleep doesn't notice that the machine was suspended, its clock was set or a file was deleted.
 const longest_sleep = 10s
 const disk_retry = 1s
 

@@ -87,6 +87,7 @@ pub fn TokenFiles.publish(edit self, tokens: Tokens, lead: Duration) {
   require tokens.held.size == @names.size
   claim if (old self).expiries.is_in_order() { @expiries.is_in_order() }
 
+  @note_deletions()
   wanted = tokens.held.map(token => token.map(access => access.earlier_by(lead)))
 
   // Expiries move earlier from the children up, and later from the parents down.
@@ -95,6 +96,28 @@ pub fn TokenFiles.publish(edit self, tokens: Tokens, lead: Duration) {
   }
 
   for account, token in wanted { @update(account, token) }
+}
+
+// A deleted file keeps its span. If it counted as expired, a child that has to be cut short could
+// neither be written before that parent nor after it.
+fn TokenFiles.note_deletions(edit self) {
+  present = Set.of(list_or_make(@folder)) catch e {
+    for account in 0..@names.size { @problems[account] = "its file can't be found: {e}" }
+    return
+  }
+
+  for account, token in @contents {
+    if token is not none and not present.has("{@names[account]}.json") {
+      @problems[account] = "its file was deleted"
+    }
+  }
+}
+
+fn list_or_make(folder: Path) -> List<Text> {
+  io.list_names(folder) catch io.Error { reason: :missing, .. } {
+    io.make_folders(folder)
+    []
+  }
 }
 
 fn TokenFiles.update(edit self, account: Size, token: Access?) {

@@ -6,6 +6,7 @@ import http.server
 import json
 import os
 import resource
+import shutil
 import socket
 import ssl
 import subprocess
@@ -185,6 +186,27 @@ def demands_merge_and_outlast_a_kill():
         assert os.stat(f"{keeper.folder}/tokens/mail.json").st_mode & 0o777 == 0o640
 
 
+def a_deleted_folder_is_put_back():
+    with running("deleted", {"mail": None, "inbox": "mail"}, life=3600) as (issuer, keeper):
+        keeper.output("sign-in", "mail", line="first\n")
+        keeper.output("get", "inbox")
+        before = [keeper.read("mail"), keeper.read("inbox")]
+        shutil.rmtree("deleted/tokens")
+        wait_until(lambda: os.path.exists("deleted/tokens/inbox.json"))
+        assert [keeper.read("mail"), keeper.read("inbox")] == before
+        assert issuer.counts == {"mail": 1, "inbox": 1}
+        assert os.stat("deleted/tokens").st_mode & 0o077 == 0
+
+        # This keeper finds the folder there when it starts.
+        keeper.process.kill()
+        keeper.process.wait()
+        keeper.start()
+        wait_until(lambda: keeper.output("status").count(" ok ") == 2)
+        os.rename("deleted/tokens", "deleted/moved")
+        wait_until(lambda: os.path.exists("deleted/tokens/inbox.json"))
+        assert keeper.read("mail") == before[0]
+
+
 def a_log_that_nobody_reads_holds_nothing_up():
     _unread, log = os.pipe()
     with running("unread", {"mail": None}, life=3600, stderr=log) as (_, keeper):
@@ -236,6 +258,7 @@ def a_thousand_accounts_are_served():
 
 readers_see_whole_files_in_order()
 demands_merge_and_outlast_a_kill()
+a_deleted_folder_is_put_back()
 a_log_that_nobody_reads_holds_nothing_up()
 an_https_reply_may_end_with_its_connection()
 callers_that_gave_up_leave_room_for_others()
