@@ -4,7 +4,8 @@ import server/scenarios {
   write_file,
 }
 import ./world {
-  Issuer, are_files_in_order, is_fresh, names, published, start_keeper, token_of, with_accounts,
+  Issuer, are_files_in_order, entry, is_fresh, names, published, start_keeper, start_with, stop,
+  token_of, with_accounts,
 }
 
 with scenarios, Peers = Issuer {}
@@ -174,5 +175,25 @@ test "a damaged vault is left alone" {
   with_accounts(() => {
     write_file("k/state/vault.json", "damaged")
     expect run_command("k run").exit_code == 1 and read_file("k/state/vault.json") == "damaged"
+  })
+}
+
+test "default_expires_in is only used if the reply gives no life" {
+  with_accounts(() => {
+    (field, life): (Str, Duration?) = each(
+      ("", some(600s)),
+      (`, "expires_in": null`, some(600s)),
+      (`, "expires_in": 3600`, some(3600s)),
+      (`, "expires_in": 0`, none),
+      (`, "expires_in": "soon"`, none),
+    )
+
+    body = "\{\"access_token\": \"a\", \"refresh_token\": \"replacement\"{field}\}"
+    set_peer_behavior("issuer", Behavior { body })
+    process = start_with([entry("mail").put("default_expires_in", 600).finish()])
+    expect process.exit_code() is none
+    stop(process)
+    expect published("mail").map(file => file.expires_at - file.obtained_at) == life
+    expect (read_file("k/state/vault.json") else "").contains("replacement")
   })
 }

@@ -45,3 +45,32 @@ test "a mistake in the config doesn't get its client secret logged" {
     expect result.exit_code == 2 and not result.stderr.contains("987654")
   })
 }
+
+fn with_default_life(name: Str, seconds: Str, more: Str = "") -> Text {
+  issuer = `"issuer": "https://login.example/token"`
+  "\{\"name\": \"{name}\", {issuer}, \"default_expires_in\": {seconds}{more}\}"
+}
+
+test "any account may have a default_expires_in of 1 s to 366 days" {
+  scenarios.run(main, autostart: false, () => {
+    expect check_config(with_default_life("mail", "3600"))
+      == CommandResult { stdout: "config.json lists 1 account\n" }
+    mail = with_default_life("mail", "1", `, "single_use": false`)
+    inbox = with_default_life("inbox", "31622400", `, "parent": "mail"`)
+    expect check_config("{mail}, {inbox}")
+      == CommandResult { stdout: "config.json lists 2 accounts\n" }
+  })
+}
+
+test "any other default_expires_in is a wrong config" {
+  scenarios.run(main, autostart: false, () => {
+    seconds = each("0", "31622401", `"1h"`, `"600"`, "1.5", "-600", "true", "99999999999999999999")
+    child = with_default_life("inbox", seconds, `, "parent": "mail"`)
+    parent = `{"name": "mail", "issuer": "https://login.example/token"}`
+    accounts = each(with_default_life("mail", seconds), "{parent}, {child}")
+    expect is_refused(accounts, "default_expires_in")
+    result = run_command("k run")
+    expect result.exit_code == 2 and result.stdout == ""
+    expect result.stderr.contains("default_expires_in")
+  })
+}
