@@ -1,3 +1,4 @@
+import json
 import server/scenarios {
   Behavior, Peers, main_host, power_loss, remove_file, becomes_true, checkpoint, move_clock,
   read_file, run_command, set_disk_fault, set_peer, set_peer_behavior, start_command, wait,
@@ -195,5 +196,37 @@ test "default_expires_in is only used if the reply gives no life" {
     stop(process)
     expect published("mail").map(file => file.expires_at - file.obtained_at) == life
     expect (read_file("k/state/vault.json") else "").contains("replacement")
+  })
+}
+
+type Life = Int where 60 <= it <= 31_622_400
+
+test "any account's token lasts as long as its reply says, or else its config" (
+  given: Life?,
+  configured: Life?,
+) {
+  with_accounts(() => {
+    var reply = json.object().put("access_token", "a").put("refresh_token", "r")
+    if given is some(seconds) { reply = reply.put("expires_in", seconds) }
+    set_peer_behavior("issuer", Behavior { body: reply.finish() })
+    entries = [
+      entry("mail"),
+      entry("inbox").put("parent", "mail"),
+      entry("docs").put("single_use", false),
+    ]
+    _ = start_with(entries.map(fields => {
+      if configured is some(seconds) {
+        fields.put("default_expires_in", seconds).finish()
+      } else {
+        fields.finish()
+      }
+    }))
+
+    for name in ["mail", "inbox", "docs"] {
+      // A child ends with its parent, which was obtained a moment before it.
+      life =
+        published(name).map(file => (file.expires_at - file.obtained_at).round_up(1s).seconds())
+      expect life == (given else configured)
+    }
   })
 }
