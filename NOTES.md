@@ -11,8 +11,6 @@
   account's last 32 tokens. A person who signs in with an older replacement, out of a backup, gets
   it sent again, which is an exception to rule 2. Remembering them all would take about 0.8 MB a
   year for each account with hourly tokens, in a file of its own.
-- **What if a reply has no `expires_in`,** as OAuth allows? The renewal fails and is retried. Such
-  an issuer would need a lifetime in the config.
 
 ## Rules that must always hold
 1. An account never has two renewals in flight, however many programs ask at once.
@@ -41,9 +39,10 @@
 - A single-use token is only kept for another try if the request was never sent, or got a 4xx other
   than 408 and 499, or a 503 or 507 with Retry-After. But `invalid_grant` means a sign-in, for a
   reusable token too. A redirect isn't followed, and leaves the token in doubt.
-- A reply needs an `access_token` without control characters, and an `expires_in` of at least 1.
-  Without them the renewal has failed, but its `refresh_token` is still saved. That's trusted to be
-  unused, even if it's the one that was sent.
+- A reply needs an `access_token` without control characters, and an `expires_in` of at least 1
+  unless the account's default applies. Without them the renewal has failed, but its `refresh_token`
+  is still saved. That's trusted to be unused, even if it's the one that was sent.
+- In the config, a null for `default_expires_in` or any other optional field leaves it out.
 - A reply's other fields may be repeated, NaN or not UTF-8, and of a repeated field the last counts.
   A token that isn't valid Unicode, or has U+FFFD in it, counts as missing. A reply that's
   compressed, or that broke off, isn't read.

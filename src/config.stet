@@ -30,6 +30,8 @@ pub data Account {
   origin: Text,
   // The form fields that go with each of its renewals.
   fields: List<(Text, Text)> = [],
+  // How long a token lasts if the issuer doesn't say.
+  default_life: Duration? = none,
 }
 
 pub fn Account.parent(self) -> Size? {
@@ -51,6 +53,8 @@ pub spec fn is_consistent(accounts: [Account]) -> Bool {
 pub data File { accounts: List<Entry> }
 pub File is Json
 
+pub type LifeInSeconds = Int where 1 <= it <= 31_622_400
+
 pub data Entry {
   name: Name,
   issuer: system.Setting,
@@ -60,6 +64,7 @@ pub data Entry {
   client_secret: Text? = none,
   scope: Text? = none,
   audience: Text? = none,
+  default_expires_in: LifeInSeconds? = none,
 }
 
 pub Entry is Json
@@ -73,7 +78,15 @@ pub fn File.checked(self) -> Config {
     site = web.site(issuer) catch _ { fail entry.invalid(bad_issuer) }
     origin = origin_of(site) else fail entry.invalid(bad_issuer)
     kind = entry.kind(accounts)
-    accounts.push(Account { name: entry.name, kind, issuer, site, origin, fields: entry.fields() })
+    accounts.push(Account {
+      name: entry.name,
+      kind,
+      issuer,
+      site,
+      origin,
+      fields: entry.fields(),
+      default_life: entry.default_expires_in.map(seconds => 1s * seconds),
+    })
   }
 
   Config { accounts }

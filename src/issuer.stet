@@ -80,7 +80,7 @@ pub fn renew(account: config.Account, secret: Str, now: Moment) -> Outcome {
 
   date = Clock.now()
   result = client.send("/", request)
-  interpret(result, account.kind, now, date)
+  interpret(result, account, now, date)
 }
 
 fn form_fields(account: config.Account, secret: Str) -> List<(Str, Str)> {
@@ -98,7 +98,12 @@ fn form_fields(account: config.Account, secret: Str) -> List<(Str, Str)> {
 }
 
 // `date` is `sent_at` by the machine's clock, for a Retry-After that's a date.
-fn interpret(sent: web.SendResult, kind: config.Kind, sent_at: Moment, date: Moment) -> Outcome {
+fn interpret(
+  sent: web.SendResult,
+  account: config.Account,
+  sent_at: Moment,
+  date: Moment,
+) -> Outcome {
   claim if result is :not_done(_, _) | :rejected { sent.shows_not_done() }
 
   // Tokens are looked for in every successful reply, and in no other.
@@ -109,14 +114,16 @@ fn interpret(sent: web.SendResult, kind: config.Kind, sent_at: Moment, date: Mom
     return if sent.shows_not_done() { :not_done(problem, 0s) } else { :unknown(problem) }
   }
 
-  if response.ok() { return read_tokens(response.body, sent_at) }
+  if response.ok() {
+    return read_tokens(response.body, sent_at, account.default_life)
+  }
 
   code = error_code(response.body)
   problem = "the issuer answered {response.status} {code else ""}".trim_end()
   if not sent.shows_not_done() { return :unknown(problem) }
 
   // RFC 8693 has an exchange reject its token with invalid_request.
-  if code == "invalid_grant" or (kind is :child(_) and code == "invalid_request") {
+  if code == "invalid_grant" or (account.kind is :child(_) and code == "invalid_request") {
     return :rejected
   }
 
@@ -129,9 +136,9 @@ const standard_errors: [Str] = [
 ]
 
 // The token has been spent by now, so a flaw in a field that isn't used mustn't lose the reply.
-fn parse_reply(body: [u8]) -> json.Doc? {
+fn parse_reply(body: [u8], nan: json.NanAs = :null) -> json.Doc? {
   options = json.Options { allow_duplicates: true, keep_deeper_raw: true }
-  json.parse_with(json.make_strict(body.utf8_lossy(), :null), options) catch _ { none }
+  json.parse_with(json.make_strict(body.utf8_lossy(), nan), options) catch _ { none }
 }
 
 // `parse_reply` puts U+FFFD in place of what isn't Unicode, and a token with that would be wrong.
@@ -148,14 +155,20 @@ fn error_code(body: [u8]) -> Text? {
 
 // Each field is read by itself, so that a bad one can't lose the replacement. The token's life is
 // counted from when the request was sent, since the reply may have been slow.
-fn read_tokens(body: [u8], sent_at: Moment) -> Outcome {
+fn read_tokens(body: [u8], sent_at: Moment, default_life: Duration?) -> Outcome {
   reply = parse_reply(body) else return :unusable(none)
   replacement = exact_token(reply.at("refresh_token"))
   token = exact_token(reply.at("access_token")) else return :unusable(replacement)
-  life = lifetime(reply.at("expires_in")) else return :unusable(replacement)
+  fallback = if default_life is not none and omits_life(body) { default_life } else { none }
+  life = lifetime(reply.at("expires_in")) else fallback else return :unusable(replacement)
   if not is_token(token) { return :unusable(replacement) }
   access = Access { access_token: token, obtained_at: sent_at, expires_at: sent_at + life }
   :issued(access, replacement)
+}
+
+// Whether `expires_in` is absent or null. A NaN is neither, so here it mustn't be read as null.
+fn omits_life(body: [u8]) -> Bool {
+  parse_reply(body, :text) is some(reply) and not reply.at("expires_in").has_value()
 }
 
 // A token is opaque, but it has to fit on one line, as it does in a header.

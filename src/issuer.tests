@@ -1,7 +1,12 @@
-import ./helpers { access, at }
+import ./helpers { access, account, at }
 
 fn outcome(status: u16, body: Str, kind: config.Kind = :single_use) -> Outcome {
-  interpret(:response(web.Response { status, body: body.bytes }), kind, at(100), at(100))
+  interpret(
+    :response(web.Response { status, body: body.bytes }),
+    account("a", kind),
+    at(100),
+    at(100),
+  )
 }
 
 fn with_life(life: Str) -> Outcome {
@@ -10,12 +15,12 @@ fn with_life(life: Str) -> Outcome {
 
 fn sent_form(kind: config.Kind) -> Text {
   var http = web.FakeHttp { replies: [web.reply(400)] }
-  account = config.Account {
-    ..helpers.account("mail", kind, "https://issuer.example/oauth/token"),
+  settings = config.Account {
+    ..account("mail", kind, "https://issuer.example/oauth/token"),
     fields: [("scope", "a b")],
   }
 
-  with Http = edit http { _ = renew(account, "x&y", at(0)) }
+  with Http = edit http { _ = renew(settings, "x&y", at(0)) }
   expect http.sent.size == 1 and http.sent[0].url == "https://issuer.example/oauth/token"
   expect http.sent[0].method == "POST" and http.sent[0].header("accept") == "application/json"
   http.sent[0].body.utf8_lossy()
@@ -31,7 +36,7 @@ test "a renewal is a refresh, or for a child an exchange" {
 test "a child's reply is read as an exchange's" {
   refusal = web.Response { status: 400, body: `{"error": "invalid_request"}`.bytes }
   with Http = web.FakeHttp { replies: [:response(refusal)] } {
-    expect renew(helpers.account("inbox", :child(0)), "t", at(0)) == :rejected
+    expect renew(account("inbox", :child(0)), "t", at(0)) == :rejected
   }
 }
 
@@ -39,6 +44,12 @@ test "a token's life is counted from the request" {
   expect with_life(each("60", "60.0", `"60"`)) == :issued(access("a", 100, 160), "r")
   expect with_life("1") == :issued(access("a", 100, 101), "r")
   expect with_life("1e300") == :issued(access("a", 100, 100 + 366 * 86_400), "r")
+}
+
+test "a default life doesn't stand in for one that's wrong" {
+  life = each("0", "0.5", "-5", `""`, `"null"`, "false", "[]", "NaN", "-Infinity")
+  body = "\{\"access_token\": \"a\", \"refresh_token\": \"r\", \"expires_in\": {life}\}"
+  expect read_tokens(body, at(0), 10m) == :unusable("r")
 }
 
 test "the replacement is kept, whatever is wrong with the rest of the reply" {
@@ -57,7 +68,7 @@ fn with_field(field: [u8], status: u16) -> Outcome {
   }
 
   body = concat([`{`, field, ", ", rest])
-  interpret(:response(web.Response { status, body }), :single_use, at(100), at(100))
+  interpret(:response(web.Response { status, body }), account("a", :single_use), at(100), at(100))
 }
 
 fn is_ignored(field: [u8]) -> Bool {
@@ -84,9 +95,9 @@ fn quoted(text: [u8]) -> List<u8> {
 test "a token that can't be read exactly isn't used" {
   token = each(quoted(latin1_e_acute), copy `"\ud800"`.bytes)
   bad_access = concat([`{"refresh_token": "r", "expires_in": 9, "access_token": `, token, `}`])
-  expect read_tokens(bad_access, at(0)) == :unusable("r")
+  expect read_tokens(bad_access, at(0), none) == :unusable("r")
   bad_renewal = concat([`{"access_token": "a", "expires_in": 9, "refresh_token": `, token, `}`])
-  expect read_tokens(bad_renewal, at(0)) == :issued(access("a", 0, 9), none)
+  expect read_tokens(bad_renewal, at(0), none) == :issued(access("a", 0, 9), none)
 }
 
 test "a reply that's cut off gives no part of a token or of a life" {
@@ -102,25 +113,28 @@ expect outcome(200, `{"access_token": "a", "expires_in": 5, "refresh_token": ""}
 
 test "only a sure refusal counts as not done" {
   expect outcome(each(400, 401, 404, 429), "") is :not_done(_, _)
-  expect interpret(:not_sent(:refused(:not_listening)), :single_use, at(0), at(0))
+  expect interpret(:not_sent(:refused(:not_listening)), account("a", :single_use), at(0), at(0))
     is :not_done(_, _)
 }
 
 test "a call that may have been carried out has an unknown outcome" {
   expect outcome(each(307, 408, 499, 500, 502, 503, 504), "") is :unknown(_)
-  expect interpret(each(:timed_out, :canceled(none)), :single_use, at(0), at(0)) is :unknown(_)
+  expect interpret(each(:timed_out, :canceled(none)), account("a", :single_use), at(0), at(0))
+    is :unknown(_)
 }
 
 test "a busy issuer says when to try again" {
   headers = web.Headers.of([("retry-after", "90")])
   busy = web.Response { status: each(429, 503, 507), headers }
-  expect interpret(:response(busy), :single_use, at(0), at(0)) is :not_done(_, wait) and wait == 90s
+  expect interpret(:response(busy), account("a", :single_use), at(0), at(0)) is :not_done(_, wait)
+    and wait == 90s
 }
 
 test "a Retry-After may be a date, and is kept for at most a day" {
   (header, expected) = each(("Thu, 01 Jan 1970 00:05:00 GMT", 200s), ("999999999", 24h))
   busy = web.Response { status: 429, headers: web.Headers.of([("retry-after", header)]) }
-  expect interpret(:response(busy), :single_use, at(250), at(100)).retry_after() == expected
+  expect interpret(:response(busy), account("a", :single_use), at(250), at(100)).retry_after()
+    == expected
 }
 
 expect outcome(400, `{"error": "invalid_grant"}`) == :rejected
