@@ -66,17 +66,31 @@ spec fn Keeper.is_guarded(self, account: Int) -> Bool {
     }
 }
 
+// A single-use job's token isn't left in its account, even as the earlier one.
+pub spec fn is_withdrawn(job: Job, saved: Vault) -> Bool {
+  if job.settings.kind is :single_use { not saved.holds(job.settings.name, job.secret) }
+}
+
 spec fn gains_nothing(was: Vault, now: Vault) -> Bool {
-  now.origins == was.origins and every name: Text {
-    if now.credentials.get(name) is some(:held(token)) { was.credentials.get(name) == :held(token) }
-  }
+  now.origins == was.origins
+    and every name: Text {
+      if now.credentials.get(name) is some(:held(token)) {
+        was.credentials.get(name) == :held(token)
+      }
+    }
+    and every name: Text {
+      if now.earlier.get(name)?.credential is some(:held(_)) {
+        now.earlier.get(name) == was.earlier.get(name)
+      }
+    }
 }
 
 spec fn changes_only(name: Str, was: Vault, now: Vault) -> Bool {
   every other: Text {
     other == name
       or (now.credentials.get(other) == was.credentials.get(other)
-        and now.origins.get(other) == was.origins.get(other))
+        and now.origins.get(other) == was.origins.get(other)
+        and now.earlier.get(other) == was.earlier.get(other))
   }
 }
 
@@ -182,7 +196,7 @@ pub fn Keeper.start_due(edit self, now: Moment) -> List<Job> {
 
   // A job's token is the one that was held for it, and a single-use one has now left the vault.
   claim every job in result { (old self).is_source_of(job) }
-  claim every job in result { @is_guarded(job.account) }
+  claim every job in result { @is_guarded(job.account) and is_withdrawn(job, @vault) }
 
   var jobs = List<Job>()
   for account in @due_accounts(now) {
@@ -190,6 +204,7 @@ pub fn Keeper.start_due(edit self, now: Moment) -> List<Job> {
       @is_in_flight(job.account) and not (old self).is_in_flight(job.account)
     }
 
+    invariant every job in jobs { is_withdrawn(job, @vault) }
     invariant keeps_flights(old self, self)
     invariant gains_nothing(old @vault, @vault)
 
@@ -202,6 +217,7 @@ pub fn Keeper.start_due(edit self, now: Moment) -> List<Job> {
 fn Keeper.start(edit self, account: Size) -> Job? {
   require account < @accounts.size
   claim if result is some(job) { job.account == account and (old self).is_source_of(job) }
+  claim if result is some(job) { is_withdrawn(job, @vault) }
   claim changes_only(@accounts[account].name, old @vault, @vault)
 
   if @schedules[account].is_in_flight { return none }
@@ -229,7 +245,8 @@ pub fn Keeper.finish(edit self, take job: Job, outcome: Outcome, now: Moment) {
     @vault.credential(@accounts[job.account].name) == :held(token)
   }
 
-  // Otherwise a single-use account only gets back the job's own token, and only if that's unused.
+  // Otherwise a single-use account only gets back its earlier token, or the job's own if that's
+  // unused.
   claim if (old self).is_in_flight(job.account)
       and @accounts[job.account].kind is :single_use
       and outcome.replacement() is none {
@@ -238,6 +255,10 @@ pub fn Keeper.finish(edit self, take job: Job, outcome: Outcome, now: Moment) {
       credential == :held(job.secret)
     } else {
       credential is :missing(_)
+        or credential == (old @vault).earlier.get(@accounts[job.account].name)?.credential
+        or (outcome is :rejected
+          and credential == :held(job.secret)
+          and (old @vault).earlier.has(@accounts[job.account].name))
     }
   }
 

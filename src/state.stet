@@ -94,6 +94,7 @@ fn State.begin_round(edit self, now: Moment) -> Round {
   // Each job has the token that was held for it, and the vault to be saved has no single-use one.
   claim every job in result.jobs {
     (old @keeper).is_source_of(job)
+      and keeper.is_withdrawn(job, result.vault)
       and if job.settings.kind is :single_use {
         result.vault.credentials.get(job.settings.name) is some(:missing(_))
       }

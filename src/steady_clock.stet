@@ -27,6 +27,12 @@ pub fn SteadyClock.new(first: Reading) -> SteadyClock {
 }
 
 pub fn SteadyClock.time_at(edit self, reading: Reading) -> Moment {
+  // The time keeps up with the uptime, whatever date since 1970 the machine is set to.
+  claim @booted_at >= old @booted_at and @booted_at >= result - reading.uptime
+  claim if reading.date >= Moment.epoch() and old @lead >= 0s {
+    result + 1s >= old @booted_at + reading.uptime
+  }
+
   behind = (@booted_at + reading.uptime) - (reading.date + @lead)
   if behind > tolerance { @lead += behind }
   now = reading.date + @lead

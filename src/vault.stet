@@ -58,6 +58,11 @@ pub fn Vault.holds(self, name: Str, token: Str) -> Bool {
   @credential(name) == :held(token) or @earlier.get(name)?.credential == :held(token)
 }
 
+// What the account would be left with if its latest sign-in failed.
+spec fn Vault.fallback(self, name: Str) -> Earlier? {
+  @earlier.get(name) else Earlier { credential: @credential(name), origin: try @origins.get(name) }
+}
+
 // What the account can renew with. A token that belongs to another issuer is kept, but not offered.
 pub fn Vault.credential_for(self, account: Account) -> Credential {
   credential = @credential(account.name)
@@ -85,6 +90,11 @@ pub fn Vault.sign_in(edit self, account: Account, token: Str) -> Bool {
     @credential(account.name) == :held(token) and @origins.get(account.name) == account.origin
   } else {
     @credentials == old @credentials and @origins == old @origins and @earlier == old @earlier
+  }
+
+  // No sign-in costs the token that the account had before, or changes its issuer.
+  claim if (old self).fallback(account.name) is some(kept) and kept.credential is :held(_) {
+    @fallback(account.name) == kept
   }
 
   // Every sign-in is remembered, and only a token that's known can be refused.
@@ -138,6 +148,11 @@ pub fn Vault.check_out(edit self, account: Account) -> Text? {
     @checked_out.get(account.name) is some(hashes) and hashes.has(hash_of(token))
   }
 
+  // The earlier token is left alone, unless it's the single-use one that's being sent.
+  claim if result is some(token) and account.kind is :single_use { not @holds(account.name, token) }
+  claim @earlier.get(account.name) == (old @earlier).get(account.name)
+    or (result is some(token) and (old @earlier).get(account.name)?.credential == :held(token))
+
   :held(token) = @credential_for(account) else return none
   Account { name, kind, .. } = account
   if kind is :single_use {
@@ -171,6 +186,25 @@ pub fn Vault.settle(edit self, name: Str, sent: Str, outcome: Outcome) -> Bool {
       and outcome.replacement() is none
       and not result {
     (@credential(name) is :held(_)) == (outcome is :not_done(_, _))
+  }
+
+  // A rejection brings back the earlier token, and after a success there's none to bring back.
+  claim if outcome is :rejected and (old @earlier).has(name) {
+    result and @credential(name) is :held(_)
+  }
+
+  claim if outcome is :issued(_, _) { not result and not @earlier.has(name) }
+
+  // An undone sign-in leaves the account as it was before. Nothing else changes its issuer.
+  claim if result {
+    (old @earlier).get(name) is some(kept)
+      and @origins.get(name) == kept.origin
+      and (@credential(name) == kept.credential
+        or (kept.credential is :missing(_)
+          and outcome is :rejected
+          and @credential(name) == :held(sent)))
+  } else {
+    @origins == old @origins
   }
 
   match outcome {
