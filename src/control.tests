@@ -4,7 +4,9 @@ import server/scenarios {
   Behavior, CommandResult, Peers, becomes_true, checkpoint, remove_file, set_peer_behavior,
   move_clock, run_command, set_disk_fault, set_peer, start_command, wait,
 }
-import ./world { Issuer, published, start_keeper, token_of, with_accounts }
+import ./world {
+  Issuer, child_entry, entry, published, start_keeper, start_with, token_of, with_accounts,
+}
 
 with scenarios, Peers = Issuer {}
 
@@ -41,6 +43,25 @@ test "the status says which account needs a person" {
     wait(1s)
     expect states(3) == "mail=needs-sign-in inbox=waiting label=waiting docs=ok"
     expect run_command("k status").stdout.contains("the issuer rejected its renewal token")
+  })
+}
+
+test "a child waits for its own root's sign-in, and for no other's" {
+  with_accounts(() => {
+    _ = start_with([
+      entry("mail").finish(),
+      entry("chat").finish(),
+      child_entry("inbox", "mail"),
+      child_entry("room", "chat"),
+    ])
+
+    expect run_command("k get inbox") == CommandResult { stdout: "inbox-access-1\n" }
+    expect states(3) == "mail=ok chat=needs-sign-in inbox=ok room=waiting"
+    expect status_rows(3)[3].join(" ") == "room waiting - chat needs a sign-in"
+    expect run_command("k get room") == CommandResult {
+      exit_code: 3,
+      stderr: "keeper: chat needs a sign-in: nobody has signed in yet\n",
+    }
   })
 }
 

@@ -1,6 +1,6 @@
 // A program's demand for a token, and when it has its answer. A demand starts no renewal of its
 // own, so any number of them can wait for the same one.
-import ./keeper { Keeper }
+import ./keeper { Keeper, is_in_line }
 import ./published { Published }
 
 // It's met by a valid token, once the account has been renewed this many times. `refused` is a
@@ -38,6 +38,12 @@ pub fn Demand.answer(self, keeper: Keeper, shown: Published, now: Moment) -> Ans
       and keeper.schedules[@account].successes <= shown.successes[@account]
       and not keeper.schedules[ancestor].is_in_flight
       and keeper.vault.credential_for(keeper.accounts[ancestor]) is :missing(_)
+  }
+
+  // The person is sent to this account's own root.
+  claim if result is some(:needs_sign_in(ancestor)) {
+    is_in_line(keeper.accounts, @account, ancestor)
+      and keeper.accounts[ancestor].kind is not :child(_)
   }
 
   successes = shown.successes[@account]

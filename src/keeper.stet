@@ -370,9 +370,28 @@ pub fn Keeper.root_of(self, account: Size) -> Size {
   require account < @accounts.size
   claim result <= account and @accounts[result].kind is not :child(_)
   claim if @accounts[account].kind is not :child(_) { result == account }
+  claim is_in_line(@accounts, account, result)
   claim terminates
 
   var root = account
-  while @tokens.parents[root] is some(parent) { root = parent }
+  while @tokens.parents[root] is some(parent) {
+    invariant every ancestor: Int {
+      if is_in_line(@accounts, root, ancestor) { is_in_line(@accounts, account, ancestor) }
+    }
+
+    root = parent
+  }
+
   root
+}
+
+// Whether following the config's parents from `account` leads to `ancestor`, in no steps or more.
+pub spec fn is_in_line(accounts: [Account], account: Int, ancestor: Int) -> Bool {
+  decreases max(account, 0)
+
+  if account == ancestor { return true }
+  0 <= account < accounts.size
+    and accounts[account].kind is :child(parent)
+    and parent < account
+    and is_in_line(accounts, parent, ancestor)
 }
