@@ -65,6 +65,10 @@ spec fn Vault.fallback(self, name: Str) -> Earlier? {
 
 // What the account can renew with. A token that belongs to another issuer is kept, but not offered.
 pub fn Vault.credential_for(self, account: Account) -> Credential {
+  claim (result is :held(_))
+    == (@credentials.get(account.name) is some(:held(_))
+      and @origins.get(account.name) == account.origin)
+
   credential = @credential(account.name)
   if credential is :held(_) and @origins.get(account.name) != account.origin {
     return :missing(:issuer_changed)
