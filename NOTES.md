@@ -1,20 +1,20 @@
 # Notes
 
 ## Open questions about the spec
-- **Which protocol does the issuer speak?** The spec only says HTTP. The keeper speaks OAuth 2: a
-  refresh (RFC 6749) for an account that a person signs in to, and a token exchange (RFC 8693) for a
-  child.
-- **What if nobody knows whether a single-use token was consumed,** as after a lost reply, a 500 or
-  a crash in the middle of a renewal? The keeper never sends it again, and asks for a sign-in. A
-  second try might work, but many issuers take it for theft and revoke the tokens still in use.
-- **How long should spent tokens be remembered?** The vault remembers every sign-in, and each
-  account's last 32 tokens. A person who signs in with an older replacement, out of a backup, gets
-  it sent again, which is an exception to rule 2. Remembering them all would take about 0.8 MB a
-  year for each account with hourly tokens, in a file of its own.
+- **Should a sign-in that can't get an answer give way to the earlier one?** It's only undone by
+  `invalid_grant` or by doubt. So the earlier token stays unsent for as long as the new one gets
+  another 4xx, or belongs to an issuer that the config no longer gives, even if the config has gone
+  back to the earlier one's. Another sign-in ends that.
+- **Is a 2xx with no usable token a success, for a sign-in?** The keeper takes it for doubt, and
+  keeps the earlier token, since some issuers send their errors with a 200. A usable access token or
+  a replacement is a success.
 
 ## Rules that must always hold
 1. An account never has two renewals in flight, however many programs ask at once.
 2. A single-use renewal token that may have been consumed is never sent again, even after a crash.
+   Going back to an earlier sign-in never brings it back. The limit is that a person can sign in
+   with one that the vault has forgotten. It remembers every sign-in, and each account's last 32
+   tokens.
 3. A replacement renewal token is saved before its access token is published.
 4. A program that reads a token's file always sees a whole file.
 5. A child's reported expiry is never later than its parent's.
@@ -37,8 +37,8 @@
 - A call has 30 s to answer, and then no longer counts as in flight. Nor does a killed keeper's. At
   most 16 calls to one issuer URL are in flight, and the rest take turns.
 - A single-use token is only kept for another try if the request was never sent, or got a 4xx other
-  than 408 and 499, or a 503 or 507 with Retry-After. But `invalid_grant` means a sign-in, for a
-  reusable token too. A redirect isn't followed, and leaves the token in doubt.
+  than 408 and 499, or a 503 or 507 with Retry-After. But `invalid_grant` discards the token, even
+  a reusable one. A redirect isn't followed, and leaves the token in doubt.
 - A reply needs an `access_token` without control characters, and an `expires_in` of at least 1
   unless the account's default applies. Without them the renewal has failed, but its `refresh_token`
   is still saved. That's trusted to be unused, even if it's the one that was sent.
@@ -48,11 +48,10 @@
   compressed, or that broke off, isn't read.
 - A sign-in waits for a renewal in flight, and is dropped if the command ends first. If the command
   ends after that, the keeper goes on trying it.
-- The earlier token is discarded once a 2xx brings a usable access token or a replacement for the
-  new one. A 2xx with neither leaves the new token in doubt. Doubt doesn't lose a reusable token, so
-  that's tried again.
-- The earlier token is whichever the account held before, even one that hasn't been tried yet. It
-  stays unsent while the new one is held, even if the config goes back to the earlier one's issuer.
+- Doubt doesn't undo a reusable account's sign-in, since its new token can be tried again.
+- The earlier token is whichever the account held before, even one that hasn't been tried yet.
+- A single-use token that's signed in for a new issuer, and then lost through doubt, doesn't go back
+  to its old issuer (rule 2).
 - After going back, the account is renewed in 1 s if the new token was rejected. If it was lost, the
   earlier one isn't risked until a renewal is due or demanded.
 - A host's case, and whether a default port is written, don't change an issuer. Any other spelling
@@ -61,6 +60,7 @@
 - A single-use account refuses a sign-in with a token that the vault remembers, or that another
   account holds, even a removed one. It accepts one that it holds itself, including the earlier one,
   and a reusable account accepts any.
+- `replace` on a child whose root needs a sign-in may exit with 3 at the child's first failure.
 - `replace` exits with 1 if the issuer gives the refused token again.
 - `get` and `replace` give a token even if its file can't be written. `status` then says `failing`.
 - The keeper serves half as many callers at once as its hard limit on open files, and the rest
