@@ -19,8 +19,11 @@ import ./vault { Vault, VaultFile }
 pub const grace = issuer.time_limit + 15s
 
 // A sleep doesn't notice that the machine was suspended, its clock was set or a file was deleted.
-const longest_sleep = 10s
+const longest_sleep = 5s
 const disk_retry = 1s
+
+// A busy keeper has too many rounds to list its folder in each one.
+const rest_after_listing = 1s
 
 // Keeps the tokens fresh until the task is canceled.
 pub fn run(state_folder: Path, token_folder: Path, accounts: [Account]) {
@@ -140,6 +143,7 @@ type Writer {
   vault_file: VaultFile,
   files: TokenFiles,
   vault_problem: Text? = none,
+  next_listing: Moment = Moment.epoch(),
   logged: Set<Text> = Set(),
 }
 
@@ -173,6 +177,11 @@ fn Writer.do_round(edit self, now: Moment) -> Bool {
 
   @vault_problem = none
   Outbox.add(take round.jobs)
+  if now >= @next_listing {
+    @files.note_deletions()
+    @next_listing = now + rest_after_listing
+  }
+
   if round.tokens.held.size != @files.names.size { fail UnknownAccount {} }
   @files.publish(round.tokens, round.lead)
   Shared.publish(round.tokens, round.successes)

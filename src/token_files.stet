@@ -87,7 +87,6 @@ pub fn TokenFiles.publish(edit self, tokens: Tokens, lead: Duration) {
   require tokens.held.size == @names.size
   claim if (old self).expiries.is_in_order() { @expiries.is_in_order() }
 
-  @note_deletions()
   wanted = tokens.held.map(token => token.map(access => access.earlier_by(lead)))
 
   // Expiries move earlier from the children up, and later from the parents down.
@@ -98,9 +97,11 @@ pub fn TokenFiles.publish(edit self, tokens: Tokens, lead: Duration) {
   for account, token in wanted { @update(account, token) }
 }
 
+// Has `publish` write any file that's gone.
+//
 // A deleted file keeps its span. If it counted as expired, a child that has to be cut short could
 // neither be written before that parent nor after it.
-fn TokenFiles.note_deletions(edit self) {
+pub fn TokenFiles.note_deletions(edit self) {
   present = Set.of(list_or_make(@folder)) catch e {
     for account in 0..@names.size { @problems[account] = "its file can't be found: {e}" }
     return

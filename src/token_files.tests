@@ -87,7 +87,7 @@ type Loss = a | b | c | folder
 // What's deleted, and then the tokens' new expiries, if they change.
 data Upset { losses: List<Loss>, expiries: [u8; 3]? }
 
-test "whatever was deleted, one call leaves the files as they should be" (upsets: List<Upset>) {
+test "whatever was deleted, one round leaves the files as they should be" (upsets: List<Upset>) {
   var files = open_family(), wanted = ending_at([50, 50, 50])
   files.publish(wanted, 0s)
   for upset in upsets.first_items(5) {
@@ -96,6 +96,7 @@ test "whatever was deleted, one call leaves the files as they should be" (upsets
     }
 
     if upset.expiries is some(expiries) { wanted = ending_at(expiries.map(expiry => Int(expiry))) }
+    files.note_deletions()
     files.publish(wanted, 0s)
     expect files.problems.is_empty() and open_family().contents == wanted.held
   }
