@@ -87,7 +87,14 @@ pub fn TokenFiles.publish(edit self, tokens: Tokens, lead: Duration) {
   require tokens.held.size == @names.size
   claim if (old self).expiries.is_in_order() { @expiries.is_in_order() }
 
-  wanted = tokens.held.map(token => token.map(access => access.earlier_by(lead)))
+  // This saves copying every token in each round.
+  if lead == 0s { return @update_all(tokens.held) }
+  @update_all(tokens.held.map(token => token?.earlier_by(lead)))
+}
+
+fn TokenFiles.update_all(edit self, wanted: [Access?]) {
+  require wanted.size == @names.size
+  claim if (old self).expiries.is_in_order() { @expiries.is_in_order() }
 
   // Expiries move earlier from the children up, and later from the parents down.
   for account, token in reverse wanted {
