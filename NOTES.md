@@ -1,16 +1,14 @@
 # Notes
 
 ## Open questions about the spec
-- **Should a sign-in that can't get an answer give way to the earlier one?** It's only undone by
-  `invalid_grant` or by doubt. So the earlier token stays unsent for as long as the new one gets
-  another 4xx, or belongs to an issuer that the config no longer gives, even if the config has gone
-  back to the earlier one's. Another sign-in ends that.
-- **Is a 2xx with no usable token a success, for a sign-in?** The keeper takes it for doubt, and
-  keeps the earlier token, since some issuers send their errors with a 200. A usable access token or
-  a replacement is a success.
+- **May a single-use token that gave way be pasted again?** It's refused, like any that the vault
+  remembers. So a good token that got a 400 for a wrong `scope` can't be used once that's mended.
+- **Does a 2xx whose `access_token` has no usable life have "neither token"?** The keeper takes it
+  so, if there's no `refresh_token` either, and the pasted token gives way.
 
 ## Rules that must always hold
-1. An account never has two renewals in flight, however many programs ask at once.
+1. An account never has two renewals in flight, or a renewal and a poll, however many programs ask
+   at once.
 2. A single-use renewal token that may have been consumed is never sent again, even after a crash.
    Going back to an earlier sign-in never brings it back. The limit is that a person can sign in
    with one that the vault has forgotten. It remembers every sign-in, and each account's last 32
@@ -23,6 +21,11 @@
 7. No token or client secret appears in the log or in a status report.
 8. A renewal token is only ever sent to the scheme, host and port that it was signed in for.
 9. A sign-in that the issuer rejects never costs a working renewal token.
+10. A device sign-in that isn't approved costs the account nothing, and one that is approved is
+    never overwritten by a renewal of the older sign-in.
+11. The device code is only sent to the issuer, and is never printed, logged or saved. The user code
+    is never logged.
+12. The issuer is never polled sooner than it asked, however many people are waiting.
 
 ## Other rules
 - A token is renewed three quarters of the way through its life, which is counted from when the
@@ -35,7 +38,8 @@
   up to a day. A demand doesn't shorten that wait, but a sign-in does. An account also rests for
   half a second after a success.
 - A call has 30 s to answer, and then no longer counts as in flight. Nor does a killed keeper's. At
-  most 16 calls to one issuer URL are in flight, and the rest take turns.
+  most 16 renewals and polls to one issuer URL are in flight, and the rest take turns, renewals
+  first.
 - A single-use token is only kept for another try if the request was never sent, or got a 4xx other
   than 408 and 499, or a 503 or 507 with Retry-After. But `invalid_grant` discards the token, even
   a reusable one. A redirect isn't followed, and leaves the token in doubt.
@@ -46,9 +50,12 @@
 - A reply's other fields may be repeated, NaN or not UTF-8, and of a repeated field the last counts.
   A token that isn't valid Unicode, or has U+FFFD in it, counts as missing. A reply that's
   compressed, or that broke off, isn't read.
-- A sign-in waits for a renewal in flight, and is dropped if the command ends first. If the command
-  ends after that, the keeper goes on trying it.
-- Doubt doesn't undo a reusable account's sign-in, since its new token can be tried again.
+- A pasted sign-in waits for a renewal or a poll in flight, and is dropped if the command ends
+  first. If the command ends after that, the keeper goes on trying it.
+- A pasted token that hasn't worked yet gives way to the earlier one, if there is one: as if
+  rejected, at any 400, 401 or 403 but `invalid_client`; as if lost, at a 2xx with neither token;
+  and at a start whose config fits only the earlier one's issuer. Other doubt doesn't undo a
+  reusable account's sign-in, since its new token can be tried again.
 - The earlier token is whichever the account held before, even one that hasn't been tried yet.
 - A single-use token that's signed in for a new issuer, and then lost through doubt, doesn't go back
   to its old issuer (rule 2).
@@ -60,6 +67,16 @@
 - A single-use account refuses a sign-in with a token that the vault remembers, or that another
   account holds, even a removed one. It accepts one that it holds itself, including the earlier one,
   and a reusable account accepts any.
+- A code's life is counted from its request, and each wait for a poll from the last answer. A poll
+  also waits 0.1 s after a renewal, so that a pasted sign-in can have its turn.
+- A Retry-After on any reply to a device sign-in lengthens just the next wait, and doesn't delay
+  renewals. Nor does a renewal's delay polls. A poll's reply that broke off counts as no answer.
+- A poll that's in flight when the code runs out or the keeper is stopped can still bring an
+  approval, and the commands that are waiting then exit with 0.
+- In the reply from a `device_url`, line separators and marks that change the text's direction count
+  as control characters.
+- An approval's `refresh_token` is trusted to be unused, unless it came with no usable access token.
+  Then it may be refused, as a pasted one would be. Either way it's remembered as a sign-in.
 - `replace` on a child whose root needs a sign-in may exit with 3 at the child's first failure.
 - `replace` exits with 1 if the issuer gives the refused token again.
 - `get` and `replace` give a token even if its file can't be written. `status` then says `failing`.
@@ -68,14 +85,15 @@
 - If nobody reads the log, lines are dropped after 1 MB.
 - A token that one program has refused is still given by `get` until a newer one has come.
 - An expired token stays in its file, so a reader has to look at `expires_at`.
-- While the vault can't be saved, nothing is sent, published or put back. A damaged vault stops the
-  keeper from starting, and so does a token file that can't be read, whereas a damaged one only
-  costs a renewal.
-- SIGTERM, SIGHUP and Ctrl-C wait up to 45 s for the renewals in flight to be saved. Killing the
-  keeper sooner can cost a sign-in.
+- While the vault can't be saved, nothing is sent, published or put back, so a new device sign-in
+  fails. A damaged vault stops the keeper from starting, and so does a token file that can't be
+  read, whereas a damaged one only costs a renewal.
+- SIGTERM, SIGHUP and Ctrl-C wait up to 45 s for the renewals and polls in flight to be saved.
+  Killing the keeper sooner can cost a sign-in.
 - The config is read at the start. A start renews every child, but an account with no parent keeps
   its token until that's due, even if its settings have changed. A removed account's renewal token
   and file are left as they are.
 - If the machine's clock is set back by over 1 s in all, tokens and retries keep their real times,
   and the times in the files and the status move back with it. A step forward counts as time that
-  has passed, even if it's undone later. A start renews a token that seems to be from the future.
+  has passed, even if it's undone later, but it doesn't bring a poll forward. A start renews a token
+  that seems to be from the future.
