@@ -106,19 +106,19 @@ fn do_rounds(edit writer: Writer) {
 fn renew(take job: Job) {
   // The issuer is asked once, with the job's own token, and only while the job is in flight.
   claim issuer.renew.calls.size <= 1
-  claim before issuer.renew(account, secret, _) {
+  claim before issuer.renew(account, secret, _, _) {
     identical(account, job.settings) and secret == job.secret and Shared.finish never called
   }
 
   // The job ends with the issuer's answer, or else with its token in doubt.
   claim Shared.finish called
   claim before Shared.finish(_, outcome, _) {
-    outcome is :unknown(_) or any issuer.renew(_, _, _) returned answer { answer == outcome }
+    outcome is :unknown(_) or any issuer.renew(_, _, _, _) returned answer { answer == outcome }
   }
 
   now = steady_now()
   outcome = tasks.isolated(
-    () => issuer.renew(job.settings, job.secret, now)
+    () => issuer.renew(job.settings, job.secret, now, job.is_on_trial)
   ) catch tasks.StopReport(_) {
     Outcome.unknown("the keeper failed in the middle of the renewal")
   }

@@ -43,8 +43,14 @@ pub fn Outcome.retry_after(self) -> Duration {
 }
 
 // `secret` is the account's renewal token, or for a child its parent's access token. The new
-// token's life is counted from `now`.
-pub fn renew(account: config.Account, secret: Str, now: Moment) -> Outcome {
+// token's life is counted from `now`. `is_on_trial` says that the secret was pasted, hasn't worked
+// yet, and has an earlier token to give way to.
+pub fn renew(
+  account: config.Account,
+  secret: Str,
+  now: Moment,
+  is_on_trial: Bool = false,
+) -> Outcome {
   claim web.Http.send.calls.size <= 1
 
   // The request goes to the account's issuer, on a new connection, with 30 s and no redirect.
@@ -80,7 +86,7 @@ pub fn renew(account: config.Account, secret: Str, now: Moment) -> Outcome {
 
   date = Clock.now()
   result = client.send("/", request)
-  interpret(result, account, now, date)
+  interpret(result, account, now, date, is_on_trial)
 }
 
 fn form_fields(account: config.Account, secret: Str) -> List<(Str, Str)> {
@@ -103,6 +109,7 @@ fn interpret(
   account: config.Account,
   sent_at: Moment,
   date: Moment,
+  is_on_trial: Bool = false,
 ) -> Outcome {
   claim if result is :not_done(_, _) | :rejected { sent.shows_not_done() }
 
@@ -124,6 +131,12 @@ fn interpret(
 
   // RFC 8693 has an exchange reject its token with invalid_request.
   if code == "invalid_grant" or (account.kind is :child(_) and code == "invalid_request") {
+    return :rejected
+  }
+
+  // Not every issuer calls a wrong token invalid_grant. But a wrong client would fail with any
+  // token.
+  if is_on_trial and response.status is 400 | 401 | 403 and code != "invalid_client" {
     return :rejected
   }
 

@@ -144,3 +144,16 @@ expect outcome(400, `{"error": "invalid_request"}`)
   == :not_done("the issuer answered 400 invalid_request", 0s)
 
 expect outcome(400, `{"error": "the-secret"}`) == :not_done("the issuer answered 400", 0s)
+
+test "a token on trial is rejected by any 400, 401 or 403 but invalid_client" {
+  status: u16 = each(400, 401, 403, 404, 429)
+  code = each("invalid_request", "invalid_client", "bad_refresh_token", "")
+  is_on_trial = each(true, false)
+  refusal = web.Response { status, body: "\{\"error\": \"{code}\"\}".bytes }
+  result = interpret(:response(refusal), account("a", :single_use), at(0), at(0), is_on_trial)
+  if is_on_trial and status <= 403 and code != "invalid_client" {
+    expect result == :rejected
+  } else {
+    expect result is :not_done(_, _)
+  }
+}

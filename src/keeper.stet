@@ -15,6 +15,8 @@ pub unique type Job {
   pub readonly settings: Account,
   // The renewal token, or the parent's access token.
   pub readonly secret: Text,
+  // Whether the token is from a sign-in that can still give way to the earlier one.
+  pub readonly is_on_trial: Bool = false,
   // When the parent's access token expires.
   expiry_limit: Moment? = none,
 }
@@ -227,7 +229,7 @@ fn Keeper.start(edit self, account: Size) -> Job? {
     Job { account, settings, secret: source.access_token, expiry_limit: source.expires_at }
   } else {
     secret = try @vault.check_out(settings)
-    Job { account, settings, secret }
+    Job { account, settings, secret, is_on_trial: @vault.earlier.has(settings.name) }
   }
 
   @schedules[account].start()

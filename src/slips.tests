@@ -6,7 +6,9 @@ import server/scenarios {
   CommandResult, Peers, becomes_true, main_host, read_file, remove_file, run_command, set_peer,
   start_command, wait,
 }
-import ./world { Issuer, entry, names, start_keeper, start_with, stop, token_of, with_accounts }
+import ./world {
+  Issuer, entry, error_reply, names, start_keeper, start_with, stop, token_of, with_accounts,
+}
 
 with scenarios, Peers = Issuer {}
 
@@ -48,6 +50,29 @@ test "a mistyped sign-in leaves the earlier one working" {
     Peers.revoked.add("typo")
     expect is_undone(sign_in("typo")) and becomes_true(5s, is_ok)
     expect Peers.received["issuer"] == ["mail-renewal-0", "typo", "mail-renewal-1"]
+  })
+}
+
+test "a pasted token gives way at a 400, 401 or 403" {
+  with_accounts(() => {
+    _ = start_keeper()
+    Peers.refusals["typo"] = error_reply(each(400, 401, 403), "invalid_request")
+    expect is_undone(sign_in("typo")) and becomes_true(5s, is_ok)
+    expect Peers.received["issuer"] == ["mail-renewal-0", "typo", "mail-renewal-1"]
+  })
+}
+
+test "a pasted token is tried again after invalid_client, or if there's no earlier one" {
+  with_accounts(() => {
+    has_earlier = each(true, false)
+    if not has_earlier { remove_file("k/state/vault.json") }
+    _ = start_with([entry("mail").finish()])
+    Peers.received.clear()
+    Peers.refusals["typo"] =
+      error_reply(401, if has_earlier { "invalid_client" } else { "invalid_request" })
+    result = sign_in("typo")
+    expect result.exit_code == 1 and not is_undone(result)
+    expect Peers.received["issuer"] == ["typo", "typo", "typo"]
   })
 }
 

@@ -19,6 +19,8 @@ pub shared type Issuer {
   // The server that each renewal token belongs to, where that's known.
   pub homes: Map<Text, Text> = Map(),
   pub revoked: Set<Text> = Set(),
+  // What the issuer answers to a token, in place of renewing it.
+  pub refusals: Map<Text, FakeResponse> = Map(),
   pub consumed: Set<Text> = Set(),
   pub expiries: Map<Text, Moment> = Map(),
   // How many tokens each account has had, and until when its last call is unanswered.
@@ -39,6 +41,7 @@ pub Issuer is Peers {
     if name == "mail" { @received.get_or_insert(request.peer, []).push(shown) }
     expect not @consumed.has(shown)  // A single-use token is never sent twice.
     if @homes.get(shown) is some(home) { expect request.peer == home }
+    if @refusals.get(shown) is some(refusal) { return refusal }
     has_expired = @expiries.get(shown) is some(expiry) and expiry <= request.at
     if has_expired or @revoked.has(shown) {
       return FakeResponse { status: 400, body: `{"error": "invalid_grant"}` }
@@ -58,6 +61,10 @@ pub Issuer is Peers {
 
     FakeResponse { body: reply.finish(), delay_ms: @delay_ms }
   }
+}
+
+pub fn error_reply(status: Int, code: Str) -> FakeResponse {
+  FakeResponse { status, body: json.object().put("error", code).finish() }
 }
 
 fn field(request: PeerRequest, name: Str) -> Text? {
