@@ -62,6 +62,16 @@ test "a pasted token gives way at a 400, 401 or 403" {
   })
 }
 
+test "a reusable account's pasted token gives way at a 200 with neither token" {
+  with_accounts(() => {
+    _ = start_with([entry("mail").put("single_use", false).finish()])
+    Peers.refusals["typo"] = error_reply(200, "bad_refresh_token")
+    expect is_undone(sign_in("typo")) and is_ok()
+    expect refuse("mail-access-1").stdout == "mail-access-2\n"
+    expect Peers.received["issuer"] == ["mail-renewal-0", "typo", "mail-renewal-1"]
+  })
+}
+
 test "a pasted token is tried again after invalid_client, or if there's no earlier one" {
   with_accounts(() => {
     has_earlier = each(true, false)

@@ -199,6 +199,9 @@ pub fn Vault.settle(edit self, name: Str, sent: Str, outcome: Outcome) -> Bool {
 
   claim if outcome is :issued(_, _) { not result and not @earlier.has(name) }
 
+  // A success with neither token undoes a sign-in too, even a reusable account's.
+  claim if outcome is :unusable(none) { result == (old @earlier).has(name) }
+
   // An undone sign-in leaves the account as it was before. Nothing else changes its issuer.
   claim if result {
     (old @earlier).get(name) is some(kept)
@@ -215,6 +218,8 @@ pub fn Vault.settle(edit self, name: Str, sent: Str, outcome: Outcome) -> Bool {
     :issued(_, some(token)) | :unusable(some(token)) => @credentials[name] = :held(token)
     :not_done(_, _) => @credentials[name] = :held(sent)
     :rejected => @credentials[name] = :missing(:rejected)
+    // Some issuers send their errors with a 200, so even a reusable token gives way to the earlier.
+    :unusable(none) if @earlier.has(name) => @credentials[name] = :missing(:unconfirmed)
     // A reusable token is still here, and a single-use one stays out.
     :issued(_, none) | :unusable(none) | :unknown(_) => {}
   }

@@ -120,8 +120,12 @@ test "the earlier token is kept until the issuer gives a token for the new one" 
 
 expect after_sign_in(true, [:issued(access("a", 0, 9), none)]) == :missing(:unconfirmed)
 
-test "doubt only undoes a sign-in whose token is single-use" {
-  doubt: Outcome = each(:unknown("lost"), :unusable(none))
+test "a success with neither token undoes any sign-in" {
+  expect after_sign_in(each(true, false), [:unusable(none)]) == :held("r1")
+}
+
+test "other doubt only undoes a sign-in whose token is single-use" {
+  doubt = Outcome.unknown("lost")
   expect after_sign_in(true, [doubt]) == :held("r1")
   expect after_sign_in(false, [doubt]) == :held("new")
   expect after_sign_in(false, [doubt, :rejected]) == :held("r1")
