@@ -38,6 +38,20 @@ test "a changed issuer isn't sent the renewal token, and restoring it resumes th
   })
 }
 
+test "restoring the issuer undoes a sign-in that the other one never answered" {
+  with_accounts(() => {
+    stop(start_with([entry("mail").finish()]))
+    moved = start_with([entry("mail", "other").finish()])
+    set_peer("other", :down)
+    expect sign_in("new").exit_code == 1
+    stop(moved)
+
+    _ = start_with([entry("mail").finish()])
+    expect is_ok() and refuse("mail-access-1").stdout == "mail-access-2\n"
+    expect Peers.received["issuer"] == ["mail-renewal-0", "mail-renewal-1"]
+  })
+}
+
 fn is_undone(result: CommandResult) -> Bool {
   result.exit_code == 1 and result.stderr.contains("the earlier sign-in is kept")
 }

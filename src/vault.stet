@@ -78,11 +78,17 @@ pub fn Vault.credential_for(self, account: Account) -> Credential {
 }
 
 // Takes over from an earlier run. An older vault has no origins, so its tokens get today's. A
-// sign-in whose single-use token was in flight is lost.
+// sign-in is undone if its single-use token was in flight, or if the config only fits the earlier
+// one's issuer.
 pub fn Vault.resume(edit self, accounts: [Account]) {
   for account in accounts {
-    if not @origins.has(account.name) { @origins[account.name] = account.origin }
-    _ = @go_back(account.name)
+    Account { name, origin, .. } = account
+    if not @origins.has(name) { @origins[name] = origin }
+    if @origins.get(name) != origin and @earlier.get(name)?.origin == origin {
+      @credentials[name] = :missing(:issuer_changed)
+    }
+
+    _ = @go_back(name)
   }
 }
 

@@ -152,6 +152,26 @@ test "a token that's tried at a new issuer goes back to the old one, unless it m
     == if outcome is some(:rejected) { :held("r1") } else { :missing(:unconfirmed) }
 }
 
+test "a start only undoes an untried sign-in if its config fits just the earlier one's issuer" {
+  kind: config.Kind = each(:single_use, :reusable)
+  homes = [
+    account("mail", kind),
+    account("mail", kind, "https://other.example"),
+    account("mail", kind, "https://third.example"),
+  ]
+
+  (pasted_at, started_at) = (each(0, 1), each(0..3))
+  var vault = signed_in(kind is :single_use)
+  expect vault.sign_in(homes[pasted_at], "new")
+  before = copy vault
+  vault.resume([homes[started_at]])
+  if pasted_at == 1 and started_at == 0 {
+    expect vault.credential_for(homes[0]) == :held("r1") and vault.earlier.is_empty()
+  } else {
+    expect vault == before
+  }
+}
+
 test "a reusable token can be given again" {
   var vault = signed_in(false)
   expect vault.sign_in(named("mail", false), "r2") and vault.sign_in(named("mail", false), "r1")
