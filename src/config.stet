@@ -32,6 +32,8 @@ pub data Account {
   fields: List<(Text, Text)> = [],
   // How long a token lasts if the issuer doesn't say.
   default_life: Duration? = none,
+  // Where it gets a code to sign in with. That has the issuer's origin.
+  device_site: web.Site? = none,
 }
 
 pub fn Account.parent(self) -> Size? {
@@ -65,6 +67,7 @@ pub data Entry {
   scope: Text? = none,
   audience: Text? = none,
   default_expires_in: LifeInSeconds? = none,
+  device_url: system.Setting? = none,
 }
 
 pub Entry is Json
@@ -86,6 +89,7 @@ pub fn File.checked(self) -> Config {
       origin,
       fields: entry.fields(),
       default_life: entry.default_expires_in.map(seconds => 1s * seconds),
+      device_site: entry.device_site(origin),
     })
   }
 
@@ -111,6 +115,24 @@ fn Entry.kind(self, earlier: [Account]) -> Kind {
     else fail @invalid("has to be listed after its parent")
   :child(parent)
 }
+
+// The client's secret is sent there, and the code that comes back is sent to the issuer.
+fn Entry.device_site(self, origin: Str) -> web.Site? {
+  claim if succeeds and result is some(site) { origin_of(site) == origin }
+
+  setting = try @device_url
+  if @parent is not none {
+    fail @invalid("is a child, so device_url doesn't apply to it")
+  }
+
+  if @client_id is none { fail @invalid("has a device_url, so it needs a client_id") }
+  url = settings.parse_url(setting) else fail @invalid(bad_device_url)
+  site = web.site(url) catch _ { fail @invalid(bad_device_url) }
+  if origin_of(site) != origin { fail @invalid(bad_device_url) }
+  site
+}
+
+const bad_device_url = "needs a URL with its issuer's scheme, host and port as its device_url"
 
 fn Entry.fields(self) -> List<(Text, Text)> {
   var fields = List<(Text, Text)>()

@@ -74,3 +74,40 @@ test "any other default_expires_in is a wrong config" {
     expect result.stderr.contains("default_expires_in")
   })
 }
+
+fn with_device_url(name: Str, url: Str, more: Str = `, "client_id": "desk"`) -> Text {
+  issuer = `"issuer": "https://login.example/token"`
+  "\{\"name\": \"{name}\", {issuer}, \"device_url\": {url}{more}\}"
+}
+
+test "a device_url may be anywhere at the issuer's scheme, host and port, or null" {
+  scenarios.run(main, autostart: false, () => {
+    url = each(`"https://login.example/device/code"`, `"https://LOGIN.example:443/code?tenant=a"`)
+    kind = each("", `, "single_use": false`)
+    mail = with_device_url("mail", url, `, "client_id": "desk"` + kind)
+    other = with_device_url("inbox", "null", each("", `, "parent": "mail"`))
+    expect check_config("{mail}, {other}")
+      == CommandResult { stdout: "config.json lists 2 accounts\n" }
+  })
+}
+
+test "any other device_url is a wrong config, as is one with a parent or no client_id" {
+  scenarios.run(main, autostart: false, () => {
+    good = `"https://login.example/device/code"`
+    child = with_device_url("inbox", good, `, "client_id": "desk", "parent": "mail"`)
+    accounts = each(
+      with_device_url("mail", `"https://other.example/device/code"`),
+      with_device_url("mail", `"http://login.example:443/device/code"`),
+      with_device_url("mail", `"https://login.example:8443/device/code"`),
+      with_device_url("mail", `"/device/code"`),
+      with_device_url("mail", `""`),
+      with_device_url("mail", "7"),
+      with_device_url("mail", good, ""),
+      "{with_device_url("mail", good)}, {child}",
+    )
+
+    expect is_refused(accounts, "device_url")
+    result = run_command("k run")
+    expect result.exit_code == 2 and result.stdout == "" and result.stderr.contains("device_url")
+  })
+}
