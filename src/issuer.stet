@@ -1,4 +1,6 @@
 // One call to an issuer's OAuth 2 token endpoint, and what its result means.
+part issuer_device
+
 import json
 import web
 import ./config
@@ -69,24 +71,25 @@ pub fn renew(
     last web.Client.send returned sent and sent.shows_not_done()
   }
 
+  date = Clock.now()
+  result = post(account.site, form_fields(account, secret))
+  interpret(result, account, now, date, is_on_trial)
+}
+
+// With `truncate_body`, an error whose body broke off still has its headers.
+fn post(site: web.Site, fields: [(Str, Str)], truncate_body: Bool = false) -> web.SendResult {
   request = web.Request {
     method: "POST",
     headers: [("accept", "application/json")],
-    body: :form(web.form(form_fields(account, secret))),
+    body: :form(web.form(fields)),
     effect: :once,
+    truncate_body,
     allow_close_delimited: true,  // JSON shows by itself whether it was cut off.
   }
 
   // The issuer may be closing a reused connection, which would leave the token in doubt.
-  client = web.Client {
-    site: account.site,
-    timeout: time_limit,
-    network: web.Network { reuse: :never },
-  }
-
-  date = Clock.now()
-  result = client.send("/", request)
-  interpret(result, account, now, date, is_on_trial)
+  client = web.Client { site, timeout: time_limit, network: web.Network { reuse: :never } }
+  client.send("/", request)
 }
 
 fn form_fields(account: config.Account, secret: Str) -> List<(Str, Str)> {
@@ -126,7 +129,7 @@ fn interpret(
   }
 
   code = error_code(response.body)
-  problem = "the issuer answered {response.status} {code else ""}".trim_end()
+  problem = describe(response)
   if not sent.shows_not_done() { return :unknown(problem) }
 
   // RFC 8693 has an exchange reject its token with invalid_request.
@@ -141,6 +144,10 @@ fn interpret(
   }
 
   :not_done(problem, response.retry_after(date) else 0s)
+}
+
+fn describe(response: web.Response) -> Text {
+  "the issuer answered {response.status} {error_code(response.body) else ""}".trim_end()
 }
 
 const standard_errors: [Str] = [
@@ -160,9 +167,14 @@ fn exact_token(field: json.Node) -> Text? {
   if token.is_empty() or token.contains("\u{fffd}") { none } else { token }
 }
 
-fn error_code(body: [u8]) -> Text? {
+fn error_field(body: [u8]) -> Text? {
   reply = try parse_reply(body)
-  code = try reply.at("error").as_text()
+  reply.at("error").as_text()
+}
+
+// Only a standard one is safe to repeat.
+fn error_code(body: [u8]) -> Text? {
+  code = try error_field(body)
   if standard_errors.has(code) { code } else { none }
 }
 

@@ -33,7 +33,7 @@ claim never uses keeper.Keeper.start_due except [state.Shared.begin_round]
 claim never uses state.Shared.begin_round except [daemon.Writer.do_round]
 claim never uses outbox.Outbox.add except [daemon.Writer.do_round]
 claim never uses issuer.renew except [daemon.renew]
-claim never uses web.Http except [issuer.renew]
+claim never uses web.Http except [issuer.renew, issuer.request_code, issuer.poll]
 claim never uses state.Shared.finish except [daemon.renew, daemon.Writer.do_round]
 claim never uses keeper.Keeper.finish except [state.Shared.finish]
 

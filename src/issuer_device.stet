@@ -1,0 +1,137 @@
+// The two calls of a device sign-in (RFC 8628): asking for a code, and polling with it.
+part of issuer
+
+const default_interval = 5s
+
+// Only this module can read one, so no other can print, log or save it.
+pub type DeviceCode { text: Text }
+
+pub fn DeviceCode.new(take text: Text) -> DeviceCode { DeviceCode { text } }
+
+pub data Code {
+  device_code: DeviceCode,
+  // What the person has to do. It has the user code, so it mustn't be logged.
+  prompt: Text,
+  expires_at: Moment,
+  interval: Duration,
+  retry_after: Duration = 0s,
+}
+
+pub type CodeOutcome = given(Code) | failed(problem: Text)
+
+// The code's life is counted from `now`.
+pub fn request_code(account: config.Account, now: Moment) -> CodeOutcome {
+  claim web.Http.send.calls.size <= 1
+  claim before web.Client.send(client, _, request) {
+    account.device_site is some(site) and is_direct(client, request, site)
+  }
+
+  site = account.device_site else return :failed("the account has no device_url")
+  var fields = List<(Str, Str)>()
+  for (name, value) in account.fields { fields.push((name, value)) }
+  date = Clock.now()
+  read_code(post(site, fields), now, date)
+}
+
+// The request goes to this site, on a new connection, with 30 s and no redirect.
+spec fn is_direct(client: web.Client, request: web.Request, site: web.Site) -> Bool {
+  identical(client.site, site)
+    and client.network is some(network)
+    and network.reuse == :never
+    and client.timeout == 30s
+    and request.effect is :once
+    and request.timeout is none
+    and request.max_redirects == 0
+}
+
+fn read_code(sent: web.SendResult, sent_at: Moment, date: Moment) -> CodeOutcome {
+  :response(response) = sent else return :failed(sent.describe())
+  if not response.ok() { return :failed(describe(response)) }
+  reply = parse_reply(response.body) else return :failed("the issuer's reply isn't JSON")
+  device_code = printable(reply.at("device_code")) else return lacking("device_code")
+  user_code = printable(reply.at("user_code")) else return lacking("user_code")
+  address = printable(reply.at("verification_uri"))
+    else printable(reply.at("verification_url"))
+    else return lacking("verification_uri")
+  life = lifetime(reply.at("expires_in")) else return lacking("expires_in")
+  :given(Code {
+    device_code: DeviceCode(device_code),
+    prompt: "open {address} and enter {user_code}",
+    expires_at: sent_at + life,
+    interval: lifetime(reply.at("interval")) else default_interval,
+    retry_after: asked_wait(response, date),
+  })
+}
+
+fn lacking(field: Str) -> CodeOutcome { :failed("the issuer's reply has no usable {field}") }
+
+fn printable(field: json.Node) -> Text? {
+  text = try exact_token(field)
+  for char in text.chars {
+    if char.is_unsafe_to_print() { return none }
+  }
+
+  text
+}
+
+// No code outlasts this limit, so it never brings a poll forward.
+fn asked_wait(response: web.Response, date: Moment) -> Duration {
+  response.retry_after(date, longest_life) else 0s
+}
+
+// Why a poll has to be repeated. `unavailable` is a 429, a 5xx or no answer.
+pub type Delay = pending | slow_down | unavailable
+
+// `access` is none if the reply has no access token that can be used.
+pub type PollOutcome =
+  | approved(renewal_token: Text, access: Access?)
+  | not_yet(delay: Delay, retry_after: Duration)
+  | failed(problem: Text)
+
+pub const code_expired = "the code has expired"
+
+// A new token's life is counted from `now`.
+pub fn poll(account: config.Account, code: DeviceCode, now: Moment) -> PollOutcome {
+  claim web.Http.send.calls.size <= 1
+  claim before web.Client.send(client, _, request) { is_direct(client, request, account.site) }
+
+  var fields: List<(Str, Str)> = [
+    ("grant_type", "urn:ietf:params:oauth:grant-type:device_code"),
+    ("device_code", code.text),
+  ]
+
+  for (name, value) in account.fields {
+    if name is "client_id" | "client_secret" { fields.push((name, value)) }
+  }
+
+  date = Clock.now()
+  read_poll(post(account.site, fields, truncate_body: true), account.default_life, now, date)
+}
+
+fn read_poll(
+  sent: web.SendResult,
+  default_life: Duration?,
+  sent_at: Moment,
+  date: Moment,
+) -> PollOutcome {
+  claim if result is :approved(_, _) { sent is :response(reply) and reply.ok() }
+
+  :response(response) = sent else return :not_yet(:unavailable, 0s)
+  wait = asked_wait(response, date)
+  if response.truncated { return :not_yet(:unavailable, wait) }
+
+  // Some issuers send these with a 200.
+  error = error_field(response.body)
+  if error == "authorization_pending" { return :not_yet(:pending, wait) }
+  if error == "slow_down" { return :not_yet(:slow_down, wait) }
+  if response.status is 429 | 500..=599 { return :not_yet(:unavailable, wait) }
+  if error == "access_denied" { return :failed("it was denied") }
+  if error == "expired_token" { return :failed(code_expired) }
+  if not response.ok() { return :failed(describe(response)) }
+
+  match read_tokens(response.body, sent_at, default_life) {
+    :issued(access, some(token)) => :approved(token, access)
+    :unusable(some(token)) => :approved(token, none)
+    else => :failed("{describe(response)}, with no refresh_token")
+  }
+}
