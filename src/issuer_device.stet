@@ -1,7 +1,9 @@
 // The two calls of a device sign-in (RFC 8628): asking for a code, and polling with it.
 part of issuer
 
-const default_interval = 5s
+pub type Interval = Duration where it >= 1s
+
+const default_interval: Interval = 5s
 
 // Only this module can read one, so no other can print, log or save it.
 pub type DeviceCode { text: Text }
@@ -13,7 +15,7 @@ pub data Code {
   // What the person has to do. It has the user code, so it mustn't be logged.
   prompt: Text,
   expires_at: Moment,
-  interval: Duration,
+  interval: Interval,
   retry_after: Duration = 0s,
 }
 
@@ -58,10 +60,12 @@ fn read_code(sent: web.SendResult, sent_at: Moment, date: Moment) -> CodeOutcome
     device_code: DeviceCode(device_code),
     prompt: "open {address} and enter {user_code}",
     expires_at: sent_at + life,
-    interval: lifetime(reply.at("interval")) else default_interval,
+    interval: interval(reply.at("interval")) else default_interval,
     retry_after: asked_wait(response, date),
   })
 }
+
+fn interval(field: json.Node) -> Interval? { Interval.of(try lifetime(field)) }
 
 fn lacking(field: Str) -> CodeOutcome { :failed("the issuer's reply has no usable {field}") }
 
