@@ -1,7 +1,10 @@
 // The keeper's state, and its decisions about which accounts to renew. It does no I/O.
+part keeper_device
+
 import ./config { Account }
-import ./issuer { Outcome }
-import ./schedule { Schedule, at_once }
+import ./device { Device }
+import ./issuer { CodeOutcome, DeviceCode, Outcome, PollOutcome }
+import ./schedule { Schedule, at_once, one_more }
 import ./tokens { Access, Tokens }
 import ./vault { Lack, Vault }
 
@@ -31,6 +34,7 @@ pub unique type Keeper {
   pub readonly vault: Vault,
   pub readonly tokens: Tokens,
   pub readonly schedules: List<Schedule>,
+  pub readonly devices: List<Device>,
   // Why each account's last renewal failed, if it did.
   pub readonly problems: Map<Int, Text> = Map(),
   // Oldest first, so that each command that's waiting can find out about its own sign-in.
@@ -40,16 +44,23 @@ pub unique type Keeper {
 }
   claim config.is_consistent(@accounts)
   claim @schedules.size == @accounts.size and @tokens.parents.size == @accounts.size
+  claim @devices.size == @accounts.size
   // The tokens are kept in order by the config's own parents.
   claim every index, account in @accounts { @tokens.parents[index] == account.parent() }
   // A single-use token isn't in the vault while it's in flight.
   claim every account in 0..@accounts.size {
     if @is_in_flight(account) { @is_guarded(account) }
   }
+  // An account's poll and its renewal are never in flight together.
+  claim every account in 0..@accounts.size { not (@is_in_flight(account) and @is_polling(account)) }
   // A token only enters the vault at the end of a renewal, or from a person.
-  claim every method except [finish, sign_in] { gains_nothing(old @vault, @vault) }
+  claim every method except [finish, sign_in, try_token, finish_poll, approve] {
+    gains_nothing(old @vault, @vault)
+  }
   // Only `finish` ends a renewal.
-  claim every method except [finish, accept] { keeps_flights(old self, self) }
+  claim every method except [finish] { keeps_flights(old self, self) }
+  // Only `finish_poll` ends a poll.
+  claim every method except [finish_poll] { keeps_polls(old self, self) }
 
 spec fn Keeper.is_in_flight(self, account: Int) -> Bool {
   0 <= account < @schedules.size and @schedules[account].is_in_flight
@@ -130,7 +141,8 @@ pub fn Keeper.new(
     if parent is not none { schedules[account].outdate() }
   }
 
-  Keeper { accounts, vault, tokens: Tokens.new(parents, found), schedules }
+  devices = List.filled(accounts.size, Device.new())
+  Keeper { accounts, vault, tokens: Tokens.new(parents, found), schedules, devices }
 }
 
 // When the account's next renewal may start. It's none if one is in flight, if the account has
@@ -159,20 +171,35 @@ fn Keeper.planned_time(self, account: Size, now: Moment) -> Moment? {
   if @tokens.ends_with_parent(account) { none } else { access.renewal_time() }
 }
 
-// The first time after `now` at which a renewal falls due.
+// The first time after `now` at which a renewal or a poll falls due, or a code runs out.
 pub fn Keeper.next_wake(self, now: Moment) -> Moment? {
   starts = List.filled_by(@accounts.size, account => @next_start(account, now))
-  starts.filter_map(start => start).filter(start => start > now).min()
+  polls = @devices.filter_map(device => device.next_wake())
+  (starts.filter_map(start => start) + polls).filter(time => time > now).min()
 }
 
-// The accounts that are due, beginning with those that have waited longest.
 fn Keeper.due_accounts(self, now: Moment) -> List<Size> {
   claim every account in result { account < @accounts.size }
 
-  var load = Map<Text, Int>(), due = List<(Moment, Size)>()
-  for account, schedule in @schedules {
-    if schedule.is_in_flight { load.increment(@accounts[account].issuer) }
+  var due = List<(Moment, Size)>()
+  for account, device in @devices {
+    if device.is_poll_in_flight { continue }
     if @next_start(account, now) is some(start) and start <= now { due.push((start, account)) }
+  }
+
+  @take_turns(due)
+}
+
+// The accounts whose issuers have room for a call, beginning with those that have been due longest.
+fn Keeper.take_turns(self, due: [(Moment, Size)]) -> List<Size> {
+  proved require every (_, account) in due { account < @accounts.size }
+  claim every account in result { account < @accounts.size }
+
+  var load = Map<Text, Int>()
+  for account, schedule in @schedules {
+    if schedule.is_in_flight or @devices[account].is_poll_in_flight {
+      load.increment(@accounts[account].issuer)
+    }
   }
 
   var chosen = List<Size>()
@@ -222,7 +249,7 @@ fn Keeper.start(edit self, account: Size) -> Job? {
   claim if result is some(job) { is_withdrawn(job, @vault) }
   claim changes_only(@accounts[account].name, old @vault, @vault)
 
-  if @schedules[account].is_in_flight { return none }
+  if @schedules[account].is_in_flight or @devices[account].is_poll_in_flight { return none }
   settings = @accounts[account]
   job = if settings.kind is :child(parent) {
     source = try @tokens.held[parent]
@@ -267,7 +294,10 @@ pub fn Keeper.finish(edit self, take job: Job, outcome: Outcome, now: Moment) {
   claim changes_only(@accounts[job.account].name, old @vault, @vault)
 
   if outcome is :issued(access, _) {
-    @accept(job, access, now)
+    // A child ends with the token that it was made from, even if the parent has a newer one by now.
+    expires_at = min(access.expires_at, job.expiry_limit else access.expires_at)
+    @accept(job.account, Access { ..access, expires_at })
+    @schedules[job.account].record_success(now)
   } else {
     @schedules[job.account].record_failure(now, outcome.retry_after())
   }
@@ -302,16 +332,13 @@ fn Keeper.record_undone(edit self, account: Size, outcome: Outcome, now: Moment)
   }
 }
 
-fn Keeper.accept(edit self, job: Job, access: Access, now: Moment) {
-  require job.account < @accounts.size
+fn Keeper.accept(edit self, account: Size, access: Access) {
+  require account < @accounts.size
 
-  // A child ends with the token that it was made from, even if the parent has a newer one by now.
-  expires_at = min(access.expires_at, job.expiry_limit else access.expires_at)
-  @tokens.put(job.account, Access { ..access, expires_at })
-  @schedules[job.account].record_success(now)
-  @blamed_parent.swap_remove(job.account)
+  @tokens.put(account, access)
+  @blamed_parent.swap_remove(account)
   for child, parent in @tokens.parents {
-    if parent == job.account { @schedules[child].outdate() }
+    if parent == account { @schedules[child].outdate() }
   }
 }
 
@@ -345,16 +372,28 @@ pub fn Keeper.sign_in(edit self, account: Size, token: Str) -> SignIn {
 
   if @accounts[account].kind is :child(_) { return :is_child }
   if @schedules[account].is_in_flight { return :busy }
-  if not @vault.sign_in(@accounts[account], token) { return :repeated }
+  if @try_token(account, token) { :accepted } else { :repeated }
+}
 
-  // Its descendants may have been failing for want of this sign-in.
+// Puts a new renewal token on trial. Returns false if the vault refuses it.
+fn Keeper.try_token(edit self, account: Size, token: Str) -> Bool {
+  require account < @accounts.size
+  proved require not @is_in_flight(account)
+
+  if not @vault.sign_in(@accounts[account], token) { return false }
+  @restart_family(account)
+  true
+}
+
+// The account's descendants may have been failing for want of its new sign-in.
+fn Keeper.restart_family(edit self, account: Size) {
+  require account < @accounts.size
+
   for other in account..@schedules.size {
     if other == account or (@schedules[other].failures > 0 and @root_of(other) == account) {
       @schedules[other].restart()
     }
   }
-
-  :accepted
 }
 
 pub fn Keeper.successes(self) -> List<Int> { @schedules.map(schedule => schedule.successes) }

@@ -82,6 +82,12 @@ pub fn Schedule.record_success(edit self, now: Moment) {
   @pause = Pause { from: now, until: now + rest_after_success }
 }
 
+// A device sign-in has brought a token, which does for any renewal that was wanted.
+pub fn Schedule.record_approval(edit self, now: Moment) {
+  @record_success(now)
+  @is_wanted = false
+}
+
 pub fn Schedule.record_failure(edit self, now: Moment, retry_after: Duration) {
   @is_in_flight = false
   @is_wanted = true

@@ -130,6 +130,18 @@ pub fn Vault.sign_in(edit self, account: Account, token: Str) -> Bool {
   true
 }
 
+// Takes the token from a device sign-in that the issuer has approved. It's known to work, so
+// there's nothing to go back to.
+pub fn Vault.replace_all(edit self, account: Account, token: Str) {
+  claim @credential_for(account) == :held(token) and not @earlier.has(account.name)
+  claim @sign_ins.has(hash_of(token))
+
+  @sign_ins.add(hash_of(token))
+  _ = @earlier.swap_remove(account.name)
+  @credentials[account.name] = :held(token)
+  @origins[account.name] = account.origin
+}
+
 // Whether the token may have been sent already, or is going to be.
 fn Vault.knows(self, token: Str) -> Bool {
   claim if @sign_ins.has(hash_of(token)) { result }
