@@ -5,7 +5,7 @@ import sockets { Sockets }
 import tasks
 import unix { Process }
 import ./config { Account }
-import ./demands { Answer, Demand }
+import ./demands { Answer, Demand, Trial }
 import ./protocol { AccountRequest, Reply, Request, patience }
 import ./state { Shared, UnknownAccount, changed, steady_now }
 
@@ -21,7 +21,7 @@ pub fn serve(listener: net.Conn, accounts: [Account]) {
 
 fn serve_caller(caller: net.Conn, accounts: [Account]) {
   // Only the keeper's user is answered, or root, who could read the vault anyway.
-  claim before answer(_, _) {
+  claim before answer(_, _, _) {
     any Sockets.peer_credentials(_) returned :known(peer) {
       peer.user == 0 or any Process.user() returned own { peer.user == own }
     }
@@ -35,7 +35,7 @@ fn serve_caller(caller: net.Conn, accounts: [Account]) {
 
   // There's only room for so many callers, so one that hangs up has to stop waiting.
   (answered, _) = tasks.race(
-    () => some(answer(request, accounts)) catch UnknownAccount(e) {
+    () => some(answer(caller, request, accounts)) catch UnknownAccount(e) {
       Log.line("{e}")
       none
     },
@@ -46,9 +46,9 @@ fn serve_caller(caller: net.Conn, accounts: [Account]) {
   tasks.limit_waits(patience, () => protocol.send(caller, reply))
 }
 
-fn answer(request: Request, accounts: [Account]) -> Reply {
+fn answer(caller: net.Conn, request: Request, accounts: [Account]) -> Reply {
   match request {
-    :about(asked) => tasks.limit_waits(asked.wait, () => answer_about(asked, accounts))
+    :about(asked) => tasks.limit_waits(asked.wait, () => answer_about(caller, asked, accounts))
     :status => {
       report = Shared.report(steady_now())
       Reply {
@@ -59,17 +59,17 @@ fn answer(request: Request, accounts: [Account]) -> Reply {
   }
 }
 
-fn answer_about(asked: AccountRequest, accounts: [Account]) -> Reply {
+fn answer_about(caller: net.Conn, asked: AccountRequest, accounts: [Account]) -> Reply {
   account = accounts.find_where(known => known.name == asked.name)
     else return Reply { verdict: :bad_request, complaint: "there's no account named {asked.name}" }
   match asked.action {
     :get => wait_for_token(Shared.demand(account, none, steady_now()), accounts)
     :replace(refused) => wait_for_token(Shared.demand(account, refused, steady_now()), accounts)
     :sign_in(token) => sign_in(account, token, accounts)
+    :device_sign_in => sign_in_with_code(caller, account, accounts)
   }
 }
 
-// A sign-in only succeeds once it has led to an access token, so the person knows that it works.
 fn sign_in(account: Size, token: Text, accounts: [Account]) -> Reply {
   name = name_of(account, accounts)
   trial = match changed.wait_for_item(() => Shared.sign_in(account, token)) {
@@ -78,16 +78,58 @@ fn sign_in(account: Size, token: Text, accounts: [Account]) -> Reply {
       verdict: :bad_request,
       complaint: "{name} is a child, so nobody signs in to it",
     }
-    :ok((:repeated, _)) => return Reply {
-      verdict: :bad_request,
-      complaint: "that single-use token was given before, or is spent or in use",
-    }
+    :ok((:repeated, _)) => return repeated_token()
     :ok((:busy, _)) | :done | :not_yet => return Reply {
       verdict: :failed,
       complaint: "{name} is being renewed, so try again later",
     }
   }
 
+  wait_for_trial(trial, accounts)
+}
+
+fn repeated_token() -> Reply {
+  Reply {
+    verdict: :bad_request,
+    complaint: "that single-use token was given before, or is spent or in use",
+  }
+}
+
+// The keeper's rounds do the work, so this only watches, and the sign-in goes on without it.
+fn sign_in_with_code(caller: net.Conn, account: Size, accounts: [Account]) -> Reply {
+  name = name_of(account, accounts)
+  ticket = Shared.join_device_sign_in(account, steady_now())
+    else return Reply { verdict: :bad_request, complaint: "{name} has no device_url" }
+
+  _ = changed.wait_until(forever, () => {
+    Shared.prompt(ticket) is not none or Shared.ending(ticket) is not none
+  })
+
+  if Shared.prompt(ticket) is some(prompt) {
+    // If the caller has gone, `serve_caller` finds out, and ends the wait.
+    protocol.send(caller, Reply { verdict: :waiting, output: "{prompt}\n" }) catch _ {}
+  }
+
+  match changed.wait_for_item(() => Shared.ending(ticket)) {
+    :ok(:accepted(successes, undone_count)) => {
+      wait_for_trial(Trial { demand: Demand { account, successes }, undone_count }, accounts)
+    }
+    :ok(:repeated) => repeated_token()
+    :ok(:failed(problem)) => Reply {
+      verdict: :failed,
+      complaint: "{name}'s device sign-in has ended: {problem}",
+    }
+    :done | :not_yet => Reply {
+      verdict: :failed,
+      complaint: "{name}'s device sign-in hasn't been approved yet, and the keeper goes on with it",
+    }
+  }
+}
+
+// A sign-in only succeeds once it has led to an access token, so the person knows that it works.
+fn wait_for_trial(trial: Trial, accounts: [Account]) -> Reply {
+  account = trial.demand.account
+  name = name_of(account, accounts)
   match changed.wait_for_item(() => Shared.answer_trial(trial, steady_now())) {
     // The issuer may have sent an access token, but no replacement.
     :ok(:answered(:token(_))) if Shared.lack(account) is none => {

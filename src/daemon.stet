@@ -1,4 +1,5 @@
-// The running keeper. Each renewal has a task of its own, and one loop does all of the writing.
+// The running keeper. Each call to an issuer has a task of its own, and one loop does all of the
+// writing.
 import error
 import io
 import net
@@ -7,9 +8,9 @@ import system
 import tasks
 import ./config { Account }
 import ./control
-import ./issuer { Outcome }
-import ./keeper { Job, Keeper }
-import ./outbox { Outbox, WaitingJobs }
+import ./issuer { CodeOutcome, Outcome, PollOutcome }
+import ./keeper { CodeRequest, Job, Keeper, Poll }
+import ./outbox { Call, Outbox, WaitingJobs }
 import ./state { Shared, State, UnknownAccount, changed, steady_now }
 import ./steady_clock { Reading }
 import ./token_files { TokenFiles }
@@ -68,13 +69,14 @@ pub fn run(state_folder: Path, token_folder: Path, accounts: [Account]) {
 
 fn keep_fresh(edit writer: Writer) {
   with Outbox = WaitingJobs.new() {
-    // The rounds only end once no renewal is in flight, so the workers are idle by then.
+    // The rounds only end once no renewal or poll is in flight, so no token is lost with the
+    // workers.
     _ = tasks.race(
       () => do_rounds(edit writer),
       () => tasks.workers(
         max_tasks: tasks.unlimited,
         outbox.wait_for_job,
-        job => renew(job) catch UnknownAccount(e) { Log.line("{e}") },
+        call => make_call(call) catch UnknownAccount(e) { Log.line("{e}") },
       ),
     )
   }
@@ -83,6 +85,8 @@ fn keep_fresh(edit writer: Writer) {
 fn do_rounds(edit writer: Writer) {
   // The outbox is the only way from a round to the issuer.
   claim never uses issuer.renew
+  claim never uses issuer.request_code
+  claim never uses issuer.poll
 
   loop {
     now = steady_now()
@@ -99,6 +103,14 @@ fn do_rounds(edit writer: Writer) {
     longest = if writer.is_behind() { disk_retry } else { longest_sleep }
     wake = min(Shared.next_wake(now) else now + longest, now + longest)
     _ = changed.wait_until(min(wake - steady_now(), longest), () => Shared.has_news())
+  }
+}
+
+fn make_call(take call: Call) {
+  match take call {
+    :renewal(job) => renew(job)
+    :code_request(request) => request_code(request)
+    :poll(started) => poll(started)
   }
 }
 
@@ -134,6 +146,58 @@ fn renew(take job: Job) {
   log_if_sign_in_needed(index, account)
 }
 
+fn request_code(take request: CodeRequest) {
+  claim issuer.request_code.calls.size <= 1
+  claim before issuer.request_code(account, _) { identical(account, request.settings) }
+
+  now = steady_now()
+  outcome = tasks.isolated(
+    () => issuer.request_code(request.settings, now)
+  ) catch tasks.StopReport(_) {
+    CodeOutcome.failed("the keeper failed in the middle of the request")
+  }
+
+  name = request.settings.name
+  Shared.finish_code_request(request, outcome, steady_now())
+  if outcome is :failed(problem) { log_failed_sign_in(name, problem) }
+}
+
+fn poll(take started: Poll) {
+  // The issuer is asked once, with the poll's own code, and only while the poll is in flight.
+  claim issuer.poll.calls.size <= 1
+  claim before issuer.poll(account, code, _) {
+    identical(account, started.settings)
+      and code == started.code
+      and Shared.finish_poll never called
+  }
+
+  // The poll ends with the issuer's answer, or else as if there had been none.
+  claim Shared.finish_poll called
+  claim before Shared.finish_poll(_, outcome, _) {
+    outcome is :not_yet(:unavailable, _)
+      or any issuer.poll(_, _, _) returned answer { answer == outcome }
+  }
+
+  now = steady_now()
+  outcome = tasks.isolated(
+    () => issuer.poll(started.settings, started.code, now)
+  ) catch tasks.StopReport(_) {
+    PollOutcome.not_yet(:unavailable, 0s)
+  }
+
+  name = started.settings.name
+  Shared.finish_poll(started, outcome, steady_now())
+  match outcome {
+    :approved(_, _) => Log.line("account {name}: a device sign-in was approved")
+    :failed(problem) => log_failed_sign_in(name, problem)
+    :not_yet(_, _) => {}
+  }
+}
+
+fn log_failed_sign_in(name: Str, problem: Str) {
+  Log.line("account {name}: a device sign-in failed: {system.unquoted_line(problem)}")
+}
+
 fn log_if_sign_in_needed(index: Size, account: Account) {
   lack = Shared.lack(index) else return
   Log.line("account {account.name}: needs a sign-in: {system.unquoted_line(lack.text)}")
@@ -157,6 +221,14 @@ fn Writer.do_round(edit self, now: Moment) -> Bool {
     }
   }
 
+  claim before Outbox.add_device_calls(requests, polls) {
+    any Shared.begin_round(_) returned round {
+      identical(requests, round.code_requests)
+        and identical(polls, round.polls)
+        and was_saved(round.vault)
+    }
+  }
+
   claim before TokenFiles.publish(_, tokens, _) {
     any Shared.begin_round(_) returned round {
       tokens.held == round.tokens.held and was_saved(round.vault)
@@ -171,12 +243,18 @@ fn Writer.do_round(edit self, now: Moment) -> Bool {
   @vault_file.save(round.vault) catch e {
     problem = "the vault can't be saved: {e}"
     for job in take round.jobs { Shared.finish(job, :not_done(problem, 0s), now) }
+    for request in take round.code_requests {
+      Shared.finish_code_request(request, :failed(problem), now)
+    }
+
+    for unsent in take round.polls { Shared.finish_poll(unsent, :not_yet(:pending, 0s), now) }
     @vault_problem = problem
     return false
   }
 
   @vault_problem = none
   Outbox.add(take round.jobs)
+  Outbox.add_device_calls(take round.code_requests, take round.polls)
   if now >= @next_listing {
     @files.note_deletions()
     @next_listing = now + rest_after_listing

@@ -113,13 +113,14 @@ pub fn Device.repeat_poll(edit self, delay: Delay, retry_after: Duration, now: M
   }
 }
 
-// A poll in flight may still bring an approval, so that's waited for.
-pub fn Device.end_if_expired(edit self, now: Moment) {
+// Returns whether it did. A poll in flight may still bring an approval, so that's waited for.
+pub fn Device.end_if_expired(edit self, now: Moment) -> Bool {
   claim @is_poll_in_flight == old @is_poll_in_flight
 
-  if @stage is :polling(polling) and now >= polling.code.expires_at and not @is_poll_in_flight {
-    @end(:failed(issuer.code_expired))
-  }
+  :polling(polling) = @stage else return false
+  if @is_poll_in_flight or now < polling.code.expires_at { return false }
+  @end(:failed(issuer.code_expired))
+  true
 }
 
 // Ends the sign-in, if there is one. Any poll has to have been answered.

@@ -15,8 +15,8 @@ fn Device.poll_times(edit self, answers: [(Delay, Duration)]) -> List<Int> {
   for (delay, retry_after) in answers {
     now = @next_wake() else panic("the sign-in is open")
     expect @start_poll(now - 1ms) is none
-    @end_if_expired(now)
-    if @start_poll(now) is none { return times }
+    if @end_if_expired(now) { return times }
+    expect @start_poll(now) is not none
     times.push(now.seconds())
     @repeat_poll(delay, retry_after, now)
   }
@@ -44,11 +44,9 @@ test "a longer Retry-After lengthens one wait" {
 test "a code doesn't run out while its poll is in flight" {
   var device = with_code(code(2s, 3))
   expect device.start_poll(at(2)) is not none and device.start_poll(at(2)) is none
-  device.end_if_expired(at(9))
-  expect device.endings.is_empty()
+  expect not device.end_if_expired(at(9)) and device.endings.is_empty()
   device.repeat_poll(:pending, 0s, at(9))
-  device.end_if_expired(at(9))
-  expect device.endings.size == 1 and device.prompt() is none
+  expect device.end_if_expired(at(9)) and device.endings.size == 1 and device.prompt() is none
 }
 
 test "people share a sign-in until it ends, and its code is asked for once" {

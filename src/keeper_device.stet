@@ -38,7 +38,7 @@ pub fn Keeper.join_device_sign_in(edit self, account: Size, now: Moment) -> Tick
   claim keeps_accounts(old self, self)
 
   if @accounts[account].device_site is none { return none }
-  @devices[account].end_if_expired(now)
+  _ = @devices[account].end_if_expired(now)
   Ticket { account, number: @devices[account].join() }
 }
 
@@ -67,10 +67,16 @@ pub fn Keeper.finish_code_request(
   @devices[request.ticket.account].finish_request(request.ticket.number, outcome, now)
 }
 
-pub fn Keeper.end_expired_codes(edit self, now: Moment) {
+// Returns whether there were any.
+pub fn Keeper.end_expired_codes(edit self, now: Moment) -> Bool {
   claim keeps_accounts(old self, self)
 
-  for edit device in @devices { device.end_if_expired(now) }
+  var has_ended = false
+  for edit device in @devices {
+    if device.end_if_expired(now) { has_ended = true }
+  }
+
+  has_ended
 }
 
 pub fn Keeper.start_polls(edit self, now: Moment) -> List<Poll> {

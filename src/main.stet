@@ -37,6 +37,15 @@ claim never uses web.Http except [issuer.renew, issuer.request_code, issuer.poll
 claim never uses state.Shared.finish except [daemon.renew, daemon.Writer.do_round]
 claim never uses keeper.Keeper.finish except [state.Shared.finish]
 
+// The same goes for the calls of a device sign-in.
+claim never uses keeper.Keeper.start_code_requests except [state.Shared.begin_round]
+claim never uses keeper.Keeper.start_polls except [state.Shared.begin_round]
+claim never uses outbox.Outbox.add_device_calls except [daemon.Writer.do_round]
+claim never uses issuer.request_code except [daemon.request_code]
+claim never uses issuer.poll except [daemon.poll]
+claim never uses state.Shared.finish_poll except [daemon.poll, daemon.Writer.do_round]
+claim never uses keeper.Keeper.finish_poll except [state.Shared.finish_poll]
+
 // Keeps short-lived access tokens fresh for local programs.
 data Options {
   folder: cli.File,  // the folder that has config.json
@@ -49,15 +58,24 @@ type Command =
   | check                            // check config.json
   | run                              // keep the tokens fresh, until SIGTERM or Ctrl-C
   | status                           // list the accounts, and exit with 3 if one needs a sign-in
-  | sign_in(account: Text, Waiting)  // read a renewal token, and start using it
+  | sign_in(account: Text, SignIn)   // read a renewal token and start using it, or show a code
   | get(account: Text, Waiting)      // print a valid access token
   | replace(account: Text, Waiting)  // read an access token that didn't work, and print a newer one
 
+const default_wait: Wait = 60s
+
 data Waiting {
-  wait: Wait = 60s,  // how long to wait for a renewal
+  wait: Wait = default_wait,  // how long to wait for a renewal
 }
 
 Waiting is cli.Cli { wait as "--wait DURATION" }
+
+data SignIn {
+  device: Bool,  // read nothing, and show a code to enter in any browser
+  wait: Wait?,   // how long to wait (default: 60s, or with --device until the sign-in ends)
+}
+
+SignIn is cli.Cli { wait as "--wait DURATION" }
 
 type Wait = Duration where it >= 1s, "must be at least 1s"
 
@@ -91,14 +109,23 @@ fn run(folder: Path) -> u8 {
 }
 
 fn ask(folder: Path, request: Request) -> u8 {
-  reply = protocol.ask("{folder}/state/socket", request)
-  io.write_stdout(reply.output) catch e { return io.report(1, "keeper: the output was lost: {e}") }
+  reply = protocol.ask(
+    "{folder}/state/socket",
+    request,
+    output => io.write_stdout(output),
+  ) catch e {
+    return report_lost(e)
+  }
+
+  io.write_stdout(reply.output) catch e { return report_lost(e) }
   if reply.complaint is some(complaint) { Log.line("keeper: {system.unquoted_line(complaint)}") }
   reply.verdict.exit_code
 }
 
-fn ask_about(folder: Path, name: Str, action: Action, waiting: Waiting) -> u8 {
-  ask(folder, :about(AccountRequest { name, action, wait: waiting.wait }))
+fn report_lost(cause: io.Error) -> u8 { io.report(1, "keeper: the output was lost: {cause}") }
+
+fn ask_about(folder: Path, name: Str, action: Action, wait: Duration) -> u8 {
+  ask(folder, :about(AccountRequest { name, action, wait }))
 }
 
 // A token isn't an argument, since other users can see those.
@@ -115,14 +142,17 @@ fn main() -> u8 {
     :check => check()
     :run => run(folder)
     :status => ask(folder, :status)
-    :sign_in(account, waiting) => {
-      token = read_token() catch e { return io.report(2, "keeper: {e}") }
-      ask_about(folder, account, :sign_in(token), waiting)
+    :sign_in(account, how) if how.device => {
+      ask_about(folder, account, :device_sign_in, how.wait else forever)
     }
-    :get(account, waiting) => ask_about(folder, account, :get, waiting)
+    :sign_in(account, how) => {
+      token = read_token() catch e { return io.report(2, "keeper: {e}") }
+      ask_about(folder, account, :sign_in(token), how.wait else default_wait)
+    }
+    :get(account, waiting) => ask_about(folder, account, :get, waiting.wait)
     :replace(account, waiting) => {
       refused = read_token() catch e { return io.report(2, "keeper: {e}") }
-      ask_about(folder, account, :replace(refused), waiting)
+      ask_about(folder, account, :replace(refused), waiting.wait)
     }
   }
 }

@@ -111,3 +111,14 @@ test "any other device_url is a wrong config, as is one with a parent or no clie
     expect result.exit_code == 2 and result.stdout == "" and result.stderr.contains("device_url")
   })
 }
+
+test "--device is only for a sign-in, and needs a running keeper" {
+  scenarios.run(main, autostart: false, () => {
+    expect check_config(with_device_url("mail", `"https://login.example/device/code"`)).exit_code
+      == 0
+    idle = run_command("k sign-in mail --device")
+    expect idle.exit_code == 1 and idle.stdout == "" and idle.stderr.contains("running")
+    wrong = run_command("k get mail --device")
+    expect wrong.exit_code == 2 and wrong.stdout == "" and wrong.stderr.contains("--device")
+  })
+}

@@ -5,8 +5,9 @@ must not panic
 
 import tasks
 import ./demands { Answer, Demand, Trial, TrialAnswer }
-import ./issuer { Outcome }
-import ./keeper { Job, Keeper, SignIn }
+import ./device { Ending }
+import ./issuer { CodeOutcome, Outcome, PollOutcome }
+import ./keeper { CodeRequest, Job, Keeper, Poll, SignIn, Ticket }
 import ./published { Published }
 import ./schedule { one_more }
 import ./status { Report }
@@ -33,6 +34,11 @@ pub shared port Shared = State {
   answer,
   sign_in,
   answer_trial,
+  join_device_sign_in,
+  finish_code_request,
+  finish_poll,
+  prompt,
+  ending,
 }
 
 pub type State {
@@ -65,11 +71,13 @@ fn State.check(self, account: Size) {
 pub data Round {
   vault: Vault,
   jobs: List<Job>,
+  code_requests: List<CodeRequest>,
+  polls: List<Poll>,
   tokens: Tokens,
   successes: List<Int>,
   // How far the tokens' times are ahead of the machine's clock.
   lead: Duration,
-  // The keeper is stopping, and no renewal is left in flight.
+  // The keeper is stopping, and no renewal or poll is left in flight.
   is_last: Bool,
 }
 
@@ -101,11 +109,18 @@ fn State.begin_round(edit self, now: Moment) -> Round {
   }
 
   @is_dirty = false
+  if @keeper.end_expired_codes(now) { changed.wake_all() }
   jobs = if @is_stopping { List<Job>() } else { @keeper.start_due(now) }
-  is_last = @is_stopping and not @keeper.schedules.any(schedule => schedule.is_in_flight)
+  code_requests = if @is_stopping { List<CodeRequest>() } else { @keeper.start_code_requests() }
+  polls = if @is_stopping { List<Poll>() } else { @keeper.start_polls(now) }
+  is_last = @is_stopping
+    and not @keeper.schedules.any(schedule => schedule.is_in_flight)
+    and not @keeper.devices.any(device => device.is_poll_in_flight)
   Round {
     vault: @keeper.vault,
     jobs,
+    code_requests,
+    polls,
     tokens: @keeper.tokens,
     successes: @keeper.successes(),
     lead: @clock.lead,
@@ -162,6 +177,35 @@ fn State.sign_in(edit self, account: Size, token: Text) -> (SignIn, Trial)? fail
   (outcome, Trial { demand, undone_count: @keeper.undone.size })
 }
 
+fn State.join_device_sign_in(edit self, account: Size, now: Moment) -> Ticket?
+    fails UnknownAccount {
+  @check(account)
+  ticket = try @keeper.join_device_sign_in(account, now)
+  @note_change()
+  ticket
+}
+
+fn State.finish_code_request(
+  edit self,
+  take request: CodeRequest,
+  outcome: CodeOutcome,
+  now: Moment,
+) fails UnknownAccount {
+  @check(request.ticket.account)
+  @keeper.finish_code_request(request, outcome, now)
+  @note_change()
+}
+
+fn State.finish_poll(edit self, take poll: Poll, outcome: PollOutcome, now: Moment)
+    fails UnknownAccount {
+  claim if succeeds { Keeper.finish_poll called }
+  claim before Keeper.finish_poll(_, _, given, _) { given == outcome }
+
+  @check(poll.account)
+  @keeper.finish_poll(poll, outcome, now)
+  @note_change()
+}
+
 fn State.stop(edit self) {
   @is_stopping = true
   @note_change()
@@ -194,4 +238,16 @@ fn State.answer(self, demand: Demand, now: Moment) -> Answer? fails UnknownAccou
 fn State.answer_trial(self, trial: Trial, now: Moment) -> TrialAnswer? fails UnknownAccount {
   @check(trial.demand.account)
   trial.answer(@keeper, @shown, now)
+}
+
+// What the person has to do, while this sign-in is open and has its code.
+fn State.prompt(self, ticket: Ticket) -> Text? fails UnknownAccount {
+  @check(ticket.account)
+  device = @keeper.devices[ticket.account]
+  if ticket.number == device.endings.size { device.prompt() } else { none }
+}
+
+fn State.ending(self, ticket: Ticket) -> Ending? fails UnknownAccount {
+  @check(ticket.account)
+  @keeper.devices[ticket.account].endings.get(ticket.number)
 }

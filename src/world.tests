@@ -26,15 +26,33 @@ pub shared type Issuer {
   // How many tokens each account has had, and until when its last call is unanswered.
   pub counts: Map<Text, Int> = Map(),
   pub busy_until: Map<Text, Moment> = Map(),
+  // The reply from the device_url, and the replies to the next polls. Any others are pending.
+  pub code: Text = code_reply(`"expires_in": 600, "interval": 2`),
+  pub poll_replies: List<FakeResponse> = [],
+  // When each code was asked for, and when each poll came.
+  pub code_times: List<Moment> = [],
+  pub poll_times: List<Moment> = [],
 }
 
 pub Issuer is Peers {
   fn respond(edit self, request: PeerRequest) -> FakeResponse {
+    if request.route == ["POST", "device"] {
+      @code_times.push(request.at)
+      return FakeResponse { body: @code, delay_ms: @delay_ms }
+    }
+
     expect request.route == ["POST", @path]
     name = field(request, "client_id") else panic("each account has a client_id")
     if @delay_ms > 0 {
-      expect request.at >= (@busy_until.get(name) else request.at)  // Renewals never overlap.
+      expect request.at >= (@busy_until.get(name) else request.at)  // Its calls never overlap.
       @busy_until[name] = request.at + 1ms * @delay_ms
+    }
+
+    if field(request, "device_code") is some(code) {
+      expect code == device_code
+      @poll_times.push(request.at)
+      reply = if @poll_replies.is_empty() { pending() } else { @poll_replies.remove(0) }
+      return FakeResponse { ..reply, delay_ms: @delay_ms }
     }
 
     shown = field(request, "refresh_token") else field(request, "subject_token") else ""
@@ -67,6 +85,20 @@ pub fn error_reply(status: Int, code: Str) -> FakeResponse {
   FakeResponse { status, body: json.object().put("error", code).finish() }
 }
 
+pub const device_code = "secret-device-code"
+pub const prompt = "open https://login.example/device and enter WXYZ-1234"
+
+pub fn code_reply(more: Str) -> Text {
+  shown = `"user_code": "WXYZ-1234", "verification_uri": "https://login.example/device"`
+  "\{\"device_code\": \"{device_code}\", {shown}, {more}\}"
+}
+
+pub fn pending() -> FakeResponse { error_reply(400, "authorization_pending") }
+
+pub fn approval() -> FakeResponse {
+  FakeResponse { body: `{"access_token": "B1", "expires_in": 3600, "refresh_token": "S1"}` }
+}
+
 fn field(request: PeerRequest, name: Str) -> Text? {
   web.form_decode(
     try request.body.split('&').filter_map(pair => pair.strip_prefix("{name}=")).first()
@@ -83,11 +115,11 @@ pub fn child_entry(name: Str, parent: Str) -> Text { entry(name).put("parent", p
 fn config_text(entries: [Text]) -> Text { json.object().raw_list("accounts", entries).finish() }
 
 // `mail` and `docs` have been signed in to, but the keeper isn't running yet. `inbox` is a child of
-// `mail`, and `label` is a child of `inbox`.
+// `mail`, and `label` is a child of `inbox`. Only `mail` has a device_url.
 pub fn with_accounts(scene: fn()) {
   saved = `{"credentials": {"mail": {"held": "mail-renewal-0"}, "docs": {"held": "docs-renewal"}}}`
   text = config_text([
-    entry("mail").finish(),
+    entry("mail").put("device_url", "{peer_address("issuer")}/device").finish(),
     child_entry("inbox", "mail"),
     child_entry("label", "inbox"),
     entry("docs").put("single_use", false).put("client_secret", "docs-secret").finish(),

@@ -1,0 +1,126 @@
+// Signing in with a code. Once the keeper has started, `mail` has mail-access-1 and mail-renewal-1.
+import server/scenarios {
+  CommandResult, FakeResponse, HostProcess, Peers, becomes_true, remove_file, run_command, set_peer,
+  start_command, wait,
+}
+import ./world {
+  Issuer, approval, clock, code_reply, error_reply, pending, prompt, start_keeper, token_of,
+  with_accounts,
+}
+
+with scenarios, Peers = Issuer {}
+
+// Its input is left open, so it would hang if it read any.
+fn start_sign_in() -> HostProcess { start_command("k sign-in mail --device") }
+
+fn sign_in() -> CommandResult { run_command("k sign-in mail --device") }
+fn refuse(token: Str) -> CommandResult { run_command("k replace mail", input: token) }
+fn mail_status() -> Text { run_command("k status").stdout.lines()[0] }
+
+const signed_in = CommandResult { stdout: "{prompt}\nsigned in to mail\n" }
+
+fn has_failed(result: CommandResult, word: Str) -> Bool {
+  result.exit_code == 1 and result.stdout == "{prompt}\n" and result.stderr.contains(word)
+}
+
+fn seconds_since_code(time: Moment) -> Int { (time - Peers.code_times[0]).seconds() }
+fn poll_seconds() -> List<Int> { Peers.poll_times.map(time => seconds_since_code(time)) }
+
+// Whether `mail` still has the tokens that it started with. This uses them up.
+fn is_unharmed() -> Bool {
+  mail_status().words().get(1) == "ok"
+    and run_command("k get mail").stdout == "mail-access-1\n"
+    and refuse("mail-access-1").stdout == "mail-access-2\n"
+    and Peers.received["issuer"] == ["mail-renewal-0", "mail-renewal-1"]
+}
+
+test "a first sign-in shows its code at once, and its approval serves the family" {
+  with_accounts(() => {
+    remove_file("k/state/vault.json")
+    _ = start_command("k run")
+    wait(1s)
+    before = run_command("k get mail")
+    Peers.poll_replies = [pending(), error_reply(200, "authorization_pending"), approval()]
+    command = start_sign_in()
+    wait(200ms)
+    expect command.stdout() == "{prompt}\n"
+    expect before.exit_code == 3 and run_command("k get mail") == before
+    expect run_command("k status").exit_code == 3
+
+    expect command.wait_for_exit(7s) == 0 and command.stdout() == signed_in.stdout
+    expect poll_seconds() == [2, 4, 6] and token_of("mail") == "B1"
+    expect run_command("k get mail").stdout == "B1\n"
+    expect run_command("k get inbox").stdout == "inbox-access-1\n"
+    wait(1m)
+    expect not Peers.received.has("issuer") and Peers.poll_times.size == 3
+  })
+}
+
+test "polls slow down as they're told, until the sign-in is denied or its code runs out" {
+  with_accounts(() => {
+    _ = start_keeper()
+    (life, word, polls, end): (Int, Str, [Int], Int) =
+      each((600, "denied", [5, 15, 35, 55][..], 55), (30, "expired", [5, 15][..], 30))
+    Peers.code = code_reply("\"expires_in\": {life}")
+    Peers.poll_replies = [
+      error_reply(400, "slow_down"),
+      FakeResponse { status: 503 },
+      pending(),
+      error_reply(400, "access_denied"),
+    ]
+
+    expect has_failed(sign_in(), word) and seconds_since_code(clock() + 100ms) == end
+    wait(1m)
+    expect poll_seconds() == polls and is_unharmed()
+  })
+}
+
+test "only a given --wait limits the command" {
+  with_accounts(() => {
+    _ = start_keeper()
+    Peers.code = code_reply(`"expires_in": 900, "interval": 300`)
+    Peers.poll_replies = [pending(), approval()]
+    expect sign_in() == signed_in and poll_seconds() == [300, 600]
+  })
+}
+
+test "a sign-in that gets no code says why, and isn't tried again" {
+  with_accounts(() => {
+    _ = start_keeper()
+    expect run_command("k sign-in {each("docs", "inbox", "nobody")} --device").exit_code == 2
+
+    Peers.code = code_reply(`"interval": 2`)
+    result = sign_in()
+    expect result.exit_code == 1 and result.stdout == "" and result.stderr.contains("expires_in")
+    set_peer("issuer", :status(503))
+    expect sign_in().stderr.contains("the issuer answered 503")
+    set_peer("issuer", :ok)
+    wait(1m)
+    expect Peers.code_times.size == 1 and Peers.poll_times.is_empty() and is_unharmed()
+  })
+}
+
+test "an approval with no refresh_token changes nothing" {
+  with_accounts(() => {
+    _ = start_keeper()
+    Peers.poll_replies = [FakeResponse { body: `{"access_token": "B1", "expires_in": 3600}` }]
+    expect has_failed(sign_in(), "refresh_token") and is_unharmed()
+  })
+}
+
+test "an approval with no access token goes on as if its refresh_token had been pasted" {
+  with_accounts(() => {
+    _ = start_keeper()
+    Peers.poll_replies = [FakeResponse { body: `{"refresh_token": "S1"}` }]
+    works = each(true, false)
+    if not works { Peers.revoked.add("S1") }
+    result = sign_in()
+    expect Peers.received["issuer"] == ["mail-renewal-0", "S1"]
+    if works {
+      expect result == signed_in and token_of("mail") == "mail-access-2"
+    } else {
+      expect has_failed(result, "the earlier sign-in is kept")
+      expect becomes_true(2s, () => Peers.received["issuer"].last() == "mail-renewal-1")
+    }
+  })
+}
