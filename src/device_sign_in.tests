@@ -46,6 +46,7 @@ test "a first sign-in shows its code at once, and its approval serves the family
     expect command.stdout() == "{prompt}\n"
     expect before.exit_code == 3 and run_command("k get mail") == before
     expect run_command("k status").exit_code == 3
+    expect mail_status().ends_with("  nobody has signed in yet; {prompt}")
 
     expect command.wait_for_exit(7s) == 0 and command.stdout() == signed_in.stdout
     expect poll_seconds() == [2, 4, 6] and token_of("mail") == "B1"
@@ -122,5 +123,39 @@ test "an approval with no access token goes on as if its refresh_token had been 
       expect has_failed(result, "the earlier sign-in is kept")
       expect becomes_true(2s, () => Peers.received["issuer"].last() == "mail-renewal-1")
     }
+  })
+}
+
+test "a poll only adds the code to the status, whether it's in flight or has failed" {
+  with_accounts(() => {
+    _ = start_keeper()
+    wait(1s)
+    before = run_command("k status").stdout
+    line = mail_status()
+    Peers.delay_ms = 3000
+    Peers.poll_replies = [FakeResponse { status: 500 }, error_reply(400, "invalid_grant")]
+    command = start_sign_in()
+    wait(3500ms)
+    for _ in 0..11 {
+      expect run_command("k status")
+        == CommandResult { stdout: before.replace(line, "{line}; {prompt}") }
+      wait(1s)
+    }
+
+    expect command.wait_for_exit(1s) == 1 and run_command("k status").stdout == before
+  })
+}
+
+test "a poll in flight doesn't keep a program from being sent for a person" {
+  with_accounts(() => {
+    Peers.revoked.add("mail-renewal-0")
+    _ = start_command("k run")
+    wait(1s)
+    command = each("get mail", "get label", "replace mail")
+    before = run_command("k {command} --wait 1s", input: "old")
+    Peers.delay_ms = 3000
+    _ = start_sign_in()
+    expect becomes_true(6s, () => Peers.poll_times.size == 1)
+    expect before.exit_code == 3 and run_command("k {command} --wait 1s", input: "old") == before
   })
 }

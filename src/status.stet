@@ -13,7 +13,10 @@ pub fn report(keeper: Keeper, shown: Published, now: Moment, lead: Duration) -> 
   for index, account in keeper.accounts {
     (state, reason) = describe(keeper, shown, index, now, lead)
     expiry = shown.tokens.held[index].map(access => "{access.expires_at - lead}") else "-"
-    rows.push([account.name, state.word, expiry, reason])
+
+    // This isn't part of `describe`, whose reasons are also in the commands' complaints.
+    prompt = keeper.devices[index].prompt().map(text => "; {text}") else ""
+    rows.push([account.name, state.word, expiry, "{reason}{prompt}"])
     if state is :needs_sign_in { needs_sign_in = true }
   }
 
