@@ -1,11 +1,13 @@
 // Signing in with a code. Once the keeper has started, `mail` has mail-access-1 and mail-renewal-1.
+import sim
+import tasks
 import server/scenarios {
-  CommandResult, FakeResponse, HostProcess, Peers, becomes_true, remove_file, run_command, set_peer,
-  start_command, wait,
+  CommandResult, FakeResponse, HostProcess, Peers, becomes_true, checkpoint, read_file, remove_file,
+  run_command, set_peer, start_command, wait,
 }
 import ./world {
-  Issuer, approval, clock, code_reply, error_reply, pending, prompt, start_keeper, token_of,
-  with_accounts,
+  Issuer, approval, clock, code_reply, device_code, error_reply, pending, prompt, start_keeper,
+  token_of, with_accounts,
 }
 
 with scenarios, Peers = Issuer {}
@@ -157,5 +159,88 @@ test "a poll in flight doesn't keep a program from being sent for a person" {
     _ = start_sign_in()
     expect becomes_true(6s, () => Peers.poll_times.size == 1)
     expect before.exit_code == 3 and run_command("k {command} --wait 1s", input: "old") == before
+  })
+}
+
+test "ten commands share one code, and the sign-in outlives them" {
+  with_accounts(() => {
+    _ = start_keeper()
+    Peers.poll_replies = List.filled(9, pending()) + [approval()]
+    results = tasks.map_index(10, _ => run_command("k sign-in mail --device --wait 3s"))
+    expect results.all(result => has_failed(result, "hasn't been approved yet"))
+    wait(18s)
+    expect Peers.code_times.size == 1 and poll_seconds() == List.filled_by(10, i => 2 * i + 2)
+    expect run_command("k get mail").stdout == "B1\n"
+  })
+}
+
+test "people who wait together get the same result, in any order" {
+  sim.set_max_delay(100ms)  // After a longer pause, a command would rightly begin a new sign-in.
+  with_accounts(() => {
+    _ = start_keeper()
+    is_approved = each(true, false)
+    Peers.poll_replies = [if is_approved { approval() } else { error_reply(400, "access_denied") }]
+    results = simulate(only: [], () => tasks.map_index(3, _ => sign_in()))
+    expect results.all(result => {
+      if is_approved { result == signed_in } else { has_failed(result, "denied") }
+    })
+
+    expect Peers.code_times.size == 1 and Peers.poll_times.size == 1
+  })
+}
+
+// The fake issuer checks that no two of an account's calls overlap.
+test "renewals go on between slow polls, and none overwrites the approval" {
+  with_accounts(() => {
+    var process = start_keeper()
+    Peers.delay_ms = 3000
+    _ = start_sign_in()
+    for count in 1..=6 {
+      expect refuse("mail-access-{count}") == CommandResult { stdout: "mail-access-{count + 1}\n" }
+    }
+
+    expect Peers.poll_times.size >= 3
+    Peers.poll_replies = [approval()]
+    expect becomes_true(10s, () => token_of("mail") == "B1")
+    if each(false, true) {
+      process.signal(:kill)
+      Peers.busy_until.clear()  // A killed keeper's calls no longer count as in flight.
+      process = start_keeper()
+      wait(1s)
+    }
+
+    expect refuse("B1").exit_code == 0 and Peers.received["issuer"][7..] == ["S1"]
+  })
+}
+
+test "a program that refuses a token during the approving poll is given the new one" {
+  with_accounts(() => {
+    _ = start_keeper()
+    Peers.delay_ms = 3000
+    Peers.poll_replies = [approval()]
+    _ = start_sign_in()
+    expect becomes_true(6s, () => Peers.poll_times.size == 1)
+    expect refuse("mail-access-1").stdout == "B1\n"
+    wait(1m)
+    expect Peers.received["issuer"] == ["mail-renewal-0"]
+  })
+}
+
+test "the device code only goes to the issuer, and the user code only to the person" {
+  with_accounts(() => {
+    since = checkpoint()
+    process = start_keeper()
+    echo = error_reply(each(200, 400), "{device_code} WXYZ-1234")
+    Peers.poll_replies = [FakeResponse { ..echo, status: 500 }, each(echo, approval())]
+    command = start_sign_in()
+    wait(3s)
+    var shown = mail_status(), saved = read_file("k/state/vault.json") else ""
+    expect command.wait_for_exit(5s) is not none
+    shown += command.stdout()
+    saved += read_file("k/state/vault.json") else ""
+    logged = process.stdout() + process.stderr() + command.stderr()
+    expect since.places_reached(device_code) == [:peer("issuer")]
+    expect not (shown + saved + logged).contains(device_code)
+    expect not (saved + logged).contains("WXYZ-1234")
   })
 }
