@@ -113,6 +113,12 @@ pub fn Device.repeat_poll(edit self, delay: Delay, retry_after: Duration, now: M
   }
 }
 
+pub fn Device.hold_poll_until(edit self, time: Moment) {
+  claim @is_poll_in_flight == old @is_poll_in_flight
+
+  if edit @stage is :polling(polling) { polling.next_poll = max(polling.next_poll, time) }
+}
+
 // Returns whether it did. A poll in flight may still bring an approval, so that's waited for.
 pub fn Device.end_if_expired(edit self, now: Moment) -> Bool {
   claim @is_poll_in_flight == old @is_poll_in_flight

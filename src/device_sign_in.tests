@@ -244,3 +244,49 @@ test "the device code only goes to the issuer, and the user code only to the per
     expect not (saved + logged).contains("WXYZ-1234")
   })
 }
+
+fn paste(token: Str) -> CommandResult { run_command("k sign-in mail", input: token) }
+
+test "a pasted sign-in ends it, unless the keeper refuses that" {
+  with_accounts(() => {
+    _ = start_keeper()
+    command = start_sign_in()
+    wait(3s)
+    expect paste("mail-renewal-0").exit_code == 2 and command.wait_for_exit(2s) is none
+    expect paste("typed").exit_code == 0 and command.wait_for_exit(1s) == 1
+    wait(1m)
+    expect poll_seconds() == [2, 4] and not mail_status().contains(prompt)
+  })
+}
+
+test "a pasted sign-in waits for the poll in flight, whose approval is then the earlier token" {
+  with_accounts(() => {
+    _ = start_keeper()
+    Peers.delay_ms = 3000
+    is_approved = each(true, false)
+    if is_approved { Peers.poll_replies = [approval()] }
+    command = start_sign_in()
+    expect becomes_true(6s, () => Peers.poll_times.size == 1)
+
+    Peers.revoked.add("typo")
+    expect paste("typo").stderr.contains("the earlier sign-in is kept")
+    expect command.exit_code() == if is_approved { 0 } else { 1 }
+    wait(1m)
+    kept = if is_approved { "S1" } else { "mail-renewal-1" }
+    expect Peers.received["issuer"][1..] == ["typo", kept] and Peers.poll_times.size == 1
+  })
+}
+
+test "a pasted sign-in gets its turn, though a poll or a renewal is always due" {
+  sim.set_max_delay(10ms)
+  with_accounts(() => {
+    Peers.lives["mail"] = 4
+    Peers.delay_ms = 3000
+    _ = start_command("k run")
+    wait(1s)
+    _ = start_sign_in()
+    expect becomes_true(10s, () => Peers.poll_times.size == 1)
+    simulate(only: [], () => { _ = run_command("k sign-in mail --wait 10s", input: "typed") })
+    expect Peers.consumed.has("typed")
+  })
+}

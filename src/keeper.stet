@@ -302,6 +302,7 @@ pub fn Keeper.finish(edit self, take job: Job, outcome: Outcome, now: Moment) {
     @schedules[job.account].record_failure(now, outcome.retry_after())
   }
 
+  @devices[job.account].hold_poll_until(now + rest_before_poll)
   if outcome.problem() is some(problem) {
     @problems[job.account] = problem
   } else {
@@ -361,18 +362,30 @@ pub fn Keeper.refuse(edit self, account: Size, token: Str) -> Bool {
   is_latest
 }
 
-// `busy` means that a renewal is in flight, whose result would overwrite the new token.
+// `busy` means that a renewal or a poll is in flight, whose result would overwrite the new token.
 pub type SignIn = accepted | busy | is_child | repeated
 
 pub fn Keeper.sign_in(edit self, account: Size, token: Str) -> SignIn {
   require account < @accounts.size
-  claim if (old self).is_in_flight(account) { @vault.credentials == (old @vault).credentials }
+  claim if (old self).is_in_flight(account) or (old self).is_polling(account) {
+    @vault.credentials == (old @vault).credentials
+  }
+
+  // It ends the account's device sign-in, unless it's refused.
+  claim if result is :accepted {
+    @devices[account].stage is :idle
+  } else {
+    identical(@devices, old @devices)
+  }
+
   claim if result is :accepted { @vault.credential(@accounts[account].name) == :held(token) }
   claim changes_only(@accounts[account].name, old @vault, @vault)
 
   if @accounts[account].kind is :child(_) { return :is_child }
-  if @schedules[account].is_in_flight { return :busy }
-  if @try_token(account, token) { :accepted } else { :repeated }
+  if @schedules[account].is_in_flight or @devices[account].is_poll_in_flight { return :busy }
+  if not @try_token(account, token) { return :repeated }
+  @devices[account].end(:failed("a token was pasted instead"))
+  :accepted
 }
 
 // Puts a new renewal token on trial. Returns false if the vault refuses it.

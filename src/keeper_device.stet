@@ -1,6 +1,9 @@
 // How the keeper fits device sign-ins in between its renewals.
 part of keeper
 
+// Without a rest after each renewal, polls and renewals could keep a pasted sign-in out for good.
+const rest_before_poll = 100ms
+
 // One account's sign-in with a code, by its number there.
 pub data Ticket { account: Size, number: Size }
 

@@ -62,7 +62,7 @@ pub Issuer is Peers {
     if @refusals.get(shown) is some(refusal) { return refusal }
     has_expired = @expiries.get(shown) is some(expiry) and expiry <= request.at
     if has_expired or @revoked.has(shown) {
-      return FakeResponse { status: 400, body: `{"error": "invalid_grant"}` }
+      return FakeResponse { status: 400, body: `{"error": "invalid_grant"}`, delay_ms: @delay_ms }
     }
 
     @counts.increment(name)
