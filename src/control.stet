@@ -33,6 +33,15 @@ fn serve_caller(caller: net.Conn, accounts: [Account]) {
 
   request = tasks.limit_waits(patience, () => protocol.receive<Request>(caller))
 
+  // A poll that's in flight when the keeper is stopped may be approved, and the person is told.
+  if request is :about(asked) and asked.action is :device_sign_in {
+    tasks.uncanceled(forever, () => respond(caller, request, accounts))
+  } else {
+    respond(caller, request, accounts)
+  }
+}
+
+fn respond(caller: net.Conn, request: Request, accounts: [Account]) {
   // There's only room for so many callers, so one that hangs up has to stop waiting.
   (answered, _) = tasks.race(
     () => some(answer(caller, request, accounts)) catch UnknownAccount(e) {
@@ -106,8 +115,9 @@ fn sign_in_with_code(caller: net.Conn, account: Size, accounts: [Account]) -> Re
   })
 
   if Shared.prompt(ticket) is some(prompt) {
-    // If the caller has gone, `serve_caller` finds out, and ends the wait.
-    protocol.send(caller, Reply { verdict: :waiting, output: "{prompt}\n" }) catch _ {}
+    // If the caller has gone, `respond` finds out, and ends the wait.
+    reply = Reply { verdict: :waiting, output: "{prompt}\n" }
+    tasks.limit_waits(patience, () => protocol.send(caller, reply)) catch _ {}
   }
 
   match changed.wait_for_item(() => Shared.ending(ticket)) {
@@ -142,6 +152,10 @@ fn wait_for_trial(trial: Trial, accounts: [Account]) -> Reply {
         verdict: :failed,
         complaint: "{name}'s new token {fate}, so the earlier sign-in is kept",
       }
+    }
+    :ok(:stopped) => Reply {
+      verdict: :failed,
+      complaint: "{name} has no new token yet: the keeper was stopped",
     }
     :done | :not_yet => no_token_yet(account, accounts)
   }

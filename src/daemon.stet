@@ -57,14 +57,20 @@ pub fn run(state_folder: Path, token_folder: Path, accounts: [Account]) {
     _ = tasks.all(
       // Canceling a renewal could lose its replacement, so these are left to end by themselves.
       () => tasks.uncanceled(forever, () => keep_fresh(edit writer)),
-      () => {
-        control.serve(listener, accounts)
-        Net.close(listener)
-        Log.line("stopping once the renewals in flight have been saved")
-        Shared.stop()
-      },
+      () => tasks.cancel_when(
+        () => control.serve(listener, accounts),
+        () => stop_when_canceled(listener),
+      ),
     )
   }
+}
+
+// This can't wait for `serve` to return, since some of its callers wait for the keeper to stop.
+fn stop_when_canceled(listener: net.Conn) {
+  _ = tasks.sleep(forever)
+  Net.close(listener)
+  Log.line("stopping once the renewals in flight have been saved")
+  Shared.stop()
 }
 
 fn keep_fresh(edit writer: Writer) {

@@ -65,7 +65,8 @@ pub fn Demand.answer(self, keeper: Keeper, shown: Published, now: Moment) -> Ans
 pub data Trial { demand: Demand, undone_count: Size }
 
 // `undone` means that the account has gone back to the earlier sign-in, and can renew with it.
-pub type TrialAnswer = answered(Answer) | undone(was_rejected: Bool)
+// `stopped` means that the keeper is stopping, and has no token for it.
+pub type TrialAnswer = answered(Answer) | undone(was_rejected: Bool) | stopped
 
 // Returns none while it's worth waiting. A token that the earlier sign-in has brought since doesn't
 // count.

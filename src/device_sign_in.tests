@@ -2,8 +2,8 @@
 import sim
 import tasks
 import server/scenarios {
-  CommandResult, FakeResponse, HostProcess, Peers, becomes_true, checkpoint, read_file, remove_file,
-  run_command, set_peer, start_command, wait,
+  CommandResult, FakeResponse, HostProcess, Peers, becomes_true, checkpoint, power_loss, read_file,
+  remove_file, run_command, set_peer, start_command, wait,
 }
 import ./world {
   Issuer, approval, clock, code_reply, device_code, error_reply, pending, prompt, start_keeper,
@@ -288,5 +288,55 @@ test "a pasted sign-in gets its turn, though a poll or a renewal is always due" 
     expect becomes_true(10s, () => Peers.poll_times.size == 1)
     simulate(only: [], () => { _ = run_command("k sign-in mail --wait 10s", input: "typed") })
     expect Peers.consumed.has("typed")
+  })
+}
+
+test "a stop ends the sign-in, once its poll in flight has been answered and saved" {
+  with_accounts(() => {
+    process = start_keeper()
+    Peers.delay_ms = 3000
+    (reply, exit_code, token, next) = each(
+      (approval(), 0, "B1", "S1"),
+      (pending(), 1, "mail-access-1", "mail-renewal-1"),
+      (FakeResponse { body: `{"refresh_token": "S1"}` }, 1, "mail-access-1", "S1"),
+    )
+
+    Peers.poll_replies = [reply]
+    command = start_sign_in()
+    expect becomes_true(6s, () => Peers.poll_times.size == 1)
+    process.signal(:term)
+    expect command.wait_for_exit(2s) is none and run_command("k status").stderr.contains("running?")
+    expect process.wait_for_exit(2s) == 0 and command.wait_for_exit(1s) == exit_code
+
+    power_loss()
+    _ = start_keeper()
+    wait(1m)
+    expect run_command("k get mail").stdout == "{token}\n" and Peers.poll_times.size == 1
+    expect refuse(token).exit_code == 0 and Peers.received["issuer"][1..] == [next]
+  })
+}
+
+test "a stop doesn't wait for a code, or for the next poll" {
+  with_accounts(() => {
+    process = start_keeper()
+    if each(true, false) { set_peer("issuer", :stall) }
+    command = start_sign_in()
+    wait(1s)
+    process.signal(:term)
+    expect process.wait_for_exit(500ms) == 0 and command.wait_for_exit(500ms) == 1
+    expect command.stderr().contains("the keeper was stopped") and Peers.poll_times.is_empty()
+  })
+}
+
+test "a command that hangs up is dropped, and its sign-in goes on" {
+  with_accounts(() => {
+    process = start_keeper()
+    Peers.delay_ms = 3000
+    Peers.poll_replies = [approval()]
+    command = start_sign_in()
+    wait(each(1s, 4s))
+    command.signal(each(:int, :kill))
+    expect becomes_true(500ms, () => process.stderr().contains("a caller wasn't answered"))
+    expect becomes_true(10s, () => token_of("mail") == "B1")
   })
 }

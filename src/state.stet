@@ -236,8 +236,11 @@ fn State.answer(self, demand: Demand, now: Moment) -> Answer? fails UnknownAccou
 }
 
 fn State.answer_trial(self, trial: Trial, now: Moment) -> TrialAnswer? fails UnknownAccount {
-  @check(trial.demand.account)
-  trial.answer(@keeper, @shown, now)
+  account = trial.demand.account
+  @check(account)
+  if trial.answer(@keeper, @shown, now) is some(answer) { return answer }
+  is_published = @shown.successes[account] >= @keeper.schedules[account].successes
+  if @is_stopping and is_published { :stopped } else { none }
 }
 
 // What the person has to do, while this sign-in is open and has its code.
@@ -249,5 +252,11 @@ fn State.prompt(self, ticket: Ticket) -> Text? fails UnknownAccount {
 
 fn State.ending(self, ticket: Ticket) -> Ending? fails UnknownAccount {
   @check(ticket.account)
-  @keeper.devices[ticket.account].endings.get(ticket.number)
+  device = @keeper.devices[ticket.account]
+  if device.endings.get(ticket.number) is some(ending) { return ending }
+  if @is_stopping and not device.is_poll_in_flight {
+    :failed("the keeper was stopped")
+  } else {
+    none
+  }
 }
