@@ -1,11 +1,11 @@
-// The machine's clock is set back while the keeper runs.
+// The machine's clock is set back, or forward, while the keeper runs.
 import server/scenarios {
   Behavior, Peers, becomes_true, checkpoint, move_clock, run_command, set_peer, set_peer_behavior,
-  wait,
+  start_command, wait,
 }
 import ./world {
-  Issuer, are_files_in_order, clock, entry, published, start_keeper, start_with, token_of,
-  with_accounts,
+  Issuer, are_files_in_order, clock, code_reply, entry, published, start_keeper, start_with,
+  token_of, with_accounts,
 }
 
 with scenarios, Peers = Issuer {}
@@ -106,5 +106,19 @@ test "however the clock is set back, a token's life is counted in real time" (
         expect Peers.counts["mail"] > (age - 15s) / 150s
       }
     }
+  })
+}
+
+test "no step of the clock moves a poll" {
+  with_accounts(() => {
+    _ = start_keeper()
+    Peers.code = code_reply(`"expires_in": 600, "interval": 20`)
+    _ = start_command("k sign-in mail --device")
+    wait(1s)
+    move_clock(each(10s, 5m, -10s, -5m))
+    wait(18s)
+    expect Peers.poll_times.is_empty()
+    wait(2s)
+    expect Peers.poll_times.size == 1
   })
 }

@@ -82,6 +82,15 @@ pub fn Keeper.end_expired_codes(edit self, now: Moment) -> Bool {
   has_ended
 }
 
+// The clock has stepped forward. That time may not have passed for the issuer.
+pub fn Keeper.postpone_polls(edit self, step: Duration) {
+  claim keeps_accounts(old self, self)
+
+  for edit device in @devices {
+    if device.stage is :polling(polling) { device.hold_poll_until(polling.next_poll + step) }
+  }
+}
+
 pub fn Keeper.start_polls(edit self, now: Moment) -> List<Poll> {
   claim keeps_accounts(old self, self)
 

@@ -90,8 +90,9 @@ pub fn State.new(take keeper: Keeper, started: Reading) -> State {
 pub fn steady_now() -> Moment { Shared.time_at(Reading.now()) }
 
 fn State.time_at(edit self, reading: Reading) -> Moment {
-  lead = @clock.lead
+  (lead, booted_at) = (@clock.lead, @clock.booted_at)
   now = @clock.time_at(reading)
+  if @clock.booted_at > booted_at { @keeper.postpone_polls(@clock.booted_at - booted_at) }
   if @clock.lead != lead { @note_change() }  // The times in the files have to move too.
   now
 }

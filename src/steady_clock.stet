@@ -16,8 +16,8 @@ pub fn Reading.now() -> Reading {
 }
 
 pub type SteadyClock {
-  // When the machine started, by this clock.
-  booted_at: Moment,
+  // When the machine started, by this clock. A step forward moves it.
+  pub readonly booted_at: Moment,
   // How far the machine's date has been set back in all, and so how far this clock is ahead of it.
   pub readonly lead: Duration = 0s,
 }
