@@ -3,7 +3,7 @@ import sim
 import tasks
 import server/scenarios {
   CommandResult, FakeResponse, HostProcess, Peers, becomes_true, checkpoint, power_loss, read_file,
-  remove_file, run_command, set_peer, start_command, wait,
+  remove_file, run_command, set_disk_fault, set_peer, start_command, wait,
 }
 import ./world {
   Issuer, approval, clock, code_reply, device_code, error_reply, pending, prompt, start_keeper,
@@ -338,5 +338,62 @@ test "a command that hangs up is dropped, and its sign-in goes on" {
     command.signal(each(:int, :kill))
     expect becomes_true(500ms, () => process.stderr().contains("a caller wasn't answered"))
     expect becomes_true(10s, () => token_of("mail") == "B1")
+  })
+}
+
+test "an approval isn't published or reported until it can be saved" {
+  with_accounts(() => {
+    _ = start_keeper()
+    Peers.poll_replies = [approval()]
+    command = start_sign_in()
+    wait(1s)
+    set_disk_fault(:full)
+    expect command.wait_for_exit(10s) is none and Peers.poll_times.size == 1
+    expect run_command("k get mail").stdout == "mail-access-1\n"
+    expect sign_in().stderr.contains("the vault can't be saved") and Peers.code_times.size == 1
+
+    set_disk_fault(:ok)
+    expect command.wait_for_exit(2s) == 0 and token_of("mail") == "B1"
+  })
+}
+
+// `is_joined` has another person begin to wait just after this answer.
+type Pace = pending | slow_down | busy | broken | dropped
+type Seconds = Int where 0 <= it <= 30
+data Answer { pace: Pace, retry_after: Seconds?, is_joined: Bool }
+type Answers = List<Answer> where it.size <= 5
+
+test "each poll comes when the issuer asked for it, whoever is waiting" (
+  interval: Seconds,
+  answers: Answers,
+) {
+  set_time_limit(120s)
+  with_accounts(() => {
+    _ = start_keeper()
+    Peers.code = code_reply("\"expires_in\": 3000, \"interval\": {interval}")
+    _ = start_sign_in()
+    var current = if interval < 1 { 5 } else { Int(interval) }
+    var gap = current
+    for count, answer in answers {
+      reply = match answer.pace {
+        :pending => pending()
+        :slow_down => error_reply(400, "slow_down")
+        :busy => FakeResponse { status: 429 }
+        :broken => FakeResponse { status: 502 }
+        :dropped => FakeResponse { status: 0 }
+      }
+
+      var headers = List<(Text, Text)>()
+      if answer.retry_after is some(seconds) { headers.push(("retry-after", "{seconds}")) }
+      Peers.poll_replies = [FakeResponse { ..reply, headers }]
+      expect becomes_true(1s * (gap + 1), () => Peers.poll_times.size > count)
+      times = Peers.code_times + Peers.poll_times
+      expect times.size == count + 2 and times[count + 1] - times[count] >= 1s * gap
+      if answer.is_joined { _ = start_sign_in() }
+
+      if answer.pace is :slow_down { current += 5 }
+      if answer.pace is :busy | :broken | :dropped { current *= 2 }
+      gap = if answer.pace is :dropped { current } else { max(current, answer.retry_after else 0) }
+    }
   })
 }

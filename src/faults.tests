@@ -5,7 +5,8 @@ import server/scenarios {
   wait,
 }
 import ./world {
-  Issuer, are_files_in_order, is_fresh, names, start_keeper, token_of, with_accounts,
+  Issuer, approval, are_files_in_order, code_reply, error_reply, is_fresh, names, start_keeper,
+  token_of, with_accounts,
 }
 
 with scenarios, Peers = Issuer {}
@@ -97,6 +98,39 @@ test "whatever fails, a mistyped sign-in doesn't cost the earlier token" {
 
     cut_power_and_check("mail-access-1")
     expect was_kept("mail-renewal-1")
+    recover()
+  })
+}
+
+test "whatever fails, an approval's access token is only seen once its renewal token is saved" {
+  set_time_limit(120s)
+  with_accounts(() => {
+    _ = start_keeper()
+    Peers.code = code_reply(`"expires_in": 600, "interval": 1`)
+    Peers.poll_replies = [approval()]
+    result = simulate(() => run_command("k sign-in mail --device --wait 5s"))
+    was_published = token_of("mail") == "B1"
+    expect are_files_in_order()
+    power_loss()
+    if was_published or result.exit_code == 0 {
+      expect was_kept("S1") and not (read_file("k/state/vault.json") else "").contains("renewal-1")
+    }
+
+    recover()
+  })
+}
+
+test "whatever fails, a device sign-in that's denied costs nothing" {
+  set_time_limit(120s)
+  with_accounts(() => {
+    _ = start_keeper()
+    wait(1s)
+    saved = read_file("k/state/vault.json")
+    Peers.code = code_reply(`"expires_in": 600, "interval": 1`)
+    Peers.poll_replies = [error_reply(400, "access_denied")]
+    expect simulate(() => run_command("k sign-in mail --device --wait 5s")).exit_code != 0
+    cut_power_and_check("mail-access-1")
+    expect read_file("k/state/vault.json") == saved
     recover()
   })
 }
