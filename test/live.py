@@ -30,6 +30,8 @@ class Issuer(http.server.ThreadingHTTPServer):
         self.in_flight = set()
         self.consumed = set()
         self.broken_rules = []
+        self.asked_at = {}
+        self.polls = collections.Counter()
 
     def use_tls(self):
         """Returns the environment in which a keeper trusts this issuer's new certificate."""
@@ -44,6 +46,22 @@ class Issuer(http.server.ThreadingHTTPServer):
         context.load_cert_chain("issuer.pem", "issuer.key")
         self.socket = context.wrap_socket(self.socket, server_side=True)
         return {**os.environ, "SSL_CERT_FILE": os.path.abspath("root.pem")}
+
+    def answer(self, path, form):
+        """Each device sign-in is approved at its second poll."""
+        name = form["client_id"]
+        if path == "/device":
+            self.asked_at[name] = time.monotonic()
+            shown = {"user_code": f"CODE-{name}", "verification_uri": "https://login.example"}
+            return {"device_code": f"device.{name}", "expires_in": 600, "interval": 1, **shown}
+        if "device_code" in form:
+            if form["device_code"] != f"device.{name}" or time.monotonic() < self.asked_at[name] + 1:
+                self.broken_rules.append(form)
+            self.asked_at[name] = time.monotonic()
+            self.polls[name] += 1
+            if self.polls[name] == 1:
+                return {"error": "authorization_pending"}
+        return self.renew(form)
 
     def renew(self, form):
         name, renewal = form["client_id"], form.get("refresh_token")
@@ -76,7 +94,8 @@ class Handler(http.server.BaseHTTPRequestHandler):
             self.server.broken_rules.append("a connection was reused")
         self.was_used = True
         form = self.rfile.read(int(self.headers["content-length"])).decode()
-        reply = json.dumps(self.server.renew(dict(urllib.parse.parse_qsl(form)))).encode()
+        reply = self.server.answer(self.path, dict(urllib.parse.parse_qsl(form)))
+        reply = json.dumps(reply).encode()
         self.send_response(200)
         if self.server.sends_length:
             self.send_header("content-length", len(reply))
@@ -127,9 +146,15 @@ def running(folder, parents, life, scheme="http", **options):
     if scheme == "https":
         options["env"] = issuer.use_tls()
     threading.Thread(target=issuer.serve_forever, daemon=True).start()
-    url = f"{scheme}://127.0.0.1:{issuer.server_port}/token"
+    url = f"{scheme}://127.0.0.1:{issuer.server_port}"
     accounts = [
-        {"name": name, "client_id": name, "issuer": url, "parent": parent}
+        {
+            "name": name,
+            "client_id": name,
+            "issuer": f"{url}/token",
+            "parent": parent,
+            "device_url": None if parent else f"{url}/device",
+        }
         for name, parent in parents.items()
     ]
     os.makedirs(folder)
@@ -247,6 +272,29 @@ def callers_that_gave_up_leave_room_for_others():
         assert keeper.output("get", "docs", "--wait", "5s").startswith("docs.1.")
 
 
+def a_code_is_shown_at_once_through_a_pipe():
+    with running("device", {"mail": None}, life=3600, scheme="https") as (issuer, keeper):
+        arguments = [os.environ["PROGRAM"], "device", "sign-in", "mail", "--device"]
+        pipes = {"stdin": subprocess.PIPE, "stdout": subprocess.PIPE}
+        with subprocess.Popen(arguments, text=True, **pipes) as command:
+            assert command.stdout.readline() == "open https://login.example and enter CODE-mail\n"
+            assert issuer.polls["mail"] < 2
+            assert command.stdout.read() == "signed in to mail\n" and command.wait() == 0
+
+        assert keeper.read("mail")["access_token"].startswith("mail.1.")
+        assert keeper.output("replace", "mail", line=keeper.output("get", "mail")).startswith("mail.2.")
+
+
+def a_hundred_people_sign_in_with_codes_at_once():
+    parents = {f"a{i}": f"a{i % 100}" if i >= 100 else None for i in range(1000)}
+    with running("codes", parents, life=3600) as (issuer, keeper):
+        with ThreadPoolExecutor(100) as pool:
+            list(pool.map(lambda i: keeper.output("sign-in", f"a{i}", "--device"), range(100)))
+        wait_until(lambda: keeper.output("status").count(" ok ") == 1000)
+        assert issuer.counts == collections.Counter(parents.keys())
+        assert set(issuer.polls.values()) == {2}
+
+
 def a_thousand_accounts_are_served():
     parents = {f"a{i}": f"a{i % 100}" if i >= 100 else None for i in range(1000)}
     with running("large", parents, life=3600) as (issuer, keeper):
@@ -262,4 +310,6 @@ a_deleted_folder_is_put_back()
 a_log_that_nobody_reads_holds_nothing_up()
 an_https_reply_may_end_with_its_connection()
 callers_that_gave_up_leave_room_for_others()
+a_code_is_shown_at_once_through_a_pipe()
+a_hundred_people_sign_in_with_codes_at_once()
 a_thousand_accounts_are_served()
