@@ -357,6 +357,19 @@ test "an approval isn't published or reported until it can be saved" {
   })
 }
 
+test "while the vault can't be saved no poll is sent, but the code still runs out" {
+  with_accounts(() => {
+    _ = start_keeper()
+    Peers.code = code_reply(`"expires_in": 10, "interval": 2`)
+    command = start_sign_in()
+    wait(1s)
+    set_disk_fault(:full)
+    _ = start_command("k sign-in docs", piped_input: "typed".bytes)
+    expect command.wait_for_exit(10s) == 1 and command.stderr().contains("expired")
+    expect Peers.poll_times.is_empty()
+  })
+}
+
 // `is_joined` has another person begin to wait just after this answer.
 type Pace = pending | slow_down | busy | broken | dropped
 type Seconds = Int where 0 <= it <= 30

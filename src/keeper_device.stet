@@ -141,6 +141,13 @@ pub fn Keeper.finish_poll(edit self, take poll: Poll, outcome: PollOutcome, now:
   // A sign-in that isn't approved costs the account nothing.
   claim if outcome is not :approved(_, _) { keeps_accounts(old self, self) }
 
+  // The next poll waits out the interval and the Retry-After.
+  claim if (old self).is_polling(poll.account) and outcome is :not_yet(_, retry_after) {
+    @devices[poll.account].stage is :polling(polling)
+      and polling.next_poll >= now + polling.interval
+      and polling.next_poll >= now + retry_after
+  }
+
   // An approval leaves no older token to renew with or go back to, and no renewal in flight.
   claim if (old self).is_polling(poll.account) and outcome is :approved(token, some(access)) {
     @vault.credential_for(@accounts[poll.account]) == :held(token)
