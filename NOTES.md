@@ -77,6 +77,7 @@
   as control characters.
 - An approval's `refresh_token` is trusted to be unused, unless it came with no usable access token.
   Then it may be refused, as a pasted one would be. Either way it's remembered as a sign-in.
+- If an approval replaces a pasted token that's still being tried, that command exits with 0 too.
 - `replace` on a child whose root needs a sign-in may exit with 3 at the child's first failure.
 - `replace` exits with 1 if the issuer gives the refused token again.
 - `get` and `replace` give a token even if its file can't be written. `status` then says `failing`.
