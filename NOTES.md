@@ -1,10 +1,13 @@
 # Notes
 
 ## Open questions about the spec
-- **May a single-use token that gave way be pasted again?** It's refused, like any that the vault
-  remembers. So a good token that got a 400 for a wrong `scope` can't be used once that's mended.
-- **Does a 2xx whose `access_token` has no usable life have "neither token"?** The keeper takes it
-  so, if there's no `refresh_token` either, and the pasted token gives way.
+- **Is it enough to hide the secrets that the keeper can recognize?** An issuer's description may
+  repeat a secret, so rules 7 and 11 outrank it, and `...` stands in for each one. But the keeper
+  can't tell a token that it has never seen or has forgotten, a part of one, or one in another
+  encoding. Only quoting nothing would rule those out.
+- **Should a reason that's about something else keep the description?** It does, as in `mail needs a
+  sign-in; the issuer says "…"` for a child whose own exchange had failed, or in `renews at …` after
+  a pasted token was lost.
 
 ## Rules that must always hold
 1. An account never has two renewals in flight, or a renewal and a poll, however many programs ask
@@ -26,6 +29,9 @@
 11. The device code is only sent to the issuer, and is never printed, logged or saved. The user code
     is never logged.
 12. The issuer is never polled sooner than it asked, however many people are waiting.
+13. An issuer's description never changes the keeper's requests, retries, states or exit codes.
+14. Whatever the issuer says, an account takes one line in `status`, and a failure one line in the
+    log.
 
 ## Other rules
 - A token is renewed three quarters of the way through its life, which is counted from when the
@@ -50,12 +56,23 @@
 - A reply's other fields may be repeated, NaN or not UTF-8, and of a repeated field the last counts.
   A token that isn't valid Unicode, or has U+FFFD in it, counts as missing. A reply that's
   compressed, or that broke off, isn't read.
+- A description's characters are Unicode code points. Line separators and marks that change the
+  text's direction count as control characters there, and in the reply from a `device_url`.
+- The secrets that are hidden in a description are every account's client secret, tokens and codes,
+  and those in the reply itself. Earlier ones count until the keeper stops, up to 16 secrets for an
+  account in all. Each is hidden wherever it stands, however short it is, and as a form encodes it
+  too. So are the first 200 characters of a longer one. Complaints hide the same as the log.
+- The log has a description on the `not renewed` line, and not on a `needs a sign-in` line after it.
+  A success or an approval is never quoted, even if it leaves the account needing a sign-in.
 - A pasted sign-in waits for a renewal or a poll in flight, and is dropped if the command ends
   first. If the command ends after that, the keeper goes on trying it.
 - A pasted token that hasn't worked yet gives way to the earlier one, if there is one: as if
   rejected, at any 400, 401 or 403 but `invalid_client`; as if lost, at a 2xx with neither token;
   and at a start whose config fits only the earlier one's issuer. Other doubt doesn't undo a
   reusable account's sign-in, since its new token can be tried again.
+- An access token with no usable life counts as none, so with no `refresh_token` it's "neither
+  token".
+- A single-use token that gave way is refused if it's pasted again.
 - The earlier token is whichever the account held before, even one that hasn't been tried yet.
 - A single-use token that's signed in for a new issuer, and then lost through doubt, doesn't go back
   to its old issuer (rule 2).
@@ -73,8 +90,6 @@
   renewals. Nor does a renewal's delay polls. A poll's reply that broke off counts as no answer.
 - A poll that's in flight when the code runs out or the keeper is stopped can still bring an
   approval, and the commands that are waiting then exit with 0.
-- In the reply from a `device_url`, line separators and marks that change the text's direction count
-  as control characters.
 - An approval's `refresh_token` is trusted to be unused, unless it came with no usable access token.
   Then it may be refused, as a pasted one would be. Either way it's remembered as a sign-in.
 - If an approval replaces a pasted token that's still being tried, that command exits with 0 too.
