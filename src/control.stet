@@ -162,6 +162,11 @@ fn wait_for_trial(trial: Trial, accounts: [Account]) -> Reply {
 }
 
 fn wait_for_token(demand: Demand, accounts: [Account]) -> Reply {
+  // Nothing is printed but a token that the demand was answered with.
+  claim if succeeds and not result.output.is_empty() {
+    any Shared.answer(_, _) returned some(:token(token)) { result.output == "{token}\n" }
+  }
+
   match changed.wait_for_item(() => Shared.answer(demand, steady_now())) {
     :ok(:token(token)) => Reply { verdict: :done, output: "{token}\n" }
     :ok(:unchanged) => {
@@ -177,12 +182,16 @@ fn wait_for_token(demand: Demand, accounts: [Account]) -> Reply {
 }
 
 fn no_token_yet(account: Size, accounts: [Account]) -> Reply {
+  claim if succeeds { result.output.is_empty() }
+
   reason = Shared.explain(account, steady_now())
   name = name_of(account, accounts)
   Reply { verdict: :failed, complaint: "{name} has no new token yet: {reason}" }
 }
 
 fn sign_in_needed(account: Size, accounts: [Account]) -> Reply {
+  claim if succeeds { result.output.is_empty() }
+
   reason = Shared.explain(account, steady_now())
   Reply {
     verdict: :needs_sign_in,

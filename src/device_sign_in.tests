@@ -357,6 +357,31 @@ test "an approval isn't published or reported until it can be saved" {
   })
 }
 
+// The poll is slow, or the round that sent it would publish its own tokens over a leaked one.
+test "no program gets an approval's access token while its renewal token can't be saved" {
+  with_accounts(() => {
+    is_first = each(false, true)
+    if is_first { remove_file("k/state/vault.json") }
+    _ = start_command("k run")
+    wait(1s)
+    Peers.delay_ms = 500
+    Peers.poll_replies = [approval()]
+    _ = start_sign_in()
+    wait(1s)
+    set_disk_fault(:full)
+    expect becomes_true(5s, () => mail_status().contains("the vault can't be saved"))
+
+    expect run_command("k get mail --wait 2s").stdout
+      == if is_first { "" } else { "mail-access-1\n" }
+    waiting = start_command("k replace mail", piped_input: "mail-access-1".bytes)
+    expect waiting.wait_for_exit(5s) is none and token_of("mail") != "B1"
+
+    set_disk_fault(:ok)
+    expect waiting.wait_for_exit(2s) == 0 and waiting.stdout() == "B1\n"
+    expect (read_file("k/state/vault.json") else "").contains("S1")
+  })
+}
+
 test "while the vault can't be saved no poll is sent, but the code still runs out" {
   with_accounts(() => {
     _ = start_keeper()

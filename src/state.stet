@@ -50,6 +50,10 @@ pub type State {
   is_stopping: Bool = false,
 }
   claim @shown.covers(@keeper.accounts.size)
+  // A token is only shown once a round has saved its vault, whether a renewal or a poll brought it.
+  claim every method except [publish] {
+    @shown.tokens.held == (old @shown).tokens.held and @shown.successes == (old @shown).successes
+  }
 
 // No proof can tell which accounts another task has in mind, so each call's are checked before it
 // changes anything. Only a bug could cause this, and it then fails just that call.
@@ -130,6 +134,8 @@ fn State.begin_round(edit self, now: Moment) -> Round {
 }
 
 fn State.publish(edit self, take tokens: Tokens, take successes: List<Int>) fails UnknownAccount {
+  claim @shown.tokens.held == if succeeds { (old tokens).held } else { (old @shown).tokens.held }
+
   count = @keeper.accounts.size
   if tokens.held.size != count or successes.size != count { fail UnknownAccount {} }
   @shown.tokens = tokens
@@ -232,6 +238,10 @@ fn State.explain(self, account: Size, now: Moment) -> Text fails UnknownAccount 
 }
 
 fn State.answer(self, demand: Demand, now: Moment) -> Answer? fails UnknownAccount {
+  claim if succeeds and result is some(:token(token)) {
+    @shown.tokens.held[demand.account]?.access_token == token
+  }
+
   @check(demand.account)
   demand.answer(@keeper, @shown, now)
 }
