@@ -3,8 +3,8 @@ import io
 import sim
 import tasks
 import server/scenarios {
-  CommandResult, Peers, becomes_true, main_host, read_file, remove_file, run_command, set_peer,
-  start_command, wait,
+  CommandResult, FakeResponse, Peers, becomes_true, main_host, read_file, remove_file, run_command,
+  set_peer, start_command, wait,
 }
 import ./world {
   Issuer, entry, error_reply, names, start_keeper, start_with, stop, token_of, with_accounts,
@@ -83,6 +83,24 @@ test "a reusable account's pasted token gives way at a 200 with neither token" {
     expect is_undone(sign_in("typo")) and is_ok()
     expect refuse("mail-access-1").stdout == "mail-access-2\n"
     expect Peers.received["issuer"] == ["mail-renewal-0", "typo", "mail-renewal-1"]
+  })
+}
+
+test "a single-use token that gave way is refused if it's pasted again" {
+  with_accounts(() => {
+    _ = start_keeper()
+    Peers.refusals["new"] = error_reply(400, "invalid_scope")
+    expect is_undone(sign_in("new"))
+    Peers.refusals.clear()
+    expect sign_in("new").exit_code == 2
+  })
+}
+
+test "an access token with no usable life counts as none, so a pasted token gives way" {
+  with_accounts(() => {
+    _ = start_with([entry("mail").put("single_use", each(true, false)).finish()])
+    Peers.refusals["new"] = FakeResponse { body: `{"access_token": "a", "expires_in": 0}` }
+    expect is_undone(sign_in("new")) and is_ok()
   })
 }
 
