@@ -1,0 +1,101 @@
+// What an issuer says about a failure, and how much of that may be shown.
+//
+// An issuer can repeat a secret, so its words only leave this module through `Secrets.quote`.
+import unicode
+
+const max_shown_chars = 200
+
+// An issuer may still mention a token that has been replaced, and that may still work. This leaves
+// room for those beside the 12 that an account, its request and the reply can have at once.
+const secrets_per_account = 16
+
+// The start of `text`, with one space for each run of white space and control characters, and none
+// at the ends. It stops once it has `wanted_chars`.
+fn tidy(text: Str, wanted_chars: Size) -> Text {
+  var tidied = "", count = 0, is_after_gap = false
+  for char in text.chars {
+    if count >= wanted_chars { break }
+    if char.is_space() or char.is_unsafe_to_print() {
+      is_after_gap = count > 0
+      continue
+    }
+
+    if is_after_gap { tidied.push(' ') }
+    tidied.push_char(char)
+    count += if is_after_gap { 2 } else { 1 }
+    is_after_gap = false
+  }
+
+  tidied
+}
+
+// How a secret would look in a tidied description: as it is, and as a request's form has it. Its
+// start is enough, since that reaches the end of what's shown.
+pub type Secret { spellings: List<Text> }
+
+pub fn Secret.new(text: Str) -> Secret {
+  var spellings = [text, text.percent_encode()].map(spelling => tidy(spelling, max_shown_chars))
+  spellings.dedup()
+  Secret { spellings }
+}
+
+// A reply's description, which is empty if it has none, and the secrets that came with it.
+pub type Remark { description: Text = "", pub readonly secrets: List<Secret> = [] }
+
+pub fn Remark.empty() -> Remark { Remark {} }
+
+// This keeps more than is shown, so that a secret can be found even if the cut would split it.
+pub fn Remark.new(description: Str, take secrets: List<Secret>) -> Remark {
+  Remark { description: tidy(description, 2 * max_shown_chars), secrets }
+}
+
+// Each account's latest secrets, oldest first.
+pub type Secrets { by_account: Map<Text, List<Secret>> = Map() }
+
+pub fn Secrets.new() -> Secrets { Secrets {} }
+
+// `latest` has to include all that the account holds, so that only older ones are forgotten.
+pub fn Secrets.remember(edit self, name: Str, latest: [Secret]) {
+  edit known = @by_account.get_or_insert(name, [])
+  known.retain(secret => not latest.has(secret))
+  while not known.is_empty() and known.size + latest.size > secrets_per_account {
+    _ = known.remove(0)
+  }
+
+  known.extend(latest)
+}
+
+// The words to add to the end of a message about the failure. They're empty if the issuer had none.
+pub fn Secrets.quote(self, remark: Remark) -> Text {
+  text = remark.description
+  if text.is_empty() { return "" }
+
+  var is_secret = List.filled(text.size, false)
+  for secret in remark.secrets { secret.mark(text, edit is_secret) }
+  for _, known in @by_account {
+    for secret in known { secret.mark(text, edit is_secret) }
+  }
+
+  var shown = "", is_leaving_out = false
+  for count, (at, char) in unicode.char_indices(text).list() {
+    is_shown = count < max_shown_chars and not is_secret[at]
+    if is_shown { shown.push_char(char) } else if not is_leaving_out { shown.add("...") }
+    is_leaving_out = not is_shown
+  }
+
+  "; the issuer says \"{shown}\""
+}
+
+// Marks the bytes of each place where the secret stands, even where those overlap.
+fn Secret.mark(self, text: [u8], edit is_secret: [Bool]) {
+  require is_secret.size == text.size
+
+  for spelling in @spellings {
+    var from = 0
+    while from < text.size and text[from..].find_bytes(spelling) is some(offset) {
+      start = from + offset
+      for at in start..start + spelling.size { is_secret[at] = true }
+      from = start + 1
+    }
+  }
+}
