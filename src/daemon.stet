@@ -11,6 +11,7 @@ import ./control
 import ./issuer { CodeOutcome, Outcome, PollOutcome }
 import ./keeper { CodeRequest, Job, Keeper, Poll }
 import ./outbox { Call, Outbox, WaitingJobs }
+import ./quotes { Remark }
 import ./state { Shared, State, UnknownAccount, changed, steady_now }
 import ./steady_clock { Reading }
 import ./token_files { TokenFiles }
@@ -130,21 +131,21 @@ fn renew(take job: Job) {
 
   // The job ends with the issuer's answer, or else with its token in doubt.
   claim Shared.finish called
-  claim before Shared.finish(_, outcome, _) {
-    outcome is :unknown(_) or any issuer.renew(_, _, _, _) returned answer { answer == outcome }
+  claim before Shared.finish(_, outcome, _, _) {
+    outcome is :unknown(_) or any issuer.renew(_, _, _, _) returned answer { answer.0 == outcome }
   }
 
   now = steady_now()
-  outcome = tasks.isolated(
+  (outcome, remark) = tasks.isolated(
     () => issuer.renew(job.settings, job.secret, now, job.is_on_trial)
   ) catch tasks.StopReport(_) {
-    Outcome.unknown("the keeper failed in the middle of the renewal")
+    (Outcome.unknown("the keeper failed in the middle of the renewal"), Remark.empty())
   }
 
   (index, account) = (job.account, job.settings)
-  Shared.finish(job, outcome, steady_now())
+  quote = Shared.finish(job, outcome, steady_now(), remark)
   if outcome.problem() is some(problem) {
-    Log.line("account {account.name}: not renewed: {system.unquoted_line(problem)}")
+    Log.line("account {account.name}: not renewed: {system.unquoted_line(problem + quote)}")
   } else {
     Log.line("account {account.name}: renewed")
   }
@@ -248,7 +249,10 @@ fn Writer.do_round(edit self, now: Moment) -> Bool {
   round = Shared.begin_round(now)
   @vault_file.save(round.vault) catch e {
     problem = "the vault can't be saved: {e}"
-    for job in take round.jobs { Shared.finish(job, :not_done(problem, 0s), now) }
+    for job in take round.jobs {
+      _ = Shared.finish(job, :not_done(problem, 0s), now, Remark.empty())
+    }
+
     for request in take round.code_requests {
       Shared.finish_code_request(request, :failed(problem), now)
     }

@@ -4,6 +4,7 @@ part issuer_device
 import json
 import web
 import ./config
+import ./quotes { Remark, Secret }
 import ./tokens { Access }
 
 pub const time_limit = 30s
@@ -12,7 +13,7 @@ pub const time_limit = 30s
 const longest_life = 24h * 366
 
 // A `replacement` is a new renewal token. A `problem` never quotes the issuer, which could repeat a
-// secret.
+// secret. Its own words come beside the outcome, in a Remark.
 pub type Outcome =
   | issued(access: Access, replacement: Text?)
   // The issuer did the renewal, but its reply has no access token that can be used.
@@ -52,7 +53,7 @@ pub fn renew(
   secret: Str,
   now: Moment,
   is_on_trial: Bool = false,
-) -> Outcome {
+) -> (Outcome, Remark) {
   claim web.Http.send.calls.size <= 1
 
   // The request goes to the account's issuer, on a new connection, with 30 s and no redirect.
@@ -67,13 +68,13 @@ pub fn renew(
   }
 
   // Only the HTTP client can say that the token wasn't consumed, or was turned down.
-  claim if result is :not_done(_, _) | :rejected {
+  claim if result.0 is :not_done(_, _) | :rejected {
     last web.Client.send returned sent and sent.shows_not_done()
   }
 
   date = Clock.now()
   result = post(account.site, form_fields(account, secret))
-  interpret(result, account, now, date, is_on_trial)
+  (interpret(result, account, now, date, is_on_trial), read_remark(result))
 }
 
 // With `truncate_body`, an error whose body broke off still has its headers.
@@ -148,6 +149,18 @@ fn interpret(
 
 fn describe(response: web.Response) -> Text {
   "the issuer answered {response.status} {error_code(response.body) else ""}".trim_end()
+}
+
+const secret_fields: [Str] = [
+  "access_token", "refresh_token", "id_token", "device_code", "user_code",
+]
+
+// Every reply's secrets are read, since a later description could repeat them.
+fn read_remark(sent: web.SendResult) -> Remark {
+  :response(response) = sent else return Remark.empty()
+  reply = parse_reply(response.body) else return Remark.empty()
+  secrets = secret_fields.filter_map(name => reply.at(name).as_text().map(text => Secret(text)))
+  Remark(reply.at("error_description").as_text() else "", secrets)
 }
 
 const standard_errors: [Str] = [

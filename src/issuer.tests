@@ -36,7 +36,7 @@ test "a renewal is a refresh, or for a child an exchange" {
 test "a child's reply is read as an exchange's" {
   refusal = web.Response { status: 400, body: `{"error": "invalid_request"}`.bytes }
   with Http = web.FakeHttp { replies: [:response(refusal)] } {
-    expect renew(account("inbox", :child(0)), "t", at(0)) == :rejected
+    expect renew(account("inbox", :child(0)), "t", at(0)).0 == :rejected
   }
 }
 

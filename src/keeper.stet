@@ -4,6 +4,7 @@ part keeper_device
 import ./config { Account }
 import ./device { Device }
 import ./issuer { CodeOutcome, DeviceCode, Outcome, PollOutcome }
+import ./quotes { Secret }
 import ./schedule { Schedule, at_once, one_more }
 import ./tokens { Access, Tokens }
 import ./vault { Lack, Vault }
@@ -37,6 +38,8 @@ pub unique type Keeper {
   pub readonly devices: List<Device>,
   // Why each account's last renewal failed, if it did.
   pub readonly problems: Map<Int, Text> = Map(),
+  // What the issuer said about that, until a sign-in replaces the token. It decides nothing.
+  pub readonly quotes: Map<Int, Text> = Map(),
   // Oldest first, so that each command that's waiting can find out about its own sign-in.
   pub readonly undone: List<Undone> = [],
   // The children that have had their parent renewed, and haven't had a token since.
@@ -263,7 +266,8 @@ fn Keeper.start(edit self, account: Size) -> Job? {
   job
 }
 
-pub fn Keeper.finish(edit self, take job: Job, outcome: Outcome, now: Moment) {
+// `quote` is what the issuer said, as it's added to a message.
+pub fn Keeper.finish(edit self, take job: Job, outcome: Outcome, now: Moment, quote: Str = "") {
   require job.account < @accounts.size
   claim every other in 0..@schedules.size {
     @is_in_flight(other) == (other != job.account and (old self).is_in_flight(other))
@@ -305,8 +309,10 @@ pub fn Keeper.finish(edit self, take job: Job, outcome: Outcome, now: Moment) {
   @devices[job.account].hold_poll_until(now + rest_before_poll)
   if outcome.problem() is some(problem) {
     @problems[job.account] = problem
+    @quotes[job.account] = quote
   } else {
     _ = @problems.swap_remove(job.account)
+    _ = @quotes.swap_remove(job.account)
   }
 
   if @accounts[job.account].kind is :child(parent) {
@@ -395,6 +401,7 @@ fn Keeper.try_token(edit self, account: Size, token: Str) -> Bool {
 
   if not @vault.sign_in(@accounts[account], token) { return false }
   @restart_family(account)
+  _ = @quotes.swap_remove(account)
   true
 }
 
@@ -410,6 +417,19 @@ fn Keeper.restart_family(edit self, account: Size) {
 }
 
 pub fn Keeper.successes(self) -> List<Int> { @schedules.map(schedule => schedule.successes) }
+
+// All that the account holds. A single-use token that's in flight is with its job instead.
+pub fn Keeper.secrets_of(self, account: Size) -> List<Secret> {
+  require account < @accounts.size
+
+  var secrets = @vault.secrets_of(@accounts[account].name)
+  if @tokens.held[account] is some(access) { secrets.push(Secret(access.access_token)) }
+  for (name, value) in @accounts[account].fields {
+    if name == "client_secret" { secrets.push(Secret(value)) }
+  }
+
+  secrets
+}
 
 // Why a person has to sign in to this account, if they do. Nobody signs in to a child.
 pub fn Keeper.lack(self, account: Size) -> Lack? {

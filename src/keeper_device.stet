@@ -32,6 +32,7 @@ pub spec fn keeps_accounts(was: Keeper, now: Keeper) -> Bool {
     and identical(now.tokens, was.tokens)
     and identical(now.schedules, was.schedules)
     and identical(now.problems, was.problems)
+    and identical(now.quotes, was.quotes)
     and identical(now.undone, was.undone)
 }
 
@@ -184,4 +185,5 @@ fn Keeper.approve(edit self, account: Size, token: Str, access: Access, now: Mom
   @restart_family(account)
   @schedules[account].record_approval(now)
   _ = @problems.swap_remove(account)
+  _ = @quotes.swap_remove(account)
 }

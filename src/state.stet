@@ -9,6 +9,7 @@ import ./device { Ending }
 import ./issuer { CodeOutcome, Outcome, PollOutcome }
 import ./keeper { CodeRequest, Job, Keeper, Poll, SignIn, Ticket }
 import ./published { Published }
+import ./quotes { Remark, Secret, Secrets }
 import ./schedule { one_more }
 import ./status { Report }
 import ./steady_clock { Reading, SteadyClock }
@@ -45,6 +46,8 @@ pub type State {
   keeper: Keeper,
   shown: Published,
   clock: SteadyClock,
+  // What to leave out of a quote. Each secret is added as it comes, from a person or in a reply.
+  secrets: Secrets,
   // Whether anything has happened since the last round began.
   is_dirty: Bool = false,
   is_stopping: Bool = false,
@@ -87,7 +90,18 @@ pub data Round {
 
 pub fn State.new(take keeper: Keeper, started: Reading) -> State {
   shown = Published { tokens: keeper.tokens, successes: keeper.successes() }
-  State { keeper, shown, clock: SteadyClock.new(started) }
+
+  // The vault also has the tokens of accounts that have left the config.
+  var secrets = Secrets.new()
+  for name, _ in keeper.vault.credentials { secrets.remember(name, keeper.vault.secrets_of(name)) }
+  for index, account in keeper.accounts { secrets.remember(account.name, keeper.secrets_of(index)) }
+  State { keeper, shown, clock: SteadyClock.new(started), secrets }
+}
+
+fn State.remember_secrets(edit self, account: Size, more: [Secret]) {
+  require account < @keeper.accounts.size
+
+  @secrets.remember(@keeper.accounts[account].name, @keeper.secrets_of(account) + more)
 }
 
 // The tasks use this in place of `Clock.now`, which can be set back.
@@ -148,13 +162,18 @@ fn State.set_problems(edit self, take vault_problem: Text?, take file_problems: 
   @shown.file_problems = file_problems
 }
 
-fn State.finish(edit self, take job: Job, outcome: Outcome, now: Moment) fails UnknownAccount {
+// Returns the quote to log with a failure.
+fn State.finish(edit self, take job: Job, outcome: Outcome, now: Moment, remark: Remark) -> Text
+    fails UnknownAccount {
   claim if succeeds { Keeper.finish called }
-  claim before Keeper.finish(_, _, given, _) { given == outcome }
+  claim before Keeper.finish(_, _, given, _, _) { given == outcome }
 
   @check(job.account)
-  @keeper.finish(job, outcome, now)
+  @remember_secrets(job.account, remark.secrets + [Secret(job.secret)])
+  quote = @secrets.quote(remark)
+  @keeper.finish(job, outcome, now, quote)
   @note_change()
+  quote
 }
 
 // `refused` is a token that the program has found not to work.
@@ -179,6 +198,7 @@ fn State.sign_in(edit self, account: Size, token: Text) -> (SignIn, Trial)? fail
   @check(account)
   outcome = @keeper.sign_in(account, token)
   if outcome is :busy { return none }
+  if outcome is :accepted { @remember_secrets(account, []) }
   @note_change()
   demand = Demand { account, successes: one_more(@keeper.schedules[account].successes) }
   (outcome, Trial { demand, undone_count: @keeper.undone.size })

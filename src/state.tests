@@ -15,7 +15,12 @@ test "a call about an unknown account fails, and the keeper carries on" {
   var foreign = larger.begin_round(at(0))
   outcome = Outcome.issued(access("t", 0, 9), "r2")
 
-  expect state.finish(foreign.jobs.remove(1), outcome, at(0)) fails UnknownAccount {}
+  expect state.finish(
+    foreign.jobs.remove(1),
+    outcome,
+    at(0),
+    Remark.empty(),
+  ) fails UnknownAccount {}
   expect state.publish(foreign.tokens, [0]) fails UnknownAccount {}
   expect state.publish(copy state.keeper.tokens, [0, 0]) fails UnknownAccount {}
   expect state.demand(1, "t", at(0)) fails UnknownAccount {}
@@ -62,10 +67,11 @@ test "without a sign-in, a program gets a token if it can, and is told if it can
     if is_idle { return }
     for job in take round.jobs {
       is_renewed = lineage[job.account].is_renewed
-      state.finish(
+      _ = state.finish(
         job,
         if is_renewed { :issued(access("new", 100, 999), none) } else { :rejected },
         now,
+        Remark.empty(),
       )
     }
   }
@@ -76,7 +82,9 @@ test "a sign-in learns how its own token fared, however late it asks" {
   for number, outcome in [Outcome.rejected, :issued(access("t", 0, 99), none), :rejected] {
     (_, trial) = state.sign_in(0, "typed-{number}") else panic("no renewal is in flight")
     trials.push(trial)
-    for job in take state.begin_round(at(0)).jobs { state.finish(job, outcome, at(0)) }
+    for job in take state.begin_round(at(0)).jobs {
+      _ = state.finish(job, outcome, at(0), Remark.empty())
+    }
   }
 
   round = state.begin_round(at(0))

@@ -43,6 +43,19 @@ pub fn describe(
   // Every account that lacks a renewal token is reported, whatever else is wrong with it.
   claim (result.0 is :needs_sign_in) == (keeper.lack(account) is not none)
 
+  (standing, reason) = diagnose(keeper, shown, account, now, lead)
+  (standing, "{reason}{keeper.quotes.get(account) else ""}")
+}
+
+fn diagnose(
+  keeper: Keeper,
+  shown: Published,
+  account: Size,
+  now: Moment,
+  lead: Duration,
+) -> (Standing, Text) {
+  require account < keeper.accounts.size
+
   last_problem = keeper.problems.get(account)
   if keeper.lack(account) is some(lack) {
     cause = if lack is :unconfirmed and last_problem is some(problem) { " ({problem})" } else { "" }

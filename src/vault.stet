@@ -9,6 +9,7 @@ import json { Json }
 import sha256
 import ./config { Account }
 import ./issuer { Outcome }
+import ./quotes { Secret }
 
 // That's a day's worth, if access tokens last an hour. The whole vault is saved twice for each
 // renewal, so it can't remember them all.
@@ -56,6 +57,14 @@ pub fn Vault.credential(self, name: Str) -> Credential {
 // Whether this is the account's token, or the one that it may go back to.
 pub fn Vault.holds(self, name: Str, token: Str) -> Bool {
   @credential(name) == :held(token) or @earlier.get(name)?.credential == :held(token)
+}
+
+// The account's token, and the one that it may go back to.
+pub fn Vault.secrets_of(self, name: Str) -> List<Secret> {
+  var secrets = List<Secret>()
+  if @credential(name) is :held(token) { secrets.push(Secret(token)) }
+  if @earlier.get(name)?.credential is some(:held(token)) { secrets.push(Secret(token)) }
+  secrets
 }
 
 // What the account would be left with if its latest sign-in failed.

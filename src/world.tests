@@ -85,6 +85,11 @@ pub fn error_reply(status: Int, code: Str) -> FakeResponse {
   FakeResponse { status, body: json.object().put("error", code).finish() }
 }
 
+pub fn described(status: Int, code: Str, description: Str) -> FakeResponse {
+  body = json.object().put("error", code).put("error_description", description).finish()
+  FakeResponse { status, body }
+}
+
 pub const device_code = "secret-device-code"
 pub const prompt = "open https://login.example/device and enter WXYZ-1234"
 

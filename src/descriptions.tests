@@ -1,0 +1,208 @@
+// What the issuer says about a failure. Once the keeper has started, `mail` has mail-access-1 and
+// mail-renewal-1.
+import json
+import sim
+import tasks
+import server/scenarios {
+  Behavior, CommandResult, FakeResponse, HostProcess, Peers, becomes_true, run_command, set_peer,
+  set_peer_behavior, start_command, wait, write_file,
+}
+import ./world {
+  Issuer, approval, described, entry, names, start_keeper, start_with, stop, with_accounts,
+}
+
+with scenarios, Peers = Issuer {}
+
+fn says(text: Str) -> Text { "; the issuer says \"{text}\"" }
+
+fn refuse(name: Str, token: Str = "") -> CommandResult {
+  run_command(
+    "k replace {name} --wait 2s",
+    input: if token == "" { "{name}-access-1" } else { token },
+  )
+}
+
+fn paste(token: Str) -> CommandResult { run_command("k sign-in mail --wait 2s", input: token) }
+
+// The account's state and its reason.
+fn standing(name: Str) -> Text {
+  line = run_command("k status").stdout.lines().filter(row => row.starts_with("{name} "))[0]
+  cells = line.split_text("  ").map(cell => cell.trim()).filter(cell => not cell.is_empty())
+  "{cells[1]}: {cells[3..].join("  ")}"
+}
+
+fn has_failed(result: CommandResult, exit_code: Int, end: Str) -> Bool {
+  result.exit_code == exit_code and result.stderr.ends_with("{end}\n")
+}
+
+fn has_logged(process: HostProcess, end: Str) -> Bool { process.stderr().contains("{end}\n") }
+
+test "a failed renewal is quoted until the next one ends" {
+  with_accounts(() => {
+    process = start_keeper()
+    Peers.refusals["mail-renewal-1"] =
+      described(401, "invalid_client", "The client secret has expired.")
+    reason = "the issuer answered 401 invalid_client{says("The client secret has expired.")}"
+    expect has_failed(refuse("mail"), 1, reason) and standing("mail") == "failing: {reason}"
+    expect process.stderr().count("account mail: not renewed: {reason}\n") == 2
+
+    if each(true, false) {
+      Peers.refusals["mail-renewal-1"] = FakeResponse { status: 429, body: "" }
+      wait(2s)
+      expect standing("mail") == "failing: the issuer answered 429"
+    }
+
+    Peers.refusals.clear()
+    Peers.delay_ms = 1000
+    wait(6s)
+    expect standing("mail").starts_with("ok: renews at") and not standing("mail").contains("says")
+  })
+}
+
+test "a rejection is quoted until the keeper stops, but not on a child's line" {
+  with_accounts(() => {
+    process = start_keeper()
+    description = " AADSTS50173: The grant was revoked.\r\nTimestamp: 2027-01-07 05:00:00Z"
+    Peers.refusals["mail-renewal-1"] = described(400, "invalid_grant", description)
+    quote = says("AADSTS50173: The grant was revoked. Timestamp: 2027-01-07 05:00:00Z")
+    reason = "the issuer rejected its renewal token"
+    expect has_failed(refuse("mail"), 3, reason + quote)
+    expect standing("mail") == "needs-sign-in: {reason}{quote}"
+    expect standing("inbox") == "waiting: mail needs a sign-in"
+    expect has_logged(process, "it was shown{quote}") and process.stderr().count(quote) == 1
+
+    wait(2h)
+    expect has_failed(run_command("k get {each("mail", "label")}"), 3, reason + quote)
+    stop(process)
+    _ = start_command("k run")
+    wait(1s)
+    expect standing("mail") == "needs-sign-in: {reason}"
+  })
+}
+
+test "a child's reason has up to 200 characters of a description that's a string" {
+  with_accounts(() => {
+    _ = start_keeper()
+    full = "é".repeat(200)
+    (value, quote) = each(
+      ("\"{full}\"", says(full)),
+      ("\"{full}é\"", says("{full}...")),
+      ("7", ""),
+      ("null", ""),
+      ("NaN", ""),
+      ("[\"a\"]", ""),
+      ("\"   \"", ""),
+    )
+
+    Peers.refusals["mail-access-1"] = FakeResponse {
+      status: 403,
+      body: "\{\"error_description\": {value}\}",
+    }
+
+    expect has_failed(refuse("inbox"), 1, "the issuer answered 403{quote}")
+    expect standing("inbox") == "failing: the issuer answered 403{quote}"
+    expect not standing("mail").contains("says") and not standing("label").contains("says")
+  })
+}
+
+test "a failure is quoted whatever its status, and the longest line isn't cut" {
+  with_accounts(() => {
+    name = "n".repeat(64)
+    process = start_with([entry(name).finish()])
+    Peers.refusals["typed"] =
+      described(each(200, 302, 500), "temporarily_unavailable", "😀".repeat(201))
+    quote = says("😀".repeat(200) + "...")
+    expect has_failed(run_command("k sign-in {name}", input: "typed"), 3, quote)
+    expect has_logged(process, quote) and standing(name).ends_with(quote)
+  })
+}
+
+test "a success isn't quoted" {
+  with_accounts(() => {
+    process = start_keeper()
+    body = `{"access_token": "A2", "expires_in": 60, "error_description": "Fine"}`
+    Peers.refusals["mail-renewal-1"] = FakeResponse { body }
+    expect refuse("mail") == CommandResult { stdout: "A2\n" }
+    expect not (standing("mail") + process.stderr()).contains("Fine")
+  })
+}
+
+test "the quote lasts through a retry in flight and a refused paste, but not an accepted one" {
+  with_accounts(() => {
+    _ = start_keeper()
+    Peers.refusals["mail-renewal-1"] = described(429, "busy", "Later")
+    expect refuse("mail").exit_code == 1 and paste("mail-renewal-0").exit_code == 2
+    set_peer("issuer", :stall)
+    is_pasted = each(true, false)
+    if is_pasted {
+      _ = start_command("k sign-in mail", piped_input: "typed".bytes)
+    }
+
+    wait(5s)
+    expect standing("mail").ends_with(says("Later")) == not is_pasted
+  })
+}
+
+test "no account's secret is quoted, whether it's held, in flight, replaced or in the reply" {
+  with_accounts(() => {
+    process = start_keeper()
+    wait(1s)
+    expect run_command("k sign-in docs", input: "typed+1").exit_code == 0
+    expect refuse("mail").exit_code == 0
+    wait(1s)
+    Peers.delay_ms = 5000
+    _ = start_command("k replace mail", piped_input: "mail-access-2".bytes)
+    wait(1s)
+
+    Peers.delay_ms = 0
+    secrets = [
+      "docs-secret", "docs-renewal", "typed+1", "typed%2B1", "docs-access-2", "label-access-1",
+      "mail-renewal-0", "mail-renewal-2", "mail-access-1", "new-access", "new-renewal", "new-id",
+    ]
+    reply = json.object()
+      .put("error_description", secrets.join(","))
+      .put("access_token", "new-access")
+      .put("refresh_token", "new-renewal")
+      .put("id_token", "new-id")
+    set_peer_behavior("issuer", Behavior {
+      response: :status(each(200, 400, 500)),
+      body: reply.finish(),
+    })
+
+    quote = says(secrets.map(_ => "...").join(","))
+    expect has_failed(refuse("docs", "docs-access-2"), 1, quote)
+    expect standing("docs").ends_with(quote) and has_logged(process, quote)
+  })
+}
+
+test "a start knows the secrets in the vault and the files, even a removed account's" {
+  with_accounts(() => {
+    first = start_keeper()
+    set_peer("issuer", :down)
+    expect paste("untried").exit_code == 1
+    stop(first)
+
+    set_peer("issuer", :ok)
+    Peers.refusals["docs-renewal"] =
+      described(401, "", "untried mail-renewal-1 docs-access-1 stays")
+    _ = start_with([entry("docs").put("single_use", false).finish()])
+    expect has_failed(refuse("docs"), 1, says("... ... ... stays"))
+  })
+}
+
+test "accounts that fail at the same time each have their own quote, without the others' tokens" {
+  sim.set_max_delay(100ms)  // A longer pause of the keeper could use up a command's whole wait.
+  with_accounts(() => {
+    _ = start_keeper()
+    wait(1s)
+    sent = [("mail", "mail-renewal-1"), ("inbox", "mail-access-1"), ("docs", "docs-renewal")]
+    for (name, token) in sent {
+      Peers.refusals[token] = described(401, "", "For {name}: mail-renewal-1 mail-access-1")
+    }
+
+    results = simulate(only: [], () => tasks.map_index(3, index => refuse(sent[index].0)))
+    for index, (name, _) in sent {
+      expect has_failed(results[index], 1, says("For {name}: ... ..."))
+    }
+  })
+}
