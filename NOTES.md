@@ -66,6 +66,8 @@
   A success or an approval is never quoted, even if it leaves the account needing a sign-in.
 - A pasted sign-in waits for a renewal or a poll in flight, and is dropped if the command ends
   first. If the command ends after that, the keeper goes on trying it.
+- If another paste replaces a token before it's sent, its command reports how that one fared, with
+  that one's description.
 - A pasted token that hasn't worked yet gives way to the earlier one, if there is one: as if
   rejected, at any 400, 401 or 403 but `invalid_client`; as if lost, at a 2xx with neither token;
   and at a start whose config fits only the earlier one's issuer. Other doubt doesn't undo a

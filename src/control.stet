@@ -146,11 +146,11 @@ fn wait_for_trial(trial: Trial, accounts: [Account]) -> Reply {
       Reply { verdict: :done, output: "signed in to {name}\n" }
     }
     :ok(:answered(_)) => sign_in_needed(account, accounts)
-    :ok(:undone(was_rejected)) => {
+    :ok(:undone(was_rejected, quote)) => {
       fate = if was_rejected { "was rejected" } else { "was sent, and no replacement came back" }
       Reply {
         verdict: :failed,
-        complaint: "{name}'s new token {fate}, so the earlier sign-in is kept",
+        complaint: "{name}'s new token {fate}, so the earlier sign-in is kept{quote}",
       }
     }
     :ok(:stopped) => Reply {

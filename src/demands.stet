@@ -66,7 +66,7 @@ pub data Trial { demand: Demand, undone_count: Size }
 
 // `undone` means that the account has gone back to the earlier sign-in, and can renew with it.
 // `stopped` means that the keeper is stopping, and has no token for it.
-pub type TrialAnswer = answered(Answer) | undone(was_rejected: Bool) | stopped
+pub type TrialAnswer = answered(Answer) | undone(was_rejected: Bool, quote: Text) | stopped
 
 // Returns none while it's worth waiting. A token that the earlier sign-in has brought since doesn't
 // count.
@@ -78,7 +78,7 @@ pub fn Trial.answer(self, keeper: Keeper, shown: Published, now: Moment) -> Tria
     undone = keeper.undone[index]
     if undone.account != account or undone.successes >= successes { continue }
     if keeper.lack(account) is not none { return :answered(:needs_sign_in(account)) }
-    return :undone(undone.was_rejected)
+    return :undone(undone.was_rejected, undone.quote)
   }
 
   :answered(try @demand.answer(keeper, shown, now))

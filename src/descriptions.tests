@@ -143,6 +143,40 @@ test "the quote lasts through a retry in flight and a refused paste, but not an 
   })
 }
 
+test "a pasted token that gives way is quoted, and the earlier one is sent next" {
+  with_accounts(() => {
+    _ = start_keeper()
+    Peers.refusals["typed"] =
+      described(each(400, 200, 500), "invalid_scope", `Unknown scope "calendar"`)
+    quote = says(`Unknown scope "calendar"`)
+    expect has_failed(paste("typed"), 1, "so the earlier sign-in is kept{quote}")
+    expect standing("mail").ends_with(quote)
+    expect refuse("mail").exit_code == 0 and not standing("mail").contains("says")
+    expect Peers.received["issuer"] == ["mail-renewal-0", "typed", "mail-renewal-1"]
+  })
+}
+
+test "people who paste at the same time each hear about their own token" {
+  sim.set_max_delay(100ms)  // A longer pause of the keeper could use up a command's whole wait.
+  with_accounts(() => {
+    _ = start_keeper()
+    for number in 0..3 {
+      Peers.refusals["typo-{number}"] =
+        described(400, "", "{number}: typo-{number} isn't mail-renewal-1")
+    }
+
+    results = simulate(only: [], () => tasks.map_index(3, number => paste("typo-{number}")))
+
+    // A token that's replaced before it's sent shares the fate of the one that replaced it.
+    sent = [0, 1, 2].filter(number => Peers.received["issuer"].has("typo-{number}"))
+    for number, result in results {
+      quoted =
+        sent.filter(other => has_failed(result, 1, "is kept{says("{other}: ... isn't ...")}"))
+      expect if sent.has(number) { quoted == [number] } else { quoted.size == 1 }
+    }
+  })
+}
+
 test "no account's secret is quoted, whether it's held, in flight, replaced or in the reply" {
   with_accounts(() => {
     process = start_keeper()

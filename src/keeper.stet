@@ -26,8 +26,8 @@ pub unique type Job {
 }
 
 // A sign-in that failed, and gave way to the earlier one. `successes` is how many times the account
-// had been renewed by then.
-pub data Undone { account: Size, successes: Int, was_rejected: Bool }
+// had been renewed by then, and `quote` is what the issuer said.
+pub data Undone { account: Size, successes: Int, was_rejected: Bool, quote: Text }
 
 // An account is known by its position in `accounts`. A copy could start the same renewals again.
 pub unique type Keeper {
@@ -319,15 +319,15 @@ pub fn Keeper.finish(edit self, take job: Job, outcome: Outcome, now: Moment, qu
     if outcome is :rejected { @blame_parent(job, parent) }
   } else {
     is_undone = @vault.settle(@accounts[job.account].name, job.secret, outcome)
-    if is_undone { @record_undone(job.account, outcome, now) }
+    if is_undone { @record_undone(job.account, outcome, now, quote) }
   }
 }
 
-fn Keeper.record_undone(edit self, account: Size, outcome: Outcome, now: Moment) {
+fn Keeper.record_undone(edit self, account: Size, outcome: Outcome, now: Moment, quote: Str) {
   require account < @accounts.size
 
   was_rejected = outcome is :rejected
-  @undone.push(Undone { account, successes: @schedules[account].successes, was_rejected })
+  @undone.push(Undone { account, successes: @schedules[account].successes, was_rejected, quote })
 
   // The earlier token doesn't wait out the new one's failures.
   @schedules[account].start_over(now)

@@ -90,5 +90,5 @@ test "a sign-in learns how its own token fared, however late it asks" {
   round = state.begin_round(at(0))
   state.publish(round.tokens, round.successes)
   expect trials.map(trial => state.answer_trial(trial, at(0)))
-    == [:undone(true), :answered(:token("t")), :undone(true)]
+    == [:undone(true, ""), :answered(:token("t")), :undone(true, "")]
 }
