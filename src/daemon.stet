@@ -158,15 +158,15 @@ fn request_code(take request: CodeRequest) {
   claim before issuer.request_code(account, _) { identical(account, request.settings) }
 
   now = steady_now()
-  outcome = tasks.isolated(
+  (outcome, remark) = tasks.isolated(
     () => issuer.request_code(request.settings, now)
   ) catch tasks.StopReport(_) {
-    CodeOutcome.failed("the keeper failed in the middle of the request")
+    (CodeOutcome.failed("the keeper failed in the middle of the request"), Remark.empty())
   }
 
   name = request.settings.name
-  Shared.finish_code_request(request, outcome, steady_now())
-  if outcome is :failed(problem) { log_failed_sign_in(name, problem) }
+  quote = Shared.finish_code_request(request, outcome, steady_now(), remark)
+  if outcome is :failed(problem) { log_failed_sign_in(name, problem + quote) }
 }
 
 fn poll(take started: Poll) {
@@ -180,23 +180,23 @@ fn poll(take started: Poll) {
 
   // The poll ends with the issuer's answer, or else as if there had been none.
   claim Shared.finish_poll called
-  claim before Shared.finish_poll(_, outcome, _) {
+  claim before Shared.finish_poll(_, outcome, _, _) {
     outcome is :not_yet(:unavailable, _)
-      or any issuer.poll(_, _, _) returned answer { answer == outcome }
+      or any issuer.poll(_, _, _) returned answer { answer.0 == outcome }
   }
 
   now = steady_now()
-  outcome = tasks.isolated(
+  (outcome, remark) = tasks.isolated(
     () => issuer.poll(started.settings, started.code, now)
   ) catch tasks.StopReport(_) {
-    PollOutcome.not_yet(:unavailable, 0s)
+    (PollOutcome.not_yet(:unavailable, 0s), Remark.empty())
   }
 
   name = started.settings.name
-  Shared.finish_poll(started, outcome, steady_now())
+  quote = Shared.finish_poll(started, outcome, steady_now(), remark)
   match outcome {
     :approved(_, _) => Log.line("account {name}: a device sign-in was approved")
-    :failed(problem) => log_failed_sign_in(name, problem)
+    :failed(problem) => log_failed_sign_in(name, problem + quote)
     :not_yet(_, _) => {}
   }
 }
@@ -254,10 +254,13 @@ fn Writer.do_round(edit self, now: Moment) -> Bool {
     }
 
     for request in take round.code_requests {
-      Shared.finish_code_request(request, :failed(problem), now)
+      _ = Shared.finish_code_request(request, :failed(problem), now, Remark.empty())
     }
 
-    for unsent in take round.polls { Shared.finish_poll(unsent, :not_yet(:pending, 0s), now) }
+    for unsent in take round.polls {
+      _ = Shared.finish_poll(unsent, :not_yet(:pending, 0s), now, Remark.empty())
+    }
+
     @vault_problem = problem
     return false
   }

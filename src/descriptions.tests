@@ -8,7 +8,8 @@ import server/scenarios {
   set_peer_behavior, start_command, wait, write_file,
 }
 import ./world {
-  Issuer, approval, described, entry, names, start_keeper, start_with, stop, with_accounts,
+  Issuer, approval, code_reply, described, device_code, entry, prompt, start_keeper, start_with,
+  stop, with_accounts,
 }
 
 with scenarios, Peers = Issuer {}
@@ -238,5 +239,90 @@ test "accounts that fail at the same time each have their own quote, without the
     for index, (name, _) in sent {
       expect has_failed(results[index], 1, says("For {name}: ... ..."))
     }
+  })
+}
+
+fn sign_in_with_code() -> CommandResult { run_command("k sign-in mail --device") }
+
+test "a request for a code that fails is quoted, but not in the status" {
+  with_accounts(() => {
+    process = start_keeper()
+    before = standing("mail")
+    body = described(400, "invalid_request", "Device flow is off for this app").body
+    set_peer_behavior("issuer", Behavior { response: :status(400), body })
+    end = "the issuer answered 400 invalid_request{says("Device flow is off for this app")}"
+    expect has_failed(sign_in_with_code(), 1, end) and has_logged(process, end)
+    expect standing("mail") == before and before.starts_with("ok: ")
+  })
+}
+
+test "only the poll that ends a sign-in is quoted" {
+  with_accounts(() => {
+    process = start_keeper()
+    before = standing("mail")
+    (status, code, problem) = each(
+      (400, "access_denied", "it was denied"),
+      (400, "expired_token", "the code has expired"),
+      (401, "invalid_client", "the issuer answered 401 invalid_client"),
+      (200, "", "with no refresh_token"),
+    )
+
+    Peers.poll_replies = [
+      described(400, "authorization_pending", "Not yet"),
+      described(400, "slow_down", "Not yet"),
+      described(503, "", "Not yet"),
+      described(status, code, "Blocked by policy"),
+    ]
+
+    end = problem + says("Blocked by policy")
+    expect has_failed(sign_in_with_code(), 1, end) and has_logged(process, end)
+    expect not process.stderr().contains("Not yet") and standing("mail") == before
+  })
+}
+
+test "a code that runs out doesn't quote its last poll" {
+  with_accounts(() => {
+    _ = start_keeper()
+    Peers.code = code_reply(`"expires_in": 3, "interval": 2`)
+    Peers.poll_replies = [described(400, "authorization_pending", "Not yet")]
+    expect has_failed(sign_in_with_code(), 1, "the code has expired")
+  })
+}
+
+test "a renewal's quote comes before the code, and only an approval ends it" {
+  with_accounts(() => {
+    _ = start_keeper()
+    Peers.refusals["mail-renewal-1"] = described(400, "invalid_grant", "Revoked")
+    expect refuse("mail").exit_code == 3
+    before = standing("mail")
+    Peers.poll_replies = [described(400, "access_denied", "No"), approval()]
+    command = start_command("k sign-in mail --device")
+    wait(1s)
+    expect standing("mail").ends_with("{says("Revoked")}; {prompt}")
+    expect command.wait_for_exit(2s) == 1 and standing("mail") == before
+    expect sign_in_with_code().exit_code == 0 and not standing("mail").contains("says")
+  })
+}
+
+const codes = "{device_code} or WXYZ-1234"
+
+test "neither code is quoted, even by the reply that has them" {
+  with_accounts(() => {
+    process = start_keeper()
+    life = each(600, 0)
+    Peers.code = code_reply("\"expires_in\": {life}, \"error_description\": \"{codes}\"")
+    Peers.poll_replies = [described(400, "access_denied", codes)]
+    quote = says("... or ...")
+    expect has_failed(sign_in_with_code(), 1, quote) and has_logged(process, quote)
+  })
+}
+
+test "a renewal doesn't quote the codes, however many tokens have come since" {
+  with_accounts(() => {
+    _ = start_keeper()
+    _ = start_command("k sign-in mail --device")
+    for count in 1..=10 { expect refuse("mail", "mail-access-{count}").exit_code == 0 }
+    Peers.refusals["docs-renewal"] = described(401, "", codes)
+    expect has_failed(refuse("docs"), 1, says("... or ..."))
   })
 }

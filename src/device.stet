@@ -45,7 +45,13 @@ pub fn Device.start_request(edit self) -> Size? {
 }
 
 // The sign-in that asked may have ended by now, and then its code is dropped.
-pub fn Device.finish_request(edit self, number: Size, outcome: CodeOutcome, now: Moment) {
+pub fn Device.finish_request(
+  edit self,
+  number: Size,
+  outcome: CodeOutcome,
+  now: Moment,
+  quote: Str = "",
+) {
   claim if old @stage is :asking and @stage is :polling(polling) {
     outcome is :given(code)
       and polling.interval == code.interval
@@ -59,7 +65,7 @@ pub fn Device.finish_request(edit self, number: Size, outcome: CodeOutcome, now:
       next_poll = now + max(code.interval, code.retry_after)
       @stage = :polling(Polling { code, interval: code.interval, next_poll })
     }
-    :failed(problem) => @end(:failed(problem))
+    :failed(problem) => @end(:failed(problem + quote))
   }
 }
 

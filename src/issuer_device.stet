@@ -17,22 +17,25 @@ pub data Code {
   expires_at: Moment,
   interval: Interval,
   retry_after: Duration = 0s,
+  // Both codes, to leave out of the issuer's descriptions.
+  secrets: List<Secret> = [],
 }
 
 pub type CodeOutcome = given(Code) | failed(problem: Text)
 
 // The code's life is counted from `now`.
-pub fn request_code(account: config.Account, now: Moment) -> CodeOutcome {
+pub fn request_code(account: config.Account, now: Moment) -> (CodeOutcome, Remark) {
   claim web.Http.send.calls.size <= 1
   claim before web.Client.send(client, _, request) {
     account.device_site is some(site) and is_direct(client, request, site)
   }
 
-  site = account.device_site else return :failed("the account has no device_url")
+  site = account.device_site else return (:failed("the account has no device_url"), Remark.empty())
   var fields = List<(Str, Str)>()
   for (name, value) in account.fields { fields.push((name, value)) }
   date = Clock.now()
-  read_code(post(site, fields), now, date)
+  result = post(site, fields)
+  (read_code(result, now, date), read_remark(result))
 }
 
 // The request goes to this site, on a new connection, with 30 s and no redirect.
@@ -62,6 +65,7 @@ fn read_code(sent: web.SendResult, sent_at: Moment, date: Moment) -> CodeOutcome
     expires_at: sent_at + life,
     interval: interval(reply.at("interval")) else default_interval,
     retry_after: asked_wait(response, date),
+    secrets: [Secret(device_code), Secret(user_code)],
   })
 }
 
@@ -95,7 +99,7 @@ pub type PollOutcome =
 pub const code_expired = "the code has expired"
 
 // A new token's life is counted from `now`.
-pub fn poll(account: config.Account, code: DeviceCode, now: Moment) -> PollOutcome {
+pub fn poll(account: config.Account, code: DeviceCode, now: Moment) -> (PollOutcome, Remark) {
   claim web.Http.send.calls.size <= 1
   claim before web.Client.send(client, _, request) { is_direct(client, request, account.site) }
 
@@ -109,7 +113,8 @@ pub fn poll(account: config.Account, code: DeviceCode, now: Moment) -> PollOutco
   }
 
   date = Clock.now()
-  read_poll(post(account.site, fields, truncate_body: true), account.default_life, now, date)
+  result = post(account.site, fields, truncate_body: true)
+  (read_poll(result, account.default_life, now, date), read_remark(result))
 }
 
 fn read_poll(

@@ -89,7 +89,7 @@ test "a poll's Retry-After is kept, even if it's over a day" {
   expect polled(response(status, body, header)) is :not_yet(_, asked) and asked == wait
 }
 
-test "any other failure ends the sign-in, and the issuer isn't quoted" {
+test "any other failure ends the sign-in, and its problem doesn't quote the issuer" {
   status: u16 = each(200, 400, 403)
   expect polled_error(status, "access_denied") == :failed("it was denied")
   expect polled_error(status, "expired_token") == :failed("the code has expired")

@@ -424,6 +424,7 @@ pub fn Keeper.secrets_of(self, account: Size) -> List<Secret> {
 
   var secrets = @vault.secrets_of(@accounts[account].name)
   if @tokens.held[account] is some(access) { secrets.push(Secret(access.access_token)) }
+  if @devices[account].stage is :polling(polling) { secrets.extend(polling.code.secrets) }
   for (name, value) in @accounts[account].fields {
     if name == "client_secret" { secrets.push(Secret(value)) }
   }

@@ -64,11 +64,12 @@ pub fn Keeper.finish_code_request(
   take request: CodeRequest,
   outcome: CodeOutcome,
   now: Moment,
+  quote: Str = "",
 ) {
   require request.ticket.account < @accounts.size
   claim keeps_accounts(old self, self)
 
-  @devices[request.ticket.account].finish_request(request.ticket.number, outcome, now)
+  @devices[request.ticket.account].finish_request(request.ticket.number, outcome, now, quote)
 }
 
 // Returns whether there were any.
@@ -133,7 +134,13 @@ fn Keeper.is_renewal_first(self, account: Size, now: Moment) -> Bool {
   @schedules[account].is_in_flight or (@next_start(account, now) is some(start) and start <= now)
 }
 
-pub fn Keeper.finish_poll(edit self, take poll: Poll, outcome: PollOutcome, now: Moment) {
+pub fn Keeper.finish_poll(
+  edit self,
+  take poll: Poll,
+  outcome: PollOutcome,
+  now: Moment,
+  quote: Str = "",
+) {
   require poll.account < @accounts.size
   claim every other in 0..@accounts.size {
     @is_polling(other) == (other != poll.account and (old self).is_polling(other))
@@ -164,7 +171,7 @@ pub fn Keeper.finish_poll(edit self, take poll: Poll, outcome: PollOutcome, now:
   accepted = device.Ending.accepted(one_more(@schedules[account].successes), @undone.size)
   match outcome {
     :not_yet(delay, retry_after) => @devices[account].repeat_poll(delay, retry_after, now)
-    :failed(problem) => @devices[account].end(:failed(problem))
+    :failed(problem) => @devices[account].end(:failed(problem + quote))
     :approved(token, some(access)) => {
       @approve(account, token, access, now)
       @devices[account].end(accepted)

@@ -212,25 +212,41 @@ fn State.join_device_sign_in(edit self, account: Size, now: Moment) -> Ticket?
   ticket
 }
 
+// Returns the quote to log with a failure.
 fn State.finish_code_request(
   edit self,
   take request: CodeRequest,
   outcome: CodeOutcome,
   now: Moment,
-) fails UnknownAccount {
+  remark: Remark,
+) -> Text fails UnknownAccount {
   @check(request.ticket.account)
-  @keeper.finish_code_request(request, outcome, now)
+  @remember_secrets(request.ticket.account, remark.secrets)
+  quote = @secrets.quote(remark)
+  @keeper.finish_code_request(request, outcome, now, quote)
   @note_change()
+  quote
 }
 
-fn State.finish_poll(edit self, take poll: Poll, outcome: PollOutcome, now: Moment)
-    fails UnknownAccount {
+// Returns the quote to log with a failure.
+fn State.finish_poll(
+  edit self,
+  take poll: Poll,
+  outcome: PollOutcome,
+  now: Moment,
+  remark: Remark,
+) -> Text fails UnknownAccount {
   claim if succeeds { Keeper.finish_poll called }
-  claim before Keeper.finish_poll(_, _, given, _) { given == outcome }
+  claim before Keeper.finish_poll(_, _, given, _, _) { given == outcome }
 
   @check(poll.account)
-  @keeper.finish_poll(poll, outcome, now)
+  @remember_secrets(poll.account, remark.secrets)
+
+  // Many issuers describe every pending poll, and a quote searches all of the accounts' secrets.
+  quote = if outcome is :failed(_) { @secrets.quote(remark) } else { "" }
+  @keeper.finish_poll(poll, outcome, now, quote)
   @note_change()
+  quote
 }
 
 fn State.stop(edit self) {
