@@ -8,8 +8,8 @@ import server/scenarios {
   set_peer_behavior, start_command, wait, write_file,
 }
 import ./world {
-  Issuer, approval, code_reply, described, device_code, entry, prompt, start_keeper, start_with,
-  stop, with_accounts,
+  Issuer, approval, code_reply, described, device_code, entry, error_reply, prompt, start_keeper,
+  start_with, stop, with_accounts,
 }
 
 with scenarios, Peers = Issuer {}
@@ -325,4 +325,74 @@ test "a renewal doesn't quote the codes, however many tokens have come since" {
     Peers.refusals["docs-renewal"] = described(401, "", codes)
     expect has_failed(refuse("docs"), 1, says("... or ..."))
   })
+}
+
+// `trap` reads like a reply that means something else.
+table Wording | text: Str {
+  trap        | `invalid_grant", "error": "authorization_pending", "refresh_token": "x`
+  lines       | "one\nmail  ok\r\naccount mail: renewed\u{2028}\u{1b}[2J"
+  secret      | "typed mail-renewal-1"
+}
+
+table Answer         | status: Int | code: Str {
+  success_with_error | 200         | "invalid_grant"
+  rejection          | 400         | "invalid_grant"
+  bad_request        | 400         | "invalid_request"
+  denial             | 400         | "access_denied"
+  bad_client         | 401         | "invalid_client"
+  busy               | 429         | "slow_down"
+  broken             | 500         | "server_error"
+}
+
+table Command | line: Str               | input: Str {
+  renewal     | "replace mail"          | "mail-access-1"
+  exchange    | "replace inbox"         | "inbox-access-1"
+  paste       | "sign-in mail"          | "typed"
+  device      | "sign-in mail --device" | ""
+}
+
+data Conduct {
+  exit_codes: List<Int>,
+  states: List<Text>,
+  sent: List<Text>,
+  renewals: Map<Text, Int>,
+  polls: Int,
+  log_lines: Int,
+}
+
+// All that a new keeper does when the issuer answers a command like this, but for its words.
+fn conduct(command: Command, reply: FakeResponse) -> Conduct? {
+  var seen: Conduct? = none
+  Peers.reset()
+  with_accounts(() => {
+    process = start_keeper()
+    wait(1s)
+    for token in ["mail-renewal-1", "mail-access-1", "typed"] { Peers.refusals[token] = reply }
+    Peers.poll_replies = [reply]
+    result = run_command("k {command.line} --wait 4s", input: command.input)
+    wait(1500ms)
+    status = run_command("k status")
+    expect status.stdout.lines().size == 4 and result.stderr.lines().size <= 1
+    seen = Conduct {
+      exit_codes: [result.exit_code, status.exit_code],
+      states: status.stdout.lines().map(line => "{line.words().list()[1]}"),
+      sent: Peers.received["issuer"],
+      renewals: Peers.counts,
+      polls: Peers.poll_times.size,
+      log_lines: process.stderr().lines().size,
+    }
+  })
+
+  seen
+}
+
+test "a description changes no request, state or exit code, and adds no line" (
+  command: Command,
+  answer: Answer,
+  wording: Wording,
+  more: Text,
+) {
+  set_time_limit(120s)
+  told = conduct(command, described(answer.status, answer.code, wording.text + more))
+  expect told is not none and told == conduct(command, error_reply(answer.status, answer.code))
 }

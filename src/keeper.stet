@@ -60,6 +60,10 @@ pub unique type Keeper {
   claim every method except [finish, sign_in, try_token, finish_poll, approve] {
     gains_nothing(old @vault, @vault)
   }
+  // A quote only comes or goes at the end of a renewal, or with a sign-in.
+  claim every method except [finish, sign_in, try_token, finish_poll, approve] {
+    @quotes == old @quotes
+  }
   // Only `finish` ends a renewal.
   claim every method except [finish] { keeps_flights(old self, self) }
   // Only `finish_poll` ends a poll.
@@ -297,6 +301,10 @@ pub fn Keeper.finish(edit self, take job: Job, outcome: Outcome, now: Moment, qu
 
   claim changes_only(@accounts[job.account].name, old @vault, @vault)
 
+  // A failure leaves just its own quote, a success leaves none, and no other account's changes.
+  claim if outcome is :issued(_, _) { not @quotes.has(job.account) } else { @quotes.get(job.account) == quote }
+  claim every other: Int { other == job.account or @quotes.get(other) == (old @quotes).get(other) }
+
   if outcome is :issued(access, _) {
     // A child ends with the token that it was made from, even if the parent has a newer one by now.
     expires_at = min(access.expires_at, job.expiry_limit else access.expires_at)
@@ -377,11 +385,11 @@ pub fn Keeper.sign_in(edit self, account: Size, token: Str) -> SignIn {
     @vault.credentials == (old @vault).credentials
   }
 
-  // It ends the account's device sign-in, unless it's refused.
+  // It ends the account's device sign-in and its quote, unless it's refused.
   claim if result is :accepted {
-    @devices[account].stage is :idle
+    @devices[account].stage is :idle and not @quotes.has(account)
   } else {
-    identical(@devices, old @devices)
+    identical(@devices, old @devices) and @quotes == old @quotes
   }
 
   claim if result is :accepted { @vault.credential(@accounts[account].name) == :held(token) }

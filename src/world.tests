@@ -81,6 +81,8 @@ pub Issuer is Peers {
   }
 }
 
+pub fn Issuer.reset(edit self) { self = Issuer {} }
+
 pub fn error_reply(status: Int, code: Str) -> FakeResponse {
   FakeResponse { status, body: json.object().put("error", code).finish() }
 }
