@@ -32,6 +32,7 @@ class Issuer(http.server.ThreadingHTTPServer):
         self.broken_rules = []
         self.asked_at = {}
         self.polls = collections.Counter()
+        self.describe = None  # If it's set, each request gets a 401 with what this makes of its form.
 
     def use_tls(self):
         """Returns the environment in which a keeper trusts this issuer's new certificate."""
@@ -94,9 +95,12 @@ class Handler(http.server.BaseHTTPRequestHandler):
             self.server.broken_rules.append("a connection was reused")
         self.was_used = True
         form = self.rfile.read(int(self.headers["content-length"])).decode()
-        reply = self.server.answer(self.path, dict(urllib.parse.parse_qsl(form)))
+        if describe := self.server.describe:
+            status, reply = 401, {"error": "invalid_client", "error_description": describe(form)}
+        else:
+            status, reply = 200, self.server.answer(self.path, dict(urllib.parse.parse_qsl(form)))
         reply = json.dumps(reply).encode()
-        self.send_response(200)
+        self.send_response(status)
         if self.server.sends_length:
             self.send_header("content-length", len(reply))
         else:
@@ -304,6 +308,37 @@ def a_thousand_accounts_are_served():
         assert issuer.counts == collections.Counter(parents.keys())
 
 
+def the_longest_description_takes_one_line_and_keeps_the_token():
+    with running("described", {"mail": None}, life=3600) as (issuer, keeper):
+        # The reply is just under the HTTP client's limit of 16 MiB.
+        issuer.describe = lambda form: f"Bad form:\r\n{form}" + " " * 16_000_000 + "\x1b" + "é" * 200
+        result = keeper.command("sign-in", "mail", "--wait", "5s", line="a+b/c= ~*é\n")
+        shown = "Bad form: grant_type=refresh_token&refresh_token=...&client_id=mail " + "é" * 110
+        end = f'401 invalid_client; the issuer says "{shown}..."\n'
+        assert result.returncode == 1 and result.stderr.endswith(end), result
+        status = keeper.output("status")
+        assert status.endswith(end) and status.count("\n") == 1
+        with open("described/log") as log:
+            assert f"account mail: not renewed: the issuer answered {end}" in log.read()
+
+
+def a_thousand_failures_are_quoted_without_their_tokens():
+    parents = {f"a{i}": f"a{i % 100}" if i >= 100 else None for i in range(1000)}
+    with running("quoted", parents, life=3600) as (issuer, keeper):
+        with ThreadPoolExecutor(20) as pool:
+            list(pool.map(lambda i: keeper.output("sign-in", f"a{i}", line=f"r{i}"), range(100)))
+        wait_until(lambda: keeper.output("status").count(" ok ") == 1000)
+
+        # A start renews every child.
+        issuer.describe = lambda form: f"No good: {urllib.parse.parse_qs(form)['subject_token'][0]}"
+        keeper.process.kill()
+        keeper.process.wait()
+        keeper.start()
+        wait_until(lambda: keeper.output("status").count('says "No good: ..."\n') == 900)
+        with open("quoted/log") as log:
+            assert "xxx" not in log.read()
+
+
 readers_see_whole_files_in_order()
 demands_merge_and_outlast_a_kill()
 a_deleted_folder_is_put_back()
@@ -313,3 +348,5 @@ callers_that_gave_up_leave_room_for_others()
 a_code_is_shown_at_once_through_a_pipe()
 a_hundred_people_sign_in_with_codes_at_once()
 a_thousand_accounts_are_served()
+the_longest_description_takes_one_line_and_keeps_the_token()
+a_thousand_failures_are_quoted_without_their_tokens()
