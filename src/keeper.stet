@@ -302,8 +302,15 @@ pub fn Keeper.finish(edit self, take job: Job, outcome: Outcome, now: Moment, qu
   claim changes_only(@accounts[job.account].name, old @vault, @vault)
 
   // A failure leaves just its own quote, a success leaves none, and no other account's changes.
-  claim if outcome is :issued(_, _) { not @quotes.has(job.account) } else { @quotes.get(job.account) == quote }
-  claim every other: Int { other == job.account or @quotes.get(other) == (old @quotes).get(other) }
+  claim if outcome is :issued(_, _) {
+    not @quotes.has(job.account)
+  } else {
+    @quotes.get(job.account) == quote
+  }
+
+  claim every other: Int {
+    other == job.account or @quotes.get(other) == (old @quotes).get(other)
+  }
 
   if outcome is :issued(access, _) {
     // A child ends with the token that it was made from, even if the parent has a newer one by now.

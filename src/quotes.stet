@@ -49,53 +49,62 @@ pub fn Remark.new(description: Str, take secrets: List<Secret>) -> Remark {
   Remark { description: tidy(description, 2 * max_shown_chars), secrets }
 }
 
-// Each account's latest secrets, oldest first.
-pub type Secrets { by_account: Map<Text, List<Secret>> = Map() }
+pub type Secrets {
+  // Each account's latest secrets, oldest first.
+  by_account: Map<Text, List<Secret>> = Map(),
+  // How many of those have each spelling, and the spellings' sizes. With these, a quote takes no
+  // longer for there being thousands of accounts.
+  counts: Map<Text, Int> = Map(),
+  sizes: Set<Size> = Set(),
+}
 
 pub fn Secrets.new() -> Secrets { Secrets {} }
 
 // `latest` has to include all that the account holds, so that only older ones are forgotten.
 pub fn Secrets.remember(edit self, name: Str, latest: [Secret]) {
   edit known = @by_account.get_or_insert(name, [])
-  known.retain(secret => not latest.has(secret))
-  while not known.is_empty() and known.size + latest.size > secrets_per_account {
-    _ = known.remove(0)
+  for secret in latest {
+    if known.find(secret) is some(index) {
+      _ = known.remove(index)
+    } else {
+      for spelling in secret.spellings {
+        @counts.increment(spelling)
+        @sizes.add(spelling.size)
+      }
+    }
+
+    known.push(secret)
   }
 
-  known.extend(latest)
+  while known.size > max(secrets_per_account, latest.size) {
+    for spelling in known.remove(0).spellings {
+      if edit @counts.get(spelling) is some(count) and count > 1 {
+        count -= 1
+      } else {
+        _ = @counts.swap_remove(spelling)
+      }
+    }
+  }
 }
 
 // The words to add to the end of a message about the failure. They're empty if the issuer had none.
+// The remark's own secrets have to be remembered first.
 pub fn Secrets.quote(self, remark: Remark) -> Text {
   text = remark.description
   if text.is_empty() { return "" }
 
-  var is_secret = List.filled(text.size, false)
-  for secret in remark.secrets { secret.mark(text, edit is_secret) }
-  for _, known in @by_account {
-    for secret in known { secret.mark(text, edit is_secret) }
-  }
+  var shown = "", secret_end = 0, is_leaving_out = false
+  for count, (at, char) in unicode.char_indices(text).list().first_items(max_shown_chars + 1) {
+    for size in @sizes {
+      if text.slice(at, at + size) is some(piece) and @counts.has(piece) {
+        secret_end = max(secret_end, at + size)
+      }
+    }
 
-  var shown = "", is_leaving_out = false
-  for count, (at, char) in unicode.char_indices(text).list() {
-    is_shown = count < max_shown_chars and not is_secret[at]
+    is_shown = count < max_shown_chars and at >= secret_end
     if is_shown { shown.push_char(char) } else if not is_leaving_out { shown.add("...") }
     is_leaving_out = not is_shown
   }
 
   "; the issuer says \"{shown}\""
-}
-
-// Marks the bytes of each place where the secret stands, even where those overlap.
-fn Secret.mark(self, text: [u8], edit is_secret: [Bool]) {
-  require is_secret.size == text.size
-
-  for spelling in @spellings {
-    var from = 0
-    while from < text.size and text[from..].find_bytes(spelling) is some(offset) {
-      start = from + offset
-      for at in start..start + spelling.size { is_secret[at] = true }
-      from = start + 1
-    }
-  }
 }

@@ -44,8 +44,18 @@ test "no part of a secret is shown where the cut would split it" {
   expect shown("{start}{secret} and more", [secret]) == "{start}..."
 }
 
-test "a reply's own secrets are left out too" {
-  expect Secrets.new().quote(Remark("got B1", [Secret("B1")])) == `; the issuer says "got ..."`
+test "none of the latest secrets is forgotten, however many there are" {
+  secrets = List.filled_by(17, number => "<{number}>")
+  expect shown("<0> <16>", secrets.map(secret => secret[..])) == "... ..."
+}
+
+test "a secret that two accounts had is left out until both have forgotten it" {
+  var known = Secrets.new()
+  for name in ["mail", "docs"] { known.remember(name, [Secret("both"), Secret("both")]) }
+  for (name, text) in [("mail", "..."), ("docs", "both")] {
+    for number in 0..16 { known.remember(name, [Secret("<{number}>")]) }
+    expect known.quote(Remark("both", [])) == "; the issuer says \"{text}\""
+  }
 }
 
 test "only an account's oldest secrets are forgotten, and never one that it holds" {

@@ -241,9 +241,7 @@ fn State.finish_poll(
 
   @check(poll.account)
   @remember_secrets(poll.account, remark.secrets)
-
-  // Many issuers describe every pending poll, and a quote searches all of the accounts' secrets.
-  quote = if outcome is :failed(_) { @secrets.quote(remark) } else { "" }
+  quote = @secrets.quote(remark)
   @keeper.finish_poll(poll, outcome, now, quote)
   @note_change()
   quote
