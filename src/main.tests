@@ -122,3 +122,19 @@ test "--device is only for a sign-in, and needs a running keeper" {
     expect wrong.exit_code == 2 and wrong.stdout == "" and wrong.stderr.contains("--device")
   })
 }
+
+test "descriptions have no setting, and the commands that show them need a running keeper" {
+  scenarios.run(main, autostart: false, () => {
+    issuer = `"issuer": "https://login.example/token"`
+    expect is_refused("\{\"name\": \"mail\", {issuer}, \"error_description\": \"on\"\}", "allowed")
+
+    more = `, "client_id": "desk", "scope": "mail calendar"`
+    mail = with_device_url("mail", `"https://login.example/code"`, more)
+    inbox = "\{\"name\": \"inbox\", {issuer}, \"parent\": \"mail\"\}"
+    drafts = "\{\"name\": \"drafts\", {issuer}, \"parent\": \"inbox\"\}"
+    expect check_config("{mail}, {inbox}, {drafts}")
+      == CommandResult { stdout: "config.json lists 3 accounts\n" }
+    idle = run_command(each("k status", "k replace inbox --wait 2s"), input: "A1\n")
+    expect idle.exit_code == 1 and idle.stdout == "" and idle.stderr.contains("running")
+  })
+}
