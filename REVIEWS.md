@@ -71,3 +71,74 @@ In a scratch copy I planted four slips together, and all 205 claims were still p
 reusable by default; `get` judges expiry by a time an hour ago; a poll's wait is counted from an
 hour ago; and a rejection never reaches the vault. I didn't run the tests on that copy. README.md
 now says that reading the config and joining the proved parts together are only tested.
+
+## 2027-01-07, at 0efa2ae (a second review)
+The code is the same as above, so those findings stand, and I looked elsewhere. I ran the built
+program against a scripted issuer on the loopback address, over http and https.
+
+These worked: issuer URLs with a query or a trailing slash; long and odd folder names; broken
+configs, which never showed a secret; proxy variables, `nohup` and closed standard streams; a failed
+lookup, a dropped or stalled TLS handshake, and a killed TLS helper; a stop that signals the helper
+too; a keeper frozen for over 30 s during a renewal; a paste during a poll or another paste's
+request; a chain of 1,000 accounts; 10,000 children; 1,500 single-use accounts due at once with
+1,024 open files; and 30,000 `status` requests, with no growth in memory. I didn't try another user
+or a step of the real clock either.
+
+### Bugs, worst first
+1. **A token runs out while it queues behind children whose own tokens are good for an hour.**
+   - Input: `chat`, `mail` and 500 children of `mail` have one issuer URL, which answers each
+     request in 1 s. `chat`'s tokens last 60 s, and the others' an hour. Let them all get tokens,
+     and run `replace mail` 40 s after `chat`'s sign-in.
+   - Right: `chat` is renewed between 45 and 60 s. Rule 6 says that a token is renewed before it
+     runs out while the issuer works. The limit of 16 calls left room for 240 in that time, and no
+     child was near its expiry.
+   - Seen: the children went first, and `chat`'s request was sent at 73 s. For 14 s its file had an
+     expired token, and `get chat --wait 1s` exited with 1, "it's waiting for its turn".
+2. **A damaged or deleted parent's file silently ends the sharing of its child's file.**
+   - Input: share tokens/inbox.json as README.md says, with a group and mode 640. Stop the keeper,
+     cut its parent's tokens/mail.json short or delete it, and start the keeper.
+   - Right: inbox.json keeps its group and mode. Nobody touched it, README.md says that renewals
+     keep them, and NOTES.md that a damaged file "only costs a renewal".
+   - Seen: inbox.json has mode 600 and the keeper's own group, which shuts out the service that
+     reads it until someone shares it again. `status` says `ok`, and the log just "renewed".
+3. **A reply that breaks off ends a sign-in, if it had no Content-Length.**
+   - Input: during `sign-in mail --device`, answer one poll with a 400, `Connection: close` and no
+     length, and close the connection after `{"error":"authorization_pen`. Approve the next poll.
+   - Right: it polls again, and exits with 0, as it does if the same reply has a length. NOTES.md
+     says that "a poll's reply that broke off counts as no answer".
+   - Seen: it exits with 1, "the issuer answered 400", and the code is dropped. Likewise a reusable
+     account's pasted token gives way to the earlier one after a 200 that stops at
+     `{"access_token":"ab`. With a length it's tried again and works, as NOTES.md says of such
+     doubt.
+4. **A child that's waiting for its parent is called `failing`, for the wrong reason.**
+   - Input: tokens last 6 s. Answer `inbox`'s exchanges with a 429 and `mail`'s renewals with a 401
+     `invalid_client`. Run `replace inbox`, and let `mail`'s token run out.
+   - Right: `inbox` is `waiting`, and `get inbox` points to its parent. README.md says that
+     `failing` means "it's being retried", and `waiting` "for an ancestor".
+   - Seen: no more requests are made for `inbox`, but it stays `failing`. `get inbox --wait 20s`
+     ends with "the issuer answered 429", from 27 s before, and doesn't mention its parent.
+
+### Gaps for the owner to decide
+I saw each of these. They look deliberate, or no rule covers them, but each could hurt a user.
+- **A child goes on giving the last person's token after a new sign-in.** `mail` went from Alice to
+  Bob, whose exchange got a 403. `get inbox` gave the token made from Alice's, and exited with 0.
+- **A changed issuer is sent the old one's access token.** With both accounts moved to another
+  issuer, the parent's renewal token was held back, but its live access token went there in the
+  child's exchange. `get` on the parent also gave that token, and exited with 0.
+- **A mistyped `client_id` destroys a renewal token**, even a reusable one, if the issuer answers
+  `invalid_grant`. Mending the config doesn't bring it back.
+- **Deleting files in keys/state lets a second keeper start beside the first.** Without the lock and
+  the socket, both sent the same single-use token. Without the folder, the first went on renewing
+  the old sign-in after a new one. A deleted socket isn't put back, and the commands then ask "Is it
+  running?", which invites this.
+- **A revoked token is only recognized by one or two error codes.** A child's 401 `invalid_token`
+  never has its parent renewed, so `replace inbox` keeps failing while `mail` is `ok`. A dead
+  renewal token that gets a 400 `invalid_request` is retried for good, and `status` exits with 0.
+- **`sign-in` can report a good token as rejected.** GOOD got a 429, and a second paste was
+  rejected. Both commands said "was rejected", and then GOOD worked. A stop during a paste's request
+  also exits with 1, though the token is saved and works.
+- **Callers that wait for one account can shut out the rest.** With 1,024 open files and 600
+  `replace`s waiting out a Retry-After, `status` and a healthy account's `get --wait 2s` timed out.
+- **Some requests to wait are forgotten.** A restart renews at once in spite of `Retry-After: 600`,
+  and a second `--device` asks for a code at once. A `slow_down` with `"interval": 30` was followed
+  by a poll after 6 s.
