@@ -87,6 +87,10 @@ pub fn error_reply(status: Int, code: Str) -> FakeResponse {
   FakeResponse { status, body: json.object().put("error", code).finish() }
 }
 
+pub fn busy_for(seconds: Int) -> FakeResponse {
+  FakeResponse { status: 429, headers: [("retry-after", "{seconds}")] }
+}
+
 pub fn described(status: Int, code: Str, description: Str) -> FakeResponse {
   body = json.object().put("error", code).put("error_description", description).finish()
   FakeResponse { status, body }

@@ -1,0 +1,80 @@
+// Several pastes, none of which has worked yet. Once the keeper has started, `mail` has
+// mail-access-1 and mail-renewal-1.
+import server/scenarios {
+  CommandResult, HostProcess, Peers, becomes_true, run_command, start_command, wait,
+}
+import ./world { Issuer, busy_for, entry, start_with, stop, with_accounts }
+
+with scenarios, Peers = Issuer {}
+
+fn start_mail(server: Str = "issuer") -> HostProcess {
+  start_with([entry("mail", server).finish()])
+}
+
+fn paste(token: Str) -> CommandResult { run_command("k sign-in mail --wait 2s", input: token) }
+fn refuse(token: Str) -> CommandResult { run_command("k replace mail --wait 9s", input: token) }
+fn is_ok() -> Bool { run_command("k status").stdout.words().get(1) == "ok" }
+
+// Each token gets a 429, and would be accepted at its next try.
+fn paste_in_vain(tokens: [Str]) {
+  for token in tokens {
+    Peers.refusals[token] = busy_for(120)
+    expect paste(token).exit_code == 1
+  }
+
+  Peers.refusals.clear()
+  Peers.received.clear()
+}
+
+fn is_undone(result: CommandResult) -> Bool {
+  result.exit_code == 1 and result.stderr.contains("the earlier sign-in is kept")
+}
+
+test "a mistyped paste gives way to one that's still being tried at a new issuer" {
+  with_accounts(() => {
+    stop(start_mail())
+    _ = start_mail("other")
+    paste_in_vain(["GOOD"])
+    Peers.revoked.add("TYPO")
+    expect is_undone(paste("TYPO")) and becomes_true(5s, is_ok)
+    expect Peers.received["other"] == ["TYPO", "GOOD"] and not Peers.received.has("issuer")
+  })
+}
+
+test "each paste gives way to the one before" {
+  with_accounts(() => {
+    _ = start_mail()
+    paste_in_vain(["GOOD", "ALSO"])
+    Peers.revoked.extend(["GOOD", "ALSO", "TYPO"])
+    expect is_undone(paste("TYPO")) and becomes_true(5s, is_ok)
+    expect Peers.received["issuer"] == ["TYPO", "ALSO", "GOOD", "mail-renewal-1"]
+  })
+}
+
+test "once a paste works, the older tokens are discarded" {
+  with_accounts(() => {
+    _ = start_mail()
+    paste_in_vain(["GOOD", "ALSO"])
+    Peers.revoked.extend(["TYPO", "mail-renewal-2"])
+    expect is_undone(paste("TYPO")) and becomes_true(5s, is_ok)
+    expect refuse("mail-access-2").exit_code == 3
+    wait(5m)
+    expect Peers.received["issuer"] == ["TYPO", "ALSO", "mail-renewal-2"]
+  })
+}
+
+test "a crash during a paste leaves the account with all that it had" {
+  with_accounts(() => {
+    process = start_mail()
+    paste_in_vain(["GOOD", "ALSO"])
+    Peers.revoked.extend(["GOOD", "ALSO", "TYPO"])
+    Peers.delay_ms = 2000
+    _ = start_command("k sign-in mail", piped_input: "TYPO".bytes)
+    wait(1s)
+    process.signal(:kill)
+    Peers.delay_ms = 0
+    _ = start_mail()
+    expect refuse("mail-access-1").exit_code == 0
+    expect Peers.received["issuer"] == ["TYPO", "ALSO", "GOOD", "mail-renewal-1"]
+  })
+}
