@@ -111,6 +111,11 @@ pub fn Vault.sign_in(edit self, account: Account, token: Str) -> Bool {
     @credentials == old @credentials and @origins == old @origins and @earlier == old @earlier
   }
 
+  // No sign-in costs any token that the account had.
+  claim every kept: Text {
+    if (old self).holds(account.name, kept) { @holds(account.name, kept) }
+  }
+
   // No sign-in costs the token that the account had before, or changes its issuer.
   claim if (old self).fallback(account.name) is some(kept) and kept.credential is :held(_) {
     @fallback(account.name) == kept
@@ -217,6 +222,16 @@ pub fn Vault.settle(edit self, name: Str, sent: Str, outcome: Outcome) -> Bool {
       and outcome.replacement() is none
       and not result {
     (@credential(name) is :held(_)) == (outcome is :not_done(_, _))
+  }
+
+  // Until the issuer gives a token, the account loses none but the one that was sent.
+  claim every kept: Text {
+    if outcome is not :issued(_, _) | :unusable(some(_))
+        and kept != sent
+        and (old self).credential(name) != :held(kept)
+        and (old self).holds(name, kept) {
+      @holds(name, kept)
+    }
   }
 
   // A rejection brings back the earlier token, and after a success there's none to bring back.

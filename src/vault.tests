@@ -257,3 +257,69 @@ test "whatever people sign in with, no single-use token is sent twice" (steps: S
     }
   }
 }
+
+// A token is known by its number, and `repeat` pastes any that has existed.
+type Fate = works | busy | rejected | empty_reply | no_reply | killed
+type Event = paste | repeat(u8) | renewal(Fate) | restart(is_moved: Bool)
+type Events = List<Event> where it.size <= 40
+
+// The ticket's words. `had` is each token with the issuer that it's for, oldest first.
+test "an account keeps each token until it fails or a newer one works" (
+  is_single_use: Bool,
+  events: Events,
+) {
+  kind: config.Kind = if is_single_use { :single_use } else { :reusable }
+  homes = [account("mail", kind), account("mail", kind, "https://other.example")]
+  var vault = Vault.empty(), had = List<(Text, Int)>(), home = 0, count = 0
+  for event in [Event.paste] + events {
+    match event {
+      :paste | :repeat(_) => {
+        token = if event is :repeat(pick) { "{Int(pick) % count}" } else { "{count}" }
+        if event is :paste { count += 1 }
+        is_allowed = event is :paste or not is_single_use or had.any(kept => kept.0 == token)
+        expect vault.sign_in(homes[home], token) == is_allowed
+        if is_allowed and had.last() != (token, home) { had.push((token, home)) }
+      }
+      :renewal(fate) => {
+        sent = vault.check_out(homes[home]) else continue
+        match fate {
+          :works => _ = vault.settle("mail", sent, :issued(access("a", 0, 9), "{count}"))
+          :busy => _ = vault.settle("mail", sent, :not_done("busy", 0s))
+          :rejected => _ = vault.settle("mail", sent, :rejected)
+          :empty_reply => _ = vault.settle("mail", sent, :unusable(none))
+          :no_reply => _ = vault.settle("mail", sent, :unknown("lost"))
+          :killed => {
+            vault = json.decode_saved<Vault>(json.encode(vault))
+            vault.resume([homes[home]])
+          }
+        }
+
+        match fate {
+          :works => {
+            had = [("{count}", home)]
+            count += 1
+          }
+          :rejected => had.retain(kept => kept != (sent, home))
+          :empty_reply | :no_reply | :killed if is_single_use => had.retain(kept => kept.0 != sent)
+          :empty_reply if had.size > 1 => _ = had.pop()
+          else => {}
+        }
+      }
+      :restart(is_moved) => {
+        home = if is_moved { 1 } else { 0 }
+        vault.resume([homes[home]])
+        if had.find_last_where(kept => kept.1 == home) is some(newest) { had.truncate(newest + 1) }
+      }
+    }
+
+    for number in 0..count {
+      expect vault.holds("mail", "{number}") == had.any(kept => kept.0 == "{number}")
+    }
+
+    if had.filter(kept => kept.1 == home).last() is some(newest) {
+      expect vault.credential_for(homes[home]) == :held(newest.0)
+    } else {
+      expect vault.credential_for(homes[home]) is :missing(_)
+    }
+  }
+}
