@@ -23,7 +23,8 @@
    says so.
 7. No token or client secret appears in the log or in a status report.
 8. A renewal token is only ever sent to the scheme, host and port that it was signed in for.
-9. A sign-in that the issuer rejects never costs a working renewal token.
+9. A paste that the issuer rejects, or that's lost, costs the account no other token that it had,
+   tried or not, even after a crash.
 10. A device sign-in that isn't approved costs the account nothing, and one that is approved is
     never overwritten by a renewal of the older sign-in.
 11. The device code is only sent to the issuer, and is never printed, logged or saved. The user code
@@ -66,16 +67,18 @@
   A success or an approval is never quoted, even if it leaves the account needing a sign-in.
 - A pasted sign-in waits for a renewal or a poll in flight, and is dropped if the command ends
   first. If the command ends after that, the keeper goes on trying it.
-- If another paste replaces a token before it's sent, its command reports how that one fared, with
-  that one's description.
-- A pasted token that hasn't worked yet gives way to the earlier one, if there is one: as if
+- If another paste comes before a token has worked, both commands report how the later one fared,
+  with its description, even if the account then goes on with the first.
+- A pasted token that hasn't worked yet gives way to the one before, if there is one: as if
   rejected, at any 400, 401 or 403 but `invalid_client`; as if lost, at a 2xx with neither token;
-  and at a start whose config fits only the earlier one's issuer. Other doubt doesn't undo a
-  reusable account's sign-in, since its new token can be tried again.
+  and at a start whose config fits only an older one's issuer. Other doubt doesn't undo a reusable
+  account's sign-in, since its new token can be tried again.
 - An access token with no usable life counts as none, so with no `refresh_token` it's "neither
   token".
 - A single-use token that gave way is refused if it's pasted again.
-- The earlier token is whichever the account held before, even one that hasn't been tried yet.
+- Pasting the account's newest token again, for the same issuer, only has it tried at once. An older
+  one becomes the newest, and keeps its old place too, unless that issuer answers `invalid_grant` or
+  it's single-use and may have been consumed.
 - A single-use token that's signed in for a new issuer, and then lost through doubt, doesn't go back
   to its old issuer (rule 2).
 - After going back, the account is renewed in 1 s if the new token was rejected. If it was lost, the
@@ -84,7 +87,7 @@
   does. A token in an older vault belongs to the issuer that its account is next started with. A
   child has no renewal token, so it takes its parent's access token to whichever issuer it's given.
 - A single-use account refuses a sign-in with a token that the vault remembers, or that another
-  account holds, even a removed one. It accepts one that it holds itself, including the earlier one,
+  account holds, even a removed one. It accepts one that it holds itself, including an earlier one,
   and a reusable account accepts any.
 - A code's life is counted from its request, and each wait for a poll from the last answer. A poll
   also waits 0.1 s after a renewal, so that a pasted sign-in can have its turn.

@@ -20,6 +20,8 @@ pub type Outcome =
   | unusable(replacement: Text?)
   // The issuer doesn't accept the token that it was shown.
   | rejected
+  // A token on trial got a refusal that counts as a rejection, though it may be for something else.
+  | turned_down
   // The token that was sent is certain not to have been consumed.
   | not_done(problem: Text, retry_after: Duration)
   // The token that was sent may have been consumed.
@@ -28,15 +30,17 @@ pub type Outcome =
 pub fn Outcome.replacement(self) -> Text? {
   match self {
     :issued(_, token) | :unusable(token) => token
-    :rejected | :not_done(_, _) | :unknown(_) => none
+    :rejected | :turned_down | :not_done(_, _) | :unknown(_) => none
   }
 }
+
+pub fn Outcome.is_rejection(self) -> Bool { self is :rejected | :turned_down }
 
 pub fn Outcome.problem(self) -> Text? {
   match self {
     :issued(_, _) => none
     :unusable(_) => "the issuer's reply has no usable access_token and expires_in"
-    :rejected => "the issuer rejected the token that it was shown"
+    :rejected | :turned_down => "the issuer rejected the token that it was shown"
     :not_done(problem, _) | :unknown(problem) => problem
   }
 }
@@ -68,7 +72,7 @@ pub fn renew(
   }
 
   // Only the HTTP client can say that the token wasn't consumed, or was turned down.
-  claim if result.0 is :not_done(_, _) | :rejected {
+  claim if result.0 is :not_done(_, _) | :rejected | :turned_down {
     last web.Client.send returned sent and sent.shows_not_done()
   }
 
@@ -115,7 +119,7 @@ fn interpret(
   date: Moment,
   is_on_trial: Bool = false,
 ) -> Outcome {
-  claim if result is :not_done(_, _) | :rejected { sent.shows_not_done() }
+  claim if result is :not_done(_, _) | :rejected | :turned_down { sent.shows_not_done() }
 
   // Tokens are looked for in every successful reply, and in no other.
   claim (result is :issued(_, _) | :unusable(_)) == (sent is :response(reply) and reply.ok())
@@ -141,7 +145,7 @@ fn interpret(
   // Not every issuer calls a wrong token invalid_grant. But a wrong client would fail with any
   // token.
   if is_on_trial and response.status is 400 | 401 | 403 and code != "invalid_client" {
-    return :rejected
+    return :turned_down
   }
 
   :not_done(problem, response.retry_after(date) else 0s)

@@ -152,7 +152,7 @@ test "a token on trial is rejected by any 400, 401 or 403 but invalid_client" {
   refusal = web.Response { status, body: "\{\"error\": \"{code}\"\}".bytes }
   result = interpret(:response(refusal), account("a", :single_use), at(0), at(0), is_on_trial)
   if is_on_trial and status <= 403 and code != "invalid_client" {
-    expect result == :rejected
+    expect result == :turned_down
   } else {
     expect result is :not_done(_, _)
   }

@@ -19,7 +19,7 @@ pub unique type Job {
   pub readonly settings: Account,
   // The renewal token, or the parent's access token.
   pub readonly secret: Text,
-  // Whether the token is from a sign-in that can still give way to the earlier one.
+  // Whether the token is from a sign-in that can still give way to an earlier one.
   pub readonly is_on_trial: Bool = false,
   // When the parent's access token expires.
   expiry_limit: Moment? = none,
@@ -86,7 +86,7 @@ spec fn Keeper.is_guarded(self, account: Int) -> Bool {
     }
 }
 
-// A single-use job's token isn't left in its account, even as the earlier one.
+// A single-use job's token isn't left in its account, even as an earlier one.
 pub spec fn is_withdrawn(job: Job, saved: Vault) -> Bool {
   if job.settings.kind is :single_use { not saved.holds(job.settings.name, job.secret) }
 }
@@ -99,8 +99,8 @@ spec fn gains_nothing(was: Vault, now: Vault) -> Bool {
       }
     }
     and every name: Text {
-      if now.earlier.get(name)?.credential is some(:held(_)) {
-        now.earlier.get(name) == was.earlier.get(name)
+      every index, kept in now.fallbacks(name) {
+        if kept.credential is :held(_) { was.fallbacks(name).get(index) == kept }
       }
     }
 }
@@ -282,7 +282,7 @@ pub fn Keeper.finish(edit self, take job: Job, outcome: Outcome, now: Moment, qu
     @vault.credential(@accounts[job.account].name) == :held(token)
   }
 
-  // Otherwise a single-use account only gets back its earlier token, or the job's own if that's
+  // Otherwise a single-use account only gets back an earlier token, or the job's own if that's
   // unused.
   claim if (old self).is_in_flight(job.account)
       and @accounts[job.account].kind is :single_use
@@ -292,8 +292,9 @@ pub fn Keeper.finish(edit self, take job: Job, outcome: Outcome, now: Moment, qu
       credential == :held(job.secret)
     } else {
       credential is :missing(_)
-        or credential == (old @vault).earlier.get(@accounts[job.account].name)?.credential
-        or (outcome is :rejected
+        or (old @vault).fallbacks(@accounts[job.account].name)
+          .any(kept => kept.credential == credential)
+        or (outcome.is_rejection()
           and credential == :held(job.secret)
           and (old @vault).earlier.has(@accounts[job.account].name))
     }
@@ -341,7 +342,7 @@ pub fn Keeper.finish(edit self, take job: Job, outcome: Outcome, now: Moment, qu
 fn Keeper.record_undone(edit self, account: Size, outcome: Outcome, now: Moment, quote: Str) {
   require account < @accounts.size
 
-  was_rejected = outcome is :rejected
+  was_rejected = outcome.is_rejection()
   @undone.push(Undone { account, successes: @schedules[account].successes, was_rejected, quote })
 
   // The earlier token doesn't wait out the new one's failures.

@@ -129,9 +129,10 @@ test "a sign-in doesn't hurry a healthy child, or another family's retries" {
 test "only a single-use account refuses a token that it was given before" {
   accounts = [account("once", :single_use), account("again", :reusable)]
   var keeper = Keeper.new(accounts, Vault.empty(), [none, none])
-  expect ["a", "b", "e", "b"].map(token => keeper.sign_in(0, token))
-    == [:accepted, :accepted, :accepted, :repeated]
-  expect keeper.sign_in(0, "a") is :accepted  // It's still held, to go back to.
+  expect ["a", "b", "e"].all(token => keeper.sign_in(0, token) is :accepted)
+  keeper.finish(keeper.only_job(0), :rejected, at(0))
+  expect keeper.sign_in(0, "e") is :repeated
+  expect ["b", "a"].all(token => keeper.sign_in(0, token) is :accepted)  // They're still held.
   expect ["c", "d", "f", "d", "c"].all(token => keeper.sign_in(1, token) is :accepted)
 }
 

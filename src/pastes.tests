@@ -3,7 +3,7 @@
 import server/scenarios {
   CommandResult, HostProcess, Peers, becomes_true, run_command, start_command, wait,
 }
-import ./world { Issuer, busy_for, entry, start_with, stop, with_accounts }
+import ./world { Issuer, busy_for, entry, error_reply, start_with, stop, with_accounts }
 
 with scenarios, Peers = Issuer {}
 
@@ -76,5 +76,25 @@ test "a crash during a paste leaves the account with all that it had" {
     _ = start_mail()
     expect refuse("mail-access-1").exit_code == 0
     expect Peers.received["issuer"] == ["TYPO", "ALSO", "GOOD", "mail-renewal-1"]
+  })
+}
+
+test "a token that's pasted again only loses its earlier place if it's dead or may be spent" {
+  with_accounts(() => {
+    _ = start_mail()
+    paste_in_vain(["GOOD"])
+    Peers.revoked.add("GOOD")
+    (reply, is_kept) = each(
+      (error_reply(400, "invalid_scope"), true),
+      (error_reply(400, "invalid_grant"), false),
+      (error_reply(502, ""), false),
+    )
+
+    Peers.refusals["mail-renewal-1"] = reply
+    expect is_undone(paste("mail-renewal-1"))
+    Peers.refusals.clear()
+    expect refuse("mail-access-1").exit_code == if is_kept { 0 } else { 3 }
+    expect Peers.received["issuer"].join(" ")
+      == if is_kept { "mail-renewal-1 GOOD mail-renewal-1" } else { "mail-renewal-1 GOOD" }
   })
 }

@@ -198,7 +198,7 @@ test "a deleted token file or folder is put back, without a renewal" {
 
 type Server = issuer | other
 
-// How a sign-in fails. `postponed` finds the issuer down, and is replaced by one that's rejected.
+// How a sign-in fails. `postponed` is rejected while a good one is waiting for the issuer.
 type Slip = rejected | postponed | lost | killed
 type Act = restart(Server) | good_sign_in | bad_sign_in(Slip) | renewal
 type Acts = List<Act> where it.size <= 8
@@ -230,6 +230,8 @@ test "whatever the operator does, the last good sign-in works, at its own issuer
             :rejected => {}
             :postponed => {
               set_peer(configured.name, :down)
+              Peers.homes["early-{number}"] = configured.name
+              home = configured
               expect sign_in("early-{number}").exit_code == 1
               set_peer(configured.name, :ok)
             }
@@ -245,6 +247,7 @@ test "whatever the operator does, the last good sign-in works, at its own issuer
             process = start_with([entry("mail", configured.name).finish()])
           } else {
             expect if configured == home { is_undone(result) } else { result.exit_code == 3 }
+            if slip is :postponed { expect becomes_true(5s, is_ok) }
           }
         }
         :renewal => {

@@ -25,8 +25,19 @@ pub table Lack    | text: Str {
 
 pub type Credential = held(Text) | missing(Lack)
 
-// What an account had before a sign-in.
-pub data Earlier { credential: Credential, origin: Text }
+// What an account had before a sign-in. It's only missing while the same single-use token, which a
+// person has pasted again, is in flight.
+pub data Fallback { credential: Credential, origin: Text }
+
+pub Fallback is Json
+
+// An account has one for each sign-in since its last that worked, oldest first.
+pub data Earlier { fallbacks: List<Fallback> = [] }
+
+pub Earlier is Json {
+  version = 2
+  fn upgrade(take old: Fallback) -> Earlier { Earlier { fallbacks: [old] } }
+}
 
 // The credentials are kept by name, and outlast an account's removal from the config.
 pub type Vault {
@@ -54,22 +65,24 @@ pub fn Vault.credential(self, name: Str) -> Credential {
   @credentials.get(name) else :missing(:never_signed_in)
 }
 
-// Whether this is the account's token, or the one that it may go back to.
-pub fn Vault.holds(self, name: Str, token: Str) -> Bool {
-  @credential(name) == :held(token) or @earlier.get(name)?.credential == :held(token)
+pub fn Vault.fallbacks(self, name: Str) -> [Fallback] {
+  if @earlier.get(name) is some(earlier) { earlier.fallbacks } else { [] }
 }
 
-// The account's token, and the one that it may go back to.
+// Whether this is the account's token, or one that it may go back to.
+pub fn Vault.holds(self, name: Str, token: Str) -> Bool {
+  @credential(name) == :held(token) or @fallbacks(name).any(kept => kept.credential == :held(token))
+}
+
+// The account's token, and those that it may go back to.
 pub fn Vault.secrets_of(self, name: Str) -> List<Secret> {
   var secrets = List<Secret>()
   if @credential(name) is :held(token) { secrets.push(Secret(token)) }
-  if @earlier.get(name)?.credential is some(:held(token)) { secrets.push(Secret(token)) }
-  secrets
-}
+  for kept in @fallbacks(name) {
+    if kept.credential is :held(token) { secrets.push(Secret(token)) }
+  }
 
-// What the account would be left with if its latest sign-in failed.
-spec fn Vault.fallback(self, name: Str) -> Earlier? {
-  @earlier.get(name) else Earlier { credential: @credential(name), origin: try @origins.get(name) }
+  secrets
 }
 
 // What the account can renew with. A token that belongs to another issuer is kept, but not offered.
@@ -87,17 +100,17 @@ pub fn Vault.credential_for(self, account: Account) -> Credential {
 }
 
 // Takes over from an earlier run. An older vault has no origins, so its tokens get today's. A
-// sign-in is undone if its single-use token was in flight, or if the config only fits the earlier
+// sign-in is undone if its single-use token was in flight, or if the config only fits an earlier
 // one's issuer.
 pub fn Vault.resume(edit self, accounts: [Account]) {
   for account in accounts {
     Account { name, origin, .. } = account
     if not @origins.has(name) { @origins[name] = origin }
-    if @origins.get(name) != origin and @earlier.get(name)?.origin == origin {
-      @credentials[name] = :missing(:issuer_changed)
-    }
-
     _ = @go_back(name)
+    while @origins.get(name) != origin and @fallbacks(name).any(kept => kept.origin == origin) {
+      @credentials[name] = :missing(:issuer_changed)
+      _ = @go_back(name)
+    }
   }
 }
 
@@ -116,10 +129,16 @@ pub fn Vault.sign_in(edit self, account: Account, token: Str) -> Bool {
     if (old self).holds(account.name, kept) { @holds(account.name, kept) }
   }
 
-  // No sign-in costs the token that the account had before, or changes its issuer.
-  claim if (old self).fallback(account.name) is some(kept) and kept.credential is :held(_) {
-    @fallback(account.name) == kept
+  // The token that it replaces becomes the newest to go back to, and each keeps its issuer.
+  claim if (old self).credential(account.name) is :held(kept)
+      and (old @origins).get(account.name) is some(origin)
+      and result
+      and (kept != token or origin != account.origin) {
+    @fallbacks(account.name)
+      == (old self).fallbacks(account.name) + [Fallback { credential: :held(kept), origin }]
   }
+
+  claim if (old self).credential_for(account) == :held(token) { @earlier == old @earlier }
 
   // Every sign-in is remembered, and only a token that's known can be refused.
   claim @sign_ins.has(hash_of(token))
@@ -133,10 +152,9 @@ pub fn Vault.sign_in(edit self, account: Account, token: Str) -> Bool {
   @sign_ins.add(hash_of(token))
   if is_refused { return false }
 
-  earlier = @earlier.swap_remove(name)
-    else Earlier { credential: @credential(name), origin: @origins.get(name) else origin }
-  if earlier.credential is :held(kept) and (kept != token or earlier.origin != origin) {
-    @earlier[name] = earlier
+  previous = Fallback { credential: @credential(name), origin: @origins.get(name) else origin }
+  if previous.credential is :held(kept) and (kept != token or previous.origin != origin) {
+    @earlier.get_or_insert(name, Earlier {}).fallbacks.push(previous)
   }
 
   @credentials[name] = :held(token)
@@ -163,8 +181,7 @@ fn Vault.knows(self, token: Str) -> Bool {
   hash = hash_of(token)
   @sign_ins.has(hash)
     or @checked_out.any((_, hashes) => hashes.has(hash))
-    or @credentials.any((_, credential) => credential == :held(token))
-    or @earlier.any((_, earlier) => earlier.credential == :held(token))
+    or @credentials.any((name, _) => @holds(name, token))
 }
 
 fn hash_of(token: Str) -> Text { codec.hex(sha256.sha256(token)) }
@@ -184,25 +201,39 @@ pub fn Vault.check_out(edit self, account: Account) -> Text? {
     @checked_out.get(account.name) is some(hashes) and hashes.has(hash_of(token))
   }
 
-  // The earlier token is left alone, unless it's the single-use one that's being sent.
+  // The earlier tokens are left alone, but for the single-use one that's being sent.
   claim if result is some(token) and account.kind is :single_use { not @holds(account.name, token) }
-  claim @earlier.get(account.name) == (old @earlier).get(account.name)
-    or (result is some(token) and (old @earlier).get(account.name)?.credential == :held(token))
+  claim @fallbacks(account.name).size == (old self).fallbacks(account.name).size
+  claim every index, kept in (old self).fallbacks(account.name) {
+    @fallbacks(account.name).get(index) == kept
+      or (result is some(token) and kept.credential == :held(token))
+  }
 
   :held(token) = @credential_for(account) else return none
   Account { name, kind, .. } = account
   if kind is :single_use {
     @credentials[name] = :missing(:unconfirmed)
 
-    // A person may have signed in to a new issuer with the token from the old one.
-    if edit @earlier.get(name) is some(earlier) and earlier.credential == :held(token) {
-      earlier.credential = :missing(:unconfirmed)
-    }
+    // A person may have pasted a token that the account had already, even for another issuer.
+    if edit @earlier.get(name) is some(earlier) { earlier.withdraw(token) }
   }
 
   edit hashes = @checked_out.get_or_insert(name, [])
   remember(edit hashes, hash_of(token))
   token
+}
+
+fn Earlier.withdraw(edit self, token: Str) {
+  for edit kept in @fallbacks {
+    if kept.credential == :held(token) { kept.credential = :missing(:unconfirmed) }
+  }
+}
+
+// Undoes `withdraw`.
+fn Earlier.put_back(edit self, token: Str) {
+  for edit kept in @fallbacks {
+    if kept.credential is :missing(_) { kept.credential = :held(token) }
+  }
 }
 
 fn remember(edit hashes: List<Text>, hash: Text) {
@@ -234,9 +265,14 @@ pub fn Vault.settle(edit self, name: Str, sent: Str, outcome: Outcome) -> Bool {
     }
   }
 
-  // A rejection brings back the earlier token, and after a success there's none to bring back.
-  claim if outcome is :rejected and (old @earlier).has(name) {
-    result and @credential(name) is :held(_)
+  // A rejection brings back the newest earlier token, and after a success there's none to bring
+  // back.
+  claim if outcome.is_rejection() { result == (old @earlier).has(name) }
+  claim if outcome.is_rejection()
+      and (old self).fallbacks(name).last() is some(newest)
+      and newest.credential is :held(token)
+      and token != sent {
+    @credential(name) == :held(token) and @origins.get(name) == newest.origin
   }
 
   claim if outcome is :issued(_, _) { not result and not @earlier.has(name) }
@@ -244,14 +280,13 @@ pub fn Vault.settle(edit self, name: Str, sent: Str, outcome: Outcome) -> Bool {
   // A success with neither token undoes a sign-in too, even a reusable account's.
   claim if outcome is :unusable(none) { result == (old @earlier).has(name) }
 
-  // An undone sign-in leaves the account as it was before. Nothing else changes its issuer.
-  claim if result {
-    (old @earlier).get(name) is some(kept)
-      and @origins.get(name) == kept.origin
-      and (@credential(name) == kept.credential
-        or (kept.credential is :missing(_)
-          and outcome is :rejected
-          and @credential(name) == :held(sent)))
+  // An undone sign-in leaves an earlier token, with its issuer. Nothing else changes the issuer.
+  claim if result and @credential(name) is :held(token) {
+    any kept in (old self).fallbacks(name) {
+      @origins.get(name) == kept.origin
+        and (kept.credential == :held(token)
+          or (kept.credential is :missing(_) and outcome.is_rejection() and token == sent))
+    }
   } else {
     @origins == old @origins
   }
@@ -259,7 +294,7 @@ pub fn Vault.settle(edit self, name: Str, sent: Str, outcome: Outcome) -> Bool {
   match outcome {
     :issued(_, some(token)) | :unusable(some(token)) => @credentials[name] = :held(token)
     :not_done(_, _) => @credentials[name] = :held(sent)
-    :rejected => @credentials[name] = :missing(:rejected)
+    :rejected | :turned_down => @credentials[name] = :missing(:rejected)
     // Some issuers send their errors with a 200, so even a reusable token gives way to the earlier.
     :unusable(none) if @earlier.has(name) => @credentials[name] = :missing(:unconfirmed)
     // A reusable token is still here, and a single-use one stays out.
@@ -268,10 +303,14 @@ pub fn Vault.settle(edit self, name: Str, sent: Str, outcome: Outcome) -> Bool {
 
   match outcome {
     :issued(_, _) | :unusable(some(_)) => _ = @earlier.swap_remove(name)
-    // If `check_out` took the earlier token too, it's the one that was sent, and is still unused.
-    :not_done(_, _) | :rejected => {
-      if edit @earlier.get(name) is some(earlier) and earlier.credential is :missing(_) {
-        earlier.credential = :held(sent)
+    // The token is still unused, so any earlier sign-in with it stands, unless its own issuer has
+    // said that it's dead.
+    :not_done(_, _) | :rejected | :turned_down => {
+      if edit @earlier.get(name) is some(earlier) {
+        earlier.put_back(sent)
+        if outcome is :rejected and @origins.get(name) is some(origin) {
+          earlier.fallbacks.retain(kept => kept != Fallback { credential: :held(sent), origin })
+        }
       }
     }
     :unusable(none) | :unknown(_) => {}
@@ -283,9 +322,16 @@ pub fn Vault.settle(edit self, name: Str, sent: Str, outcome: Outcome) -> Bool {
 // Undoes a sign-in whose token is gone. Returns false if there's none to undo.
 fn Vault.go_back(edit self, name: Str) -> Bool {
   if @credential(name) is :held(_) { return false }
-  earlier = @earlier.swap_remove(name) else return false
-  @credentials[name] = earlier.credential
-  @origins[name] = earlier.origin
+  var earlier = @earlier.swap_remove(name) else return false
+
+  // What's still withdrawn may have been consumed.
+  earlier.fallbacks.retain(kept => kept.credential is :held(_))
+  if earlier.fallbacks.pop() is some(newest) {
+    @credentials[name] = newest.credential
+    @origins[name] = newest.origin
+  }
+
+  if not earlier.fallbacks.is_empty() { @earlier[name] = earlier }
   true
 }
 

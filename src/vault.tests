@@ -88,6 +88,20 @@ test "a vault from before those were remembered can still be read" {
   expect load("vault.json").credential("mail") == :held("r1")
 }
 
+test "a vault from when there was room for one earlier token opens with both" {
+  io.save(
+    "vault.json",
+    `{"credentials":{"mail":{"held":"new"}},"origins":{"mail":"https://issuer.example:443"},`
+      + `"earlier":{"mail":{"credential":{"held":"r1"},"origin":"https://issuer.example:443"}},`
+      + `"sign_ins":[],"checked_out":{}}`,
+  )
+
+  var vault = load("vault.json")
+  vault.resume([named("mail", true)])
+  expect vault.check_out(named("mail", true)) == "new" and vault.settle("mail", "new", :rejected)
+  expect vault.check_out(named("mail", true)) == "r1"
+}
+
 test "a token in an older vault belongs to the issuer that its account is next started with" {
   var vault = json.decode_saved<Vault>(`{"credentials":{"mail":{"held":"r1"}}}`)
   moved = account("mail", :single_use, "https://other.example/token")
@@ -131,12 +145,14 @@ test "other doubt only undoes a sign-in whose token is single-use" {
   expect after_sign_in(false, [doubt, :rejected]) == :held("r1")
 }
 
-test "only its own account can sign in with the earlier token, which is then held just once" {
+test "only its own account can sign in with an earlier token, which is then sent just once" {
   var vault = signed_in(true)
   _ = vault.settle("mail", "r1", :unusable("r2"))
   expect vault.sign_in(named("mail", true), "typo")
     and not vault.sign_in(named("other", true), "r2")
-  expect vault.sign_in(named("mail", true), "r2") and vault.earlier.is_empty()
+  expect vault.sign_in(named("mail", true), "r2") and vault.check_out(named("mail", true)) == "r2"
+  expect vault.settle("mail", "r2", :unknown("lost")) and not json.encode(vault).contains("r2")
+  expect vault.credential("mail") == :held("typo") and vault.earlier.is_empty()
 }
 
 test "a token that's tried at a new issuer goes back to the old one, unless it may be spent" {
@@ -259,7 +275,7 @@ test "whatever people sign in with, no single-use token is sent twice" (steps: S
 }
 
 // A token is known by its number, and `repeat` pastes any that has existed.
-type Fate = works | busy | rejected | empty_reply | no_reply | killed
+type Fate = works | busy | rejected | turned_down | empty_reply | no_reply | killed
 type Event = paste | repeat(u8) | renewal(Fate) | restart(is_moved: Bool)
 type Events = List<Event> where it.size <= 40
 
@@ -286,6 +302,7 @@ test "an account keeps each token until it fails or a newer one works" (
           :works => _ = vault.settle("mail", sent, :issued(access("a", 0, 9), "{count}"))
           :busy => _ = vault.settle("mail", sent, :not_done("busy", 0s))
           :rejected => _ = vault.settle("mail", sent, :rejected)
+          :turned_down => _ = vault.settle("mail", sent, :turned_down)
           :empty_reply => _ = vault.settle("mail", sent, :unusable(none))
           :no_reply => _ = vault.settle("mail", sent, :unknown("lost"))
           :killed => {
@@ -300,6 +317,7 @@ test "an account keeps each token until it fails or a newer one works" (
             count += 1
           }
           :rejected => had.retain(kept => kept != (sent, home))
+          :turned_down => _ = had.pop()
           :empty_reply | :no_reply | :killed if is_single_use => had.retain(kept => kept.0 != sent)
           :empty_reply if had.size > 1 => _ = had.pop()
           else => {}
