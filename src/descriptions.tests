@@ -210,6 +210,25 @@ test "no account's secret is quoted, whether it's held, in flight, replaced or i
   })
 }
 
+test "a token that's escaped or cut short isn't quoted" {
+  with_accounts(() => {
+    token = "1//0gAbCdEfGhIjKlMnOpQrStUv"
+    write_file("k/state/vault.json", "\{\"credentials\": \{\"mail\": \{\"held\": \"{token}\"\}\}\}")
+    (description, shown) = each(
+      (`bad: 1\/\/0gAbCdEfGhIjKlMnOpQrStUv`, "bad: ..."),
+      ("bad: 1%2f%2f0gAbCdEfGhIjKlMnOpQrStUv", "bad: 1%2f%2f..."),
+      ("bad: 1//0gAbCdE (cut)", "bad: ... (cut)"),
+      ("bad: 1//0gAbCd", "bad: 1//0gAbCd"),
+      ("The client secret has expired.", "The client secret has expired."),
+    )
+
+    Peers.refusals[token] = described(401, "invalid_client", description)
+    process = start_with([entry("mail").finish()])
+    expect has_failed(run_command("k get mail --wait 1s"), 1, says(shown))
+    expect standing("mail").ends_with(says(shown)) and has_logged(process, says(shown))
+  })
+}
+
 test "a start knows the secrets in the vault and the files, even a removed account's" {
   with_accounts(() => {
     first = start_keeper()
@@ -314,6 +333,28 @@ test "neither code is quoted, even by the reply that has them" {
     Peers.poll_replies = [described(400, "access_denied", codes)]
     quote = says("... or ...")
     expect has_failed(sign_in_with_code(), 1, quote) and has_logged(process, quote)
+  })
+}
+
+test "the user code isn't quoted without its dash" {
+  with_accounts(() => {
+    process = start_keeper()
+    Peers.poll_replies = [described(400, "access_denied", "Code wxyz1234 was denied")]
+    quote = says("Code ... was denied")
+    expect has_failed(sign_in_with_code(), 1, quote) and has_logged(process, quote)
+  })
+}
+
+test "a request for a code doesn't quote a part of the token that's in flight" {
+  with_accounts(() => {
+    _ = start_keeper()
+    wait(1s)
+    Peers.delay_ms = 5000
+    _ = start_command("k replace mail", piped_input: "mail-access-1".bytes)
+    wait(1s)
+    Peers.delay_ms = 0
+    Peers.code = described(200, "", "Busy with RENEWAL_1").body
+    expect has_failed(sign_in_with_code(), 1, says("Busy with ..."))
   })
 }
 
