@@ -1,10 +1,6 @@
 # Notes
 
 ## Open questions about the spec
-- **Is it enough to hide the secrets that the keeper can recognize?** An issuer's description may
-  repeat a secret, so rules 7 and 11 outrank it, and `...` stands in for each one. But the keeper
-  can't tell a token that it has never seen or has forgotten, a part of one, or one in another
-  encoding. Only quoting nothing would rule those out.
 - **Should a reason that's about something else keep the description?** It does, as in `mail needs a
   sign-in; the issuer says "…"` for a child whose own exchange had failed, or in `renews at …` after
   a pasted token was lost.
@@ -21,7 +17,8 @@
 5. A child's reported expiry is never later than its parent's.
 6. While the issuer works, a token is renewed before it runs out. If that takes a person, the keeper
    says so.
-7. No token or client secret appears in the log or in a status report.
+7. No token or client secret appears in the log or in a status report, within the limit that
+   README.md gives for an issuer's description.
 8. A renewal token is only ever sent to the scheme, host and port that it was signed in for.
 9. A paste that the issuer rejects, or that's lost, costs the account no other token that it had,
    tried or not, even after a crash.
@@ -60,9 +57,11 @@
 - A description's characters are Unicode code points. Line separators and marks that change the
   text's direction count as control characters there, and in the reply from a `device_url`.
 - The secrets that are hidden in a description are every account's client secret, tokens and codes,
-  and those in the reply itself. Earlier ones count until the keeper stops, up to 16 secrets for an
-  account in all. Each is hidden wherever it stands, however short it is, and as a form encodes it
-  too. So are the first 200 characters of a longer one. Complaints hide the same as the log.
+  and those in the reply itself. Earlier ones count until the keeper stops, while an account has no
+  more than 16 in all. Each is hidden wherever it stands, however short it is, and as a form encodes
+  it too. So are the first 200 characters of a longer one. Complaints hide the same as the log.
+- Pieces are only hidden of the failing account's own secrets, which include its untried tokens, one
+  that's in flight and those in the reply. A user code of over 8 letters and digits has pieces too.
 - The log has a description on the `not renewed` line, and not on a `needs a sign-in` line after it.
   A success or an approval is never quoted, even if it leaves the account needing a sign-in.
 - A pasted sign-in waits for a renewal or a poll in flight, and is dropped if the command ends

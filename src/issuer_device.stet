@@ -65,7 +65,7 @@ fn read_code(sent: web.SendResult, sent_at: Moment, date: Moment) -> CodeOutcome
     expires_at: sent_at + life,
     interval: interval(reply.at("interval")) else default_interval,
     retry_after: asked_wait(response, date),
-    secrets: [Secret(device_code), Secret(user_code)],
+    secrets: [Secret(device_code), Secret.user_code(user_code)],
   })
 }
 

@@ -2,7 +2,7 @@
 fn shown(description: Str, secrets: [Str] = []) -> Text? {
   var known = Secrets.new()
   known.remember("mail", secrets.map(secret => Secret(secret)))
-  quote = known.quote(Remark(description, []))
+  quote = known.quote(Remark(description, []), [])
   if quote.is_empty() { return none }
   quote.strip_prefix(`; the issuer says "`)?.strip_suffix(`"`) else panic("it isn't a quote")
 }
@@ -44,6 +44,20 @@ test "no part of a secret is shown where the cut would split it" {
   expect shown("{start}{secret} and more", [secret]) == "{start}..."
 }
 
+fn shown_to_owner(description: Str, secret: Secret) -> Text {
+  quote = Secrets.new().quote(Remark(description, []), [secret])
+  quote.trim_prefix(`; the issuer says "`).trim_suffix(`"`)
+}
+
+expect shown_to_owner("(a-B c)abc, ab", Secret.user_code("AB-C")) == "(...)..., ab"
+expect shown_to_owner("a - b", Secret.user_code("é-é")) == "a - b"
+expect shown_to_owner("(a-B c)abc", Secret("AB-C")) == "(a-B c)abc"
+
+test "a piece that begins before the cut is hidden, however far it's spread out" {
+  start = "x".repeat(199)
+  expect shown_to_owner("{start}a{"-".repeat(5000)}bcdefgh", Secret("abcdefgh")) == "{start}..."
+}
+
 test "none of the latest secrets is forgotten, however many there are" {
   secrets = List.filled_by(17, number => "<{number}>")
   expect shown("<0> <16>", secrets.map(secret => secret[..])) == "... ..."
@@ -54,7 +68,7 @@ test "a secret that two accounts had is left out until both have forgotten it" {
   for name in ["mail", "docs"] { known.remember(name, [Secret("both"), Secret("both")]) }
   for (name, text) in [("mail", "..."), ("docs", "both")] {
     for number in 0..16 { known.remember(name, [Secret("<{number}>")]) }
-    expect known.quote(Remark("both", [])) == "; the issuer says \"{text}\""
+    expect known.quote(Remark("both", []), []) == "; the issuer says \"{text}\""
   }
 }
 
@@ -65,7 +79,7 @@ test "only an account's oldest secrets are forgotten, and never one that it hold
     known.remember("mail", [Secret("held"), Secret("<{number}>")])
   }
 
-  expect known.quote(Remark("other held <84> <85> <99>", []))
+  expect known.quote(Remark("other held <84> <85> <99>", []), [])
     == `; the issuer says "... ... <84> ... ..."`
 }
 

@@ -48,6 +48,8 @@ pub type State {
   clock: SteadyClock,
   // What to leave out of a quote. Each secret is added as it comes, from a person or in a reply.
   secrets: Secrets,
+  // The token in each account's renewal in flight, which the keeper may no longer hold.
+  sent: Map<Int, Secret> = Map(),
   // Whether anything has happened since the last round began.
   is_dirty: Bool = false,
   is_stopping: Bool = false,
@@ -98,10 +100,21 @@ pub fn State.new(take keeper: Keeper, started: Reading) -> State {
   State { keeper, shown, clock: SteadyClock.new(started), secrets }
 }
 
-fn State.remember_secrets(edit self, account: Size, more: [Secret]) {
+// Returns the account's own secrets, with `more`.
+fn State.remember_secrets(edit self, account: Size, more: [Secret]) -> List<Secret> {
   require account < @keeper.accounts.size
 
-  @secrets.remember(@keeper.accounts[account].name, @keeper.secrets_of(account) + more)
+  var own = @keeper.secrets_of(account) + more
+  if @sent.get(account) is some(token) { own.push(token) }
+  @secrets.remember(@keeper.accounts[account].name, own)
+  own
+}
+
+fn State.quote(edit self, account: Size, remark: Remark) -> Text {
+  require account < @keeper.accounts.size
+
+  own = @remember_secrets(account, remark.secrets)
+  @secrets.quote(remark, own)
 }
 
 // The tasks use this in place of `Clock.now`, which can be set back.
@@ -130,6 +143,7 @@ fn State.begin_round(edit self, now: Moment) -> Round {
   @is_dirty = false
   if @keeper.end_expired_codes(now) { changed.wake_all() }
   jobs = if @is_stopping { List<Job>() } else { @keeper.start_due(now) }
+  for job in jobs { @sent[job.account] = Secret(job.secret) }
   code_requests = if @is_stopping { List<CodeRequest>() } else { @keeper.start_code_requests() }
   polls = if @is_stopping { List<Poll>() } else { @keeper.start_polls(now) }
   is_last = @is_stopping
@@ -169,8 +183,8 @@ fn State.finish(edit self, take job: Job, outcome: Outcome, now: Moment, remark:
   claim before Keeper.finish(_, _, given, _, _) { given == outcome }
 
   @check(job.account)
-  @remember_secrets(job.account, remark.secrets + [Secret(job.secret)])
-  quote = @secrets.quote(remark)
+  quote = @quote(job.account, remark)
+  _ = @sent.swap_remove(job.account)
   @keeper.finish(job, outcome, now, quote)
   @note_change()
   quote
@@ -198,7 +212,7 @@ fn State.sign_in(edit self, account: Size, token: Text) -> (SignIn, Trial)? fail
   @check(account)
   outcome = @keeper.sign_in(account, token)
   if outcome is :busy { return none }
-  if outcome is :accepted { @remember_secrets(account, []) }
+  if outcome is :accepted { _ = @remember_secrets(account, []) }
   @note_change()
   demand = Demand { account, successes: one_more(@keeper.schedules[account].successes) }
   (outcome, Trial { demand, undone_count: @keeper.undone.size })
@@ -221,8 +235,7 @@ fn State.finish_code_request(
   remark: Remark,
 ) -> Text fails UnknownAccount {
   @check(request.ticket.account)
-  @remember_secrets(request.ticket.account, remark.secrets)
-  quote = @secrets.quote(remark)
+  quote = @quote(request.ticket.account, remark)
   @keeper.finish_code_request(request, outcome, now, quote)
   @note_change()
   quote
@@ -240,8 +253,7 @@ fn State.finish_poll(
   claim before Keeper.finish_poll(_, _, given, _, _) { given == outcome }
 
   @check(poll.account)
-  @remember_secrets(poll.account, remark.secrets)
-  quote = @secrets.quote(remark)
+  quote = @quote(poll.account, remark)
   @keeper.finish_poll(poll, outcome, now, quote)
   @note_change()
   quote
