@@ -1,9 +1,7 @@
 # Notes
 
 ## Open questions about the spec
-- **Should a reason that's about something else keep the description?** It does, as in `mail needs a
-  sign-in; the issuer says "…"` for a child whose own exchange had failed, or in `renews at …` after
-  a pasted token was lost.
+None.
 
 ## Rules that must always hold
 1. An account never has two renewals in flight, or a renewal and a poll, however many programs ask

@@ -81,6 +81,19 @@ test "a rejection is quoted until the keeper stops, but not on a child's line" {
   })
 }
 
+test "a child's own failure isn't quoted in a reason that names its ancestor" {
+  with_accounts(() => {
+    _ = start_keeper()
+    wait(1s)
+    Peers.refusals["mail-access-1"] = described(400, "invalid_scope", "Scope not allowed")
+    expect has_failed(refuse("inbox"), 1, says("Scope not allowed"))
+    Peers.revoked.add("mail-renewal-1")
+    expect refuse("mail").exit_code == 3
+    wait(5s)
+    expect standing("inbox") == "waiting: mail needs a sign-in"
+  })
+}
+
 test "a child's reason has up to 200 characters of a description that's a string" {
   with_accounts(() => {
     _ = start_keeper()

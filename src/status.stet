@@ -44,6 +44,9 @@ pub fn describe(
   claim (result.0 is :needs_sign_in) == (keeper.lack(account) is not none)
 
   (standing, reason) = diagnose(keeper, shown, account, now, lead)
+
+  // An ancestor's trouble isn't what the issuer's words to this account were about.
+  if standing is :waiting { return (standing, reason) }
   (standing, "{reason}{keeper.quotes.get(account) else ""}")
 }
 
