@@ -26,6 +26,7 @@ pub shared type Issuer {
   // How many tokens each account has had, and until when its last call is unanswered.
   pub counts: Map<Text, Int> = Map(),
   pub busy_until: Map<Text, Moment> = Map(),
+  pub most_in_flight: Int = 0,
   // The reply from the device_url, and the replies to the next polls. Any others are pending.
   pub code: Text = code_reply(`"expires_in": 600, "interval": 2`),
   pub poll_replies: List<FakeResponse> = [],
@@ -46,6 +47,7 @@ pub Issuer is Peers {
     if @delay_ms > 0 {
       expect request.at >= (@busy_until.get(name) else request.at)  // Its calls never overlap.
       @busy_until[name] = request.at + 1ms * @delay_ms
+      @most_in_flight = max(@most_in_flight, @busy_until.count((_, until) => until > request.at))
     }
 
     if field(request, "device_code") is some(code) {
