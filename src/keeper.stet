@@ -185,8 +185,32 @@ pub fn Keeper.next_wake(self, now: Moment) -> Moment? {
   (starts.filter_map(start => start) + polls).filter(time => time > now).min()
 }
 
+// Whether nothing but its issuer's other calls can keep the account from being renewed now.
+spec fn Keeper.is_queued(self, account: Int, now: Moment) -> Bool {
+  0 <= account < @accounts.size
+    and not @is_polling(account)
+    and @next_start(account, now) is some(start)
+    and start <= now
+}
+
+// When the account's token runs out, if it's live and three quarters through its life.
+spec fn Keeper.deadline(self, account: Int, now: Moment) -> Moment? {
+  some(some(access)) = @tokens.held.get(account) else return none
+  if access.is_valid(now) and access.renewal_time() <= now { access.expires_at } else { none }
+}
+
 fn Keeper.due_accounts(self, now: Moment) -> List<Size> {
   claim every account in result { account < @accounts.size }
+
+  // A live token that's due only loses a turn to another such, which ends no later.
+  claim every loser in 0..@accounts.size {
+    if @is_queued(loser, now) and not result.has(loser) and @deadline(loser, now) is some(end) {
+      every winner in result {
+        @accounts[winner].issuer != @accounts[loser].issuer
+          or (@deadline(winner, now) is some(sooner) and sooner <= end)
+      }
+    }
+  }
 
   var due = List<(Moment, Size)>()
   for account, device in @devices {

@@ -188,3 +188,60 @@ test "while the issuer works, no token runs out" (answers: Answers, refusals: Li
     now = events.min() else panic("the keeper would never wake")
   }
 }
+
+// An account at 100 s, when its token may be new, due or gone. `has_failed` is waiting for a retry.
+type Second = Int where 0 <= it <= 100
+data Queuer { from: Second, left: Second?, is_refused: Bool, has_failed: Bool, is_elsewhere: Bool }
+type Queue = List<Queuer> where it.size <= 24
+type Crowd = Int where 12 <= it <= 20
+
+fn Queuer.time_left_if_due(self) -> Int? {
+  left = try @left
+  if left > 0 and 100 - @from >= 3 * left { left } else { none }
+}
+
+test "a live token that's due only loses a turn to one that ends no later" (
+  queue: Queue,
+  crowd: Crowd,
+) {
+  tokenless = Queuer {
+    from: 0,
+    left: none,
+    is_refused: false,
+    has_failed: false,
+    is_elsewhere: false,
+  }
+
+  all = List.filled(crowd, tokenless) + queue
+  accounts = List.filled_by(all.size, index => {
+    account(
+      "a{index}",
+      :reusable,
+      if all[index].is_elsewhere { "https://b.example" } else { "https://a.example" },
+    )
+  })
+
+  var saved = Vault.empty()
+  for each_account in accounts { _ = saved.sign_in(each_account, "r") }
+  found = all.map(one => one.left.map(left => access("t", one.from, 100 + left)))
+  var keeper = Keeper.new(accounts, saved, found)
+  for index, one in all {
+    if one.has_failed {
+      job = keeper.start(index) else panic("it has a token")
+      keeper.finish(job, :not_done("busy", 0s), at(100))
+    }
+
+    if one.is_refused { _ = keeper.refuse(index, "t") }
+  }
+
+  started = keeper.start_due(at(100)).map(job => job.account)
+  for index, one in all {
+    rivals =
+      started.map(other => all[other]).filter(other => other.is_elsewhere == one.is_elsewhere)
+    expect rivals.size <= 16 and not rivals.any(other => other.has_failed)
+    if one.time_left_if_due() is some(left) and not one.has_failed and not started.has(index) {
+      expect rivals.size == 16
+      expect rivals.all(other => other.time_left_if_due() is some(sooner) and sooner <= left)
+    }
+  }
+}
