@@ -28,6 +28,7 @@ None.
 13. An issuer's description never changes the keeper's requests, retries, states or exit codes.
 14. Whatever the issuer says, an account takes one line in `status`, and a failure one line in the
     log.
+15. However many renewals are queued, a live token that's due never loses a turn to one that isn't.
 
 ## Other rules
 - A token is renewed three quarters of the way through its life, which is counted from when the
@@ -40,8 +41,9 @@ None.
   up to a day. A demand doesn't shorten that wait, but a sign-in does. An account also rests for
   half a second after a success.
 - A call has 30 s to answer, and then no longer counts as in flight. Nor does a killed keeper's. At
-  most 16 renewals and polls to one issuer URL are in flight, and the rest take turns, renewals
-  first.
+  most 16 renewals and polls to one issuer URL are in flight, and the rest take turns. Live tokens
+  that are three quarters through their life go first, soonest expiry first. Then come the other
+  renewals, and then the polls.
 - A single-use token is only kept for another try if the request was never sent, or got a 4xx other
   than 408 and 499, or a 503 or 507 with Retry-After. But `invalid_grant` discards the token, even
   a reusable one. A redirect isn't followed, and leaves the token in doubt.

@@ -185,6 +185,11 @@ pub fn Keeper.next_wake(self, now: Moment) -> Moment? {
   (starts.filter_map(start => start) + polls).filter(time => time > now).min()
 }
 
+// A place in the queue for the issuers. The tokens that are running out come first, and `time` is
+// their expiry. For the others it's when they fell due.
+data Turn { can_wait: Bool, time: Moment, account: Size }
+Turn is Ordered
+
 // Whether nothing but its issuer's other calls can keep the account from being renewed now.
 spec fn Keeper.is_queued(self, account: Int, now: Moment) -> Bool {
   0 <= account < @accounts.size
@@ -212,19 +217,48 @@ fn Keeper.due_accounts(self, now: Moment) -> List<Size> {
     }
   }
 
-  var due = List<(Moment, Size)>()
-  for account, device in @devices {
-    if device.is_poll_in_flight { continue }
-    if @next_start(account, now) is some(start) and start <= now { due.push((start, account)) }
+  var due = List<Turn>()
+  for account in 0..@accounts.size {
+    invariant every turn in due {
+      turn.account < @accounts.size and @turn_of(turn.account, now) == turn
+    }
+
+    invariant every other in 0..account {
+      if @turn_of(other, now) is some(turn) { due.has(turn) }
+    }
+
+    if @turn_of(account, now) is some(turn) { due.push(turn) }
   }
 
-  @take_turns(due)
+  @take_turns(due).map(turn => turn.account)
 }
 
-// The accounts whose issuers have room for a call, beginning with those that have been due longest.
-fn Keeper.take_turns(self, due: [(Moment, Size)]) -> List<Size> {
-  proved require every (_, account) in due { account < @accounts.size }
-  claim every account in result { account < @accounts.size }
+fn Keeper.turn_of(self, account: Size, now: Moment) -> Turn? {
+  require account < @accounts.size
+  claim (result is not none) == @is_queued(account, now)
+  claim if result is some(turn) {
+    turn.account == account
+      and @deadline(account, now) == if turn.can_wait { none } else { some(turn.time) }
+  }
+
+  start = try @next_start(account, now)
+  if start > now or @devices[account].is_poll_in_flight { return none }
+  if @tokens.held[account] is some(access) and access.is_running_out(now) {
+    Turn { can_wait: false, time: access.expires_at, account }
+  } else {
+    Turn { can_wait: true, time: start, account }
+  }
+}
+
+// The first in the queue, as far as their issuers have room for a call.
+fn Keeper.take_turns(self, due: [Turn]) -> List<Turn> {
+  proved require every turn in due { turn.account < @accounts.size }
+  claim every winner in result { due.has(winner) }
+  claim every loser in due {
+    result.has(loser) or every winner in result {
+      @accounts[winner.account].issuer != @accounts[loser.account].issuer or winner <= loser
+    }
+  }
 
   var load = Map<Text, Int>()
   for account, schedule in @schedules {
@@ -233,12 +267,22 @@ fn Keeper.take_turns(self, due: [(Moment, Size)]) -> List<Size> {
     }
   }
 
-  var chosen = List<Size>()
-  for (_, account) in due.sorted() {
-    edit count = load.get_or_insert(@accounts[account].issuer, 0)
+  var chosen = List<Turn>()
+  queue = due.sorted()
+  for at, turn in queue {
+    invariant every winner in chosen { queue[..at].has(winner) }
+    invariant every loser in queue[..at] {
+      chosen.has(loser)
+        or ((load.get(@accounts[loser.account].issuer) else 0) >= max_in_flight_per_issuer
+          and every winner in chosen {
+            @accounts[winner.account].issuer != @accounts[loser.account].issuer or winner <= loser
+          })
+    }
+
+    edit count = load.get_or_insert(@accounts[turn.account].issuer, 0)
     if count >= max_in_flight_per_issuer { continue }
     count += 1
-    chosen.push(account)
+    chosen.push(turn)
   }
 
   chosen

@@ -193,7 +193,7 @@ test "while the issuer works, no token runs out" (answers: Answers, refusals: Li
 type Second = Int where 0 <= it <= 100
 data Queuer { from: Second, left: Second?, is_refused: Bool, has_failed: Bool, is_elsewhere: Bool }
 type Queue = List<Queuer> where it.size <= 24
-type Crowd = Int where 12 <= it <= 20
+type Crowd = Int where 0 <= it <= 20
 
 fn Queuer.time_left_if_due(self) -> Int? {
   left = try @left
@@ -203,6 +203,7 @@ fn Queuer.time_left_if_due(self) -> Int? {
 test "a live token that's due only loses a turn to one that ends no later" (
   queue: Queue,
   crowd: Crowd,
+  rush: Crowd,
 ) {
   tokenless = Queuer {
     from: 0,
@@ -212,7 +213,8 @@ test "a live token that's due only loses a turn to one that ends no later" (
     is_elsewhere: false,
   }
 
-  all = List.filled(crowd, tokenless) + queue
+  hurried = List.filled_by(rush, index => Queuer { ..tokenless, left: 1 + index * 7 % 30 })
+  all = List.filled(crowd, tokenless) + queue + hurried
   accounts = List.filled_by(all.size, index => {
     account(
       "a{index}",

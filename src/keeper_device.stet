@@ -102,16 +102,17 @@ pub fn Keeper.start_polls(edit self, now: Moment) -> List<Poll> {
     every j in 0..i { result[i].account != result[j].account }
   }
 
-  var due = List<(Moment, Size)>()
+  var due = List<Turn>()
   for account, device in @devices {
     if device.next_wake() is some(time) and time <= now and not @is_renewal_first(account, now) {
-      due.push((time, account))
+      due.push(Turn { can_wait: true, time, account })
     }
   }
 
   var polls = List<Poll>()
   if due.is_empty() { return polls }
-  for account in @take_turns(due) {
+  for turn in @take_turns(due) {
+    account = turn.account
     if @schedules[account].is_in_flight { continue }
     code = @devices[account].start_poll(now) else continue
     polls.push(Poll { account, settings: @accounts[account], code })

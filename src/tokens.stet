@@ -16,6 +16,10 @@ pub fn Access.renewal_time(self) -> Moment {
   @obtained_at + (@expires_at - @obtained_at) / 4 * 3
 }
 
+pub fn Access.is_running_out(self, now: Moment) -> Bool {
+  @is_valid(now) and @renewal_time() <= now
+}
+
 pub fn Access.earlier_by(self, step: Duration) -> Access {
   Access { ..self, obtained_at: @obtained_at - step, expires_at: @expires_at - step }
 }

@@ -1,5 +1,4 @@
 // More renewals are due than an issuer may be sent at once.
-import json
 import server/scenarios { Peers, becomes_true, remove_file, run_command, wait }
 import ./world { Issuer, child_entry, clock, entry, is_fresh, published, start_with, with_accounts }
 
