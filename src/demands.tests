@@ -3,7 +3,7 @@ import server/scenarios {
   Behavior, CommandResult, Peers, move_clock, run_command, set_disk_fault, set_peer,
   set_peer_behavior, start_command, wait,
 }
-import ./world { Issuer, published, start_keeper, token_of, with_accounts }
+import ./world { Issuer, error_reply, published, start_keeper, token_of, with_accounts }
 
 with scenarios, Peers = Issuer {}
 
@@ -73,6 +73,23 @@ test "a program is told when only a person can help" {
     expect replace_token("inbox", "inbox-access-1").stdout == "inbox-access-2\n"
     move_clock(2h)
     expect run_command("k get label") == needed
+  })
+}
+
+test "a dead sign-in is reported, and its token isn't sent again" {
+  with_accounts(() => {
+    _ = start_keeper()
+    (name, token) = each(("docs", "docs-renewal"), ("mail", "mail-renewal-1"))
+    code = each("invalid_grant", "interaction_required", "login_required", "consent_required")
+    Peers.refusals[token] = error_reply(each(200, 400), code)
+    reason = "the issuer rejected its renewal token\n"
+    expect replace_token(name, "{name}-access-1")
+      == CommandResult { exit_code: 3, stderr: "keeper: {name} needs a sign-in: {reason}" }
+
+    Peers.consumed.add(token)
+    wait(2m)
+    status = run_command("k status")
+    expect status.exit_code == 3 and status.stdout.contains(reason)
   })
 }
 
