@@ -157,3 +157,40 @@ test "a token on trial is rejected by any 400, 401 or 403 but invalid_client" {
     expect result is :not_done(_, _)
   }
 }
+
+type Death = invalid_grant | interaction_required | login_required | consent_required
+type Status = u16 where 200 <= it <= 599
+
+// What else a reply has, and whether that's a token.
+table Extra    | fields: Str                               | has_token: Bool {
+  nothing      | ""                                        | false
+  lifeless     | `, "access_token": "a", "expires_in": 0`  | false
+  blank        | `, "access_token": null, "refresh_token": ""` | false
+  access_only  | `, "access_token": "a", "expires_in": 60` | true
+  renewal_only | `, "refresh_token": "r"`                  | true
+  both         | `, "access_token": "a", "expires_in": 60, "refresh_token": "r"` | true
+}
+
+test "all four errors end a sign-in alike, and so does a 2xx that has one and neither token" (
+  death: Death,
+  drawn: Status,
+  extra: Extra,
+  kind: config.Kind,
+  is_on_trial: Bool,
+) {
+  status = each(drawn, 200, 400)
+  [dead, revoked, other] = [death.name, "invalid_grant", "ratelimited"].map(code => {
+    body = "\{\"error\": \"{code}\"{extra.fields}\}"
+    reply = web.Response { status, body: body.bytes }
+    interpret(:response(reply), account("a", kind), at(0), at(0), is_on_trial)
+  }) else panic("there are three")
+
+  if status >= 300 {
+    expect "{dead}".replace(death.name, "invalid_grant") == "{revoked}"
+    if status == 400 { expect dead == :rejected }
+  } else if extra.has_token {
+    expect dead == other and other is :issued(_, _) | :unusable(some(_))
+  } else {
+    expect dead == :rejected and other == :unusable(none)
+  }
+}
