@@ -47,6 +47,9 @@ None.
 - A single-use token is only kept for another try if the request was never sent, or got a 4xx other
   than 408 and 499, or a 503 or 507 with Retry-After. But `invalid_grant` discards the token, even
   a reusable one. A redirect isn't followed, and leaves the token in doubt.
+- In a renewal's reply, `interaction_required`, `login_required` and `consent_required` count
+  wherever `invalid_grant` does, for a child too. In a 2xx with neither token, any of the four
+  counts as a 400 `invalid_grant` would.
 - A reply needs an `access_token` without control characters, and an `expires_in` of at least 1
   unless the account's default applies. Without them the renewal has failed, but its `refresh_token`
   is still saved. That's trusted to be unused, even if it's the one that was sent.
@@ -69,9 +72,9 @@ None.
 - If another paste comes before a token has worked, both commands report how the later one fared,
   with its description, even if the account then goes on with the first.
 - A pasted token that hasn't worked yet gives way to the one before, if there is one: as if
-  rejected, at any 400, 401 or 403 but `invalid_client`; as if lost, at a 2xx with neither token;
-  and at a start whose config fits only an older one's issuer. Other doubt doesn't undo a reusable
-  account's sign-in, since its new token can be tried again.
+  rejected, at any 400, 401 or 403 but `invalid_client`; as if lost, at a 2xx with neither token and
+  none of those four errors; and at a start whose config fits only an older one's issuer. Other
+  doubt doesn't undo a reusable account's sign-in, since its new token can be tried again.
 - An access token with no usable life counts as none, so with no `refresh_token` it's "neither
   token".
 - A single-use token that gave way is refused if it's pasted again.

@@ -71,9 +71,14 @@ pub fn renew(
       and request.max_redirects == 0
   }
 
-  // Only the HTTP client can say that the token wasn't consumed, or was turned down.
+  // Only the HTTP client can say that the token wasn't consumed, or else a 2xx that rejects it.
   claim if result.0 is :not_done(_, _) | :rejected | :turned_down {
-    last web.Client.send returned sent and sent.shows_not_done()
+    last web.Client.send returned sent
+      and (sent.shows_not_done()
+        or (result.0 is :rejected
+          and sent is :response(reply)
+          and reply.ok()
+          and ends_sign_in(reply.body)))
   }
 
   date = Clock.now()
@@ -119,10 +124,14 @@ fn interpret(
   date: Moment,
   is_on_trial: Bool = false,
 ) -> Outcome {
-  claim if result is :not_done(_, _) | :rejected | :turned_down { sent.shows_not_done() }
-
-  // Tokens are looked for in every successful reply, and in no other.
-  claim (result is :issued(_, _) | :unusable(_)) == (sent is :response(reply) and reply.ok())
+  // Tokens are looked for in every successful reply, and in no other. One that has a token is never
+  // taken for a rejection.
+  claim if sent is :response(reply) and reply.ok() {
+    found = read_tokens(reply.body, sent_at, account.default_life)
+    result == if found is :unusable(none) and ends_sign_in(reply.body) { :rejected } else { found }
+  } else {
+    result is :unknown(_) or (sent.shows_not_done() and result is not :issued(_, _) | :unusable(_))
+  }
 
   :response(response) = sent else {
     problem = sent.describe()
@@ -130,15 +139,17 @@ fn interpret(
   }
 
   if response.ok() {
-    return read_tokens(response.body, sent_at, account.default_life)
+    // Some issuers send their errors with a 200.
+    found = read_tokens(response.body, sent_at, account.default_life)
+    return if found is :unusable(none) and ends_sign_in(response.body) { :rejected } else { found }
   }
 
-  code = error_code(response.body)
-  problem = describe(response)
+  code = error_code(response.body, also: fatal_errors)
+  problem = describe(response, also: fatal_errors)
   if not sent.shows_not_done() { return :unknown(problem) }
 
   // RFC 8693 has an exchange reject its token with invalid_request.
-  if code == "invalid_grant" or (account.kind is :child(_) and code == "invalid_request") {
+  if ends_sign_in(response.body) or (account.kind is :child(_) and code == "invalid_request") {
     return :rejected
   }
 
@@ -151,8 +162,15 @@ fn interpret(
   :not_done(problem, response.retry_after(date) else 0s)
 }
 
-fn describe(response: web.Response) -> Text {
-  "the issuer answered {response.status} {error_code(response.body) else ""}".trim_end()
+// In a renewal's reply, these say that the token is dead.
+const fatal_errors: [Str] = [
+  "invalid_grant", "interaction_required", "login_required", "consent_required",
+]
+
+fn ends_sign_in(body: [u8]) -> Bool { error_field(body) is some(code) and fatal_errors.has(code) }
+
+fn describe(response: web.Response, also: [Str] = []) -> Text {
+  "the issuer answered {response.status} {error_code(response.body, also) else ""}".trim_end()
 }
 
 const secret_fields: [Str] = [
@@ -189,10 +207,10 @@ fn error_field(body: [u8]) -> Text? {
   reply.at("error").as_text()
 }
 
-// Only a standard one is safe to repeat.
-fn error_code(body: [u8]) -> Text? {
+// Only a standard one is safe to repeat, or one of `also`.
+fn error_code(body: [u8], also: [Str]) -> Text? {
   code = try error_field(body)
-  if standard_errors.has(code) { code } else { none }
+  if standard_errors.has(code) or also.has(code) { code } else { none }
 }
 
 // Each field is read by itself, so that a bad one can't lose the replacement. The token's life is
