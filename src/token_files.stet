@@ -87,6 +87,9 @@ pub fn TokenFiles.publish(edit self, tokens: Tokens, lead: Duration) {
   require tokens.held.size == @names.size
   claim if (old self).expiries.is_in_order() { @expiries.is_in_order() }
 
+  // A file is only ever changed by a save, which keeps its group and mode.
+  claim never uses files except [files.read, io.save]
+
   // This saves copying every token in each round.
   if lead == 0s { return @update_all(tokens.held) }
   @update_all(tokens.held.map(token => token?.earlier_by(lead)))

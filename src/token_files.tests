@@ -1,3 +1,4 @@
+import file_details
 import system { FakeDisk }
 import ./helpers { access, account }
 
@@ -99,5 +100,51 @@ test "whatever was deleted, one round leaves the files as they should be" (upset
     files.note_deletions()
     files.publish(wanted, 0s)
     expect files.problems.is_empty() and open_family().contents == wanted.held
+  }
+}
+
+type Harm = untouched | deleted | cut_short
+
+// What happens to each file while the keeper is stopped, and then the renewals that it gets to do.
+data Run { harms: [Harm; 3], renewals: List<(Generation, u8)> }
+type Generation = Int where 0 <= it < 3
+type Runs = List<Run> where it.size <= 5
+
+const file_names: [Str] = ["a", "b", "c"]
+
+test "whatever happens to the others, a file keeps its group and mode until it's deleted" (
+  runs: Runs,
+) {
+  var first = open_family(), shared = Set.of([0, 1, 2])
+  first.publish(ending_at([50, 50, 50]), 0s)
+  for name in file_names {
+    file_details.chown("tokens/{name}.json", none, 77)
+    file_details.chmod("tokens/{name}.json", 0o640)
+  }
+
+  for run in runs {
+    for index, harm in run.harms {
+      file: Path = "tokens/{file_names[index]}.json"
+      if harm is :deleted {
+        io.remove(file)
+        shared.swap_remove(index)
+      } else if harm is :cut_short and io.exists(file) {
+        io.save(file, io.read(file).first_items(10))
+      }
+    }
+
+    var files = open_family()
+    var tokens = Tokens.new([none, 0, 1], files.contents)
+    files.publish(tokens, 0s)
+    for (account, life) in run.renewals.first_items(3) {
+      tokens.put(account, access("new", 0, 1 + Int(life)))
+      files.publish(tokens, 0s)
+    }
+
+    expect files.problems.is_empty() and open_family().contents == tokens.held
+    for index, name in file_names {
+      found = file_details.metadata("tokens/{name}.json", false)
+      expect (found?.mode == 0o640 and found?.group == 77) == shared.has(index)
+    }
   }
 }
