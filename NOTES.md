@@ -29,6 +29,7 @@ None.
 14. Whatever the issuer says, an account takes one line in `status`, and a failure one line in the
     log.
 15. However many renewals are queued, a live token that's due never loses a turn to one that isn't.
+16. A token file that nobody has touched keeps its group and mode.
 
 ## Other rules
 - A token is renewed three quarters of the way through its life, which is counted from when the

@@ -13,6 +13,11 @@ data Span { earliest: Moment, latest: Moment }
 // A missing file counts as having expired long ago.
 fn expiry_of(token: Access?) -> Moment { token?.expires_at else Moment.epoch() }
 
+// So does a token that the keeper has dropped, whose file is only there for its group and mode.
+fn is_void(access: Access) -> Bool {
+  access.expires_at == expiry_of(none) and access.expires_at < access.obtained_at
+}
+
 type Expiries { parents: List<Size?>, spans: List<Span> } where parents.size == spans.size
   claim every child, link in @parents {
     if link is some(parent) { parent < child }
@@ -52,7 +57,7 @@ pub type TokenFiles {
   folder: Path,
   pub readonly names: List<Text>,
   expiries: Expiries,
-  // What each file held when it was last read or written.
+  // The token that each file held when it was last read or written, unless that's void.
   pub readonly contents: List<Access?>,
   // Why an account's file is out of date.
   pub readonly problems: Map<Int, Text> = Map(),
@@ -69,7 +74,11 @@ pub fn TokenFiles.open(take folder: Path, accounts: [Account]) -> TokenFiles {
   claim before read_token(_) { io.sync(folder) returned _ }
 
   io.sync(folder)
-  contents = accounts.map(account => read_token("{folder}/{account.name}.json"))
+  contents = accounts.map(account => {
+    found = read_token("{folder}/{account.name}.json")
+    if found is some(access) and is_void(access) { none } else { found }
+  })
+
   spans = contents.map(token => Span { earliest: expiry_of(token), latest: expiry_of(token) })
   expiries = Expiries { parents: accounts.map(account => account.parent()), spans }
   TokenFiles { folder, names: accounts.map(account => account.name), expiries, contents }
@@ -155,7 +164,9 @@ fn TokenFiles.update(edit self, account: Size, token: Access?) {
 }
 
 // A save replaces the file by a rename, so a reader sees the old one or the new one. It also keeps
-// any group and mode that the operator gave the file.
+// any group and mode that the operator gave the file. Removing it would lose those, so if the
+// account has no token, the one in its file is made void.
 fn write_token(file: Path, token: Access?) {
-  if token is some(access) { io.save(file, "{json.encode(access)}\n") } else { io.remove(file) }
+  access = token else read_token(file) else return
+  io.save(file, "{json.encode(Access { ..access, expires_at: expiry_of(token) })}\n")
 }

@@ -17,6 +17,9 @@ fn ending_at(expiries: [Int]) -> Tokens {
   Tokens.new([none, 0, 1], expiries.map(expiry => some(access("t", 0, expiry))))
 }
 
+// Unlike those, these were obtained after the time that a void token ends.
+fn recent_tokens() -> Tokens { Tokens.new([none, 0, 1], List.filled(3, access("t", 1, 50))) }
+
 fn is_disk_in_order() -> Bool {
   expiries = ["a", "b", "c"].map(name => {
     saved = Fs.files.get("tokens/{name}.json") else return Moment.epoch()
@@ -45,15 +48,16 @@ test "one call publishes any change" (changes: List<[u8; 3]>) {
   }
 }
 
-test "a child's file is removed if its parent's is lost" {
+test "a child's file shows that it has expired if its parent's is lost" {
   var earlier = open_family()
-  earlier.publish(ending_at([60, 60, 30]), 0s)
+  earlier.publish(recent_tokens(), 0s)
   io.save("tokens/b.json", "damaged")
 
   var files = open_family()
   files.publish(Tokens.new([none, 0, 1], files.contents), 0s)
   Disk.restart(0)
-  expect files.problems.is_empty() and not io.exists("tokens/c.json")
+  expect files.problems.is_empty() and open_family().contents == [access("t", 1, 50), none, none]
+  expect json.decode<Access>(io.read_text("tokens/c.json")) == access("t", 1, 0)
 }
 
 test "a file that can't be read isn't taken to be missing, since its expiry is unknown" {
@@ -81,6 +85,20 @@ test "whichever writes fail, the files stay whole and in order, and then catch u
 
   files.publish(ending_at([50, 50, 50]), 0s)
   expect files.problems.is_empty() and open_family().contents == ending_at([50, 50, 50]).held
+}
+
+test "whichever writes fail after a parent's file is lost, the files get back in order" {
+  var earlier = open_family()
+  earlier.publish(ending_at([50, 50, 50]), 0s)
+  io.remove("tokens/a.json")
+
+  var files = open_family()
+  var tokens = Tokens.new([none, 0, 1], files.contents)
+  simulate(() => files.publish(tokens, 0s))
+  tokens.put(0, access("new", 0, 20))
+  files.publish(tokens, 0s)
+  Disk.restart(0)
+  expect files.problems.is_empty() and is_disk_in_order() and io.exists("tokens/c.json")
 }
 
 type Loss = a | b | c | folder
@@ -116,7 +134,7 @@ test "whatever happens to the others, a file keeps its group and mode until it's
   runs: Runs,
 ) {
   var first = open_family(), shared = Set.of([0, 1, 2])
-  first.publish(ending_at([50, 50, 50]), 0s)
+  first.publish(recent_tokens(), 0s)
   for name in file_names {
     file_details.chown("tokens/{name}.json", none, 77)
     file_details.chmod("tokens/{name}.json", 0o640)
@@ -137,7 +155,7 @@ test "whatever happens to the others, a file keeps its group and mode until it's
     var tokens = Tokens.new([none, 0, 1], files.contents)
     files.publish(tokens, 0s)
     for (account, life) in run.renewals.first_items(3) {
-      tokens.put(account, access("new", 0, 1 + Int(life)))
+      tokens.put(account, access("new", 1, 2 + Int(life)))
       files.publish(tokens, 0s)
     }
 
