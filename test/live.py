@@ -236,6 +236,25 @@ def a_deleted_folder_is_put_back():
         assert keeper.read("mail") == before[0]
 
 
+def a_thousand_files_stay_shared_when_their_parents_is_lost():
+    children = [f"c{i}" for i in range(1000)]
+    parents = {"mail": None, **dict.fromkeys(children, "mail")}
+    with running("shared", parents, life=3600) as (_, keeper):
+        keeper.output("sign-in", "mail", line="first\n")
+        wait_until(lambda: keeper.output("status").count(" ok ") == 1001)
+        keeper.process.terminate()
+        keeper.process.wait()
+        for name in children:
+            os.chmod(f"shared/tokens/{name}.json", 0o640)
+        os.remove("shared/tokens/mail.json")
+
+        keeper.start()
+        for name in children:
+            wait_until(lambda: keeper.read(name)["access_token"].startswith(f"{name}.2."))
+            assert os.stat(f"shared/tokens/{name}.json").st_mode & 0o777 == 0o640
+        assert os.stat("shared/tokens/mail.json").st_mode & 0o777 == 0o600
+
+
 def a_log_that_nobody_reads_holds_nothing_up():
     _unread, log = os.pipe()
     with running("unread", {"mail": None}, life=3600, stderr=log) as (_, keeper):
@@ -322,6 +341,29 @@ def the_longest_description_takes_one_line_and_keeps_the_token():
             assert f"account mail: not renewed: the issuer answered {end}" in log.read()
 
 
+def two_hundred_untried_pastes_are_kept_and_hidden():
+    with running("pasted", {"mail": None}, life=3600) as (issuer, keeper):
+        tokens = [f"{i}//" + os.urandom(1000).hex() for i in range(200)]
+        issuer.describe = lambda _: f"Not ({tokens[0][-30:].upper()})"
+
+        # A paste is dropped if its command ends while another's request is in flight.
+        def paste(token):
+            return "has no new token yet" in keeper.command(*words, line=token).stderr
+
+        words = ["sign-in", "mail", "--wait", "2s"]
+        with ThreadPoolExecutor(50) as pool:
+            list(pool.map(lambda token: wait_until(lambda: paste(token)), tokens))
+        wait_until(lambda: keeper.output("status").endswith('says "Not (...)"\n'))
+        with open("pasted/state/vault.json") as file:
+            vault = file.read()
+        assert all(token in vault for token in tokens)
+
+        issuer.describe = None
+        keeper.output("sign-in", "mail", line="last\n")
+        with open("pasted/state/vault.json") as file:
+            assert "//" not in file.read().replace("http://", "")
+
+
 def a_thousand_failures_are_quoted_without_their_tokens():
     parents = {f"a{i}": f"a{i % 100}" if i >= 100 else None for i in range(1000)}
     with running("quoted", parents, life=3600) as (issuer, keeper):
@@ -342,6 +384,7 @@ def a_thousand_failures_are_quoted_without_their_tokens():
 readers_see_whole_files_in_order()
 demands_merge_and_outlast_a_kill()
 a_deleted_folder_is_put_back()
+a_thousand_files_stay_shared_when_their_parents_is_lost()
 a_log_that_nobody_reads_holds_nothing_up()
 an_https_reply_may_end_with_its_connection()
 callers_that_gave_up_leave_room_for_others()
@@ -349,4 +392,5 @@ a_code_is_shown_at_once_through_a_pipe()
 a_hundred_people_sign_in_with_codes_at_once()
 a_thousand_accounts_are_served()
 the_longest_description_takes_one_line_and_keeps_the_token()
+two_hundred_untried_pastes_are_kept_and_hidden()
 a_thousand_failures_are_quoted_without_their_tokens()
