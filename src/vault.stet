@@ -255,6 +255,19 @@ pub fn Vault.settle(edit self, name: Str, sent: Str, outcome: Outcome) -> Bool {
     (@credential(name) is :held(_)) == (outcome is :not_done(_, _))
   }
 
+  // Nor does it come back as an earlier token, and no other token comes from anywhere.
+  claim every token: Text {
+    if @holds(name, token) and not (old self).holds(name, token) {
+      outcome.replacement() == token
+        or (token == sent and outcome is :not_done(_, _) | :rejected | :turned_down)
+    }
+  }
+
+  // An undone sign-in leaves no withdrawn token's place, for another token to be put in.
+  claim if result {
+    every kept in @fallbacks(name) { kept.credential is :held(_) }
+  }
+
   // Until the issuer gives a token, the account loses none but the one that was sent.
   claim every kept: Text {
     if outcome is not :issued(_, _) | :unusable(some(_))
