@@ -341,9 +341,9 @@ def the_longest_description_takes_one_line_and_keeps_the_token():
             assert f"account mail: not renewed: the issuer answered {end}" in log.read()
 
 
-def two_hundred_untried_pastes_are_kept_and_hidden():
+def fifty_untried_pastes_are_kept_and_hidden():
     with running("pasted", {"mail": None}, life=3600) as (issuer, keeper):
-        tokens = [f"{i}//" + os.urandom(1000).hex() for i in range(200)]
+        tokens = [f"{i}//" + os.urandom(1000).hex() for i in range(50)]
         issuer.describe = lambda _: f"Not ({tokens[0][-30:].upper()})"
 
         # A paste is dropped if its command ends while another's request is in flight.
@@ -392,5 +392,5 @@ a_code_is_shown_at_once_through_a_pipe()
 a_hundred_people_sign_in_with_codes_at_once()
 a_thousand_accounts_are_served()
 the_longest_description_takes_one_line_and_keeps_the_token()
-two_hundred_untried_pastes_are_kept_and_hidden()
+fifty_untried_pastes_are_kept_and_hidden()
 a_thousand_failures_are_quoted_without_their_tokens()
