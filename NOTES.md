@@ -1,7 +1,12 @@
 # Notes
 
 ## Open questions about the spec
-None.
+- **Should a paste of a token that the account already has be able to cost that token?** It can,
+  though a rejected paste is to cost "no token that it had". The token goes if its own issuer calls
+  it dead, if it may have been consumed (rule 2), or if it was the newest and would have given way
+  to that same reply at its next try.
+- **Should a `sign-in` that's still waiting hear of a later paste's rejection?** It does, as before,
+  and exits with 1, though the account now goes on with its token, which may work a second later.
 
 ## Rules that must always hold
 1. An account never has two renewals in flight, or a renewal and a poll, however many programs ask
