@@ -287,17 +287,21 @@ test "an account keeps each token until it fails or a newer one works" (
   kind: config.Kind = if is_single_use { :single_use } else { :reusable }
   homes = [account("mail", kind), account("mail", kind, "https://other.example")]
   var vault = Vault.empty(), had = List<(Text, Int)>(), home = 0, count = 0
+  var pasted = Set<Text>(), sent_lately = List<Text>()
   for event in [Event.paste] + events {
     match event {
       :paste | :repeat(_) => {
         token = if event is :repeat(pick) { "{Int(pick) % count}" } else { "{count}" }
         if event is :paste { count += 1 }
-        is_allowed = event is :paste or not is_single_use or had.any(kept => kept.0 == token)
+        is_known = not pasted.add(token) or sent_lately.has(token)
+        is_allowed = not is_known or not is_single_use or had.any(kept => kept.0 == token)
         expect vault.sign_in(homes[home], token) == is_allowed
         if is_allowed and had.last() != (token, home) { had.push((token, home)) }
       }
       :renewal(fate) => {
         sent = vault.check_out(homes[home]) else continue
+        _ = sent_lately.push_unique(sent)
+        if sent_lately.size > 32 { _ = sent_lately.remove(0) }
         match fate {
           :works => _ = vault.settle("mail", sent, :issued(access("a", 0, 9), "{count}"))
           :busy => _ = vault.settle("mail", sent, :not_done("busy", 0s))
