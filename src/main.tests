@@ -138,3 +138,25 @@ test "descriptions have no setting, and the commands that show them need a runni
     expect idle.exit_code == 1 and idle.stdout == "" and idle.stderr.contains("running")
   })
 }
+
+test "with no keeper running, a paste and a damaged file are each answered for what they are" {
+  scenarios.run(main, autostart: false, () => {
+    issuer = `"issuer": "https://login.example/token"`
+    mail = "\{\"name\": \"mail\", {issuer}, \"client_id\": \"desk\"\}"
+    inbox = "\{\"name\": \"inbox\", {issuer}, \"parent\": \"mail\"\}"
+    drafts = "\{\"name\": \"drafts\", {issuer}, \"parent\": \"inbox\"\}"
+    write_file("k/tokens/mail.json", `{"access_t`)
+    expect check_config("{mail}, {inbox}, {drafts}")
+      == CommandResult { stdout: "config.json lists 3 accounts\n" }
+
+    write_file("k/state/vault.json", `{"acc`)
+    (command, input, exit_code, word) = each(
+      ("k sign-in mail --wait 2s", "1//0gAbCdEfGhIjKlMnOpQrStUv\n", 1, "running"),
+      ("k sign-in mail", "\nGOOD\n", 2, "token"),
+      ("k run", "", 1, "vault"),
+    )
+
+    result = run_command(command, input: input)
+    expect result.exit_code == exit_code and result.stdout == "" and result.stderr.contains(word)
+  })
+}
