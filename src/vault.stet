@@ -231,6 +231,8 @@ fn Earlier.withdraw(edit self, token: Str) {
 
 // Undoes `withdraw`.
 fn Earlier.put_back(edit self, token: Str) {
+  claim every kept in @fallbacks { kept.credential == :held(token) or (old @fallbacks).has(kept) }
+
   for edit kept in @fallbacks {
     if kept.credential is :missing(_) { kept.credential = :held(token) }
   }
@@ -334,6 +336,8 @@ pub fn Vault.settle(edit self, name: Str, sent: Str, outcome: Outcome) -> Bool {
 
 // Undoes a sign-in whose token is gone. Returns false if there's none to undo.
 fn Vault.go_back(edit self, name: Str) -> Bool {
+  claim every token: Text { @holds(name, token) == (old self).holds(name, token) }
+
   if @credential(name) is :held(_) { return false }
   var earlier = @earlier.swap_remove(name) else return false
 
