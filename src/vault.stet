@@ -231,7 +231,9 @@ fn Earlier.withdraw(edit self, token: Str) {
 
 // Undoes `withdraw`.
 fn Earlier.put_back(edit self, token: Str) {
-  claim every kept in @fallbacks { kept.credential == :held(token) or (old @fallbacks).has(kept) }
+  claim every kept in @fallbacks {
+    kept.credential == :held(token) or (old @fallbacks).has(kept)
+  }
 
   for edit kept in @fallbacks {
     if kept.credential is :missing(_) { kept.credential = :held(token) }
