@@ -1,13 +1,5 @@
 # Notes
 
-## Open questions about the spec
-- **Should a paste of a token that the account already has be able to cost that token?** It can,
-  though a rejected paste is to cost "no token that it had". The token goes if its own issuer calls
-  it dead, if it may have been consumed (rule 2), or if it was the newest and would have given way
-  to that same reply at its next try.
-- **Should a `sign-in` that's still waiting hear of a later paste's rejection?** It does, as before,
-  and exits with 1, though the account now goes on with its token, which may work a second later.
-
 ## Rules that must always hold
 1. An account never has two renewals in flight, or a renewal and a poll, however many programs ask
    at once.
@@ -76,7 +68,8 @@
 - A pasted sign-in waits for a renewal or a poll in flight, and is dropped if the command ends
   first. If the command ends after that, the keeper goes on trying it.
 - If another paste comes before a token has worked, both commands report how the later one fared,
-  with its description, even if the account then goes on with the first.
+  with its description. So if that one is rejected, the first command exits with 1 too, though the
+  account then goes on with its token, which may work a second later.
 - A pasted token that hasn't worked yet gives way to the one before, if there is one: as if
   rejected, at any 400, 401 or 403 but `invalid_client`; as if lost, at a 2xx with neither token and
   none of those four errors; and at a start whose config fits only an older one's issuer. Other
@@ -84,9 +77,10 @@
 - An access token with no usable life counts as none, so with no `refresh_token` it's "neither
   token".
 - A single-use token that gave way is refused if it's pasted again.
-- Pasting the account's newest token again, for the same issuer, only has it tried at once. An older
-  one becomes the newest, and keeps its old place too, unless that issuer answers `invalid_grant` or
-  it's single-use and may have been consumed.
+- Pasting a token that the account already has can cost it that token. The newest, pasted for the
+  same issuer, is only tried at once, and gives way to any reply that it would have given way to at
+  its next try. An older one becomes the newest, and keeps its old place too, unless its own issuer
+  calls it dead or it's single-use and may have been consumed.
 - A single-use token that's signed in for a new issuer, and then lost through doubt, doesn't go back
   to its old issuer (rule 2).
 - After going back, the account is renewed in 1 s if the new token was rejected. If it was lost, the
