@@ -223,6 +223,22 @@ test "no account's secret is quoted, whether it's held, in flight, replaced or i
   })
 }
 
+test "a pasted token isn't quoted for another account, even before the issuer has answered it" {
+  with_accounts(() => {
+    process = start_keeper()
+    wait(1s)
+    Peers.delay_ms = 5000
+    pasting = start_command("k sign-in mail", piped_input: "NEW-TOKEN".bytes)
+    wait(1s)
+    Peers.delay_ms = 0
+    Peers.refusals["docs-renewal"] = described(401, "invalid_client", "busy with NEW-TOKEN")
+    quote = says("busy with ...")
+    expect has_failed(refuse("docs"), 1, quote) and pasting.exit_code() is none
+    expect standing("docs").ends_with(quote) and has_logged(process, quote)
+    expect not process.stderr().contains("NEW-TOKEN")
+  })
+}
+
 test "a token that's escaped or cut short isn't quoted" {
   with_accounts(() => {
     token = "1//0gAbCdEfGhIjKlMnOpQrStUv"

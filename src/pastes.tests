@@ -41,6 +41,22 @@ test "a mistyped paste gives way to one that's still being tried at a new issuer
   })
 }
 
+test "a command that's still waiting hears of a later paste's rejection, and its token goes on" {
+  with_accounts(() => {
+    _ = start_mail()
+    Peers.refusals["GOOD"] = busy_for(120)
+    first = start_command("k sign-in mail", piped_input: "GOOD".bytes)
+    wait(1s)
+    Peers.refusals.clear()
+    Peers.revoked.add("TYPO")
+    complaint = "keeper: mail's new token was rejected, so the earlier sign-in is kept\n"
+    expect paste("TYPO") == CommandResult { exit_code: 1, stderr: complaint }
+    expect first.wait_for_exit(1s) == 1 and first.stderr() == complaint
+    expect becomes_true(5s, is_ok)
+    expect Peers.received["issuer"] == ["mail-renewal-0", "GOOD", "TYPO", "GOOD"]
+  })
+}
+
 test "each paste gives way to the one before" {
   with_accounts(() => {
     _ = start_mail()
