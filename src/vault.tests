@@ -200,6 +200,32 @@ test "a spent token isn't left in what's saved" {
   expect not json.encode(vault).contains("r1")
 }
 
+// `mail`'s first token has been pasted again, and is in flight. Nobody has signed in to `post`, and
+// `gone` left the config before tokens had origins.
+test "the file has the form that earlier releases read and write" {
+  mail = named("mail", true)
+  var vault = json.decode_saved<Vault>(`{"credentials":{"gone":{"held":"g"}}}`)
+  vault.resume([mail, named("post", true)])
+  expect ["r1", "new", "r1"].all(token => vault.sign_in(mail, token))
+  expect vault.check_out(mail) == "r1"
+  var file = VaultFile.at("vault.json")
+  file.save(vault)
+
+  expect io.read_text("vault.json")
+    == (
+      `{"credentials":{"gone":{"held":"g"},"mail":{"missing":"unconfirmed"}},`
+        + `"origins":{"mail":HOME,"post":HOME},`
+        + `"earlier":{"mail":{"stet_version":2,"fallbacks":[`
+        + `{"credential":{"missing":"unconfirmed"},"origin":HOME},`
+        + `{"credential":{"held":"new"},"origin":HOME}]}},`
+        + `"sign_ins":["R1","NEW"],"checked_out":{"mail":["R1"]}}`
+    )
+      .replace("HOME", `"https://issuer.example:443"`)
+      .replace("R1", hash_of("r1"))
+      .replace("NEW", hash_of("new"))
+  expect load("vault.json") == vault
+}
+
 test "a vault reads back as it was saved" (vault: Vault) {
   var file = VaultFile.at("vault.json")
   file.save(vault)
