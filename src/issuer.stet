@@ -18,10 +18,10 @@ pub type Outcome =
   | issued(access: Access, replacement: Text?)
   // The issuer did the renewal, but its reply has no access token that can be used.
   | unusable(replacement: Text?)
-  // The issuer doesn't accept the token that it was shown.
-  | rejected
-  // A token on trial got a refusal that counts as a rejection, though it may be for something else.
-  | turned_down
+  // The issuer says that the token it was shown is dead, so that's no use there again.
+  | token_dead
+  // A token on trial got some other refusal. That ends the trial, but the token itself may be good.
+  | trial_failed
   // The token that was sent is certain not to have been consumed.
   | not_done(problem: Text, retry_after: Duration)
   // The token that was sent may have been consumed.
@@ -30,17 +30,17 @@ pub type Outcome =
 pub fn Outcome.replacement(self) -> Text? {
   match self {
     :issued(_, token) | :unusable(token) => token
-    :rejected | :turned_down | :not_done(_, _) | :unknown(_) => none
+    :token_dead | :trial_failed | :not_done(_, _) | :unknown(_) => none
   }
 }
 
-pub fn Outcome.is_rejection(self) -> Bool { self is :rejected | :turned_down }
+pub fn Outcome.is_rejection(self) -> Bool { self is :token_dead | :trial_failed }
 
 pub fn Outcome.problem(self) -> Text? {
   match self {
     :issued(_, _) => none
     :unusable(_) => "the issuer's reply has no usable access_token and expires_in"
-    :rejected | :turned_down => "the issuer rejected the token that it was shown"
+    :token_dead | :trial_failed => "the issuer rejected the token that it was shown"
     :not_done(problem, _) | :unknown(problem) => problem
   }
 }
@@ -72,10 +72,10 @@ pub fn renew(
   }
 
   // Only the HTTP client can say that the token wasn't consumed, or else a 2xx that rejects it.
-  claim if result.0 is :not_done(_, _) | :rejected | :turned_down {
+  claim if result.0 is :not_done(_, _) | :token_dead | :trial_failed {
     last web.Client.send returned sent
       and (sent.shows_not_done()
-        or (result.0 is :rejected
+        or (result.0 is :token_dead
           and sent is :response(reply)
           and reply.ok()
           and ends_sign_in(reply.body)))
@@ -128,7 +128,8 @@ fn interpret(
   // taken for a rejection.
   claim if sent is :response(reply) and reply.ok() {
     found = read_tokens(reply.body, sent_at, account.default_life)
-    result == if found is :unusable(none) and ends_sign_in(reply.body) { :rejected } else { found }
+    result
+      == if found is :unusable(none) and ends_sign_in(reply.body) { :token_dead } else { found }
   } else {
     result is :unknown(_) or (sent.shows_not_done() and result is not :issued(_, _) | :unusable(_))
   }
@@ -141,7 +142,11 @@ fn interpret(
   if response.ok() {
     // Some issuers send their errors with a 200.
     found = read_tokens(response.body, sent_at, account.default_life)
-    return if found is :unusable(none) and ends_sign_in(response.body) { :rejected } else { found }
+    return if found is :unusable(none) and ends_sign_in(response.body) {
+      :token_dead
+    } else {
+      found
+    }
   }
 
   code = error_code(response.body, also: fatal_errors)
@@ -150,13 +155,13 @@ fn interpret(
 
   // RFC 8693 has an exchange reject its token with invalid_request.
   if ends_sign_in(response.body) or (account.kind is :child(_) and code == "invalid_request") {
-    return :rejected
+    return :token_dead
   }
 
   // Not every issuer calls a wrong token invalid_grant. But a wrong client would fail with any
   // token.
   if is_on_trial and response.status is 400 | 401 | 403 and code != "invalid_client" {
-    return :turned_down
+    return :trial_failed
   }
 
   :not_done(problem, response.retry_after(date) else 0s)

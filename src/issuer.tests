@@ -36,7 +36,7 @@ test "a renewal is a refresh, or for a child an exchange" {
 test "a child's reply is read as an exchange's" {
   refusal = web.Response { status: 400, body: `{"error": "invalid_request"}`.bytes }
   with Http = web.FakeHttp { replies: [:response(refusal)] } {
-    expect renew(account("inbox", :child(0)), "t", at(0)).0 == :rejected
+    expect renew(account("inbox", :child(0)), "t", at(0)).0 == :token_dead
   }
 }
 
@@ -73,7 +73,7 @@ fn with_field(field: [u8], status: u16) -> Outcome {
 
 fn is_ignored(field: [u8]) -> Bool {
   with_field(field, 200) == :issued(access("a", 100, 160), "r")
-    and with_field(field, 400) == :rejected
+    and with_field(field, 400) == :token_dead
 }
 
 const latin1_e_acute: [u8] = [0xe9]
@@ -137,8 +137,8 @@ test "a Retry-After may be a date, and is kept for at most a day" {
     == expected
 }
 
-expect outcome(400, `{"error": "invalid_grant"}`) == :rejected
-expect outcome(400, `{"error": "invalid_request"}`, :child(0)) == :rejected
+expect outcome(400, `{"error": "invalid_grant"}`) == :token_dead
+expect outcome(400, `{"error": "invalid_request"}`, :child(0)) == :token_dead
 
 expect outcome(400, `{"error": "invalid_request"}`)
   == :not_done("the issuer answered 400 invalid_request", 0s)
@@ -152,7 +152,7 @@ test "a token on trial is rejected by any 400, 401 or 403 but invalid_client" {
   refusal = web.Response { status, body: "\{\"error\": \"{code}\"\}".bytes }
   result = interpret(:response(refusal), account("a", :single_use), at(0), at(0), is_on_trial)
   if is_on_trial and status <= 403 and code != "invalid_client" {
-    expect result == :turned_down
+    expect result == :trial_failed
   } else {
     expect result is :not_done(_, _)
   }
@@ -187,10 +187,10 @@ test "all four errors end a sign-in alike, and so does a 2xx that has one and ne
 
   if status >= 300 {
     expect "{dead}".replace(death.name, "invalid_grant") == "{revoked}"
-    if status == 400 { expect dead == :rejected }
+    if status == 400 { expect dead == :token_dead }
   } else if extra.has_token {
     expect dead == other and other is :issued(_, _) | :unusable(some(_))
   } else {
-    expect dead == :rejected and other == :unusable(none)
+    expect dead == :token_dead and other == :unusable(none)
   }
 }

@@ -400,7 +400,7 @@ pub fn Keeper.finish(edit self, take job: Job, outcome: Outcome, now: Moment, qu
   }
 
   if @accounts[job.account].kind is :child(parent) {
-    if outcome is :rejected { @blame_parent(job, parent) }
+    if outcome is :token_dead { @blame_parent(job, parent) }
   } else {
     is_undone = @vault.settle(@accounts[job.account].name, job.secret, outcome)
     if is_undone { @record_undone(job.account, outcome, now, quote) }

@@ -54,9 +54,9 @@ test "an expired parent's token isn't used" {
 
 test "a rejected child has its parent renewed, but only once" {
   var keeper = family()
-  keeper.finish(keeper.only_job(0), :rejected, at(0))
+  keeper.finish(keeper.only_job(0), :token_dead, at(0))
   keeper.issue(keeper.only_job(0), "p2", 0, 1000)
-  keeper.finish(keeper.only_job(1), :rejected, at(1))
+  keeper.finish(keeper.only_job(1), :token_dead, at(1))
   expect keeper.only_job(3).account == 1
 }
 
@@ -88,11 +88,11 @@ test "a busy issuer's own delay is kept, even if a program refuses the token mea
 
 test "a child that has had a token since can have its parent renewed again" {
   var keeper = family()
-  keeper.finish(keeper.only_job(0), :rejected, at(0))
+  keeper.finish(keeper.only_job(0), :token_dead, at(0))
   keeper.issue(keeper.only_job(0), "p2", 0, 1000)
   keeper.issue(keeper.only_job(1), "c1", 1, 100)
 
-  keeper.finish(keeper.only_job(80), :rejected, at(80))
+  keeper.finish(keeper.only_job(80), :token_dead, at(80))
   expect keeper.only_job(80).account == 0
 }
 
@@ -100,13 +100,13 @@ test "the rejection of a parent's old token says nothing about its new one" {
   var keeper = family()
   child = keeper.only_job(749)
   keeper.issue(keeper.only_job(750), "p2", 750, 1750)
-  keeper.finish(child, :rejected, at(751))
+  keeper.finish(child, :token_dead, at(751))
 
   retry = keeper.only_job(752)
   expect retry.account == 1 and retry.secret == "p2"
 
   // Nor has it used up the one renewal that the child may ask for.
-  keeper.finish(retry, :rejected, at(752))
+  keeper.finish(retry, :token_dead, at(752))
   expect keeper.only_job(752).account == 0
 }
 
@@ -130,7 +130,7 @@ test "only a single-use account refuses a token that it was given before" {
   accounts = [account("once", :single_use), account("again", :reusable)]
   var keeper = Keeper.new(accounts, Vault.empty(), [none, none])
   expect ["a", "b", "e"].all(token => keeper.sign_in(0, token) is :accepted)
-  keeper.finish(keeper.only_job(0), :rejected, at(0))
+  keeper.finish(keeper.only_job(0), :token_dead, at(0))
   expect keeper.sign_in(0, "e") is :repeated
   expect ["b", "a"].all(token => keeper.sign_in(0, token) is :accepted)  // They're still held.
   expect ["c", "d", "f", "d", "c"].all(token => keeper.sign_in(1, token) is :accepted)

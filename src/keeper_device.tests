@@ -72,7 +72,7 @@ test "an approval ends the failures of a pasted token and of the descendants" {
   keeper.finish_poll(keeper.only_poll(2), approval, at(5))
   expect not keeper.problems.has(0) and keeper.only_job(5).secret == "B1"
   expect keeper.refuse(0, "B1")
-  keeper.finish(keeper.only_job(6), :rejected, at(6))
+  keeper.finish(keeper.only_job(6), :token_dead, at(6))
   expect keeper.lack(0) == :rejected and keeper.sign_in(0, "S1") is :repeated
 }
 

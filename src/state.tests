@@ -69,7 +69,7 @@ test "without a sign-in, a program gets a token if it can, and is told if it can
       is_renewed = lineage[job.account].is_renewed
       _ = state.finish(
         job,
-        if is_renewed { :issued(access("new", 100, 999), none) } else { :rejected },
+        if is_renewed { :issued(access("new", 100, 999), none) } else { :token_dead },
         now,
         Remark.empty(),
       )
@@ -79,7 +79,7 @@ test "without a sign-in, a program gets a token if it can, and is told if it can
 
 test "a sign-in learns how its own token fared, however late it asks" {
   var state = with_accounts(["a"]), trials = List<Trial>()
-  for number, outcome in [Outcome.rejected, :issued(access("t", 0, 99), none), :rejected] {
+  for number, outcome in [Outcome.token_dead, :issued(access("t", 0, 99), none), :token_dead] {
     (_, trial) = state.sign_in(0, "typed-{number}") else panic("no renewal is in flight")
     trials.push(trial)
     for job in take state.begin_round(at(0)).jobs {

@@ -263,7 +263,7 @@ pub fn Vault.settle(edit self, name: Str, sent: Str, outcome: Outcome) -> Bool {
   claim every token: Text {
     if @holds(name, token) and not (old self).holds(name, token) {
       outcome.replacement() == token
-        or (token == sent and outcome is :not_done(_, _) | :rejected | :turned_down)
+        or (token == sent and outcome is :not_done(_, _) | :token_dead | :trial_failed)
     }
   }
 
@@ -311,7 +311,7 @@ pub fn Vault.settle(edit self, name: Str, sent: Str, outcome: Outcome) -> Bool {
   match outcome {
     :issued(_, some(token)) | :unusable(some(token)) => @credentials[name] = :held(token)
     :not_done(_, _) => @credentials[name] = :held(sent)
-    :rejected | :turned_down => @credentials[name] = :missing(:rejected)
+    :token_dead | :trial_failed => @credentials[name] = :missing(:rejected)
     // Some issuers send their errors with a 200, so even a reusable token gives way to the earlier.
     :unusable(none) if @earlier.has(name) => @credentials[name] = :missing(:unconfirmed)
     // A reusable token is still here, and a single-use one stays out.
@@ -322,10 +322,10 @@ pub fn Vault.settle(edit self, name: Str, sent: Str, outcome: Outcome) -> Bool {
     :issued(_, _) | :unusable(some(_)) => _ = @earlier.swap_remove(name)
     // The token is still unused, so any earlier sign-in with it stands, unless its own issuer has
     // said that it's dead.
-    :not_done(_, _) | :rejected | :turned_down => {
+    :not_done(_, _) | :token_dead | :trial_failed => {
       if edit @earlier.get(name) is some(earlier) {
         earlier.put_back(sent)
-        if outcome is :rejected and @origins.get(name) is some(origin) {
+        if outcome is :token_dead and @origins.get(name) is some(origin) {
           earlier.fallbacks.retain(kept => kept != Fallback { credential: :held(sent), origin })
         }
       }

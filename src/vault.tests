@@ -31,7 +31,7 @@ test "both kinds of token are replaced, rejected or left unused in the same way"
   expect after_renewal(is_single_use, :issued(access("a", 0, 9), "r2")) == :held("r2")
   expect after_renewal(is_single_use, :unusable("r2")) == :held("r2")
   expect after_renewal(is_single_use, :not_done("busy", 0s)) == :held("r1")
-  expect after_renewal(is_single_use, :rejected) == :missing(:rejected)
+  expect after_renewal(is_single_use, :token_dead) == :missing(:rejected)
 }
 
 test "only a reusable token outlasts a renewal that may have consumed it" {
@@ -98,7 +98,7 @@ test "a vault from when there was room for one earlier token opens with both" {
 
   var vault = load("vault.json")
   vault.resume([named("mail", true)])
-  expect vault.check_out(named("mail", true)) == "new" and vault.settle("mail", "new", :rejected)
+  expect vault.check_out(named("mail", true)) == "new" and vault.settle("mail", "new", :token_dead)
   expect vault.check_out(named("mail", true)) == "r1"
 }
 
@@ -127,9 +127,9 @@ fn after_sign_in(is_single_use: Bool, outcomes: [Outcome]) -> Credential {
 
 test "the earlier token is kept until the issuer gives a token for the new one" {
   is_single_use = each(true, false)
-  expect after_sign_in(is_single_use, [:not_done("down", 0s), :rejected]) == :held("r1")
+  expect after_sign_in(is_single_use, [:not_done("down", 0s), :token_dead]) == :held("r1")
   success: Outcome = each(:issued(access("a", 0, 9), "r2"), :unusable("r2"))
-  expect after_sign_in(is_single_use, [success, :rejected]) == :missing(:rejected)
+  expect after_sign_in(is_single_use, [success, :token_dead]) == :missing(:rejected)
 }
 
 expect after_sign_in(true, [:issued(access("a", 0, 9), none)]) == :missing(:unconfirmed)
@@ -142,7 +142,7 @@ test "other doubt only undoes a sign-in whose token is single-use" {
   doubt = Outcome.unknown("lost")
   expect after_sign_in(true, [doubt]) == :held("r1")
   expect after_sign_in(false, [doubt]) == :held("new")
-  expect after_sign_in(false, [doubt, :rejected]) == :held("r1")
+  expect after_sign_in(false, [doubt, :token_dead]) == :held("r1")
 }
 
 test "only its own account can sign in with an earlier token, which is then sent just once" {
@@ -161,11 +161,11 @@ test "a token that's tried at a new issuer goes back to the old one, unless it m
   expect vault.sign_in(moved, "r1") and vault.check_out(moved) == "r1"
   expect not json.encode(vault).contains("r1")
 
-  outcome: Outcome? = each(:rejected, :unknown("lost"), none)
+  outcome: Outcome? = each(:token_dead, :unknown("lost"), none)
   if outcome is some(ending) { expect vault.settle("mail", "r1", ending) }
   vault.resume([named("mail", true)])
   expect vault.credential_for(named("mail", true))
-    == if outcome is some(:rejected) { :held("r1") } else { :missing(:unconfirmed) }
+    == if outcome is some(:token_dead) { :held("r1") } else { :missing(:unconfirmed) }
 }
 
 test "a start only undoes an untried sign-in if its config fits just the earlier one's issuer" {
@@ -283,7 +283,7 @@ test "whatever people sign in with, no single-use token is sent twice" (steps: S
           }
           :lost => _ = vault.settle(name, token, :unknown("lost"))
           :not_sent | :rejected => {
-            outcome: Outcome = if ending is :rejected { :rejected } else { :not_done("down", 0s) }
+            outcome: Outcome = if ending is :rejected { :token_dead } else { :not_done("down", 0s) }
             _ = vault.settle(name, token, outcome)
             sent.swap_remove(token)
           }
@@ -331,8 +331,8 @@ test "an account keeps each token until it fails or a newer one works" (
         match fate {
           :works => _ = vault.settle("mail", sent, :issued(access("a", 0, 9), "{count}"))
           :busy => _ = vault.settle("mail", sent, :not_done("busy", 0s))
-          :rejected => _ = vault.settle("mail", sent, :rejected)
-          :turned_down => _ = vault.settle("mail", sent, :turned_down)
+          :rejected => _ = vault.settle("mail", sent, :token_dead)
+          :turned_down => _ = vault.settle("mail", sent, :trial_failed)
           :empty_reply => _ = vault.settle("mail", sent, :unusable(none))
           :no_reply => _ = vault.settle("mail", sent, :unknown("lost"))
           :killed => {
