@@ -6,8 +6,9 @@ import ./device { Device }
 import ./issuer { CodeOutcome, DeviceCode, Outcome, PollOutcome }
 import ./quotes { Secret }
 import ./schedule { Schedule, at_once, one_more }
+import ./stack { Lack, Top }
 import ./tokens { Access, Tokens }
-import ./vault { Lack, Vault }
+import ./vault { Vault }
 
 // An issuer that hangs only holds up its own accounts.
 const max_in_flight_per_issuer = 16
@@ -82,7 +83,7 @@ spec fn keeps_flights(was: Keeper, now: Keeper) -> Bool {
 spec fn Keeper.is_guarded(self, account: Int) -> Bool {
   0 <= account < @accounts.size
     and if @accounts[account].kind is :single_use {
-      @vault.credentials.get(@accounts[account].name) is some(:missing(_))
+      @vault.credential(@accounts[account].name) is :missing(_)
     }
 }
 
@@ -92,25 +93,18 @@ pub spec fn is_withdrawn(job: Job, saved: Vault) -> Bool {
 }
 
 spec fn gains_nothing(was: Vault, now: Vault) -> Bool {
-  now.origins == was.origins
-    and every name: Text {
-      if now.credentials.get(name) is some(:held(token)) {
-        was.credentials.get(name) == :held(token)
+  every name: Text {
+    now.stack(name).top.origin == was.stack(name).top.origin
+      and (if now.credential(name) is :held(token) { was.credential(name) == :held(token) })
+      and every index, place in now.stack(name).earlier {
+        if place.slot is :held(_) { was.stack(name).earlier.get(index) == place }
       }
-    }
-    and every name: Text {
-      every index, kept in now.fallbacks(name) {
-        if kept.credential is :held(_) { was.fallbacks(name).get(index) == kept }
-      }
-    }
+  }
 }
 
 spec fn changes_only(name: Str, was: Vault, now: Vault) -> Bool {
   every other: Text {
-    other == name
-      or (now.credentials.get(other) == was.credentials.get(other)
-        and now.origins.get(other) == was.origins.get(other)
-        and now.earlier.get(other) == was.earlier.get(other))
+    other == name or now.stacks.get(other) == was.stacks.get(other)
   }
 }
 
@@ -124,8 +118,8 @@ pub spec fn Keeper.is_source_of(self, job: Job) -> Bool {
         and job.secret == source.access_token
         and job.expiry_limit == source.expires_at
     } else {
-      @vault.credentials.get(job.settings.name) == :held(job.secret)
-        and @vault.origins.get(job.settings.name) == job.settings.origin
+      @vault.stack(job.settings.name).top
+        == Top { credential: :held(job.secret), origin: job.settings.origin }
     }
 }
 
@@ -331,7 +325,7 @@ fn Keeper.start(edit self, account: Size) -> Job? {
     Job { account, settings, secret: source.access_token, expiry_limit: source.expires_at }
   } else {
     secret = try @vault.check_out(settings)
-    Job { account, settings, secret, is_on_trial: @vault.earlier.has(settings.name) }
+    Job { account, settings, secret, is_on_trial: @vault.stack(settings.name).is_on_trial() }
   }
 
   @schedules[account].start()
@@ -360,11 +354,10 @@ pub fn Keeper.finish(edit self, take job: Job, outcome: Outcome, now: Moment, qu
       credential == :held(job.secret)
     } else {
       credential is :missing(_)
-        or (old @vault).fallbacks(@accounts[job.account].name)
-          .any(kept => kept.credential == credential)
+        or (credential is :held(token) and (old @vault).holds(@accounts[job.account].name, token))
         or (outcome.is_rejection()
           and credential == :held(job.secret)
-          and (old @vault).earlier.has(@accounts[job.account].name))
+          and (old @vault).stack(@accounts[job.account].name).is_on_trial())
     }
   }
 
@@ -458,7 +451,7 @@ pub type SignIn = accepted | busy | is_child | repeated
 pub fn Keeper.sign_in(edit self, account: Size, token: Str) -> SignIn {
   require account < @accounts.size
   claim if (old self).is_in_flight(account) or (old self).is_polling(account) {
-    @vault.credentials == (old @vault).credentials
+    @vault.stacks == (old @vault).stacks
   }
 
   // It ends the account's device sign-in and its quote, unless it's refused.

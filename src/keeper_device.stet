@@ -160,7 +160,7 @@ pub fn Keeper.finish_poll(
   // An approval leaves no older token to renew with or go back to, and no renewal in flight.
   claim if (old self).is_polling(poll.account) and outcome is :approved(token, some(access)) {
     @vault.credential_for(@accounts[poll.account]) == :held(token)
-      and not @vault.earlier.has(@accounts[poll.account].name)
+      and not @vault.stack(@accounts[poll.account].name).is_on_trial()
       and not @is_in_flight(poll.account)
       and (@accounts[poll.account].kind is :child(_) or @tokens.held[poll.account] == access)
   }

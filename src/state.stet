@@ -11,10 +11,11 @@ import ./keeper { CodeRequest, Job, Keeper, Poll, SignIn, Ticket }
 import ./published { Published }
 import ./quotes { Remark, Secret, Secrets }
 import ./schedule { one_more }
+import ./stack { Lack }
 import ./status { Report }
 import ./steady_clock { Reading, SteadyClock }
 import ./tokens { Tokens }
-import ./vault { Lack, Vault }
+import ./vault { Vault }
 
 // This is woken at each change.
 pub const changed = tasks.Notify.new()
@@ -95,7 +96,7 @@ pub fn State.new(take keeper: Keeper, started: Reading) -> State {
 
   // The vault also has the tokens of accounts that have left the config.
   var secrets = Secrets.new()
-  for name, _ in keeper.vault.credentials { secrets.remember(name, keeper.vault.secrets_of(name)) }
+  for name, _ in keeper.vault.stacks { secrets.remember(name, keeper.vault.secrets_of(name)) }
   for index, account in keeper.accounts { secrets.remember(account.name, keeper.secrets_of(index)) }
   State { keeper, shown, clock: SteadyClock.new(started), secrets }
 }
@@ -136,7 +137,7 @@ fn State.begin_round(edit self, now: Moment) -> Round {
     (old @keeper).is_source_of(job)
       and keeper.is_withdrawn(job, result.vault)
       and if job.settings.kind is :single_use {
-        result.vault.credentials.get(job.settings.name) is some(:missing(_))
+        result.vault.credential(job.settings.name) is :missing(_)
       }
   }
 

@@ -1,7 +1,9 @@
-// The renewal tokens, and the file that keeps them.
+// Every account's renewal tokens, and those that it has had before.
 //
 // A single-use token is taken out of the vault before it's sent, and the vault is saved without it.
 // So whatever happens next, no later run can send it again.
+part vault_file
+
 import codec
 import error
 import io
@@ -10,42 +12,15 @@ import sha256
 import ./config { Account }
 import ./issuer { Outcome }
 import ./quotes { Secret }
+import ./stack { Credential, Place, Stack, Top }
 
 // That's a day's worth, if access tokens last an hour. The whole vault is saved twice for each
 // renewal, so it can't remember them all.
 const remembered_per_account = 32
 
-// Why a person has to sign in.
-pub table Lack    | text: Str {
-  never_signed_in | "nobody has signed in yet"
-  rejected        | "the issuer rejected its renewal token"
-  unconfirmed     | "its single-use token was sent, and no replacement came back"
-  issuer_changed  | "its issuer has changed"
-}
-
-pub type Credential = held(Text) | missing(Lack)
-
-// What an account had before a sign-in. It's only missing while the same single-use token, which a
-// person has pasted again, is in flight.
-pub data Fallback { credential: Credential, origin: Text }
-
-pub Fallback is Json
-
-// An account has one for each sign-in since its last that worked, oldest first.
-pub data Earlier { fallbacks: List<Fallback> = [] }
-
-pub Earlier is Json {
-  version = 2
-  fn upgrade(take old: Fallback) -> Earlier { Earlier { fallbacks: [old] } }
-}
-
-// The credentials are kept by name, and outlast an account's removal from the config.
 pub type Vault {
-  pub readonly credentials: Map<Text, Credential> = Map(),
-  // The origin that each account had at its sign-in. A replacement belongs to the same one.
-  pub readonly origins: Map<Text, Text> = Map(),
-  // What each account goes back to if its new token is rejected or lost before it has worked.
-  pub readonly earlier: Map<Text, Earlier> = Map(),
+  // These are kept by name, and outlast an account's removal from the config.
+  pub readonly stacks: Map<Text, Stack> = Map(),
   // The hash of each token that a person has signed in with. That includes the reusable ones, since
   // the config may later say that they were single-use after all.
   sign_ins: Set<Text> = Set(),
@@ -57,59 +32,51 @@ pub type Vault {
     every hash in old @sign_ins { @sign_ins.has(hash) }
   }
 
-pub Vault is Json { is_saved = true }
-
 pub fn Vault.empty() -> Vault { Vault {} }
 
-pub fn Vault.credential(self, name: Str) -> Credential {
-  @credentials.get(name) else :missing(:never_signed_in)
+const empty_stack = Stack {}
+
+pub fn Vault.stack(self, name: Str) -> read Stack {
+  if @stacks.get(name) is some(stack) { stack } else { empty_stack }
 }
 
-pub fn Vault.fallbacks(self, name: Str) -> [Fallback] {
-  if @earlier.get(name) is some(earlier) { earlier.fallbacks } else { [] }
-}
+pub fn Vault.credential(self, name: Str) -> Credential { @stack(name).top.credential }
 
 // Whether this is the account's token, or one that it may go back to.
-pub fn Vault.holds(self, name: Str, token: Str) -> Bool {
-  @credential(name) == :held(token) or @fallbacks(name).any(kept => kept.credential == :held(token))
-}
+pub fn Vault.holds(self, name: Str, token: Str) -> Bool { @stack(name).holds(token) }
 
-// The account's token, and those that it may go back to.
 pub fn Vault.secrets_of(self, name: Str) -> List<Secret> {
-  var secrets = List<Secret>()
-  if @credential(name) is :held(token) { secrets.push(Secret(token)) }
-  for kept in @fallbacks(name) {
-    if kept.credential is :held(token) { secrets.push(Secret(token)) }
-  }
-
-  secrets
+  @stack(name).tokens().map(token => Secret(token))
 }
 
 // What the account can renew with. A token that belongs to another issuer is kept, but not offered.
 pub fn Vault.credential_for(self, account: Account) -> Credential {
   claim (result is :held(_))
-    == (@credentials.get(account.name) is some(:held(_))
-      and @origins.get(account.name) == account.origin)
+    == (@credential(account.name) is :held(_) and @stack(account.name).top.origin == account.origin)
 
-  credential = @credential(account.name)
-  if credential is :held(_) and @origins.get(account.name) != account.origin {
+  top = @stack(account.name).top
+  if top.credential is :held(_) and top.origin != account.origin {
     return :missing(:issuer_changed)
   }
 
-  credential
+  top.credential
 }
 
-// Takes over from an earlier run. An older vault has no origins, so its tokens get today's. A
-// sign-in is undone if its single-use token was in flight, or if the config only fits an earlier
-// one's issuer.
+// Takes over from an earlier run.
 pub fn Vault.resume(edit self, accounts: [Account]) {
   for account in accounts {
     Account { name, origin, .. } = account
-    if not @origins.has(name) { @origins[name] = origin }
-    _ = @go_back(name)
-    while @origins.get(name) != origin and @fallbacks(name).any(kept => kept.origin == origin) {
-      @credentials[name] = :missing(:issuer_changed)
-      _ = @go_back(name)
+    edit stack = @stacks.get_or_insert(name, Stack {})
+
+    // An older vault's token belongs to today's issuer.
+    if stack.top.origin is none { stack.top.origin = origin }
+
+    // A single-use token that was in flight is lost.
+    if stack.top.credential is :missing(_) { stack.go_back() }
+
+    // A sign-in is also undone if the config only fits an earlier one's issuer.
+    while stack.top.origin != origin and stack.earlier.any(place => place.origin == origin) {
+      stack.go_back()
     }
   }
 }
@@ -119,9 +86,9 @@ pub fn Vault.resume(edit self, accounts: [Account]) {
 // one.
 pub fn Vault.sign_in(edit self, account: Account, token: Str) -> Bool {
   claim if result {
-    @credential(account.name) == :held(token) and @origins.get(account.name) == account.origin
+    @stack(account.name).top == Top { credential: :held(token), origin: account.origin }
   } else {
-    @credentials == old @credentials and @origins == old @origins and @earlier == old @earlier
+    @stacks == old @stacks
   }
 
   // No sign-in costs any token that the account had.
@@ -131,14 +98,14 @@ pub fn Vault.sign_in(edit self, account: Account, token: Str) -> Bool {
 
   // The token that it replaces becomes the newest to go back to, and each keeps its issuer.
   claim if (old self).credential(account.name) is :held(kept)
-      and (old @origins).get(account.name) is some(origin)
+      and (old self).stack(account.name).top.origin is some(origin)
       and result
       and (kept != token or origin != account.origin) {
-    @fallbacks(account.name)
-      == (old self).fallbacks(account.name) + [Fallback { credential: :held(kept), origin }]
+    @stack(account.name).earlier
+      == (old self).stack(account.name).earlier + [Place { slot: :held(kept), origin }]
   }
 
-  claim if (old self).credential_for(account) == :held(token) { @earlier == old @earlier }
+  claim if (old self).credential_for(account) == :held(token) { @stacks == old @stacks }
 
   // Every sign-in is remembered, and only a token that's known can be refused.
   claim @sign_ins.has(hash_of(token))
@@ -151,27 +118,18 @@ pub fn Vault.sign_in(edit self, account: Account, token: Str) -> Bool {
   is_refused = kind is :single_use and @knows(token) and not @holds(name, token)
   @sign_ins.add(hash_of(token))
   if is_refused { return false }
-
-  previous = Fallback { credential: @credential(name), origin: @origins.get(name) else origin }
-  if previous.credential is :held(kept) and (kept != token or previous.origin != origin) {
-    @earlier.get_or_insert(name, Earlier {}).fallbacks.push(previous)
-  }
-
-  @credentials[name] = :held(token)
-  @origins[name] = origin
+  @stacks.get_or_insert(name, Stack {}).push(token, origin)
   true
 }
 
 // Takes the token from a device sign-in that the issuer has approved. It's known to work, so
 // there's nothing to go back to.
 pub fn Vault.replace_all(edit self, account: Account, token: Str) {
-  claim @credential_for(account) == :held(token) and not @earlier.has(account.name)
+  claim @credential_for(account) == :held(token) and not @stack(account.name).is_on_trial()
   claim @sign_ins.has(hash_of(token))
 
   @sign_ins.add(hash_of(token))
-  _ = @earlier.swap_remove(account.name)
-  @credentials[account.name] = :held(token)
-  @origins[account.name] = account.origin
+  @stacks[account.name] = Stack { top: Top { credential: :held(token), origin: account.origin } }
 }
 
 // Whether the token may have been sent already, or is going to be.
@@ -181,19 +139,19 @@ fn Vault.knows(self, token: Str) -> Bool {
   hash = hash_of(token)
   @sign_ins.has(hash)
     or @checked_out.any((_, hashes) => hashes.has(hash))
-    or @credentials.any((name, _) => @holds(name, token))
+    or @stacks.any((_, stack) => stack.holds(token))
 }
 
 fn hash_of(token: Str) -> Text { codec.hex(sha256.sha256(token)) }
 
 // Returns the token to send in a renewal.
 pub fn Vault.check_out(edit self, account: Account) -> Text? {
+  spec was = (old self).stack(account.name)
   claim if result is some(token) {
-    (old self).credential(account.name) == :held(token)
-      and (old @origins).get(account.name) == account.origin
+    was.top == Top { credential: :held(token), origin: account.origin }
   }
 
-  claim if account.kind is :single_use and @origins.get(account.name) == account.origin {
+  claim if account.kind is :single_use and @stack(account.name).top.origin == account.origin {
     @credential(account.name) is :missing(_)
   }
 
@@ -203,41 +161,18 @@ pub fn Vault.check_out(edit self, account: Account) -> Text? {
 
   // The earlier tokens are left alone, but for the single-use one that's being sent.
   claim if result is some(token) and account.kind is :single_use { not @holds(account.name, token) }
-  claim @fallbacks(account.name).size == (old self).fallbacks(account.name).size
-  claim every index, kept in (old self).fallbacks(account.name) {
-    @fallbacks(account.name).get(index) == kept
-      or (result is some(token) and kept.credential == :held(token))
+  claim @stack(account.name).earlier.size == was.earlier.size
+  claim every index, place in was.earlier {
+    @stack(account.name).earlier.get(index) == place
+      or (result is some(token) and place.slot == :held(token))
   }
 
   :held(token) = @credential_for(account) else return none
   Account { name, kind, .. } = account
-  if kind is :single_use {
-    @credentials[name] = :missing(:unconfirmed)
-
-    // A person may have pasted a token that the account had already, even for another issuer.
-    if edit @earlier.get(name) is some(earlier) { earlier.withdraw(token) }
-  }
-
+  if kind is :single_use and edit @stacks.get(name) is some(stack) { stack.withdraw(token) }
   edit hashes = @checked_out.get_or_insert(name, [])
   remember(edit hashes, hash_of(token))
   token
-}
-
-fn Earlier.withdraw(edit self, token: Str) {
-  for edit kept in @fallbacks {
-    if kept.credential == :held(token) { kept.credential = :missing(:unconfirmed) }
-  }
-}
-
-// Undoes `withdraw`.
-fn Earlier.put_back(edit self, token: Str) {
-  claim every kept in @fallbacks {
-    kept.credential == :held(token) or (old @fallbacks).has(kept)
-  }
-
-  for edit kept in @fallbacks {
-    if kept.credential is :missing(_) { kept.credential = :held(token) }
-  }
 }
 
 fn remember(edit hashes: List<Text>, hash: Text) {
@@ -249,19 +184,19 @@ fn remember(edit hashes: List<Text>, hash: Text) {
 // Records how the renewal that `sent` was checked out for has ended. Returns true if that undid a
 // sign-in.
 pub fn Vault.settle(edit self, name: Str, sent: Str, outcome: Outcome) -> Bool {
+  spec was = (old self).stack(name)
+
   // A replacement is always kept.
   claim if outcome.replacement() is some(token) { @credential(name) == :held(token) }
 
   // Otherwise a token that was taken out only comes back if it's certain not to have been consumed.
-  claim if (old self).credential(name) is :missing(_)
-      and outcome.replacement() is none
-      and not result {
+  claim if was.top.credential is :missing(_) and outcome.replacement() is none and not result {
     (@credential(name) is :held(_)) == (outcome is :not_done(_, _))
   }
 
   // Nor does it come back as an earlier token, and no other token comes from anywhere.
   claim every token: Text {
-    if @holds(name, token) and not (old self).holds(name, token) {
+    if @holds(name, token) and not was.holds(token) {
       outcome.replacement() == token
         or (token == sent and outcome is :not_done(_, _) | :token_dead | :trial_failed)
     }
@@ -269,114 +204,82 @@ pub fn Vault.settle(edit self, name: Str, sent: Str, outcome: Outcome) -> Bool {
 
   // An undone sign-in leaves no withdrawn token's place, for another token to be put in.
   claim if result {
-    every kept in @fallbacks(name) { kept.credential is :held(_) }
+    every place in @stack(name).earlier { place.slot is :held(_) }
   }
 
   // Until the issuer gives a token, the account loses none but the one that was sent.
   claim every kept: Text {
     if outcome is not :issued(_, _) | :unusable(some(_))
         and kept != sent
-        and (old self).credential(name) != :held(kept)
-        and (old self).holds(name, kept) {
+        and was.top.credential != :held(kept)
+        and was.holds(kept) {
       @holds(name, kept)
     }
   }
 
   // A rejection brings back the newest earlier token, and after a success there's none to bring
   // back.
-  claim if outcome.is_rejection() { result == (old @earlier).has(name) }
+  claim if outcome.is_rejection() { result == was.is_on_trial() }
   claim if outcome.is_rejection()
-      and (old self).fallbacks(name).last() is some(newest)
-      and newest.credential is :held(token)
+      and was.earlier.last() is some(newest)
+      and newest.slot is :held(token)
       and token != sent {
-    @credential(name) == :held(token) and @origins.get(name) == newest.origin
+    @stack(name).top == Top { credential: :held(token), origin: newest.origin }
   }
 
-  claim if outcome is :issued(_, _) { not result and not @earlier.has(name) }
+  claim if outcome is :issued(_, _) { not result and not @stack(name).is_on_trial() }
 
   // A success with neither token undoes a sign-in too, even a reusable account's.
-  claim if outcome is :unusable(none) { result == (old @earlier).has(name) }
+  claim if outcome is :unusable(none) { result == was.is_on_trial() }
 
   // An undone sign-in leaves an earlier token, with its issuer. Nothing else changes the issuer.
   claim if result and @credential(name) is :held(token) {
-    any kept in (old self).fallbacks(name) {
-      @origins.get(name) == kept.origin
-        and (kept.credential == :held(token)
-          or (kept.credential is :missing(_) and outcome.is_rejection() and token == sent))
+    any place in was.earlier {
+      @stack(name).top.origin == place.origin
+        and (place.slot == :held(token)
+          or (place.slot is :withdrawn and outcome.is_rejection() and token == sent))
     }
   } else {
-    @origins == old @origins
+    @stack(name).top.origin == was.top.origin
   }
 
+  edit stack = @stacks.get_or_insert(name, Stack {})
+  was_on_trial = stack.is_on_trial()
   match outcome {
-    :issued(_, some(token)) | :unusable(some(token)) => @credentials[name] = :held(token)
-    :not_done(_, _) => @credentials[name] = :held(sent)
-    :token_dead | :trial_failed => @credentials[name] = :missing(:rejected)
-    // Some issuers send their errors with a 200, so even a reusable token gives way to the earlier.
-    :unusable(none) if @earlier.has(name) => @credentials[name] = :missing(:unconfirmed)
-    // A reusable token is still here, and a single-use one stays out.
-    :issued(_, none) | :unusable(none) | :unknown(_) => {}
-  }
-
-  match outcome {
-    :issued(_, _) | :unusable(some(_)) => _ = @earlier.swap_remove(name)
-    // The token is still unused, so any earlier sign-in with it stands, unless its own issuer has
-    // said that it's dead.
-    :not_done(_, _) | :token_dead | :trial_failed => {
-      if edit @earlier.get(name) is some(earlier) {
-        earlier.put_back(sent)
-        if outcome is :token_dead and @origins.get(name) is some(origin) {
-          earlier.fallbacks.retain(kept => kept != Fallback { credential: :held(sent), origin })
-        }
-      }
+    // The sign-in has worked, so there's no going back. If no replacement came, a reusable token is
+    // still here, and a single-use one stays out.
+    :issued(_, _) | :unusable(some(_)) => {
+      if outcome.replacement() is some(token) { stack.top.credential = :held(token) }
+      stack.earlier.clear()
+      false
     }
-    :unusable(none) | :unknown(_) => {}
+    :not_done(_, _) => {
+      stack.put_back(sent)
+      false
+    }
+    // The token is unused, so any earlier sign-in with it stands.
+    :trial_failed => {
+      stack.put_back(sent)
+      stack.lose_top(:rejected)
+      was_on_trial
+    }
+    // The same goes here, but only for a sign-in at another issuer.
+    :token_dead => {
+      stack.put_back(sent)
+      stack.drop_copies(sent)
+      stack.lose_top(:rejected)
+      was_on_trial
+    }
+    // Some issuers send their errors with a 200, so even a reusable token gives way to the earlier.
+    :unusable(none) if was_on_trial => {
+      stack.lose_top(:unconfirmed)
+      true
+    }
+    // A reusable token is still here to be tried again, and a single-use one is lost.
+    :unusable(none) | :unknown(_) => {
+      if stack.top.credential is :held(_) { return false }
+      stack.go_back()
+      was_on_trial
+    }
   }
-
-  @go_back(name)
-}
-
-// Undoes a sign-in whose token is gone. Returns false if there's none to undo.
-fn Vault.go_back(edit self, name: Str) -> Bool {
-  claim every token: Text { @holds(name, token) == (old self).holds(name, token) }
-
-  if @credential(name) is :held(_) { return false }
-  var earlier = @earlier.swap_remove(name) else return false
-
-  // What's still withdrawn may have been consumed.
-  earlier.fallbacks.retain(kept => kept.credential is :held(_))
-  if earlier.fallbacks.pop() is some(newest) {
-    @credentials[name] = newest.credential
-    @origins[name] = newest.origin
-  }
-
-  if not earlier.fallbacks.is_empty() { @earlier[name] = earlier }
-  true
-}
-
-// A damaged file is an error, since carrying on would overwrite the tokens that are left in it.
-pub fn load(file: Path) -> Vault {
-  saved = io.read(file) catch io.Error { reason: :missing, .. } { return Vault.empty() }
-  json.decode_saved<Vault>(saved) catch _ {
-    fail error.other("{file.display()} is damaged, or was written by a newer version")
-  }
-}
-
-// `saved` is what the file is known to hold. A failed save may or may not have changed it.
-pub type VaultFile { path: Path, saved: Vault? = none }
-
-pub fn VaultFile.at(take path: Path) -> VaultFile { VaultFile { path } }
-
-pub fn VaultFile.save(edit self, vault: Vault) {
-  claim if succeeds {
-    @saved == vault and (old @saved == vault or io.save_private returned _)
-  }
-
-  claim if fails { @saved is none }
-  claim before io.save_private(_, written) { written == json.encode(vault).bytes }
-
-  if @saved == vault { return }
-  @saved = none
-  io.save_private(@path, json.encode(vault))
-  @saved = vault
 }

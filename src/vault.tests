@@ -103,7 +103,7 @@ test "a vault from when there was room for one earlier token opens with both" {
 }
 
 test "a token in an older vault belongs to the issuer that its account is next started with" {
-  var vault = json.decode_saved<Vault>(`{"credentials":{"mail":{"held":"r1"}}}`)
+  var vault = decode(`{"credentials":{"mail":{"held":"r1"}}}`)
   moved = account("mail", :single_use, "https://other.example/token")
   vault.resume([])
   vault.resume([named("mail", true)])
@@ -151,15 +151,15 @@ test "only its own account can sign in with an earlier token, which is then sent
   expect vault.sign_in(named("mail", true), "typo")
     and not vault.sign_in(named("other", true), "r2")
   expect vault.sign_in(named("mail", true), "r2") and vault.check_out(named("mail", true)) == "r2"
-  expect vault.settle("mail", "r2", :unknown("lost")) and not json.encode(vault).contains("r2")
-  expect vault.credential("mail") == :held("typo") and vault.earlier.is_empty()
+  expect vault.settle("mail", "r2", :unknown("lost")) and not encode(vault).contains("r2")
+  expect vault.credential("mail") == :held("typo") and not vault.stack("mail").is_on_trial()
 }
 
 test "a token that's tried at a new issuer goes back to the old one, unless it may be spent" {
   var vault = signed_in(true)
   moved = account("mail", :single_use, "https://other.example/token")
   expect vault.sign_in(moved, "r1") and vault.check_out(moved) == "r1"
-  expect not json.encode(vault).contains("r1")
+  expect not encode(vault).contains("r1")
 
   outcome: Outcome? = each(:token_dead, :unknown("lost"), none)
   if outcome is some(ending) { expect vault.settle("mail", "r1", ending) }
@@ -182,7 +182,7 @@ test "a start only undoes an untried sign-in if its config fits just the earlier
   before = copy vault
   vault.resume([homes[started_at]])
   if pasted_at == 1 and started_at == 0 {
-    expect vault.credential_for(homes[0]) == :held("r1") and vault.earlier.is_empty()
+    expect vault.credential_for(homes[0]) == :held("r1") and not vault.stack("mail").is_on_trial()
   } else {
     expect vault == before
   }
@@ -197,14 +197,14 @@ test "a reusable token can be given again" {
 test "a spent token isn't left in what's saved" {
   var vault = signed_in(true)
   _ = vault.check_out(named("mail", true))
-  expect not json.encode(vault).contains("r1")
+  expect not encode(vault).contains("r1")
 }
 
 // `mail`'s first token has been pasted again, and is in flight. Nobody has signed in to `post`, and
 // `gone` left the config before tokens had origins.
 test "the file has the form that earlier releases read and write" {
   mail = named("mail", true)
-  var vault = json.decode_saved<Vault>(`{"credentials":{"gone":{"held":"g"}}}`)
+  var vault = decode(`{"credentials":{"gone":{"held":"g"}}}`)
   vault.resume([mail, named("post", true)])
   expect ["r1", "new", "r1"].all(token => vault.sign_in(mail, token))
   expect vault.check_out(mail) == "r1"
@@ -289,7 +289,7 @@ test "whatever people sign in with, no single-use token is sent twice" (steps: S
           }
         }
       }
-      :restart => vault = json.decode_saved<Vault>(json.encode(vault))
+      :restart => vault = decode(encode(vault))
       :crash(is_moved) => {
         in_flight = Map()
         accounts =
@@ -336,7 +336,7 @@ test "an account keeps each token until it fails or a newer one works" (
           :empty_reply => _ = vault.settle("mail", sent, :unusable(none))
           :no_reply => _ = vault.settle("mail", sent, :unknown("lost"))
           :killed => {
-            vault = json.decode_saved<Vault>(json.encode(vault))
+            vault = decode(encode(vault))
             vault.resume([homes[home]])
           }
         }
