@@ -186,61 +186,43 @@ fn remember(edit hashes: List<Text>, hash: Text) {
 pub fn Vault.settle(edit self, name: Str, sent: Str, outcome: Outcome) -> Bool {
   spec was = (old self).stack(name)
 
-  // A replacement is always kept.
-  claim if outcome.replacement() is some(token) { @credential(name) == :held(token) }
+  // A trial is undone by a rejection, by a success with neither token, or by losing its token.
+  claim result
+    == (was.is_on_trial()
+      and (outcome is :token_dead | :trial_failed | :unusable(none)
+        or (outcome is :unknown(_) and was.top.credential is :missing(_))))
 
-  // Otherwise a token that was taken out only comes back if it's certain not to have been consumed.
-  claim if was.top.credential is :missing(_) and outcome.replacement() is none and not result {
-    (@credential(name) is :held(_)) == (outcome is :not_done(_, _))
+  // Otherwise the issuer stays, and a replacement is always kept. A token that was taken out only
+  // comes back if it's certain not to have been consumed.
+  claim if not result {
+    @stack(name).top.origin == was.top.origin and match outcome {
+      :issued(_, some(token)) | :unusable(some(token)) => @credential(name) == :held(token)
+      :not_done(_, _) => @credential(name) == :held(sent)
+      :token_dead | :trial_failed => @credential(name) == :missing(:rejected)
+      :issued(_, none) | :unusable(none) | :unknown(_) => @credential(name) == was.top.credential
+    }
   }
 
-  // Nor does it come back as an earlier token, and no other token comes from anywhere.
+  claim if result { has_gone_back(was, @stack(name), sent, outcome) }
+
+  // Once the issuer gives a token, there's none to go back to. Until then, the account loses none
+  // but the one that was sent.
+  claim if outcome is :issued(_, _) | :unusable(some(_)) {
+    not @stack(name).is_on_trial()
+  } else {
+    every kept: Text {
+      if was.holds(kept) and kept != sent and was.top.credential != :held(kept) {
+        @holds(name, kept)
+      }
+    }
+  }
+
+  // A token that may be spent doesn't come back anywhere, and none comes from nowhere.
   claim every token: Text {
     if @holds(name, token) and not was.holds(token) {
       outcome.replacement() == token
         or (token == sent and outcome is :not_done(_, _) | :token_dead | :trial_failed)
     }
-  }
-
-  // An undone sign-in leaves no withdrawn token's place, for another token to be put in.
-  claim if result {
-    every place in @stack(name).earlier { place.slot is :held(_) }
-  }
-
-  // Until the issuer gives a token, the account loses none but the one that was sent.
-  claim every kept: Text {
-    if outcome is not :issued(_, _) | :unusable(some(_))
-        and kept != sent
-        and was.top.credential != :held(kept)
-        and was.holds(kept) {
-      @holds(name, kept)
-    }
-  }
-
-  // A rejection brings back the newest earlier token, and after a success there's none to bring
-  // back.
-  claim if outcome.is_rejection() { result == was.is_on_trial() }
-  claim if outcome.is_rejection()
-      and was.earlier.last() is some(newest)
-      and newest.slot is :held(token)
-      and token != sent {
-    @stack(name).top == Top { credential: :held(token), origin: newest.origin }
-  }
-
-  claim if outcome is :issued(_, _) { not result and not @stack(name).is_on_trial() }
-
-  // A success with neither token undoes a sign-in too, even a reusable account's.
-  claim if outcome is :unusable(none) { result == was.is_on_trial() }
-
-  // An undone sign-in leaves an earlier token, with its issuer. Nothing else changes the issuer.
-  claim if result and @credential(name) is :held(token) {
-    any place in was.earlier {
-      @stack(name).top.origin == place.origin
-        and (place.slot == :held(token)
-          or (place.slot is :withdrawn and outcome.is_rejection() and token == sent))
-    }
-  } else {
-    @stack(name).top.origin == was.top.origin
   }
 
   edit stack = @stacks.get_or_insert(name, Stack {})
@@ -282,4 +264,28 @@ pub fn Vault.settle(edit self, name: Str, sent: Str, outcome: Outcome) -> Bool {
       was_on_trial
     }
   }
+}
+
+// The top is now an earlier token with its own issuer, if one is left. It's the newest, unless that
+// was the one sent. No withdrawn place remains, for another token to be put in.
+spec fn has_gone_back(was: Stack, now: Stack, sent: Str, outcome: Outcome) -> Bool {
+  is_earlier = if now.top.credential is :held(token) {
+    any place in was.earlier {
+      now.top.origin == place.origin
+        and (place.slot == :held(token)
+          or (place.slot is :withdrawn and outcome.is_rejection() and token == sent))
+    }
+  } else {
+    now.top.origin == was.top.origin
+  }
+
+  is_newest = if was.earlier.last() is some(newest)
+      and newest.slot is :held(token)
+      and token != sent {
+    now.top == Top { credential: :held(token), origin: newest.origin }
+  } else {
+    true
+  }
+
+  is_earlier and is_newest and every place in now.earlier { place.slot is :held(_) }
 }
