@@ -6,7 +6,7 @@ import unicode
 const max_shown_chars = 200
 
 // This many of a secret's letters in a row are hidden. Here a letter is an ASCII letter or digit.
-const piece_size = 8
+const longest_piece = 8
 
 // An issuer may still mention a token that has been replaced, and that may still work. This leaves
 // room for those beside the 12 or so that an account, its request and the reply have at once.
@@ -43,7 +43,7 @@ pub type Secret {
   spellings: List<Text>,
   letters: List<u8>,
   // How many of those in a row are hidden.
-  piece_size: Size = piece_size,
+  piece_size: Size = longest_piece,
 }
 
 pub fn Secret.new(text: Str) -> Secret {
@@ -55,7 +55,7 @@ pub fn Secret.new(text: Str) -> Secret {
 // Unlike a token, this is matched by its letters even if it has too few for a piece.
 pub fn Secret.user_code(text: Str) -> Secret {
   secret = Secret(text)
-  Secret { ..secret, piece_size: min(secret.letters.size, piece_size) }
+  Secret { ..secret, piece_size: min(secret.letters.size, longest_piece) }
 }
 
 // A reply's description, which is empty if it has none, and the secrets that came with it.
@@ -69,7 +69,7 @@ pub fn Remark.empty() -> Remark { Remark {} }
 
 // This keeps more than is shown, so that a secret can be found even if the cut would split it.
 pub fn Remark.new(description: Str, take secrets: List<Secret>) -> Remark {
-  letters = letters_of(description).first_items(max_shown_chars + piece_size)
+  letters = letters_of(description).first_items(max_shown_chars + longest_piece)
   Remark { description: tidy(description, 2 * max_shown_chars), letters, secrets }
 }
 
@@ -114,35 +114,67 @@ pub fn Secrets.remember(edit self, name: Str, latest: [Secret]) {
 // The words to add to the end of a message about the failure. They're empty if the issuer had none.
 // The remark's own secrets have to be remembered first. Pieces of those in `own` are left out too.
 pub fn Secrets.quote(self, remark: Remark, own: [Secret]) -> Text {
-  text = remark.description
-  if text.is_empty() { return "" }
+  if remark.description.is_empty() { return "" }
 
-  var shown = "", secret_end = 0, is_leaving_out = false
+  var cells = cut_to_length(remark.description)
+  @hide_whole_secrets(remark.description, edit cells)
+  hide_pieces(own, remark.letters, edit cells)
+  "; the issuer says \"{with_ellipses(cells)}\""
+}
 
-  // These two count letters, so a piece also covers what stands between its own.
-  var letter = 0, piece_end = 0
-  for count, (at, char) in unicode.char_indices(text).list().first_items(max_shown_chars + 1) {
-    for size in @sizes {
-      if text.slice(at, at + size) is some(piece) and @counts.has(piece) {
-        secret_end = max(secret_end, at + size)
-      }
-    }
+// One character of a description, which starts at the byte `at`.
+data Cell { char: Char, at: Size, is_letter: Bool, is_hidden: Bool }
 
-    is_counted = is_letter(text[at])
-    for secret in own {
-      end = letter + secret.piece_size
-      if is_counted
-          and remark.letters.slice(letter, end) is some(piece)
-          and secret.letters.contains(piece) {
-        piece_end = max(piece_end, end)
-      }
-    }
-
-    is_shown = count < max_shown_chars and at >= secret_end and letter >= piece_end
-    if is_counted { letter += 1 }
-    if is_shown { shown.push_char(char) } else if not is_leaving_out { shown.add("...") }
-    is_leaving_out = not is_shown
+// If the description is too long, one hidden cell stands for the rest.
+fn cut_to_length(description: Str) -> List<Cell> {
+  var cells = List<Cell>()
+  for count, (at, char) in unicode.char_indices(description).list() {
+    is_cut = count == max_shown_chars
+    cells.push(Cell { char, at, is_letter: is_letter(description[at]), is_hidden: is_cut })
+    if is_cut { break }
   }
 
-  "; the issuer says \"{shown}\""
+  cells
+}
+
+// This looks for every account's secrets, by their exact spellings.
+fn Secrets.hide_whole_secrets(self, description: Str, edit cells: [Cell]) {
+  var end = 0
+  for edit cell in cells {
+    for size in @sizes {
+      if description.slice(cell.at, cell.at + size) is some(text) and @counts.has(text) {
+        end = max(end, cell.at + size)
+      }
+    }
+
+    if cell.at < end { cell.is_hidden = true }
+  }
+}
+
+// This goes by the description's `letters`, so a piece also covers what stands between its own.
+fn hide_pieces(secrets: [Secret], letters: [u8], edit cells: [Cell]) {
+  var count = 0, end = 0
+  for edit cell in cells {
+    for secret in secrets {
+      if cell.is_letter
+          and letters.slice(count, count + secret.piece_size) is some(piece)
+          and secret.letters.contains(piece) {
+        end = max(end, count + secret.piece_size)
+      }
+    }
+
+    if count < end { cell.is_hidden = true }
+    if cell.is_letter { count += 1 }
+  }
+}
+
+// Each run of hidden cells becomes one "...".
+fn with_ellipses(cells: [Cell]) -> Text {
+  var shown = "", was_hidden = false
+  for cell in cells {
+    if not cell.is_hidden { shown.push_char(cell.char) } else if not was_hidden { shown.add("...") }
+    was_hidden = cell.is_hidden
+  }
+
+  shown
 }
