@@ -37,6 +37,8 @@ pub unique type Keeper {
   pub readonly tokens: Tokens,
   pub readonly schedules: List<Schedule>,
   pub readonly devices: List<Device>,
+  // The token in each renewal in flight, which the account may no longer hold.
+  pub readonly sent: Map<Int, Text> = Map(),
   // Why each account's last renewal failed, if it did.
   pub readonly problems: Map<Int, Text> = Map(),
   // What the issuer said about that, until a sign-in replaces the token. It decides nothing.
@@ -51,6 +53,8 @@ pub unique type Keeper {
   claim @devices.size == @accounts.size
   // The tokens are kept in order by the config's own parents.
   claim every index, account in @accounts { @tokens.parents[index] == account.parent() }
+  // A sent token is recorded for just as long as it's in flight.
+  claim every account in 0..@accounts.size { @sent.has(account) == @is_in_flight(account) }
   // A single-use token isn't in the vault while it's in flight.
   claim every account in 0..@accounts.size {
     if @is_in_flight(account) { @is_guarded(account) }
@@ -315,7 +319,10 @@ pub fn Keeper.start_due(edit self, now: Moment) -> List<Job> {
 fn Keeper.start(edit self, account: Size) -> Job? {
   require account < @accounts.size
   claim if result is some(job) { job.account == account and (old self).is_source_of(job) }
-  claim if result is some(job) { is_withdrawn(job, @vault) }
+  claim if result is some(job) {
+    is_withdrawn(job, @vault) and @sent.get(account) == job.secret
+  }
+
   claim changes_only(@accounts[account].name, old @vault, @vault)
 
   if @schedules[account].is_in_flight or @devices[account].is_poll_in_flight { return none }
@@ -329,6 +336,7 @@ fn Keeper.start(edit self, account: Size) -> Job? {
   }
 
   @schedules[account].start()
+  @sent[account] = job.secret
   job
 }
 
@@ -383,6 +391,7 @@ pub fn Keeper.finish(edit self, take job: Job, outcome: Outcome, now: Moment, qu
     @schedules[job.account].record_failure(now, outcome.retry_after())
   }
 
+  _ = @sent.swap_remove(job.account)
   @devices[job.account].hold_poll_until(now + rest_before_poll)
   if outcome.problem() is some(problem) {
     @problems[job.account] = problem
@@ -495,7 +504,7 @@ fn Keeper.restart_family(edit self, account: Size) {
 
 pub fn Keeper.successes(self) -> List<Int> { @schedules.map(schedule => schedule.successes) }
 
-// All that the account holds. A single-use token that's in flight is with its job instead.
+// All that the account holds. A single-use token that's in flight is in `sent` instead.
 pub fn Keeper.secrets_of(self, account: Size) -> List<Secret> {
   require account < @accounts.size
 

@@ -49,8 +49,6 @@ pub type State {
   clock: SteadyClock,
   // What to leave out of a quote. Each secret is added as it comes, from a person or in a reply.
   secrets: Secrets,
-  // The token in each account's renewal in flight, which the keeper may no longer hold.
-  sent: Map<Int, Secret> = Map(),
   // Whether anything has happened since the last round began.
   is_dirty: Bool = false,
   is_stopping: Bool = false,
@@ -101,20 +99,27 @@ pub fn State.new(take keeper: Keeper, started: Reading) -> State {
   State { keeper, shown, clock: SteadyClock.new(started), secrets }
 }
 
-// Returns the account's own secrets, with `more`.
-fn State.remember_secrets(edit self, account: Size, more: [Secret]) -> List<Secret> {
+// What the account holds, what came in a reply to it, and the token in its renewal in flight.
+fn State.own_secrets(self, account: Size, replied: [Secret]) -> List<Secret> {
   require account < @keeper.accounts.size
 
-  var own = @keeper.secrets_of(account) + more
-  if @sent.get(account) is some(token) { own.push(token) }
-  @secrets.remember(@keeper.accounts[account].name, own)
+  var own = @keeper.secrets_of(account) + replied
+  if @keeper.sent.get(account) is some(token) { own.push(Secret(token)) }
   own
 }
 
+fn State.remember_secrets(edit self, account: Size, own: [Secret]) {
+  require account < @keeper.accounts.size
+
+  @secrets.remember(@keeper.accounts[account].name, own)
+}
+
+// Every reply passes through here, so that its secrets are remembered even if it has no words.
 fn State.quote(edit self, account: Size, remark: Remark) -> Text {
   require account < @keeper.accounts.size
 
-  own = @remember_secrets(account, remark.secrets)
+  own = @own_secrets(account, remark.secrets)
+  @remember_secrets(account, own)
   @secrets.quote(remark, own)
 }
 
@@ -144,7 +149,6 @@ fn State.begin_round(edit self, now: Moment) -> Round {
   @is_dirty = false
   if @keeper.end_expired_codes(now) { changed.wake_all() }
   jobs = if @is_stopping { List<Job>() } else { @keeper.start_due(now) }
-  for job in jobs { @sent[job.account] = Secret(job.secret) }
   code_requests = if @is_stopping { List<CodeRequest>() } else { @keeper.start_code_requests() }
   polls = if @is_stopping { List<Poll>() } else { @keeper.start_polls(now) }
   is_last = @is_stopping
@@ -185,7 +189,6 @@ fn State.finish(edit self, take job: Job, outcome: Outcome, now: Moment, remark:
 
   @check(job.account)
   quote = @quote(job.account, remark)
-  _ = @sent.swap_remove(job.account)
   @keeper.finish(job, outcome, now, quote)
   @note_change()
   quote
@@ -213,7 +216,9 @@ fn State.sign_in(edit self, account: Size, token: Text) -> (SignIn, Trial)? fail
   @check(account)
   outcome = @keeper.sign_in(account, token)
   if outcome is :busy { return none }
-  if outcome is :accepted { _ = @remember_secrets(account, []) }
+
+  // Another account's reply could repeat the token before this one's has come.
+  if outcome is :accepted { @remember_secrets(account, @own_secrets(account, [])) }
   @note_change()
   demand = Demand { account, successes: one_more(@keeper.schedules[account].successes) }
   (outcome, Trial { demand, undone_count: @keeper.undone.size })
