@@ -50,7 +50,7 @@ pub fn Device.finish_request(
   number: Size,
   outcome: CodeOutcome,
   now: Moment,
-  quote: Str = "",
+  quote: Str,
 ) {
   claim if old @stage is :asking and @stage is :polling(polling) {
     outcome is :given(code)

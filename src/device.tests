@@ -5,7 +5,7 @@ fn with_code(given: Code) -> Device {
   var device = Device.new()
   number = device.join()
   expect device.start_request() == number
-  device.finish_request(number, :given(given), at(0))
+  device.finish_request(number, :given(given), at(0), "")
   device
 }
 
@@ -53,7 +53,7 @@ test "people share a sign-in until it ends, and its code is asked for once" {
   var device = Device.new()
   expect device.start_request() is none and device.join() == 0 and device.join() == 0
   expect device.start_request() == 0 and device.join() == 0 and device.start_request() is none
-  device.finish_request(0, :failed("no"), at(0))
+  device.finish_request(0, :failed("no"), at(0), "")
   expect device.endings == [:failed("no")] and device.join() == 1
 }
 
@@ -62,6 +62,6 @@ test "a code that comes after its sign-in has ended isn't taken for the next one
   expect device.join() == 0 and device.start_request() == 0
   device.end(:failed("pasted"))
   expect device.join() == 1 and device.start_request() == 1
-  device.finish_request(0, each(:given(code(2s, 600)), :failed("no")), at(0))
+  device.finish_request(0, each(:given(code(2s, 600)), :failed("no")), at(0), "")
   expect device.stage is :asking
 }

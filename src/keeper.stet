@@ -26,6 +26,10 @@ pub unique type Job {
   expiry_limit: Moment? = none,
 }
 
+// What's shown of an account's last renewal, if that failed. It decides nothing. `problem` is in
+// the keeper's words and `quote` in the issuer's, and a sign-in can end either before the other.
+pub data Failure { problem: Text?, quote: Text? }
+
 // A sign-in that failed, and gave way to the earlier one. `successes` is how many times the account
 // had been renewed by then, and `quote` is what the issuer said.
 pub data Undone { account: Size, successes: Int, was_rejected: Bool, quote: Text }
@@ -39,10 +43,7 @@ pub unique type Keeper {
   pub readonly devices: List<Device>,
   // The token in each renewal in flight, which the account may no longer hold.
   pub readonly sent: Map<Int, Text> = Map(),
-  // Why each account's last renewal failed, if it did.
-  pub readonly problems: Map<Int, Text> = Map(),
-  // What the issuer said about that, until a sign-in replaces the token. It decides nothing.
-  pub readonly quotes: Map<Int, Text> = Map(),
+  pub readonly last_failures: Map<Int, Failure> = Map(),
   // Oldest first, so that each command that's waiting can find out about its own sign-in.
   pub readonly undone: List<Undone> = [],
   // The children that have had their parent renewed, and haven't had a token since.
@@ -67,7 +68,7 @@ pub unique type Keeper {
   }
   // A quote only comes or goes at the end of a renewal, or with a sign-in.
   claim every method except [finish, sign_in, try_token, finish_poll, approve] {
-    @quotes == old @quotes
+    keeps_quotes(old self, self)
   }
   // Only `finish` ends a renewal.
   claim every method except [finish] { keeps_flights(old self, self) }
@@ -82,6 +83,10 @@ spec fn keeps_flights(was: Keeper, now: Keeper) -> Bool {
   every account in 0..was.schedules.size {
     if was.is_in_flight(account) { now.is_in_flight(account) }
   }
+}
+
+spec fn keeps_quotes(was: Keeper, now: Keeper) -> Bool {
+  every account: Int { now.quote_of(account) == was.quote_of(account) }
 }
 
 spec fn Keeper.is_guarded(self, account: Int) -> Bool {
@@ -341,7 +346,7 @@ fn Keeper.start(edit self, account: Size) -> Job? {
 }
 
 // `quote` is what the issuer said, as it's added to a message.
-pub fn Keeper.finish(edit self, take job: Job, outcome: Outcome, now: Moment, quote: Str = "") {
+pub fn Keeper.finish(edit self, take job: Job, outcome: Outcome, now: Moment, quote: Str) {
   require job.account < @accounts.size
   claim every other in 0..@schedules.size {
     @is_in_flight(other) == (other != job.account and (old self).is_in_flight(other))
@@ -373,13 +378,13 @@ pub fn Keeper.finish(edit self, take job: Job, outcome: Outcome, now: Moment, qu
 
   // A failure leaves just its own quote, a success leaves none, and no other account's changes.
   claim if outcome is :issued(_, _) {
-    not @quotes.has(job.account)
+    not @last_failures.has(job.account)
   } else {
-    @quotes.get(job.account) == quote
+    @quote_of(job.account) == quote
   }
 
   claim every other: Int {
-    other == job.account or @quotes.get(other) == (old @quotes).get(other)
+    other == job.account or @last_failures.get(other) == (old @last_failures).get(other)
   }
 
   if outcome is :issued(access, _) {
@@ -394,11 +399,9 @@ pub fn Keeper.finish(edit self, take job: Job, outcome: Outcome, now: Moment, qu
   _ = @sent.swap_remove(job.account)
   @devices[job.account].hold_poll_until(now + rest_before_poll)
   if outcome.problem() is some(problem) {
-    @problems[job.account] = problem
-    @quotes[job.account] = quote
+    @last_failures[job.account] = Failure { problem, quote }
   } else {
-    _ = @problems.swap_remove(job.account)
-    _ = @quotes.swap_remove(job.account)
+    _ = @last_failures.swap_remove(job.account)
   }
 
   if @accounts[job.account].kind is :child(parent) {
@@ -421,7 +424,9 @@ fn Keeper.record_undone(edit self, account: Size, outcome: Outcome, now: Moment,
   // An issuer that has just lost one token could lose the other, so that waits until it's needed.
   if not was_rejected {
     @schedules[account].skip_retry()
-    _ = @problems.swap_remove(account)
+
+    // With nothing to retry, the account isn't failing. The quote stays, to explain the lost token.
+    if edit @last_failures.get(account) is some(failure) { failure.problem = none }
   }
 }
 
@@ -465,9 +470,9 @@ pub fn Keeper.sign_in(edit self, account: Size, token: Str) -> SignIn {
 
   // It ends the account's device sign-in and its quote, unless it's refused.
   claim if result is :accepted {
-    @devices[account].stage is :idle and not @quotes.has(account)
+    @devices[account].stage is :idle and @quote_of(account) is none
   } else {
-    identical(@devices, old @devices) and @quotes == old @quotes
+    identical(@devices, old @devices) and @last_failures == old @last_failures
   }
 
   claim if result is :accepted { @vault.credential(@accounts[account].name) == :held(token) }
@@ -487,7 +492,10 @@ fn Keeper.try_token(edit self, account: Size, token: Str) -> Bool {
 
   if not @vault.sign_in(@accounts[account], token) { return false }
   @restart_family(account)
-  _ = @quotes.swap_remove(account)
+
+  // The issuer's words were about the old token. The problem stays, since the account counts as
+  // failing until the new one has been answered.
+  if edit @last_failures.get(account) is some(failure) { failure.quote = none }
   true
 }
 
@@ -501,6 +509,9 @@ fn Keeper.restart_family(edit self, account: Size) {
     }
   }
 }
+
+pub fn Keeper.problem_of(self, account: Int) -> Text? { @last_failures.get(account)?.problem }
+pub fn Keeper.quote_of(self, account: Int) -> Text? { @last_failures.get(account)?.quote }
 
 pub fn Keeper.successes(self) -> List<Int> { @schedules.map(schedule => schedule.successes) }
 

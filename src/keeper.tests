@@ -15,7 +15,7 @@ fn Keeper.only_job(edit self, time: Int) -> Job {
 }
 
 fn Keeper.issue(edit self, take job: Job, token: Str, from: Int, until: Int) {
-  @finish(job, :issued(access(token, from, until), "after {token}"), at(from))
+  @finish(job, :issued(access(token, from, until), "after {token}"), at(from), "")
 }
 
 test "a child that ends with its parent is renewed right after the parent" {
@@ -54,9 +54,9 @@ test "an expired parent's token isn't used" {
 
 test "a rejected child has its parent renewed, but only once" {
   var keeper = family()
-  keeper.finish(keeper.only_job(0), :token_dead, at(0))
+  keeper.finish(keeper.only_job(0), :token_dead, at(0), "")
   keeper.issue(keeper.only_job(0), "p2", 0, 1000)
-  keeper.finish(keeper.only_job(1), :token_dead, at(1))
+  keeper.finish(keeper.only_job(1), :token_dead, at(1), "")
   expect keeper.only_job(3).account == 1
 }
 
@@ -74,13 +74,13 @@ test "an issuer's accounts take turns, and don't hold up another issuer's" {
 
   var jobs = keeper.start_due(at(0))
   expect jobs.size == 17 and jobs[16].account == 20 and keeper.start_due(at(1)).is_empty()
-  keeper.finish(jobs.remove(0), :unknown("lost"), at(1))
+  keeper.finish(jobs.remove(0), :unknown("lost"), at(1), "")
   expect keeper.only_job(9).account == 16
 }
 
 test "a busy issuer's own delay is kept, even if a program refuses the token meanwhile" {
   var keeper = family()
-  keeper.finish(keeper.only_job(1000), :not_done("busy", 5m), at(1000))
+  keeper.finish(keeper.only_job(1000), :not_done("busy", 5m), at(1000), "")
   expect keeper.refuse(0, "p1")
   expect keeper.next_wake(at(1000)) == at(1300) and keeper.start_due(at(1299)).is_empty()
   expect keeper.only_job(1300).secret == "r1"
@@ -88,11 +88,11 @@ test "a busy issuer's own delay is kept, even if a program refuses the token mea
 
 test "a child that has had a token since can have its parent renewed again" {
   var keeper = family()
-  keeper.finish(keeper.only_job(0), :token_dead, at(0))
+  keeper.finish(keeper.only_job(0), :token_dead, at(0), "")
   keeper.issue(keeper.only_job(0), "p2", 0, 1000)
   keeper.issue(keeper.only_job(1), "c1", 1, 100)
 
-  keeper.finish(keeper.only_job(80), :token_dead, at(80))
+  keeper.finish(keeper.only_job(80), :token_dead, at(80), "")
   expect keeper.only_job(80).account == 0
 }
 
@@ -100,13 +100,13 @@ test "the rejection of a parent's old token says nothing about its new one" {
   var keeper = family()
   child = keeper.only_job(749)
   keeper.issue(keeper.only_job(750), "p2", 750, 1750)
-  keeper.finish(child, :token_dead, at(751))
+  keeper.finish(child, :token_dead, at(751), "")
 
   retry = keeper.only_job(752)
   expect retry.account == 1 and retry.secret == "p2"
 
   // Nor has it used up the one renewal that the child may ask for.
-  keeper.finish(retry, :token_dead, at(752))
+  keeper.finish(retry, :token_dead, at(752), "")
   expect keeper.only_job(752).account == 0
 }
 
@@ -120,7 +120,7 @@ test "a sign-in doesn't hurry a healthy child, or another family's retries" {
   ]
   var keeper = Keeper.new(accounts, saved, [access("p1", 0, 1000), none, access("o1", 0, 100)])
   keeper.issue(keeper.only_job(0), "c1", 0, 1000)
-  keeper.finish(keeper.only_job(80), :not_done("busy", 5m), at(80))
+  keeper.finish(keeper.only_job(80), :not_done("busy", 5m), at(80), "")
 
   expect keeper.sign_in(0, "typed") is :accepted
   expect keeper.only_job(81).secret == "typed"
@@ -130,7 +130,7 @@ test "only a single-use account refuses a token that it was given before" {
   accounts = [account("once", :single_use), account("again", :reusable)]
   var keeper = Keeper.new(accounts, Vault.empty(), [none, none])
   expect ["a", "b", "e"].all(token => keeper.sign_in(0, token) is :accepted)
-  keeper.finish(keeper.only_job(0), :token_dead, at(0))
+  keeper.finish(keeper.only_job(0), :token_dead, at(0), "")
   expect keeper.sign_in(0, "e") is :repeated
   expect ["b", "a"].all(token => keeper.sign_in(0, token) is :accepted)  // They're still held.
   expect ["c", "d", "f", "d", "c"].all(token => keeper.sign_in(1, token) is :accepted)
@@ -167,7 +167,7 @@ test "while the issuer works, no token runs out" (answers: Answers, refusals: Li
 
     while calls.find_where(call => call.ends_at <= now) is some(index) {
       Call { job, access: issued, .. } = take calls.remove(index)
-      keeper.finish(job, :issued(issued, "after {issued.access_token}"), now)
+      keeper.finish(job, :issued(issued, "after {issued.access_token}"), now, "")
     }
 
     for job in take keeper.start_due(now) {
@@ -230,7 +230,7 @@ test "a live token that's due only loses a turn to one that ends no later" (
   for index, one in all {
     if one.has_failed {
       job = keeper.start(index) else panic("it has a token")
-      keeper.finish(job, :not_done("busy", 0s), at(100))
+      keeper.finish(job, :not_done("busy", 0s), at(100), "")
     }
 
     if one.is_refused { _ = keeper.refuse(index, "t") }

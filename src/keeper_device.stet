@@ -31,8 +31,7 @@ pub spec fn keeps_accounts(was: Keeper, now: Keeper) -> Bool {
   identical(now.vault, was.vault)
     and identical(now.tokens, was.tokens)
     and identical(now.schedules, was.schedules)
-    and identical(now.problems, was.problems)
-    and identical(now.quotes, was.quotes)
+    and identical(now.last_failures, was.last_failures)
     and identical(now.undone, was.undone)
 }
 
@@ -64,7 +63,7 @@ pub fn Keeper.finish_code_request(
   take request: CodeRequest,
   outcome: CodeOutcome,
   now: Moment,
-  quote: Str = "",
+  quote: Str,
 ) {
   require request.ticket.account < @accounts.size
   claim keeps_accounts(old self, self)
@@ -140,7 +139,7 @@ pub fn Keeper.finish_poll(
   take poll: Poll,
   outcome: PollOutcome,
   now: Moment,
-  quote: Str = "",
+  quote: Str,
 ) {
   require poll.account < @accounts.size
   claim every other in 0..@accounts.size {
@@ -192,6 +191,5 @@ fn Keeper.approve(edit self, account: Size, token: Str, access: Access, now: Mom
   @accept(account, access)
   @restart_family(account)
   @schedules[account].record_approval(now)
-  _ = @problems.swap_remove(account)
-  _ = @quotes.swap_remove(account)
+  _ = @last_failures.swap_remove(account)
 }

@@ -9,7 +9,7 @@ fn with_device(name: Str) -> Account {
 fn Keeper.get_codes(edit self, accounts: [Size]) {
   for index in accounts { expect @join_device_sign_in(index, at(0)) is not none }
   for request in take @start_code_requests() {
-    @finish_code_request(request, :given(code(2s, 600)), at(0))
+    @finish_code_request(request, :given(code(2s, 600)), at(0), "")
   }
 }
 
@@ -47,7 +47,7 @@ test "a renewal that's due goes before a poll, and neither starts during the oth
 
   poll = keeper.only_poll(4)
   expect keeper.refuse(0, "A2") and keeper.start_due(at(5)).is_empty()
-  keeper.finish_poll(poll, :not_yet(:pending, 0s), at(5))
+  keeper.finish_poll(poll, :not_yet(:pending, 0s), at(5), "")
   expect keeper.only_job(5).secret == "after A2"
 }
 
@@ -55,7 +55,7 @@ test "an approval does for a renewal that was wanted, and replaces every token" 
   var keeper = signing_in()
   poll = keeper.only_poll(2)
   expect keeper.refuse(0, "A1")
-  keeper.finish_poll(poll, approval, at(5))
+  keeper.finish_poll(poll, approval, at(5), "")
   expect keeper.only_job(9).secret == "B1"
   expect keeper.refuse(0, "B1") and keeper.only_job(9).secret == "S1"
 }
@@ -66,25 +66,25 @@ test "an approval ends the failures of a pasted token and of the descendants" {
   for token in ["R1", "typo"] { _ = saved.sign_in(accounts[0], token) }
   var keeper = Keeper.new(accounts, saved, [access("A1", 0, 1000), none])
   expect keeper.refuse(0, "A1")
-  for job in take keeper.start_due(at(0)) { keeper.finish(job, :not_done("busy", 5m), at(0)) }
+  for job in take keeper.start_due(at(0)) { keeper.finish(job, :not_done("busy", 5m), at(0), "") }
 
   keeper.get_codes([0])
-  keeper.finish_poll(keeper.only_poll(2), approval, at(5))
-  expect not keeper.problems.has(0) and keeper.only_job(5).secret == "B1"
+  keeper.finish_poll(keeper.only_poll(2), approval, at(5), "")
+  expect keeper.problem_of(0) is none and keeper.only_job(5).secret == "B1"
   expect keeper.refuse(0, "B1")
-  keeper.finish(keeper.only_job(6), :token_dead, at(6))
+  keeper.finish(keeper.only_job(6), :token_dead, at(6), "")
   expect keeper.lack(0) == :rejected and keeper.sign_in(0, "S1") is :repeated
 }
 
 test "a renewal token that comes alone is tried, or refused, as a pasted one is" {
   var keeper = signing_in()
-  keeper.finish_poll(keeper.only_poll(2), :approved("S1", none), at(2))
+  keeper.finish_poll(keeper.only_poll(2), :approved("S1", none), at(2), "")
   trial = keeper.only_job(2)
   expect trial.secret == "S1" and trial.is_on_trial
-  keeper.finish(trial, :unknown("lost"), at(2))
+  keeper.finish(trial, :unknown("lost"), at(2), "")
 
   keeper.get_codes([0])
-  keeper.finish_poll(keeper.only_poll(4), :approved("S1", none), at(4))
+  keeper.finish_poll(keeper.only_poll(4), :approved("S1", none), at(4), "")
   expect keeper.devices[0].endings == [:accepted(1, 0), :repeated]
   expect keeper.vault.credential("mail") == :held("R1")
 }
@@ -96,6 +96,6 @@ test "polls count toward their issuer's calls, and the longest wait goes first" 
   var polls = keeper.start_polls(at(2))
   expect polls.size == 16 and keeper.sign_in(17, "r") is :accepted
   expect keeper.start_due(at(2)).is_empty()
-  keeper.finish_poll(polls.remove(0), :not_yet(:pending, 0s), at(2))
+  keeper.finish_poll(polls.remove(0), :not_yet(:pending, 0s), at(2), "")
   expect keeper.only_poll(9).account == 16
 }

@@ -47,7 +47,7 @@ pub fn describe(
 
   // An ancestor's trouble isn't what the issuer's words to this account were about.
   if standing is :waiting { return (standing, reason) }
-  (standing, "{reason}{keeper.quotes.get(account) else ""}")
+  (standing, "{reason}{keeper.quote_of(account) else ""}")
 }
 
 fn diagnose(
@@ -59,7 +59,7 @@ fn diagnose(
 ) -> (Standing, Text) {
   require account < keeper.accounts.size
 
-  last_problem = keeper.problems.get(account)
+  last_problem = keeper.problem_of(account)
   if keeper.lack(account) is some(lack) {
     cause = if lack is :unconfirmed and last_problem is some(problem) { " ({problem})" } else { "" }
     return (:needs_sign_in, "{lack.text}{cause}")
