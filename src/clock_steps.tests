@@ -1,8 +1,9 @@
 // The machine's clock is set back, or forward, while the keeper runs.
 import server/scenarios {
   Behavior, Peers, becomes_true, checkpoint, move_clock, run_command, set_peer, set_peer_behavior,
-  start_command, wait,
+  wait,
 }
+import ./commands { start_sign_in_with_code }
 import ./world {
   Issuer, are_files_in_order, clock, code_reply, entry, published, start_keeper, start_with,
   token_of, with_accounts,
@@ -113,7 +114,7 @@ test "no step of the clock moves a poll" {
   with_accounts(() => {
     _ = start_keeper()
     Peers.code = code_reply(`"expires_in": 600, "interval": 20`)
-    _ = start_command("k sign-in mail --device")
+    _ = start_sign_in_with_code()
     wait(1s)
     move_clock(each(10s, 5m, -10s, -5m))
     wait(18s)

@@ -1,9 +1,10 @@
 import net
 import sockets { Credentials, Sockets }
 import server/scenarios {
-  Behavior, CommandResult, Peers, becomes_true, checkpoint, remove_file, set_peer_behavior,
-  move_clock, run_command, set_disk_fault, set_peer, start_command, wait,
+  Behavior, CommandResult, Peers, becomes_true, checkpoint, move_clock, remove_file, run_command,
+  set_disk_fault, set_peer, set_peer_behavior, start_command, wait,
 }
+import ./commands { paste, refuse }
 import ./world {
   Issuer, child_entry, entry, published, start_keeper, start_with, token_of, with_accounts,
 }
@@ -101,10 +102,6 @@ test "a command says so if the keeper isn't running" {
   })
 }
 
-fn sign_in_with(name: Str, token: Str) -> CommandResult {
-  run_command("k sign-in {name}", input: "{token}\n")
-}
-
 test "a new keeper asks for a sign-in, and then serves the whole family" {
   with_accounts(() => {
     remove_file("k/state/vault.json")
@@ -112,7 +109,7 @@ test "a new keeper asks for a sign-in, and then serves the whole family" {
     wait(1s)
     expect states(3) == "mail=needs-sign-in inbox=waiting label=waiting docs=needs-sign-in"
     expect process.stderr().count("needs a sign-in: nobody has signed in yet") == 2
-    expect sign_in_with("mail", "first") == CommandResult { stdout: "signed in to mail\n" }
+    expect paste("mail", "first") == CommandResult { stdout: "signed in to mail\n" }
     expect run_command("k get label").stdout == "label-access-1\n"
     expect states(3) == "mail=ok inbox=ok label=ok docs=needs-sign-in"
   })
@@ -121,15 +118,15 @@ test "a new keeper asks for a sign-in, and then serves the whole family" {
 test "a sign-in that can't work says so" {
   with_accounts(() => {
     _ = start_keeper()
-    expect sign_in_with("inbox", "token").exit_code == 2
-    expect sign_in_with("mail", "first").exit_code == 0
-    expect sign_in_with("mail", "first").exit_code == 2
+    expect paste("inbox", "token").exit_code == 2
+    expect paste("mail", "first").exit_code == 0
+    expect paste("mail", "first").exit_code == 2
 
     Peers.revoked.add("mistyped")
-    expect sign_in_with("mail", "mistyped").exit_code == 1
+    expect paste("mail", "mistyped").exit_code == 1
 
     set_peer_behavior("issuer", Behavior { body: `{"access_token": "a", "expires_in": 60}` })
-    result = sign_in_with("mail", "second")
+    result = paste("mail", "second")
     expect result.exit_code == 3 and result.stderr.contains("no replacement came back")
   })
 }
@@ -137,20 +134,20 @@ test "a sign-in that can't work says so" {
 test "a script that repeats a sign-in can't have a spent token sent again" {
   with_accounts(() => {
     _ = start_keeper()
-    expect sign_in_with("mail", "mail-renewal-1").exit_code == 0  // The keeper already holds it.
-    expect sign_in_with("mail", "mail-renewal-1").exit_code == 2
+    expect paste("mail", "mail-renewal-1").exit_code == 0  // The keeper already holds it.
+    expect paste("mail", "mail-renewal-1").exit_code == 2
   })
 }
 
 test "a token from an old copy of the vault isn't sent again" {
   with_accounts(() => {
     process = start_keeper()
-    expect run_command("k replace mail", input: "mail-access-1").exit_code == 0
+    expect refuse("mail", "mail-access-1").exit_code == 0
     process.signal(:kill)
     _ = start_keeper()
     wait(1s)
-    expect sign_in_with("mail", "mail-renewal-1").exit_code == 2
-    expect run_command("k replace mail", input: "mail-access-2").stdout == "mail-access-3\n"
+    expect paste("mail", "mail-renewal-1").exit_code == 2
+    expect refuse("mail", "mail-access-2").stdout == "mail-access-3\n"
   })
 }
 
@@ -159,7 +156,7 @@ test "a sign-in doesn't send the token that was spent while it waited" {
     Peers.delay_ms = 5000
     _ = start_command("k run")
     wait(1s)
-    expect sign_in_with("mail", "mail-renewal-0").exit_code == 2
+    expect paste("mail", "mail-renewal-0").exit_code == 2
   })
 }
 
@@ -168,8 +165,8 @@ test "a sign-in waits for the renewal in flight, and isn't overwritten by it" {
     Peers.delay_ms = 5000
     _ = start_command("k run")
     wait(1s)
-    expect run_command("k sign-in mail --wait 1s", input: "early").exit_code == 1
-    expect sign_in_with("mail", "new").exit_code == 0
+    expect paste("mail", "early", wait: 1s).exit_code == 1
+    expect paste("mail", "new").exit_code == 0
     expect Peers.consumed == Set.of(["mail-renewal-0", "new"])
       and token_of("mail") == "mail-access-2"
   })
@@ -179,9 +176,9 @@ test "a sign-in ends its children's wait between retries" {
   with_accounts(() => {
     _ = start_keeper()
     Peers.revoked.extend(["mail-access-1", "mail-renewal-1"])
-    expect run_command("k replace inbox", input: "inbox-access-1").exit_code == 3
+    expect refuse("inbox", "inbox-access-1").exit_code == 3
     wait(70s)
-    expect sign_in_with("mail", "new").exit_code == 0
+    expect paste("mail", "new").exit_code == 0
     expect becomes_true(2s, () => token_of("inbox") == "inbox-access-2")
   })
 }
@@ -190,7 +187,7 @@ test "secrets go to the issuer, and not to the log or the status" {
   with_accounts(() => {
     since = checkpoint()
     process = start_keeper()
-    expect sign_in_with("docs", "typed-secret").exit_code == 0
+    expect paste("docs", "typed-secret").exit_code == 0
     status = each(200, 400, 500)
     echo = `{"error": "typed-secret", "error_description": "docs-secret mail-renewal-1"}`
     set_peer_behavior("issuer", Behavior { response: :status(status), body: echo })

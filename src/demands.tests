@@ -3,13 +3,10 @@ import server/scenarios {
   Behavior, CommandResult, Peers, move_clock, run_command, set_disk_fault, set_peer,
   set_peer_behavior, start_command, wait,
 }
+import ./commands { refuse }
 import ./world { Issuer, error_reply, published, start_keeper, token_of, with_accounts }
 
 with scenarios, Peers = Issuer {}
-
-fn replace_token(name: Str, refused: Str) -> CommandResult {
-  run_command("k replace {name}", input: "{refused}\n")
-}
 
 test "a valid token is given at once, even if the issuer is down" {
   with_accounts(() => {
@@ -36,13 +33,12 @@ test "programs that refuse the same token share one renewal, in any order" {
   with_accounts(() => {
     _ = start_keeper()
     Peers.delay_ms = 200
-    results =
-      simulate(only: [], () => tasks.map_index(3, _ => replace_token("mail", "mail-access-1")))
+    results = simulate(only: [], () => tasks.map_index(3, _ => refuse("mail", "mail-access-1")))
     expect results.all(result => result == CommandResult { stdout: "mail-access-2\n" })
     expect token_of("mail") == "mail-access-2"
 
     wait(2s)
-    expect replace_token("mail", "mail-access-1").stdout == "mail-access-2\n"
+    expect refuse("mail", "mail-access-1").stdout == "mail-access-2\n"
     expect Peers.counts["mail"] == 2
   })
 }
@@ -51,11 +47,11 @@ test "a child whose parent's token was revoked gets a new parent, each time" {
   with_accounts(() => {
     _ = start_keeper()
     Peers.revoked.extend(["mail-access-1", "inbox-access-1"])
-    expect replace_token("label", "label-access-1").stdout == "label-access-2\n"
+    expect refuse("label", "label-access-1").stdout == "label-access-2\n"
     expect Peers.counts["mail"] == 2
 
     Peers.revoked.extend(["mail-access-2", "inbox-access-2"])
-    expect replace_token("label", "label-access-2").stdout == "label-access-3\n"
+    expect refuse("label", "label-access-2").stdout == "label-access-3\n"
     expect Peers.counts["mail"] == 3
   })
 }
@@ -69,8 +65,8 @@ test "a program is told when only a person can help" {
       stderr: "keeper: mail needs a sign-in: the issuer rejected its renewal token\n",
     }
 
-    expect replace_token("mail", "mail-access-1") == needed
-    expect replace_token("inbox", "inbox-access-1").stdout == "inbox-access-2\n"
+    expect refuse("mail", "mail-access-1") == needed
+    expect refuse("inbox", "inbox-access-1").stdout == "inbox-access-2\n"
     move_clock(2h)
     expect run_command("k get label") == needed
   })
@@ -83,7 +79,7 @@ test "a dead sign-in is reported, and its token isn't sent again" {
     code = each("invalid_grant", "interaction_required", "login_required", "consent_required")
     Peers.refusals[token] = error_reply(each(200, 400), code)
     reason = "the issuer rejected its renewal token\n"
-    expect replace_token(name, "{name}-access-1")
+    expect refuse(name, "{name}-access-1")
       == CommandResult { exit_code: 3, stderr: "keeper: {name} needs a sign-in: {reason}" }
 
     Peers.consumed.add(token)
@@ -126,7 +122,7 @@ test "a refused token isn't given back while the newer one waits to be saved" {
     wait(1s)
     set_disk_fault(:full)
     wait(3s)
-    expect run_command("k replace mail --wait 5s", input: "mail-access-1").exit_code == 1
+    expect refuse("mail", "mail-access-1", wait: 5s).exit_code == 1
 
     // The status goes on agreeing with the file.
     expect published("mail") is some(file)
@@ -164,7 +160,7 @@ test "a wrong request is refused" {
     _ = start_keeper()
     expect run_command("k get nobody").exit_code == 2
     expect run_command("k get mail --wait 0s").exit_code == 2
-    expect replace_token("mail", "").exit_code == 2
+    expect refuse("mail", "").exit_code == 2
   })
 }
 
@@ -173,7 +169,7 @@ test "a refused token isn't given back as its own replacement" {
     _ = start_keeper()
     cached = Behavior { body: `{"access_token": "docs-access-1", "expires_in": 3000}` }
     set_peer_behavior("issuer", cached)
-    expect replace_token("docs", "docs-access-1") == CommandResult {
+    expect refuse("docs", "docs-access-1") == CommandResult {
       exit_code: 1,
       stderr: "keeper: docs has no new token: the issuer gave the same one again\n",
     }

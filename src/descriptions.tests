@@ -4,9 +4,10 @@ import json
 import sim
 import tasks
 import server/scenarios {
-  Behavior, CommandResult, FakeResponse, HostProcess, Peers, becomes_true, run_command, set_peer,
+  Behavior, CommandResult, FakeResponse, HostProcess, Peers, run_command, set_peer,
   set_peer_behavior, start_command, wait, write_file,
 }
+import ./commands { paste, refuse, sign_in_with_code, start_sign_in_with_code }
 import ./world {
   Issuer, approval, code_reply, described, device_code, entry, error_reply, prompt, start_keeper,
   start_with, stop, with_accounts,
@@ -15,15 +16,6 @@ import ./world {
 with scenarios, Peers = Issuer {}
 
 fn says(text: Str) -> Text { "; the issuer says \"{text}\"" }
-
-fn refuse(name: Str, token: Str = "") -> CommandResult {
-  run_command(
-    "k replace {name} --wait 2s",
-    input: if token == "" { "{name}-access-1" } else { token },
-  )
-}
-
-fn paste(token: Str) -> CommandResult { run_command("k sign-in mail --wait 2s", input: token) }
 
 // The account's state and its reason.
 fn standing(name: Str) -> Text {
@@ -44,7 +36,8 @@ test "a failed renewal is quoted until the next one ends" {
     Peers.refusals["mail-renewal-1"] =
       described(401, "invalid_client", "The client secret has expired.")
     reason = "the issuer answered 401 invalid_client{says("The client secret has expired.")}"
-    expect has_failed(refuse("mail"), 1, reason) and standing("mail") == "failing: {reason}"
+    expect has_failed(refuse("mail", "mail-access-1", wait: 2s), 1, reason)
+      and standing("mail") == "failing: {reason}"
     expect process.stderr().count("account mail: not renewed: {reason}\n") == 2
 
     if each(true, false) {
@@ -67,7 +60,7 @@ test "a rejection is quoted until the keeper stops, but not on a child's line" {
     Peers.refusals["mail-renewal-1"] = described(400, "invalid_grant", description)
     quote = says("AADSTS50173: The grant was revoked. Timestamp: 2027-01-07 05:00:00Z")
     reason = "the issuer rejected its renewal token"
-    expect has_failed(refuse("mail"), 3, reason + quote)
+    expect has_failed(refuse("mail", "mail-access-1", wait: 2s), 3, reason + quote)
     expect standing("mail") == "needs-sign-in: {reason}{quote}"
     expect standing("inbox") == "waiting: mail needs a sign-in"
     expect has_logged(process, "it was shown{quote}") and process.stderr().count(quote) == 1
@@ -86,9 +79,9 @@ test "a child's own failure isn't quoted in a reason that names its ancestor" {
     _ = start_keeper()
     wait(1s)
     Peers.refusals["mail-access-1"] = described(400, "invalid_scope", "Scope not allowed")
-    expect has_failed(refuse("inbox"), 1, says("Scope not allowed"))
+    expect has_failed(refuse("inbox", "inbox-access-1", wait: 2s), 1, says("Scope not allowed"))
     Peers.revoked.add("mail-renewal-1")
-    expect refuse("mail").exit_code == 3
+    expect refuse("mail", "mail-access-1", wait: 2s).exit_code == 3
     wait(5s)
     expect standing("inbox") == "waiting: mail needs a sign-in"
   })
@@ -113,7 +106,11 @@ test "a child's reason has up to 200 characters of a description that's a string
       body: "\{\"error_description\": {value}\}",
     }
 
-    expect has_failed(refuse("inbox"), 1, "the issuer answered 403{quote}")
+    expect has_failed(
+      refuse("inbox", "inbox-access-1", wait: 2s),
+      1,
+      "the issuer answered 403{quote}",
+    )
     expect standing("inbox") == "failing: the issuer answered 403{quote}"
     expect not standing("mail").contains("says") and not standing("label").contains("says")
   })
@@ -126,7 +123,7 @@ test "a failure is quoted whatever its status, and the longest line isn't cut" {
     Peers.refusals["typed"] =
       described(each(200, 302, 500), "temporarily_unavailable", "😀".repeat(201))
     quote = says("😀".repeat(200) + "...")
-    expect has_failed(run_command("k sign-in {name}", input: "typed"), 3, quote)
+    expect has_failed(paste("{name}", "typed"), 3, quote)
     expect has_logged(process, quote) and standing(name).ends_with(quote)
   })
 }
@@ -136,7 +133,7 @@ test "a success isn't quoted" {
     process = start_keeper()
     body = `{"access_token": "A2", "expires_in": 60, "error_description": "Fine"}`
     Peers.refusals["mail-renewal-1"] = FakeResponse { body }
-    expect refuse("mail") == CommandResult { stdout: "A2\n" }
+    expect refuse("mail", "mail-access-1", wait: 2s) == CommandResult { stdout: "A2\n" }
     expect not (standing("mail") + process.stderr()).contains("Fine")
   })
 }
@@ -145,7 +142,8 @@ test "the quote lasts through a retry in flight and a refused paste, but not an 
   with_accounts(() => {
     _ = start_keeper()
     Peers.refusals["mail-renewal-1"] = described(429, "busy", "Later")
-    expect refuse("mail").exit_code == 1 and paste("mail-renewal-0").exit_code == 2
+    expect refuse("mail", "mail-access-1", wait: 2s).exit_code == 1
+      and paste("mail", "mail-renewal-0", wait: 2s).exit_code == 2
     set_peer("issuer", :stall)
     is_pasted = each(true, false)
     if is_pasted {
@@ -163,9 +161,10 @@ test "a pasted token that gives way is quoted, and the earlier one is sent next"
     Peers.refusals["typed"] =
       described(each(400, 200, 500), "invalid_scope", `Unknown scope "calendar"`)
     quote = says(`Unknown scope "calendar"`)
-    expect has_failed(paste("typed"), 1, "so the earlier sign-in is kept{quote}")
+    expect has_failed(paste("mail", "typed", wait: 2s), 1, "so the earlier sign-in is kept{quote}")
     expect standing("mail").ends_with(quote)
-    expect refuse("mail").exit_code == 0 and not standing("mail").contains("says")
+    expect refuse("mail", "mail-access-1", wait: 2s).exit_code == 0
+      and not standing("mail").contains("says")
     expect Peers.received["issuer"] == ["mail-renewal-0", "typed", "mail-renewal-1"]
   })
 }
@@ -179,7 +178,10 @@ test "people who paste at the same time each hear about their own token" {
         described(400, "", "{number}: typo-{number} isn't mail-renewal-1")
     }
 
-    results = simulate(only: [], () => tasks.map_index(3, number => paste("typo-{number}")))
+    results = simulate(
+      only: [],
+      () => tasks.map_index(3, number => paste("mail", "typo-{number}", wait: 2s)),
+    )
 
     // A token that's replaced before it's sent shares the fate of the one that replaced it.
     sent = [0, 1, 2].filter(number => Peers.received["issuer"].has("typo-{number}"))
@@ -195,8 +197,8 @@ test "no account's secret is quoted, whether it's held, in flight, replaced or i
   with_accounts(() => {
     process = start_keeper()
     wait(1s)
-    expect run_command("k sign-in docs", input: "typed+1").exit_code == 0
-    expect refuse("mail").exit_code == 0
+    expect paste("docs", "typed+1").exit_code == 0
+    expect refuse("mail", "mail-access-1", wait: 2s).exit_code == 0
     wait(1s)
     Peers.delay_ms = 5000
     _ = start_command("k replace mail", piped_input: "mail-access-2".bytes)
@@ -218,7 +220,7 @@ test "no account's secret is quoted, whether it's held, in flight, replaced or i
     })
 
     quote = says(secrets.map(_ => "...").join(","))
-    expect has_failed(refuse("docs", "docs-access-2"), 1, quote)
+    expect has_failed(refuse("docs", "docs-access-2", wait: 2s), 1, quote)
     expect standing("docs").ends_with(quote) and has_logged(process, quote)
   })
 }
@@ -233,7 +235,8 @@ test "a pasted token isn't quoted for another account, even before the issuer ha
     Peers.delay_ms = 0
     Peers.refusals["docs-renewal"] = described(401, "invalid_client", "busy with NEW-TOKEN")
     quote = says("busy with ...")
-    expect has_failed(refuse("docs"), 1, quote) and pasting.exit_code() is none
+    expect has_failed(refuse("docs", "docs-access-1", wait: 2s), 1, quote)
+      and pasting.exit_code() is none
     expect standing("docs").ends_with(quote) and has_logged(process, quote)
     expect not process.stderr().contains("NEW-TOKEN")
   })
@@ -262,14 +265,14 @@ test "a start knows the secrets in the vault and the files, even a removed accou
   with_accounts(() => {
     first = start_keeper()
     set_peer("issuer", :down)
-    expect paste("untried").exit_code == 1
+    expect paste("mail", "untried", wait: 2s).exit_code == 1
     stop(first)
 
     set_peer("issuer", :ok)
     Peers.refusals["docs-renewal"] =
       described(401, "", "untried mail-renewal-1 docs-access-1 stays")
     _ = start_with([entry("docs").put("single_use", false).finish()])
-    expect has_failed(refuse("docs"), 1, says("... ... ... stays"))
+    expect has_failed(refuse("docs", "docs-access-1", wait: 2s), 1, says("... ... ... stays"))
   })
 }
 
@@ -283,14 +286,18 @@ test "accounts that fail at the same time each have their own quote, without the
       Peers.refusals[token] = described(401, "", "For {name}: mail-renewal-1 mail-access-1")
     }
 
-    results = simulate(only: [], () => tasks.map_index(3, index => refuse(sent[index].0)))
+    results = simulate(
+      only: [],
+      () => tasks.map_index(
+        3,
+        index => refuse(sent[index].0, "{sent[index].0}-access-1", wait: 2s),
+      ),
+    )
     for index, (name, _) in sent {
       expect has_failed(results[index], 1, says("For {name}: ... ..."))
     }
   })
 }
-
-fn sign_in_with_code() -> CommandResult { run_command("k sign-in mail --device") }
 
 test "a request for a code that fails is quoted, but not in the status" {
   with_accounts(() => {
@@ -341,10 +348,10 @@ test "a renewal's quote comes before the code, and only an approval ends it" {
   with_accounts(() => {
     _ = start_keeper()
     Peers.refusals["mail-renewal-1"] = described(400, "invalid_grant", "Revoked")
-    expect refuse("mail").exit_code == 3
+    expect refuse("mail", "mail-access-1", wait: 2s).exit_code == 3
     before = standing("mail")
     Peers.poll_replies = [described(400, "access_denied", "No"), approval()]
-    command = start_command("k sign-in mail --device")
+    command = start_sign_in_with_code()
     wait(1s)
     expect standing("mail").ends_with("{says("Revoked")}; {prompt}")
     expect command.wait_for_exit(2s) == 1 and standing("mail") == before
@@ -390,10 +397,13 @@ test "a request for a code doesn't quote a part of the token that's in flight" {
 test "a renewal doesn't quote the codes, however many tokens have come since" {
   with_accounts(() => {
     _ = start_keeper()
-    _ = start_command("k sign-in mail --device")
-    for count in 1..=10 { expect refuse("mail", "mail-access-{count}").exit_code == 0 }
+    _ = start_sign_in_with_code()
+    for count in 1..=10 {
+      expect refuse("mail", "mail-access-{count}", wait: 2s).exit_code == 0
+    }
+
     Peers.refusals["docs-renewal"] = described(401, "", codes)
-    expect has_failed(refuse("docs"), 1, says("... or ..."))
+    expect has_failed(refuse("docs", "docs-access-1", wait: 2s), 1, says("... or ..."))
   })
 }
 

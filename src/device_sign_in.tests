@@ -2,9 +2,10 @@
 import sim
 import tasks
 import server/scenarios {
-  CommandResult, FakeResponse, HostProcess, Peers, becomes_true, checkpoint, power_loss, read_file,
-  remove_file, run_command, set_disk_fault, set_peer, start_command, wait,
+  CommandResult, FakeResponse, Peers, becomes_true, checkpoint, power_loss, read_file, remove_file,
+  run_command, set_disk_fault, set_peer, start_command, wait,
 }
+import ./commands { paste, refuse, sign_in_with_code, start_sign_in_with_code }
 import ./world {
   Issuer, approval, clock, code_reply, device_code, error_reply, pending, prompt, start_keeper,
   token_of, with_accounts,
@@ -12,16 +13,11 @@ import ./world {
 
 with scenarios, Peers = Issuer {}
 
-// Its input is left open, so it would hang if it read any.
-fn start_sign_in() -> HostProcess { start_command("k sign-in mail --device") }
-
-fn sign_in() -> CommandResult { run_command("k sign-in mail --device") }
-fn refuse(token: Str) -> CommandResult { run_command("k replace mail", input: token) }
 fn mail_status() -> Text { run_command("k status").stdout.lines()[0] }
 
 const signed_in = CommandResult { stdout: "{prompt}\nsigned in to mail\n" }
 
-fn has_failed(result: CommandResult, word: Str) -> Bool {
+fn failed_after_prompt(result: CommandResult, word: Str) -> Bool {
   result.exit_code == 1 and result.stdout == "{prompt}\n" and result.stderr.contains(word)
 }
 
@@ -32,7 +28,7 @@ fn poll_seconds() -> List<Int> { Peers.poll_times.map(time => seconds_since_code
 fn is_unharmed() -> Bool {
   mail_status().words().get(1) == "ok"
     and run_command("k get mail").stdout == "mail-access-1\n"
-    and refuse("mail-access-1").stdout == "mail-access-2\n"
+    and refuse("mail", "mail-access-1").stdout == "mail-access-2\n"
     and Peers.received["issuer"] == ["mail-renewal-0", "mail-renewal-1"]
 }
 
@@ -43,7 +39,7 @@ test "a first sign-in shows its code at once, and its approval serves the family
     wait(1s)
     before = run_command("k get mail")
     Peers.poll_replies = [pending(), error_reply(200, "authorization_pending"), approval()]
-    command = start_sign_in()
+    command = start_sign_in_with_code()
     wait(200ms)
     expect command.stdout() == "{prompt}\n"
     expect before.exit_code == 3 and run_command("k get mail") == before
@@ -72,7 +68,8 @@ test "polls slow down as they're told, until the sign-in is denied or its code r
       error_reply(400, "access_denied"),
     ]
 
-    expect has_failed(sign_in(), word) and seconds_since_code(clock() + 100ms) == end
+    expect failed_after_prompt(sign_in_with_code(), word)
+      and seconds_since_code(clock() + 100ms) == end
     wait(1m)
     expect poll_seconds() == polls and is_unharmed()
   })
@@ -83,7 +80,7 @@ test "only a given --wait limits the command" {
     _ = start_keeper()
     Peers.code = code_reply(`"expires_in": 900, "interval": 300`)
     Peers.poll_replies = [pending(), approval()]
-    expect sign_in() == signed_in and poll_seconds() == [300, 600]
+    expect sign_in_with_code() == signed_in and poll_seconds() == [300, 600]
   })
 }
 
@@ -93,10 +90,10 @@ test "a sign-in that gets no code says why, and isn't tried again" {
     expect run_command("k sign-in {each("docs", "inbox", "nobody")} --device").exit_code == 2
 
     Peers.code = code_reply(`"interval": 2`)
-    result = sign_in()
+    result = sign_in_with_code()
     expect result.exit_code == 1 and result.stdout == "" and result.stderr.contains("expires_in")
     set_peer("issuer", :status(503))
-    expect sign_in().stderr.contains("the issuer answered 503")
+    expect sign_in_with_code().stderr.contains("the issuer answered 503")
     set_peer("issuer", :ok)
     wait(1m)
     expect Peers.code_times.size == 1 and Peers.poll_times.is_empty() and is_unharmed()
@@ -107,7 +104,7 @@ test "an approval with no refresh_token changes nothing" {
   with_accounts(() => {
     _ = start_keeper()
     Peers.poll_replies = [FakeResponse { body: `{"access_token": "B1", "expires_in": 3600}` }]
-    expect has_failed(sign_in(), "refresh_token") and is_unharmed()
+    expect failed_after_prompt(sign_in_with_code(), "refresh_token") and is_unharmed()
   })
 }
 
@@ -117,12 +114,12 @@ test "an approval with no access token goes on as if its refresh_token had been 
     Peers.poll_replies = [FakeResponse { body: `{"refresh_token": "S1"}` }]
     works = each(true, false)
     if not works { Peers.revoked.add("S1") }
-    result = sign_in()
+    result = sign_in_with_code()
     expect Peers.received["issuer"] == ["mail-renewal-0", "S1"]
     if works {
       expect result == signed_in and token_of("mail") == "mail-access-2"
     } else {
-      expect has_failed(result, "the earlier sign-in is kept")
+      expect failed_after_prompt(result, "the earlier sign-in is kept")
       expect becomes_true(2s, () => Peers.received["issuer"].last() == "mail-renewal-1")
     }
   })
@@ -136,7 +133,7 @@ test "a poll only adds the code to the status, whether it's in flight or has fai
     line = mail_status()
     Peers.delay_ms = 3000
     Peers.poll_replies = [FakeResponse { status: 500 }, error_reply(400, "invalid_grant")]
-    command = start_sign_in()
+    command = start_sign_in_with_code()
     wait(3500ms)
     for _ in 0..11 {
       expect run_command("k status")
@@ -156,7 +153,7 @@ test "a poll in flight doesn't keep a program from being sent for a person" {
     command = each("get mail", "get label", "replace mail")
     before = run_command("k {command} --wait 1s", input: "old")
     Peers.delay_ms = 3000
-    _ = start_sign_in()
+    _ = start_sign_in_with_code()
     expect becomes_true(6s, () => Peers.poll_times.size == 1)
     expect before.exit_code == 3 and run_command("k {command} --wait 1s", input: "old") == before
   })
@@ -167,7 +164,7 @@ test "ten commands share one code, and the sign-in outlives them" {
     _ = start_keeper()
     Peers.poll_replies = List.filled(9, pending()) + [approval()]
     results = tasks.map_index(10, _ => run_command("k sign-in mail --device --wait 3s"))
-    expect results.all(result => has_failed(result, "hasn't been approved yet"))
+    expect results.all(result => failed_after_prompt(result, "hasn't been approved yet"))
     wait(18s)
     expect Peers.code_times.size == 1 and poll_seconds() == List.filled_by(10, i => 2 * i + 2)
     expect run_command("k get mail").stdout == "B1\n"
@@ -180,9 +177,9 @@ test "people who wait together get the same result, in any order" {
     _ = start_keeper()
     is_approved = each(true, false)
     Peers.poll_replies = [if is_approved { approval() } else { error_reply(400, "access_denied") }]
-    results = simulate(only: [], () => tasks.map_index(3, _ => sign_in()))
+    results = simulate(only: [], () => tasks.map_index(3, _ => sign_in_with_code()))
     expect results.all(result => {
-      if is_approved { result == signed_in } else { has_failed(result, "denied") }
+      if is_approved { result == signed_in } else { failed_after_prompt(result, "denied") }
     })
 
     expect Peers.code_times.size == 1 and Peers.poll_times.size == 1
@@ -194,9 +191,10 @@ test "renewals go on between slow polls, and none overwrites the approval" {
   with_accounts(() => {
     var process = start_keeper()
     Peers.delay_ms = 3000
-    _ = start_sign_in()
+    _ = start_sign_in_with_code()
     for count in 1..=6 {
-      expect refuse("mail-access-{count}") == CommandResult { stdout: "mail-access-{count + 1}\n" }
+      expect refuse("mail", "mail-access-{count}")
+        == CommandResult { stdout: "mail-access-{count + 1}\n" }
     }
 
     expect Peers.poll_times.size >= 3
@@ -209,7 +207,7 @@ test "renewals go on between slow polls, and none overwrites the approval" {
       wait(1s)
     }
 
-    expect refuse("B1").exit_code == 0 and Peers.received["issuer"][7..] == ["S1"]
+    expect refuse("mail", "B1").exit_code == 0 and Peers.received["issuer"][7..] == ["S1"]
   })
 }
 
@@ -218,9 +216,9 @@ test "a program that refuses a token during the approving poll is given the new 
     _ = start_keeper()
     Peers.delay_ms = 3000
     Peers.poll_replies = [approval()]
-    _ = start_sign_in()
+    _ = start_sign_in_with_code()
     expect becomes_true(6s, () => Peers.poll_times.size == 1)
-    expect refuse("mail-access-1").stdout == "B1\n"
+    expect refuse("mail", "mail-access-1").stdout == "B1\n"
     wait(1m)
     expect Peers.received["issuer"] == ["mail-renewal-0"]
   })
@@ -232,7 +230,7 @@ test "the device code only goes to the issuer, and the user code only to the per
     process = start_keeper()
     echo = error_reply(each(200, 400), "{device_code} WXYZ-1234")
     Peers.poll_replies = [FakeResponse { ..echo, status: 500 }, each(echo, approval())]
-    command = start_sign_in()
+    command = start_sign_in_with_code()
     wait(3s)
     var shown = mail_status(), saved = read_file("k/state/vault.json") else ""
     expect command.wait_for_exit(5s) is not none
@@ -245,15 +243,13 @@ test "the device code only goes to the issuer, and the user code only to the per
   })
 }
 
-fn paste(token: Str) -> CommandResult { run_command("k sign-in mail", input: token) }
-
 test "a pasted sign-in ends it, unless the keeper refuses that" {
   with_accounts(() => {
     _ = start_keeper()
-    command = start_sign_in()
+    command = start_sign_in_with_code()
     wait(3s)
-    expect paste("mail-renewal-0").exit_code == 2 and command.wait_for_exit(2s) is none
-    expect paste("typed").exit_code == 0 and command.wait_for_exit(1s) == 1
+    expect paste("mail", "mail-renewal-0").exit_code == 2 and command.wait_for_exit(2s) is none
+    expect paste("mail", "typed").exit_code == 0 and command.wait_for_exit(1s) == 1
     wait(1m)
     expect poll_seconds() == [2, 4] and not mail_status().contains(prompt)
   })
@@ -265,11 +261,11 @@ test "a pasted sign-in waits for the poll in flight, whose approval is then the 
     Peers.delay_ms = 3000
     is_approved = each(true, false)
     if is_approved { Peers.poll_replies = [approval()] }
-    command = start_sign_in()
+    command = start_sign_in_with_code()
     expect becomes_true(6s, () => Peers.poll_times.size == 1)
 
     Peers.revoked.add("typo")
-    expect paste("typo").stderr.contains("the earlier sign-in is kept")
+    expect paste("mail", "typo").stderr.contains("the earlier sign-in is kept")
     expect command.exit_code() == if is_approved { 0 } else { 1 }
     wait(1m)
     kept = if is_approved { "S1" } else { "mail-renewal-1" }
@@ -284,9 +280,9 @@ test "a pasted sign-in gets its turn, though a poll or a renewal is always due" 
     Peers.delay_ms = 3000
     _ = start_command("k run")
     wait(1s)
-    _ = start_sign_in()
+    _ = start_sign_in_with_code()
     expect becomes_true(10s, () => Peers.poll_times.size == 1)
-    simulate(only: [], () => { _ = run_command("k sign-in mail --wait 10s", input: "typed") })
+    simulate(only: [], () => { _ = paste("mail", "typed", wait: 10s) })
     expect Peers.consumed.has("typed")
   })
 }
@@ -302,7 +298,7 @@ test "a stop ends the sign-in, once its poll in flight has been answered and sav
     )
 
     Peers.poll_replies = [reply]
-    command = start_sign_in()
+    command = start_sign_in_with_code()
     expect becomes_true(6s, () => Peers.poll_times.size == 1)
     process.signal(:term)
     expect command.wait_for_exit(2s) is none and run_command("k status").stderr.contains("running?")
@@ -312,7 +308,7 @@ test "a stop ends the sign-in, once its poll in flight has been answered and sav
     _ = start_keeper()
     wait(1m)
     expect run_command("k get mail").stdout == "{token}\n" and Peers.poll_times.size == 1
-    expect refuse(token).exit_code == 0 and Peers.received["issuer"][1..] == [next]
+    expect refuse("mail", token).exit_code == 0 and Peers.received["issuer"][1..] == [next]
   })
 }
 
@@ -320,7 +316,7 @@ test "a stop doesn't wait for a code, or for the next poll" {
   with_accounts(() => {
     process = start_keeper()
     if each(true, false) { set_peer("issuer", :stall) }
-    command = start_sign_in()
+    command = start_sign_in_with_code()
     wait(1s)
     process.signal(:term)
     expect process.wait_for_exit(500ms) == 0 and command.wait_for_exit(500ms) == 1
@@ -333,7 +329,7 @@ test "a command that hangs up is dropped, and its sign-in goes on" {
     process = start_keeper()
     Peers.delay_ms = 3000
     Peers.poll_replies = [approval()]
-    command = start_sign_in()
+    command = start_sign_in_with_code()
     wait(each(1s, 4s))
     command.signal(each(:int, :kill))
     expect becomes_true(500ms, () => process.stderr().contains("a caller wasn't answered"))
@@ -345,12 +341,13 @@ test "an approval isn't published or reported until it can be saved" {
   with_accounts(() => {
     _ = start_keeper()
     Peers.poll_replies = [approval()]
-    command = start_sign_in()
+    command = start_sign_in_with_code()
     wait(1s)
     set_disk_fault(:full)
     expect command.wait_for_exit(10s) is none and Peers.poll_times.size == 1
     expect run_command("k get mail").stdout == "mail-access-1\n"
-    expect sign_in().stderr.contains("the vault can't be saved") and Peers.code_times.size == 1
+    expect sign_in_with_code().stderr.contains("the vault can't be saved")
+      and Peers.code_times.size == 1
 
     set_disk_fault(:ok)
     expect command.wait_for_exit(2s) == 0 and token_of("mail") == "B1"
@@ -366,7 +363,7 @@ test "no program gets an approval's access token while its renewal token can't b
     wait(1s)
     Peers.delay_ms = 500
     Peers.poll_replies = [approval()]
-    _ = start_sign_in()
+    _ = start_sign_in_with_code()
     wait(1s)
     set_disk_fault(:full)
     expect becomes_true(5s, () => mail_status().contains("the vault can't be saved"))
@@ -386,7 +383,7 @@ test "while the vault can't be saved no poll is sent, but the code still runs ou
   with_accounts(() => {
     _ = start_keeper()
     Peers.code = code_reply(`"expires_in": 10, "interval": 2`)
-    command = start_sign_in()
+    command = start_sign_in_with_code()
     wait(1s)
     set_disk_fault(:full)
     _ = start_command("k sign-in docs", piped_input: "typed".bytes)
@@ -409,7 +406,7 @@ test "each poll comes when the issuer asked for it, whoever is waiting" (
   with_accounts(() => {
     _ = start_keeper()
     Peers.code = code_reply("\"expires_in\": 3000, \"interval\": {interval}")
-    _ = start_sign_in()
+    _ = start_sign_in_with_code()
     var current = if interval < 1 { 5 } else { Int(interval) }
     var gap = current
     for count, answer in answers {
@@ -427,7 +424,7 @@ test "each poll comes when the issuer asked for it, whoever is waiting" (
       expect becomes_true(1s * (gap + 1), () => Peers.poll_times.size > count)
       times = Peers.code_times + Peers.poll_times
       expect times.size == count + 2 and times[count + 1] - times[count] >= 1s * gap
-      if answer.is_joined { _ = start_sign_in() }
+      if answer.is_joined { _ = start_sign_in_with_code() }
 
       if answer.pace is :slow_down { current += 5 }
       if answer.pace is :busy | :broken | :dropped { current *= 2 }

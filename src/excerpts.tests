@@ -1,6 +1,7 @@
 // Descriptions that are made of excerpts from the keeper's secrets, in several spellings.
 import json
-import server/scenarios { FakeResponse, Peers, run_command, start_command, wait }
+import server/scenarios { FakeResponse, Peers, wait }
+import ./commands { refuse, start_sign_in_with_code }
 import ./world { Issuer, described, device_code, entry, start_with, with_accounts }
 
 with scenarios, Peers = Issuer {}
@@ -100,17 +101,17 @@ test "a quote hides 8 in a row of the account's secrets, or its user code, and s
       world.child_entry("inbox", "mail"),
     ])
 
-    _ = start_command("k sign-in mail --device")
+    _ = start_sign_in_with_code()
     wait(1s)
     refusal = described(401, "invalid_client", description)
     match request {
       :renewal => {
         Peers.refusals[renewal] = refusal
-        _ = run_command("k replace mail --wait 1s", input: access)
+        _ = refuse("mail", access, wait: 1s)
       }
       :exchange => {
         Peers.refusals[access] = refusal
-        _ = run_command("k replace inbox --wait 1s", input: "inbox-access-1")
+        _ = refuse("inbox", "inbox-access-1", wait: 1s)
       }
       :poll => Peers.poll_replies = [refusal]
     }

@@ -1,9 +1,9 @@
 // Crashes, power cuts, a failing disk and lost calls. The fake issuer checks at every call that no
 // single-use token comes twice, and reading a token's file checks that it's whole.
 import server/scenarios {
-  HostProcess, Peers, becomes_true, move_clock, power_loss, read_file, run_command, start_command,
-  wait,
+  Peers, becomes_true, move_clock, power_loss, read_file, run_command, start_command, wait,
 }
+import ./commands { paste, refuse }
 import ./world {
   Issuer, approval, are_files_in_order, code_reply, error_reply, is_fresh, names, start_keeper,
   token_of, with_accounts,
@@ -21,9 +21,7 @@ fn recover() {
   move_clock(2h)
   _ = start_command("k run")
   wait(1s)
-  if run_command("k status").exit_code == 3 {
-    expect run_command("k sign-in mail", input: "rescue").exit_code == 0
-  }
+  if run_command("k status").exit_code == 3 { expect paste("mail", "rescue").exit_code == 0 }
 
   expect becomes_true(5s, () => names.all(name => is_fresh(name)))
   expect are_files_in_order()
@@ -59,7 +57,7 @@ test "whatever fails, a parent's shorter or longer token leaves the files in ord
     _ = start_keeper()
     Peers.lives["mail"] = each(600, 5000)
     result = simulate(() => {
-      replaced = run_command("k replace mail --wait 5s", input: "mail-access-1")
+      replaced = refuse("mail", "mail-access-1", wait: 5s)
       wait(2s)
       replaced
     })
@@ -74,12 +72,12 @@ test "whatever fails, a sign-in that succeeded lasts, and repeating one is safe"
   set_time_limit(120s)
   with_accounts(() => {
     _ = start_keeper()
-    result = simulate(() => run_command("k sign-in mail --wait 5s", input: "typed"))
+    result = simulate(() => paste("mail", "typed", wait: 5s))
     cut_power_and_check("mail-access-1")
     if result.exit_code == 0 { expect was_kept("mail-renewal-2") }
 
     recover()
-    _ = run_command("k sign-in mail", input: "typed")
+    _ = paste("mail", "typed")
   })
 }
 

@@ -3,6 +3,7 @@
 import server/scenarios {
   CommandResult, HostProcess, Peers, becomes_true, run_command, start_command, wait,
 }
+import ./commands { is_undone, paste, refuse }
 import ./world { Issuer, busy_for, entry, error_reply, start_with, stop, with_accounts }
 
 with scenarios, Peers = Issuer {}
@@ -11,23 +12,17 @@ fn start_mail(server: Str = "issuer") -> HostProcess {
   start_with([entry("mail", server).finish()])
 }
 
-fn paste(token: Str) -> CommandResult { run_command("k sign-in mail --wait 2s", input: token) }
-fn refuse(token: Str) -> CommandResult { run_command("k replace mail --wait 9s", input: token) }
 fn is_ok() -> Bool { run_command("k status").stdout.words().get(1) == "ok" }
 
 // Each token gets a 429, and would be accepted at its next try.
 fn paste_in_vain(tokens: [Str]) {
   for token in tokens {
     Peers.refusals[token] = busy_for(120)
-    expect paste(token).exit_code == 1
+    expect paste("mail", token, wait: 2s).exit_code == 1
   }
 
   Peers.refusals.clear()
   Peers.received.clear()
-}
-
-fn is_undone(result: CommandResult) -> Bool {
-  result.exit_code == 1 and result.stderr.contains("the earlier sign-in is kept")
 }
 
 test "a mistyped paste gives way to one that's still being tried at a new issuer" {
@@ -36,7 +31,7 @@ test "a mistyped paste gives way to one that's still being tried at a new issuer
     _ = start_mail("other")
     paste_in_vain(["GOOD"])
     Peers.revoked.add("TYPO")
-    expect is_undone(paste("TYPO")) and becomes_true(5s, is_ok)
+    expect is_undone(paste("mail", "TYPO", wait: 2s)) and becomes_true(5s, is_ok)
     expect Peers.received["other"] == ["TYPO", "GOOD"] and not Peers.received.has("issuer")
   })
 }
@@ -50,7 +45,7 @@ test "a command that's still waiting hears of a later paste's rejection, and its
     Peers.refusals.clear()
     Peers.revoked.add("TYPO")
     complaint = "keeper: mail's new token was rejected, so the earlier sign-in is kept\n"
-    expect paste("TYPO") == CommandResult { exit_code: 1, stderr: complaint }
+    expect paste("mail", "TYPO", wait: 2s) == CommandResult { exit_code: 1, stderr: complaint }
     expect first.wait_for_exit(1s) == 1 and first.stderr() == complaint
     expect becomes_true(5s, is_ok)
     expect Peers.received["issuer"] == ["mail-renewal-0", "GOOD", "TYPO", "GOOD"]
@@ -62,7 +57,7 @@ test "each paste gives way to the one before" {
     _ = start_mail()
     paste_in_vain(["GOOD", "ALSO"])
     Peers.revoked.extend(["GOOD", "ALSO", "TYPO"])
-    expect is_undone(paste("TYPO")) and becomes_true(5s, is_ok)
+    expect is_undone(paste("mail", "TYPO", wait: 2s)) and becomes_true(5s, is_ok)
     expect Peers.received["issuer"] == ["TYPO", "ALSO", "GOOD", "mail-renewal-1"]
   })
 }
@@ -72,8 +67,8 @@ test "once a paste works, the older tokens are discarded" {
     _ = start_mail()
     paste_in_vain(["GOOD", "ALSO"])
     Peers.revoked.extend(["TYPO", "mail-renewal-2"])
-    expect is_undone(paste("TYPO")) and becomes_true(5s, is_ok)
-    expect refuse("mail-access-2").exit_code == 3
+    expect is_undone(paste("mail", "TYPO", wait: 2s)) and becomes_true(5s, is_ok)
+    expect refuse("mail", "mail-access-2", wait: 9s).exit_code == 3
     wait(5m)
     expect Peers.received["issuer"] == ["TYPO", "ALSO", "mail-renewal-2"]
   })
@@ -90,7 +85,7 @@ test "a crash during a paste leaves the account with all that it had" {
     process.signal(:kill)
     Peers.delay_ms = 0
     _ = start_mail()
-    expect refuse("mail-access-1").exit_code == 0
+    expect refuse("mail", "mail-access-1", wait: 9s).exit_code == 0
     expect Peers.received["issuer"] == ["TYPO", "ALSO", "GOOD", "mail-renewal-1"]
   })
 }
@@ -107,9 +102,9 @@ test "a token that's pasted again only loses its earlier place if it's dead or m
     )
 
     Peers.refusals["mail-renewal-1"] = reply
-    expect is_undone(paste("mail-renewal-1"))
+    expect is_undone(paste("mail", "mail-renewal-1", wait: 2s))
     Peers.refusals.clear()
-    expect refuse("mail-access-1").exit_code == if is_kept { 0 } else { 3 }
+    expect refuse("mail", "mail-access-1", wait: 9s).exit_code == if is_kept { 0 } else { 3 }
     expect Peers.received["issuer"].join(" ")
       == if is_kept { "mail-renewal-1 GOOD mail-renewal-1" } else { "mail-renewal-1 GOOD" }
   })

@@ -6,34 +6,35 @@ import server/scenarios {
   CommandResult, FakeResponse, Peers, becomes_true, main_host, read_file, remove_file, run_command,
   set_peer, start_command, wait,
 }
+import ./commands { is_undone, paste, refuse }
 import ./world {
   Issuer, entry, error_reply, names, start_keeper, start_with, stop, token_of, with_accounts,
 }
 
 with scenarios, Peers = Issuer {}
 
-fn sign_in(token: Str) -> CommandResult { run_command("k sign-in mail --wait 5s", input: token) }
-fn refuse(token: Str) -> CommandResult { run_command("k replace mail --wait 5s", input: token) }
-
 test "a changed issuer isn't sent the renewal token, and restoring it resumes the account" {
   with_accounts(() => {
     is_older_vault = each(false, true)
     if not is_older_vault { remove_file("k/state/vault.json") }
     first = start_with([entry("mail").finish()])
-    if not is_older_vault { expect sign_in("mail-renewal-0").exit_code == 0 }
+    if not is_older_vault {
+      expect paste("mail", "mail-renewal-0", wait: 5s).exit_code == 0
+    }
+
     stop(first)
 
     second = start_with([entry("mail", "other").finish()])
     status = run_command("k status")
     expect run_command("k get mail").stdout == "mail-access-1\n"
-    refusal = refuse("mail-access-1")
+    refusal = refuse("mail", "mail-access-1", wait: 5s)
     expect not Peers.received.has("other") and refusal.exit_code == 3
     expect status.exit_code == 3 and status.stdout.contains("its issuer has changed")
     stop(second)
 
     Peers.path = "moved"
     _ = start_with([entry("mail", path: "moved").finish()])
-    expect refuse("mail-access-1") == CommandResult { stdout: "mail-access-2\n" }
+    expect refuse("mail", "mail-access-1", wait: 5s) == CommandResult { stdout: "mail-access-2\n" }
     expect Peers.received["issuer"] == ["mail-renewal-0", "mail-renewal-1"]
   })
 }
@@ -43,17 +44,13 @@ test "restoring the issuer undoes a sign-in that the other one never answered" {
     stop(start_with([entry("mail").finish()]))
     moved = start_with([entry("mail", "other").finish()])
     set_peer("other", :down)
-    expect sign_in("new").exit_code == 1
+    expect paste("mail", "new", wait: 5s).exit_code == 1
     stop(moved)
 
     _ = start_with([entry("mail").finish()])
-    expect is_ok() and refuse("mail-access-1").stdout == "mail-access-2\n"
+    expect is_ok() and refuse("mail", "mail-access-1", wait: 5s).stdout == "mail-access-2\n"
     expect Peers.received["issuer"] == ["mail-renewal-0", "mail-renewal-1"]
   })
-}
-
-fn is_undone(result: CommandResult) -> Bool {
-  result.exit_code == 1 and result.stderr.contains("the earlier sign-in is kept")
 }
 
 fn is_ok() -> Bool { run_command("k status").stdout.words().get(1) == "ok" }
@@ -62,7 +59,7 @@ test "a mistyped sign-in leaves the earlier one working" {
   with_accounts(() => {
     _ = start_keeper()
     Peers.revoked.add("typo")
-    expect is_undone(sign_in("typo")) and becomes_true(5s, is_ok)
+    expect is_undone(paste("mail", "typo", wait: 5s)) and becomes_true(5s, is_ok)
     expect Peers.received["issuer"] == ["mail-renewal-0", "typo", "mail-renewal-1"]
   })
 }
@@ -71,7 +68,7 @@ test "a pasted token gives way at a 400, 401 or 403" {
   with_accounts(() => {
     _ = start_keeper()
     Peers.refusals["typo"] = error_reply(each(400, 401, 403), "invalid_request")
-    expect is_undone(sign_in("typo")) and becomes_true(5s, is_ok)
+    expect is_undone(paste("mail", "typo", wait: 5s)) and becomes_true(5s, is_ok)
     expect Peers.received["issuer"] == ["mail-renewal-0", "typo", "mail-renewal-1"]
   })
 }
@@ -80,8 +77,8 @@ test "a reusable account's pasted token gives way at a 200 with neither token" {
   with_accounts(() => {
     _ = start_with([entry("mail").put("single_use", false).finish()])
     Peers.refusals["typo"] = error_reply(200, "bad_refresh_token")
-    expect is_undone(sign_in("typo")) and is_ok()
-    expect refuse("mail-access-1").stdout == "mail-access-2\n"
+    expect is_undone(paste("mail", "typo", wait: 5s)) and is_ok()
+    expect refuse("mail", "mail-access-1", wait: 5s).stdout == "mail-access-2\n"
     expect Peers.received["issuer"] == ["mail-renewal-0", "typo", "mail-renewal-1"]
   })
 }
@@ -90,9 +87,9 @@ test "a single-use token that gave way is refused if it's pasted again" {
   with_accounts(() => {
     _ = start_keeper()
     Peers.refusals["new"] = error_reply(400, "invalid_scope")
-    expect is_undone(sign_in("new"))
+    expect is_undone(paste("mail", "new", wait: 5s))
     Peers.refusals.clear()
-    expect sign_in("new").exit_code == 2
+    expect paste("mail", "new", wait: 5s).exit_code == 2
   })
 }
 
@@ -100,7 +97,7 @@ test "an access token with no usable life counts as none, so a pasted token give
   with_accounts(() => {
     _ = start_with([entry("mail").put("single_use", each(true, false)).finish()])
     Peers.refusals["new"] = FakeResponse { body: `{"access_token": "a", "expires_in": 0}` }
-    expect is_undone(sign_in("new")) and is_ok()
+    expect is_undone(paste("mail", "new", wait: 5s)) and is_ok()
   })
 }
 
@@ -112,7 +109,7 @@ test "a pasted token is tried again after invalid_client, or if there's no earli
     Peers.received.clear()
     Peers.refusals["typo"] =
       error_reply(401, if has_earlier { "invalid_client" } else { "invalid_request" })
-    result = sign_in("typo")
+    result = paste("mail", "typo", wait: 5s)
     expect result.exit_code == 1 and not is_undone(result)
     expect Peers.received["issuer"] == ["typo", "typo", "typo"]
   })
@@ -127,7 +124,7 @@ test "a crash in the middle of a sign-in leaves the earlier one working" {
     process.signal(:kill)
     _ = start_keeper()
     wait(2s)
-    expect refuse("mail-access-1").exit_code == 0
+    expect refuse("mail", "mail-access-1", wait: 5s).exit_code == 0
     expect Peers.received["issuer"] == ["mail-renewal-0", "typo", "mail-renewal-1"]
   })
 }
@@ -135,14 +132,14 @@ test "a crash in the middle of a sign-in leaves the earlier one working" {
 test "a sign-in that has worked isn't undone" {
   with_accounts(() => {
     _ = start_keeper()
-    expect sign_in("new").exit_code == 0
+    expect paste("mail", "new", wait: 5s).exit_code == 0
     Peers.revoked.add("mail-renewal-2")
-    expect refuse("mail-access-2").exit_code == 3
+    expect refuse("mail", "mail-access-2", wait: 5s).exit_code == 3
     wait(5s)
     expect Peers.received["issuer"] == ["mail-renewal-0", "new", "mail-renewal-2"]
 
     Peers.revoked.add("typo")
-    expect sign_in("typo").exit_code == 3  // There's nothing to go back to now.
+    expect paste("mail", "typo", wait: 5s).exit_code == 3  // There's nothing to go back to now.
   })
 }
 
@@ -150,10 +147,10 @@ test "an issuer that has lost the new token isn't sent the earlier one until tha
   with_accounts(() => {
     _ = start_keeper()
     set_peer("issuer", :status(502))
-    expect is_undone(sign_in("new"))
+    expect is_undone(paste("mail", "new", wait: 5s))
     wait(30s)
     set_peer("issuer", :ok)
-    expect is_ok() and refuse("mail-access-1").stdout == "mail-access-2\n"
+    expect is_ok() and refuse("mail", "mail-access-1", wait: 5s).stdout == "mail-access-2\n"
   })
 }
 
@@ -164,7 +161,7 @@ test "a program that was waiting on a lost sign-in gets its token from the earli
     _ = start_command("k sign-in mail", piped_input: "new".bytes)
     wait(2s)
     set_peer("issuer", :ok)
-    expect run_command("k replace mail", input: "mail-access-1").stdout == "mail-access-2\n"
+    expect refuse("mail", "mail-access-1").stdout == "mail-access-2\n"
   })
 }
 
@@ -175,7 +172,11 @@ test "people who mistype at the same time are all told, and a program is still s
     wait(1s)
     Peers.revoked.extend(["typo-0", "typo-1"])
     results = simulate(only: [], () => tasks.map_index(3, number => {
-      if number < 2 { sign_in("typo-{number}") } else { refuse("mail-access-1") }
+      if number < 2 {
+        paste("mail", "typo-{number}", wait: 5s)
+      } else {
+        refuse("mail", "mail-access-1", wait: 5s)
+      }
     }))
 
     expect is_undone(results[0]) and is_undone(results[1])
@@ -219,7 +220,7 @@ test "whatever the operator does, the last good sign-in works, at its own issuer
         }
         :good_sign_in => {
           Peers.homes["typed-{number}"] = configured.name
-          expect sign_in("typed-{number}").exit_code == 0
+          expect paste("mail", "typed-{number}", wait: 5s).exit_code == 0
           home = configured
         }
         :bad_sign_in(slip) => {
@@ -232,14 +233,14 @@ test "whatever the operator does, the last good sign-in works, at its own issuer
               set_peer(configured.name, :down)
               Peers.homes["early-{number}"] = configured.name
               home = configured
-              expect sign_in("early-{number}").exit_code == 1
+              expect paste("mail", "early-{number}", wait: 5s).exit_code == 1
               set_peer(configured.name, :ok)
             }
             :lost => set_peer(configured.name, :drop)
             :killed => set_peer(configured.name, :stall)
           }
 
-          result = sign_in(typo)
+          result = paste("mail", typo, wait: 5s)
           set_peer(configured.name, :ok)
           Peers.consumed.add(typo)
           if slip is :killed {
@@ -252,7 +253,7 @@ test "whatever the operator does, the last good sign-in works, at its own issuer
         }
         :renewal => {
           expect token_of("mail") is some(token)
-            and refuse(token).exit_code == if configured == home { 0 } else { 3 }
+            and refuse("mail", token, wait: 5s).exit_code == if configured == home { 0 } else { 3 }
         }
       }
     }

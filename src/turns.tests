@@ -1,5 +1,6 @@
 // More renewals are due than an issuer may be sent at once.
-import server/scenarios { Peers, becomes_true, remove_file, run_command, wait }
+import server/scenarios { Peers, remove_file, wait }
+import ./commands { paste, refuse }
 import ./world { Issuer, child_entry, clock, entry, is_fresh, published, start_with, with_accounts }
 
 with scenarios, Peers = Issuer {}
@@ -16,13 +17,13 @@ test "a token that's due isn't kept waiting by 500 children" {
     _ = start_with(parents + children.map(name => child_entry(name, "mail")))
     wait(45s)
 
-    expect run_command("k sign-in chat", input: "typed").exit_code == 0
+    expect paste("chat", "typed").exit_code == 0
     first = published("chat") else panic("it has been signed in to")
     wait(first.obtained_at + 40s - clock())
     result = if is_signed_in {
-      run_command("k replace mail", input: "mail-access-1")
+      refuse("mail", "mail-access-1")
     } else {
-      run_command("k sign-in mail", input: "mail-renewal-0")
+      paste("mail", "mail-renewal-0")
     }
 
     expect result.exit_code == 0
