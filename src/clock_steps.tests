@@ -3,7 +3,7 @@ import server/scenarios {
   Behavior, Peers, becomes_true, checkpoint, move_clock, run_command, set_peer, set_peer_behavior,
   wait,
 }
-import ./commands { start_sign_in_with_code }
+import ./commands { standing, start_sign_in_with_code, status_of }
 import ./world {
   Issuer, are_files_in_order, clock, code_reply, entry, published, start_keeper, start_with,
   token_of, with_accounts,
@@ -40,8 +40,8 @@ test "the files and the status follow a step back, so a restart doesn't forget i
     wait(15s)
     file = published("mail") else panic("it was published at the start")
     expect 19m < file.expires_at - clock() < 20m and are_files_in_order()
-    row = run_command("k status").stdout.lines()[0].words().map(word => "{word}")
-    expect row == ["mail", "ok", "{file.expires_at}", "renews", "at", "{file.renewal_time()}"]
+    expect status_of("mail").expiry == "{file.expires_at}"
+    expect standing("mail") == "ok: renews at {file.renewal_time()}"
 
     process.signal(:kill)
     _ = start_keeper()

@@ -4,22 +4,18 @@ import server/scenarios {
   Behavior, CommandResult, Peers, becomes_true, checkpoint, move_clock, remove_file, run_command,
   set_disk_fault, set_peer, set_peer_behavior, start_command, wait,
 }
-import ./commands { paste, refuse }
+import ./commands { Status, paste, read_status, refuse, standing, status_of }
 import ./world {
   Issuer, child_entry, entry, published, start_keeper, start_with, token_of, with_accounts,
 }
 
 with scenarios, Peers = Issuer {}
 
-// The words of each line of the status report.
-fn status_rows(exit_code: Int) -> List<List<Text>> {
-  result = run_command("k status")
-  expect result.exit_code == exit_code
-  result.stdout.lines().map(line => line.words().map(word => "{word}"))
-}
-
+// Each account's state, from a status that has to have this exit code.
 fn states(exit_code: Int) -> Text {
-  status_rows(exit_code).map(row => "{row[0]}={row[1]}").join(" ")
+  status = read_status()
+  expect status.exit_code == exit_code
+  status.rows.map(row => "{row.name}={row.state}").join(" ")
 }
 
 test "the status has the expiries that the files have" {
@@ -28,12 +24,13 @@ test "the status has the expiries that the files have" {
     _ = start_keeper()
     wait(1s)
     expect states(0) == "mail=ok inbox=ok label=ok docs=ok"
-    rows = status_rows(0)
+    Status { exit_code, rows } = read_status()
+    expect exit_code == 0
     for row in rows {
-      expect published(row[0]) is some(file) and row[2] == "{file.expires_at}"
+      expect published(row.name) is some(file) and row.expiry == "{file.expires_at}"
     }
 
-    expect rows[1][2] == rows[0][2]
+    expect rows[1].expiry == rows[0].expiry
   })
 }
 
@@ -58,7 +55,7 @@ test "a child waits for its own root's sign-in, and for no other's" {
 
     expect run_command("k get inbox") == CommandResult { stdout: "inbox-access-1\n" }
     expect states(3) == "mail=ok chat=needs-sign-in inbox=ok room=waiting"
-    expect status_rows(3)[3].join(" ") == "room waiting - chat needs a sign-in"
+    expect standing("room") == "waiting: chat needs a sign-in" and status_of("room").expiry == "-"
     expect run_command("k get room") == CommandResult {
       exit_code: 3,
       stderr: "keeper: chat needs a sign-in: nobody has signed in yet\n",

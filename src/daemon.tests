@@ -1,12 +1,11 @@
 import json
 import server/scenarios {
-  Behavior, Peers, main_host, power_loss, remove_file, becomes_true, checkpoint, move_clock,
-  read_file, run_command, set_disk_fault, set_peer, set_peer_behavior, start_command, wait,
-  write_file,
+  Behavior, Peers, becomes_true, main_host, move_clock, power_loss, remove_file, run_command,
+  set_disk_fault, set_peer, set_peer_behavior, start_command, wait, write_file,
 }
 import ./world {
-  Issuer, are_files_in_order, entry, is_fresh, names, published, start_keeper, start_with, stop,
-  token_of, with_accounts,
+  Issuer, are_files_in_order, entry, is_fresh, names, published, saved_vault, start_keeper,
+  start_with, stop, token_of, with_accounts,
 }
 
 with scenarios, Peers = Issuer {}
@@ -82,7 +81,7 @@ test "SIGTERM, SIGHUP and Ctrl-C wait for the renewal in flight" {
     expect Peers.counts.get("inbox") is none
 
     power_loss()
-    expect (read_file("k/state/vault.json") else "").contains("mail-renewal-1")
+    expect saved_vault().contains("mail-renewal-1")
   })
 }
 
@@ -130,7 +129,7 @@ test "while the replacement can't be saved, its access token isn't published" {
 
     set_disk_fault(:ok)
     expect becomes_true(2s, () => token_of("mail") == "mail-access-1")
-    expect (read_file("k/state/vault.json") else "").contains("mail-renewal-1")
+    expect saved_vault().contains("mail-renewal-1")
   })
 }
 
@@ -145,7 +144,7 @@ test "SIGTERM waits for a replacement that can't be saved yet" {
 
     set_disk_fault(:ok)
     expect process.wait_for_exit(2s) == 0
-    expect (read_file("k/state/vault.json") else "").contains("mail-renewal-1")
+    expect saved_vault().contains("mail-renewal-1")
   })
 }
 
@@ -175,7 +174,7 @@ test "a second keeper refuses to start" {
 test "a damaged vault is left alone" {
   with_accounts(() => {
     write_file("k/state/vault.json", "damaged")
-    expect run_command("k run").exit_code == 1 and read_file("k/state/vault.json") == "damaged"
+    expect run_command("k run").exit_code == 1 and saved_vault() == "damaged"
   })
 }
 
@@ -195,7 +194,7 @@ test "default_expires_in is only used if the reply gives no life" {
     expect process.exit_code() is none
     stop(process)
     expect published("mail").map(file => file.expires_at - file.obtained_at) == life
-    expect (read_file("k/state/vault.json") else "").contains("replacement")
+    expect saved_vault().contains("replacement")
   })
 }
 

@@ -3,7 +3,7 @@ import server/scenarios {
   Behavior, CommandResult, Peers, move_clock, run_command, set_disk_fault, set_peer,
   set_peer_behavior, start_command, wait,
 }
-import ./commands { refuse }
+import ./commands { refuse, status_of }
 import ./world { Issuer, error_reply, published, start_keeper, token_of, with_accounts }
 
 with scenarios, Peers = Issuer {}
@@ -125,8 +125,7 @@ test "a refused token isn't given back while the newer one waits to be saved" {
     expect refuse("mail", "mail-access-1", wait: 5s).exit_code == 1
 
     // The status goes on agreeing with the file.
-    expect published("mail") is some(file)
-      and run_command("k status").stdout.lines()[0].contains("{file.expires_at}")
+    expect published("mail") is some(file) and status_of("mail").expiry == "{file.expires_at}"
 
     set_disk_fault(:ok)
     expect first.wait_for_exit(2s) == 0 and first.stdout() == "mail-access-2\n"

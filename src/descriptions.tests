@@ -7,7 +7,9 @@ import server/scenarios {
   Behavior, CommandResult, FakeResponse, HostProcess, Peers, run_command, set_peer,
   set_peer_behavior, start_command, wait, write_file,
 }
-import ./commands { paste, refuse, sign_in_with_code, start_sign_in_with_code }
+import ./commands {
+  paste, read_status, refuse, sign_in_with_code, standing, start_sign_in_with_code,
+}
 import ./world {
   Issuer, approval, code_reply, described, device_code, entry, error_reply, prompt, start_keeper,
   start_with, stop, with_accounts,
@@ -16,13 +18,6 @@ import ./world {
 with scenarios, Peers = Issuer {}
 
 fn says(text: Str) -> Text { "; the issuer says \"{text}\"" }
-
-// The account's state and its reason.
-fn standing(name: Str) -> Text {
-  line = run_command("k status").stdout.lines().filter(row => row.starts_with("{name} "))[0]
-  cells = line.split_text("  ").map(cell => cell.trim()).filter(cell => not cell.is_empty())
-  "{cells[1]}: {cells[3..].join("  ")}"
-}
 
 fn has_failed(result: CommandResult, exit_code: Int, end: Str) -> Bool {
   result.exit_code == exit_code and result.stderr.ends_with("{end}\n")
@@ -451,11 +446,11 @@ fn conduct(command: Command, reply: FakeResponse) -> Conduct? {
     Peers.poll_replies = [reply]
     result = run_command("k {command.line} --wait 4s", input: command.input)
     wait(1500ms)
-    status = run_command("k status")
-    expect status.stdout.lines().size == 4 and result.stderr.lines().size <= 1
+    status = read_status()
+    expect status.rows.size == 4 and result.stderr.lines().size <= 1
     seen = Conduct {
       exit_codes: [result.exit_code, status.exit_code],
-      states: status.stdout.lines().map(line => "{line.words().list()[1]}"),
+      states: status.rows.map(row => row.state),
       sent: Peers.received["issuer"],
       renewals: Peers.counts,
       polls: Peers.poll_times.size,

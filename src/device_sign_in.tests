@@ -2,18 +2,16 @@
 import sim
 import tasks
 import server/scenarios {
-  CommandResult, FakeResponse, Peers, becomes_true, checkpoint, power_loss, read_file, remove_file,
+  CommandResult, FakeResponse, Peers, becomes_true, checkpoint, power_loss, remove_file,
   run_command, set_disk_fault, set_peer, start_command, wait,
 }
-import ./commands { paste, refuse, sign_in_with_code, start_sign_in_with_code }
+import ./commands { is_ok, paste, refuse, sign_in_with_code, start_sign_in_with_code, status_of }
 import ./world {
-  Issuer, approval, clock, code_reply, device_code, error_reply, pending, prompt, start_keeper,
-  token_of, with_accounts,
+  Issuer, approval, clock, code_reply, device_code, error_reply, pending, prompt, saved_vault,
+  start_keeper, token_of, with_accounts,
 }
 
 with scenarios, Peers = Issuer {}
-
-fn mail_status() -> Text { run_command("k status").stdout.lines()[0] }
 
 const signed_in = CommandResult { stdout: "{prompt}\nsigned in to mail\n" }
 
@@ -26,7 +24,7 @@ fn poll_seconds() -> List<Int> { Peers.poll_times.map(time => seconds_since_code
 
 // Whether `mail` still has the tokens that it started with. This uses them up.
 fn is_unharmed() -> Bool {
-  mail_status().words().get(1) == "ok"
+  is_ok("mail")
     and run_command("k get mail").stdout == "mail-access-1\n"
     and refuse("mail", "mail-access-1").stdout == "mail-access-2\n"
     and Peers.received["issuer"] == ["mail-renewal-0", "mail-renewal-1"]
@@ -44,7 +42,7 @@ test "a first sign-in shows its code at once, and its approval serves the family
     expect command.stdout() == "{prompt}\n"
     expect before.exit_code == 3 and run_command("k get mail") == before
     expect run_command("k status").exit_code == 3
-    expect mail_status().ends_with("  nobody has signed in yet; {prompt}")
+    expect status_of("mail").line.ends_with("  nobody has signed in yet; {prompt}")
 
     expect command.wait_for_exit(7s) == 0 and command.stdout() == signed_in.stdout
     expect poll_seconds() == [2, 4, 6] and token_of("mail") == "B1"
@@ -130,7 +128,7 @@ test "a poll only adds the code to the status, whether it's in flight or has fai
     _ = start_keeper()
     wait(1s)
     before = run_command("k status").stdout
-    line = mail_status()
+    line = status_of("mail").line
     Peers.delay_ms = 3000
     Peers.poll_replies = [FakeResponse { status: 500 }, error_reply(400, "invalid_grant")]
     command = start_sign_in_with_code()
@@ -232,10 +230,10 @@ test "the device code only goes to the issuer, and the user code only to the per
     Peers.poll_replies = [FakeResponse { ..echo, status: 500 }, each(echo, approval())]
     command = start_sign_in_with_code()
     wait(3s)
-    var shown = mail_status(), saved = read_file("k/state/vault.json") else ""
+    var shown = status_of("mail").line, saved = saved_vault()
     expect command.wait_for_exit(5s) is not none
     shown += command.stdout()
-    saved += read_file("k/state/vault.json") else ""
+    saved += saved_vault()
     logged = process.stdout() + process.stderr() + command.stderr()
     expect since.places_reached(device_code) == [:peer("issuer")]
     expect not (shown + saved + logged).contains(device_code)
@@ -251,7 +249,7 @@ test "a pasted sign-in ends it, unless the keeper refuses that" {
     expect paste("mail", "mail-renewal-0").exit_code == 2 and command.wait_for_exit(2s) is none
     expect paste("mail", "typed").exit_code == 0 and command.wait_for_exit(1s) == 1
     wait(1m)
-    expect poll_seconds() == [2, 4] and not mail_status().contains(prompt)
+    expect poll_seconds() == [2, 4] and not status_of("mail").line.contains(prompt)
   })
 }
 
@@ -366,7 +364,7 @@ test "no program gets an approval's access token while its renewal token can't b
     _ = start_sign_in_with_code()
     wait(1s)
     set_disk_fault(:full)
-    expect becomes_true(5s, () => mail_status().contains("the vault can't be saved"))
+    expect becomes_true(5s, () => status_of("mail").line.contains("the vault can't be saved"))
 
     expect run_command("k get mail --wait 2s").stdout
       == if is_first { "" } else { "mail-access-1\n" }
@@ -375,7 +373,7 @@ test "no program gets an approval's access token while its renewal token can't b
 
     set_disk_fault(:ok)
     expect waiting.wait_for_exit(2s) == 0 and waiting.stdout() == "B1\n"
-    expect (read_file("k/state/vault.json") else "").contains("S1")
+    expect saved_vault().contains("S1")
   })
 }
 

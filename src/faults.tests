@@ -1,20 +1,18 @@
 // Crashes, power cuts, a failing disk and lost calls. The fake issuer checks at every call that no
 // single-use token comes twice, and reading a token's file checks that it's whole.
 import server/scenarios {
-  Peers, becomes_true, move_clock, power_loss, read_file, run_command, start_command, wait,
+  Peers, becomes_true, move_clock, power_loss, run_command, start_command, wait,
 }
 import ./commands { paste, refuse }
 import ./world {
-  Issuer, approval, are_files_in_order, code_reply, error_reply, is_fresh, names, start_keeper,
-  token_of, with_accounts,
+  Issuer, approval, are_files_in_order, code_reply, error_reply, is_fresh, names, saved_vault,
+  start_keeper, token_of, with_accounts,
 }
 
 with scenarios, Peers = Issuer {}
 
 // A clock that jumps back causes a further renewal, so the token may have been used since.
-fn was_kept(token: Str) -> Bool {
-  (read_file("k/state/vault.json") else "").contains(token) or Peers.consumed.has(token)
-}
+fn was_kept(token: Str) -> Bool { saved_vault().contains(token) or Peers.consumed.has(token) }
 
 // A new keeper renews every token, with a person's help only if it asks for that.
 fn recover() {
@@ -111,7 +109,7 @@ test "whatever fails, an approval's access token is only seen once its renewal t
     expect are_files_in_order()
     power_loss()
     if was_published or result.exit_code == 0 {
-      expect was_kept("S1") and not (read_file("k/state/vault.json") else "").contains("renewal-1")
+      expect was_kept("S1") and not saved_vault().contains("renewal-1")
     }
 
     recover()
@@ -123,12 +121,12 @@ test "whatever fails, a device sign-in that's denied costs nothing" {
   with_accounts(() => {
     _ = start_keeper()
     wait(1s)
-    saved = read_file("k/state/vault.json")
+    saved = saved_vault()
     Peers.code = code_reply(`"expires_in": 600, "interval": 1`)
     Peers.poll_replies = [error_reply(400, "access_denied")]
     expect simulate(() => run_command("k sign-in mail --device --wait 5s")).exit_code != 0
     cut_power_and_check("mail-access-1")
-    expect read_file("k/state/vault.json") == saved
+    expect saved_vault() == saved
     recover()
   })
 }

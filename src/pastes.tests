@@ -1,9 +1,7 @@
 // Several pastes, none of which has worked yet. Once the keeper has started, `mail` has
 // mail-access-1 and mail-renewal-1.
-import server/scenarios {
-  CommandResult, HostProcess, Peers, becomes_true, run_command, start_command, wait,
-}
-import ./commands { is_undone, paste, refuse }
+import server/scenarios { CommandResult, HostProcess, Peers, becomes_true, start_command, wait }
+import ./commands { is_ok, is_undone, paste, refuse }
 import ./world { Issuer, busy_for, entry, error_reply, start_with, stop, with_accounts }
 
 with scenarios, Peers = Issuer {}
@@ -11,8 +9,6 @@ with scenarios, Peers = Issuer {}
 fn start_mail(server: Str = "issuer") -> HostProcess {
   start_with([entry("mail", server).finish()])
 }
-
-fn is_ok() -> Bool { run_command("k status").stdout.words().get(1) == "ok" }
 
 // Each token gets a 429, and would be accepted at its next try.
 fn paste_in_vain(tokens: [Str]) {
@@ -31,7 +27,7 @@ test "a mistyped paste gives way to one that's still being tried at a new issuer
     _ = start_mail("other")
     paste_in_vain(["GOOD"])
     Peers.revoked.add("TYPO")
-    expect is_undone(paste("mail", "TYPO", wait: 2s)) and becomes_true(5s, is_ok)
+    expect is_undone(paste("mail", "TYPO", wait: 2s)) and becomes_true(5s, () => is_ok("mail"))
     expect Peers.received["other"] == ["TYPO", "GOOD"] and not Peers.received.has("issuer")
   })
 }
@@ -47,7 +43,7 @@ test "a command that's still waiting hears of a later paste's rejection, and its
     complaint = "keeper: mail's new token was rejected, so the earlier sign-in is kept\n"
     expect paste("mail", "TYPO", wait: 2s) == CommandResult { exit_code: 1, stderr: complaint }
     expect first.wait_for_exit(1s) == 1 and first.stderr() == complaint
-    expect becomes_true(5s, is_ok)
+    expect becomes_true(5s, () => is_ok("mail"))
     expect Peers.received["issuer"] == ["mail-renewal-0", "GOOD", "TYPO", "GOOD"]
   })
 }
@@ -57,7 +53,7 @@ test "each paste gives way to the one before" {
     _ = start_mail()
     paste_in_vain(["GOOD", "ALSO"])
     Peers.revoked.extend(["GOOD", "ALSO", "TYPO"])
-    expect is_undone(paste("mail", "TYPO", wait: 2s)) and becomes_true(5s, is_ok)
+    expect is_undone(paste("mail", "TYPO", wait: 2s)) and becomes_true(5s, () => is_ok("mail"))
     expect Peers.received["issuer"] == ["TYPO", "ALSO", "GOOD", "mail-renewal-1"]
   })
 }
@@ -67,7 +63,7 @@ test "once a paste works, the older tokens are discarded" {
     _ = start_mail()
     paste_in_vain(["GOOD", "ALSO"])
     Peers.revoked.extend(["TYPO", "mail-renewal-2"])
-    expect is_undone(paste("mail", "TYPO", wait: 2s)) and becomes_true(5s, is_ok)
+    expect is_undone(paste("mail", "TYPO", wait: 2s)) and becomes_true(5s, () => is_ok("mail"))
     expect refuse("mail", "mail-access-2", wait: 9s).exit_code == 3
     wait(5m)
     expect Peers.received["issuer"] == ["TYPO", "ALSO", "mail-renewal-2"]

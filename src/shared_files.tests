@@ -4,6 +4,7 @@ import server/scenarios {
   Peers, becomes_true, main_host, read_file, remove_file, run_command, set_peer, start_command,
   wait, write_file,
 }
+import ./commands { read_status }
 import ./world { Issuer, are_files_in_order, start_keeper, stop, with_accounts }
 
 with scenarios, Peers = Issuer {}
@@ -56,7 +57,7 @@ test "the descendants' files stay shared if the parent's is deleted or cut short
     }
 
     _ = start_command("k run")
-    expect becomes_true(5s, () => run_command("k status").stdout.count(" ok ") == 4)
+    expect becomes_true(5s, () => read_status().rows.count(row => row.state == "ok") == 4)
     expect mode_and_group("inbox") == (0o640, group) and mode_and_group("label") == (0o640, group)
     expect mode_and_group("mail")?.0 == if is_deleted { 0o600 } else { 0o640 }
   })

@@ -6,7 +6,7 @@ import server/scenarios {
   CommandResult, FakeResponse, Peers, becomes_true, main_host, read_file, remove_file, run_command,
   set_peer, start_command, wait,
 }
-import ./commands { is_undone, paste, refuse }
+import ./commands { is_ok, is_undone, paste, refuse }
 import ./world {
   Issuer, entry, error_reply, names, start_keeper, start_with, stop, token_of, with_accounts,
 }
@@ -48,18 +48,16 @@ test "restoring the issuer undoes a sign-in that the other one never answered" {
     stop(moved)
 
     _ = start_with([entry("mail").finish()])
-    expect is_ok() and refuse("mail", "mail-access-1", wait: 5s).stdout == "mail-access-2\n"
+    expect is_ok("mail") and refuse("mail", "mail-access-1", wait: 5s).stdout == "mail-access-2\n"
     expect Peers.received["issuer"] == ["mail-renewal-0", "mail-renewal-1"]
   })
 }
-
-fn is_ok() -> Bool { run_command("k status").stdout.words().get(1) == "ok" }
 
 test "a mistyped sign-in leaves the earlier one working" {
   with_accounts(() => {
     _ = start_keeper()
     Peers.revoked.add("typo")
-    expect is_undone(paste("mail", "typo", wait: 5s)) and becomes_true(5s, is_ok)
+    expect is_undone(paste("mail", "typo", wait: 5s)) and becomes_true(5s, () => is_ok("mail"))
     expect Peers.received["issuer"] == ["mail-renewal-0", "typo", "mail-renewal-1"]
   })
 }
@@ -68,7 +66,7 @@ test "a pasted token gives way at a 400, 401 or 403" {
   with_accounts(() => {
     _ = start_keeper()
     Peers.refusals["typo"] = error_reply(each(400, 401, 403), "invalid_request")
-    expect is_undone(paste("mail", "typo", wait: 5s)) and becomes_true(5s, is_ok)
+    expect is_undone(paste("mail", "typo", wait: 5s)) and becomes_true(5s, () => is_ok("mail"))
     expect Peers.received["issuer"] == ["mail-renewal-0", "typo", "mail-renewal-1"]
   })
 }
@@ -77,7 +75,7 @@ test "a reusable account's pasted token gives way at a 200 with neither token" {
   with_accounts(() => {
     _ = start_with([entry("mail").put("single_use", false).finish()])
     Peers.refusals["typo"] = error_reply(200, "bad_refresh_token")
-    expect is_undone(paste("mail", "typo", wait: 5s)) and is_ok()
+    expect is_undone(paste("mail", "typo", wait: 5s)) and is_ok("mail")
     expect refuse("mail", "mail-access-1", wait: 5s).stdout == "mail-access-2\n"
     expect Peers.received["issuer"] == ["mail-renewal-0", "typo", "mail-renewal-1"]
   })
@@ -97,7 +95,7 @@ test "an access token with no usable life counts as none, so a pasted token give
   with_accounts(() => {
     _ = start_with([entry("mail").put("single_use", each(true, false)).finish()])
     Peers.refusals["new"] = FakeResponse { body: `{"access_token": "a", "expires_in": 0}` }
-    expect is_undone(paste("mail", "new", wait: 5s)) and is_ok()
+    expect is_undone(paste("mail", "new", wait: 5s)) and is_ok("mail")
   })
 }
 
@@ -150,7 +148,7 @@ test "an issuer that has lost the new token isn't sent the earlier one until tha
     expect is_undone(paste("mail", "new", wait: 5s))
     wait(30s)
     set_peer("issuer", :ok)
-    expect is_ok() and refuse("mail", "mail-access-1", wait: 5s).stdout == "mail-access-2\n"
+    expect is_ok("mail") and refuse("mail", "mail-access-1", wait: 5s).stdout == "mail-access-2\n"
   })
 }
 
@@ -248,7 +246,7 @@ test "whatever the operator does, the last good sign-in works, at its own issuer
             process = start_with([entry("mail", configured.name).finish()])
           } else {
             expect if configured == home { is_undone(result) } else { result.exit_code == 3 }
-            if slip is :postponed { expect becomes_true(5s, is_ok) }
+            if slip is :postponed { expect becomes_true(5s, () => is_ok("mail")) }
           }
         }
         :renewal => {

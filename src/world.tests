@@ -148,6 +148,9 @@ pub fn published(name: Str) -> Access? {
   json.try_decode<Access>(try read_file("k/tokens/{name}.json")) else panic("a file isn't whole")
 }
 
+// What's in the vault's file, or nothing if there isn't one.
+pub fn saved_vault() -> Text { read_file("k/state/vault.json") else "" }
+
 pub fn token_of(name: Str) -> Text? { published(name)?.access_token }
 pub fn clock() -> Moment { Moment.from_ms(checkpoint().at) }
 
