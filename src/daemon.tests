@@ -1,7 +1,7 @@
 import json
 import server/scenarios {
-  Behavior, Peers, becomes_true, main_host, move_clock, power_loss, remove_file, run_command,
-  set_disk_fault, set_peer, set_peer_behavior, start_command, wait, write_file,
+  Behavior, Peers, becomes_true, move_clock, power_loss, run_command, set_disk_fault, set_peer,
+  set_peer_behavior, start_command, wait, write_file,
 }
 import ./world {
   Issuer, are_files_in_order, entry, is_fresh, names, published, saved_vault, start_keeper,
@@ -145,21 +145,6 @@ test "SIGTERM waits for a replacement that can't be saved yet" {
     set_disk_fault(:ok)
     expect process.wait_for_exit(2s) == 0
     expect saved_vault().contains("mail-renewal-1")
-  })
-}
-
-test "a token's file that can't be written only holds up its own family" {
-  with_accounts(() => {
-    _ = start_keeper()
-    remove_file("k/tokens/inbox.json")
-    write_file("k/tokens/inbox.json/obstacle", "")
-    move_clock(2h)
-    wait(15s)
-    expect is_fresh("mail") and is_fresh("docs") and not is_fresh("label")
-    expect run_command("k status").stdout.count("its file can't be written") == 2
-
-    main_host().run_function(() => io.remove_tree("k/tokens/inbox.json") catch e { panic("{e}") })
-    expect becomes_true(2s, () => names.all(name => is_fresh(name)))
   })
 }
 

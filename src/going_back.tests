@@ -1,57 +1,17 @@
-// An operator's slips, none of which may lose a token or give one away.
-import io
+// A pasted token fails, and the account goes back to the one before. Once the keeper has started,
+// `mail` has mail-access-1 and mail-renewal-1.
 import sim
 import tasks
 import server/scenarios {
-  CommandResult, FakeResponse, Peers, becomes_true, main_host, read_file, remove_file, run_command,
-  set_peer, start_command, wait,
+  CommandResult, FakeResponse, HostProcess, Peers, becomes_true, remove_file, set_peer,
+  start_command, wait,
 }
 import ./commands { is_ok, is_undone, paste, refuse }
 import ./world {
-  Issuer, entry, error_reply, names, start_keeper, start_with, stop, token_of, with_accounts,
+  Issuer, busy_for, entry, error_reply, start_keeper, start_with, stop, with_accounts,
 }
 
 with scenarios, Peers = Issuer {}
-
-test "a changed issuer isn't sent the renewal token, and restoring it resumes the account" {
-  with_accounts(() => {
-    is_older_vault = each(false, true)
-    if not is_older_vault { remove_file("k/state/vault.json") }
-    first = start_with([entry("mail").finish()])
-    if not is_older_vault {
-      expect paste("mail", "mail-renewal-0", wait: 5s).exit_code == 0
-    }
-
-    stop(first)
-
-    second = start_with([entry("mail", "other").finish()])
-    status = run_command("k status")
-    expect run_command("k get mail").stdout == "mail-access-1\n"
-    refusal = refuse("mail", "mail-access-1", wait: 5s)
-    expect not Peers.received.has("other") and refusal.exit_code == 3
-    expect status.exit_code == 3 and status.stdout.contains("its issuer has changed")
-    stop(second)
-
-    Peers.path = "moved"
-    _ = start_with([entry("mail", path: "moved").finish()])
-    expect refuse("mail", "mail-access-1", wait: 5s) == CommandResult { stdout: "mail-access-2\n" }
-    expect Peers.received["issuer"] == ["mail-renewal-0", "mail-renewal-1"]
-  })
-}
-
-test "restoring the issuer undoes a sign-in that the other one never answered" {
-  with_accounts(() => {
-    stop(start_with([entry("mail").finish()]))
-    moved = start_with([entry("mail", "other").finish()])
-    set_peer("other", :down)
-    expect paste("mail", "new", wait: 5s).exit_code == 1
-    stop(moved)
-
-    _ = start_with([entry("mail").finish()])
-    expect is_ok("mail") and refuse("mail", "mail-access-1", wait: 5s).stdout == "mail-access-2\n"
-    expect Peers.received["issuer"] == ["mail-renewal-0", "mail-renewal-1"]
-  })
-}
 
 test "a mistyped sign-in leaves the earlier one working" {
   with_accounts(() => {
@@ -182,78 +142,102 @@ test "people who mistype at the same time are all told, and a program is still s
   })
 }
 
-test "a deleted token file or folder is put back, without a renewal" {
+fn start_mail(server: Str = "issuer") -> HostProcess {
+  start_with([entry("mail", server).finish()])
+}
+
+// Each token gets a 429, and would be accepted at its next try.
+fn paste_in_vain(tokens: [Str]) {
+  for token in tokens {
+    Peers.refusals[token] = busy_for(120)
+    expect paste("mail", token, wait: 2s).exit_code == 1
+  }
+
+  Peers.refusals.clear()
+  Peers.received.clear()
+}
+
+test "a mistyped paste gives way to one that's still being tried at a new issuer" {
   with_accounts(() => {
-    _ = start_keeper()
-    wait(1s)
-    counts = copy Peers.counts
-    before = names.map(name => read_file("k/tokens/{name}.json"))
-    path: Path = each("k/tokens/inbox.json", "k/tokens")
-    main_host().run_function(() => io.remove_tree(path) catch e { panic("{e}") })
-    wait(15s)
-    expect names.map(name => read_file("k/tokens/{name}.json")) == before and Peers.counts == counts
+    stop(start_mail())
+    _ = start_mail("other")
+    paste_in_vain(["GOOD"])
+    Peers.revoked.add("TYPO")
+    expect is_undone(paste("mail", "TYPO", wait: 2s)) and becomes_true(5s, () => is_ok("mail"))
+    expect Peers.received["other"] == ["TYPO", "GOOD"] and not Peers.received.has("issuer")
   })
 }
 
-type Server = issuer | other
-
-// How a sign-in fails. `postponed` is rejected while a good one is waiting for the issuer.
-type Slip = rejected | postponed | lost | killed
-type Act = restart(Server) | good_sign_in | bad_sign_in(Slip) | renewal
-type Acts = List<Act> where it.size <= 8
-
-test "whatever the operator does, the last good sign-in works, at its own issuer alone" (
-  acts: Acts,
-) {
-  set_time_limit(120s)
+test "a command that's still waiting hears of a later paste's rejection, and its token goes on" {
   with_accounts(() => {
-    var process = start_with([entry("mail").finish()])
-    var configured = Server.issuer, home = Server.issuer
-    for number, act in acts + [Act.renewal] {
-      match act {
-        :restart(server) => {
-          process.signal(:kill)
-          process = start_with([entry("mail", server.name).finish()])
-          configured = server
-        }
-        :good_sign_in => {
-          Peers.homes["typed-{number}"] = configured.name
-          expect paste("mail", "typed-{number}", wait: 5s).exit_code == 0
-          home = configured
-        }
-        :bad_sign_in(slip) => {
-          typo = "typo-{number}"
-          Peers.homes[typo] = configured.name
-          Peers.revoked.add(typo)
-          match slip {
-            :rejected => {}
-            :postponed => {
-              set_peer(configured.name, :down)
-              Peers.homes["early-{number}"] = configured.name
-              home = configured
-              expect paste("mail", "early-{number}", wait: 5s).exit_code == 1
-              set_peer(configured.name, :ok)
-            }
-            :lost => set_peer(configured.name, :drop)
-            :killed => set_peer(configured.name, :stall)
-          }
+    _ = start_mail()
+    Peers.refusals["GOOD"] = busy_for(120)
+    first = start_command("k sign-in mail", piped_input: "GOOD".bytes)
+    wait(1s)
+    Peers.refusals.clear()
+    Peers.revoked.add("TYPO")
+    complaint = "keeper: mail's new token was rejected, so the earlier sign-in is kept\n"
+    expect paste("mail", "TYPO", wait: 2s) == CommandResult { exit_code: 1, stderr: complaint }
+    expect first.wait_for_exit(1s) == 1 and first.stderr() == complaint
+    expect becomes_true(5s, () => is_ok("mail"))
+    expect Peers.received["issuer"] == ["mail-renewal-0", "GOOD", "TYPO", "GOOD"]
+  })
+}
 
-          result = paste("mail", typo, wait: 5s)
-          set_peer(configured.name, :ok)
-          Peers.consumed.add(typo)
-          if slip is :killed {
-            process.signal(:kill)
-            process = start_with([entry("mail", configured.name).finish()])
-          } else {
-            expect if configured == home { is_undone(result) } else { result.exit_code == 3 }
-            if slip is :postponed { expect becomes_true(5s, () => is_ok("mail")) }
-          }
-        }
-        :renewal => {
-          expect token_of("mail") is some(token)
-            and refuse("mail", token, wait: 5s).exit_code == if configured == home { 0 } else { 3 }
-        }
-      }
-    }
+test "each paste gives way to the one before" {
+  with_accounts(() => {
+    _ = start_mail()
+    paste_in_vain(["GOOD", "ALSO"])
+    Peers.revoked.extend(["GOOD", "ALSO", "TYPO"])
+    expect is_undone(paste("mail", "TYPO", wait: 2s)) and becomes_true(5s, () => is_ok("mail"))
+    expect Peers.received["issuer"] == ["TYPO", "ALSO", "GOOD", "mail-renewal-1"]
+  })
+}
+
+test "once a paste works, the older tokens are discarded" {
+  with_accounts(() => {
+    _ = start_mail()
+    paste_in_vain(["GOOD", "ALSO"])
+    Peers.revoked.extend(["TYPO", "mail-renewal-2"])
+    expect is_undone(paste("mail", "TYPO", wait: 2s)) and becomes_true(5s, () => is_ok("mail"))
+    expect refuse("mail", "mail-access-2", wait: 9s).exit_code == 3
+    wait(5m)
+    expect Peers.received["issuer"] == ["TYPO", "ALSO", "mail-renewal-2"]
+  })
+}
+
+test "a crash during a paste leaves the account with all that it had" {
+  with_accounts(() => {
+    process = start_mail()
+    paste_in_vain(["GOOD", "ALSO"])
+    Peers.revoked.extend(["GOOD", "ALSO", "TYPO"])
+    Peers.delay_ms = 2000
+    _ = start_command("k sign-in mail", piped_input: "TYPO".bytes)
+    wait(1s)
+    process.signal(:kill)
+    Peers.delay_ms = 0
+    _ = start_mail()
+    expect refuse("mail", "mail-access-1", wait: 9s).exit_code == 0
+    expect Peers.received["issuer"] == ["TYPO", "ALSO", "GOOD", "mail-renewal-1"]
+  })
+}
+
+test "a token that's pasted again only loses its earlier place if it's dead or may be spent" {
+  with_accounts(() => {
+    _ = start_mail()
+    paste_in_vain(["GOOD"])
+    Peers.revoked.add("GOOD")
+    (reply, is_kept) = each(
+      (error_reply(400, "invalid_scope"), true),
+      (error_reply(400, "invalid_grant"), false),
+      (error_reply(502, ""), false),
+    )
+
+    Peers.refusals["mail-renewal-1"] = reply
+    expect is_undone(paste("mail", "mail-renewal-1", wait: 2s))
+    Peers.refusals.clear()
+    expect refuse("mail", "mail-access-1", wait: 9s).exit_code == if is_kept { 0 } else { 3 }
+    expect Peers.received["issuer"].join(" ")
+      == if is_kept { "mail-renewal-1 GOOD mail-renewal-1" } else { "mail-renewal-1 GOOD" }
   })
 }

@@ -1,13 +1,42 @@
-// Token files that the operator has shared with a group.
+// The running keeper's token files, when someone deletes, blocks or shares them.
 import file_details
+import io
 import server/scenarios {
-  Peers, becomes_true, main_host, read_file, remove_file, run_command, set_peer, start_command,
-  wait, write_file,
+  Peers, becomes_true, main_host, move_clock, read_file, remove_file, run_command, set_peer,
+  start_command, wait, write_file,
 }
 import ./commands { read_status }
-import ./world { Issuer, are_files_in_order, start_keeper, stop, with_accounts }
+import ./world { Issuer, are_files_in_order, is_fresh, names, start_keeper, stop, with_accounts }
 
 with scenarios, Peers = Issuer {}
+
+test "a deleted token file or folder is put back, without a renewal" {
+  with_accounts(() => {
+    _ = start_keeper()
+    wait(1s)
+    counts = copy Peers.counts
+    before = names.map(name => read_file("k/tokens/{name}.json"))
+    path: Path = each("k/tokens/inbox.json", "k/tokens")
+    main_host().run_function(() => io.remove_tree(path) catch e { panic("{e}") })
+    wait(15s)
+    expect names.map(name => read_file("k/tokens/{name}.json")) == before and Peers.counts == counts
+  })
+}
+
+test "a token's file that can't be written only holds up its own family" {
+  with_accounts(() => {
+    _ = start_keeper()
+    remove_file("k/tokens/inbox.json")
+    write_file("k/tokens/inbox.json/obstacle", "")
+    move_clock(2h)
+    wait(15s)
+    expect is_fresh("mail") and is_fresh("docs") and not is_fresh("label")
+    expect run_command("k status").stdout.count("its file can't be written") == 2
+
+    main_host().run_function(() => io.remove_tree("k/tokens/inbox.json") catch e { panic("{e}") })
+    expect becomes_true(2s, () => names.all(name => is_fresh(name)))
+  })
+}
 
 const group = 77
 
