@@ -46,7 +46,9 @@ fn fold(chars: [Char]) -> Text {
   chars.filter(char => counts(char)).map(char => "{char.lower_ascii()}").join("")
 }
 
-// The ticket's words. `own` has the secrets that the account holds or the request carried.
+// The rule: "..." stands for any whole secret, and for what's past the 200th character. Going only
+// by letters and digits, in either case, it also stands for the whole user code and for any 8 in a
+// row of the secrets in `own`, which are those that the account holds or the request carried.
 fn model(description: Str, own: [Source], is_code_short: Bool) -> Text {
   chars = description.words().list().join(" ").char_list()
   var cells = List.filled_by(chars.size, at => if at < 200 { "{chars[at]}" } else { "#" })

@@ -8,6 +8,14 @@ fn check_config(accounts: Str) -> CommandResult {
   run_command("k check")
 }
 
+fn account_with(name: Str, more: Str = "") -> Text {
+  "\{\"name\": \"{name}\", \"issuer\": \"https://login.example/token\"{more}\}"
+}
+
+fn is_complaint(result: CommandResult, exit_code: Int, word: Str) -> Bool {
+  result.exit_code == exit_code and result.stdout == "" and result.stderr.contains(word)
+}
+
 test "a good config is accepted" {
   scenarios.run(main, autostart: false, () => {
     result = check_config(`
@@ -47,8 +55,7 @@ test "a mistake in the config doesn't get its client secret logged" {
 }
 
 fn with_default_life(name: Str, seconds: Str, more: Str = "") -> Text {
-  issuer = `"issuer": "https://login.example/token"`
-  "\{\"name\": \"{name}\", {issuer}, \"default_expires_in\": {seconds}{more}\}"
+  account_with(name, ", \"default_expires_in\": {seconds}{more}")
 }
 
 test "any account may have a default_expires_in of 1 s to 366 days" {
@@ -69,15 +76,12 @@ test "any other default_expires_in is a wrong config" {
     parent = `{"name": "mail", "issuer": "https://login.example/token"}`
     accounts = each(with_default_life("mail", seconds), "{parent}, {child}")
     expect is_refused(accounts, "default_expires_in")
-    result = run_command("k run")
-    expect result.exit_code == 2 and result.stdout == ""
-    expect result.stderr.contains("default_expires_in")
+    expect is_complaint(run_command("k run"), 2, "default_expires_in")
   })
 }
 
 fn with_device_url(name: Str, url: Str, more: Str = `, "client_id": "desk"`) -> Text {
-  issuer = `"issuer": "https://login.example/token"`
-  "\{\"name\": \"{name}\", {issuer}, \"device_url\": {url}{more}\}"
+  account_with(name, ", \"device_url\": {url}{more}")
 }
 
 test "a device_url may be anywhere at the issuer's scheme, host and port, or null" {
@@ -107,56 +111,67 @@ test "any other device_url is a wrong config, as is one with a parent or no clie
     )
 
     expect is_refused(accounts, "device_url")
-    result = run_command("k run")
-    expect result.exit_code == 2 and result.stdout == "" and result.stderr.contains("device_url")
+    expect is_complaint(run_command("k run"), 2, "device_url")
   })
 }
 
-test "--device is only for a sign-in, and needs a running keeper" {
+test "descriptions have no setting" {
   scenarios.run(main, autostart: false, () => {
-    expect check_config(with_device_url("mail", `"https://login.example/device/code"`)).exit_code
-      == 0
-    idle = run_command("k sign-in mail --device")
-    expect idle.exit_code == 1 and idle.stdout == "" and idle.stderr.contains("running")
-    wrong = run_command("k get mail --device")
-    expect wrong.exit_code == 2 and wrong.stdout == "" and wrong.stderr.contains("--device")
+    expect is_refused(account_with("mail", `, "error_description": "on"`), "allowed")
   })
 }
 
-test "descriptions have no setting, and the commands that show them need a running keeper" {
-  scenarios.run(main, autostart: false, () => {
-    issuer = `"issuer": "https://login.example/token"`
-    expect is_refused("\{\"name\": \"mail\", {issuer}, \"error_description\": \"on\"\}", "allowed")
-
-    more = `, "client_id": "desk", "scope": "mail calendar"`
-    mail = with_device_url("mail", `"https://login.example/code"`, more)
-    inbox = "\{\"name\": \"inbox\", {issuer}, \"parent\": \"mail\"\}"
-    drafts = "\{\"name\": \"drafts\", {issuer}, \"parent\": \"inbox\"\}"
-    expect check_config("{mail}, {inbox}, {drafts}")
-      == CommandResult { stdout: "config.json lists 3 accounts\n" }
-    idle = run_command(each("k status", "k replace inbox --wait 2s"), input: "A1\n")
-    expect idle.exit_code == 1 and idle.stdout == "" and idle.stderr.contains("running")
-  })
+// Lists `mail`, its child and its grandchild.
+fn check_family() {
+  more = `, "client_id": "desk", "scope": "mail calendar"`
+  mail = with_device_url("mail", `"https://login.example/code"`, more)
+  inbox = account_with("inbox", `, "parent": "mail"`)
+  drafts = account_with("drafts", `, "parent": "inbox"`)
+  expect check_config("{mail}, {inbox}, {drafts}")
+    == CommandResult { stdout: "config.json lists 3 accounts\n" }
 }
 
-test "with no keeper running, a paste and a damaged file are each answered for what they are" {
+test "a check doesn't mind a damaged token file" {
   scenarios.run(main, autostart: false, () => {
-    issuer = `"issuer": "https://login.example/token"`
-    mail = "\{\"name\": \"mail\", {issuer}, \"client_id\": \"desk\"\}"
-    inbox = "\{\"name\": \"inbox\", {issuer}, \"parent\": \"mail\"\}"
-    drafts = "\{\"name\": \"drafts\", {issuer}, \"parent\": \"inbox\"\}"
     write_file("k/tokens/mail.json", `{"access_t`)
-    expect check_config("{mail}, {inbox}, {drafts}")
-      == CommandResult { stdout: "config.json lists 3 accounts\n" }
+    check_family()
+  })
+}
 
+test "a damaged vault stops a start, and is named" {
+  scenarios.run(main, autostart: false, () => {
+    check_family()
+    write_file("k/tokens/mail.json", `{"access_t`)
     write_file("k/state/vault.json", `{"acc`)
-    (command, input, exit_code, word) = each(
-      ("k sign-in mail --wait 2s", "1//0gAbCdEfGhIjKlMnOpQrStUv\n", 1, "running"),
-      ("k sign-in mail", "\nGOOD\n", 2, "token"),
-      ("k run", "", 1, "vault"),
+    expect is_complaint(run_command("k run"), 1, "vault")
+  })
+}
+
+test "the other commands need a running keeper, whatever the files have" {
+  scenarios.run(main, autostart: false, () => {
+    check_family()
+    if each(false, true) {
+      write_file("k/tokens/mail.json", `{"access_t`)
+      write_file("k/state/vault.json", `{"acc`)
+    }
+
+    (command, input) = each(
+      ("status", ""),
+      ("replace inbox --wait 2s", "A1\n"),
+      ("sign-in mail --wait 2s", "1//0gAbCdEfGhIjKlMnOpQrStUv\n"),
+      ("sign-in mail --device", ""),
     )
 
-    result = run_command(command, input: input)
-    expect result.exit_code == exit_code and result.stdout == "" and result.stderr.contains(word)
+    expect is_complaint(run_command("k {command}", input: input), 1, "running")
+  })
+}
+
+test "a wrong option or token is refused without asking the keeper" {
+  scenarios.run(main, autostart: false, () => {
+    check_family()
+    (command, input, word) =
+      each(("get mail --device", "", "--device"), ("sign-in mail", "\nGOOD\n", "token"))
+
+    expect is_complaint(run_command("k {command}", input: input), 2, word)
   })
 }

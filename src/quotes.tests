@@ -96,7 +96,8 @@ type Pieces = List<Piece> where it.size <= 4
 
 fn spell(pieces: [Piece]) -> Text { pieces.map(piece => piece.text).join("") }
 
-// The ticket's words, a character at a time.
+// The rule, a character at a time: each run of white space is one space, and "..." stands for each
+// stretch that's in a secret or past the 200th character.
 fn model(description: Str, secrets: [Text]) -> Text? {
   chars = description.words().list().join(" ").char_list()
   if chars.is_empty() { return none }

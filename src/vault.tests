@@ -301,11 +301,13 @@ test "whatever people sign in with, no single-use token is sent twice" (steps: S
 }
 
 // A token is known by its number, and `repeat` pastes any that has existed.
-type Fate = works | busy | rejected | turned_down | empty_reply | no_reply | killed
+type Fate = works | busy | dead | trial_failed | empty_reply | no_reply | killed
 type Event = paste | repeat(u8) | renewal(Fate) | restart(is_moved: Bool)
 type Events = List<Event> where it.size <= 40
 
-// The ticket's words. `had` is each token with the issuer that it's for, oldest first.
+// The rule: a paste keeps all of the account's tokens. One that works replaces them all, and one
+// that fails gives way to the one before. A start goes back to the newest token for its issuer.
+// `had` is each token with the issuer that it's for, oldest first.
 test "an account keeps each token until it fails or a newer one works" (
   is_single_use: Bool,
   events: Events,
@@ -331,8 +333,8 @@ test "an account keeps each token until it fails or a newer one works" (
         match fate {
           :works => _ = vault.settle("mail", sent, :issued(access("a", 0, 9), "{count}"))
           :busy => _ = vault.settle("mail", sent, :not_done("busy", 0s))
-          :rejected => _ = vault.settle("mail", sent, :token_dead)
-          :turned_down => _ = vault.settle("mail", sent, :trial_failed)
+          :dead => _ = vault.settle("mail", sent, :token_dead)
+          :trial_failed => _ = vault.settle("mail", sent, :trial_failed)
           :empty_reply => _ = vault.settle("mail", sent, :unusable(none))
           :no_reply => _ = vault.settle("mail", sent, :unknown("lost"))
           :killed => {
@@ -346,8 +348,8 @@ test "an account keeps each token until it fails or a newer one works" (
             had = [("{count}", home)]
             count += 1
           }
-          :rejected => had.retain(kept => kept != (sent, home))
-          :turned_down => _ = had.pop()
+          :dead => had.retain(kept => kept != (sent, home))
+          :trial_failed => _ = had.pop()
           :empty_reply | :no_reply | :killed if is_single_use => had.retain(kept => kept.0 != sent)
           :empty_reply if had.size > 1 => _ = had.pop()
           else => {}
