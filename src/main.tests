@@ -26,6 +26,15 @@ test "a good config is accepted" {
   })
 }
 
+test "a config may have no accounts, the longest name, and null for an optional field" {
+  scenarios.run(main, autostart: false, () => {
+    expect check_config("") == CommandResult { stdout: "config.json lists 0 accounts\n" }
+    nulls = `, "parent": null, "single_use": null, "scope": null, "default_expires_in": null`
+    expect check_config(account_with("m".repeat(64), `, "client_id": "desk"` + nulls))
+      == CommandResult { stdout: "config.json lists 1 account\n" }
+  })
+}
+
 fn is_refused(accounts: Str, message: Str) -> Bool {
   result = check_config(accounts)
   result.exit_code == 2 and result.stderr.contains(message)
@@ -43,6 +52,8 @@ test "a mistake in the config is named" {
 
     child = `{"name": "b", "issuer": "http://x", "parent": "a", "single_use": true}`
     expect is_refused("{good}, {child}", "is a child")
+    expect is_refused("{account_with("b", `, "parent": "a"`)}, {good}", "after its parent")
+    expect is_refused(account_with("-mail"), "name")
   })
 }
 
@@ -147,6 +158,23 @@ test "a damaged vault stops a start, and is named" {
   })
 }
 
+test "a token file that can't be read stops a start, and is named" {
+  scenarios.run(main, autostart: false, () => {
+    check_family()
+    write_file("k/tokens/mail.json/note", "x\n")
+    expect is_complaint(run_command("k run"), 1, "mail.json")
+  })
+}
+
+test "with no keeper running, `get` doesn't give the valid token that's in its file" {
+  scenarios.run(main, autostart: false, () => {
+    check_family()
+    times = `"obtained_at":"2020-01-01T00:00:00Z","expires_at":"2099-01-01T00:00:00Z"`
+    write_file("k/tokens/mail.json", "\{\"access_token\":\"A1\",{times}\}\n")
+    expect is_complaint(run_command("k get mail"), 1, "running")
+  })
+}
+
 test "the other commands need a running keeper, whatever the files have" {
   scenarios.run(main, autostart: false, () => {
     check_family()
@@ -169,8 +197,12 @@ test "the other commands need a running keeper, whatever the files have" {
 test "a wrong option or token is refused without asking the keeper" {
   scenarios.run(main, autostart: false, () => {
     check_family()
-    (command, input, word) =
-      each(("get mail --device", "", "--device"), ("sign-in mail", "\nGOOD\n", "token"))
+    (command, input, word) = each(
+      ("get mail --device", "", "--device"),
+      ("get mail --wait 500ms", "", "--wait"),
+      ("sign-in mail", "\nGOOD\n", "token"),
+      ("replace mail", "A\t1\n", "token"),
+    )
 
     expect is_complaint(run_command("k {command}", input: input), 2, word)
   })
