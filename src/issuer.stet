@@ -59,17 +59,7 @@ pub fn renew(
   is_on_trial: Bool = false,
 ) -> (Outcome, Remark) {
   claim web.Http.send.calls.size <= 1
-
-  // The request goes to the account's issuer, on a new connection, with 30 s and no redirect.
-  claim before web.Client.send(client, _, request) {
-    identical(client.site, account.site)
-      and client.network is some(network)
-      and network.reuse == :never
-      and client.timeout == 30s
-      and request.effect is :once
-      and request.timeout is none
-      and request.max_redirects == 0
-  }
+  claim before web.Client.send(client, _, request) { is_direct(client, request, account.site) }
 
   // Only the HTTP client can say that the token wasn't consumed, or else a 2xx that rejects it.
   claim if result.0 is :not_done(_, _) | :token_dead | :trial_failed {
@@ -84,6 +74,17 @@ pub fn renew(
   date = Clock.now()
   result = post(account.site, form_fields(account, secret))
   (interpret(result, account, now, date, is_on_trial), read_remark(result))
+}
+
+// The request goes to this site, on a new connection, with 30 s and no redirect.
+spec fn is_direct(client: web.Client, request: web.Request, site: web.Site) -> Bool {
+  identical(client.site, site)
+    and client.network is some(network)
+    and network.reuse == :never
+    and client.timeout == 30s
+    and request.effect is :once
+    and request.timeout is none
+    and request.max_redirects == 0
 }
 
 // With `truncate_body`, an error whose body broke off still has its headers.

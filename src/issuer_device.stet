@@ -38,17 +38,6 @@ pub fn request_code(account: config.Account, now: Moment) -> (CodeOutcome, Remar
   (read_code(result, now, date), read_remark(result))
 }
 
-// The request goes to this site, on a new connection, with 30 s and no redirect.
-spec fn is_direct(client: web.Client, request: web.Request, site: web.Site) -> Bool {
-  identical(client.site, site)
-    and client.network is some(network)
-    and network.reuse == :never
-    and client.timeout == 30s
-    and request.effect is :once
-    and request.timeout is none
-    and request.max_redirects == 0
-}
-
 fn read_code(sent: web.SendResult, sent_at: Moment, date: Moment) -> CodeOutcome {
   :response(response) = sent else return :failed(sent.describe())
   if not response.ok() { return :failed(describe(response)) }
