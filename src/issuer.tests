@@ -1,12 +1,19 @@
 import ./helpers { access, account, at }
 
+fn outcome_of(
+  take sent: web.SendResult,
+  kind: config.Kind = :single_use,
+  is_on_trial: Bool = false,
+) -> Outcome {
+  interpret(Reply(sent), account("a", kind), at(100), at(100), is_on_trial)
+}
+
 fn outcome(status: u16, body: Str, kind: config.Kind = :single_use) -> Outcome {
-  interpret(
-    :response(web.Response { status, body: body.bytes }),
-    account("a", kind),
-    at(100),
-    at(100),
-  )
+  outcome_of(:response(web.Response { status, body: body.bytes }), kind)
+}
+
+fn tokens_in(body: [u8], sent_at: Moment, default_life: Duration?) -> Outcome {
+  Reply(:response(web.Response { status: 200, body })).tokens(sent_at, default_life)
 }
 
 fn with_life(life: Str) -> Outcome {
@@ -49,7 +56,7 @@ test "a token's life is counted from the request" {
 test "a default life doesn't stand in for one that's wrong" {
   life = each("0", "0.5", "-5", `""`, `"null"`, "false", "[]", "NaN", "-Infinity")
   body = "\{\"access_token\": \"a\", \"refresh_token\": \"r\", \"expires_in\": {life}\}"
-  expect read_tokens(body, at(0), 10m) == :unusable("r")
+  expect tokens_in(body, at(0), 10m) == :unusable("r")
 }
 
 test "the replacement is kept, whatever is wrong with the rest of the reply" {
@@ -68,7 +75,7 @@ fn with_field(field: [u8], status: u16) -> Outcome {
   }
 
   body = concat([`{`, field, ", ", rest])
-  interpret(:response(web.Response { status, body }), account("a", :single_use), at(100), at(100))
+  outcome_of(:response(web.Response { status, body }))
 }
 
 fn is_ignored(field: [u8]) -> Bool {
@@ -95,9 +102,9 @@ fn quoted(text: [u8]) -> List<u8> {
 test "a token that can't be read exactly isn't used" {
   token = each(quoted(latin1_e_acute), copy `"\ud800"`.bytes)
   bad_access = concat([`{"refresh_token": "r", "expires_in": 9, "access_token": `, token, `}`])
-  expect read_tokens(bad_access, at(0), none) == :unusable("r")
+  expect tokens_in(bad_access, at(0), none) == :unusable("r")
   bad_renewal = concat([`{"access_token": "a", "expires_in": 9, "refresh_token": `, token, `}`])
-  expect read_tokens(bad_renewal, at(0), none) == :issued(access("a", 0, 9), none)
+  expect tokens_in(bad_renewal, at(0), none) == :issued(access("a", 0, 9), none)
 }
 
 test "a reply that's cut off gives no part of a token or of a life" {
@@ -113,28 +120,25 @@ expect outcome(200, `{"access_token": "a", "expires_in": 5, "refresh_token": ""}
 
 test "only a sure refusal counts as not done" {
   expect outcome(each(400, 401, 404, 429), "") is :not_done(_, _)
-  expect interpret(:not_sent(:refused(:not_listening)), account("a", :single_use), at(0), at(0))
-    is :not_done(_, _)
+  expect outcome_of(:not_sent(:refused(:not_listening))) is :not_done(_, _)
 }
 
 test "a call that may have been carried out has an unknown outcome" {
   expect outcome(each(307, 408, 499, 500, 502, 503, 504), "") is :unknown(_)
-  expect interpret(each(:timed_out, :canceled(none)), account("a", :single_use), at(0), at(0))
-    is :unknown(_)
+  expect outcome_of(each(:timed_out, :canceled(none))) is :unknown(_)
 }
 
 test "a busy issuer says when to try again" {
   headers = web.Headers.of([("retry-after", "90")])
   busy = web.Response { status: each(429, 503, 507), headers }
-  expect interpret(:response(busy), account("a", :single_use), at(0), at(0)) is :not_done(_, wait)
-    and wait == 90s
+  expect outcome_of(:response(busy)) is :not_done(_, wait) and wait == 90s
 }
 
 test "a Retry-After may be a date, and is kept for at most a day" {
   (header, expected) = each(("Thu, 01 Jan 1970 00:05:00 GMT", 200s), ("999999999", 24h))
   busy = web.Response { status: 429, headers: web.Headers.of([("retry-after", header)]) }
-  expect interpret(:response(busy), account("a", :single_use), at(250), at(100)).retry_after()
-    == expected
+  result = interpret(Reply(:response(busy)), account("a", :single_use), at(250), at(100), false)
+  expect result.retry_after() == expected
 }
 
 expect outcome(400, `{"error": "invalid_grant"}`) == :token_dead
@@ -150,7 +154,7 @@ test "a token on trial is rejected by any 400, 401 or 403 but invalid_client" {
   code = each("invalid_request", "invalid_client", "bad_refresh_token", "")
   is_on_trial = each(true, false)
   refusal = web.Response { status, body: "\{\"error\": \"{code}\"\}".bytes }
-  result = interpret(:response(refusal), account("a", :single_use), at(0), at(0), is_on_trial)
+  result = outcome_of(:response(refusal), is_on_trial: is_on_trial)
   if is_on_trial and status <= 403 and code != "invalid_client" {
     expect result == :trial_failed
   } else {
@@ -182,7 +186,7 @@ test "all four errors end a sign-in alike, and so does a 2xx that has one and ne
   [dead, revoked, other] = [death.name, "invalid_grant", "ratelimited"].map(code => {
     body = "\{\"error\": \"{code}\"{extra.fields}\}"
     reply = web.Response { status, body: body.bytes }
-    interpret(:response(reply), account("a", kind), at(0), at(0), is_on_trial)
+    outcome_of(:response(reply), kind, is_on_trial: is_on_trial)
   }) else panic("there are three")
 
   if status >= 300 {

@@ -34,25 +34,32 @@ pub fn request_code(account: config.Account, now: Moment) -> (CodeOutcome, Remar
   var fields = List<(Str, Str)>()
   for (name, value) in account.fields { fields.push((name, value)) }
   date = Clock.now()
-  result = post(site, fields)
-  (read_code(result, now, date), read_remark(result))
+  reply = post(site, fields)
+  (read_code(reply, now, date), reply.remark())
 }
 
-fn read_code(sent: web.SendResult, sent_at: Moment, date: Moment) -> CodeOutcome {
-  :response(response) = sent else return :failed(sent.describe())
-  if not response.ok() { return :failed(describe(response)) }
-  reply = parse_reply(response.body) else return :failed("the issuer's reply isn't JSON")
-  device_code = printable(reply.at("device_code")) else return lacking("device_code")
-  user_code = printable(reply.at("user_code")) else return lacking("user_code")
-  address = printable(reply.at("verification_uri"))
-    else printable(reply.at("verification_url"))
+// Only a renewal gives OpenID Connect's errors a meaning. To a device sign-in they're words like
+// any other, so its messages don't name them.
+fn describe_for_device(response: web.Response, reply: Reply) -> Text {
+  error = reply.known_error()
+  describe(response.status, if error?.is_oauth == true { error } else { none })
+}
+
+fn read_code(reply: Reply, sent_at: Moment, date: Moment) -> CodeOutcome {
+  :response(response) = reply.sent else return :failed(reply.sent.describe())
+  if not response.ok() { return :failed(describe_for_device(response, reply)) }
+  some(doc) = reply.doc else return :failed("the issuer's reply isn't JSON")
+  device_code = printable(doc.at("device_code")) else return lacking("device_code")
+  user_code = printable(doc.at("user_code")) else return lacking("user_code")
+  address = printable(doc.at("verification_uri"))
+    else printable(doc.at("verification_url"))
     else return lacking("verification_uri")
-  life = lifetime(reply.at("expires_in")) else return lacking("expires_in")
+  life = lifetime(doc.at("expires_in")) else return lacking("expires_in")
   :given(Code {
     device_code: DeviceCode(device_code),
     prompt: "open {address} and enter {user_code}",
     expires_at: sent_at + life,
-    interval: interval(reply.at("interval")) else default_interval,
+    interval: interval(doc.at("interval")) else default_interval,
     retry_after: asked_wait(response, date),
     secrets: [Secret(device_code), Secret.user_code(user_code)],
   })
@@ -102,34 +109,29 @@ pub fn poll(account: config.Account, code: DeviceCode, now: Moment) -> (PollOutc
   }
 
   date = Clock.now()
-  result = post(account.site, fields, truncate_body: true)
-  (read_poll(result, account.default_life, now, date), read_remark(result))
+  reply = post(account.site, fields, truncate_body: true)
+  (read_poll(reply, account.default_life, now, date), reply.remark())
 }
 
-fn read_poll(
-  sent: web.SendResult,
-  default_life: Duration?,
-  sent_at: Moment,
-  date: Moment,
-) -> PollOutcome {
-  claim if result is :approved(_, _) { sent is :response(reply) and reply.ok() }
+fn read_poll(reply: Reply, default_life: Duration?, sent_at: Moment, date: Moment) -> PollOutcome {
+  claim if result is :approved(_, _) { reply.sent is :response(response) and response.ok() }
 
-  :response(response) = sent else return :not_yet(:unavailable, 0s)
+  :response(response) = reply.sent else return :not_yet(:unavailable, 0s)
   wait = asked_wait(response, date)
   if response.truncated { return :not_yet(:unavailable, wait) }
 
   // Some issuers send these with a 200.
-  error = error_field(response.body)
+  error = reply.text("error")
   if error == "authorization_pending" { return :not_yet(:pending, wait) }
   if error == "slow_down" { return :not_yet(:slow_down, wait) }
   if response.status is 429 | 500..=599 { return :not_yet(:unavailable, wait) }
   if error == "access_denied" { return :failed("it was denied") }
   if error == "expired_token" { return :failed(code_expired) }
-  if not response.ok() { return :failed(describe(response)) }
+  if not response.ok() { return :failed(describe_for_device(response, reply)) }
 
-  match read_tokens(response.body, sent_at, default_life) {
+  match reply.tokens(sent_at, default_life) {
     :issued(access, some(token)) => :approved(token, access)
     :unusable(some(token)) => :approved(token, none)
-    else => :failed("{describe(response)}, with no refresh_token")
+    else => :failed("{describe_for_device(response, reply)}, with no refresh_token")
   }
 }

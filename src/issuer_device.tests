@@ -36,7 +36,7 @@ const code_fields =
 
 // A whole reply, in which a later field takes the place of an earlier one.
 fn code_with(more: Str) -> CodeOutcome {
-  read_code(response(200, "\{{code_fields}, {more}\}"), at(100), at(100))
+  read_code(Reply(response(200, "\{{code_fields}, {more}\}")), at(100), at(100))
 }
 
 test "a code has a prompt and an expiry, and its address may have either name" {
@@ -60,12 +60,15 @@ test "a field that's missing or has a control character is named" {
 }
 
 test "only a successful reply has a code" {
-  expect read_code(response(401, "\{{code_fields}, \"error\": \"invalid_client\"\}"), at(0), at(0))
-    == :failed("the issuer answered 401 invalid_client")
-  expect read_code(each(:timed_out, response(200, "<html>")), at(0), at(0)) is :failed(_)
+  expect read_code(
+    Reply(response(401, "\{{code_fields}, \"error\": \"invalid_client\"\}")),
+    at(0),
+    at(0),
+  ) == :failed("the issuer answered 401 invalid_client")
+  expect read_code(Reply(each(:timed_out, response(200, "<html>"))), at(0), at(0)) is :failed(_)
 }
 
-fn polled(sent: web.SendResult) -> PollOutcome { read_poll(sent, none, at(100), at(100)) }
+fn polled(sent: web.SendResult) -> PollOutcome { read_poll(Reply(sent), none, at(100), at(100)) }
 
 fn polled_error(status: u16, code: Str) -> PollOutcome {
   polled(response(status, "\{\"error\": \"{code}\"\}"))
@@ -97,6 +100,15 @@ test "any other failure ends the sign-in, and its problem doesn't quote the issu
   expect polled(response(302, `{"refresh_token": "S"}`)) == :failed("the issuer answered 302")
 }
 
+test "a renewal's problem names OpenID Connect's errors, and a device sign-in's doesn't" {
+  code = each("invalid_grant", "interaction_required", "login_required", "consent_required")
+  body = "\{\"error\": \"{code}\"\}"
+  expect outcome(500, body) == :unknown("the issuer answered 500 {code}")
+  problem = "the issuer answered 400{if code == "invalid_grant" { " invalid_grant" } else { "" }}"
+  expect polled(response(400, body)) == :failed(problem)
+  expect read_code(Reply(response(400, body)), at(0), at(0)) == :failed(problem)
+}
+
 test "an approval needs a refresh_token, and may lack an access token" {
   expect polled(response(200, `{"access_token": "B", "expires_in": 60, "refresh_token": "S"}`))
     == :approved("S", access("B", 100, 160))
@@ -105,5 +117,5 @@ test "an approval needs a refresh_token, and may lack an access token" {
 
   lifeless = response(200, `{"access_token": "B", "refresh_token": "S"}`)
   expect polled(lifeless) == :approved("S", none)
-  expect read_poll(lifeless, 9s, at(0), at(0)) == :approved("S", access("B", 0, 9))
+  expect read_poll(Reply(lifeless), 9s, at(0), at(0)) == :approved("S", access("B", 0, 9))
 }
