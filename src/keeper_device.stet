@@ -104,7 +104,7 @@ pub fn Keeper.start_polls(edit self, now: Moment) -> List<Poll> {
   var due = List<Turn>()
   for account, device in @devices {
     if device.next_wake() is some(time) and time <= now and not @is_renewal_first(account, now) {
-      due.push(Turn { can_wait: true, time, account })
+      due.push(Turn { account, urgency: :can_wait(time) })
     }
   }
 
