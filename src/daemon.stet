@@ -10,7 +10,7 @@ import ./config { Account }
 import ./control
 import ./issuer { CodeOutcome, Outcome, PollOutcome }
 import ./keeper { CodeRequest, Job, Keeper, Poll }
-import ./outbox { Call, Outbox, WaitingJobs }
+import ./outbox { Call, Outbox, WaitingCalls }
 import ./quotes { Remark }
 import ./state { Shared, State, UnknownAccount, changed, steady_now }
 import ./steady_clock { Reading }
@@ -75,14 +75,14 @@ fn stop_when_canceled(listener: net.Conn) {
 }
 
 fn keep_fresh(edit writer: Writer) {
-  with Outbox = WaitingJobs.new() {
+  with Outbox = WaitingCalls.new() {
     // The rounds only end once no renewal or poll is in flight, so no token is lost with the
     // workers.
     _ = tasks.race(
       () => do_rounds(edit writer),
       () => tasks.workers(
         max_tasks: tasks.unlimited,
-        outbox.wait_for_job,
+        outbox.wait_for_call,
         call => make_call(call) catch UnknownAccount(e) { Log.line("{e}") },
       ),
     )

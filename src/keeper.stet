@@ -313,7 +313,7 @@ fn Keeper.record_undone(edit self, account: Size, outcome: Outcome, now: Moment,
   @undone.push(Undone { account, successes: @schedules[account].successes, was_rejected, quote })
 
   // The earlier token doesn't wait out the new one's failures.
-  @schedules[account].start_over(now)
+  @schedules[account].reset_backoff(now)
 
   // An issuer that has just lost one token could lose the other, so that waits until it's needed.
   if not was_rejected {
@@ -385,7 +385,7 @@ fn Keeper.try_token(edit self, account: Size, token: Str) -> Bool {
   proved require not @is_in_flight(account)
 
   if not @vault.sign_in(@accounts[account], token) { return false }
-  @restart_family(account)
+  @renew_family_at_once(account)
 
   // The issuer's words were about the old token. The problem stays, since the account counts as
   // failing until the new one has been answered.
@@ -394,12 +394,12 @@ fn Keeper.try_token(edit self, account: Size, token: Str) -> Bool {
 }
 
 // The account's descendants may have been failing for want of its new sign-in.
-fn Keeper.restart_family(edit self, account: Size) {
+fn Keeper.renew_family_at_once(edit self, account: Size) {
   require account < @accounts.size
 
   for other in account..@schedules.size {
     if other == account or (@schedules[other].failures > 0 and @root_of(other) == account) {
-      @schedules[other].restart()
+      @schedules[other].renew_at_once()
     }
   }
 }

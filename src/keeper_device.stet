@@ -189,7 +189,7 @@ fn Keeper.approve(edit self, account: Size, token: Str, access: Access, now: Mom
 
   @vault.replace_all(@accounts[account], token)
   @accept(account, access)
-  @restart_family(account)
+  @renew_family_at_once(account)
   @schedules[account].record_approval(now)
   _ = @last_failures.swap_remove(account)
 }

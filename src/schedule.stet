@@ -52,14 +52,14 @@ pub fn Schedule.demand(edit self) {
 pub fn Schedule.outdate(edit self) { @is_wanted = true }
 
 // Asks for a new token without waiting out the failures of an earlier sign-in.
-pub fn Schedule.restart(edit self) {
+pub fn Schedule.renew_at_once(edit self) {
   @is_wanted = true
   @failures = 0
   @pause = none
 }
 
 // Has the next retry come as soon as a first one does.
-pub fn Schedule.start_over(edit self, now: Moment) {
+pub fn Schedule.reset_backoff(edit self, now: Moment) {
   @failures = 0
   @pause = Pause { from: now, until: now + first_retry }
 }

@@ -43,7 +43,7 @@ test "the issuer's own delay is kept, unless the clock is set back or someone si
   schedule.record_failure(at(100), 5m)
   expect schedule.next_start(none, at(100)) == at(400)
   expect schedule.next_start(none, at(99)) == at_once
-  schedule.restart()
+  schedule.renew_at_once()
   expect schedule.next_start(none, at(100)) == at_once
 }
 
