@@ -2,6 +2,8 @@
 //
 // Files change one at a time, so each is only written once that can't leave a child's file with a
 // later expiry than its parent's. That then holds at every moment, and after a crash.
+part token_files_void
+
 import io
 import json
 import ./config { Account }
@@ -9,14 +11,6 @@ import ./tokens { Access, Tokens }
 
 // The expiries that a file may show. They differ after a failed write, which may have taken effect.
 data Span { earliest: Moment, latest: Moment }
-
-// A missing file counts as having expired long ago.
-fn expiry_of(token: Access?) -> Moment { token?.expires_at else Moment.epoch() }
-
-// So does a token that the keeper has dropped, whose file is only there for its group and mode.
-fn is_void(access: Access) -> Bool {
-  access.expires_at == expiry_of(none) and access.expires_at < access.obtained_at
-}
 
 type Expiries { parents: List<Size?>, spans: List<Span> } where parents.size == spans.size
   claim every child, link in @parents {
@@ -74,11 +68,7 @@ pub fn TokenFiles.open(take folder: Path, accounts: [Account]) -> TokenFiles {
   claim before read_token(_) { io.sync(folder) returned _ }
 
   io.sync(folder)
-  contents = accounts.map(account => {
-    found = read_token("{folder}/{account.name}.json")
-    if found is some(access) and is_void(access) { none } else { found }
-  })
-
+  contents = accounts.map(account => read_unless_void("{folder}/{account.name}.json"))
   spans = contents.map(token => Span { earliest: expiry_of(token), latest: expiry_of(token) })
   expiries = Expiries { parents: accounts.map(account => account.parent()), spans }
   TokenFiles { folder, names: accounts.map(account => account.name), expiries, contents }
@@ -144,7 +134,7 @@ fn TokenFiles.update(edit self, account: Size, token: Access?) {
   require account < @names.size
   claim if (old self).expiries.is_in_order() { @expiries.is_in_order() }
   claim before write_token(_, written) {
-    last Expiries.begin_write(_, _, expiry) returned true and expiry == expiry_of(written)
+    last Expiries.begin_write(_, _, expiry) returned true and expiry == written.expires_at
   }
 
   if token == @contents[account] and not @problems.has(account) { return }
@@ -153,7 +143,10 @@ fn TokenFiles.update(edit self, account: Size, token: Access?) {
     return
   }
 
-  write_token("{@folder}/{@names[account]}.json", token) catch e {
+  file: Path = "{@folder}/{@names[account]}.json"
+  {
+    if token is some(access) { write_token(file, access) } else { make_void(file) }
+  } catch e {
     @problems[account] = "its file can't be written: {e}"
     return
   }
@@ -164,9 +157,5 @@ fn TokenFiles.update(edit self, account: Size, token: Access?) {
 }
 
 // A save replaces the file by a rename, so a reader sees the old one or the new one. It also keeps
-// any group and mode that the operator gave the file. Removing it would lose those, so if the
-// account has no token, the one in its file is made void.
-fn write_token(file: Path, token: Access?) {
-  access = token else read_token(file) else return
-  io.save(file, "{json.encode(Access { ..access, expires_at: expiry_of(token) })}\n")
-}
+// any group and mode that the operator gave the file.
+fn write_token(file: Path, access: Access) { io.save(file, "{json.encode(access)}\n") }
