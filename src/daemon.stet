@@ -247,7 +247,7 @@ fn Writer.do_round(edit self, now: Moment) -> Bool {
   }
 
   round = Shared.begin_round(now)
-  @vault_file.save(round.vault) catch e {
+  @vault_file.save(take round.vault) catch e {
     problem = "the vault can't be saved: {e}"
     for job in take round.jobs {
       _ = Shared.finish(job, :not_done(problem, 0s), now, Remark.empty())

@@ -98,13 +98,16 @@ pub type VaultFile { path: Path, saved: Vault? = none }
 
 pub fn VaultFile.at(take path: Path) -> VaultFile { VaultFile { path } }
 
-pub fn VaultFile.save(edit self, vault: Vault) {
+// This takes the vault, so that remembering what was saved needs no copy.
+pub fn VaultFile.save(edit self, take vault: Vault) {
   claim if succeeds {
-    @saved == vault and (old @saved == vault or io.save_private returned _)
+    @saved == old vault and (old @saved == old vault or io.save_private returned _)
   }
 
   claim if fails { @saved is none }
-  claim before io.save_private(_, written) { written == json.encode(SavedVault.of(vault)).bytes }
+  claim before io.save_private(_, written) {
+    written == json.encode(SavedVault.of(old vault)).bytes
+  }
 
   if @saved == vault { return }
   @saved = none
