@@ -1,6 +1,8 @@
 # Notes
 
 ## Rules that must always hold
+README.md's known limits have today's exceptions to rules 1, 2, 6, 12 and 13.
+
 1. An account never has two renewals in flight, or a renewal and a poll, however many programs ask
    at once.
 2. A single-use renewal token that may have been consumed is never sent again, even after a crash.
@@ -35,8 +37,8 @@
   it was made from, and is cut short if the parent's next token ends sooner.
 - If the issuer rejects a child's exchange, the parent is renewed, but only once until the child has
   a token again.
-- A failed renewal is retried after 1 s, doubling up to a minute, or after the issuer's Retry-After,
-  up to a day. A demand doesn't shorten that wait, but a sign-in does. An account also rests for
+- A failed renewal is retried after 1 s, doubling up to a minute, or after a longer Retry-After, up
+  to a day, if the reply leaves the token unused and isn't a rejection. A demand doesn't shorten that wait, but a sign-in does. An account also rests for
   half a second after a success.
 - A call has 30 s to answer, and then no longer counts as in flight. Nor does a killed keeper's. At
   most 16 renewals and polls to one issuer URL are in flight, and the rest take turns. Live tokens
@@ -94,7 +96,8 @@
 - A code's life is counted from its request, and each wait for a poll from the last answer. A poll
   also waits 0.1 s after a renewal, so that a pasted sign-in can have its turn.
 - A Retry-After on any reply to a device sign-in lengthens just the next wait, and doesn't delay
-  renewals. Nor does a renewal's delay polls. A poll's reply that broke off counts as no answer.
+  renewals. Nor does a renewal's delay polls. A poll's reply that's seen to have broken off
+  counts as no answer.
 - A poll that's in flight when the code runs out or the keeper is stopped can still bring an
   approval, and the commands that are waiting then exit with 0.
 - An approval's `refresh_token` is trusted to be unused, unless it came with no usable access token.
@@ -103,8 +106,6 @@
 - `replace` on a child whose root needs a sign-in may exit with 3 at the child's first failure.
 - `replace` exits with 1 if the issuer gives the refused token again.
 - `get` and `replace` give a token even if its file can't be written. `status` then says `failing`.
-- The keeper serves half as many callers at once as its hard limit on open files, and the rest
-  queue.
 - If nobody reads the log, lines are dropped after 1 MB.
 - A token that one program has refused is still given by `get` until a newer one has come.
 - An expired token stays in its file, so a reader has to look at `expires_at`.
