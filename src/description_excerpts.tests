@@ -49,8 +49,9 @@ fn fold(chars: [Char]) -> Text {
 // The rule: "..." stands for any whole secret, and for what's past the 200th character. Going only
 // by letters and digits, in either case, it also stands for the whole user code and for any 8 in a
 // row of the secrets in `own`, which are those that the account holds or the request carried.
-fn model(description: Str, own: [Source], is_code_short: Bool) -> Text {
+fn model(description: Str, own: [Source], is_code_short: Bool) -> Text? {
   chars = description.words().list().join(" ").char_list()
+  if chars.is_empty() { return none }  // A blank description isn't quoted at all.
   var cells = List.filled_by(chars.size, at => if at < 200 { "{chars[at]}" } else { "#" })
   places = List.filled_by(chars.size, at => at).filter(at => counts(chars[at]))
   for source in Source.all {
@@ -126,6 +127,6 @@ test "a quote hides 8 in a row of the account's secrets, or its user code, and s
     }
 
     logged = process.stderr().lines().filter_map(line => line.cut_text("the issuer says ").1)
-    expect logged.first() == "\"{model(description, own, is_code_short)}\""
+    expect logged.first() == model(description, own, is_code_short).map(text => "\"{text}\"")
   })
 }

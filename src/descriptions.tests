@@ -93,6 +93,7 @@ test "a child's reason has up to 200 characters of a description that's a string
       ("null", ""),
       ("NaN", ""),
       ("[\"a\"]", ""),
+      ("\"\"", ""),
       ("\"   \"", ""),
     )
 
